@@ -1,16 +1,123 @@
-// The district's people.
+// The district's people. The office invites each one, and hands them a code with which they choose
+// their own password.
 import error
 import json { Json }
-import server/http { Request, SignedIn }
+import server/auth
+import server/http { Request, Response, SignedIn }
+import server/members
+import server/password_reset
+import server/saved_state { Tx }
 import server/verbs { Verbs }
-import ./state { database }
+import ./access
+import ./state { database, Credentials, Name, Person, Role, State }
 
-pub fn add_routes(edit router: http.Router<Text>) { router.read("GET /me", show_me) }
+pub fn add_routes(edit router: http.Router<Text>) {
+  router.read("GET /me", show_me)
+  router.read("GET /people", list)
+  router.write("POST /people", invite)
+  router.write("PUT /people/:id", update)
+  router.write("DELETE /people/:id", remove)
+  router.write("POST /people/:id/invitation", invite_again)
+}
 
-data PersonReply is Json { id: Text, name: Text }
+data PersonReply is Json {
+  id: Text,
+  name: Text,
+  role: Role,
+  credentials: Credentials,
+  has_left: Bool,
+}
+
+fn reply(id: Str, person: Person) -> PersonReply {
+  Person { name, role, credentials, has_left } = person
+  PersonReply { id, name, role, credentials, has_left }
+}
 
 fn show_me(caller: SignedIn<Text>, request: Request) -> PersonReply {
+  database.read(request, state => reply(caller.id, error.found(state.people.get(caller.id))))
+}
+
+data Cursor is http.Query { cursor: Text = "" }
+data PeopleReply is Json { people: List<PersonReply>, next: Text? }
+
+fn list(caller: SignedIn<Text>, request: Request, query: Cursor) -> PeopleReply {
   database.read(request, state => {
-    PersonReply { id: caller.id, name: error.found(state.people.get(caller.id)).name }
+    access.permit(state, caller, :list_people)
+    page = state.people.all().page(query.cursor, 200, (id, person) => reply(id, person))
+    PeopleReply { people: page.items, next: page.next }
+  })
+}
+
+data Details is Json { name: Name, role: Role, credentials: Credentials = [] }
+data Invitation is Json { login: Text, name: Name, role: Role, credentials: Credentials = [] }
+
+fn checked_person(details: Details) -> Person {
+  Details { name, role, credentials } = details
+  error.check(role is :substitute or credentials.is_empty(), "only a substitute has credentials")
+  Person { name, role, credentials }
+}
+
+fn invite(caller: SignedIn<Text>, request: Request, invitation: Invitation) -> Response {
+  database.write(request, caller, (state, tx) => {
+    access.permit(state, caller, :manage)
+    Invitation { login, name, role, credentials } = invitation
+    person = checked_person(Details { name, role, credentials })
+    (id, response) = issue_code(edit tx, login)
+    if state.people.has(id) { fail error.conflict("that login is taken", code: "taken") }
+    state.people.insert(id, person)
+    response
+  })
+}
+
+// Returns the id of the account, and the response that shows its code.
+fn issue_code(edit tx: Tx, login: Str) -> (Text, Response) {
+  code = auth.new_token()
+  member = password_reset.invite_by_hand(edit tx, login, code, members.allowed_by_app(), database)
+  tx.mark_response_secret()
+  (member.id, http.json(201, json.object().put("id", member.id).finish()).with_token("code", code))
+}
+
+// Returns someone else who still works here. Since nobody can demote or remove themselves, the
+// district always has someone in its office.
+fn someone_else(state: State, caller: SignedIn<Text>, id: Str) -> Person {
+  access.permit(state, caller, :manage)
+  person = error.found(state.people.get(id))
+  if id == caller.id {
+    fail error.conflict("ask someone else in the office", code: "own_account")
+  }
+
+  if person.has_left {
+    fail error.conflict("this person has left", code: "has_left")
+  }
+
+  person
+}
+
+fn update(caller: SignedIn<Text>, request: Request, id: Str, details: Details) -> Response {
+  database.write(request, caller, (state, tx) => {
+    _ = someone_else(state, caller, id)
+    person = checked_person(details)
+    state.people.put(id, person)
+    tx.withhold_stored_responses(id)
+    http.json_of(200, reply(id, person))
+  })
+}
+
+fn remove(caller: SignedIn<Text>, request: Request, id: Str) -> Response {
+  database.write(request, caller, (state, tx) => {
+    person = Person { ..someone_else(state, caller, id), has_left: true }
+    state.people.put(id, person)
+    members.disable(edit tx, id, members.allowed_by_app(), database)
+    http.json_of(200, reply(id, person))
+  })
+}
+
+// For a lost code or a forgotten password.
+fn invite_again(caller: SignedIn<Text>, request: Request, id: Str) -> Response {
+  database.write(request, caller, (state, tx) => {
+    _ = someone_else(state, caller, id)
+    member = tx.members.get(id) else panic("every person has an account")
+    members.set_password(edit tx, id, members.no_password(), members.allowed_by_app(), database)
+    issue_code(edit tx, member.name).1
   })
 }

@@ -4,7 +4,17 @@ import server/store
 
 pub type Name = Text where 1 <= it.size <= 200
 
-pub data Person { name: Name }
+// A short name that the district chooses. It has one spelling, so labels can be compared as they
+// are.
+pub type Label = Text
+  where 1 <= it.size <= 40 and it.bytes.all(b => b is 'a'..='z' | '0'..='9' | '-'),
+    "must be 1 to 40 lower-case letters, digits and hyphens"
+
+pub type Credentials = List<Label> where it.size <= 100
+
+pub type Role = office | payroll | teacher | substitute
+
+pub data Person { name: Name, role: Role, credentials: Credentials = [], has_left: Bool = false }
 
 pub type State {
   pub people: store.Table<Text, Person> = store.Table(),  // by the id of their account

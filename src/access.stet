@@ -1,0 +1,28 @@
+// Who may do what. Handlers ask here, and don't test the caller's role themselves.
+import error
+import server/http { SignedIn }
+import ./state { Person, Role, State }
+
+// Who is asking. It's looked up inside each read or change, so a new role applies at once.
+pub check Viewer { pub readonly id: Text, person: Person }
+
+pub type Action = manage | list_people
+
+table may(role: Role, action: Action) -> Bool {
+  :office  | :manage or :list_people => true
+  :payroll | :list_people            => true
+  _        | _                       => false
+}
+
+pub fn viewer(state: State, caller: SignedIn<Text>) -> Viewer {
+  person = state.people.get(caller.id) else panic("every account has a person")
+  if person.has_left { fail refusal() }
+  Viewer { id: caller.id, person }
+}
+
+// Fails with 403 unless the caller's role allows the action.
+pub fn permit(state: State, caller: SignedIn<Text>, action: Action) {
+  if not may(viewer(state, caller).person.role, action) { fail refusal() }
+}
+
+fn refusal() -> error.Error { error.forbidden("you may not do this", code: "not_allowed") }

@@ -1,0 +1,26 @@
+// What the scenario tests share. They run the real server on a simulated network, disk and clock.
+import server/scenarios { Reply, TestClient, anonymous, as_user }
+import ./main
+
+// Someone who is logged in.
+pub data User { id: Text, api: TestClient }
+
+pub fn with_server(scene: fn()) {
+  scenarios.run(main.main, settings: ["ADMIN_NAME=office", "ADMIN_PASSWORD=office password"], scene)
+}
+
+pub fn log_in(login: Str) -> User {
+  reply = anonymous().post("/login", "name={login}&password={login}+password", :form)
+  User { id: reply.text_at("id"), api: as_user(login).with_login(reply) }
+}
+
+pub fn activate(login: Str, invited: Reply) -> Reply {
+  anonymous().post("/activate", "code={invited.text_at("code")}&password={login}+password", :form)
+}
+
+// `details` is the JSON members that follow the name.
+pub fn hire(office: User, login: Str, details: Str) -> User {
+  invited = office.api.post("/people", "\{\"login\":\"{login}\",\"name\":\"{login}\",{details}}")
+  expect activate(login, invited).status() == 204
+  log_in(login)
+}
