@@ -9,7 +9,7 @@ import server/password_reset
 import server/saved_state { Tx }
 import server/verbs { Verbs }
 import ./access
-import ./state { database, Credentials, Name, Person, Role, State }
+import ./state { database, Credentials, Label, Name, Person, Role, State }
 
 pub fn add_routes(edit router: http.Router<Text>) {
   router.read("GET /me", show_me)
@@ -24,13 +24,14 @@ data PersonReply is Json {
   id: Text,
   name: Text,
   role: Role,
+  school: Label?,
   credentials: Credentials,
   has_left: Bool,
 }
 
 fn reply(id: Str, person: Person) -> PersonReply {
-  Person { name, role, credentials, has_left } = person
-  PersonReply { id, name, role, credentials, has_left }
+  Person { name, role, school, credentials, has_left } = person
+  PersonReply { id, name, role, school, credentials, has_left }
 }
 
 fn show_me(caller: SignedIn<Text>, request: Request) -> PersonReply {
@@ -48,20 +49,32 @@ fn list(caller: SignedIn<Text>, request: Request, query: Cursor) -> PeopleReply 
   })
 }
 
-data Details is Json { name: Name, role: Role, credentials: Credentials = [] }
-data Invitation is Json { login: Text, name: Name, role: Role, credentials: Credentials = [] }
+data Details is Json { name: Name, role: Role, school: Label?, credentials: Credentials = [] }
 
-fn checked_person(details: Details) -> Person {
-  Details { name, role, credentials } = details
+data Invitation is Json {
+  login: Text,
+  name: Name,
+  role: Role,
+  school: Label?,
+  credentials: Credentials = [],
+}
+
+fn checked_person(state: State, details: Details) -> Person {
+  Details { name, role, school, credentials } = details
   error.check(role is :substitute or credentials.is_empty(), "only a substitute has credentials")
-  Person { name, role, credentials }
+  error.check(
+    (role is :principal) == (school is not none),
+    "a principal has a school, and nobody else does",
+  )
+  if school is some(id) { _ = state.named_school(id) }
+  Person { name, role, school, credentials }
 }
 
 fn invite(caller: SignedIn<Text>, request: Request, invitation: Invitation) -> Response {
   database.write(request, caller, (state, tx) => {
     access.permit(state, caller, :manage)
-    Invitation { login, name, role, credentials } = invitation
-    person = checked_person(Details { name, role, credentials })
+    Invitation { login, name, role, school, credentials } = invitation
+    person = checked_person(state, Details { name, role, school, credentials })
     (id, response) = issue_code(edit tx, login)
     if state.people.has(id) { fail error.conflict("that login is taken", code: "taken") }
     state.people.insert(id, person)
@@ -96,7 +109,7 @@ fn someone_else(state: State, caller: SignedIn<Text>, id: Str) -> Person {
 fn update(caller: SignedIn<Text>, request: Request, id: Str, details: Details) -> Response {
   database.write(request, caller, (state, tx) => {
     _ = someone_else(state, caller, id)
-    person = checked_person(details)
+    person = checked_person(state, details)
     state.people.put(id, person)
     tx.withhold_stored_responses(id)
     http.json_of(200, reply(id, person))

@@ -24,3 +24,19 @@ pub fn hire(office: User, login: Str, details: Str) -> User {
   expect activate(login, invited).status() == 204
   log_in(login)
 }
+
+pub const four_periods = `{"name":"A school","periods":[{"starts":"08:00","ends":"09:00"},`
+  + `{"starts":"10:00","ends":"11:30"},{"starts":"12:00","ends":"13:00"},`
+  + `{"starts":"14:00","ends":"15:00"}]}`
+
+// Sets up the schools north and south, and returns the office. There it's 04:00 on Monday
+// 2027-03-01.
+pub fn open_district() -> User {
+  office = log_in("office")
+  expect office.api.put("/district", `{"time_zone":"America/New_York"}`).status() == 200
+  for id in ["north", "south"] {
+    expect office.api.put("/schools/{id}", four_periods).status() == 200
+  }
+
+  office
+}

@@ -1,6 +1,10 @@
 // The stored data, and the rules that every change to it has to pass.
+import error
+import json { Json }
+import tzdata
 import server/saved_state { Tx }
 import server/store
+import ./wall { Minutes, Now, Time }
 
 pub type Name = Text where 1 <= it.size <= 200
 
@@ -12,11 +16,46 @@ pub type Label = Text
 
 pub type Credentials = List<Label> where it.size <= 100
 
-pub type Role = office | payroll | teacher | substitute
+pub type Role = office | payroll | principal | teacher | substitute
 
-pub data Person { name: Name, role: Role, credentials: Credentials = [], has_left: Bool = false }
+pub data Person {
+  name: Name,
+  role: Role,
+  school: Label? = none,          // a principal's
+  credentials: Credentials = [],  // a substitute's
+  has_left: Bool = false,
+}
+
+// The three spans count back from a school's first bell.
+pub data District {
+  time_zone: Name,
+  hold_minutes: Minutes = 90,     // Until then, a class is held for whoever had it yesterday.
+  combine_minutes: Minutes = 60,  // From then, half days are combined.
+  split_minutes: Minutes = 30,    // From then, what's left is offered to teachers by the period.
+}
+  where hold_minutes >= combine_minutes >= split_minutes,
+    "must have hold_minutes >= combine_minutes >= split_minutes"
+
+pub District is Json
+
+pub data Bell { starts: Time, ends: Time }
+  where starts.minute < ends.minute, "must start before it ends"
+
+pub Bell is Json
+
+pub const max_periods = 20
+
+// Period 1 is the first.
+pub type Bells = List<Bell>
+  where 1 <= it.size <= max_periods
+      and every i in 1..it.size { it[i - 1].ends.minute <= it[i].starts.minute },
+    "must be 1 to 20 periods, in order and not overlapping"
+
+pub data School { name: Name, periods: Bells }
 
 pub type State {
+  pub district: District? = none,
+  pub schools: store.Table<Label, School> = store.Table(),
   pub people: store.Table<Text, Person> = store.Table(),  // by the id of their account
 }
 
@@ -24,12 +63,26 @@ pub State is store.Tables
 
 pub const database = saved_state.Database<State>.new()
 
+pub fn State.settings(self) -> District {
+  @district else fail error.conflict("the district has no time zone yet", code: "not_set_up")
+}
+
+pub fn State.now(self, moment: Moment) -> Now {
+  zone = tzdata.load(@settings().time_zone) else panic("a saved time zone is a known one")
+  Now.of(zone.to_local(moment))
+}
+
+// For a school that a request's body or query names.
+pub fn State.named_school(self, id: Label) -> School {
+  error.check_field("school", @schools.get(id), "isn't a known school")
+}
+
 pub State is saved_state.Stored {
   keeps_members = true
 
   fn rules(before: State, after: State, edit tx: Tx) {
     // A new table won't compile until it's listed here.
-    State { people } = after
+    State { district: _, schools: _, people } = after
 
     // Statements name people long after they have left.
     people_stay = people.all_changes(before.people, (_, _, person) => person is not none)
