@@ -11,12 +11,14 @@ import server/saved_state
 import ./accounts
 import ./people
 import ./schools
+import ./timetables
 import ./state { database, Person }
 
 fn add_routes(edit router: http.Router<Text>) {
   accounts.add_routes(edit router)
   people.add_routes(edit router)
   schools.add_routes(edit router)
+  timetables.add_routes(edit router)
   router.health("/healthz", () => true)
 }
 

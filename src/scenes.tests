@@ -1,4 +1,5 @@
 // What the scenario tests share. They run the real server on a simulated network, disk and clock.
+import json
 import server/scenarios { Reply, TestClient, anonymous, as_user }
 import ./main
 
@@ -39,4 +40,38 @@ pub fn open_district() -> User {
   }
 
   office
+}
+
+// The same periods on each of the weekdays.
+pub fn timetable(
+  school: Str,
+  periods: [Int],
+  needs: Str = "math",
+  from: Str = "2027-03-01",
+  weekdays: [Int] = [1, 2, 3, 4, 5],
+) -> Text {
+  classes = weekdays.flat_map(weekday => periods.map(period => {
+    json.object()
+      .put("weekday", weekday)
+      .put("period", period)
+      .put("name", "{needs} {period}")
+      .put("room", "12")
+      .put("needs", needs)
+      .finish()
+  }))
+
+  "\{\"from\":\"{from}\",\"school\":\"{school}\",\"classes\":[{classes.join(",")}]}"
+}
+
+pub fn hire_teacher(
+  office: User,
+  login: Str,
+  school: Str,
+  periods: [Int],
+  needs: Str = "math",
+) -> User {
+  teacher = hire(office, login, `"role":"teacher"`)
+  set = office.api.post("/teachers/{teacher.id}/timetables", timetable(school, periods, needs))
+  expect set.status() == 200
+  teacher
 }

@@ -6,6 +6,7 @@ import tzdata
 import server/http { Request, Response, SignedIn }
 import server/verbs { Verbs }
 import ./access
+import ./calendar
 import ./state { database, Bell, Bells, District, Label, Name, School }
 import ./wall
 
@@ -60,9 +61,16 @@ fn set_school(
   id: Label,
   details: SchoolDetails,
 ) -> Response {
-  database.write(request, caller, (state, _) => {
+  database.write(request, caller, (state, tx) => {
     access.permit(state, caller, :manage)
-    _ = state.settings()  // Bells mean nothing without a time zone.
+    now = state.now(tx.now)
+    timetables = state.timetables.get_all(calendar.timetables_from(state, id, now.date))
+    if timetables.any(
+      ((_, each)) => each.classes.any(class => class.period > details.periods.size)
+    ) {
+      fail error.conflict("a timetable has a period that this drops", code: "period_in_use")
+    }
+
     school = School { name: details.name, periods: details.periods }
     state.schools.put(id, school)
     http.json_of(200, reply(id, school))

@@ -1,6 +1,7 @@
 // The stored data, and the rules that every change to it has to pass.
 import error
 import json { Json }
+import time { Date }
 import tzdata
 import server/saved_state { Tx }
 import server/store
@@ -53,10 +54,29 @@ pub type Bells = List<Bell>
 
 pub data School { name: Name, periods: Bells }
 
+pub type Period = Int where 1 <= it <= max_periods
+pub type Weekday = Int where 1 <= it <= 5  // Monday to Friday
+
+// `needs` is the credential that a substitute must have.
+pub data Class { weekday: Weekday, period: Period, name: Name, room: Name, needs: Label? = none }
+pub Class is Json
+
+// The classes are in order of time, and no two are at the same one.
+pub data Timetable { school: Label, classes: List<Class> }
+pub data TimetableIndexes { school: store.Index<Text> }
+
+pub TimetableIndexes is store.Indexes<(Text, Date), Timetable> {
+  fn add_keys(edit self, _key: (Text, Date), timetable: Timetable) { @school.add(timetable.school) }
+}
+
 pub type State {
   pub district: District? = none,
   pub schools: store.Table<Label, School> = store.Table(),
   pub people: store.Table<Text, Person> = store.Table(),  // by the id of their account
+
+  // by teacher and first day
+  pub timetables: store.Table<(Text, Date), Timetable, store.InMemory, TimetableIndexes> =
+    store.Table(),
 }
 
 pub State is store.Tables
@@ -72,6 +92,10 @@ pub fn State.now(self, moment: Moment) -> Now {
   Now.of(zone.to_local(moment))
 }
 
+pub fn State.school(self, id: Label) -> School {
+  @schools.get(id) else panic("schools are never deleted")
+}
+
 // For a school that a request's body or query names.
 pub fn State.named_school(self, id: Label) -> School {
   error.check_field("school", @schools.get(id), "isn't a known school")
@@ -82,7 +106,7 @@ pub State is saved_state.Stored {
 
   fn rules(before: State, after: State, edit tx: Tx) {
     // A new table won't compile until it's listed here.
-    State { district: _, schools: _, people } = after
+    State { district: _, schools: _, people, timetables: _ } = after
 
     // Statements name people long after they have left.
     people_stay = people.all_changes(before.people, (_, _, person) => person is not none)

@@ -1,0 +1,34 @@
+// Who teaches what on each day.
+import time { Date }
+import ./state { Bell, Class, Label, State, Timetable }
+
+// Returns the timetable that's in force on that date.
+pub fn timetable_on(state: State, teacher: Str, date: Date) -> Timetable? {
+  state.timetables.all()
+    .under(teacher)
+    .through((teacher, date))
+    .reversed()
+    .limit(1)
+    .values()
+    .first()
+}
+
+// One of a teacher's own classes, on a certain day.
+pub data Meeting { school: Label, bell: Bell, class: Class }
+
+pub fn meetings(state: State, teacher: Str, date: Date) -> List<Meeting> {
+  timetable = timetable_on(state, teacher, date) else return []
+  bells = state.school(timetable.school).periods
+  timetable.classes.filter(class => class.weekday == date.weekday()).filter_map(class => {
+    // Only a timetable that has ended can name a period that the school no longer has.
+    Meeting { school: timetable.school, bell: try bells.get(class.period - 1), class }
+  })
+}
+
+// Returns the keys of a school's timetables that are in force on that date or later.
+pub fn timetables_from(state: State, school: Str, date: Date) -> List<(Text, Date)> {
+  state.timetables.all_with_key(it => it.school, school).keys().filter(((teacher, from)) => {
+    state.timetables.all().under(teacher).after((teacher, from)).through((teacher, date)).count()
+      == 0
+  })
+}

@@ -1,0 +1,56 @@
+// Teachers' timetables. Each is in force from its date until the teacher's next one, so a new term
+// can be entered early, and the past stays as it was.
+import error
+import json { Json }
+import time { Date }
+import server/http { Request, Response, SignedIn }
+import server/verbs { Verbs }
+import ./access
+import ./state { database, Class, Label, Timetable }
+
+pub fn add_routes(edit router: http.Router<Text>) {
+  router.read("GET /teachers/:id/timetables", list)
+  router.write("POST /teachers/:id/timetables", set)
+}
+
+data TimetableReply is Json { from: Date, school: Label, classes: List<Class> }
+data TimetablesReply is Json { timetables: List<TimetableReply> }
+
+fn list(caller: SignedIn<Text>, request: Request, id: Str) -> TimetablesReply {
+  database.read(request, state => {
+    if caller.id != id { access.permit(state, caller, :manage) }
+    _ = error.found(state.people.get(id))
+    timetables = state.timetables.all().under(id).map(row => {
+      Timetable { school, classes } = row.value()
+      TimetableReply { from: row.key().1, school, classes }
+    })
+
+    TimetablesReply { timetables }
+  })
+}
+
+data NewTimetable is Json { from: Date?, school: Label, classes: List<Class> }
+
+fn set(caller: SignedIn<Text>, request: Request, id: Str, new: NewTimetable) -> Response {
+  database.write(request, caller, (state, tx) => {
+    access.permit(state, caller, :manage)
+    person = error.found(state.people.get(id))
+
+    // Someone who has stopped teaching can still have their timetable emptied.
+    if person.role is not :teacher and not new.classes.is_empty() {
+      fail error.conflict("only a teacher has classes", code: "not_a_teacher")
+    }
+
+    now = state.now(tx.now)
+    from = new.from else now.date
+    error.check(from >= now.date, "a timetable can't start in the past")
+    periods = state.named_school(new.school).periods.size
+    error.check(new.classes.all(class => class.period <= periods), "the school has no such period")
+    times = Set.of(new.classes.map(class => (class.weekday, class.period)))
+    error.check(times.size == new.classes.size, "two classes are at the same time")
+
+    classes = new.classes.sorted_by(class => (class.weekday, class.period))
+    state.timetables.put((id, from), Timetable { school: new.school, classes })
+    http.json_of(200, TimetableReply { from, school: new.school, classes })
+  })
+}
