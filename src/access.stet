@@ -1,7 +1,7 @@
 // Who may do what. Handlers ask here, and don't test the caller's role themselves.
 import error
 import server/http { SignedIn }
-import ./state { Person, Role, State }
+import ./state { Label, Person, Role, State }
 
 // Who is asking. It's looked up inside each read or change, so a new role applies at once.
 pub check Viewer { pub readonly id: Text, person: Person }
@@ -15,7 +15,7 @@ table may(role: Role, action: Action) -> Bool {
 }
 
 pub fn viewer(state: State, caller: SignedIn<Text>) -> Viewer {
-  person = state.people.get(caller.id) else panic("every account has a person")
+  person = state.person(caller.id)
   if person.has_left { fail refusal() }
   Viewer { id: caller.id, person }
 }
@@ -23,6 +23,22 @@ pub fn viewer(state: State, caller: SignedIn<Text>) -> Viewer {
 // Fails with 403 unless the caller's role allows the action.
 pub fn permit(state: State, caller: SignedIn<Text>, action: Action) {
   if not may(viewer(state, caller).person.role, action) { fail refusal() }
+}
+
+// The office runs every school, and a principal their own.
+fn Viewer.runs(self, school: Label?) -> Bool {
+  @person.role is :office
+    or (@person.role is :principal and school is not none and @person.school == school)
+}
+
+pub fn permit_at_school(state: State, caller: SignedIn<Text>, school: Label) {
+  if not viewer(state, caller).runs(school) { fail refusal() }
+}
+
+// `school` is where the teacher works on the day in question.
+pub fn permit_for_teacher(state: State, caller: SignedIn<Text>, teacher: Str, school: Label?) {
+  asking = viewer(state, caller)
+  if asking.id != teacher and not asking.runs(school) { fail refusal() }
 }
 
 fn refusal() -> error.Error { error.forbidden("you may not do this", code: "not_allowed") }

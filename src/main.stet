@@ -12,6 +12,8 @@ import ./accounts
 import ./people
 import ./schools
 import ./timetables
+import ./absences
+import ./principals
 import ./state { database, Person }
 
 fn add_routes(edit router: http.Router<Text>) {
@@ -19,6 +21,8 @@ fn add_routes(edit router: http.Router<Text>) {
   people.add_routes(edit router)
   schools.add_routes(edit router)
   timetables.add_routes(edit router)
+  absences.add_routes(edit router)
+  principals.add_routes(edit router)
   router.health("/healthz", () => true)
 }
 

@@ -1,5 +1,7 @@
 // What the scenario tests share. They run the real server on a simulated network, disk and clock.
 import json
+import tzdata
+import zone
 import server/scenarios { Reply, TestClient, anonymous, as_user }
 import ./main
 
@@ -74,4 +76,31 @@ pub fn hire_teacher(
   set = office.api.post("/teachers/{teacher.id}/timetables", timetable(school, periods, needs))
   expect set.status() == 200
   teacher
+}
+
+// Sets the district's clocks.
+pub fn at(date: Str, wall_time: Str) {
+  local = zone.LocalTime.read("{date}T{wall_time}") else panic("that's a time")
+  some(:unique(moment)) =
+    tzdata.load("America/New_York")?.to_moment(local) else panic("it happens once")
+  scenarios.move_clock(moment - Moment.from_ms(scenarios.checkpoint().at))
+}
+
+pub fn out(teacher: User, from: Str = "2027-03-01", through: Str? = none, part: Str = "whole") {
+  body =
+    json.object().put("from", from).put("through", through else from).put("part", part).finish()
+  expect teacher.api.post("/teachers/{teacher.id}/absences", body).status() == 201
+}
+
+// Describes the list of lessons at that path, as in "tom 1, tom 2".
+pub fn periods(reply: Reply, path: Str = "lessons") -> Text {
+  List
+    .filled_by(reply.int_at("{path}.size"), i => {
+      "{reply.text_at("{path}.{i}.teacher.name")} {reply.int_at("{path}.{i}.period")}"
+    })
+    .join(", ")
+}
+
+pub fn uncovered(user: User, school: Str = "north", date: Str = "2027-03-01") -> Text {
+  periods(user.api.get("/schools/{school}/uncovered?date={date}"))
 }

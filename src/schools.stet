@@ -7,6 +7,7 @@ import server/http { Request, Response, SignedIn }
 import server/verbs { Verbs }
 import ./access
 import ./calendar
+import ./lessons
 import ./state { database, Bell, Bells, District, Label, Name, School }
 import ./wall
 
@@ -73,6 +74,10 @@ fn set_school(
 
     school = School { name: details.name, periods: details.periods }
     state.schools.put(id, school)
+    for teacher in Set.of(timetables.map(((key, _)) => key.0)) {
+      lessons.plan_from(edit state, now.date, teacher, now)
+    }
+
     http.json_of(200, reply(id, school))
   })
 }

@@ -69,6 +69,29 @@ pub TimetableIndexes is store.Indexes<(Text, Date), Timetable> {
   fn add_keys(edit self, _key: (Text, Date), timetable: Timetable) { @school.add(timetable.school) }
 }
 
+pub type Part = whole | morning | afternoon
+
+// A period that starts before noon is in the morning.
+pub fn Bell.half(self) -> Part {
+  if @starts.minute < 12 * 60 { :morning } else { :afternoon }
+}
+
+pub fn Part.includes(self, bell: Bell) -> Bool { self is :whole or self == bell.half() }
+
+pub data Absence { part: Part }
+
+// Which period of whose day a lesson is.
+pub data Slot { date: Date, teacher: Text, period: Period }
+pub Slot is Ordered
+
+// A period that its teacher is out for.
+pub data Lesson { school: Label, bell: Bell, class: Name, room: Name, needs: Label? }
+pub data LessonIndexes { school: store.Index<(Text, Date)> }
+
+pub LessonIndexes is store.Indexes<Slot, Lesson> {
+  fn add_keys(edit self, slot: Slot, lesson: Lesson) { @school.add((lesson.school, slot.date)) }
+}
+
 pub type State {
   pub district: District? = none,
   pub schools: store.Table<Label, School> = store.Table(),
@@ -77,6 +100,9 @@ pub type State {
   // by teacher and first day
   pub timetables: store.Table<(Text, Date), Timetable, store.InMemory, TimetableIndexes> =
     store.Table(),
+
+  pub absences: store.Table<(Text, Date), Absence> = store.Table(),  // by teacher and day
+  pub lessons: store.Table<Slot, Lesson, store.InMemory, LessonIndexes> = store.Table(),
 }
 
 pub State is store.Tables
@@ -90,6 +116,10 @@ pub fn State.settings(self) -> District {
 pub fn State.now(self, moment: Moment) -> Now {
   zone = tzdata.load(@settings().time_zone) else panic("a saved time zone is a known one")
   Now.of(zone.to_local(moment))
+}
+
+pub fn State.person(self, id: Str) -> Person {
+  @people.get(id) else panic("every account has a person, who is never deleted")
 }
 
 pub fn State.school(self, id: Label) -> School {
@@ -106,7 +136,7 @@ pub State is saved_state.Stored {
 
   fn rules(before: State, after: State, edit tx: Tx) {
     // A new table won't compile until it's listed here.
-    State { district: _, schools: _, people, timetables: _ } = after
+    State { district: _, schools: _, people, timetables: _, absences: _, lessons: _ } = after
 
     // Statements name people long after they have left.
     people_stay = people.all_changes(before.people, (_, _, person) => person is not none)

@@ -6,6 +6,7 @@ import time { Date }
 import server/http { Request, Response, SignedIn }
 import server/verbs { Verbs }
 import ./access
+import ./lessons
 import ./state { database, Class, Label, Timetable }
 
 pub fn add_routes(edit router: http.Router<Text>) {
@@ -51,6 +52,7 @@ fn set(caller: SignedIn<Text>, request: Request, id: Str, new: NewTimetable) -> 
 
     classes = new.classes.sorted_by(class => (class.weekday, class.period))
     state.timetables.put((id, from), Timetable { school: new.school, classes })
+    lessons.plan_from(edit state, from, id, now)
     http.json_of(200, TimetableReply { from, school: new.school, classes })
   })
 }

@@ -1,0 +1,96 @@
+import server/scenarios
+import ./scenes {
+  at, four_periods, hire, hire_teacher, open_district, out, timetable, uncovered, with_server,
+}
+
+with scenarios
+
+test "an absence leaves its teacher's periods uncovered, on weekdays" {
+  with_server(() => {
+    office = open_district()
+    tom = hire_teacher(office, "tom", "north", [1, 2, 4])
+    week =
+      tom.api.post("/teachers/{tom.id}/absences", `{"from":"2027-03-05","through":"2027-03-08"}`)
+    expect week.int_at("absences.size") == 2
+    expect uncovered(office, "north", "2027-03-05") == "tom 1, tom 2, tom 4"
+    expect uncovered(office, "north", "2027-03-06") == ""
+    expect uncovered(office, "south", "2027-03-05") == ""
+  })
+}
+
+test "two halves make a whole day, and either can be taken back" {
+  with_server(() => {
+    office = open_district()
+    tom = hire_teacher(office, "tom", "north", [1, 2, 3, 4])
+    out(tom, part: "afternoon")
+    expect uncovered(office) == "tom 3, tom 4"
+    out(tom, part: "morning")
+    path = "/teachers/{tom.id}/absences?from=2027-03-01"
+    expect tom.api.get(path).text_at("absences.0.part") == "whole"
+
+    expect tom.api.delete("{path}&part=afternoon").text_at("absences.0.part") == "morning"
+    expect uncovered(office) == "tom 1, tom 2"
+    expect tom.api.delete(path).int_at("absences.size") == 0
+    expect uncovered(office) == ""
+  })
+}
+
+test "a teacher who leaves or returns during the day doesn't change what has happened" {
+  with_server(() => {
+    office = open_district()
+    tom = hire_teacher(office, "tom", "north", [1, 2, 3, 4])
+    at("2027-03-01", "10:15")
+    out(tom)
+    expect uncovered(office) == "tom 2, tom 3, tom 4"
+    at("2027-03-01", "13:30")
+    expect tom.api.delete("/teachers/{tom.id}/absences?from=2027-03-01").status() == 200
+    expect uncovered(office) == "tom 2, tom 3"
+  })
+}
+
+test "lessons follow a new timetable and new bells" {
+  with_server(() => {
+    office = open_district()
+    tom = hire_teacher(office, "tom", "north", [1, 2])
+    out(tom, through: "2027-03-02", part: "morning")
+    next = timetable("north", [2, 3], from: "2027-03-02")
+    expect office.api.post("/teachers/{tom.id}/timetables", next).status() == 200
+    expect uncovered(office) == "tom 1, tom 2"
+    expect uncovered(office, "north", "2027-03-02") == "tom 2"
+
+    expect office.api.put("/schools/north", four_periods.replace("12:00", "11:45")).status() == 200
+    expect uncovered(office, "north", "2027-03-02") == "tom 2, tom 3"
+  })
+}
+
+test "an absence is within the coming year" {
+  with_server(() => {
+    tom = hire_teacher(open_district(), "tom", "north", [1])
+    for from in ["2027-02-26", "2027-03-06", "2028-03-02", "9999-12-31"] {
+      expect tom.api.post("/teachers/{tom.id}/absences", "\{\"from\":\"{from}\"}").status() == 400
+    }
+
+    backward = `{"from":"2027-03-02","through":"2027-03-01"}`
+    expect tom.api.post("/teachers/{tom.id}/absences", backward).status() == 400
+  })
+}
+
+test "only the teacher, their principal and the office deal with an absence" {
+  with_server(() => {
+    office = open_district()
+    (tom, tia) =
+      (hire_teacher(office, "tom", "north", [1]), hire_teacher(office, "tia", "north", []))
+    pat = hire(office, "pat", `"role":"principal","school":"north"`)
+    sam = hire(office, "sam", `"role":"principal","school":"south"`)
+    path = "/teachers/{tom.id}/absences"
+    for outsider in [tia, sam] {
+      expect outsider.api.post(path, `{"from":"2027-03-01"}`).status() == 403
+      expect outsider.api.get("{path}?from=2027-03-01").status() == 403
+      expect outsider.api.delete("{path}?from=2027-03-01").status() == 403
+      expect outsider.api.get("/schools/north/uncovered").status() == 403
+    }
+
+    expect pat.api.post(path, `{"from":"2027-03-01"}`).status() == 201
+    expect uncovered(pat) == "tom 1"
+  })
+}

@@ -1,0 +1,50 @@
+// Lessons are the periods that absent teachers leave behind. They follow from the absences and the
+// timetables, and this module keeps them in step with those.
+import time { Date }
+import ./calendar
+import ./state { max_periods, Lesson, Slot, State }
+import ./wall { Now }
+
+pub fn of_absence(state: State, date: Date, teacher: Str) -> List<(Slot, Lesson)> {
+  (first, last) = (Slot { date, teacher, period: 1 }, Slot { date, teacher, period: max_periods })
+  state.lessons.all().from(first).through(last).to_list()
+}
+
+// Gives a teacher the lessons that they will miss on that date. One that has begun is history, so
+// it stays as it is, and none is added for a period that is over.
+pub fn plan(edit state: State, date: Date, teacher: Str, now: Now) {
+  part = state.absences.get((teacher, date))?.part
+  missed = calendar.meetings(state, teacher, date).filter(meeting => {
+    part is some(away)
+      and away.includes(meeting.bell)
+      and not now.has_reached(date, meeting.bell.ends)
+  })
+
+  for (slot, lesson) in of_absence(state, date, teacher) {
+    is_missed = missed.any(meeting => meeting.class.period == slot.period)
+    if not is_missed and not now.has_reached(date, lesson.bell.starts) {
+      state.lessons.remove(slot)
+    }
+  }
+
+  for meeting in missed {
+    slot = Slot { date, teacher, period: meeting.class.period }
+    planned = state.lessons.get(slot)
+    if planned is some(lesson) and now.has_reached(date, lesson.bell.starts) { continue }
+    calendar.Meeting { school, bell, class } = meeting
+    state.lessons.put(slot, Lesson {
+      school,
+      bell,
+      class: class.name,
+      room: class.room,
+      needs: class.needs,
+    })
+  }
+}
+
+// Call this when a teacher's timetable or bells change.
+pub fn plan_from(edit state: State, first: Date, teacher: Str, now: Now) {
+  for (_, date) in state.absences.all().under(teacher).from((teacher, first)).keys() {
+    plan(edit state, date, teacher, now)
+  }
+}
