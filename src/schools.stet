@@ -1,4 +1,4 @@
-// The district's settings, and its schools.
+// The district's settings, its schools, and the time that it takes to travel between them.
 import error
 import json { Json }
 import time
@@ -8,7 +8,7 @@ import server/verbs { Verbs }
 import ./access
 import ./calendar
 import ./lessons
-import ./state { database, Bell, Bells, District, Label, Name, School }
+import ./state { database, Bell, Bells, District, Label, Name, School, State }
 import ./wall
 
 pub fn add_routes(edit router: http.Router<Text>) {
@@ -18,6 +18,7 @@ pub fn add_routes(edit router: http.Router<Text>) {
   router.write("PUT /district", set_district)
   router.read("GET /schools", list)
   router.write("PUT /schools/:id", set_school)
+  router.write("PUT /schools/:id/travel/:to", set_travel)
 }
 
 data DistrictReply is Json { settings: District, date: time.Date, time: wall.Time }
@@ -40,17 +41,26 @@ fn set_district(caller: SignedIn<Text>, request: Request, district: District) ->
   })
 }
 
-data SchoolReply is Json { id: Label, name: Text, periods: List<Bell> }
+data SchoolReply is Json {
+  id: Label,
+  name: Text,
+  periods: List<Bell>,
+  travel_minutes: Map<Text, Int>,
+}
+
 data SchoolsReply is Json { schools: List<SchoolReply> }
 
-fn reply(id: Label, school: School) -> SchoolReply {
-  SchoolReply { id, name: school.name, periods: school.periods }
+fn reply(state: State, id: Label) -> SchoolReply {
+  School { name, periods } = state.school(id)
+  var travel_minutes = Map<Text, Int>()
+  for row in state.travel.all().under(id) { travel_minutes[row.key().1] = row.value() }
+  SchoolReply { id, name, periods, travel_minutes }
 }
 
 fn list(caller: SignedIn<Text>, request: Request) -> SchoolsReply {
   database.read(request, state => {
     _ = access.viewer(state, caller)
-    SchoolsReply { schools: state.schools.all().map(row => reply(row.key(), row.value())) }
+    SchoolsReply { schools: state.schools.all().keys().map(id => reply(state, id)) }
   })
 }
 
@@ -78,6 +88,26 @@ fn set_school(
       lessons.plan_from(edit state, now.date, teacher, now)
     }
 
-    http.json_of(200, reply(id, school))
+    http.json_of(200, reply(state, id))
+  })
+}
+
+data Journey is Json { minutes: wall.Minutes }
+
+// Sets the time in both directions.
+fn set_travel(
+  caller: SignedIn<Text>,
+  request: Request,
+  id: Label,
+  to: Label,
+  journey: Journey,
+) -> Response {
+  database.write(request, caller, (state, _) => {
+    access.permit(state, caller, :manage)
+    for school in [id, to] { _ = error.found(state.schools.get(school)) }
+    error.check(id != to, "a journey is between two schools")
+    state.travel.put((id, to), journey.minutes)
+    state.travel.put((to, id), journey.minutes)
+    http.json_of(200, reply(state, id))
   })
 }

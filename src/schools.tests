@@ -39,3 +39,14 @@ test "a principal has a school that exists, and can't change it" {
     expect pat.api.put("/schools/north", four_periods).status() == 403
   })
 }
+
+test "a travel time is the same both ways" {
+  with_server(() => {
+    office = open_district().api
+    expect office.put("/schools/south/travel/north", `{"minutes":25}`).status() == 200
+    expect office.get("/schools").json_at("schools.0.travel_minutes") == `{"south":25}`
+    expect office.put("/schools/south/travel/north", `{"minutes":-1}`).status() == 400
+    expect office.put("/schools/south/travel/south", `{"minutes":25}`).status() == 400
+    expect office.put("/schools/south/travel/east", `{"minutes":25}`).status() == 404
+  })
+}

@@ -54,6 +54,9 @@ pub type Bells = List<Bell>
 
 pub data School { name: Name, periods: Bells }
 
+// By the school left and the school reached.
+pub type TravelTimes = store.Table<(Label, Label), Minutes>
+
 pub type Period = Int where 1 <= it <= max_periods
 pub type Weekday = Int where 1 <= it <= 5  // Monday to Friday
 
@@ -95,6 +98,7 @@ pub LessonIndexes is store.Indexes<Slot, Lesson> {
 pub type State {
   pub district: District? = none,
   pub schools: store.Table<Label, School> = store.Table(),
+  pub travel: TravelTimes = store.Table(),
   pub people: store.Table<Text, Person> = store.Table(),  // by the id of their account
 
   // by teacher and first day
@@ -136,7 +140,8 @@ pub State is saved_state.Stored {
 
   fn rules(before: State, after: State, edit tx: Tx) {
     // A new table won't compile until it's listed here.
-    State { district: _, schools: _, people, timetables: _, absences: _, lessons: _ } = after
+    State { district: _, schools: _, travel: _, people, timetables: _, absences: _, lessons: _ } =
+      after
 
     // Statements name people long after they have left.
     people_stay = people.all_changes(before.people, (_, _, person) => person is not none)
