@@ -6,11 +6,10 @@ import server/http { Request, Response, SignedIn }
 import server/verbs { Verbs }
 import ./access
 import ./calendar
-import ./dates
+import ./dates { Range }
 import ./lessons
 import ./replies { LessonReply }
 import ./state { database, Absence, Part, State }
-import ./wall { Now }
 
 pub fn add_routes(edit router: http.Router<Text>) {
   router.read("GET /teachers/:id/absences", list)
@@ -18,7 +17,6 @@ pub fn add_routes(edit router: http.Router<Text>) {
   router.write("DELETE /teachers/:id/absences", cancel)
 }
 
-data Range is http.Query { from: Date, through: Date? }
 data NewAbsence is Json { from: Date, through: Date?, part: Part = :whole }
 data Return is http.Query { from: Date, through: Date?, part: Part = :whole }
 
@@ -58,11 +56,6 @@ fn permitted_days(
   days
 }
 
-fn check_upcoming(date: Date, now: Now) {
-  error.check(date >= now.date, "that day is over")
-  error.check(time.days_between(now.date, date) <= dates.max_days, "that's more than a year away")
-}
-
 fn list(caller: SignedIn<Text>, request: Request, id: Str, range: Range) -> AbsencesReply {
   database.read(request, state => {
     reply(state, id, permitted_days(state, caller, id, range.from, range.through))
@@ -75,7 +68,7 @@ fn report(caller: SignedIn<Text>, request: Request, id: Str, new: NewAbsence) ->
     days = permitted_days(state, caller, id, new.from, new.through)
     now = state.now(tx.now)
     for date in days {
-      check_upcoming(date, now)
+      dates.check_upcoming(date, now)
       if calendar.timetable_on(state, id, date) is none {
         fail error.conflict("this person has no timetable then", code: "no_timetable")
       }
@@ -102,7 +95,7 @@ fn cancel(caller: SignedIn<Text>, request: Request, id: Str, back: Return) -> Re
     days = permitted_days(state, caller, id, back.from, back.through)
     now = state.now(tx.now)
     for date in days {
-      check_upcoming(date, now)
+      dates.check_upcoming(date, now)
       absence = state.absences.get((id, date)) else continue
       match still_out(absence.part, back.part) {
         some(part) => state.absences.put((id, date), Absence { ..absence, part })

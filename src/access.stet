@@ -6,12 +6,13 @@ import ./state { Label, Person, Role, State }
 // Who is asking. It's looked up inside each read or change, so a new role applies at once.
 pub check Viewer { pub readonly id: Text, person: Person }
 
-pub type Action = manage | list_people
+pub type Action = manage | list_people | claim_jobs
 
 table may(role: Role, action: Action) -> Bool {
-  :office  | :manage or :list_people => true
-  :payroll | :list_people            => true
-  _        | _                       => false
+  :office     | :manage or :list_people => true
+  :payroll    | :list_people            => true
+  :substitute | :claim_jobs             => true
+  _           | _                       => false
 }
 
 pub fn viewer(state: State, caller: SignedIn<Text>) -> Viewer {

@@ -2,12 +2,15 @@
 import error
 import time { Date }
 import server/http
+import ./wall { Now }
 
 // The most days that one request covers, and the furthest ahead that an absence is reported.
-pub const max_days = 366
+const max_days = 366
 
 // Without a date, it's today.
 pub data Day is http.Query { date: Date? }
+
+pub data Range is http.Query { from: Date, through: Date? }
 
 // Returns the days from Monday to Friday. Without `through`, the range is one day.
 pub fn weekdays(from: Date, through: Date?) -> List<Date> {
@@ -15,4 +18,15 @@ pub fn weekdays(from: Date, through: Date?) -> List<Date> {
   error.check(from <= last, "through is before from")
   error.check(time.days_between(from, last) < max_days, "a range is at most 366 days")
   from.through(last).filter(date => date.weekday() <= 5)
+}
+
+pub fn check_upcoming(date: Date, now: Now) {
+  error.check(date >= now.date, "that day is over")
+  error.check(time.days_between(now.date, date) <= max_days, "that's more than a year away")
+}
+
+pub fn upcoming_weekdays(from: Date, through: Date?, now: Now) -> List<Date> {
+  days = weekdays(from, through)
+  for date in days { check_upcoming(date, now) }
+  days
 }

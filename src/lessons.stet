@@ -38,6 +38,7 @@ pub fn plan(edit state: State, date: Date, teacher: Str, now: Now) {
       class: class.name,
       room: class.room,
       needs: class.needs,
+      cover: planned?.cover,
     })
   }
 }

@@ -14,6 +14,7 @@ import ./schools
 import ./timetables
 import ./absences
 import ./principals
+import ./substitutes
 import ./state { database, Person }
 
 fn add_routes(edit router: http.Router<Text>) {
@@ -23,6 +24,7 @@ fn add_routes(edit router: http.Router<Text>) {
   timetables.add_routes(edit router)
   absences.add_routes(edit router)
   principals.add_routes(edit router)
+  substitutes.add_routes(edit router)
   router.health("/healthz", () => true)
 }
 

@@ -17,6 +17,7 @@ fn list_uncovered(caller: SignedIn<Text>, request: Request, id: Label, day: Day)
     access.permit_at_school(state, caller, id)
     _ = error.found(state.schools.get(id))
     date = day.date else state.now(moment).date
-    replies.lessons(state, state.lessons.all_with_key(it => it.school, (id, date)).to_list())
+    all = state.lessons.all_with_key(it => it.school, (id, date)).to_list()
+    replies.lessons(state, all.filter(((_, lesson)) => lesson.cover is none))
   })
 }

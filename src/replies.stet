@@ -18,6 +18,7 @@ pub data LessonReply is Json {
   class: Text,
   room: Text,
   needs: Text?,
+  cover: Named?,
 }
 
 pub fn lesson_list(state: State, lessons: [(Slot, Lesson)]) -> List<LessonReply> {
@@ -31,6 +32,7 @@ pub fn lesson_list(state: State, lessons: [(Slot, Lesson)]) -> List<LessonReply>
     class: lesson.class,
     room: lesson.room,
     needs: lesson.needs,
+    cover: lesson.cover.map(cover => named(state, cover.person)),
   })
 }
 

@@ -104,3 +104,40 @@ pub fn periods(reply: Reply, path: Str = "lessons") -> Text {
 pub fn uncovered(user: User, school: Str = "north", date: Str = "2027-03-01") -> Text {
   periods(user.api.get("/schools/{school}/uncovered?date={date}"))
 }
+
+pub fn hire_substitute(office: User, login: Str) -> User {
+  hire(office, login, `"role":"substitute","credentials":["math"]`)
+}
+
+pub fn set_travel(office: User, minutes: Int) {
+  body = json.object().put("minutes", minutes).finish()
+  expect office.api.put("/schools/north/travel/south", body).status() == 200
+}
+
+// Describes a substitute's board, as in "whole: tia 2, tia 4; morning: tom 1".
+pub fn jobs(substitute: User, date: Str = "2027-03-01") -> Text {
+  reply = substitute.api.get("/jobs?date={date}")
+  List
+    .filled_by(reply.int_at("jobs.size"), i => {
+      "{reply.text_at("jobs.{i}.part")}: {periods(reply, "jobs.{i}.lessons")}"
+    })
+    .join("; ")
+}
+
+// Describes the lessons in a reply, or else returns its error's code.
+pub fn outcome(reply: Reply) -> Text {
+  if reply.status() < 300 { periods(reply) } else { reply.text_at("error") }
+}
+
+pub fn claim_job(
+  substitute: User,
+  teachers: [User],
+  from: Str = "2027-03-01",
+  through: Str? = none,
+) -> Text {
+  body = json.object()
+    .put("teachers", teachers.map(teacher => teacher.id))
+    .put("from", from)
+    .put("through", through else from)
+  outcome(substitute.api.post("/claims", body.finish()))
+}

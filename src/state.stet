@@ -5,6 +5,8 @@ import time { Date }
 import tzdata
 import server/saved_state { Tx }
 import server/store
+import ./cover
+import ./stints { Stint }
 import ./wall { Minutes, Now, Time }
 
 pub type Name = Text where 1 <= it.size <= 200
@@ -87,12 +89,28 @@ pub data Absence { part: Part }
 pub data Slot { date: Date, teacher: Text, period: Period }
 pub Slot is Ordered
 
-// A period that its teacher is out for.
-pub data Lesson { school: Label, bell: Bell, class: Name, room: Name, needs: Label? }
-pub data LessonIndexes { school: store.Index<(Text, Date)> }
+pub type CoverKind = substitute
+pub data Cover { person: Text, kind: CoverKind }
+
+// A period that its teacher is out for. It has room for one cover, so it can't be given out twice.
+pub data Lesson { school: Label, bell: Bell, class: Name, room: Name, needs: Label?, cover: Cover? }
+
+pub fn Lesson.stint(self) -> Stint { Stint { school: @school, bell: @bell } }
+
+pub data LessonIndexes {
+  school: store.Index<(Text, Date)>,
+  cover: store.Index<(Text, Date)>,
+  uncovered: store.Index<Date>,
+}
 
 pub LessonIndexes is store.Indexes<Slot, Lesson> {
-  fn add_keys(edit self, slot: Slot, lesson: Lesson) { @school.add((lesson.school, slot.date)) }
+  fn add_keys(edit self, slot: Slot, lesson: Lesson) {
+    @school.add((lesson.school, slot.date))
+    match lesson.cover {
+      some(given) => @cover.add((given.person, slot.date))
+      none => @uncovered.add(slot.date)
+    }
+  }
 }
 
 pub type State {
@@ -140,11 +158,17 @@ pub State is saved_state.Stored {
 
   fn rules(before: State, after: State, edit tx: Tx) {
     // A new table won't compile until it's listed here.
-    State { district: _, schools: _, travel: _, people, timetables: _, absences: _, lessons: _ } =
+    State { district: _, schools: _, travel: _, people, timetables: _, absences: _, lessons } =
       after
 
     // Statements name people long after they have left.
     people_stay = people.all_changes(before.people, (_, _, person) => person is not none)
     tx.guard_rule("nobody is deleted", people_stay)
+
+    is_sound = lessons.all_changes(before.lessons, (slot, _, new) => {
+      cover.is_sound(after, slot, new else return true)
+    })
+
+    tx.guard_rule("a lesson is only given to someone who can cover it", is_sound)
   }
 }

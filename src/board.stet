@@ -1,0 +1,70 @@
+// The job board: what a substitute is offered, and what they may claim. It's worked out from the
+// lessons and the time whenever it's asked for, so there's nothing to catch up on after a restart.
+import error
+import time { Date }
+import ./cover
+import ./lessons
+import ./state { Lesson, Part, Slot, State }
+import ./wall { Now }
+
+// What's left of one teacher's absence on one day: its uncovered lessons that haven't begun. A
+// substitute takes all of it or none.
+data Job { date: Date, teacher: Text, lessons: List<(Slot, Lesson)> } where not lessons.is_empty()
+
+fn job_for(state: State, date: Date, teacher: Str, now: Now) -> Job? {
+  open = lessons.of_absence(state, date, teacher).filter(((_, lesson)) => {
+    lesson.cover is none and not now.has_reached(date, lesson.bell.starts)
+  })
+
+  if open.is_empty() { none } else { Job { date, teacher, lessons: open } }
+}
+
+fn Job.part(self) -> Part {
+  half = @lessons[0].1.bell.half()
+  if @lessons.all(((_, lesson)) => lesson.bell.half() == half) { half } else { :whole }
+}
+
+fn Job.suits(self, state: State, substitute: Str) -> Bool {
+  @lessons.all(((slot, lesson)) => cover.refusal(state, substitute, slot, lesson) is none)
+}
+
+fn jobs_open_to(state: State, substitute: Str, date: Date, now: Now) -> List<Job> {
+  var teachers =
+    state.lessons.all_with_key(it => it.uncovered, date).keys().map(slot => slot.teacher)
+  teachers.dedup()
+  teachers
+    .filter_map(teacher => job_for(state, date, teacher, now))
+    .filter(job => job.suits(state, substitute))
+}
+
+pub data Offer { part: Part, teachers: List<Text>, lessons: List<(Slot, Lesson)> }
+
+// Whole days come first.
+pub fn offers(state: State, substitute: Str, date: Date, now: Now) -> List<Offer> {
+  found = jobs_open_to(state, substitute, date, now).map(job => {
+    Offer { part: job.part(), teachers: [job.teacher], lessons: job.lessons }
+  })
+
+  found.sorted_by(offer => offer.part is not :whole)
+}
+
+// Gives a substitute the teachers' jobs on that date. If it fails, its change has to be discarded.
+pub fn claim_day(edit state: State, substitute: Str, date: Date, teachers: [Text], now: Now) {
+  jobs = teachers.filter_map(teacher => job_to_claim(state, substitute, date, teacher, now))
+  for job in jobs {
+    for (slot, _) in job.lessons { cover.book(edit state, substitute, slot) }
+  }
+}
+
+// Returns none if there's nothing to do, since the teacher has no lessons or they're already
+// theirs.
+fn job_to_claim(state: State, substitute: Str, date: Date, teacher: Str, now: Now) -> Job? {
+  if job_for(state, date, teacher, now) is some(job) { return job }
+  missed = lessons.of_absence(state, date, teacher)
+  if missed.is_empty() or missed.any(((_, lesson)) => lesson.cover?.person == substitute) {
+    return none
+  }
+
+  if missed.any(((_, lesson)) => lesson.cover is not none) { fail cover.taken() }
+  fail error.conflict("the last period has begun", code: "too_late")
+}

@@ -1,0 +1,70 @@
+// Who may cover a lesson. Every way of giving one to somebody goes through `book`.
+import error
+import time { Date }
+import ./calendar
+import ./state { Cover, CoverKind, Lesson, Person, Slot, State }
+import ./stints { Stint }
+
+pub type Refusal = not_eligible | unqualified | same_time | no_time_to_travel
+
+fn Refusal.error(self) -> error.Error {
+  match self {
+    :not_eligible => error.conflict("this person can't cover there", code: "not_eligible")
+    :unqualified => error.conflict("the class needs another credential", code: "unqualified")
+    :same_time => error.conflict("that would be two rooms at once", code: "same_time")
+    :no_time_to_travel => error.conflict("there's no time to travel", code: "no_time_to_travel")
+  }
+}
+
+fn kind_of(person: Person) -> CoverKind? {
+  if person.role is :substitute and not person.has_left { :substitute } else { none }
+}
+
+pub fn held_by(state: State, id: Str, date: Date) -> List<(Slot, Lesson)> {
+  state.lessons.all_with_key(it => it.cover, (id, date)).to_list()
+}
+
+// Returns everywhere else that someone has to be on the slot's day.
+fn other_stints(state: State, id: Str, slot: Slot) -> List<Stint> {
+  own = calendar.meetings(state, id, slot.date)
+    .map(each => Stint { school: each.school, bell: each.bell })
+  covered = held_by(state, id, slot.date).filter(each => each.0 != slot).map(each => each.1.stint())
+  own + covered
+}
+
+// Returns why someone can't cover the lesson, whoever has it now.
+pub fn refusal(state: State, id: Str, slot: Slot, lesson: Lesson) -> Refusal? {
+  person = state.person(id)
+  match kind_of(person) else return :not_eligible {
+    :substitute => if lesson.needs is some(needed) and not person.credentials.has(needed) {
+      return :unqualified
+    }
+  }
+
+  for other in other_stints(state, id, slot) {
+    match stints.clash(state.travel, lesson.stint(), other) {
+      some(:same_time) => return :same_time
+      some(:no_time_to_travel) => return :no_time_to_travel
+      none => {}
+    }
+  }
+
+  none
+}
+
+// Whether whoever has the lesson, if anyone does, can cover it.
+pub fn is_sound(state: State, slot: Slot, lesson: Lesson) -> Bool {
+  cover = lesson.cover else return true
+  kind_of(state.person(cover.person)) == cover.kind
+    and refusal(state, cover.person, slot, lesson) is none
+}
+
+pub fn taken() -> error.Error { error.conflict("somebody has that already", code: "taken") }
+
+pub fn book(edit state: State, id: Str, slot: Slot) {
+  lesson = error.found(state.lessons.get(slot))
+  if lesson.cover is not none { fail taken() }
+  if refusal(state, id, slot, lesson) is some(reason) { fail reason.error() }
+  kind = kind_of(state.person(id)) else panic("someone who wasn't refused is eligible")
+  state.lessons.put(slot, Lesson { ..lesson, cover: Cover { person: id, kind } })
+}
