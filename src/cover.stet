@@ -4,6 +4,7 @@ import time { Date }
 import ./calendar
 import ./state { Cover, CoverKind, Lesson, Person, Slot, State }
 import ./stints { Stint }
+import ./wall { Now }
 
 pub type Refusal = not_eligible | unqualified | same_time | no_time_to_travel
 
@@ -67,4 +68,29 @@ pub fn book(edit state: State, id: Str, slot: Slot) {
   if refusal(state, id, slot, lesson) is some(reason) { fail reason.error() }
   kind = kind_of(state.person(id)) else panic("someone who wasn't refused is eligible")
   state.lessons.put(slot, Lesson { ..lesson, cover: Cover { person: id, kind } })
+}
+
+// Returns the lessons that someone holds and that haven't begun.
+pub fn upcoming(state: State, id: Str, now: Now) -> List<(Slot, Lesson)> {
+  held = state.lessons.all_by(it => it.cover).under(id).from((id, now.date)).to_list()
+  held.filter(((slot, lesson)) => not now.has_reached(slot.date, lesson.bell.starts))
+}
+
+// Returns everyone who holds a lesson at the school, today or later.
+pub fn people_at(state: State, school: Str, now: Now) -> Set<Text> {
+  lessons = state.lessons.all_by(it => it.school).under(school).from((school, now.date)).values()
+  Set.of(lessons.filter_map(lesson => lesson.cover?.person))
+}
+
+// Puts back on the board whatever these people can no longer cover. Call it after changing anything
+// that `refusal` reads. Of two lessons that clash, they keep the earlier.
+pub fn release_unsound(edit state: State, people: Set<Text>, now: Now) {
+  for id in people {
+    held = upcoming(state, id, now).sorted_by(((_, lesson)) => lesson.bell.starts.minute)
+    for (slot, lesson) in reverse held {
+      if not is_sound(state, slot, lesson) {
+        state.lessons.put(slot, Lesson { ..lesson, cover: none })
+      }
+    }
+  }
 }

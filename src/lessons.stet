@@ -2,6 +2,7 @@
 // timetables, and this module keeps them in step with those.
 import time { Date }
 import ./calendar
+import ./cover
 import ./state { max_periods, Lesson, Slot, State }
 import ./wall { Now }
 
@@ -43,9 +44,18 @@ pub fn plan(edit state: State, date: Date, teacher: Str, now: Now) {
   }
 }
 
-// Call this when a teacher's timetable or bells change.
-pub fn plan_from(edit state: State, first: Date, teacher: Str, now: Now) {
-  for (_, date) in state.absences.all().under(teacher).from((teacher, first)).keys() {
-    plan(edit state, date, teacher, now)
+// Call this when these teachers' timetables or bells change.
+pub fn plan_again(edit state: State, teachers: Set<Text>, now: Now) {
+  var affected = copy teachers
+  for teacher in teachers {
+    for (_, date) in state.absences.all().under(teacher).from((teacher, now.date)).keys() {
+      plan(edit state, date, teacher, now)
+      affected.extend(
+        of_absence(state, date, teacher).filter_map(((_, lesson)) => lesson.cover?.person)
+      )
+    }
   }
+
+  // This comes last, since old and new bells may clash with each other.
+  cover.release_unsound(edit state, affected, now)
 }

@@ -9,6 +9,7 @@ import server/password_reset
 import server/saved_state { Tx }
 import server/verbs { Verbs }
 import ./access
+import ./cover
 import ./state { database, Credentials, Label, Name, Person, Role, State }
 
 pub fn add_routes(edit router: http.Router<Text>) {
@@ -106,11 +107,16 @@ fn someone_else(state: State, caller: SignedIn<Text>, id: Str) -> Person {
   person
 }
 
+fn save(edit state: State, id: Str, person: Person, moment: Moment) {
+  state.people.put(id, person)
+  if state.clock(moment) is some(now) { cover.release_unsound(edit state, Set.of([Text(id)]), now) }
+}
+
 fn update(caller: SignedIn<Text>, request: Request, id: Str, details: Details) -> Response {
   database.write(request, caller, (state, tx) => {
     _ = someone_else(state, caller, id)
     person = checked_person(state, details)
-    state.people.put(id, person)
+    save(edit state, id, person, tx.now)
     tx.withhold_stored_responses(id)
     http.json_of(200, reply(id, person))
   })
@@ -119,7 +125,7 @@ fn update(caller: SignedIn<Text>, request: Request, id: Str, details: Details) -
 fn remove(caller: SignedIn<Text>, request: Request, id: Str) -> Response {
   database.write(request, caller, (state, tx) => {
     person = Person { ..someone_else(state, caller, id), has_left: true }
-    state.people.put(id, person)
+    save(edit state, id, person, tx.now)
     members.disable(edit tx, id, members.allowed_by_app(), database)
     http.json_of(200, reply(id, person))
   })

@@ -7,6 +7,7 @@ import server/http { Request, Response, SignedIn }
 import server/verbs { Verbs }
 import ./access
 import ./calendar
+import ./cover
 import ./lessons
 import ./state { database, Bell, Bells, District, Label, Name, School, State }
 import ./wall
@@ -84,10 +85,7 @@ fn set_school(
 
     school = School { name: details.name, periods: details.periods }
     state.schools.put(id, school)
-    for teacher in Set.of(timetables.map(((key, _)) => key.0)) {
-      lessons.plan_from(edit state, now.date, teacher, now)
-    }
-
+    lessons.plan_again(edit state, Set.of(timetables.map(((key, _)) => key.0)), now)
     http.json_of(200, reply(state, id))
   })
 }
@@ -102,12 +100,17 @@ fn set_travel(
   to: Label,
   journey: Journey,
 ) -> Response {
-  database.write(request, caller, (state, _) => {
+  database.write(request, caller, (state, tx) => {
     access.permit(state, caller, :manage)
     for school in [id, to] { _ = error.found(state.schools.get(school)) }
     error.check(id != to, "a journey is between two schools")
     state.travel.put((id, to), journey.minutes)
     state.travel.put((to, id), journey.minutes)
+    now = state.now(tx.now)
+    for school in [id, to] {
+      cover.release_unsound(edit state, cover.people_at(state, school, now), now)
+    }
+
     http.json_of(200, reply(state, id))
   })
 }

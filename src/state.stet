@@ -1,11 +1,11 @@
-// The stored data, and the rules that every change to it has to pass.
+// The stored data. rules.stet says how it may change.
 import error
 import json { Json }
 import time { Date }
 import tzdata
 import server/saved_state { Tx }
 import server/store
-import ./cover
+import ./rules
 import ./stints { Stint }
 import ./wall { Minutes, Now, Time }
 
@@ -131,14 +131,19 @@ pub State is store.Tables
 
 pub const database = saved_state.Database<State>.new()
 
-pub fn State.settings(self) -> District {
-  @district else fail error.conflict("the district has no time zone yet", code: "not_set_up")
+fn not_set_up() -> error.Error {
+  error.conflict("the district has no time zone yet", code: "not_set_up")
 }
 
-pub fn State.now(self, moment: Moment) -> Now {
-  zone = tzdata.load(@settings().time_zone) else panic("a saved time zone is a known one")
+pub fn State.settings(self) -> District { @district else fail not_set_up() }
+
+// Returns none until the district is set up. It has no schools or lessons before that.
+pub fn State.clock(self, moment: Moment) -> Now? {
+  zone = tzdata.load(try @district?.time_zone) else panic("a saved time zone is a known one")
   Now.of(zone.to_local(moment))
 }
+
+pub fn State.now(self, moment: Moment) -> Now { @clock(moment) else fail not_set_up() }
 
 pub fn State.person(self, id: Str) -> Person {
   @people.get(id) else panic("every account has a person, who is never deleted")
@@ -156,19 +161,5 @@ pub fn State.named_school(self, id: Label) -> School {
 pub State is saved_state.Stored {
   keeps_members = true
 
-  fn rules(before: State, after: State, edit tx: Tx) {
-    // A new table won't compile until it's listed here.
-    State { district: _, schools: _, travel: _, people, timetables: _, absences: _, lessons } =
-      after
-
-    // Statements name people long after they have left.
-    people_stay = people.all_changes(before.people, (_, _, person) => person is not none)
-    tx.guard_rule("nobody is deleted", people_stay)
-
-    is_sound = lessons.all_changes(before.lessons, (slot, _, new) => {
-      cover.is_sound(after, slot, new else return true)
-    })
-
-    tx.guard_rule("a lesson is only given to someone who can cover it", is_sound)
-  }
+  fn rules(before: State, after: State, edit tx: Tx) { rules.check(before, after, edit tx) }
 }

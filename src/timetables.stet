@@ -52,7 +52,7 @@ fn set(caller: SignedIn<Text>, request: Request, id: Str, new: NewTimetable) -> 
 
     classes = new.classes.sorted_by(class => (class.weekday, class.period))
     state.timetables.put((id, from), Timetable { school: new.school, classes })
-    lessons.plan_from(edit state, from, id, now)
+    lessons.plan_again(edit state, Set.of([Text(id)]), now)
     http.json_of(200, TimetableReply { from, school: new.school, classes })
   })
 }

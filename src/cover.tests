@@ -1,0 +1,72 @@
+import server/scenarios
+import ./scenes {
+  at, claim_job, four_periods, hire_substitute, hire_teacher, open_district, out, set_travel,
+  timetable, uncovered, with_server,
+}
+
+with scenarios
+
+test "a longer journey releases the lessons that can no longer be reached" {
+  with_server(() => {
+    office = open_district()
+    (tom, ted) =
+      (hire_teacher(office, "tom", "north", [2]), hire_teacher(office, "ted", "south", [3, 4]))
+    sue = hire_substitute(office, "sue")
+    set_travel(office, 30)
+    for teacher in [tom, ted] {
+      out(teacher)
+      _ = claim_job(sue, [teacher])
+    }
+
+    at("2027-03-01", "10:30")
+    set_travel(office, 31)
+    expect uncovered(office, "south") == "ted 3" and uncovered(office, "north") == ""
+  })
+}
+
+test "new bells release a lesson that now clashes, and keep the rest" {
+  with_server(() => {
+    office = open_district()
+    (tom, ted) =
+      (hire_teacher(office, "tom", "north", [1, 2]), hire_teacher(office, "ted", "south", [3]))
+    sue = hire_substitute(office, "sue")
+    set_travel(office, 30)
+    for teacher in [tom, ted] {
+      out(teacher)
+      _ = claim_job(sue, [teacher])
+    }
+
+    expect office.api.put("/schools/north", four_periods.replace("11:30", "11:31")).status() == 200
+    expect uncovered(office, "south") == "ted 3" and uncovered(office, "north") == ""
+  })
+}
+
+test "a class that now needs another credential loses its substitute" {
+  with_server(() => {
+    office = open_district()
+    (tom, sue) = (hire_teacher(office, "tom", "north", [1]), hire_substitute(office, "sue"))
+    out(tom, through: "2027-03-02")
+    _ = claim_job(sue, [tom], through: "2027-03-02")
+    art = timetable("north", [1], needs: "art", from: "2027-03-02")
+    expect office.api.post("/teachers/{tom.id}/timetables", art).status() == 200
+    expect uncovered(office) == "" and uncovered(office, "north", "2027-03-02") == "tom 1"
+  })
+}
+
+test "someone who leaves, or loses a credential or their role, keeps only what has begun" {
+  with_server(() => {
+    office = open_district()
+    (tom, sue) = (hire_teacher(office, "tom", "north", [1, 2]), hire_substitute(office, "sue"))
+    out(tom)
+    _ = claim_job(sue, [tom])
+    at("2027-03-01", "08:00")
+    (method, body) = each(
+      ("DELETE", ""),
+      ("PUT", `{"name":"Sue","role":"substitute"}`),
+      ("PUT", `{"name":"Sue","role":"teacher"}`),
+    )
+
+    expect office.api.call(method, "/people/{sue.id}", body).status() == 200
+    expect uncovered(office) == "tom 2"
+  })
+}

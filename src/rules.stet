@@ -1,0 +1,60 @@
+// The rules that every change has to pass, whichever route or job makes it. If one is broken,
+// nothing is saved.
+import server/saved_state { Tx }
+import server/store
+import ./cover
+import ./state { State }
+import ./wall { Now }
+
+pub fn check(before: State, after: State, edit tx: Tx) {
+  // A new table won't compile until it's listed here.
+  State { district: _, schools: _, travel: _, people, timetables: _, absences: _, lessons } = after
+
+  // Statements name people long after they have left.
+  people_stay = people.all_changes(before.people, (_, _, person) => person is not none)
+  tx.guard_rule("nobody is deleted", people_stay)
+
+  is_sound = lessons.all_changes(before.lessons, (slot, _, new) => {
+    cover.is_sound(after, slot, new else return true)
+  })
+
+  tx.guard_rule("a lesson is only given to someone who can cover it", is_sound)
+
+  now = after.clock(tx.now) else return
+  stays_sound = affected_people(before, after, now).all(id => {
+    cover.upcoming(after, id, now).all(((slot, lesson)) => cover.is_sound(after, slot, lesson))
+  })
+
+  tx.guard_rule("nobody keeps a lesson that they can no longer cover", stays_sound)
+}
+
+// Returns those whose lessons a change may have made impossible, without touching the lessons.
+fn affected_people(before: State, after: State, now: Now) -> Set<Text> {
+  var people = Set<Text>()
+  people.extend(changed_keys(before.people, after.people))
+  for (teacher, _) in changed_keys(before.timetables, after.timetables) { people.add(teacher) }
+  for (school, _) in changed_keys(before.travel, after.travel) {
+    people.add_all(cover.people_at(after, school, now))
+  }
+
+  for school in changed_keys(before.schools, after.schools) {
+    for (teacher, _) in after.timetables.all_with_key(it => it.school, school).keys() {
+      people.add(teacher)
+    }
+  }
+
+  people
+}
+
+fn changed_keys<K: store.SavedKey, V: Copy + Owned + Equal, By: store.Indexes<K, V>>(
+  before: store.Table<K, V, store.InMemory, By>,
+  after: store.Table<K, V, store.InMemory, By>,
+) -> List<K> {
+  var keys = List<K>()
+  _ = after.all_changes(before, (key, _, _) => {
+    keys.push(key)
+    true
+  })
+
+  keys
+}
