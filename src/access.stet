@@ -6,12 +6,12 @@ import ./state { Label, Person, Role, State }
 // Who is asking. It's looked up inside each read or change, so a new role applies at once.
 pub check Viewer { pub readonly id: Text, person: Person }
 
-pub type Action = manage | list_people | claim_jobs
+pub type Action = manage | list_people | claim_jobs | decline
 
 table may(role: Role, action: Action) -> Bool {
   :office     | :manage or :list_people => true
   :payroll    | :list_people            => true
-  :substitute | :claim_jobs             => true
+  :substitute | :claim_jobs or :decline => true
   _           | _                       => false
 }
 

@@ -70,6 +70,10 @@ pub fn book(edit state: State, id: Str, slot: Slot) {
   state.lessons.put(slot, Lesson { ..lesson, cover: Cover { person: id, kind } })
 }
 
+pub fn release(edit state: State, slot: Slot) {
+  _ = state.lessons.update(slot, lesson => { lesson.cover = none })
+}
+
 // Returns the lessons that someone holds and that haven't begun.
 pub fn upcoming(state: State, id: Str, now: Now) -> List<(Slot, Lesson)> {
   held = state.lessons.all_by(it => it.cover).under(id).from((id, now.date)).to_list()
@@ -88,9 +92,7 @@ pub fn release_unsound(edit state: State, people: Set<Text>, now: Now) {
   for id in people {
     held = upcoming(state, id, now).sorted_by(((_, lesson)) => lesson.bell.starts.minute)
     for (slot, lesson) in reverse held {
-      if not is_sound(state, slot, lesson) {
-        state.lessons.put(slot, Lesson { ..lesson, cover: none })
-      }
+      if not is_sound(state, slot, lesson) { release(edit state, slot) }
     }
   }
 }

@@ -59,3 +59,21 @@ pub fn plan_again(edit state: State, teachers: Set<Text>, now: Now) {
   // This comes last, since old and new bells may clash with each other.
   cover.release_unsound(edit state, affected, now)
 }
+
+// Returns the teacher's last day with classes before this one, whether or not they were out.
+pub fn previous_teaching_day(state: State, teacher: Str, date: Date) -> Date? {
+  var day = date
+  loop {
+    day = try day.plus_days(-1)
+    if calendar.timetable_on(state, teacher, day) is none { return none }
+    has_classes = not calendar.meetings(state, teacher, day).is_empty()
+      or not of_absence(state, day, teacher).is_empty()
+    if has_classes { return day }
+  }
+}
+
+// Returns the substitutes who have any of the teacher's periods on that day.
+pub fn substitutes(state: State, date: Date, teacher: Str) -> Set<Text> {
+  covers = of_absence(state, date, teacher).filter_map(((_, lesson)) => lesson.cover)
+  Set.of(covers.map(each => each.person))
+}

@@ -141,3 +141,9 @@ pub fn claim_job(
     .put("through", through else from)
   outcome(substitute.api.post("/claims", body.finish()))
 }
+
+pub fn decline(user: User, teacher: User, date: Str = "2027-03-01") -> Text {
+  outcome(
+    user.api.post("/declines", json.object().put("teacher", teacher.id).put("from", date).finish())
+  )
+}

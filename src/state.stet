@@ -83,7 +83,8 @@ pub fn Bell.half(self) -> Part {
 
 pub fn Part.includes(self, bell: Bell) -> Bool { self is :whole or self == bell.half() }
 
-pub data Absence { part: Part }
+// `declined` lists the substitutes for whom it isn't to be held.
+pub data Absence { part: Part, declined: List<Text> = [] }
 
 // Which period of whose day a lesson is.
 pub data Slot { date: Date, teacher: Text, period: Period }

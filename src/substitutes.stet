@@ -1,4 +1,4 @@
-// Finding and claiming jobs.
+// Finding, claiming and declining jobs.
 import error
 import json { Json }
 import time { Date }
@@ -9,15 +9,21 @@ import ./board
 import ./cover
 import ./dates { Day, Range }
 import ./replies { LessonReply, Lessons }
-import ./state { database, Part }
+import ./state { database, Part, Slot }
 
 pub fn add_routes(edit router: http.Router<Text>) {
   router.read("GET /jobs", list_jobs)
   router.write("POST /claims", claim_jobs)
+  router.write("POST /declines", decline)
   router.read("GET /me/lessons", list_own)
 }
 
-data JobReply is Json { part: Part, teachers: List<Text>, lessons: List<LessonReply> }
+data JobReply is Json {
+  part: Part,
+  had_class: Bool,
+  teachers: List<Text>,
+  lessons: List<LessonReply>,
+}
 
 // `next` is the next day on which any lesson is uncovered.
 data JobsReply is Json { date: Date, jobs: List<JobReply>, next: Date? }
@@ -30,6 +36,7 @@ fn list_jobs(caller: SignedIn<Text>, request: Request, day: Day) -> JobsReply {
     date = day.date else now.date
     jobs = board.offers(state, caller.id, date, now).map(offer => JobReply {
       part: offer.part,
+      had_class: offer.had_class,
       teachers: offer.teachers,
       lessons: replies.lesson_list(state, offer.lessons),
     })
@@ -60,6 +67,21 @@ fn claim_jobs(caller: SignedIn<Text>, request: Request, wanted: Claim) -> Respon
     }
 
     http.json_of(201, replies.lessons(state, held))
+  })
+}
+
+data Decline is Json { teacher: Text, from: Date, through: Date? }
+
+fn decline(caller: SignedIn<Text>, request: Request, unwanted: Decline) -> Response {
+  database.write(request, caller, (state, tx) => {
+    access.permit(state, caller, :decline)
+    now = state.now(tx.now)
+    var released = List<Slot>()
+    for date in dates.upcoming_weekdays(unwanted.from, unwanted.through, now) {
+      released += board.decline_day(edit state, caller.id, date, unwanted.teacher, now)
+    }
+
+    http.json_of(200, replies.lessons(state, state.lessons.get_all(released)))
   })
 }
 

@@ -1,0 +1,14 @@
+// How an unfilled absence is offered as its school's first bell gets nearer.
+import time { Date }
+import ./state { Label, State }
+import ./wall { Now }
+
+pub type Stage =
+  | held  // for whoever had the class yesterday, if anyone did
+  | open  // to every substitute whom it suits
+
+pub fn stage(state: State, school: Label, date: Date, now: Now) -> Stage {
+  district = state.district else panic("a district with schools is set up")
+  minutes_left = now.minutes_until(date, state.school(school).periods[0].starts)
+  if minutes_left > district.hold_minutes { :held } else { :open }
+}
