@@ -5,7 +5,8 @@ import time { Date }
 import ./cover
 import ./lessons
 import ./stages { Stage }
-import ./state { Lesson, Part, Slot, State }
+import ./state { Label, Lesson, Part, Slot, State }
+import ./stints
 import ./wall { Now }
 
 // What's left of one teacher's absence on one day: its uncovered lessons that haven't begun. A
@@ -20,6 +21,8 @@ fn job_for(state: State, date: Date, teacher: Str, now: Now) -> Job? {
   if open.is_empty() { none } else { Job { date, teacher, lessons: open } }
 }
 
+fn Job.school(self) -> Label { @lessons[0].1.school }
+
 fn Job.part(self) -> Part {
   half = @lessons[0].1.bell.half()
   if @lessons.all(((_, lesson)) => lesson.bell.half() == half) { half } else { :whole }
@@ -29,9 +32,7 @@ fn Job.suits(self, state: State, substitute: Str) -> Bool {
   @lessons.all(((slot, lesson)) => cover.refusal(state, substitute, slot, lesson) is none)
 }
 
-fn Job.stage(self, state: State, now: Now) -> Stage {
-  stages.stage(state, @lessons[0].1.school, @date, now)
-}
+fn Job.stage(self, state: State, now: Now) -> Stage { stages.stage(state, @school(), @date, now) }
 
 // Returns the substitutes who had the class yesterday or have part of its day, and who could still
 // take this job. Holding it for anyone else would only leave it unfilled.
@@ -61,14 +62,52 @@ fn jobs_open_to(state: State, substitute: Str, date: Date, now: Now) -> List<Job
   jobs.filter(job => job.suits(state, substitute) and not job.is_held_from(state, substitute, now))
 }
 
+// Whether the two are a morning and an afternoon that one person can get between.
+fn Job.goes_with(self, state: State, other: Job) -> Bool {
+  (@part(), other.part()) is (:morning, :afternoon) | (:afternoon, :morning)
+    and @lessons.all(((_, ours)) => other.lessons.all(((_, theirs)) => {
+      stints.clash(state.travel, ours.stint(), theirs.stint()) is none
+    }))
+}
+
+fn Job.must_combine(self, state: State, now: Now) -> Bool {
+  @part() is not :whole and @stage(state, now) is :combined
+}
+
+// Returns the nearest of the jobs that makes a whole day with this one.
+fn Job.partner(self, state: State, among: [Job]) -> Job? {
+  among.filter(other => @goes_with(state, other)).min_by(other => {
+    if other.school() == @school() { return 0 }
+    state.travel.get((@school(), other.school())) else panic("they go together, so there's a way")
+  })
+}
+
 pub data Offer { part: Part, had_class: Bool, teachers: List<Text>, lessons: List<(Slot, Lesson)> }
 
-// The substitute's own classes come first, and then whole days.
+// `jobs` is one job, or a morning and then an afternoon.
+fn offer_of(state: State, substitute: Str, jobs: [Job]) -> Offer {
+  Offer {
+    part: if jobs is [job] { job.part() } else { :whole },
+    had_class: jobs.any(job => job.preferred(state).has(substitute)),
+    teachers: jobs.map(job => job.teacher),
+    lessons: jobs.flat_map(job => job.lessons),
+  }
+}
+
+// The substitute's own classes come first, and then whole days. Halves are combined for each
+// substitute apart, so that nobody is offered a pair of which only one half suits them.
 pub fn offers(state: State, substitute: Str, date: Date, now: Now) -> List<Offer> {
-  found = jobs_open_to(state, substitute, date, now).map(job => {
-    had_class = job.preferred(state).has(substitute)
-    Offer { part: job.part(), had_class, teachers: [job.teacher], lessons: job.lessons }
-  })
+  jobs = jobs_open_to(state, substitute, date, now)
+  var found = List<Offer>(), listed = Set<List<Text>>()
+  for job in jobs {
+    var together: List<Job> = [job]
+    if job.must_combine(state, now) and job.partner(state, jobs) is some(partner) {
+      together.insert(if job.part() is :morning { 1 } else { 0 }, partner)
+    }
+
+    offer = offer_of(state, substitute, together)
+    if listed.add(offer.teachers) { found.push(offer) }
+  }
 
   found.sorted_by(offer => (not offer.had_class, offer.part is not :whole))
 }
@@ -78,6 +117,16 @@ pub fn claim_day(edit state: State, substitute: Str, date: Date, teachers: [Text
   jobs = teachers.filter_map(teacher => job_to_claim(state, substitute, date, teacher, now))
   if jobs.any(job => job.is_held_from(state, substitute, now)) {
     fail error.conflict("it's held for whoever had the class yesterday", code: "held")
+  }
+
+  // Any partner will do, since the one on offer changes as other substitutes claim theirs.
+  for job in jobs.filter(
+    each => each.must_combine(state, now) and each.partner(state, jobs) is none
+  ) {
+    if job.suits(state, substitute)
+        and job.partner(state, jobs_open_to(state, substitute, date, now)) is not none {
+      fail error.conflict("this half day is now offered as part of a whole one", code: "combined")
+    }
   }
 
   for job in jobs {

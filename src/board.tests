@@ -1,7 +1,7 @@
 import server/scenarios
 import ./scenes {
-  at, claim_job, decline, hire_substitute, hire_teacher, jobs, open_district, out, timetable,
-  uncovered, with_server,
+  at, claim_job, decline, hire_substitute, hire_teacher, jobs, open_district, out, set_travel,
+  timetable, uncovered, with_server,
 }
 
 with scenarios
@@ -76,5 +76,66 @@ test "a substitute can give back the periods that haven't begun, and nobody else
     expect decline(sid, tom) == "" and uncovered(office) == ""
     expect decline(sue, tom) == "tom 2" and uncovered(office) == "tom 2"
     expect claim_job(sid, [tom]) == "tom 2"
+  })
+}
+
+test "an hour before the bell, a morning and an afternoon become one job" {
+  with_server(() => {
+    office = open_district()
+    (tom, tia) = (
+      hire_teacher(office, "tom", "north", [1, 2, 3]),
+      hire_teacher(office, "tia", "north", [2, 3, 4]),
+    )
+    sue = hire_substitute(office, "sue")
+    out(tom, part: "morning")
+    out(tia, part: "afternoon")
+    at("2027-03-01", "06:59")
+    expect jobs(sue).split_text("; ").list().sorted()
+      == ["afternoon: tia 3, tia 4", "morning: tom 1, tom 2"]
+
+    at("2027-03-01", "07:00")
+    expect jobs(sue) == "whole: tom 1, tom 2, tia 3, tia 4"
+    expect claim_job(sue, [tom]) == "combined" and claim_job(sue, [tia]) == "combined"
+    expect claim_job(sue, [tom, tom]) == "bad_request"
+    expect claim_job(sue, [tom, tia]) == "tom 1, tom 2, tia 3, tia 4"
+  })
+}
+
+test "halves are only combined if the substitute can teach both and travel between them" {
+  with_server(() => {
+    office = open_district()
+    (tom, ted) =
+      (hire_teacher(office, "tom", "north", [2]), hire_teacher(office, "ted", "south", [3]))
+    tia = hire_teacher(office, "tia", "north", [3], needs: "art")
+    sue = hire_substitute(office, "sue")
+    for teacher in [tom, ted, tia] { out(teacher) }
+    at("2027-03-01", "07:00")
+    set_travel(office, 30)
+    expect jobs(sue) == "whole: tom 2, ted 3"
+
+    set_travel(office, 31)
+    expect not jobs(sue).contains("whole")
+    expect claim_job(sue, [tom, ted]) == "no_time_to_travel"
+    expect claim_job(sue, [tom]) == "tom 2"
+  })
+}
+
+test "a half day goes with the nearest other, and a pair is claimed whole or not at all" {
+  with_server(() => {
+    office = open_district()
+    (tom, tia) =
+      (hire_teacher(office, "tom", "north", [1]), hire_teacher(office, "tia", "north", [4]))
+    (ted, tex) =
+      (hire_teacher(office, "ted", "south", [1]), hire_teacher(office, "tex", "south", [4]))
+    (sue, sid) = (hire_substitute(office, "sue"), hire_substitute(office, "sid"))
+    for teacher in [tom, tia, ted, tex] { out(teacher) }
+    set_travel(office, 10)
+    at("2027-03-01", "07:00")
+    expect jobs(sue).split_text("; ").list().sorted()
+      == ["whole: ted 1, tex 4", "whole: tom 1, tia 4"]
+
+    expect claim_job(sid, [ted, tia]) == "ted 1, tia 4"
+    expect claim_job(sue, [tom, tia]) == "taken" and uncovered(office) == "tom 1"
+    expect jobs(sue) == "whole: tom 1, tex 4"
   })
 }

@@ -4,11 +4,13 @@ import ./state { Label, State }
 import ./wall { Now }
 
 pub type Stage =
-  | held  // for whoever had the class yesterday, if anyone did
-  | open  // to every substitute whom it suits
+  | held      // for whoever had the class yesterday, if anyone did
+  | open      // to every substitute whom it suits
+  | combined  // and a half day only with another half, if there is one to go with it
 
 pub fn stage(state: State, school: Label, date: Date, now: Now) -> Stage {
   district = state.district else panic("a district with schools is set up")
   minutes_left = now.minutes_until(date, state.school(school).periods[0].starts)
-  if minutes_left > district.hold_minutes { :held } else { :open }
+  if minutes_left > district.hold_minutes { return :held }
+  if minutes_left > district.combine_minutes { :open } else { :combined }
 }

@@ -46,7 +46,9 @@ fn list_jobs(caller: SignedIn<Text>, request: Request, day: Day) -> JobsReply {
   })
 }
 
-type Teachers = List<Text> where it.size == 1, "must be one teacher"
+type Teachers = List<Text>
+  where it.size == 1 or (it.size == 2 and it[0] != it[1]), "must be one teacher or two"
+
 data Claim is Json { teachers: Teachers, from: Date, through: Date? }
 
 // Claims every day of the range on which the teachers are out, or else none of them.
