@@ -6,6 +6,7 @@ import server/http { Request, Response, SignedIn }
 import server/verbs { Verbs }
 import ./access
 import ./calendar
+import ./cover
 import ./dates { Range }
 import ./lessons
 import ./replies { LessonReply }
@@ -79,6 +80,7 @@ fn report(caller: SignedIn<Text>, request: Request, id: Str, new: NewAbsence) ->
       lessons.plan(edit state, date, id, now)
     }
 
+    cover.release_unsound(edit state, Set.of([Text(id)]), now)
     http.json_of(201, reply(state, id, days))
   })
 }

@@ -6,19 +6,25 @@ import ./state { Cover, CoverKind, Lesson, Person, Slot, State }
 import ./stints { Stint }
 import ./wall { Now }
 
-pub type Refusal = not_eligible | unqualified | same_time | no_time_to_travel
+pub type Refusal = not_eligible | unqualified | away | same_time | no_time_to_travel
 
 fn Refusal.error(self) -> error.Error {
   match self {
     :not_eligible => error.conflict("this person can't cover there", code: "not_eligible")
     :unqualified => error.conflict("the class needs another credential", code: "unqualified")
+    :away => error.conflict("this person is out then", code: "away")
     :same_time => error.conflict("that would be two rooms at once", code: "same_time")
     :no_time_to_travel => error.conflict("there's no time to travel", code: "no_time_to_travel")
   }
 }
 
 fn kind_of(person: Person) -> CoverKind? {
-  if person.role is :substitute and not person.has_left { :substitute } else { none }
+  if person.has_left { return none }
+  match person.role {
+    :substitute => :substitute
+    :teacher => :colleague
+    :office | :payroll | :principal => none
+  }
 }
 
 pub fn held_by(state: State, id: Str, date: Date) -> List<(Slot, Lesson)> {
@@ -40,6 +46,13 @@ pub fn refusal(state: State, id: Str, slot: Slot, lesson: Lesson) -> Refusal? {
     :substitute => if lesson.needs is some(needed) and not person.credentials.has(needed) {
       return :unqualified
     }
+    :colleague => if calendar.timetable_on(state, id, slot.date)?.school != lesson.school {
+      return :not_eligible
+    }
+  }
+
+  if state.absences.get((id, slot.date)) is some(absence) and absence.part.includes(lesson.bell) {
+    return :away
   }
 
   for other in other_stints(state, id, slot) {

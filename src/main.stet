@@ -15,6 +15,7 @@ import ./timetables
 import ./absences
 import ./principals
 import ./substitutes
+import ./colleagues
 import ./state { database, Person }
 
 fn add_routes(edit router: http.Router<Text>) {
@@ -25,6 +26,7 @@ fn add_routes(edit router: http.Router<Text>) {
   absences.add_routes(edit router)
   principals.add_routes(edit router)
   substitutes.add_routes(edit router)
+  colleagues.add_routes(edit router)
   router.health("/healthz", () => true)
 }
 

@@ -33,6 +33,7 @@ fn affected_people(before: State, after: State, now: Now) -> Set<Text> {
   var people = Set<Text>()
   people.extend(changed_keys(before.people, after.people))
   for (teacher, _) in changed_keys(before.timetables, after.timetables) { people.add(teacher) }
+  for (teacher, _) in changed_keys(before.absences, after.absences) { people.add(teacher) }
   for (school, _) in changed_keys(before.travel, after.travel) {
     people.add_all(cover.people_at(after, school, now))
   }

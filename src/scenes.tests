@@ -147,3 +147,7 @@ pub fn decline(user: User, teacher: User, date: Str = "2027-03-01") -> Text {
     user.api.post("/declines", json.object().put("teacher", teacher.id).put("from", date).finish())
   )
 }
+
+pub fn accept(colleague: User, teacher: User, period: Int, date: Str = "2027-03-01") -> Text {
+  outcome(colleague.api.post("/lessons/{date}/{teacher.id}/{period}/accept", ""))
+}

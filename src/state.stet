@@ -90,7 +90,7 @@ pub data Absence { part: Part, declined: List<Text> = [] }
 pub data Slot { date: Date, teacher: Text, period: Period }
 pub Slot is Ordered
 
-pub type CoverKind = substitute
+pub type CoverKind = substitute | colleague
 pub data Cover { person: Text, kind: CoverKind }
 
 // A period that its teacher is out for. It has room for one cover, so it can't be given out twice.
