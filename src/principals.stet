@@ -1,23 +1,91 @@
-// What a principal sees of their school's day.
+// A principal sees their school's uncovered classes, and corrects the record of who covered what.
 import error
-import server/http { Request, SignedIn }
+import json { Json }
+import time { Date }
+import server/http { Request, Response, SignedIn }
 import server/verbs { Verbs }
 import ./access
+import ./cover
 import ./dates { Day }
 import ./replies { Lessons }
-import ./state { database, Label }
+import ./stages
+import ./state { database, Label, Lesson, Period, Slot, State }
 
 pub fn add_routes(edit router: http.Router<Text>) {
+  router.read("GET /schools/:id/lessons", list_all)
   router.read("GET /schools/:id/uncovered", list_uncovered)
+  router.write("PUT /lessons/:date/:teacher/:period/cover", record_cover)
+  router.write("DELETE /lessons/:date/:teacher/:period/cover", remove_cover)
+}
+
+fn list(
+  caller: SignedIn<Text>,
+  request: Request,
+  school: Label,
+  day: Day,
+  only_uncovered: Bool,
+) -> Lessons {
+  moment = Clock.now()
+  database.read(request, state => {
+    access.permit_at_school(state, caller, school)
+    _ = error.found(state.schools.get(school))
+    date = day.date else state.now(moment).date
+    all = state.lessons.all_with_key(it => it.school, (school, date)).to_list()
+    replies.lessons(state, all.filter(((_, lesson)) => lesson.cover is none or not only_uncovered))
+  })
+}
+
+fn list_all(caller: SignedIn<Text>, request: Request, id: Label, day: Day) -> Lessons {
+  list(caller, request, id, day, only_uncovered: false)
 }
 
 fn list_uncovered(caller: SignedIn<Text>, request: Request, id: Label, day: Day) -> Lessons {
-  moment = Clock.now()
-  database.read(request, state => {
-    access.permit_at_school(state, caller, id)
-    _ = error.found(state.schools.get(id))
-    date = day.date else state.now(moment).date
-    all = state.lessons.all_with_key(it => it.school, (id, date)).to_list()
-    replies.lessons(state, all.filter(((_, lesson)) => lesson.cover is none))
+  list(caller, request, id, day, only_uncovered: true)
+}
+
+fn lesson_to_correct(state: State, caller: SignedIn<Text>, slot: Slot) -> Lesson {
+  access.permit(state, caller, :correct_cover)
+  lesson = error.found(state.lessons.get(slot))
+  access.permit_at_school(state, caller, lesson.school)
+  lesson
+}
+
+data NewCover is Json { person: Text }
+
+// For someone who stepped in without going through the board, so that they're paid.
+fn record_cover(
+  caller: SignedIn<Text>,
+  request: Request,
+  date: Date,
+  teacher: Str,
+  period: Period,
+  new: NewCover,
+) -> Response {
+  database.write(request, caller, (state, tx) => {
+    slot = Slot { date, teacher, period }
+    lesson = lesson_to_correct(state, caller, slot)
+    _ = error.check_field("person", state.people.get(new.person), "isn't a known person")
+    if stages.stage(state, lesson.school, date, state.now(tx.now)) is not :split {
+      fail error.conflict("substitutes are still being offered the day", code: "too_early")
+    }
+
+    if lesson.cover?.person != new.person { cover.book(edit state, new.person, slot) }
+    http.json_of(200, replies.lessons(state, state.lessons.get_all([slot])))
+  })
+}
+
+// For someone who didn't come, so that they aren't paid.
+fn remove_cover(
+  caller: SignedIn<Text>,
+  request: Request,
+  date: Date,
+  teacher: Str,
+  period: Period,
+) -> Response {
+  database.write(request, caller, (state, _) => {
+    slot = Slot { date, teacher, period }
+    _ = lesson_to_correct(state, caller, slot)
+    cover.release(edit state, slot)
+    http.json_of(200, replies.lessons(state, state.lessons.get_all([slot])))
   })
 }

@@ -151,3 +151,18 @@ pub fn decline(user: User, teacher: User, date: Str = "2027-03-01") -> Text {
 pub fn accept(colleague: User, teacher: User, period: Int, date: Str = "2027-03-01") -> Text {
   outcome(colleague.api.post("/lessons/{date}/{teacher.id}/{period}/accept", ""))
 }
+
+pub fn record(
+  principal: User,
+  teacher: User,
+  period: Int,
+  person: User,
+  date: Str = "2027-03-01",
+) -> Text {
+  body = json.object().put("person", person.id).finish()
+  outcome(principal.api.put("/lessons/{date}/{teacher.id}/{period}/cover", body))
+}
+
+pub fn strike_off(principal: User, teacher: User, period: Int, date: Str = "2027-03-01") -> Text {
+  outcome(principal.api.delete("/lessons/{date}/{teacher.id}/{period}/cover"))
+}
