@@ -18,6 +18,11 @@ pub data Meeting { school: Label, bell: Bell, class: Class }
 
 pub fn meetings(state: State, teacher: Str, date: Date) -> List<Meeting> {
   timetable = timetable_on(state, teacher, date) else return []
+  if state.closures.get(date) is some(closure)
+      and (closure.whole_district or closure.schools.has(timetable.school)) {
+    return []
+  }
+
   bells = state.school(timetable.school).periods
   timetable.classes.filter(class => class.weekday == date.weekday()).filter_map(class => {
     // Only a timetable that has ended can name a period that the school no longer has.

@@ -99,6 +99,14 @@ pub fn people_at(state: State, school: Str, now: Now) -> Set<Text> {
   Set.of(lessons.filter_map(lesson => lesson.cover?.person))
 }
 
+// Returns everyone who holds a lesson on that date, once for each lesson.
+pub fn people_on(state: State, date: Date) -> List<Text> {
+  lessons = state.schools.all()
+    .keys()
+    .flat_map(school => state.lessons.all_with_key(it => it.school, (school, date)).values())
+  lessons.filter_map(lesson => lesson.cover?.person)
+}
+
 // Puts back on the board whatever these people can no longer cover. Call it after changing anything
 // that `refusal` reads. Of two lessons that clash, they keep the earlier.
 pub fn release_unsound(edit state: State, people: Set<Text>, now: Now) {

@@ -1,5 +1,5 @@
-// Lessons are the periods that absent teachers leave behind. They follow from the absences and the
-// timetables, and this module keeps them in step with those.
+// Lessons are the periods that absent teachers leave behind. They follow from the absences, the
+// timetables and the closures, and this module keeps them in step with those.
 import time { Date }
 import ./calendar
 import ./cover

@@ -16,6 +16,7 @@ import ./absences
 import ./principals
 import ./substitutes
 import ./colleagues
+import ./closures
 import ./state { database, Person }
 
 fn add_routes(edit router: http.Router<Text>) {
@@ -27,6 +28,7 @@ fn add_routes(edit router: http.Router<Text>) {
   principals.add_routes(edit router)
   substitutes.add_routes(edit router)
   colleagues.add_routes(edit router)
+  closures.add_routes(edit router)
   router.health("/healthz", () => true)
 }
 

@@ -8,7 +8,16 @@ import ./wall { Now }
 
 pub fn check(before: State, after: State, edit tx: Tx) {
   // A new table won't compile until it's listed here.
-  State { district: _, schools: _, travel: _, people, timetables: _, absences: _, lessons } = after
+  State {
+    district: _,
+    schools: _,
+    travel: _,
+    closures: _,
+    people,
+    timetables: _,
+    absences: _,
+    lessons,
+  } = after
 
   // Statements name people long after they have left.
   people_stay = people.all_changes(before.people, (_, _, person) => person is not none)
@@ -36,6 +45,10 @@ fn affected_people(before: State, after: State, now: Now) -> Set<Text> {
   for (teacher, _) in changed_keys(before.absences, after.absences) { people.add(teacher) }
   for (school, _) in changed_keys(before.travel, after.travel) {
     people.add_all(cover.people_at(after, school, now))
+  }
+
+  for date in changed_keys(before.closures, after.closures) {
+    people.extend(cover.people_on(after, date))
   }
 
   for school in changed_keys(before.schools, after.schools) {

@@ -59,6 +59,9 @@ pub data School { name: Name, periods: Bells }
 // By the school left and the school reached.
 pub type TravelTimes = store.Table<(Label, Label), Minutes>
 
+// What's shut on one day.
+pub data Closure { whole_district: Bool = false, schools: List<Label> = [] }
+
 pub type Period = Int where 1 <= it <= max_periods
 pub type Weekday = Int where 1 <= it <= 5  // Monday to Friday
 
@@ -85,6 +88,11 @@ pub fn Part.includes(self, bell: Bell) -> Bool { self is :whole or self == bell.
 
 // `declined` lists the substitutes for whom it isn't to be held.
 pub data Absence { part: Part, declined: List<Text> = [] }
+pub data AbsenceIndexes { date: store.Index<Date> }
+
+pub AbsenceIndexes is store.Indexes<(Text, Date), Absence> {
+  fn add_keys(edit self, key: (Text, Date), _absence: Absence) { @date.add(key.1) }
+}
 
 // Which period of whose day a lesson is.
 pub data Slot { date: Date, teacher: Text, period: Period }
@@ -118,13 +126,16 @@ pub type State {
   pub district: District? = none,
   pub schools: store.Table<Label, School> = store.Table(),
   pub travel: TravelTimes = store.Table(),
+  pub closures: store.Table<Date, Closure> = store.Table(),
   pub people: store.Table<Text, Person> = store.Table(),  // by the id of their account
 
   // by teacher and first day
   pub timetables: store.Table<(Text, Date), Timetable, store.InMemory, TimetableIndexes> =
     store.Table(),
 
-  pub absences: store.Table<(Text, Date), Absence> = store.Table(),  // by teacher and day
+  // by teacher and day
+  pub absences: store.Table<(Text, Date), Absence, store.InMemory, AbsenceIndexes> = store.Table(),
+
   pub lessons: store.Table<Slot, Lesson, store.InMemory, LessonIndexes> = store.Table(),
 }
 

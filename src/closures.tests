@@ -1,0 +1,44 @@
+import server/scenarios
+import ./scenes {
+  at, claim_job, hire_substitute, hire_teacher, open_district, out, periods, uncovered, with_server,
+}
+
+with scenarios
+
+test "a closed school has nothing to cover until it opens again" {
+  with_server(() => {
+    office = open_district()
+    out(hire_teacher(office, "tom", "north", [1]))
+    out(hire_teacher(office, "ted", "south", [1]))
+    expect office.api.post("/closures", `{"from":"2027-03-01","school":"north"}`).status() == 200
+    expect uncovered(office, "north") == "" and uncovered(office, "south") == "ted 1"
+    expect office.api.get("/closures?from=2027-03-01").json_at("closures.0.schools") == `["north"]`
+
+    expect office.api.delete("/closures?from=2027-03-01&school=north").int_at("closures.size") == 0
+    expect uncovered(office, "north") == "tom 1"
+    expect office.api.post("/closures", `{"from":"2027-02-26"}`).status() == 400
+  })
+}
+
+test "closing at noon keeps the morning's cover" {
+  with_server(() => {
+    office = open_district()
+    (tom, sue) = (hire_teacher(office, "tom", "north", [1, 4]), hire_substitute(office, "sue"))
+    out(tom)
+    _ = claim_job(sue, [tom])
+    at("2027-03-01", "12:00")
+    expect office.api.post("/closures", `{"from":"2027-03-01"}`).status() == 200
+    expect periods(sue.api.get("/me/lessons?from=2027-03-01")) == "tom 1"
+  })
+}
+
+test "a preference lasts over a holiday" {
+  with_server(() => {
+    office = open_district()
+    tom = hire_teacher(office, "tom", "north", [1])
+    _ = office.api.post("/closures", `{"from":"2027-03-02","through":"2027-03-12"}`)
+    out(tom, through: "2027-03-15")
+    _ = claim_job(hire_substitute(office, "sue"), [tom])
+    expect claim_job(hire_substitute(office, "sid"), [tom], "2027-03-15") == "held"
+  })
+}
