@@ -6,11 +6,18 @@ import ./state { Label, Person, Role, State }
 // Who is asking. It's looked up inside each read or change, so a new role applies at once.
 pub check Viewer { pub readonly id: Text, person: Person }
 
-pub type Action = manage | list_people | claim_jobs | cover_periods | decline | correct_cover
+pub type Action =
+  | manage
+  | list_people
+  | claim_jobs
+  | cover_periods
+  | decline
+  | correct_cover
+  | run_pay
 
 table may(role: Role, action: Action) -> Bool {
   :office     | :manage or :list_people or :correct_cover => true
-  :payroll    | :list_people                              => true
+  :payroll    | :list_people or :run_pay                  => true
   :principal  | :list_people or :correct_cover            => true
   :teacher    | :cover_periods or :decline                => true
   :substitute | :claim_jobs or :decline                   => true

@@ -17,6 +17,7 @@ import ./principals
 import ./substitutes
 import ./colleagues
 import ./closures
+import ./rates
 import ./state { database, Person }
 
 fn add_routes(edit router: http.Router<Text>) {
@@ -29,6 +30,7 @@ fn add_routes(edit router: http.Router<Text>) {
   substitutes.add_routes(edit router)
   colleagues.add_routes(edit router)
   closures.add_routes(edit router)
+  rates.add_routes(edit router)
   router.health("/healthz", () => true)
 }
 

@@ -17,6 +17,7 @@ pub fn check(before: State, after: State, edit tx: Tx) {
     timetables: _,
     absences: _,
     lessons,
+    rates: _,
   } = after
 
   // Statements name people long after they have left.

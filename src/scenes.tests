@@ -166,3 +166,13 @@ pub fn record(
 pub fn strike_off(principal: User, teacher: User, period: Int, date: Str = "2027-03-01") -> Text {
   outcome(principal.api.delete("/lessons/{date}/{teacher.id}/{period}/cover"))
 }
+
+// A colleague gets 3000, and an assignment is long from its third day. Returns the status.
+pub fn set_rates(clerk: User, from: Str, short: Int, long: Int) -> Int {
+  body = json.object()
+    .put("substitute_cents", short)
+    .put("long_assignment_cents", long)
+    .put("colleague_cents", 3000)
+    .put("long_assignment_days", 3)
+  clerk.api.put("/rates/{from}", body.finish()).status()
+}

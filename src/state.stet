@@ -5,6 +5,7 @@ import time { Date }
 import tzdata
 import server/saved_state { Tx }
 import server/store
+import ./pay { Rates }
 import ./rules
 import ./stints { Stint }
 import ./wall { Minutes, Now, Time }
@@ -137,6 +138,8 @@ pub type State {
   pub absences: store.Table<(Text, Date), Absence, store.InMemory, AbsenceIndexes> = store.Table(),
 
   pub lessons: store.Table<Slot, Lesson, store.InMemory, LessonIndexes> = store.Table(),
+
+  pub rates: store.Table<Date, Rates> = store.Table(),  // by first day
 }
 
 pub State is store.Tables
