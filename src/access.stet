@@ -51,4 +51,9 @@ pub fn permit_for_teacher(state: State, caller: SignedIn<Text>, teacher: Str, sc
   if asking.id != teacher and not asking.runs(school) { fail refusal() }
 }
 
+pub fn permit_statement(state: State, caller: SignedIn<Text>, payee: Str) {
+  asking = viewer(state, caller)
+  if asking.id != payee and not may(asking.person.role, :run_pay) { fail refusal() }
+}
+
 fn refusal() -> error.Error { error.forbidden("you may not do this", code: "not_allowed") }

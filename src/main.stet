@@ -18,6 +18,7 @@ import ./substitutes
 import ./colleagues
 import ./closures
 import ./rates
+import ./statements
 import ./state { database, Person }
 
 fn add_routes(edit router: http.Router<Text>) {
@@ -31,6 +32,7 @@ fn add_routes(edit router: http.Router<Text>) {
   colleagues.add_routes(edit router)
   closures.add_routes(edit router)
   rates.add_routes(edit router)
+  statements.add_routes(edit router)
   router.health("/healthz", () => true)
 }
 

@@ -10,6 +10,7 @@ import server/saved_state { Tx }
 import server/verbs { Verbs }
 import ./access
 import ./cover
+import ./replies { Cursor }
 import ./state { database, Credentials, Label, Name, Person, Role, State }
 
 pub fn add_routes(edit router: http.Router<Text>) {
@@ -39,7 +40,6 @@ fn show_me(caller: SignedIn<Text>, request: Request) -> PersonReply {
   database.read(request, state => reply(caller.id, error.found(state.people.get(caller.id))))
 }
 
-data Cursor is http.Query { cursor: Text = "" }
 data PeopleReply is Json { people: List<PersonReply>, next: Text? }
 
 fn list(caller: SignedIn<Text>, request: Request, query: Cursor) -> PeopleReply {

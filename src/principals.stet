@@ -47,6 +47,7 @@ fn lesson_to_correct(state: State, caller: SignedIn<Text>, slot: Slot) -> Lesson
   access.permit(state, caller, :correct_cover)
   lesson = error.found(state.lessons.get(slot))
   access.permit_at_school(state, caller, lesson.school)
+  state.check_not_closed(slot.date)
   lesson
 }
 

@@ -33,6 +33,7 @@ fn list(caller: SignedIn<Text>, request: Request) -> RatesReply {
 fn set(caller: SignedIn<Text>, request: Request, from: Date, rates: Rates) -> Response {
   database.write(request, caller, (state, _) => {
     access.permit(state, caller, :run_pay)
+    state.check_not_closed(from)
     state.rates.put(from, rates)
     http.json_of(200, DatedRates { from, rates })
   })

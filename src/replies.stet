@@ -1,8 +1,12 @@
 // How people and lessons appear in replies.
 import json { Json }
 import time { Date }
+import server/http
 import ./state { Lesson, Slot, State }
 import ./wall { Time }
+
+// Asks for the page that an earlier reply named as `next`.
+pub data Cursor is http.Query { cursor: Text = "" }
 
 pub data Named is Json { id: Text, name: Text }
 

@@ -18,6 +18,12 @@ pub fn check(before: State, after: State, edit tx: Tx) {
     absences: _,
     lessons,
     rates: _,
+    runs: _,
+    paid_to: _,
+    wages: _,
+    back_pay: _,
+    statements: _,
+    assignments: _,
   } = after
 
   // Statements name people long after they have left.

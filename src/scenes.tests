@@ -176,3 +176,35 @@ pub fn set_rates(clerk: User, from: Str, short: Int, long: Int) -> Int {
     .put("long_assignment_days", 3)
   clerk.api.put("/rates/{from}", body.finish()).status()
 }
+
+// Waits for the run, and describes its statements, as in "sue 2000, tia 3000". If it's refused,
+// returns the error's code.
+pub fn run_pay(clerk: User, through: Str) -> Text {
+  started = clerk.api.post("/pay-runs", json.object().put("through", through).finish())
+  if started.status() != 202 { return started.text_at("error") }
+  paid(clerk, through)
+}
+
+pub fn paid(clerk: User, through: Str) -> Text {
+  path = "/pay-runs/{through}/statements"
+  expect scenarios.becomes_true(2m, () => clerk.api.get(path).status() == 200)
+  reply = clerk.api.get(path)
+  List
+    .filled_by(reply.int_at("statements.size"), i => {
+      "{reply.text_at("statements.{i}.person.name")} {reply.int_at("statements.{i}.total_cents")}"
+    })
+    .sorted()
+    .join(", ")
+}
+
+// Describes each line by its day of the month and its period, as in "4/1 back_pay 500".
+pub fn statement(reader: User, through: Str, person: User) -> Text {
+  reply = reader.api.get("/pay-runs/{through}/statements/{person.id}")
+  if reply.status() != 200 { return reply.text_at("error") }
+  List
+    .filled_by(reply.int_at("lines.size"), i => {
+      day = reply.text_at("lines.{i}.date").last_bytes(2).trim_prefix("0")
+      "{day}/{reply.int_at("lines.{i}.period")} {reply.text_at("lines.{i}.reason")} {reply.int_at("lines.{i}.cents")}"
+    })
+    .join(", ")
+}

@@ -5,7 +5,7 @@ import time { Date }
 import tzdata
 import server/saved_state { Tx }
 import server/store
-import ./pay { Rates }
+import ./pay { Cents, Rates, Reason, WorkDay }
 import ./rules
 import ./stints { Stint }
 import ./wall { Minutes, Now, Time }
@@ -123,6 +123,30 @@ pub LessonIndexes is store.Indexes<Slot, Lesson> {
   }
 }
 
+pub data Run { started_at: Moment, next_batch: Moment? }
+pub data RunIndexes { next_batch: store.Due }
+
+pub fn Run.is_finished(self) -> Bool { @next_batch is none }
+
+pub RunIndexes is store.Indexes<Date, Run> {
+  fn add_keys(edit self, _through: Date, run: Run) { @next_batch.add(run.next_batch) }
+}
+
+// One line of a statement.
+pub data Payment { run: Date, person: Text, reason: Reason, cents: Cents }
+pub data PaymentIndexes { statement: store.Index<(Date, Text)> }
+
+pub PaymentIndexes is store.Indexes<Slot, Payment> {
+  fn add_keys(edit self, _slot: Slot, payment: Payment) {
+    @statement.add((payment.run, payment.person))
+  }
+}
+
+// The key is the lesson's, so there's no room for a second payment.
+pub type Payments = store.Table<Slot, Payment, store.InMemory, PaymentIndexes>
+
+pub data Statement { wages_cents: Int = 0, back_pay_cents: Int = 0 }
+
 pub type State {
   pub district: District? = none,
   pub schools: store.Table<Label, School> = store.Table(),
@@ -140,6 +164,14 @@ pub type State {
   pub lessons: store.Table<Slot, Lesson, store.InMemory, LessonIndexes> = store.Table(),
 
   pub rates: store.Table<Date, Rates> = store.Table(),  // by first day
+  pub runs: store.Table<Date, Run, store.InMemory, RunIndexes> = store.Table(),  // by last day
+  pub paid_to: Slot? = none,  // The runs have dealt with every lesson up to here.
+  pub wages: Payments = store.Table(),
+  pub back_pay: Payments = store.Table(),
+  pub statements: store.Table<(Date, Text), Statement> = store.Table(),  // by run and person
+
+  // The days that have been paid of the latest assignment, by teacher and substitute.
+  pub assignments: store.Table<(Text, Text), List<WorkDay>> = store.Table(),
 }
 
 pub State is store.Tables
@@ -159,6 +191,15 @@ pub fn State.clock(self, moment: Moment) -> Now? {
 }
 
 pub fn State.now(self, moment: Moment) -> Now { @clock(moment) else fail not_set_up() }
+
+// Whether a pay run covers that day.
+pub fn State.is_closed(self, date: Date) -> Bool { @runs.all().from(date).count() > 0 }
+
+pub fn State.check_not_closed(self, date: Date) {
+  if @is_closed(date) {
+    fail error.conflict("that day is in a pay run", code: "day_paid")
+  }
+}
 
 pub fn State.person(self, id: Str) -> Person {
   @people.get(id) else panic("every account has a person, who is never deleted")

@@ -1,0 +1,107 @@
+// A pay run closes every day up to its date, and then pays their lessons in order. It does that a
+// batch at a time, and saves its place with each batch, so a crash neither skips nor repeats one.
+import error
+import time { Date }
+import ./lessons
+import ./pay { Line, WorkDay }
+import ./rates
+import ./state { max_periods, Cover, Payment, Period, Run, Slot, State, Statement }
+
+// A batch ends once it has read this many absences and written this many payments, between them.
+const batch_size = 2_000
+
+pub fn still_running() -> error.Error {
+  error.conflict("a pay run hasn't finished", code: "still_running")
+}
+
+pub fn start(edit state: State, through: Date, moment: Moment) -> Run {
+  error.check(through < state.now(moment).date, "only days that are over can be paid")
+  state.check_not_closed(through)
+  if state.runs.all().values().any(run => not run.is_finished()) { fail still_running() }
+
+  // Rates never end, so if the first covered lesson has some, they all do.
+  first_covered =
+    state.lessons.all().after(state.paid_to).first_where(row => row.value().cover is not none)
+  if first_covered?.key().date is some(date) and date <= through and rates.on(state, date) is none {
+    fail error.conflict("some of those days have no rates", code: "no_rates")
+  }
+
+  run = Run { started_at: moment, next_batch: moment }
+  state.runs.insert(through, run)
+  run
+}
+
+// Returns the first lesson that a run has yet to look at.
+pub fn next_slot(state: State, run: Date) -> Slot? {
+  slot = try state.lessons.all().after(state.paid_to).limit(1).keys().first()
+  if slot.date <= run { slot } else { none }
+}
+
+pub fn pay_batch(edit state: State, run: Date, size: Int = batch_size) {
+  var work = 0
+  while work < size and next_slot(state, run) is some(slot) {
+    work += 1 + pay_absence(edit state, run, slot.date, slot.teacher)
+    state.paid_to = Slot { ..slot, period: max_periods }
+  }
+
+  is_finished = next_slot(state, run) is none
+  _ = state.runs.update(run, row => {
+    row.next_batch = if is_finished { none } else { row.next_batch.map(due => due + 1ms) }
+  })
+}
+
+// Returns the number of payments.
+fn pay_absence(edit state: State, run: Date, date: Date, teacher: Str) -> Int {
+  var periods_by_cover = Map<Cover, List<Period>>(), count = 0
+  for (slot, lesson) in lessons.of_absence(state, date, teacher) {
+    periods_by_cover.get_or_insert(lesson.cover else continue, []).push(slot.period)
+  }
+
+  for cover, periods in periods_by_cover {
+    day = WorkDay {
+      date,
+      periods,
+      rates: rates.on(state, date) else panic("a run starts only if it has rates"),
+    }
+
+    lines = match cover.kind {
+      :colleague => pay.for_colleague(day)
+      :substitute => pay.for_assignment(extend_assignment(edit state, teacher, cover.person, day))
+    }
+
+    for line in lines { record(edit state, run, teacher, cover.person, line) }
+    count += lines.size
+  }
+
+  count
+}
+
+// Returns the assignment that the day is the last of. It's a new one, unless the substitute had the
+// class on the teacher's previous teaching day.
+fn extend_assignment(
+  edit state: State,
+  teacher: Str,
+  substitute: Str,
+  day: WorkDay,
+) -> List<WorkDay> {
+  var days = state.assignments.get((teacher, substitute)) else []
+  if days.last()?.date != lessons.previous_teaching_day(state, teacher, day.date) { days.clear() }
+  days.push(day)
+  state.assignments.put((teacher, substitute), days)
+  days
+}
+
+fn record(edit state: State, run: Date, teacher: Str, person: Str, line: Line) {
+  slot = Slot { date: line.date, teacher, period: line.period }
+  payment = Payment { run, person, reason: line.reason, cents: line.cents }
+  var statement = state.statements.get((run, person)) else Statement {}
+  if line.reason is :back_pay {
+    state.back_pay.insert(slot, payment)
+    statement.back_pay_cents += line.cents
+  } else {
+    state.wages.insert(slot, payment)
+    statement.wages_cents += line.cents
+  }
+
+  state.statements.put((run, person), statement)
+}

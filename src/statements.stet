@@ -1,0 +1,137 @@
+// Starting pay runs, and reading the statements that they issue.
+import error
+import json { Json }
+import time { Date }
+import server/http { Request, Response, SignedIn }
+import server/jobs
+import server/saved_state { Tx }
+import server/verbs { Verbs }
+import ./access
+import ./pay { Reason }
+import ./payroll
+import ./replies { Cursor, Named }
+import ./state { database, Run, State, Statement }
+
+pub fn add_routes(edit router: http.Router<Text>) {
+  router.read("GET /pay-runs", list_runs)
+  router.write("POST /pay-runs", start_run)
+  router.read("GET /pay-runs/:through/statements", list_totals)
+  router.read("GET /pay-runs/:through/statements/:person", show_statement)
+  router.read("GET /me/statements", list_own)
+  router.background(
+    () => jobs.when_due(database, state => state.runs.times(it => it.next_batch), pay_batch)
+  )
+}
+
+fn pay_batch(edit state: State, edit _tx: Tx, run: Date) { payroll.pay_batch(edit state, run) }
+
+data RunReply is Json { through: Date, started_at: Moment, is_finished: Bool }
+data RunsReply is Json { runs: List<RunReply> }
+
+fn run_reply(through: Date, run: Run) -> RunReply {
+  RunReply { through, started_at: run.started_at, is_finished: run.is_finished() }
+}
+
+fn list_runs(caller: SignedIn<Text>, request: Request) -> RunsReply {
+  database.read(request, state => {
+    access.permit(state, caller, :run_pay)
+    RunsReply { runs: state.runs.all().map(row => run_reply(row.key(), row.value())) }
+  })
+}
+
+data NewRun is Json { through: Date }
+
+fn start_run(caller: SignedIn<Text>, request: Request, new: NewRun) -> Response {
+  database.write(request, caller, (state, tx) => {
+    access.permit(state, caller, :run_pay)
+    http.json_of(202, run_reply(new.through, payroll.start(edit state, new.through, tx.now)))
+  })
+}
+
+// Nobody is shown part of a statement.
+fn check_finished(state: State, through: Date) {
+  if not error.found(state.runs.get(through)).is_finished() { fail payroll.still_running() }
+}
+
+data Totals is Json {
+  through: Date,
+  person: Named,
+  wages_cents: Int,
+  back_pay_cents: Int,
+  total_cents: Int,
+}
+
+data TotalsReply is Json { statements: List<Totals>, next: Text? }
+
+fn totals(state: State, through: Date, person: Str, statement: Statement) -> Totals {
+  Statement { wages_cents, back_pay_cents } = statement
+  total_cents = wages_cents + back_pay_cents
+  Totals { through, person: replies.named(state, person), wages_cents, back_pay_cents, total_cents }
+}
+
+fn list_totals(
+  caller: SignedIn<Text>,
+  request: Request,
+  through: Date,
+  query: Cursor,
+) -> TotalsReply {
+  database.read(request, state => {
+    access.permit(state, caller, :run_pay)
+    check_finished(state, through)
+    page = state.statements.all()
+      .under(through)
+      .page(query.cursor, 200, ((_, person), statement) => {
+        totals(state, through, person, statement)
+      })
+
+    TotalsReply { statements: page.items, next: page.next }
+  })
+}
+
+fn list_own(caller: SignedIn<Text>, request: Request) -> TotalsReply {
+  database.read(request, state => {
+    id = access.viewer(state, caller).id
+    statements = state.runs.all().to_list().filter_map(((through, run)) => {
+      if not run.is_finished() { return none }
+      totals(state, through, id, try state.statements.get((through, id)))
+    })
+
+    TotalsReply { statements, next: none }
+  })
+}
+
+data LineReply is Json {
+  date: Date,
+  teacher: Named,
+  period: Int,
+  school: Text,
+  reason: Reason,
+  cents: Int,
+}
+
+data StatementReply is Json { totals: Totals, lines: List<LineReply> }
+
+fn show_statement(
+  caller: SignedIn<Text>,
+  request: Request,
+  through: Date,
+  person: Str,
+) -> StatementReply {
+  database.read(request, state => {
+    access.permit_statement(state, caller, person)
+    check_finished(state, through)
+    statement = error.found(state.statements.get((through, person)))
+    payments = state.wages.all_with_key(it => it.statement, (through, person)).to_list()
+      + state.back_pay.all_with_key(it => it.statement, (through, person)).to_list()
+    lines = payments.map(((slot, payment)) => LineReply {
+      date: slot.date,
+      teacher: replies.named(state, slot.teacher),
+      period: slot.period,
+      school: state.lessons.get(slot)?.school else panic("a paid lesson is never deleted"),
+      reason: payment.reason,
+      cents: payment.cents,
+    })
+
+    StatementReply { totals: totals(state, through, person, statement), lines }
+  })
+}

@@ -1,0 +1,121 @@
+import server/scenarios
+import ./scenes {
+  User, accept, at, claim_job, hire, hire_substitute, hire_teacher, open_district, out, record,
+  run_pay, set_rates, statement, strike_off, with_server,
+}
+
+with scenarios
+
+fn hire_clerk(office: User) -> User {
+  clerk = hire(office, "clerk", `"role":"payroll"`)
+  expect set_rates(clerk, "2027-01-01", 2000, 2500) == 200
+  clerk
+}
+
+test "each covered period is paid once, to whoever covered it" {
+  with_server(() => {
+    office = open_district()
+    (tom, tia) =
+      (hire_teacher(office, "tom", "north", [1, 2, 3]), hire_teacher(office, "tia", "north", []))
+    (sue, clerk) = (hire_substitute(office, "sue"), hire_clerk(office))
+    out(tom)
+    at("2027-03-01", "07:30")
+    _ = accept(tia, tom, 1)
+    _ = claim_job(sue, [tom])
+    _ = strike_off(office, tom, 3)
+    expect run_pay(clerk, "2027-03-01") == "bad_request"
+
+    at("2027-03-03", "00:00")
+    expect run_pay(clerk, "2027-03-01") == "sue 2000, tia 3000"
+    expect statement(clerk, "2027-03-01", tia) == "1/1 colleague 3000"
+    expect statement(clerk, "2027-03-01", sue) == "1/2 substitute 2000"
+    expect run_pay(clerk, "2027-03-01") == "day_paid"
+    expect run_pay(clerk, "2027-03-02") == ""
+  })
+}
+
+test "the third day in a row brings back pay for days on an earlier statement" {
+  with_server(() => {
+    office = open_district()
+    (tom, sue, clerk) = (
+      hire_teacher(office, "tom", "north", [1, 2]),
+      hire_substitute(office, "sue"),
+      hire_clerk(office),
+    )
+    _ = set_rates(clerk, "2027-03-05", 2100, 2800)
+    _ = office.api.post("/closures", `{"from":"2027-03-08"}`)
+    out(tom, "2027-03-04", "2027-03-09")
+    _ = claim_job(sue, [tom], "2027-03-04", "2027-03-09")
+
+    at("2027-03-10", "09:00")
+    expect run_pay(clerk, "2027-03-05") == "sue 8200"
+    issued = statement(sue, "2027-03-05", sue)
+    expect run_pay(clerk, "2027-03-09") == "sue 8000"
+    expect statement(sue, "2027-03-09", sue)
+      == "9/1 long_assignment 2800, 9/2 long_assignment 2800, "
+        + "4/1 back_pay 500, 4/2 back_pay 500, 5/1 back_pay 700, 5/2 back_pay 700"
+    expect statement(sue, "2027-03-05", sue) == issued
+    expect sue.api.get("/me/statements").int_at("statements.1.back_pay_cents") == 2400
+  })
+}
+
+test "an assignment starts again after a day that its substitute didn't have" {
+  with_server(() => {
+    office = open_district()
+    (tom, sue, clerk) = (
+      hire_teacher(office, "tom", "north", [1]),
+      hire_substitute(office, "sue"),
+      hire_clerk(office),
+    )
+    out(tom, through: "2027-03-05")
+    _ = claim_job(sue, [tom], through: "2027-03-05")
+    if each(true, false) {
+      _ = strike_off(office, tom, 1, "2027-03-03")
+    } else {
+      _ = tom.api.delete("/teachers/{tom.id}/absences?from=2027-03-03")
+    }
+
+    at("2027-03-08", "09:00")
+    expect run_pay(clerk, "2027-03-07") == "sue 8000"
+  })
+}
+
+test "a run needs rates, and then its days and their rates can't change" {
+  with_server(() => {
+    office = open_district()
+    (tom, sue) = (hire_teacher(office, "tom", "north", [1, 2]), hire_substitute(office, "sue"))
+    clerk = hire(office, "clerk", `"role":"payroll"`)
+    out(tom)
+    at("2027-03-02", "09:00")
+    _ = record(office, tom, 1, sue)
+    _ = set_rates(clerk, "2027-03-02", 2100, 2500)
+    expect run_pay(clerk, "2027-03-01") == "no_rates"
+    _ = set_rates(clerk, "2027-03-01", 2000, 2500)
+    expect run_pay(clerk, "2027-03-01") == "sue 2000"
+
+    expect strike_off(office, tom, 1) == "day_paid" and record(office, tom, 2, sue) == "day_paid"
+    expect set_rates(clerk, "2027-03-01", 1, 1) == 409
+      and set_rates(clerk, "2027-03-02", 1, 1) == 200
+  })
+}
+
+test "only the pay office and the person paid see a statement, even after they leave" {
+  with_server(() => {
+    office = open_district()
+    (tom, sue, clerk) = (
+      hire_teacher(office, "tom", "north", [1]),
+      hire_substitute(office, "sue"),
+      hire_clerk(office),
+    )
+    out(tom)
+    _ = claim_job(sue, [tom])
+    at("2027-03-02", "09:00")
+    _ = office.api.delete("/people/{sue.id}")
+    expect run_pay(clerk, "2027-03-01") == "sue 2000"
+    for outsider in [office, tom, hire_substitute(office, "sid")] {
+      expect statement(outsider, "2027-03-01", sue) == "not_allowed"
+      expect outsider.api.get("/pay-runs/2027-03-01/statements").status() == 403
+      expect outsider.api.get("/me/statements").int_at("statements.size") == 0
+    }
+  })
+}
