@@ -3,11 +3,12 @@
 import server/saved_state { Tx }
 import server/store
 import ./cover
+import ./pay_rules
 import ./state { State }
 import ./wall { Now }
 
 pub fn check(before: State, after: State, edit tx: Tx) {
-  // A new table won't compile until it's listed here.
+  // A new table won't compile until it's listed here. pay_rules.stet has those about pay.
   State {
     district: _,
     schools: _,
@@ -25,6 +26,8 @@ pub fn check(before: State, after: State, edit tx: Tx) {
     statements: _,
     assignments: _,
   } = after
+
+  pay_rules.check(before, after, edit tx)
 
   // Statements name people long after they have left.
   people_stay = people.all_changes(before.people, (_, _, person) => person is not none)
