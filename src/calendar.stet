@@ -13,21 +13,31 @@ pub fn timetable_on(state: State, teacher: Str, date: Date) -> Timetable? {
     .first()
 }
 
+// Returns the teacher's school and their classes on that date, or none if there's no school for
+// them.
+fn day_of(state: State, teacher: Str, date: Date) -> Timetable? {
+  Timetable { school, classes } = try timetable_on(state, teacher, date)
+  if state.closures.get(date) is some(closure)
+      and (closure.whole_district or closure.schools.has(school)) {
+    return none
+  }
+
+  Timetable { school, classes: classes.filter(class => class.weekday == date.weekday()) }
+}
+
+pub fn has_classes(state: State, teacher: Str, date: Date) -> Bool {
+  day_of(state, teacher, date) is some(day) and not day.classes.is_empty()
+}
+
 // One of a teacher's own classes, on a certain day.
 pub data Meeting { school: Label, bell: Bell, class: Class }
 
 pub fn meetings(state: State, teacher: Str, date: Date) -> List<Meeting> {
-  timetable = timetable_on(state, teacher, date) else return []
-  if state.closures.get(date) is some(closure)
-      and (closure.whole_district or closure.schools.has(timetable.school)) {
-    return []
-  }
+  Timetable { school, classes } = day_of(state, teacher, date) else return []
+  bells = state.school(school).periods
 
-  bells = state.school(timetable.school).periods
-  timetable.classes.filter(class => class.weekday == date.weekday()).filter_map(class => {
-    // Only a timetable that has ended can name a period that the school no longer has.
-    Meeting { school: timetable.school, bell: try bells.get(class.period - 1), class }
-  })
+  // Only a timetable that has ended can name a period that the school no longer has.
+  classes.filter_map(class => Meeting { school, bell: try bells.get(class.period - 1), class })
 }
 
 // Returns the keys of a school's timetables that are in force on that date or later.

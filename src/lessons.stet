@@ -66,8 +66,8 @@ pub fn previous_teaching_day(state: State, teacher: Str, date: Date) -> Date? {
   loop {
     day = try day.plus_days(-1)
     if calendar.timetable_on(state, teacher, day) is none { return none }
-    has_classes = not calendar.meetings(state, teacher, day).is_empty()
-      or not of_absence(state, day, teacher).is_empty()
+    has_classes =
+      calendar.has_classes(state, teacher, day) or not of_absence(state, day, teacher).is_empty()
     if has_classes { return day }
   }
 }
