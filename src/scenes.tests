@@ -49,7 +49,7 @@ pub fn timetable(
   school: Str,
   periods: [Int],
   needs: Str = "math",
-  from: Str = "2027-03-01",
+  from: Str? = none,
   weekdays: [Int] = [1, 2, 3, 4, 5],
 ) -> Text {
   classes = weekdays.flat_map(weekday => periods.map(period => {
@@ -62,7 +62,8 @@ pub fn timetable(
       .finish()
   }))
 
-  "\{\"from\":\"{from}\",\"school\":\"{school}\",\"classes\":[{classes.join(",")}]}"
+  first_day = from.map(date => json.quote(date)) else "null"
+  "\{\"from\":{first_day},\"school\":\"{school}\",\"classes\":[{classes.join(",")}]}"
 }
 
 pub fn hire_teacher(
