@@ -59,11 +59,11 @@ fn set_closed(caller: SignedIn<Text>, request: Request, wanted: Days, is_closed:
       for (teacher, _) in state.absences.all_with_key(it => it.date, date).keys() {
         lessons.plan(edit state, date, teacher, now)
       }
+
+      // Someone whose own school opens again may have taken a lesson at another.
+      cover.release_unsound(edit state, cover.teachers_covering(state, date), now)
     }
 
-    // Someone whose own school opens again may have taken a lesson at another.
-    holders = days.flat_map(date => cover.people_on(state, date))
-    cover.release_unsound(edit state, Set.of(holders), now)
     http.json_of(200, reply(state, days))
   })
 }

@@ -42,3 +42,21 @@ test "a preference lasts over a holiday" {
     expect claim_job(hire_substitute(office, "sid"), [tom], "2027-03-15") == "held"
   })
 }
+
+test "someone whose own classes are back on loses a lesson that clashes with them" {
+  with_server(() => {
+    office = open_district()
+    (tom, ted) =
+      (hire_teacher(office, "tom", "north", [1]), hire_teacher(office, "ted", "south", [1]))
+    _ = office.api.put(
+      "/people/{tom.id}",
+      `{"name":"tom","role":"substitute","credentials":["math"]}`,
+    )
+    out(ted)
+    expect claim_job(tom, [ted]) == "same_time"
+    _ = office.api.post("/closures", `{"from":"2027-03-01","school":"north"}`)
+    expect claim_job(tom, [ted]) == "ted 1"
+    expect office.api.delete("/closures?from=2027-03-01&school=north").status() == 200
+    expect uncovered(office, "south") == "ted 1"
+  })
+}

@@ -58,7 +58,7 @@ fn affected_people(before: State, after: State, now: Now) -> Set<Text> {
   }
 
   for date in changed_keys(before.closures, after.closures) {
-    people.extend(cover.people_on(after, date))
+    people.add_all(cover.teachers_covering(after, date))
   }
 
   for school in changed_keys(before.schools, after.schools) {
