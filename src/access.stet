@@ -52,6 +52,10 @@ pub fn permit_for_teacher(state: State, caller: SignedIn<Text>, teacher: Str, sc
 }
 
 pub fn permit_statement(state: State, caller: SignedIn<Text>, payee: Str) {
+  claim if succeeds {
+    caller.id == payee or state.people.row(caller.id)?.role == :payroll
+  }
+
   asking = viewer(state, caller)
   if asking.id != payee and not may(asking.person.role, :run_pay) { fail refusal() }
 }

@@ -1,6 +1,7 @@
 // Who teaches what on each day.
 import time { Date }
 import ./state { Bell, Class, Label, State, Timetable }
+import ./stints { Stint }
 
 // Returns the timetable that's in force on that date.
 pub fn timetable_on(state: State, teacher: Str, date: Date) -> Timetable? {
@@ -31,6 +32,8 @@ pub fn has_classes(state: State, teacher: Str, date: Date) -> Bool {
 
 // One of a teacher's own classes, on a certain day.
 pub data Meeting { school: Label, bell: Bell, class: Class }
+
+pub fn Meeting.stint(self) -> Stint { Stint { school: @school, bell: @bell } }
 
 pub fn meetings(state: State, teacher: Str, date: Date) -> List<Meeting> {
   Timetable { school, classes } = day_of(state, teacher, date) else return []

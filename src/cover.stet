@@ -3,7 +3,7 @@ import error
 import time { Date }
 import ./calendar
 import ./state { Cover, CoverKind, Lesson, Person, Slot, State }
-import ./stints { Stint }
+import ./stints
 import ./wall { Now }
 
 pub type Refusal = not_eligible | unqualified | away | same_time | no_time_to_travel
@@ -27,20 +27,52 @@ fn kind_of(person: Person) -> CoverKind? {
   }
 }
 
+spec fn holds(state: State, id: Str, slot: Slot) -> Bool {
+  state.lessons.row(slot) is some(lesson) and lesson.cover is some(cover) and cover.person == id
+}
+
+// Someone can get between this lesson and each other one that they hold that day, at any school.
+spec fn can_reach(state: State, id: Str, slot: Slot, lesson: Lesson) -> Bool {
+  every other: Slot {
+    if other != slot and other.date == slot.date and holds(state, id, other) {
+      state.lessons.row(other) is some(held)
+        and stints.are_apart(state.travel, lesson.stint(), held.stint())
+    }
+  }
+}
+
+spec fn is_qualified(state: State, id: Str, lesson: Lesson) -> Bool {
+  state.people.row(id) is some(person)
+    and not person.has_left
+    and (person.role is :teacher
+      or (person.role is :substitute
+        and (lesson.needs is none
+          or (lesson.needs is some(needed) and person.credentials.has(needed)))))
+}
+
 pub fn held_by(state: State, id: Str, date: Date) -> List<(Slot, Lesson)> {
   state.lessons.all_with_key(it => it.cover, (id, date)).to_list()
 }
 
-// Returns everywhere else that someone has to be on the slot's day.
-fn other_stints(state: State, id: Str, slot: Slot) -> List<Stint> {
-  own = calendar.meetings(state, id, slot.date)
-    .map(each => Stint { school: each.school, bell: each.bell })
-  covered = held_by(state, id, slot.date).filter(each => each.0 != slot).map(each => each.1.stint())
-  own + covered
+fn refusal_for(clash: stints.Clash) -> Refusal {
+  match clash {
+    :same_time => :same_time
+    :no_time_to_travel => :no_time_to_travel
+  }
 }
 
 // Returns why someone can't cover the lesson, whoever has it now.
 pub fn refusal(state: State, id: Str, slot: Slot, lesson: Lesson) -> Refusal? {
+  claim if result is none {
+    can_reach(state, id, slot, lesson) and is_qualified(state, id, lesson)
+  }
+
+  claim if result is none {
+    every own in calendar.meetings(state, id, slot.date) {
+      stints.are_apart(state.travel, lesson.stint(), own.stint())
+    }
+  }
+
   person = state.person(id)
   match kind_of(person) else return :not_eligible {
     :substitute => if lesson.needs is some(needed) and not person.credentials.has(needed) {
@@ -55,11 +87,16 @@ pub fn refusal(state: State, id: Str, slot: Slot, lesson: Lesson) -> Refusal? {
     return :away
   }
 
-  for other in other_stints(state, id, slot) {
-    match stints.clash(state.travel, lesson.stint(), other) {
-      some(:same_time) => return :same_time
-      some(:no_time_to_travel) => return :no_time_to_travel
-      none => {}
+  for own in calendar.meetings(state, id, slot.date) {
+    if stints.clash(state.travel, lesson.stint(), own.stint()) is some(clash) {
+      return refusal_for(clash)
+    }
+  }
+
+  for (other, held) in held_by(state, id, slot.date) {
+    if other == slot { continue }
+    if stints.clash(state.travel, lesson.stint(), held.stint()) is some(clash) {
+      return refusal_for(clash)
     }
   }
 
@@ -68,6 +105,10 @@ pub fn refusal(state: State, id: Str, slot: Slot, lesson: Lesson) -> Refusal? {
 
 // Whether whoever has the lesson, if anyone does, can cover it.
 pub fn is_sound(state: State, slot: Slot, lesson: Lesson) -> Bool {
+  claim if result and lesson.cover is some(given) {
+    can_reach(state, given.person, slot, lesson) and is_qualified(state, given.person, lesson)
+  }
+
   cover = lesson.cover else return true
   kind_of(state.person(cover.person)) == cover.kind
     and refusal(state, cover.person, slot, lesson) is none
@@ -76,6 +117,18 @@ pub fn is_sound(state: State, slot: Slot, lesson: Lesson) -> Bool {
 pub fn taken() -> error.Error { error.conflict("somebody has that already", code: "taken") }
 
 pub fn book(edit state: State, id: Str, slot: Slot) {
+  // It never takes a lesson from someone else, or touches another.
+  claim if succeeds {
+    (old state).lessons.row(slot) is some(was) and was.cover is none and holds(state, id, slot)
+  }
+
+  claim state.lessons.differs_only_at((old state).lessons, slot)
+  claim if succeeds {
+    state.lessons.row(slot) is some(booked)
+      and can_reach(state, id, slot, booked)
+      and is_qualified(state, id, booked)
+  }
+
   lesson = error.found(state.lessons.get(slot))
   if lesson.cover is not none { fail taken() }
   if refusal(state, id, slot, lesson) is some(reason) { fail reason.error() }
