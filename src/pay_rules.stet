@@ -8,10 +8,6 @@ import ./state { Payment, Payments, Slot, State }
 pub fn check(before: State, after: State, edit tx: Tx) {
   State { lessons, rates: all_rates, runs, wages, back_pay, statements, .. } = after
 
-  is_final = wages.all_old_rows(before.wages, _ => false)
-    and back_pay.all_old_rows(before.back_pay, _ => false)
-  tx.guard_rule("a payment is never changed or removed", is_final)
-
   wages_are_due = wages.all_changes(
     before.wages,
     (slot, _, new) => is_due_wage(after, slot, new else return true),

@@ -37,9 +37,21 @@ pub fn next_slot(state: State, run: Date) -> Slot? {
   if slot.date <= run { slot } else { none }
 }
 
+spec fn keeps_payments(before: State, after: State) -> Bool {
+  every slot: Slot {
+    (before.wages.row(slot) is none or after.wages.row(slot) == before.wages.row(slot))
+      and (before.back_pay.row(slot) is none
+        or after.back_pay.row(slot) == before.back_pay.row(slot))
+  }
+}
+
 pub fn pay_batch(edit state: State, run: Date, size: Int = batch_size) {
+  claim keeps_payments(old state, state)
+
   var work = 0
   while work < size and next_slot(state, run) is some(slot) {
+    invariant keeps_payments(old state, state)
+
     work += 1 + pay_absence(edit state, run, slot.date, slot.teacher)
     state.paid_to = Slot { ..slot, period: max_periods }
   }
@@ -52,12 +64,16 @@ pub fn pay_batch(edit state: State, run: Date, size: Int = batch_size) {
 
 // Returns the number of payments.
 fn pay_absence(edit state: State, run: Date, date: Date, teacher: Str) -> Int {
+  claim keeps_payments(old state, state)
+
   var periods_by_cover = Map<Cover, List<Period>>(), count = 0
   for (slot, lesson) in lessons.of_absence(state, date, teacher) {
     periods_by_cover.get_or_insert(lesson.cover else continue, []).push(slot.period)
   }
 
   for cover, periods in periods_by_cover {
+    invariant keeps_payments(old state, state)
+
     day = WorkDay {
       date,
       periods,
@@ -69,7 +85,12 @@ fn pay_absence(edit state: State, run: Date, date: Date, teacher: Str) -> Int {
       :substitute => pay.for_assignment(extend_assignment(edit state, teacher, cover.person, day))
     }
 
-    for line in lines { record(edit state, run, teacher, cover.person, line) }
+    for line in lines {
+      invariant keeps_payments(old state, state)
+
+      record(edit state, run, teacher, cover.person, line)
+    }
+
     count += lines.size
   }
 
@@ -92,6 +113,8 @@ fn extend_assignment(
 }
 
 fn record(edit state: State, run: Date, teacher: Str, person: Str, line: Line) {
+  claim keeps_payments(old state, state)
+
   slot = Slot { date: line.date, teacher, period: line.period }
   payment = Payment { run, person, reason: line.reason, cents: line.cents }
   var statement = state.statements.get((run, person)) else Statement {}

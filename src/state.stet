@@ -217,5 +217,14 @@ pub fn State.named_school(self, id: Label) -> School {
 pub State is saved_state.Stored {
   keeps_members = true
 
-  fn rules(before: State, after: State, edit tx: Tx) { rules.check(before, after, edit tx) }
+  fn rules(before: State, after: State, edit tx: Tx) {
+    // This one is also proved of every route and job, which takes stating it here.
+    State { wages, back_pay, .. } = after
+    is_final = wages.all_old_rows(before.wages, _ => false)
+      and back_pay.all_old_rows(before.back_pay, _ => false)
+    kept_is_final = tx.keeps_rule("a payment is never changed or removed", is_final)
+    proved require kept_is_final
+
+    rules.check(before, after, edit tx)
+  }
 }
