@@ -146,6 +146,15 @@ pub fn upcoming(state: State, id: Str, now: Now) -> List<(Slot, Lesson)> {
   held.filter(((slot, lesson)) => not now.has_reached(slot.date, lesson.bell.starts))
 }
 
+// Whether someone's lessons today leave them free for the rest of their own classes.
+pub fn can_reach_own_classes(state: State, id: Str, now: Now) -> Bool {
+  held = held_by(state, id, now.date)
+  calendar.meetings(state, id, now.date).all(own => {
+    now.has_reached(now.date, own.bell.ends)
+      or held.all(((_, lesson)) => stints.clash(state.travel, lesson.stint(), own.stint()) is none)
+  })
+}
+
 // Returns everyone who holds a lesson at the school, today or later.
 pub fn people_at(state: State, school: Str, now: Now) -> Set<Text> {
   lessons = state.lessons.all_by(it => it.school).under(school).from((school, now.date)).values()

@@ -70,3 +70,33 @@ test "someone who leaves, or loses a credential or their role, keeps only what h
     expect uncovered(office) == "tom 2"
   })
 }
+
+test "a teacher isn't given a class of their own while they're covering another" {
+  with_server(() => {
+    office = open_district()
+    (tom, tia) =
+      (hire_teacher(office, "tom", "north", [2]), hire_teacher(office, "tia", "north", []))
+    out(tom)
+    at("2027-03-01", "09:00")
+    _ = scenes.accept(tia, tom, 2)
+    at("2027-03-01", "10:30")
+    path = "/teachers/{tia.id}/timetables"
+    expect office.api.post(path, timetable("north", [2])).status() == 409
+    expect office.api.post(path, timetable("south", [3])).status() == 409
+    expect office.api.post(path, timetable("north", [3])).status() == 200
+    expect office.api.post(path, timetable("north", [2], from: "2027-03-02")).status() == 200
+  })
+}
+
+test "a lesson that new bells move into the past loses its cover, who may be in another room" {
+  with_server(() => {
+    office = open_district()
+    (tom, sue) = (hire_teacher(office, "tom", "north", [1, 2]), hire_substitute(office, "sue"))
+    out(tom)
+    _ = claim_job(sue, [tom])
+    at("2027-03-01", "08:45")
+    earlier = four_periods.replace("09:00", "08:30").replace("10:00", "08:40")
+    expect office.api.put("/schools/north", earlier).status() == 200
+    expect uncovered(office) == "tom 2"
+  })
+}

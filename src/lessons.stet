@@ -32,6 +32,9 @@ pub fn plan(edit state: State, date: Date, teacher: Str, now: Now) {
     slot = Slot { date, teacher, period: meeting.class.period }
     planned = state.lessons.get(slot)
     if planned is some(lesson) and now.has_reached(date, lesson.bell.starts) { continue }
+
+    // Nobody was told to be there for a lesson that new bells have moved into the past.
+    kept = if now.has_reached(date, meeting.bell.starts) { none } else { planned?.cover }
     calendar.Meeting { school, bell, class } = meeting
     state.lessons.put(slot, Lesson {
       school,
@@ -39,7 +42,7 @@ pub fn plan(edit state: State, date: Date, teacher: Str, now: Now) {
       class: class.name,
       room: class.room,
       needs: class.needs,
-      cover: planned?.cover,
+      cover: kept,
     })
   }
 }

@@ -75,7 +75,8 @@ fn set_up_people(name: Str) -> Customer {
   free = hire_teacher(office, "{name}-free", "north", [4])
   substitute = hire_substitute(office, "{name}-substitute")
   spare = hire(office, "{name}-spare", `"role":"substitute","credentials":["math","art"]`)
-  for details in [`"principal","school":"south"}`, `"substitute","credentials":["math","art"]}`] {
+  roles = [`"payroll"}`, `"teacher"}`, `"principal","school":"south"}`]
+  for details in roles[..] + [`"substitute","credentials":["math","art"]}`] {
     _ = office.api.put("/people/{spare.id}", `{"name":"Spare","role":` + details)
   }
 
@@ -124,4 +125,16 @@ test "each role is refused what isn't its job, and a stranger everything" with s
 
 test "no sequence of requests breaks a rule" (seed: request_search.Seed) with scenarios {
   request_search.run(with_server, seed, set_up_people)
+}
+
+test "an id that's too long to be a key is refused" with scenarios {
+  with_server(() => {
+    office = open_district()
+    (tom, sue) = (hire_teacher(office, "tom", "north", [1]), hire_substitute(office, "sue"))
+    nobody = scenes.User { id: "x".repeat(20_000), api: anonymous() }
+    out(tom)
+    expect claim_job(sue, [nobody]) == "no_job" and decline(sue, nobody) == ""
+    expect accept(tom, nobody, 1) == "long_address"
+    expect record(office, tom, 1, nobody) == "bad_request"
+  })
 }

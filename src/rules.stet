@@ -40,11 +40,19 @@ pub fn check(before: State, after: State, edit tx: Tx) {
   tx.guard_rule("a lesson is only given to someone who can cover it", is_sound)
 
   now = after.clock(tx.now) else return
-  stays_sound = affected_people(before, after, now).all(id => {
+  affected = affected_people(before, after, now)
+  stays_sound = affected.all(id => {
     cover.upcoming(after, id, now).all(((slot, lesson)) => cover.is_sound(after, slot, lesson))
   })
 
   tx.guard_rule("nobody keeps a lesson that they can no longer cover", stays_sound)
+
+  // A lesson that has begun can't be released, so it's the change that gives way.
+  tx.guard_rule(
+    "nobody is called away from a lesson to a class of their own",
+    affected.all(id => cover.can_reach_own_classes(after, id, now)),
+    message: "That gives someone a class that clashes with one that they're covering today.",
+  )
 }
 
 // Returns those whose lessons a change may have made impossible, without touching the lessons.
