@@ -12,6 +12,10 @@ SPEC.md is a brief, so these were decided here. The owner may want them otherwis
   topped up to the long rate of that day.
 - **Does a colleague need the class's credential?** No. Any free teacher of the same school may
   cover a period.
+- **Can a day be corrected after it's paid?** No. A pay run closes its days and their rates for good,
+  so principals have to record no-shows and stand-ins first.
+- **How do people hear of an offer, or of a period that they've lost?** By asking the service. It
+  sends no mail or messages.
 
 ## Rules that must always hold
 1. Nobody covers two rooms at once, and a teacher's own class counts as a room.
@@ -21,3 +25,30 @@ SPEC.md is a brief, so these were decided here. The owner may want them otherwis
 5. Reaching the long assignment threshold adds the exact back pay for its earlier days.
 6. A day that has been paid, and a statement that has been issued, never change.
 7. Only the pay office and the person paid can see a statement.
+
+## Other rules
+- School is Monday to Friday, and a period that starts before noon is in the morning. A school has one
+  set of bells for every day.
+- Two schools with no travel time can't be worked on the same day. A travel time holds both ways.
+- An absence is for today or up to 366 days ahead, and leaves out periods that are already over. A
+  second report adds to the first. A range is at most 366 days.
+- A substitute claims all the uncovered periods of an absence that haven't begun, and needs every
+  credential that they ask for. A claim on two teachers or several days takes them all or none.
+- "Yesterday" is the teacher's last teaching day. Every substitute who had one of its periods, or has
+  part of the day in question, shares the preference, unless they declined or can't take the job.
+- While halves are being combined, a substitute can't claim one alone if another that suits them
+  would make a whole day. After the split they can, and they may still take what teachers haven't.
+- A period can be claimed, accepted or declined until it begins. A principal can record its cover
+  from the split until it's paid, and remove its cover at any time before it's paid.
+- When a new timetable, bells, travel time, closure, absence, role or credential makes cover
+  impossible, the periods that haven't begun go back on the board. Of two that clash, the later goes.
+  A change is refused if it gives someone a class that clashes with cover that they've begun today.
+- A period that a new timetable adds to a claimed day is left uncovered, to be claimed.
+- Timetables and closures can't be set for the past, and bells can't drop a period that's taught.
+- Someone who leaves can't log in, but is paid for what they covered. Their absences stay, since their
+  classes still need cover. Nobody in the office can change or remove their own account.
+- A pay run covers every day since the last one, up to yesterday at the latest. One runs at a time,
+  and its statements can be read once it has finished.
+- Back pay is on the statement of the run that covers the threshold day. An assignment is long once a
+  day reaches the threshold in force on that day, and stays long. Colleagues have no long rate.
+- The long rate can't be below the ordinary one, so back pay is never negative.

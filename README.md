@@ -1,3 +1,102 @@
 # Covering an Absent Teacher
 
-A substitute job board for a school district, as an HTTP service. SPEC.md describes it.
+A substitute job board for one school district, as an HTTP service that stores its own data. It
+offers whole days first, breaks what's left into periods for colleagues, and works out the pay.
+
+| Before a school's first bell | An unfilled absence is |
+|-|-|
+| Until 90 minutes | held for whoever had the class yesterday, or else open to every substitute it suits |
+| From 90 minutes | open to every substitute it suits |
+| From 60 minutes | combined, if it's half a day, with another half that the substitute can reach |
+| From 30 minutes | also offered by the period to the school's free teachers |
+
+## Running it
+
+    stet build
+    ADMIN_NAME=office ADMIN_PASSWORD='a long password' tmp/main
+
+It listens on 127.0.0.1:8080 (`HOST`, `PORT`), and keeps its data in data/ (`DATA`). The two
+settings above make the first account. In another shell, this takes one absence to its substitute:
+
+```sh
+api() { curl -s -X "$2" "127.0.0.1:8080$3" -H "Authorization: Bearer $1" ${4:+--json "$4"}; echo; }
+field() { python3 -c "import json, sys; print(json.load(sys.stdin)['$1'])"; }
+log_in() { curl -s 127.0.0.1:8080/login -d "name=$1&password=a+long+password" | field token; }
+day=$(date -d 'next monday' +%F)
+
+office=$(log_in office)
+api $office PUT /district '{"time_zone": "America/New_York"}'
+api $office PUT /schools/north '{"name": "North High", "periods": [{"starts": "08:00", "ends": "08:50"}]}'
+tom=$(api $office POST /people '{"login": "tom", "name": "Tom", "role": "teacher"}' | field id)
+api $office POST /teachers/$tom/timetables '{"school": "north", "classes":
+  [{"weekday": 1, "period": 1, "name": "Algebra", "room": "12", "needs": "math"}]}'
+api $office POST /teachers/$tom/absences "{\"from\": \"$day\"}"
+
+code=$(api $office POST /people '{"login": "sue", "name": "Sue", "role": "substitute",
+  "credentials": ["math"]}' | field code)
+curl -s 127.0.0.1:8080/activate -d "code=$code&password=a+long+password"
+sue=$(log_in sue)
+api $sue GET "/jobs?date=$day"
+api $sue POST /claims "{\"teachers\": [\"$tom\"], \"from\": \"$day\"}"
+```
+
+## Routes
+
+Bodies are JSON, and `?` marks what may be left out. Dates and times are the district's own. A range
+is `from` and `through?`, and `date` defaults to today. A failure is `{"error": code, "message": …}`.
+A list that has `next` goes on with `?cursor=`. A write may have an `Idempotency-Key`.
+
+| Who | Route | Takes |
+|-|-|-|
+| anyone | `POST /activate`, `POST /login` | `code` or `name`, and `password` |
+| signed in | `POST /logout`; `GET /me`, `/district`, `/schools`, `/rates`, `/me/statements` | |
+| | `GET /closures`, `/me/lessons` | a range |
+| office | `PUT /district` | `time_zone`, `hold_minutes?`, `combine_minutes?`, `split_minutes?` |
+| | `PUT /schools/:id` | `name`, `periods` (`starts`, `ends`) |
+| | `PUT /schools/:id/travel/:to` | `minutes` |
+| | `POST /closures`; `DELETE /closures`, by its query | a range, `school?` |
+| | `POST /people`, which returns a code for `/activate` | `login`, `name`, `role`, `school?`, `credentials?` |
+| | `PUT /people/:id` | the same, without `login` |
+| | `DELETE /people/:id`; `POST /people/:id/invitation`, for a forgotten password | |
+| | `POST /teachers/:id/timetables`; the teacher may also `GET` them | `from?`, `school`, `classes` (`weekday`, `period`, `name`, `room`, `needs?`) |
+| office, principal, payroll | `GET /people` | |
+| the teacher, their principal, office | `GET`, `POST`, `DELETE /teachers/:id/absences` | a range, and to change it `part?`: `whole`, `morning` or `afternoon` |
+| substitute | `GET /jobs`, whose `next` is the next day with anything uncovered | `date?` |
+| | `POST /claims` | a job's `teachers`, a range |
+| teacher | `GET /offers` | `date?` |
+| | `POST /lessons/:date/:teacher/:period/accept` | |
+| substitute, teacher | `POST /declines`, which gives back periods and ends a preference | `teacher`, a range |
+| the school's principal, office | `GET /schools/:id/uncovered`, `/schools/:id/lessons` | `date?` |
+| | `PUT`, `DELETE /lessons/:date/:teacher/:period/cover`, for a stand-in or a no-show | `person`, to `PUT` |
+| payroll | `PUT /rates/:from` | `substitute_cents`, `long_assignment_cents`, `colleague_cents`, `long_assignment_days` |
+| | `POST /pay-runs`, which finishes in the background; `GET /pay-runs` | `through`, to `POST` |
+| | `GET /pay-runs/:through/statements` | |
+| payroll, the person paid | `GET /pay-runs/:through/statements/:person` | |
+
+The roles are `office`, `payroll`, `principal`, `teacher` and `substitute`. The office hands out the
+codes that set passwords, so it has to be trusted not to use them. NOTES.md has the finer rules.
+
+## What's proved, checked and tested
+
+**Proved**, taking the store's word for its tables:
+- A booking never takes a period from someone else. It never overlaps another period that the person
+  holds that day, it leaves the travel time between their schools, and a substitute has the
+  credential. That a booking which fits is accepted is only tested.
+- A teacher is refused a period that clashes with the classes found for them that day. Finding those
+  in the timetable is only tested.
+- Once a period's pay or its back pay is saved, no route or job replaces or removes it.
+- Given an assignment's days, the pay for the last has one line for each of its periods, and brings
+  the total to exactly what the assignment has earned: every period at its own day's long rate once
+  the threshold is reached, and at the ordinary rate before. Finding the days and their rates is only
+  tested.
+- The check that guards a statement lets in only the pay office and the person paid. That the routes
+  use it is only tested.
+
+**Checked on every change,** which is refused if it fails: nobody is given a lesson that they can't
+cover, or keeps a future one; a payment goes to whoever covered the period, at one of that day's
+rates; back pay tops it up to exactly the long rate; a run skips nothing; statements add up; and paid
+days and finished runs stay as they are.
+
+**Only tested:** the preference, the combining and splitting, what breaks an assignment (against a
+plain model), the other permissions, races, and crashes and disk faults. test/district.py runs the
+built server with 3,000 teachers.
