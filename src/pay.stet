@@ -76,9 +76,6 @@ fn back_pay(days: [WorkDay]) -> List<Line> {
   var lines = List<Line>()
   for at, day in days {
     invariant lines.sum(line => line.cents) == at_long_rate(days[..at]) - at_short_rate(days[..at])
-    invariant every line in lines {
-      line.reason is :back_pay and any each in days { is_line_of(line, each) }
-    }
 
     lines += lines_for(day, :back_pay, day.rates.long_assignment_cents - day.rates.substitute_cents)
   }

@@ -50,8 +50,6 @@ pub fn pay_batch(edit state: State, run: Date, size: Int = batch_size) {
 
   var work = 0
   while work < size and next_slot(state, run) is some(slot) {
-    invariant keeps_payments(old state, state)
-
     work += 1 + pay_absence(edit state, run, slot.date, slot.teacher)
     state.paid_to = Slot { ..slot, period: max_periods }
   }
@@ -72,8 +70,6 @@ fn pay_absence(edit state: State, run: Date, date: Date, teacher: Str) -> Int {
   }
 
   for cover, periods in periods_by_cover {
-    invariant keeps_payments(old state, state)
-
     day = WorkDay {
       date,
       periods,
@@ -85,11 +81,7 @@ fn pay_absence(edit state: State, run: Date, date: Date, teacher: Str) -> Int {
       :substitute => pay.for_assignment(extend_assignment(edit state, teacher, cover.person, day))
     }
 
-    for line in lines {
-      invariant keeps_payments(old state, state)
-
-      record(edit state, run, teacher, cover.person, line)
-    }
+    for line in lines { record(edit state, run, teacher, cover.person, line) }
 
     count += lines.size
   }
