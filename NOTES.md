@@ -45,6 +45,8 @@ SPEC.md is a brief, so these were decided here. The owner may want them otherwis
   A change is refused if it gives someone a class that clashes with cover that they've begun today.
 - A period that a new timetable adds to a claimed day is left uncovered, to be claimed.
 - Timetables and closures can't be set for the past, and bells can't drop a period that's taught.
+- Cover for a past period is checked against the bells of its own day, but against the role,
+  credentials and travel times in force when it's recorded.
 - Someone who leaves can't log in, but is paid for what they covered. Their absences stay, since their
   classes still need cover. Nobody in the office can change or remove their own account.
 - A pay run covers every day since the last one, up to yesterday at the latest. One runs at a time,

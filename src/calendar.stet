@@ -1,6 +1,6 @@
 // Who teaches what on each day.
 import time { Date }
-import ./state { Bell, Class, Label, State, Timetable }
+import ./state { Bell, Bells, Class, Label, State, Timetable }
 import ./stints { Stint }
 
 // Returns the timetable that's in force on that date.
@@ -12,6 +12,18 @@ pub fn timetable_on(state: State, teacher: Str, date: Date) -> Timetable? {
     .limit(1)
     .values()
     .first()
+}
+
+// Returns the bells that a school rang, or will ring, on that date.
+pub fn bells_on(state: State, school: Label, date: Date) -> Bells {
+  replaced = state.old_bells.all().under(school).from((school, date)).limit(1).values()
+  replaced.first() else state.school(school).periods
+}
+
+// Call this before a school's bells change, since cover can still be recorded for earlier days.
+pub fn keep_old_bells(edit state: State, school: Label, today: Date) {
+  yesterday = today.plus_days(-1) else return
+  state.old_bells.put((school, yesterday), bells_on(state, school, yesterday))
 }
 
 // Returns the teacher's school and their classes on that date, or none if there's no school for
@@ -37,9 +49,9 @@ pub fn Meeting.stint(self) -> Stint { Stint { school: @school, bell: @bell } }
 
 pub fn meetings(state: State, teacher: Str, date: Date) -> List<Meeting> {
   Timetable { school, classes } = day_of(state, teacher, date) else return []
-  bells = state.school(school).periods
+  bells = bells_on(state, school, date)
 
-  // Only a timetable that has ended can name a period that the school no longer has.
+  // A timetable can only name a missing period if that was dropped before old bells were kept.
   classes.filter_map(class => Meeting { school, bell: try bells.get(class.period - 1), class })
 }
 

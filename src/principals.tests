@@ -1,7 +1,7 @@
 import server/scenarios
 import ./scenes {
-  at, claim_job, hire, hire_substitute, hire_teacher, open_district, out, record, strike_off,
-  uncovered, with_server,
+  at, claim_job, four_periods, timetable, hire, hire_substitute, hire_teacher, open_district, out,
+  record, strike_off, uncovered, with_server,
 }
 
 with scenarios
@@ -39,5 +39,40 @@ test "nobody else corrects a school's record" {
       expect strike_off(outsider, tom, 1) == "not_allowed"
       expect outsider.api.get("/schools/north/lessons").status() == 403
     }
+  })
+}
+
+test "a past period is checked against the bells of its own day" {
+  with_server(() => {
+    office = open_district()
+    (tom, tia) =
+      (hire_teacher(office, "tom", "north", [1, 2]), hire_teacher(office, "tia", "north", [1]))
+    out(tom)
+
+    // Period 1 is now when period 2 used to be. Changing it again doesn't lose Monday's bells.
+    late_start = four_periods.replace("10:00", "11:00").replace("09:00", "10:50")
+    for (date, starts) in [("03-02", "10:00"), ("03-02", "10:05"), ("03-03", "10:10")] {
+      at("2027-{date}", "06:00")
+      expect office.api.put("/schools/north", late_start.replace("08:00", starts)).status() == 200
+    }
+
+    expect record(office, tom, 1, tia) == "same_time"
+    expect record(office, tom, 2, tia) == "tom 2"
+  })
+}
+
+test "a teacher was still in a past class if its period has since been dropped" {
+  with_server(() => {
+    office = open_district()
+    teachers = ["tom", "tia"].map(name => hire_teacher(office, name, "north", [4]))
+    out(teachers[0])
+    at("2027-03-02", "06:00")
+    for teacher in teachers {
+      _ = office.api.post("/teachers/{teacher.id}/timetables", timetable("north", [1]))
+    }
+
+    three_periods = four_periods.replace(`,{"starts":"14:00","ends":"15:00"}`, "")
+    expect office.api.put("/schools/north", three_periods).status() == 200
+    expect record(office, teachers[0], 4, teachers[1]) == "same_time"
   })
 }

@@ -12,6 +12,7 @@ pub fn check(before: State, after: State, edit tx: Tx) {
   State {
     district: _,
     schools: _,
+    old_bells: _,
     travel: _,
     closures: _,
     people,

@@ -18,6 +18,8 @@ pub fn add_routes(edit router: http.Router<Text>) {
   // allow(mass-assignment): The office sets every one of the district's settings.
   router.write("PUT /district", set_district)
   router.read("GET /schools", list)
+
+  // allow(mass-assignment): The office sets both times of each bell.
   router.write("PUT /schools/:id", set_school)
   router.write("PUT /schools/:id/travel/:to", set_travel)
 }
@@ -83,6 +85,7 @@ fn set_school(
       fail error.conflict("a timetable has a period that this drops", code: "period_in_use")
     }
 
+    if state.schools.has(id) { calendar.keep_old_bells(edit state, id, now.date) }
     school = School { name: details.name, periods: details.periods }
     state.schools.put(id, school)
     lessons.plan_again(edit state, Set.of(timetables.map(((key, _)) => key.0)), now)

@@ -150,6 +150,7 @@ pub data Statement { wages_cents: Int = 0, back_pay_cents: Int = 0 }
 pub type State {
   pub district: District? = none,
   pub schools: store.Table<Label, School> = store.Table(),
+  pub old_bells: store.Table<(Label, Date), Bells> = store.Table(),  // by school and last day
   pub travel: TravelTimes = store.Table(),
   pub closures: store.Table<Date, Closure> = store.Table(),
   pub people: store.Table<Text, Person> = store.Table(),  // by the id of their account
