@@ -45,7 +45,9 @@ SPEC.md is a brief, so these were decided here. The owner may want them otherwis
   A change is refused if it gives someone a class that clashes with cover that they've begun today.
 - A period that a new timetable adds to a claimed day is left uncovered, to be claimed.
 - Timetables and closures can't be set for the past, and bells can't drop a period that's taught.
-- Cover for a past period is checked against the bells of its own day, but against the role,
+- A timetable, bells or a closure for today applies from that minute. A teacher's class that had begun
+  still counts, as a room and toward a teaching day, and one that would be over isn't added.
+- Cover for a past period is checked against the bells of its own day, but against the role, school,
   credentials and travel times in force when it's recorded.
 - Someone who leaves can't log in, but is paid for what they covered. Their absences stay, since their
   classes still need cover. Nobody in the office can change or remove their own account.

@@ -1,7 +1,8 @@
 // Who teaches what on each day.
 import time { Date }
-import ./state { Bell, Bells, Class, Label, State, Timetable }
+import ./state { Bell, Bells, Class, DaySoFar, Label, State, Timetable }
 import ./stints { Stint }
+import ./wall { Now }
 
 // Returns the timetable that's in force on that date.
 pub fn timetable_on(state: State, teacher: Str, date: Date) -> Timetable? {
@@ -39,6 +40,10 @@ fn day_of(state: State, teacher: Str, date: Date) -> Timetable? {
 }
 
 pub fn has_classes(state: State, teacher: Str, date: Date) -> Bool {
+  if state.days_so_far.has((teacher, date)) {
+    return not own_classes(state, teacher, date).is_empty()
+  }
+
   day_of(state, teacher, date) is some(day) and not day.classes.is_empty()
 }
 
@@ -47,12 +52,35 @@ pub data Meeting { school: Label, bell: Bell, class: Class }
 
 pub fn Meeting.stint(self) -> Stint { Stint { school: @school, bell: @bell } }
 
+// Returns what the timetable, the bells and the closures now say for that date.
 pub fn meetings(state: State, teacher: Str, date: Date) -> List<Meeting> {
   Timetable { school, classes } = day_of(state, teacher, date) else return []
   bells = bells_on(state, school, date)
 
   // A timetable can only name a missing period if that was dropped before old bells were kept.
   classes.filter_map(class => Meeting { school, bell: try bells.get(class.period - 1), class })
+}
+
+// Returns where a teacher's own classes put them on that date. A change during the day doesn't undo
+// a class that had begun, or add one that was over.
+pub fn own_classes(state: State, teacher: Str, date: Date) -> List<Stint> {
+  planned = meetings(state, teacher, date).map(meeting => meeting.stint())
+  DaySoFar { until, classes } = state.days_so_far.get((teacher, date)) else return planned
+  classes + planned.filter(own => own.bell.ends.minute > until.minute and not classes.has(own))
+}
+
+// Call this before changing a teacher's timetable, bells or closure for today.
+pub fn keep_day_so_far(edit state: State, teacher: Str, now: Now) {
+  classes = own_classes(state, teacher, now.date)
+    .filter(own => { now.has_reached(now.date, own.bell.starts) })
+
+  state.days_so_far.put((teacher, now.date), DaySoFar { until: now.time, classes })
+}
+
+// Returns those who teach at the school, or at any if it's none, on that date or later.
+pub fn teachers_from(state: State, school: Label?, date: Date) -> Set<Text> {
+  schools: List<Label> = if school is some(id) { [id] } else { state.schools.all().keys() }
+  Set.of(schools.flat_map(id => timetables_from(state, id, date)).map(key => key.0))
 }
 
 // Returns the keys of a school's timetables that are in force on that date or later.

@@ -4,6 +4,7 @@ import time { Date }
 import server/http { Request, Response, SignedIn }
 import server/verbs { Verbs }
 import ./access
+import ./calendar
 import ./cover
 import ./dates { Range }
 import ./lessons
@@ -54,6 +55,12 @@ fn set_closed(caller: SignedIn<Text>, request: Request, wanted: Days, is_closed:
     if wanted.school is some(id) { _ = state.named_school(id) }
     now = state.now(tx.now)
     days = dates.upcoming_weekdays(wanted.from, wanted.through, now)
+    if days.has(now.date) {
+      for teacher in calendar.teachers_from(state, wanted.school, now.date) {
+        calendar.keep_day_so_far(edit state, teacher, now)
+      }
+    }
+
     for date in days {
       save(edit state, date, wanted.school, is_closed)
       for (teacher, _) in state.absences.all_with_key(it => it.date, date).keys() {

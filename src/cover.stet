@@ -68,8 +68,8 @@ pub fn refusal(state: State, id: Str, slot: Slot, lesson: Lesson) -> Refusal? {
   }
 
   claim if result is none {
-    every own in calendar.meetings(state, id, slot.date) {
-      stints.are_apart(state.travel, lesson.stint(), own.stint())
+    every own in calendar.own_classes(state, id, slot.date) {
+      stints.are_apart(state.travel, lesson.stint(), own)
     }
   }
 
@@ -87,10 +87,8 @@ pub fn refusal(state: State, id: Str, slot: Slot, lesson: Lesson) -> Refusal? {
     return :away
   }
 
-  for own in calendar.meetings(state, id, slot.date) {
-    if stints.clash(state.travel, lesson.stint(), own.stint()) is some(clash) {
-      return refusal_for(clash)
-    }
+  for own in calendar.own_classes(state, id, slot.date) {
+    if stints.clash(state.travel, lesson.stint(), own) is some(clash) { return refusal_for(clash) }
   }
 
   for (other, held) in held_by(state, id, slot.date) {
@@ -149,9 +147,9 @@ pub fn upcoming(state: State, id: Str, now: Now) -> List<(Slot, Lesson)> {
 // Whether someone's lessons today leave them free for the rest of their own classes.
 pub fn can_reach_own_classes(state: State, id: Str, now: Now) -> Bool {
   held = held_by(state, id, now.date)
-  calendar.meetings(state, id, now.date).all(own => {
+  calendar.own_classes(state, id, now.date).all(own => {
     now.has_reached(now.date, own.bell.ends)
-      or held.all(((_, lesson)) => stints.clash(state.travel, lesson.stint(), own.stint()) is none)
+      or held.all(((_, lesson)) => stints.clash(state.travel, lesson.stint(), own) is none)
   })
 }
 

@@ -76,3 +76,35 @@ test "a teacher was still in a past class if its period has since been dropped" 
     expect record(office, teachers[0], 4, teachers[1]) == "same_time"
   })
 }
+
+test "a class that has begun still counts after a new timetable, new bells or a closure that day" {
+  with_server(() => {
+    office = open_district()
+    (tom, tia) =
+      (hire_teacher(office, "tom", "north", [1, 2]), hire_teacher(office, "tia", "north", [1]))
+    out(tom)
+    at("2027-03-01", each("08:00", "16:00"))
+    (method, path, body) = each(
+      ("POST", "/teachers/{tia.id}/timetables", timetable("north", [4])),
+      ("PUT", "/schools/north", four_periods.replace("08:00", "06:00").replace("09:00", "07:00")),
+      ("POST", "/closures", `{"from":"2027-03-01","school":"north"}`),
+      ("POST", "/closures", `{"from":"2027-03-01"}`),
+    )
+
+    for _ in 0..2 { expect office.api.call(method, path, body).status() == 200 }
+    at("2027-03-02", "09:00")
+    expect record(office, tom, 1, tia) == "same_time"
+  })
+}
+
+test "a timetable that's entered after school doesn't stop that day's stand-in being recorded" {
+  with_server(() => {
+    office = open_district()
+    (tom, tia) =
+      (hire_teacher(office, "tom", "north", [1]), hire_teacher(office, "tia", "north", []))
+    out(tom)
+    at("2027-03-01", "16:00")
+    expect office.api.post("/teachers/{tia.id}/timetables", timetable("north", [1])).status() == 200
+    expect record(office, tom, 1, tia) == "tom 1"
+  })
+}

@@ -2,6 +2,7 @@
 // nothing is saved.
 import server/saved_state { Tx }
 import server/store
+import ./calendar
 import ./cover
 import ./pay_rules
 import ./state { State }
@@ -17,6 +18,7 @@ pub fn check(before: State, after: State, edit tx: Tx) {
     closures: _,
     people,
     timetables: _,
+    days_so_far: _,
     absences: _,
     lessons,
     rates: _,
@@ -41,6 +43,8 @@ pub fn check(before: State, after: State, edit tx: Tx) {
   tx.guard_rule("a lesson is only given to someone who can cover it", is_sound)
 
   now = after.clock(tx.now) else return
+  tx.guard_rule("a teacher's past classes stay as they were", keeps_past(before, after, now))
+
   affected = affected_people(before, after, now)
   stays_sound = affected.all(id => {
     cover.upcoming(after, id, now).all(((slot, lesson)) => cover.is_sound(after, slot, lesson))
@@ -54,6 +58,35 @@ pub fn check(before: State, after: State, edit tx: Tx) {
     affected.all(id => cover.can_reach_own_classes(after, id, now)),
     message: "That gives someone a class that clashes with one that they're covering today.",
   )
+}
+
+// Cover is recorded and paid afterward, and both depend on where teachers were at the time.
+fn keeps_past(before: State, after: State, now: Now) -> Bool {
+  var teachers = Set<Text>()
+  for (teacher, from) in changed_keys(before.timetables, after.timetables) {
+    if from < now.date { return false }
+    teachers.add(teacher)
+  }
+
+  for date in changed_keys(before.closures, after.closures) {
+    if date < now.date { return false }
+    if date == now.date { teachers.add_all(calendar.teachers_from(after, none, date)) }
+  }
+
+  yesterday = now.date.plus_days(-1) else panic("it's after the year 0")
+  for school in changed_keys(before.schools, after.schools) {
+    if not before.schools.has(school) { continue }
+    rung = calendar.bells_on(before, school, yesterday)
+    if calendar.bells_on(after, school, yesterday) != rung { return false }
+    teachers.add_all(calendar.teachers_from(after, school, now.date))
+  }
+
+  teachers.all(teacher => {
+    were = calendar.own_classes(before, teacher, now.date)
+    are = calendar.own_classes(after, teacher, now.date)
+    were.all(own => are.has(own) or not now.has_reached(now.date, own.bell.starts))
+      and are.all(own => were.has(own) or not now.has_reached(now.date, own.bell.ends))
+  })
 }
 
 // Returns those whose lessons a change may have made impossible, without touching the lessons.

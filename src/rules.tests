@@ -4,8 +4,8 @@ import time { Date }
 import ./pay { Rates }
 import ./payroll
 import ./state {
-  Absence, Bell, Class, Cover, District, Lesson, Payment, Person, Run, School, Slot, Statement,
-  Timetable,
+  Absence, Bell, Class, Closure, Cover, District, Lesson, Payment, Person, Run, School, Slot,
+  Statement, Timetable,
 }
 import ./wall { MinuteOfDay, Time }
 
@@ -50,9 +50,10 @@ fn district() -> State {
 }
 
 // Returns the name of the first rule that the edit breaks, or "".
-fn broken_by(make_edit: fn(edit State)) -> Text {
-  before = district()
-  var after = copy before, tx = saved_state.fake_tx("", march(3).start_of_day())
+fn broken_by(make_edit: fn(edit State)) -> Text { broken_at(district(), 0h, make_edit) }
+
+fn broken_at(before: State, time_of_day: Duration, make_edit: fn(edit State)) -> Text {
+  var after = copy before, tx = saved_state.fake_tx("", march(3).start_of_day() + time_of_day)
   make_edit(edit after)
   saved_state.run_rules(before, after, edit tx)
   if tx.broken_rule is some(rule) { "{rule.text()}" } else { "" }
@@ -80,6 +81,40 @@ test "nobody is given, or left with, a lesson that they can't cover" {
     .contains("no longer")
   expect broken_by(state => state.people.put("sue", Person { name: "Sue", role: :substitute }))
     .contains("no longer")
+}
+
+test "a class that has begun isn't undone, and one that's over isn't added" {
+  var before = State { district: District { time_zone: "UTC" } }
+  before.schools.put("north", School { name: "A", periods: [hour_from(480)] })
+  free = Timetable { school: "north", classes: [] }
+  busy = Timetable { ..free, classes: [Class { weekday: 3, period: 1, name: "A", room: "2" }] }
+  before.timetables.put(("tia", march(1)), busy)
+  (closed, later) =
+    (Closure { whole_district: true }, School { name: "A", periods: [hour_from(600)] })
+
+  for (time_of_day, is_past) in [(7h + 59m, false), (8h, true)] {
+    broken = [
+      broken_at(before, time_of_day, state => state.timetables.put(("tia", march(3)), free)),
+      broken_at(before, time_of_day + 1h, state => state.timetables.put(("ted", march(3)), busy)),
+      broken_at(before, time_of_day, state => state.closures.put(march(3), closed)),
+      broken_at(before, time_of_day, state => {
+        calendar.keep_old_bells(edit state, "north", march(3))
+        state.schools.put("north", later)
+      }),
+    ]
+
+    for rule in broken {
+      expect if is_past { rule.contains("past classes") } else { rule == "" }
+    }
+  }
+
+  for rule in [
+    broken_at(before, 0h, state => state.timetables.put(("tia", march(2)), free)),
+    broken_at(before, 0h, state => state.closures.put(march(2), closed)),
+    broken_at(before, 0h, state => state.schools.put("north", later)),
+  ] {
+    expect rule.contains("past classes")
+  }
 }
 
 // Pays March 2, which brings back pay for March 1, and then spoils the result.

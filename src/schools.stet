@@ -85,10 +85,12 @@ fn set_school(
       fail error.conflict("a timetable has a period that this drops", code: "period_in_use")
     }
 
+    teachers = calendar.teachers_from(state, id, now.date)
+    for teacher in teachers { calendar.keep_day_so_far(edit state, teacher, now) }
     if state.schools.has(id) { calendar.keep_old_bells(edit state, id, now.date) }
     school = School { name: details.name, periods: details.periods }
     state.schools.put(id, school)
-    lessons.plan_again(edit state, Set.of(timetables.map(((key, _)) => key.0)), now)
+    lessons.plan_again(edit state, teachers, now)
     http.json_of(200, reply(state, id))
   })
 }

@@ -78,6 +78,9 @@ pub TimetableIndexes is store.Indexes<(Text, Date), Timetable> {
   fn add_keys(edit self, _key: (Text, Date), timetable: Timetable) { @school.add(timetable.school) }
 }
 
+// The classes of a teacher's own that had begun when their day last changed.
+pub data DaySoFar { until: Time, classes: List<Stint> }
+
 pub type Part = whole | morning | afternoon
 
 // A period that starts before noon is in the morning.
@@ -158,6 +161,8 @@ pub type State {
   // by teacher and first day
   pub timetables: store.Table<(Text, Date), Timetable, store.InMemory, TimetableIndexes> =
     store.Table(),
+
+  pub days_so_far: store.Table<(Text, Date), DaySoFar> = store.Table(),  // by teacher and day
 
   // by teacher and day
   pub absences: store.Table<(Text, Date), Absence, store.InMemory, AbsenceIndexes> = store.Table(),

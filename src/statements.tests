@@ -1,7 +1,7 @@
 import server/scenarios
 import ./scenes {
   User, accept, at, claim_job, hire, hire_substitute, hire_teacher, open_district, out, record,
-  run_pay, set_rates, statement, strike_off, with_server,
+  run_pay, set_rates, statement, strike_off, timetable, with_server,
 }
 
 with scenarios
@@ -117,5 +117,27 @@ test "only the pay office and the person paid see a statement, even after they l
       expect outsider.api.get("/pay-runs/2027-03-01/statements").status() == 403
       expect outsider.api.get("/me/statements").int_at("statements.size") == 0
     }
+  })
+}
+
+test "a timetable that's entered after school doesn't decide whether that day broke an assignment" {
+  with_server(() => {
+    office = open_district()
+    tom = hire_teacher(office, "tom", "north", [1])
+    (sue, clerk) = (hire_substitute(office, "sue"), hire_clerk(office))
+    path = "/teachers/{tom.id}/timetables"
+    (with_tuesday, without) =
+      (timetable("north", [1]), timetable("north", [1], weekdays: [1, 3, 4]))
+    (first, second, due) =
+      each((without, with_tuesday, "sue 7500"), (with_tuesday, without, "sue 6000"))
+    _ = office.api.post(path, first)
+    out(tom)
+    out(tom, "2027-03-03", "2027-03-04")
+    _ = claim_job(sue, [tom], through: "2027-03-04")
+
+    at("2027-03-02", "16:00")
+    expect office.api.post(path, second).status() == 200
+    at("2027-03-05", "09:00")
+    expect run_pay(clerk, "2027-03-04") == due
   })
 }

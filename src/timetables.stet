@@ -6,6 +6,7 @@ import time { Date }
 import server/http { Request, Response, SignedIn }
 import server/verbs { Verbs }
 import ./access
+import ./calendar
 import ./lessons
 import ./state { database, Class, Label, Timetable }
 
@@ -51,6 +52,7 @@ fn set(caller: SignedIn<Text>, request: Request, id: Str, new: NewTimetable) -> 
     error.check(times.size == new.classes.size, "two classes are at the same time")
 
     classes = new.classes.sorted_by(class => (class.weekday, class.period))
+    if from == now.date { calendar.keep_day_so_far(edit state, id, now) }
     state.timetables.put((id, from), Timetable { school: new.school, classes })
     lessons.plan_again(edit state, Set.of([Text(id)]), now)
     http.json_of(200, TimetableReply { from, school: new.school, classes })
