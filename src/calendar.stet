@@ -1,24 +1,65 @@
-// Who teaches what on each day.
+// Who teaches what on each day. The spec functions say it in terms of the stored rows alone.
+//
+// A proof can't follow a walk that's narrowed by a date, so the lookups here test each key instead.
+// A teacher or a school only adds a few of those a year.
 import time { Date }
 import ./state { Bell, Bells, Class, DaySoFar, Label, State, Timetable }
 import ./stints { Stint }
 import ./wall { Now }
 
-// Returns the timetable that's in force on that date.
+// Of the teacher's timetables that start by `date`, this one is the last.
+pub spec fn is_in_force(state: State, teacher: Str, date: Date, timetable: Timetable) -> Bool {
+  any from: Date {
+    from <= date
+      and identical(state.timetables.row((teacher, from)), some(timetable))
+      and every later: Date {
+        if from < later and later <= date { state.timetables.row((teacher, later)) is none }
+      }
+  }
+}
+
 pub fn timetable_on(state: State, teacher: Str, date: Date) -> Timetable? {
-  state.timetables.all()
-    .under(teacher)
-    .through((teacher, date))
-    .reversed()
-    .limit(1)
-    .values()
-    .first()
+  claim if result is some(found) { is_in_force(state, teacher, date, found) }
+  claim every other: Timetable {
+    if is_in_force(state, teacher, date, other) { identical(result, some(other)) }
+  }
+
+  for row in state.timetables.all().under(teacher).reversed() {
+    if row.key().1 <= date { return row.value() }
+  }
+
+  none
+}
+
+// They are the first of the school's old bells that lasted until `date`, or else its present ones.
+spec fn are_rung(state: State, school: Label, date: Date, bells: Bells) -> Bool {
+  are_old = any last: Date {
+    date <= last
+      and identical(state.old_bells.row((school, last)), some(bells))
+      and every earlier: Date {
+        if date <= earlier and earlier < last { state.old_bells.row((school, earlier)) is none }
+      }
+  }
+
+  are_present = identical(state.schools.row(school)?.periods, some(bells)) and every last: Date {
+    if date <= last { state.old_bells.row((school, last)) is none }
+  }
+
+  are_old or are_present
 }
 
 // Returns the bells that a school rang, or will ring, on that date.
 pub fn bells_on(state: State, school: Label, date: Date) -> Bells {
-  replaced = state.old_bells.all().under(school).from((school, date)).limit(1).values()
-  replaced.first() else state.school(school).periods
+  claim are_rung(state, school, date, result)
+  claim every other: Bells {
+    if are_rung(state, school, date, other) { identical(result, other) }
+  }
+
+  for row in state.old_bells.all().under(school) {
+    if date <= row.key().1 { return row.value() }
+  }
+
+  state.school(school).periods
 }
 
 // Call this before a school's bells change, since cover can still be recorded for earlier days.
@@ -27,9 +68,33 @@ pub fn keep_old_bells(edit state: State, school: Label, today: Date) {
   state.old_bells.put((school, yesterday), bells_on(state, school, yesterday))
 }
 
+// The class is on the teacher's timetable for that date, at a school that's open.
+spec fn is_scheduled(state: State, teacher: Str, date: Date, school: Label, class: Class) -> Bool {
+  closure = state.closures.row(date)
+  not (closure is some(shut) and (shut.whole_district or shut.schools.has(school)))
+    and class.weekday == date.weekday()
+    and any timetable: Timetable {
+      is_in_force(state, teacher, date, timetable)
+        and timetable.school == school
+        and timetable.classes.has(class)
+    }
+}
+
 // Returns the teacher's school and their classes on that date, or none if there's no school for
 // them.
 fn day_of(state: State, teacher: Str, date: Date) -> Timetable? {
+  claim if result is some(day) {
+    every class in day.classes { is_scheduled(state, teacher, date, day.school, class) }
+  }
+
+  claim every school: Label {
+    every class: Class {
+      if is_scheduled(state, teacher, date, school, class) {
+        result is some(day) and day.school == school and day.classes.has(class)
+      }
+    }
+  }
+
   Timetable { school, classes } = try timetable_on(state, teacher, date)
   if state.closures.get(date) is some(closure)
       and (closure.whole_district or closure.schools.has(school)) {
@@ -52,8 +117,20 @@ pub data Meeting { school: Label, bell: Bell, class: Class }
 
 pub fn Meeting.stint(self) -> Stint { Stint { school: @school, bell: @bell } }
 
+spec fn is_meeting(state: State, teacher: Str, date: Date, meeting: Meeting) -> Bool {
+  is_scheduled(state, teacher, date, meeting.school, meeting.class) and any bells: Bells {
+    are_rung(state, meeting.school, date, bells)
+      and bells.get(meeting.class.period - 1) == meeting.bell
+  }
+}
+
 // Returns what the timetable, the bells and the closures now say for that date.
 pub fn meetings(state: State, teacher: Str, date: Date) -> List<Meeting> {
+  claim every meeting in result { is_meeting(state, teacher, date, meeting) }
+  claim every meeting: Meeting {
+    if is_meeting(state, teacher, date, meeting) { result.has(meeting) }
+  }
+
   Timetable { school, classes } = day_of(state, teacher, date) else return []
   bells = bells_on(state, school, date)
 
@@ -61,9 +138,25 @@ pub fn meetings(state: State, teacher: Str, date: Date) -> List<Meeting> {
   classes.filter_map(class => Meeting { school, bell: try bells.get(class.period - 1), class })
 }
 
-// Returns where a teacher's own classes put them on that date. A change during the day doesn't undo
-// a class that had begun, or add one that was over.
+// A change during the day doesn't undo a class that had begun, or add one that was over.
+pub spec fn is_own_class(state: State, teacher: Str, date: Date, own: Stint) -> Bool {
+  is_planned = any meeting: Meeting {
+    is_meeting(state, teacher, date, meeting)
+      and meeting.school == own.school
+      and meeting.bell == own.bell
+  }
+
+  so_far = state.days_so_far.row((teacher, date)) else return is_planned
+  so_far.classes.has(own) or (is_planned and own.bell.ends.minute > so_far.until.minute)
+}
+
+// Returns where a teacher's own classes put them on that date.
 pub fn own_classes(state: State, teacher: Str, date: Date) -> List<Stint> {
+  claim every own in result { is_own_class(state, teacher, date, own) }
+  claim every own: Stint {
+    if is_own_class(state, teacher, date, own) { result.has(own) }
+  }
+
   planned = meetings(state, teacher, date).map(meeting => meeting.stint())
   DaySoFar { until, classes } = state.days_so_far.get((teacher, date)) else return planned
   classes + planned.filter(own => own.bell.ends.minute > until.minute and not classes.has(own))

@@ -15,7 +15,24 @@ pub fn add_routes(edit router: http.Router<Text>) {
 }
 
 pub fn on(state: State, date: Date) -> Rates? {
-  state.rates.all().through(date).reversed().limit(1).values().first()
+  claim if result is none {
+    every from: Date {
+      if from <= date { state.rates.row(from) is none }
+    }
+  } else {
+    any from: Date {
+      from <= date and result == state.rates.row(from) and every later: Date {
+        if from < later and later <= date { state.rates.row(later) is none }
+      }
+    }
+  }
+
+  // A proof can't follow a walk that's narrowed by a date.
+  for row in state.rates.all().reversed() {
+    if row.key() <= date { return row.value() }
+  }
+
+  none
 }
 
 data DatedRates is Json { from: Date, rates: Rates }
