@@ -2,8 +2,8 @@
 import error
 import time { Date }
 import ./calendar
-import ./state { Cover, CoverKind, Lesson, Person, Slot, State }
-import ./stints
+import ./state { Cover, CoverKind, Lesson, Part, Person, Role, Slot, State, Timetable }
+import ./stints { Stint }
 import ./wall { Now }
 
 pub type Refusal = not_eligible | unqualified | away | same_time | no_time_to_travel
@@ -50,6 +50,33 @@ spec fn is_qualified(state: State, id: Str, lesson: Lesson) -> Bool {
           or (lesson.needs is some(needed) and person.credentials.has(needed)))))
 }
 
+spec fn can_reach_classes(state: State, id: Str, date: Date, lesson: Lesson) -> Bool {
+  every own: Stint {
+    if calendar.is_own_class(state, id, date, own) {
+      stints.are_apart(state.travel, lesson.stint(), own)
+    }
+  }
+}
+
+// They aren't out for that half of the day, and a teacher only covers at their own school.
+spec fn is_at_hand(state: State, id: Str, date: Date, lesson: Lesson) -> Bool {
+  half: Part = if lesson.bell.starts.minute < 12 * 60 { :morning } else { :afternoon }
+  is_out = state.absences.row((id, date)) is some(absence)
+    and (absence.part is :whole or absence.part == half)
+  works_there = any timetable: Timetable {
+    calendar.is_in_force(state, id, date, timetable) and timetable.school == lesson.school
+  }
+
+  not is_out and (works_there or state.people.row(id)?.role != :teacher)
+}
+
+spec fn can_cover(state: State, id: Str, slot: Slot, lesson: Lesson) -> Bool {
+  is_qualified(state, id, lesson)
+    and is_at_hand(state, id, slot.date, lesson)
+    and can_reach(state, id, slot, lesson)
+    and can_reach_classes(state, id, slot.date, lesson)
+}
+
 pub fn held_by(state: State, id: Str, date: Date) -> List<(Slot, Lesson)> {
   state.lessons.all_with_key(it => it.cover, (id, date)).to_list()
 }
@@ -63,15 +90,7 @@ fn refusal_for(clash: stints.Clash) -> Refusal {
 
 // Returns why someone can't cover the lesson, whoever has it now.
 pub fn refusal(state: State, id: Str, slot: Slot, lesson: Lesson) -> Refusal? {
-  claim if result is none {
-    can_reach(state, id, slot, lesson) and is_qualified(state, id, lesson)
-  }
-
-  claim if result is none {
-    every own in calendar.own_classes(state, id, slot.date) {
-      stints.are_apart(state.travel, lesson.stint(), own)
-    }
-  }
+  claim (result is none) == can_cover(state, id, slot, lesson)
 
   person = state.person(id)
   match kind_of(person) else return :not_eligible {
@@ -103,8 +122,13 @@ pub fn refusal(state: State, id: Str, slot: Slot, lesson: Lesson) -> Refusal? {
 
 // Whether whoever has the lesson, if anyone does, can cover it.
 pub fn is_sound(state: State, slot: Slot, lesson: Lesson) -> Bool {
-  claim if result and lesson.cover is some(given) {
-    can_reach(state, given.person, slot, lesson) and is_qualified(state, given.person, lesson)
+  claim if lesson.cover is some(given) {
+    role: Role = if given.kind is :substitute { :substitute } else { :teacher }
+    result
+      == (can_cover(state, given.person, slot, lesson)
+        and state.people.row(given.person)?.role == role)
+  } else {
+    result
   }
 
   cover = lesson.cover else return true
@@ -122,9 +146,14 @@ pub fn book(edit state: State, id: Str, slot: Slot) {
 
   claim state.lessons.differs_only_at((old state).lessons, slot)
   claim if succeeds {
-    state.lessons.row(slot) is some(booked)
-      and can_reach(state, id, slot, booked)
-      and is_qualified(state, id, booked)
+    state.lessons.row(slot) is some(booked) and can_cover(state, id, slot, booked)
+  }
+
+  // A booking that fits is accepted.
+  claim if (old state).lessons.row(slot) is some(open)
+      and open.cover is none
+      and can_cover(old state, id, slot, open) {
+    succeeds
   }
 
   lesson = error.found(state.lessons.get(slot))
