@@ -5,7 +5,7 @@ import server/store
 import ./calendar
 import ./cover
 import ./pay_rules
-import ./state { State }
+import ./state { Lesson, Slot, State }
 import ./wall { Now }
 
 pub fn check(before: State, after: State, edit tx: Tx) {
@@ -42,6 +42,12 @@ pub fn check(before: State, after: State, edit tx: Tx) {
 
   tx.guard_rule("a lesson is only given to someone who can cover it", is_sound)
 
+  is_possible = lessons.all_changes(before.lessons, (slot, _, new) => {
+    is_possible_day(after, slot, new else return true)
+  })
+
+  tx.guard_rule("nobody has lessons that they can't get between", is_possible)
+
   now = after.clock(tx.now) else return
   tx.guard_rule("a teacher's past classes stay as they were", keeps_past(before, after, now))
 
@@ -58,6 +64,23 @@ pub fn check(before: State, after: State, edit tx: Tx) {
     affected.all(id => cover.can_reach_own_classes(after, id, now)),
     message: "That gives someone a class that clashes with one that they're covering today.",
   )
+}
+
+// Whether the lesson's cover can get to it from their other lessons that day, and on to the rest.
+// It shares no code with cover.stet or stints.stet, so that one mistake can't get past both.
+fn is_possible_day(state: State, slot: Slot, lesson: Lesson) -> Bool {
+  given = lesson.cover else return true
+  for row in state.lessons.all_with_key(it => it.cover, (given.person, slot.date)) {
+    if row.key() == slot { continue }
+    other = row.value()
+    is_later = other.bell.starts.minute > lesson.bell.starts.minute
+    way = if is_later { (lesson.school, other.school) } else { (other.school, lesson.school) }
+    minutes = if way.0 == way.1 { 0 } else { state.travel.get(way) else return false }
+    leaves = min(lesson.bell.ends.minute, other.bell.ends.minute)
+    if leaves + minutes > max(lesson.bell.starts.minute, other.bell.starts.minute) { return false }
+  }
+
+  true
 }
 
 // Cover is recorded and paid afterward, and both depend on where teachers were at the time.

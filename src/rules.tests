@@ -83,6 +83,14 @@ test "nobody is given, or left with, a lesson that they can't cover" {
     .contains("no longer")
 }
 
+// The rule before this one refuses the same lessons, so this calls its check directly.
+test "the second check on a lesson agrees with the first" {
+  lesson = sues(each("north", "south", "east"), each(420, 421, 539, 540, 541, 569, 629, 630))
+  (state, extra) = (district(), slot(4, "tia"))
+  expect is_possible_day(state, extra, lesson) == cover.is_sound(state, extra, lesson)
+  expect is_possible_day(state, slot(4), sues("north", 480))
+}
+
 test "a class that has begun isn't undone, and one that's over isn't added" {
   var before = State { district: District { time_zone: "UTC" } }
   before.schools.put("north", School { name: "A", periods: [hour_from(480)] })
