@@ -55,22 +55,20 @@ fn set_closed(caller: SignedIn<Text>, request: Request, wanted: Days, is_closed:
     if wanted.school is some(id) { _ = state.named_school(id) }
     now = state.now(tx.now)
     days = dates.upcoming_weekdays(wanted.from, wanted.through, now)
+    teachers = calendar.teachers_from(state, wanted.school, now.date)
     if days.has(now.date) {
-      for teacher in calendar.teachers_from(state, wanted.school, now.date) {
-        calendar.keep_day_so_far(edit state, teacher, now)
-      }
+      for teacher in teachers { calendar.keep_day_so_far(edit state, teacher, now) }
     }
 
     for date in days {
       save(edit state, date, wanted.school, is_closed)
       for (teacher, _) in state.absences.all_with_key(it => it.date, date).keys() {
-        lessons.plan(edit state, date, teacher, now)
+        if teachers.has(teacher) { lessons.plan(edit state, date, teacher, now) }
       }
-
-      // Someone whose own school opens again may have taken a lesson at another.
-      cover.release_unsound(edit state, cover.teachers_covering(state, date), now)
     }
 
+    // Someone whose own school opens again may have taken a lesson at another.
+    cover.release_unsound(edit state, teachers, now)
     http.json_of(200, reply(state, days))
   })
 }

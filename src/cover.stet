@@ -188,16 +188,6 @@ pub fn people_at(state: State, school: Str, now: Now) -> Set<Text> {
   Set.of(lessons.filter_map(lesson => lesson.cover?.person))
 }
 
-// Returns those who hold a lesson on that date and have a timetable of their own.
-pub fn teachers_covering(state: State, date: Date) -> Set<Text> {
-  lessons = state.schools.all().keys().flat_map(school => {
-    state.lessons.all_with_key(it => it.school, (school, date)).values()
-  })
-
-  holders = lessons.filter_map(lesson => lesson.cover?.person)
-  Set.of(holders.filter(id => calendar.timetable_on(state, id, date) is not none))
-}
-
 // Puts back on the board whatever these people can no longer cover. Call it after changing anything
 // that `refusal` reads. Of two lessons that clash, they keep the earlier.
 pub fn release_unsound(edit state: State, people: Set<Text>, now: Now) {

@@ -5,7 +5,7 @@ import server/store
 import ./calendar
 import ./cover
 import ./pay_rules
-import ./state { Lesson, Slot, State }
+import ./state { Closure, Label, Lesson, Slot, State }
 import ./wall { Now }
 
 pub fn check(before: State, after: State, edit tx: Tx) {
@@ -122,8 +122,8 @@ fn affected_people(before: State, after: State, now: Now) -> Set<Text> {
     people.add_all(cover.people_at(after, school, now))
   }
 
-  for date in changed_keys(before.closures, after.closures) {
-    people.add_all(cover.teachers_covering(after, date))
+  for school in opened_schools(before, after) {
+    people.add_all(calendar.teachers_from(after, school, now.date))
   }
 
   for school in changed_keys(before.schools, after.schools) {
@@ -133,6 +133,21 @@ fn affected_people(before: State, after: State, now: Now) -> Set<Text> {
   }
 
   people
+}
+
+// Returns the schools that are no longer shut on some day. None stands for the whole district.
+fn opened_schools(before: State, after: State) -> List<Label?> {
+  var opened = List<Label?>()
+  for date in changed_keys(before.closures, after.closures) {
+    was = before.closures.get(date) else continue
+    left = after.closures.get(date) else Closure {}
+    if was.whole_district and not left.whole_district { _ = opened.push_unique(none) }
+    for school in was.schools {
+      if not left.schools.has(school) { _ = opened.push_unique(school) }
+    }
+  }
+
+  opened
 }
 
 fn changed_keys<K: store.SavedKey, V: Copy + Owned + Equal, By: store.Indexes<K, V>>(

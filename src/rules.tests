@@ -83,6 +83,17 @@ test "nobody is given, or left with, a lesson that they can't cover" {
     .contains("no longer")
 }
 
+test "nobody keeps a lesson that clashes with classes of their own that are back on" {
+  var before = district()
+  class = Class { weekday: 4, period: 1, name: "A", room: "2" }
+  before.timetables.put(("sue", march(4)), Timetable { school: "north", classes: [class] })
+  before.closures.put(
+    march(4),
+    each(Closure { whole_district: true }, Closure { schools: ["north"] }),
+  )
+  expect broken_at(before, 0h, state => state.closures.remove(march(4))).contains("no longer")
+}
+
 // The rule before this one refuses the same lessons, so this calls its check directly.
 test "the second check on a lesson agrees with the first" {
   lesson = sues(each("north", "south", "east"), each(420, 421, 539, 540, 541, 569, 629, 630))

@@ -10,7 +10,7 @@ import time
 from concurrent.futures import ThreadPoolExecutor
 from contextlib import contextmanager
 
-SCHOOLS, TEACHERS, ABSENT, SUBSTITUTES = 50, 3000, 400, 20
+SCHOOLS, TEACHERS, ABSENT, SUBSTITUTES, LONG_ASSIGNMENTS = 50, 3000, 400, 20, 300
 PASSWORD = "a long password"
 
 
@@ -128,6 +128,36 @@ def check_longest_absence():
         assert call(office, "DELETE", f"/teachers/{teacher}/absences?{query}")["absences"] == []
 
 
+def check_closing_a_busy_district():
+    """Every school has long assignments booked. Closing one for a day once ran out of CPU time."""
+    first = datetime.date.fromisoformat(monday) + datetime.timedelta(7)
+    year = {"from": str(first), "through": str(today + datetime.timedelta(366))}
+    with timed(f"book {LONG_ASSIGNMENTS} assignments of nearly a year"):
+        for number, teacher in enumerate(teachers[:LONG_ASSIGNMENTS]):
+            call(office, "POST", f"/teachers/{teacher}/absences", year)
+            substitute = hire(f"long{number}", "substitute", credentials=["math"])
+            call(substitute, "POST", "/claims", {"teachers": [teacher], **year})
+
+    def count(school, which="lessons"):
+        return len(call(office, "GET", f"/schools/{school}/{which}?date={first}")["lessons"])
+
+    each_school = LONG_ASSIGNMENTS // SCHOOLS * 6
+    with timed("close one school for a day"):
+        call(office, "POST", "/closures", {"from": str(first), "school": "s0"})
+    assert (count("s0"), count("s1"), count("s1", "uncovered")) == (0, each_school, 0)
+    with timed("open it again"):
+        call(office, "DELETE", f"/closures?from={first}&school=s0")
+    assert count("s0", "uncovered") == each_school
+    with timed("close one school for the year"):
+        call(office, "POST", "/closures", {**year, "school": "s1"})
+    assert (count("s1"), count("s2"), count("s2", "uncovered")) == (0, each_school, 0)
+    with timed("close the district today"):
+        call(office, "POST", "/closures", {"from": str(today)})
+    with timed("close the district for a day of those assignments"):
+        call(office, "POST", "/closures", {"from": str(first)})
+    assert count("s2") == 0
+
+
 today = datetime.datetime.now(datetime.timezone.utc).date()
 monday = str(today + datetime.timedelta(14 - today.weekday()))
 server = start()
@@ -149,6 +179,7 @@ try:
         server = start()
     check_monday()
     check_longest_absence()
+    check_closing_a_busy_district()
 
     server.terminate()
     assert server.wait(30) == 0, "the server didn't stop cleanly"
