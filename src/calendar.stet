@@ -18,8 +18,15 @@ pub spec fn is_in_force(state: State, teacher: Str, date: Date, timetable: Timet
   }
 }
 
+pub spec fn has_started(state: State, teacher: Str, date: Date) -> Bool {
+  any from: Date {
+    from <= date and state.timetables.row((teacher, from)) is not none
+  }
+}
+
 pub fn timetable_on(state: State, teacher: Str, date: Date) -> Timetable? {
   claim if result is some(found) { is_in_force(state, teacher, date, found) }
+  claim (result is not none) == has_started(state, teacher, date)
   claim every other: Timetable {
     if is_in_force(state, teacher, date, other) { identical(result, some(other)) }
   }
@@ -104,7 +111,20 @@ fn day_of(state: State, teacher: Str, date: Date) -> Timetable? {
   Timetable { school, classes: classes.filter(class => class.weekday == date.weekday()) }
 }
 
+// On a day that didn't change as it went, a class counts even if its bell is no longer known.
+pub spec fn teaches_on(state: State, teacher: Str, date: Date) -> Bool {
+  if state.days_so_far.row((teacher, date)) is not none {
+    any own: Stint { is_own_class(state, teacher, date, own) }
+  } else {
+    any school: Label {
+      any class: Class { is_scheduled(state, teacher, date, school, class) }
+    }
+  }
+}
+
 pub fn has_classes(state: State, teacher: Str, date: Date) -> Bool {
+  claim result == teaches_on(state, teacher, date)
+
   if state.days_so_far.has((teacher, date)) {
     return not own_classes(state, teacher, date).is_empty()
   }

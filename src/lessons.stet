@@ -7,8 +7,33 @@ import ./state { max_periods, Lesson, Slot, State }
 import ./wall { Now }
 
 pub fn of_absence(state: State, date: Date, teacher: Str) -> List<(Slot, Lesson)> {
-  (first, last) = (Slot { date, teacher, period: 1 }, Slot { date, teacher, period: max_periods })
-  state.lessons.all().from(first).through(last).to_list()
+  claim every (slot, lesson) in result {
+    slot.date == date and slot.teacher == teacher and state.lessons.row(slot) == lesson
+  }
+
+  claim every slot: Slot {
+    if slot.date == date and slot.teacher == teacher and state.lessons.row(slot) is some(lesson) {
+      result.has((slot, lesson))
+    }
+  }
+
+  // A walk would do, but a proof can't follow one that's narrowed by a date.
+  var found = List<(Slot, Lesson)>()
+  for period in 1..max_periods + 1 {
+    invariant every slot: Slot {
+      if slot.date == date
+          and slot.teacher == teacher
+          and slot.period < period
+          and state.lessons.row(slot) is some(lesson) {
+        found.has((slot, lesson))
+      }
+    }
+
+    slot = Slot { date, teacher, period }
+    if state.lessons.get(slot) is some(lesson) { found.push((slot, lesson)) }
+  }
+
+  found
 }
 
 // Gives a teacher the lessons that they will miss on that date. One that has begun is history, so
@@ -63,11 +88,47 @@ pub fn plan_again(edit state: State, teachers: Set<Text>, now: Now) {
   cover.release_unsound(edit state, affected, now)
 }
 
+spec fn is_teaching_day(state: State, teacher: Str, date: Date) -> Bool {
+  calendar.teaches_on(state, teacher, date) or any slot: Slot {
+    slot.date == date and slot.teacher == teacher and state.lessons.row(slot) is not none
+  }
+}
+
 // Returns the teacher's last day with classes before this one, whether or not they were out.
 pub fn previous_teaching_day(state: State, teacher: Str, date: Date) -> Date? {
+  claim if result is some(found) { found < date and is_teaching_day(state, teacher, found) }
+  claim every other: Date {
+    if other < date
+        and is_teaching_day(state, teacher, other)
+        and calendar.has_started(state, teacher, other) {
+      result is some(found) and other <= found
+    }
+  }
+
   var day = date
   loop {
+    invariant day <= date
+    invariant every other: Date {
+      if day <= other and other < date { not is_teaching_day(state, teacher, other) }
+    }
+
+    spec next = day
+    prove every other: Date {
+      if other < next { next.day_number() > -719_528 }
+    } by {
+      time.epoch_day_round_trip(other)
+      time.epoch_day_is_monotonic(other, next)
+    }
+
     day = try day.plus_days(-1)
+    proof time.date_round_trip_from_day(next.day_number() - 1)
+    prove day.day_number() == next.day_number() - 1
+    prove day < next by { time.epoch_day_is_monotonic(day, next) }
+    prove every other: Date { (other < next) == (other <= day) } by {
+      time.epoch_day_is_monotonic(other, next)
+      time.epoch_day_is_monotonic(day, other)
+    }
+
     if calendar.timetable_on(state, teacher, day) is none { return none }
     has_classes =
       calendar.has_classes(state, teacher, day) or not of_absence(state, day, teacher).is_empty()

@@ -97,6 +97,15 @@ fn extend_assignment(
   substitute: Str,
   day: WorkDay,
 ) -> List<WorkDay> {
+  claim state.assignments.differs_only_at((old state).assignments, (teacher, substitute))
+  claim state.assignments.row((teacher, substitute)) == result
+  claim if (old state).assignments.row((teacher, substitute)) is some(earlier)
+      and earlier.last()?.date == lessons.previous_teaching_day(old state, teacher, day.date) {
+    result == earlier + [day]
+  } else {
+    result == [day]
+  }
+
   var days = state.assignments.get((teacher, substitute)) else []
   if days.last()?.date != lessons.previous_teaching_day(state, teacher, day.date) { days.clear() }
   days.push(day)
