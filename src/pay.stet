@@ -55,7 +55,7 @@ spec fn is_line_of(line: Line, day: WorkDay) -> Bool {
     }
 }
 
-fn has_reached_threshold(days: [WorkDay]) -> Bool {
+pub fn has_reached_threshold(days: [WorkDay]) -> Bool {
   for at, day in days {
     if at + 1 >= day.rates.long_assignment_days { return true }
   }

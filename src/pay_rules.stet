@@ -1,12 +1,17 @@
 // The rules about pay that every change has to pass. They look at what's saved, and share none of
-// the arithmetic in pay.stet.
+// the arithmetic in pay.stet. They find assignments from the lessons, and not from the copy that
+// payroll.stet keeps.
+import time { Date }
 import server/saved_state { Tx }
+import ./cover
+import ./lessons
 import ./payroll
 import ./rates
+import ./rules
 import ./state { Payment, Payments, Slot, State }
 
 pub fn check(before: State, after: State, edit tx: Tx) {
-  State { lessons, rates: all_rates, runs, wages, back_pay, statements, .. } = after
+  State { rates: all_rates, runs, wages, back_pay, statements, .. } = after
 
   wages_are_due = wages.all_changes(
     before.wages,
@@ -48,8 +53,16 @@ pub fn check(before: State, after: State, edit tx: Tx) {
     and only_in_open_runs(before, before.back_pay, back_pay)
   tx.guard_rule("a finished run never changes", stay_issued)
 
+  tx.guard_rule(
+    "the long rate and the back pay come on the day that reaches the threshold",
+    follows_threshold(before, after),
+  )
+
   // A request can get this far if the machine's clock is set back into a day that has been paid.
-  stay_closed = lessons.all_changes(before.lessons, (slot, _, _) => not before.is_closed(slot.date))
+  stay_closed = after.lessons.all_changes(
+    before.lessons,
+    (slot, _, _) => not before.is_closed(slot.date),
+  )
     and all_rates.all_changes(before.rates, (from, _, _) => not before.is_closed(from))
     and after.closures.all_changes(before.closures, (date, _, _) => not before.is_closed(date))
     and after.timetables.all_changes(
@@ -60,9 +73,9 @@ pub fn check(before: State, after: State, edit tx: Tx) {
 }
 
 fn is_due_wage(state: State, slot: Slot, wage: Payment) -> Bool {
-  cover = state.lessons.get(slot)?.cover else return false
+  given = state.lessons.get(slot)?.cover else return false
   in_force = rates.on(state, slot.date) else return false
-  cover.person == wage.person and slot.date <= wage.run and match (cover.kind, wage.reason) {
+  given.person == wage.person and slot.date <= wage.run and match (given.kind, wage.reason) {
     (:colleague, :colleague) => wage.cents == in_force.colleague_cents
     (:substitute, :substitute) => wage.cents == in_force.substitute_cents
     (:substitute, :long_assignment) => wage.cents == in_force.long_assignment_cents
@@ -76,6 +89,49 @@ fn is_due_back_pay(state: State, slot: Slot, extra: Payment) -> Bool {
     and wage.reason is :substitute
     and extra.reason is :back_pay
     and rates.on(state, slot.date)?.long_assignment_cents == wage.cents + extra.cents
+}
+
+// Whether each new wage of a substitute is at the rate for its place in their assignment, and the
+// new back pay is just what those wages bring, on the same statements.
+fn follows_threshold(before: State, after: State) -> Bool {
+  var days = Set<(Date, Text, Payment)>()
+  for slot in rules.changed_keys(before.wages, after.wages) {
+    wage = after.wages.get(slot) else continue
+    if wage.reason is not :colleague { days.add((slot.date, slot.teacher, wage)) }
+  }
+
+  var due = Set<(Slot, Date?)>()
+  for (date, teacher, wage) in days {
+    is_long = wage.reason is :long_assignment
+    earlier = short_days_before(after, teacher, wage.person, date) else {
+      if is_long { continue }
+      return false
+    }
+
+    threshold = rates.on(after, date)?.long_assignment_days else return false
+    if is_long != (earlier.size + 1 >= threshold) { return false }
+    if is_long {
+      due.extend(earlier.flat_map(slots => slots.map(slot => (slot, some(wage.run)))))
+    }
+  }
+
+  paid = rules.changed_keys(before.back_pay, after.back_pay)
+  due == Set.of(paid.map(slot => (slot, after.back_pay.get(slot)?.run)))
+}
+
+// Returns the substitute's lessons on each earlier day of the assignment that `date` is in, or none
+// if it was already long.
+fn short_days_before(state: State, teacher: Str, substitute: Str, date: Date) -> List<List<Slot>>? {
+  var days = List<List<Slot>>(), day = date
+  loop {
+    day = lessons.previous_teaching_day(state, teacher, day) else return days
+    slots = cover.held_by(state, substitute, day).filter_map(((slot, lesson)) => {
+      if slot.teacher == teacher and lesson.cover?.kind == :substitute { slot } else { none }
+    })
+
+    if state.wages.get(slots.first() else return days)?.reason == :long_assignment { return none }
+    days.push(slots)
+  }
 }
 
 fn skips_nothing(before: State, after: State) -> Bool {

@@ -7,7 +7,8 @@ import ./pay { Line, WorkDay }
 import ./rates
 import ./state { max_periods, Cover, Payment, Period, Run, Slot, State, Statement }
 
-// A batch ends once it has read this many absences and written this many payments, between them.
+// A batch ends once it has done this much work. Each absence and each payment counts, and so does
+// each earlier day that pay_rules.stet will read to check a wage.
 const batch_size = 2_000
 
 pub fn still_running() -> error.Error {
@@ -60,7 +61,7 @@ pub fn pay_batch(edit state: State, run: Date, size: Int = batch_size) {
   })
 }
 
-// Returns the number of payments.
+// Returns how much work it was, as `batch_size` counts it.
 fn pay_absence(edit state: State, run: Date, date: Date, teacher: Str) -> Int {
   claim keeps_payments(old state, state)
 
@@ -78,7 +79,11 @@ fn pay_absence(edit state: State, run: Date, date: Date, teacher: Str) -> Int {
 
     lines = match cover.kind {
       :colleague => pay.for_colleague(day)
-      :substitute => pay.for_assignment(extend_assignment(edit state, teacher, cover.person, day))
+      :substitute => {
+        days = extend_assignment(edit state, teacher, cover.person, day)
+        if not pay.has_reached_threshold(days) { count += days.size - 1 }
+        pay.for_assignment(days)
+      }
     }
 
     for line in lines { record(edit state, run, teacher, cover.person, line) }

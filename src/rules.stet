@@ -150,7 +150,7 @@ fn opened_schools(before: State, after: State) -> List<Label?> {
   opened
 }
 
-fn changed_keys<K: store.SavedKey, V: Copy + Owned + Equal, By: store.Indexes<K, V>>(
+pub fn changed_keys<K: store.SavedKey, V: Copy + Owned + Equal, By: store.Indexes<K, V>>(
   before: store.Table<K, V, store.InMemory, By>,
   after: store.Table<K, V, store.InMemory, By>,
 ) -> List<K> {

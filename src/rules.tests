@@ -1,7 +1,7 @@
 // These tests break each rule on purpose. The routes never do, so nothing else would notice if a
 // rule were weakened or removed.
 import time { Date }
-import ./pay { Rates }
+import ./pay { Cents, Rates, Reason }
 import ./payroll
 import ./state {
   Absence, Bell, Class, Closure, Cover, District, Lesson, Payment, Person, Run, School, Slot,
@@ -164,6 +164,57 @@ test "a run can only pay what's due, and all of it" {
     .contains("sums")
   finished = Run { started_at: Moment.epoch(), next_batch: none }
   expect broken_by(state => state.runs.put(march(2), finished)).contains("skips")
+}
+
+// Saves a payment to Sue in the run through March 2, and adds it to her statement.
+fn pay_sue(edit state: State, day: Int, reason: Reason, cents: Cents) {
+  payment = Payment { run: march(2), person: "sue", reason, cents }
+  var statement = state.statements.get((march(2), "sue")) else Statement {}
+  if reason is :back_pay {
+    state.back_pay.put(slot(day), payment)
+    statement.back_pay_cents += cents
+  } else {
+    state.wages.put(slot(day), payment)
+    statement.wages_cents += cents
+  }
+
+  state.statements.put((march(2), "sue"), statement)
+}
+
+test "the long rate and the back pay are never early, late or missing" {
+  var before = district()
+  (is_second_day, threshold) = (each(true, false), each(2, 3))
+  before.rates.put(march(2), Rates { ..rates, long_assignment_days: threshold })
+  if not is_second_day {
+    _ = before.lessons.update(slot(1), lesson => { lesson.cover = none })
+  }
+
+  (pays_long, pays_back) = (each(true, false), each(true, false))
+  broken = broken_at(before, 0h, state => {
+    if pays_long {
+      pay_sue(edit state, 2, :long_assignment, 25)
+    } else {
+      pay_sue(edit state, 2, :substitute, 20)
+    }
+
+    if pays_back { pay_sue(edit state, 1, :back_pay, 5) }
+  })
+
+  is_due = is_second_day and threshold == 2
+  expect if pays_long == is_due and pays_back == is_due {
+    broken == ""
+  } else {
+    broken.contains("threshold")
+  }
+}
+
+test "an assignment that is long stays long" {
+  var before = district()
+  before.rates.put(march(2), Rates { ..rates, long_assignment_days: 9 })
+  _ = before.wages.update(slot(1), wage => { wage.reason = :long_assignment })
+  expect broken_at(before, 0h, state => pay_sue(edit state, 2, :long_assignment, 25)) == ""
+  expect broken_at(before, 0h, state => pay_sue(edit state, 2, :substitute, 20))
+    .contains("threshold")
 }
 
 test "what has been paid never changes" {
