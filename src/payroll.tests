@@ -1,6 +1,7 @@
-// Compares the pay runs with a plain model, over three generated weeks of one teacher's class.
+// Compares the pay runs with a plain model, over three generated weeks.
+import server/saved_state
 import ./pay { Cents, Rates }
-import ./state { Bell, Class, Closure, District, Lesson, School, Timetable }
+import ./state { Bell, Class, Closure, District, Label, Lesson, School, Timetable }
 import ./wall { Time }
 
 type Taker = sue | sid | colleague | nobody
@@ -63,31 +64,72 @@ fn model(first: NewRates, days: [Day], at: Int, taker: Taker) -> Int {
   if is_long { Int(own.short) + own.extra } else { Int(own.short) }
 }
 
+const bell = Bell { starts: Time { minute: 480 }, ends: Time { minute: 540 } }
+
+fn every_weekday() -> List<Class> {
+  List.filled_by(5, at => Class { weekday: at + 1, period: 1, name: "Math", room: "1" })
+}
+
 fn district(first: NewRates, days: [Day]) -> State {
   var state = State { district: District { time_zone: "UTC" } }
-  bell = Bell { starts: Time { minute: 480 }, ends: Time { minute: 540 } }
   state.schools.put("north", School { name: "North", periods: [bell] })
-  classes = List.filled_by(5, at => Class { weekday: at + 1, period: 1, name: "Math", room: "1" })
-  state.timetables.put(("tom", weekday(0)), Timetable { school: "north", classes })
+  state.timetables.put(("tom", weekday(0)), Timetable { school: "north", classes: every_weekday() })
   for at, day in days {
     state.rates.put(weekday(at), rates_on(first, days, at).rates())
     if day.kind is :closed {
       state.closures.put(weekday(at), Closure { whole_district: true })
     }
 
-    for index, taker in day.takers() {
-      cover: Cover? = match taker {
-        :nobody => none
-        :colleague => Cover { person: taker.name, kind: :colleague }
-        :sue | :sid => Cover { person: taker.name, kind: :substitute }
-      }
-
-      lesson = Lesson { school: "north", bell, class: "Math", room: "1", needs: none, cover }
-      state.lessons.put(Slot { date: weekday(at), teacher: "tom", period: index + 1 }, lesson)
-    }
+    add_lessons(edit state, "tom", "north", weekday(at), day)
   }
 
   state
+}
+
+fn add_lessons(edit state: State, teacher: Str, school: Label, date: Date, day: Day) {
+  for index, taker in day.takers() {
+    cover: Cover? = match taker {
+      :nobody => none
+      :colleague => Cover { person: taker.name, kind: :colleague }
+      :sue | :sid => Cover { person: taker.name, kind: :substitute }
+    }
+
+    lesson = Lesson { school, bell, class: "Math", room: "1", needs: none, cover }
+    state.lessons.put(Slot { date, teacher, period: index + 1 }, lesson)
+  }
+}
+
+// Makes a run, each of whose batches has to pass the rules.
+fn run_through(edit state: State, last: Date, batch: Int) {
+  _ = start(edit state, last, weekday(20).start_of_day())
+  while state.runs.get(last)?.is_finished() == false {
+    before = copy state
+    pay_batch(edit state, last, batch)
+    var tx = saved_state.fake_tx("", weekday(20).start_of_day())
+    saved_state.run_rules(before, state, edit tx)
+    expect tx.broken_rule is none
+  }
+}
+
+// `teachers` has each one's days, of which those through `last` have been paid.
+fn expect_paid(state: State, first: NewRates, teachers: [(Text, List<Day>)], last: Int) {
+  var owed = Map<Text, Int>()
+  for (teacher, days) in teachers {
+    for at, day in days {
+      for index, taker in day.takers() {
+        slot = Slot { date: weekday(at), teacher, period: index + 1 }
+        due = if at <= last { model(first, days[..last + 1], at, taker) } else { 0 }
+        expect (state.wages.get(slot)?.cents else 0) + (state.back_pay.get(slot)?.cents else 0)
+          == due
+        owed.get_or_insert(taker.name, 0) += due
+      }
+    }
+  }
+
+  for person, cents in owed {
+    own = state.statements.all().to_list().filter(((key, _)) => key.1 == person)
+    expect own.sum(((_, each)) => each.wages_cents + each.back_pay_cents) == cents
+  }
 }
 
 test "however the runs and batches fall, each period ends up paid what the model says" (
@@ -98,26 +140,64 @@ test "however the runs and batches fall, each period ends up paid what the model
   var state = district(first, days)
   for last, day in days {
     if not day.ends_run and last < 14 { continue }
-    _ = start(edit state, weekday(last), weekday(20).start_of_day())
-    while state.runs.get(weekday(last))?.is_finished() == false {
-      pay_batch(edit state, weekday(last), batch)
+    run_through(edit state, weekday(last), batch)
+    expect_paid(state, first, [("tom", days)], last)
+  }
+}
+
+type DayIndex = Int where 0 <= it < 15
+
+// A teacher at a school of their own, who is free on some weekdays and gets a second timetable.
+// Here `closed` shuts only that school.
+data PartTimer { free: [[Bool; 5]; 2], second_starts: DayIndex, kinds: [Kind; 15] }
+
+// Returns their days as the model takes them, where `closed` is any day without classes.
+fn add_part_timer(edit state: State, name: Label, teacher: PartTimer, days: [Day]) -> List<Day> {
+  state.schools.put(name, School { name, periods: [bell] })
+  for term, from in [0, teacher.second_starts] {
+    classes = every_weekday().filter(class => not teacher.free[term][class.weekday - 1])
+    state.timetables.put((name, weekday(from)), Timetable { school: name, classes })
+  }
+
+  var own_days = List<Day>()
+  for at, day in days {
+    if teacher.kinds[at] is :closed {
+      var closure = state.closures.get(weekday(at)) else Closure {}
+      closure.schools.push(name)
+      state.closures.put(weekday(at), closure)
     }
 
-    var owed = Map<Text, Int>()
-    for at, each_day in days {
-      for index, taker in each_day.takers() {
-        slot = Slot { date: weekday(at), teacher: "tom", period: index + 1 }
-        due = if at <= last { model(first, days[..last + 1], at, taker) } else { 0 }
-        expect (state.wages.get(slot)?.cents else 0) + (state.back_pay.get(slot)?.cents else 0)
-          == due
-        owed.get_or_insert(taker.name, 0) += due
-      }
+    is_free = teacher.free[if at < teacher.second_starts { 0 } else { 1 }][at % 5]
+    own_day = Day {
+      ..day,
+      kind: if is_free or day.kind is :closed { :closed } else { teacher.kinds[at] },
     }
 
-    for person, cents in owed {
-      own = state.statements.all().to_list().filter(((key, _)) => key.1 == person)
-      expect own.sum(((_, each)) => each.wages_cents + each.back_pay_cents) == cents
-    }
+    add_lessons(edit state, name, name, weekday(at), own_day)
+    own_days.push(own_day)
+  }
+
+  own_days
+}
+
+test "teachers who have other weekdays, terms and closures each have their own assignments" (
+  first: NewRates,
+  days: [Day; 15],
+  ted: PartTimer,
+  tia: PartTimer,
+  batch: Threshold,
+) {
+  var state = district(first, days)
+  teachers: List<(Text, List<Day>)> = [
+    ("tom", days),
+    ("ted", add_part_timer(edit state, "ted", ted, days)),
+    ("tia", add_part_timer(edit state, "tia", tia, days)),
+  ]
+
+  for last, day in days {
+    if not day.ends_run and last < 14 { continue }
+    run_through(edit state, weekday(last), batch * 3)
+    expect_paid(state, first, teachers, last)
   }
 }
 
