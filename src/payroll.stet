@@ -46,8 +46,24 @@ spec fn keeps_payments(before: State, after: State) -> Bool {
   }
 }
 
+// Each statement's totals have gone up by just as much as its lines have.
+pub spec fn keeps_totals(before: State, after: State) -> Bool {
+  every key: (Date, Text) {
+    (was, now) = (before.statements.row(key), after.statements.row(key))
+    after.wages.sum_change(before.wages, payment => cents_on(key, payment))
+        == some((now?.wages_cents else 0) - (was?.wages_cents else 0))
+      and after.back_pay.sum_change(before.back_pay, payment => cents_on(key, payment))
+        == some((now?.back_pay_cents else 0) - (was?.back_pay_cents else 0))
+  }
+}
+
+spec fn cents_on(statement: (Date, Text), payment: Payment) -> Int {
+  if (payment.run, payment.person) == statement { payment.cents } else { 0 }
+}
+
 pub fn pay_batch(edit state: State, run: Date, size: Int = batch_size) {
   claim keeps_payments(old state, state)
+  claim keeps_totals(old state, state)
 
   var work = 0
   while work < size and next_slot(state, run) is some(slot) {
@@ -64,6 +80,7 @@ pub fn pay_batch(edit state: State, run: Date, size: Int = batch_size) {
 // Returns how much work it was, as `batch_size` counts it.
 fn pay_absence(edit state: State, run: Date, date: Date, teacher: Str) -> Int {
   claim keeps_payments(old state, state)
+  claim keeps_totals(old state, state)
 
   var periods_by_cover = Map<Cover, List<Period>>(), count = 0
   for (slot, lesson) in lessons.of_absence(state, date, teacher) {
@@ -120,6 +137,7 @@ fn extend_assignment(
 
 fn record(edit state: State, run: Date, teacher: Str, person: Str, line: Line) {
   claim keeps_payments(old state, state)
+  claim keeps_totals(old state, state)
 
   slot = Slot { date: line.date, teacher, period: line.period }
   payment = Payment { run, person, reason: line.reason, cents: line.cents }

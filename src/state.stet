@@ -6,6 +6,7 @@ import tzdata
 import server/saved_state { Tx }
 import server/store
 import ./pay { Cents, Rates, Reason, WorkDay }
+import ./payroll
 import ./rules
 import ./stints { Stint }
 import ./wall { Minutes, Now, Time }
@@ -224,12 +225,17 @@ pub State is saved_state.Stored {
   keeps_members = true
 
   fn rules(before: State, after: State, edit tx: Tx) {
-    // This one is also proved of every route and job, which takes stating it here.
+    // These two are also proved of every route and job, which takes stating them here.
     State { wages, back_pay, .. } = after
     is_final = wages.all_old_rows(before.wages, _ => false)
       and back_pay.all_old_rows(before.back_pay, _ => false)
     kept_is_final = tx.keeps_rule("a payment is never changed or removed", is_final)
     proved require kept_is_final
+
+    // pay_rules.stet guards this one.
+    if not tx.skips_proof {
+      proved require payroll.keeps_totals(before, after)
+    }
 
     rules.check(before, after, edit tx)
   }
