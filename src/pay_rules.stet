@@ -1,16 +1,9 @@
 // The rules about pay that every change has to pass. They look at what's saved, and share none of
 // the arithmetic in pay.stet. They find assignments from the lessons, and not from the copy that
 // payroll.stet keeps.
-import time { Date }
-import server/saved_state { Tx }
-import ./cover
-import ./lessons
-import ./payroll
-import ./rates
-import ./rules
-import ./state { Payment, Payments, Slot, State }
+part of state
 
-pub fn check(before: State, after: State, edit tx: Tx) {
+fn check_pay(before: State, after: State, edit tx: Tx) {
   State { rates: all_rates, runs, wages, back_pay, statements, .. } = after
 
   wages_are_due = wages.all_changes(

@@ -3,9 +3,9 @@
 import error
 import time { Date }
 import ./lessons
-import ./pay { Line, WorkDay }
+import ./pay { WorkDay }
 import ./rates
-import ./state { max_periods, Cover, Payment, Period, Run, Slot, State, Statement }
+import ./state { keeps_payments, keeps_totals, max_periods, Cover, Period, Run, Slot, State }
 
 // A batch ends once it has done this much work. Each absence and each payment counts, and so does
 // each earlier day that pay_rules.stet will read to check a wage.
@@ -36,29 +36,6 @@ pub fn start(edit state: State, through: Date, moment: Moment) -> Run {
 pub fn next_slot(state: State, run: Date) -> Slot? {
   slot = try state.lessons.all().after(state.paid_to).limit(1).keys().first()
   if slot.date <= run { slot } else { none }
-}
-
-spec fn keeps_payments(before: State, after: State) -> Bool {
-  every slot: Slot {
-    (before.wages.row(slot) is none or after.wages.row(slot) == before.wages.row(slot))
-      and (before.back_pay.row(slot) is none
-        or after.back_pay.row(slot) == before.back_pay.row(slot))
-  }
-}
-
-// Each statement's totals have gone up by just as much as its lines have.
-pub spec fn keeps_totals(before: State, after: State) -> Bool {
-  every key: (Date, Text) {
-    (was, now) = (before.statements.row(key), after.statements.row(key))
-    after.wages.sum_change(before.wages, payment => cents_on(key, payment))
-        == some((now?.wages_cents else 0) - (was?.wages_cents else 0))
-      and after.back_pay.sum_change(before.back_pay, payment => cents_on(key, payment))
-        == some((now?.back_pay_cents else 0) - (was?.back_pay_cents else 0))
-  }
-}
-
-spec fn cents_on(statement: (Date, Text), payment: Payment) -> Int {
-  if (payment.run, payment.person) == statement { payment.cents } else { 0 }
 }
 
 pub fn pay_batch(edit state: State, run: Date, size: Int = batch_size) {
@@ -103,7 +80,7 @@ fn pay_absence(edit state: State, run: Date, date: Date, teacher: Str) -> Int {
       }
     }
 
-    for line in lines { record(edit state, run, teacher, cover.person, line) }
+    for line in lines { state.record_payment(run, teacher, cover.person, line) }
 
     count += lines.size
   }
@@ -133,22 +110,4 @@ fn extend_assignment(
   days.push(day)
   state.assignments.put((teacher, substitute), days)
   days
-}
-
-fn record(edit state: State, run: Date, teacher: Str, person: Str, line: Line) {
-  claim keeps_payments(old state, state)
-  claim keeps_totals(old state, state)
-
-  slot = Slot { date: line.date, teacher, period: line.period }
-  payment = Payment { run, person, reason: line.reason, cents: line.cents }
-  var statement = state.statements.get((run, person)) else Statement {}
-  if line.reason is :back_pay {
-    state.back_pay.insert(slot, payment)
-    statement.back_pay_cents += line.cents
-  } else {
-    state.wages.insert(slot, payment)
-    statement.wages_cents += line.cents
-  }
-
-  state.statements.put((run, person), statement)
 }

@@ -1,7 +1,8 @@
 // Compares the pay runs with a plain model, over three generated weeks.
 import server/saved_state
+import ./changes
 import ./pay { Cents, Rates }
-import ./state { Bell, Class, Closure, District, Label, Lesson, School, Timetable }
+import ./state { Bell, Class, Closure, Label, Lesson, School, Statement, Timetable }
 import ./wall { Time }
 
 type Taker = sue | sid | colleague | nobody
@@ -71,7 +72,7 @@ fn every_weekday() -> List<Class> {
 }
 
 fn district(first: NewRates, days: [Day]) -> State {
-  var state = State { district: District { time_zone: "UTC" } }
+  var state = changes.empty_district()
   state.schools.put("north", School { name: "North", periods: [bell] })
   state.timetables.put(("tom", weekday(0)), Timetable { school: "north", classes: every_weekday() })
   for at, day in days {

@@ -1,36 +1,14 @@
 // The rules that every change has to pass, whichever route or job makes it. If one is broken,
-// nothing is saved.
+// nothing is saved. pay_rules.stet has those about pay.
 import server/saved_state { Tx }
 import server/store
 import ./calendar
 import ./cover
-import ./pay_rules
 import ./state { Closure, Label, Lesson, Slot, State }
 import ./wall { Now }
 
 pub fn check(before: State, after: State, edit tx: Tx) {
-  // A new table won't compile until it's listed here. pay_rules.stet has those about pay.
-  State {
-    district: _,
-    schools: _,
-    old_bells: _,
-    travel: _,
-    closures: _,
-    people,
-    timetables: _,
-    days_so_far: _,
-    absences: _,
-    lessons,
-    rates: _,
-    runs: _,
-    paid_to: _,
-    wages: _,
-    back_pay: _,
-    statements: _,
-    assignments: _,
-  } = after
-
-  pay_rules.check(before, after, edit tx)
+  State { people, lessons, .. } = after
 
   // Statements name people long after they have left.
   people_stay = people.all_changes(before.people, (_, _, person) => person is not none)

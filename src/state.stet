@@ -1,12 +1,19 @@
-// The stored data. rules.stet says how it may change.
+// The stored data. rules.stet and pay_rules.stet say how it may change.
+part ledger, pay_rules
+
 import error
 import json { Json }
 import time { Date }
 import tzdata
+import server/http { SignedIn }
 import server/saved_state { Tx }
 import server/store
-import ./pay { Cents, Rates, Reason, WorkDay }
+import ./access
+import ./cover
+import ./lessons
+import ./pay { Cents, Line, Rates, Reason, WorkDay }
 import ./payroll
+import ./rates
 import ./rules
 import ./stints { Stint }
 import ./wall { Minutes, Now, Time }
@@ -173,15 +180,19 @@ pub type State {
   pub rates: store.Table<Date, Rates> = store.Table(),  // by first day
   pub runs: store.Table<Date, Run, store.InMemory, RunIndexes> = store.Table(),  // by last day
   pub paid_to: Slot? = none,  // The runs have dealt with every lesson up to here.
-  pub wages: Payments = store.Table(),
-  pub back_pay: Payments = store.Table(),
-  pub statements: store.Table<(Date, Text), Statement> = store.Table(),  // by run and person
+
+  // Only this module can reach these three, and ledger.stet says who may read them.
+  wages: Payments = store.Table(),
+  back_pay: Payments = store.Table(),
+  statements: store.Table<(Date, Text), Statement> = store.Table(),  // by run and person
 
   // The days that have been paid of the latest assignment, by teacher and substitute.
   pub assignments: store.Table<(Text, Text), List<WorkDay>> = store.Table(),
 }
 
 pub State is store.Tables
+
+pub fn State.new() -> State { State {} }
 
 pub const database = saved_state.Database<State>.new()
 
@@ -225,8 +236,28 @@ pub State is saved_state.Stored {
   keeps_members = true
 
   fn rules(before: State, after: State, edit tx: Tx) {
+    // A new table won't compile until it's listed here, so that its rules aren't forgotten.
+    State {
+      district: _,
+      schools: _,
+      old_bells: _,
+      travel: _,
+      closures: _,
+      people: _,
+      timetables: _,
+      days_so_far: _,
+      absences: _,
+      lessons: _,
+      rates: _,
+      runs: _,
+      paid_to: _,
+      wages,
+      back_pay,
+      statements: _,
+      assignments: _,
+    } = after
+
     // These two are also proved of every route and job, which takes stating them here.
-    State { wages, back_pay, .. } = after
     is_final = wages.all_old_rows(before.wages, _ => false)
       and back_pay.all_old_rows(before.back_pay, _ => false)
     kept_is_final = tx.keeps_rule("a payment is never changed or removed", is_final)
@@ -234,9 +265,10 @@ pub State is saved_state.Stored {
 
     // pay_rules.stet guards this one.
     if not tx.skips_proof {
-      proved require payroll.keeps_totals(before, after)
+      proved require keeps_totals(before, after)
     }
 
+    check_pay(before, after, edit tx)
     rules.check(before, after, edit tx)
   }
 }

@@ -1,5 +1,4 @@
 // Starting pay runs, and reading the statements that they issue.
-import error
 import json { Json }
 import time { Date }
 import server/http { Request, Response, SignedIn }
@@ -48,11 +47,6 @@ fn start_run(caller: SignedIn<Text>, request: Request, new: NewRun) -> Response 
   })
 }
 
-// Nobody is shown part of a statement.
-fn check_finished(state: State, through: Date) {
-  if not error.found(state.runs.get(through)).is_finished() { fail payroll.still_running() }
-}
-
 data Totals is Json {
   through: Date,
   person: Named,
@@ -76,25 +70,16 @@ fn list_totals(
   query: Cursor,
 ) -> TotalsReply {
   database.read(request, state => {
-    access.permit(state, caller, :run_pay)
-    check_finished(state, through)
-    page = state.statements.all()
-      .under(through)
-      .page(query.cursor, 200, ((_, person), statement) => {
-        totals(state, through, person, statement)
-      })
-
-    TotalsReply { statements: page.items, next: page.next }
+    page = state.run_statements(caller, through, query.cursor)
+    statements = page.items.map(((person, statement)) => totals(state, through, person, statement))
+    TotalsReply { statements, next: page.next }
   })
 }
 
 fn list_own(caller: SignedIn<Text>, request: Request) -> TotalsReply {
   database.read(request, state => {
-    id = access.viewer(state, caller).id
-    statements = state.runs.all().to_list().filter_map(((through, run)) => {
-      if not run.is_finished() { return none }
-      totals(state, through, id, try state.statements.get((through, id)))
-    })
+    statements = state.own_statements(caller)
+      .map(((through, statement)) => { totals(state, through, caller.id, statement) })
 
     TotalsReply { statements, next: none }
   })
@@ -118,11 +103,7 @@ fn show_statement(
   person: Str,
 ) -> StatementReply {
   database.read(request, state => {
-    access.permit_statement(state, caller, person)
-    check_finished(state, through)
-    statement = error.found(state.statements.get((through, person)))
-    payments = state.wages.all_with_key(it => it.statement, (through, person)).to_list()
-      + state.back_pay.all_with_key(it => it.statement, (through, person)).to_list()
+    (statement, payments) = state.statement(caller, through, person)
     lines = payments.map(((slot, payment)) => LineReply {
       date: slot.date,
       teacher: replies.named(state, slot.teacher),

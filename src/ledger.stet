@@ -1,0 +1,119 @@
+// What each person has been paid. Its tables are private, so a route can only read them through
+// the functions here, each of which checks who is asking.
+part of state
+
+// ## Paying
+
+pub spec fn keeps_payments(before: State, after: State) -> Bool {
+  every slot: Slot {
+    (before.wages.row(slot) is none or after.wages.row(slot) == before.wages.row(slot))
+      and (before.back_pay.row(slot) is none
+        or after.back_pay.row(slot) == before.back_pay.row(slot))
+  }
+}
+
+// Each statement's totals have gone up by just as much as its lines have.
+pub spec fn keeps_totals(before: State, after: State) -> Bool {
+  every key: (Date, Text) {
+    (was, now) = (before.statements.row(key), after.statements.row(key))
+    after.wages.sum_change(before.wages, payment => cents_on(key, payment))
+        == some((now?.wages_cents else 0) - (was?.wages_cents else 0))
+      and after.back_pay.sum_change(before.back_pay, payment => cents_on(key, payment))
+        == some((now?.back_pay_cents else 0) - (was?.back_pay_cents else 0))
+  }
+}
+
+spec fn cents_on(statement: (Date, Text), payment: Payment) -> Int {
+  if (payment.run, payment.person) == statement { payment.cents } else { 0 }
+}
+
+pub fn State.record_payment(edit self, run: Date, teacher: Str, person: Str, line: Line) {
+  claim keeps_payments(old self, self)
+  claim keeps_totals(old self, self)
+
+  slot = Slot { date: line.date, teacher, period: line.period }
+  payment = Payment { run, person, reason: line.reason, cents: line.cents }
+  var statement = @statements.get((run, person)) else Statement {}
+  if line.reason is :back_pay {
+    @back_pay.insert(slot, payment)
+    statement.back_pay_cents += line.cents
+  } else {
+    @wages.insert(slot, payment)
+    statement.wages_cents += line.cents
+  }
+
+  @statements.put((run, person), statement)
+}
+
+// ## Reading
+
+spec fn State.is_pay_office(self, id: Str) -> Bool { @people.row(id)?.role == :payroll }
+
+spec fn State.is_issued(self, run: Date) -> Bool {
+  @runs.row(run) is some(row) and row.next_batch is none
+}
+
+// Nobody is shown part of a statement.
+fn State.check_finished(self, run: Date) {
+  if not error.found(@runs.get(run)).is_finished() { fail payroll.still_running() }
+}
+
+// Returns one person's statement, and its lines.
+pub fn State.statement(
+  self,
+  caller: SignedIn<Text>,
+  run: Date,
+  payee: Str,
+) -> (Statement, List<(Slot, Payment)>) {
+  spec may_see = caller.id == payee or @is_pay_office(caller.id)
+  claim succeeds
+    == (may_see
+      and @people.row(caller.id)?.has_left == false
+      and @is_issued(run)
+      and @statements.row((run, payee)) is not none)
+
+  // An outsider gets the same refusal whether or not there's such a statement.
+  claim if not may_see { fails error.Error { status: 403, .. } }
+
+  claim if succeeds {
+    @statements.row((run, payee)) == result.0
+      and every (_, line) in result.1 { line.run == run and line.person == payee }
+  }
+
+  access.permit_statement(self, caller, payee)
+  @check_finished(run)
+  statement = error.found(@statements.get((run, payee)))
+  lines = @wages.all_with_key(it => it.statement, (run, payee)).to_list()
+    + @back_pay.all_with_key(it => it.statement, (run, payee)).to_list()
+  (statement, lines)
+}
+
+// Returns the caller's own statements, by run.
+pub fn State.own_statements(self, caller: SignedIn<Text>) -> List<(Date, Statement)> {
+  claim if succeeds {
+    every (run, statement) in result {
+      @is_issued(run) and @statements.row((run, caller.id)) == statement
+    }
+  }
+
+  id = access.viewer(self, caller).id
+  @runs.all().to_list().filter_map(((through, run)) => {
+    if not run.is_finished() { return none }
+    (through, try @statements.get((through, id)))
+  })
+}
+
+// Returns a page of a run's statements, by person.
+pub fn State.run_statements(
+  self,
+  caller: SignedIn<Text>,
+  run: Date,
+  cursor: Str,
+) -> store.Page<(Text, Statement)> {
+  claim if succeeds { @is_pay_office(caller.id) and @is_issued(run) }
+  claim if not @is_pay_office(caller.id) { fails error.Error { status: 403, .. } }
+
+  access.permit(self, caller, :run_pay)
+  @check_finished(run)
+  @statements.all().under(run).page(cursor, 200, ((_, person), statement) => (person, statement))
+}
