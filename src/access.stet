@@ -60,4 +60,4 @@ pub fn permit_statement(state: State, caller: SignedIn<Text>, payee: Str) {
   if asking.id != payee and not may(asking.person.role, :run_pay) { fail refusal() }
 }
 
-fn refusal() -> error.Error { error.forbidden("you may not do this", code: "not_allowed") }
+pub fn refusal() -> error.Error { error.forbidden("you may not do this", code: "not_allowed") }

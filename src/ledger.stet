@@ -53,6 +53,17 @@ spec fn State.is_issued(self, run: Date) -> Bool {
   @runs.row(run) is some(row) and row.next_batch is none
 }
 
+spec fn is_listed(
+  lines: [(Slot, Payment)],
+  run: Date,
+  payee: Str,
+  slot: Slot,
+  row: Payment?,
+) -> Bool {
+  payment = row else return true
+  payment.run != run or payment.person != payee or lines.has((slot, payment))
+}
+
 // Nobody is shown part of a statement.
 fn State.check_finished(self, run: Date) {
   if not error.found(@runs.get(run)).is_finished() { fail payroll.still_running() }
@@ -73,11 +84,19 @@ pub fn State.statement(
       and @statements.row((run, payee)) is not none)
 
   // An outsider gets the same refusal whether or not there's such a statement.
-  claim if not may_see { fails error.Error { status: 403, .. } }
+  claim if not may_see { fails why and identical(why, access.refusal()) }
 
   claim if succeeds {
     @statements.row((run, payee)) == result.0
       and every (_, line) in result.1 { line.run == run and line.person == payee }
+  }
+
+  // No line is left out.
+  claim if succeeds {
+    every slot: Slot {
+      is_listed(result.1, run, payee, slot, @wages.row(slot))
+        and is_listed(result.1, run, payee, slot, @back_pay.row(slot))
+    }
   }
 
   access.permit_statement(self, caller, payee)
@@ -111,7 +130,7 @@ pub fn State.run_statements(
   cursor: Str,
 ) -> store.Page<(Text, Statement)> {
   claim if succeeds { @is_pay_office(caller.id) and @is_issued(run) }
-  claim if not @is_pay_office(caller.id) { fails error.Error { status: 403, .. } }
+  claim if not @is_pay_office(caller.id) { fails why and identical(why, access.refusal()) }
 
   access.permit(self, caller, :run_pay)
   @check_finished(run)

@@ -1,4 +1,5 @@
-import server/scenarios
+import server/scenarios { Reply }
+import server/two_worlds
 import ./scenes {
   User, accept, at, claim_job, hire, hire_substitute, hire_teacher, open_district, out, record,
   run_pay, set_rates, statement, strike_off, timetable, with_server,
@@ -140,4 +141,71 @@ test "a timetable that's entered after school doesn't decide whether that day br
     at("2027-03-05", "09:00")
     expect run_pay(clerk, "2027-03-04") == due
   })
+}
+
+// The next two tests play their scene with a secret and without it. Then the outsiders try each
+// route, and have to get the same replies in both. These writes are left out: the first two tell a
+// principal that a day is closed, and the others have too many inputs to try.
+const untried: List<Text> = [
+  "PUT /lessons/:date/:teacher/:period/cover",
+  "DELETE /lessons/:date/:teacher/:period/cover",
+  "POST /lessons/:date/:teacher/:period/accept",
+  "PUT /schools/:id/travel/:to",
+]
+
+test "someone who is paid in the same run can't tell what anyone else got" {
+  set_time_limit(5m)
+  two_worlds.run(with_server, except: untried, worlds => {
+    office = open_district()
+    (tom, clerk) = (hire_teacher(office, "tom", "north", [1, 2]), hire_clerk(office))
+    (sue, sid, sam) = (
+      hire_substitute(office, "sue"),
+      hire_substitute(office, "sid"),
+      hire_substitute(office, "sam"),
+    )
+    out(tom, through: "2027-03-03")
+    at("2027-03-04", "09:00")
+    expect record(office, tom, 2, sid) == "tom 2"
+
+    // In one world Sue has a long assignment with back pay, and in the other she has no statement.
+    _ = worlds.secretly_either(
+      owner: sue.api,
+      outsiders: [sid.api],
+      () => pay_three_days(office, clerk, tom, sue),
+      () => pay_three_days(office, clerk, tom, sam),
+    )
+
+    // The test can't make up arguments for these.
+    _ = claim_job(sid, [tom], "2027-03-04")
+    _ = sid.api.post("/closures", `{"from":"2027-03-04"}`)
+    _ = sid.api.delete("/closures?from=2027-03-04")
+    _ = sid.api.delete("/teachers/{tom.id}/absences?from=2027-03-04")
+  })
+}
+
+// They do see who covered what, and the rates are public, so they could work the pay out.
+test "a principal and the office are shown nothing of a pay run" {
+  set_time_limit(5m)
+  two_worlds.run(with_server, except: untried, worlds => {
+    office = open_district()
+    (tom, sue) = (hire_teacher(office, "tom", "north", [1]), hire_substitute(office, "sue"))
+    (pat, clerk) = (hire(office, "pat", `"role":"principal","school":"north"`), hire_clerk(office))
+    out(tom, through: "2027-03-03")
+    _ = claim_job(sue, [tom], through: "2027-03-03")
+    at("2027-03-04", "09:00")
+    _ = worlds.secretly(owner: sue.api, outsiders: [office.api, pat.api], () => finish_run(clerk))
+  })
+}
+
+fn pay_three_days(office: User, clerk: User, teacher: User, substitute: User) -> Reply {
+  for day in 1..=3 {
+    expect record(office, teacher, 1, substitute, "2027-03-0{day}") == "tom 1"
+  }
+
+  finish_run(clerk)
+}
+
+fn finish_run(clerk: User) -> Reply {
+  expect run_pay(clerk, "2027-03-03").contains("7500")
+  clerk.api.get("/pay-runs/2027-03-03/statements")
 }
