@@ -1,0 +1,256 @@
+// Plays generated Mondays on the real server, with timetables, bells and closures changing as they
+// go. The model learns where teachers are as someone in the corridor would: by looking in each room
+// as time passes. It shares no code with the server.
+import json
+import server/scenarios { Reply }
+import ./scenes {
+  User, accept, claim_job, hire_substitute, hire_teacher, open_district, record, strike_off,
+  timetable, with_server,
+}
+import ./wall { Time }
+
+with scenarios
+
+type Place = north | south
+type Teacher = tom | tia | ted
+type Period = Int where 1 <= it <= 3
+
+// Periods last an hour, and follow each other with no break.
+table Opening | minute: Int {
+  usual       | 480
+  early       | 420
+  delayed     | 510
+  late        | 600
+}
+
+type Step =
+  | half_an_hour
+  | an_hour
+  | new_timetable(Teacher, Place, [Bool; 3])
+  | new_bells(Place, Opening)
+  | set_closed(Place, Bool)
+  | set_out(Teacher, Bool)
+  | claim(Teacher)
+  | accept(Teacher, Teacher, Period)
+  | record(Teacher?, Teacher, Period)  // None stands for Sue, the substitute.
+
+// ## The model
+
+const travel_minutes = 30
+
+data Stay { person: Text, place: Place, starts: Int }
+
+fn Stay.clashes_with(self, other: Stay) -> Bool {
+  needed = 60 + if @place == other.place { 0 } else { travel_minutes }
+  @person == other.person and (@starts - other.starts).abs() < needed
+}
+
+data Model {
+  minute: Int = 450,
+  places: [Place; 3] = [:north, :north, :south],
+  periods: [List<Int>; 3] = [[1, 2, 3], [2], [1, 3]],
+  is_out: [Bool; 3] = [false; 3],
+  openings: [Opening; 2] = [:usual; 2],
+  is_closed: [Bool; 2] = [false; 2],
+  seen: Set<Stay> = Set(),  // the classes that have been seen under way
+}
+
+fn Model.scheduled(self) -> List<Stay> {
+  Teacher.all.flat_map(teacher => {
+    place = @places[Int(teacher)]
+    if @is_closed[Int(place)] { return [] }
+    @periods[Int(teacher)].map(period => {
+      Stay { person: teacher.name, place, starts: @openings[Int(place)].minute + (period - 1) * 60 }
+    })
+  })
+}
+
+fn Model.look_in_rooms(edit self) {
+  @seen.extend(@scheduled().filter(class => class.starts <= @minute < class.starts + 60))
+}
+
+fn Model.pass(edit self, half_hours: Int) {
+  for _ in 0..half_hours {
+    @minute += 30
+    @look_in_rooms()
+  }
+}
+
+fn Model.classes(self) -> List<Stay> {
+  @seen.keys() + @scheduled().filter(class => class.starts > @minute)
+}
+
+// ## The server
+
+data Cast { office: User, sue: User, teachers: List<User> }
+
+fn Cast.user(self, who: Teacher?) -> User {
+  if who is some(teacher) { @teachers[Int(teacher)] } else { @sue }
+}
+
+// `stay.person` is its cover, or "".
+data Lesson { teacher: Teacher, period: Int, stay: Stay }
+
+fn Cast.lessons(self) -> List<Lesson> {
+  Place.all.flat_map(place => {
+    reply = json.parse(@office.api.get("/schools/{place.name}/lessons?date=2027-03-01").body)
+    var lessons = List<Lesson>()
+    for each_one in reply.at("lessons").items() {
+      starts = Time.read(each_one.at("starts").text()) else panic("that's a time")
+      lessons.push(Lesson {
+        teacher: Teacher.from_name(each_one.at("teacher").at("name").text())
+          else panic("that's a teacher"),
+        period: each_one.at("period").int(),
+        stay: Stay {
+          person: each_one.at("cover").at("name").opt_text() else "",
+          place,
+          starts: starts.minute,
+        },
+      })
+    }
+
+    lessons
+  })
+}
+
+fn clock(minute: Int) -> Text { "{Time { minute }}" }
+
+fn Cast.set_bells(self, place: Place, opening: Opening) -> Reply {
+  bells = List.filled_by(3, at => {
+    starts = opening.minute + at * 60
+    json.object().put("starts", clock(starts)).put("ends", clock(starts + 60)).finish()
+  })
+
+  @office.api.put("/schools/{place.name}", "\{\"name\":\"A\",\"periods\":[{bells.join(",")}]}")
+}
+
+// A change may be refused if it would call someone away from cover that has begun.
+fn was_made(reply: Reply) -> Bool {
+  expect reply.status() < 300 or reply.contains("covering today")
+  reply.status() < 300
+}
+
+const refusals: List<Text> = [
+  "away", "combined", "no_job", "no_time_to_travel", "not_eligible", "not_found", "not_offered",
+  "same_time", "taken", "too_early", "too_late",
+]
+
+// A booking is made or refused by its route, and never gets as far as breaking a rule.
+fn expect_answered(outcome: Str) {
+  expect refusals.has(outcome) or Teacher.all.any(teacher => outcome.starts_with("{teacher.name} "))
+}
+
+fn take_step(cast: Cast, edit model: Model, step: Step) {
+  match step {
+    :half_an_hour | :an_hour => {
+      model.pass(if step is :an_hour { 2 } else { 1 })
+      scenes.at("2027-03-01", clock(model.minute))
+    }
+    :new_timetable(teacher, place, has) => {
+      periods = List.filled_by(3, at => at + 1).filter(period => has[period - 1])
+      path = "/teachers/{cast.user(teacher).id}/timetables"
+      if was_made(cast.office.api.post(path, timetable(place.name, periods, weekdays: [1]))) {
+        model.places[Int(teacher)] = place
+        model.periods[Int(teacher)] = periods
+      }
+    }
+    :new_bells(place, opening) => if was_made(cast.set_bells(place, opening)) {
+      model.openings[Int(place)] = opening
+    }
+    :set_closed(place, is_closed) => {
+      reply = if is_closed {
+        cast.office.api.post("/closures", "\{\"from\":\"2027-03-01\",\"school\":\"{place.name}\"}")
+      } else {
+        cast.office.api.delete("/closures?from=2027-03-01&school={place.name}")
+      }
+
+      if was_made(reply) { model.is_closed[Int(place)] = is_closed }
+    }
+    :set_out(teacher, is_out) => {
+      path = "/teachers/{cast.user(teacher).id}/absences"
+      reply = if is_out {
+        cast.office.api.post(path, `{"from":"2027-03-01"}`)
+      } else {
+        cast.office.api.delete("{path}?from=2027-03-01")
+      }
+
+      expect reply.status() < 300
+      model.is_out[Int(teacher)] = is_out
+    }
+    :claim(teacher) => expect_answered(claim_job(cast.sue, [cast.user(teacher)]))
+    :accept(who, teacher, period) =>
+      expect_answered(accept(cast.user(who), cast.user(teacher), period))
+    :record(who, teacher, period) =>
+      expect_answered(record(cast.office, cast.user(teacher), period, cast.user(who)))
+  }
+
+  model.look_in_rooms()
+}
+
+fn is_free(model: Model, lessons: [Lesson], stay: Stay, but: Int) -> Bool {
+  others = lessons[..but] + lessons[but + 1..]
+  not (model.classes() + others.map(lesson => lesson.stay)).any(other => stay.clashes_with(other))
+}
+
+// Afterward, each person can be recorded for just those lessons that they were free for.
+fn try_every_stand_in(cast: Cast, model: Model) {
+  var lessons = cast.lessons()
+  for at in 0..lessons.size {
+    Lesson { teacher, period, stay } = lessons[at]
+    _ = strike_off(cast.office, cast.user(teacher), period)
+    for who in [none, some(Teacher.tom), :tia, :ted] {
+      was_there = who is none
+        or (who is some(colleague)
+          and model.places[Int(colleague)] == stay.place
+          and not model.is_out[Int(colleague)])
+      fits =
+        was_there and is_free(model, lessons, Stay { ..stay, person: who?.name else "sue" }, at)
+      outcome = record(cast.office, cast.user(teacher), period, cast.user(who))
+      expect_answered(outcome)
+      expect (outcome == "{teacher.name} {period}") == fits
+      if fits { _ = strike_off(cast.office, cast.user(teacher), period) }
+    }
+
+    lessons[at].stay.person = ""
+  }
+}
+
+test "however a day changes, nobody is in two rooms, and whoever was free can be recorded" (
+  steps: [Step; 16],
+  next_day: Opening,
+) {
+  with_server(() => {
+    var model = Model {}
+    office = open_district()
+    cast = Cast {
+      office,
+      sue: hire_substitute(office, "sue"),
+      teachers: Teacher.all.map(
+        each_one => hire_teacher(
+          office,
+          each_one.name,
+          model.places[Int(each_one)].name,
+          model.periods[Int(each_one)],
+        )
+      ),
+    }
+
+    for place in Place.all { expect cast.set_bells(place, :usual).status() == 200 }
+    scenes.set_travel(office, travel_minutes)
+    scenes.at("2027-03-01", clock(model.minute))
+    opening: List<Step> = [:set_out(:tom, true), :accept(:tia, :tom, 3), :claim(:tom)]
+    for step in opening + steps[..] {
+      if step is :half_an_hour | :an_hour and model.minute >= 14 * 60 { continue }
+      take_step(cast, edit model, step)
+      lessons = cast.lessons()
+      for at, lesson in lessons {
+        expect lesson.stay.person == "" or is_free(model, lessons, lesson.stay, at)
+      }
+    }
+
+    model.pass(20)
+    scenes.at("2027-03-02", "06:00")
+    for place in Place.all { expect cast.set_bells(place, next_day).status() == 200 }
+    try_every_stand_in(cast, model)
+  })
+}
