@@ -94,3 +94,14 @@ test "only the teacher, their principal and the office deal with an absence" {
     expect uncovered(pat) == "tom 1"
   })
 }
+
+test "a teacher who is back for the morning is still out in the afternoon" {
+  with_server(() => {
+    office = open_district()
+    tom = hire_teacher(office, "tom", "north", [1, 2, 3, 4])
+    out(tom, part: each("whole", "afternoon"))
+    expect tom.api.delete("/teachers/{tom.id}/absences?from=2027-03-01&part=morning").status()
+      == 200
+    expect uncovered(office) == "tom 3, tom 4"
+  })
+}

@@ -42,6 +42,7 @@ fn check_pay(before: State, after: State, edit tx: Tx) {
     before.runs,
     (_, was, new) => new is not none and was?.is_finished() != true,
   )
+    and statements.all_changes(before.statements, ((run, _), _, _) => before.is_running(run))
     and only_in_open_runs(before, before.wages, wages)
     and only_in_open_runs(before, before.back_pay, back_pay)
   tx.guard_rule("a finished run never changes", stay_issued)
@@ -58,6 +59,10 @@ fn check_pay(before: State, after: State, edit tx: Tx) {
   )
     and all_rates.all_changes(before.rates, (from, _, _) => not before.is_closed(from))
     and after.closures.all_changes(before.closures, (date, _, _) => not before.is_closed(date))
+    and after.days_so_far.all_changes(
+      before.days_so_far,
+      ((_, date), _, _) => not before.is_closed(date),
+    )
     and after.timetables.all_changes(
       before.timetables,
       ((_, from), _, _) => not before.is_closed(from),
@@ -140,9 +145,7 @@ fn skips_nothing(before: State, after: State) -> Bool {
 }
 
 fn only_in_open_runs(before: State, were: Payments, payments: Payments) -> Bool {
-  payments.all_new_values(
-    were,
-    payment => payment.run,
-    run => before.runs.get(run)?.is_finished() == false,
-  )
+  payments.all_new_values(were, payment => payment.run, run => before.is_running(run))
 }
+
+fn State.is_running(self, run: Date) -> Bool { @runs.get(run)?.is_finished() == false }

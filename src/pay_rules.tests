@@ -99,3 +99,22 @@ test "what has been paid never changes" {
     state.statements.put((march(1), "sue"), Statement { wages_cents: 20, back_pay_cents: 5 })
   }).contains("finished run")
 }
+
+test "nothing is paid for a period that nobody covered, and no back pay before its wage" {
+  expect broken_by(state => pay_sue(edit state, 3, :substitute, 20)).contains("whoever covered")
+  expect broken_by(state => pay_sue(edit state, 2, :back_pay, 5)).contains("long rate")
+}
+
+test "a finished run gains no statement, and a paid day keeps what decided its assignments" {
+  expect broken_by(state => state.statements.put((march(1), "sid"), Statement {}))
+    .contains("finished run")
+  so_far = DaySoFar { until: Time { minute: 0 }, classes: [] }
+  timetable = Timetable { school: "north", classes: [] }
+  for rule in [
+    broken_by(state => state.closures.put(march(2), Closure { whole_district: true })),
+    broken_by(state => state.timetables.put(("tom", march(2)), timetable)),
+    broken_by(state => state.days_so_far.put(("tom", march(2)), so_far)),
+  ] {
+    expect rule.contains("in a pay run")
+  }
+}

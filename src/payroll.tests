@@ -214,3 +214,14 @@ test "a day on which the teacher taught a period that the school has since dropp
   pay_batch(edit state, weekday(2))
   expect state.statements.get((weekday(2), "sue")) == Statement { wages_cents: 40 }
 }
+
+test "a run can't start until the last one has finished" {
+  var state = changes.district()
+  expect start(edit state, weekday(2), weekday(20).start_of_day()) fails error.Error {
+    status: 409,
+    ..,
+  }
+
+  pay_batch(edit state, weekday(1))
+  expect start(edit state, weekday(2), weekday(20).start_of_day()) succeeds
+}
