@@ -14,6 +14,10 @@ SPEC.md is a brief, so these were decided here. The owner may want them otherwis
   cover a period.
 - **Can a day be corrected after it's paid?** No. A pay run closes its days and their rates for good,
   so principals have to record no-shows and stand-ins first.
+- **May everyone see the rates?** Yes. So the office and principals, who see who covered what, can
+  work out someone's pay, though they can't see a statement.
+- **Does a school that closes at noon have a teaching day?** Yes, for each teacher whose first class
+  had begun. So it can break an assignment.
 - **How do people hear of an offer, or of a period that they've lost?** By asking the service. It
   sends no mail or messages.
 

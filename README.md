@@ -78,25 +78,47 @@ codes that set passwords, so it has to be trusted not to use them. NOTES.md has 
 
 ## What's proved, checked and tested
 
-**Proved**, taking the store's word for its tables:
-- A booking never takes a period from someone else. It never overlaps another period that the person
-  holds that day, it leaves the travel time between their schools, and a substitute has the
-  credential. That a booking which fits is accepted is only tested.
-- A teacher is refused a period that clashes with the classes found for them that day. Finding those
-  in the timetable is only tested.
-- Once a period's pay or its back pay is saved, no route or job replaces or removes it.
+The numbers are those of the rules in NOTES.md. Every proof takes the store's word for its tables,
+and is about calls that return.
+
+**Proved for every route and job**
+- Once a period's pay or its back pay is saved, it's never replaced or removed (4, 6).
+- A statement's totals move only with its lines, and by just as much, so they're always their sums.
+
+**Proved of the function that decides it**
+- A booking is accepted exactly when the period is uncovered and the person fits it (1, 2, 3). It
+  doesn't overlap their other cover or their own classes, and leaves the time to travel. A substitute
+  has the credential, a teacher is at their own school, and neither is out or has left. It changes no
+  other period. A route may refuse first, as when the class is held, and that's only tested.
+- A teacher's own classes on a day are just those that the stored timetables, bells and closures
+  give, with any that had begun when the day changed. Saving those at the change is checked, below.
 - Given an assignment's days, the pay for the last has one line for each of its periods, and brings
   the total to exactly what the assignment has earned: every period at its own day's long rate once
-  the threshold is reached, and at the ordinary rate before. Finding the days and their rates is only
-  tested.
-- The check that guards a statement lets in only the pay office and the person paid. That the routes
-  use it is only tested.
+  the threshold is reached, and at the ordinary rate before (4, 5).
+- A day's rates are the latest that start by then. A day extends the saved assignment just when that
+  ends on the teacher's previous teaching day, and that day is found correctly. That a run feeds
+  these the right periods, and saves what they return, is checked, below.
+- Routes can read payments and statements only through three functions in src/ledger.stet, since the
+  tables are private. Those give someone their own statements, and give other people's only to the
+  pay office (7). A statement has all of its own lines and no others, and an outsider who asks for
+  one always gets the same refusal. That no other reply depends on someone's pay is only tested. The
+  rates are public, so anyone who knows who covered what, as a principal does, can work pay out.
 
-**Checked on every change,** which is refused if it fails: nobody is given a lesson that they can't
-cover, or keeps a future one; a payment goes to whoever covered the period, at one of that day's
-rates; back pay tops it up to exactly the long rate; a run skips nothing; statements add up; and paid
-days and finished runs stay as they are.
+**Checked on every change,** which is refused if it fails
+- Nobody is given a lesson that they can't cover, or keeps a future one (1, 2, 3). That uses the
+  proved test above. Overlaps and travel between lessons are checked again by separate code.
+- A new timetable, bells or closure doesn't rewrite an earlier day, or a class that has begun.
+- A wage goes to whoever covered the period, at that day's rate for its place in the assignment (4).
+  The check finds the assignment again from the lessons. A run skips nothing.
+- Back pay comes with the day that reaches the threshold, for each earlier period and no other, and
+  tops it up to exactly the long rate (5).
+- Paid days and finished runs stay as they are (6).
 
-**Only tested:** the preference, the combining and splitting, what breaks an assignment (against a
-plain model), the other permissions, races, and crashes and disk faults. test/district.py runs the
-built server with 3,000 teachers.
+**Only tested**
+- Against plain models, on generated cases: the preference, the combining and what can be claimed;
+  days on which timetables, bells and closures change; pay runs; and requests that race.
+- By playing a scene with and without someone's pay, and comparing what outsiders get: that no reply
+  gives it away. That leaves out the writes to a single period and to a travel time.
+- On chosen cases: the offers to teachers, the other permissions, and crashes and disk faults.
+- test/district.py runs the built server with 3,000 teachers and 300 long assignments. It can't move
+  the clock, so it doesn't run the pay.
