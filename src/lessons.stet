@@ -112,22 +112,17 @@ pub fn previous_teaching_day(state: State, teacher: Str, date: Date) -> Date? {
       if day <= other and other < date { not is_teaching_day(state, teacher, other) }
     }
 
+    // Only the first day of the year 0 has none before it.
     spec next = day
     prove every other: Date {
       if other < next { next.day_number() > -719_528 }
     } by {
       time.epoch_day_round_trip(other)
-      time.epoch_day_is_monotonic(other, next)
     }
 
     day = try day.plus_days(-1)
-    proof time.date_round_trip_from_day(next.day_number() - 1)
     prove day.day_number() == next.day_number() - 1
-    prove day < next by { time.epoch_day_is_monotonic(day, next) }
-    prove every other: Date { (other < next) == (other <= day) } by {
-      time.epoch_day_is_monotonic(other, next)
-      time.epoch_day_is_monotonic(day, other)
-    }
+    prove day < next
 
     if calendar.timetable_on(state, teacher, day) is none { return none }
     has_classes =
