@@ -108,3 +108,17 @@ test "a timetable that's entered after school doesn't stop that day's stand-in b
     expect record(office, tom, 1, tia) == "tom 1"
   })
 }
+
+test "a teacher who stood in and later went home can still be recorded" {
+  with_server(() => {
+    office = open_district()
+    (tom, tia) =
+      (hire_teacher(office, "tom", "north", [1, 3]), hire_teacher(office, "tia", "north", [4]))
+    out(tom)
+    at("2027-03-01", "11:45")
+    out(tia)
+    at("2027-03-02", "09:00")
+    expect record(office, tom, 1, tia) == "tom 1"
+    expect record(office, tom, 3, tia) == "away"
+  })
+}
