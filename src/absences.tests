@@ -1,6 +1,7 @@
 import server/scenarios
 import ./scenes {
-  at, four_periods, hire, hire_teacher, open_district, out, timetable, uncovered, with_server,
+  at, four_periods, hire, hire_teacher, open_district, out, record, timetable, uncovered,
+  with_server,
 }
 
 with scenarios
@@ -103,5 +104,57 @@ test "a teacher who is back for the morning is still out in the afternoon" {
     expect tom.api.delete("/teachers/{tom.id}/absences?from=2027-03-01&part=morning").status()
       == 200
     expect uncovered(office) == "tom 3, tom 4"
+  })
+}
+
+// These are before, at the edges of, inside and between the periods.
+const times: List<Text> = [
+  "07:00", "08:00", "08:59", "09:00", "10:30", "11:30", "12:00", "13:00", "14:59", "15:00",
+]
+
+type TimeIndex = Int where 0 <= it < 10
+data Notice { time: TimeIndex, part: Part, is_out: Bool }
+
+// Tia has no classes and her twin has one in every period. They come and go together, so the twin's
+// uncovered classes show when Tia was out.
+test "however a teacher comes and goes, they can be recorded for the periods that they were in for" (
+  notices: [Notice; 4],
+) {
+  with_server(() => {
+    office = open_district()
+    (tom, tia, twin) = (
+      hire_teacher(office, "tom", "north", [1, 2, 3, 4]),
+      hire_teacher(office, "tia", "north", []),
+      hire_teacher(office, "twin", "north", [1, 2, 3, 4]),
+    )
+    out(tom)
+    for notice in notices.sorted_by(each_one => each_one.time) {
+      at("2027-03-01", times[notice.time])
+      for teacher in [tia, twin] {
+        if notice.is_out {
+          out(teacher, part: notice.part.name)
+        } else {
+          path = "/teachers/{teacher.id}/absences?from=2027-03-01&part={notice.part.name}"
+          expect teacher.api.delete(path).status() == 200
+        }
+      }
+    }
+
+    at("2027-03-02", "09:00")
+    missed = uncovered(office)
+    for period in 1..=4 {
+      outcome = record(office, tom, period, tia)
+      half = if period <= 2 { Part.morning } else { :afternoon }
+      was_withdrawn = notices.any(
+        each_one => not each_one.is_out and (each_one.part is :whole or each_one.part == half)
+      )
+
+      // Taking an absence back leaves the classes that had begun, but no longer bars the teacher.
+      if not missed.contains("twin {period}") {
+        expect outcome == "tom {period}"
+      } else if not was_withdrawn {
+        expect outcome == "away"
+      }
+    }
   })
 }

@@ -49,7 +49,7 @@ data Model {
   minute: Int = 450,
   places: [Place; 3] = [:north, :north, :south],
   periods: [List<Int>; 3] = [[1, 2, 3], [2], [1, 3]],
-  is_out: [Bool; 3] = [false; 3],
+  left_at: [Int?; 3] = [none; 3],
   openings: [Opening; 2] = [:usual; 2],
   is_closed: [Bool; 2] = [false; 2],
   seen: Set<Stay> = Set(),  // the classes that have been seen under way
@@ -175,7 +175,8 @@ fn take_step(cast: Cast, edit model: Model, step: Step) {
       }
 
       expect reply.status() < 300
-      model.is_out[Int(teacher)] = is_out
+      edit left_at = model.left_at[Int(teacher)]
+      left_at = if is_out { some(left_at else model.minute) } else { none }
     }
     :claim(teacher) => expect_answered(claim_job(cast.sue, [cast.user(teacher)]))
     :accept(who, teacher, period) =>
@@ -202,7 +203,7 @@ fn try_every_stand_in(cast: Cast, model: Model) {
       was_there = who is none
         or (who is some(colleague)
           and model.places[Int(colleague)] == stay.place
-          and not model.is_out[Int(colleague)])
+          and not (model.left_at[Int(colleague)] is some(left) and left < stay.starts + 60))
       fits =
         was_there and is_free(model, lessons, Stay { ..stay, person: who?.name else "sue" }, at)
       outcome = record(cast.office, cast.user(teacher), period, cast.user(who))
