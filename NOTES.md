@@ -34,8 +34,9 @@ SPEC.md is a brief, so these were decided here. The owner may want them otherwis
 - School is Monday to Friday, and a period that starts before noon is in the morning. A school has one
   set of bells for every day.
 - Two schools with no travel time can't be worked on the same day. A travel time holds both ways.
-- An absence is for today or up to 366 days ahead, and leaves out periods that are already over. A
-  second report adds to the first. A range is at most 366 days.
+- An absence is for today or up to 366 days ahead, and leaves out periods that are already over, so a
+  teacher who stood in before going home can still be recorded. A second report adds to the first. A
+  range is at most 366 days.
 - A substitute claims all the uncovered periods of an absence that haven't begun, and needs every
   credential that they ask for. A claim on two teachers or several days takes them all or none.
 - "Yesterday" is the teacher's last teaching day. Every substitute who had one of its periods, or has

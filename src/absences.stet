@@ -11,6 +11,7 @@ import ./dates { Range }
 import ./lessons
 import ./replies { LessonReply }
 import ./state { database, Absence, Part, State }
+import ./wall { midnight, Time }
 
 pub fn add_routes(edit router: http.Router<Text>) {
   router.read("GET /teachers/:id/absences", list)
@@ -64,6 +65,16 @@ fn list(caller: SignedIn<Text>, request: Request, id: Str, range: Range) -> Abse
 }
 
 // Adds to what was reported before, so a morning and then an afternoon make a whole day.
+fn added(earlier: Absence?, part: Part, since: Time) -> Absence {
+  absence = earlier else return Absence { part, morning_since: since, afternoon_since: since }
+  if absence.part is :whole or absence.part == part { return absence }
+  if absence.part is :morning {
+    Absence { ..absence, part: :whole, afternoon_since: since }
+  } else {
+    Absence { ..absence, part: :whole, morning_since: since }
+  }
+}
+
 fn report(caller: SignedIn<Text>, request: Request, id: Str, new: NewAbsence) -> Response {
   database.write(request, caller, (state, tx) => {
     days = permitted_days(state, caller, id, new.from, new.through)
@@ -74,9 +85,8 @@ fn report(caller: SignedIn<Text>, request: Request, id: Str, new: NewAbsence) ->
         fail error.conflict("this person has no timetable then", code: "no_timetable")
       }
 
-      var absence = state.absences.get((id, date)) else Absence { part: new.part }
-      if absence.part != new.part { absence.part = :whole }
-      state.absences.put((id, date), absence)
+      since = if date == now.date { now.time } else { midnight }
+      state.absences.put((id, date), added(state.absences.get((id, date)), new.part, since))
       lessons.plan(edit state, date, id, now)
     }
 

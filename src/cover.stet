@@ -58,11 +58,14 @@ spec fn can_reach_classes(state: State, id: Str, date: Date, lesson: Lesson) -> 
   }
 }
 
-// They aren't out for that half of the day, and a teacher only covers at their own school.
+// They weren't reported out for that half of the day before the lesson ended, and a teacher only
+// covers at their own school.
 spec fn is_at_hand(state: State, id: Str, date: Date, lesson: Lesson) -> Bool {
   half: Part = if lesson.bell.starts.minute < 12 * 60 { :morning } else { :afternoon }
   is_out = state.absences.row((id, date)) is some(absence)
     and (absence.part is :whole or absence.part == half)
+    and (if half is :morning { absence.morning_since } else { absence.afternoon_since }).minute
+      < lesson.bell.ends.minute
   works_there = any timetable: Timetable {
     calendar.is_in_force(state, id, date, timetable) and timetable.school == lesson.school
   }
@@ -102,7 +105,7 @@ pub fn refusal(state: State, id: Str, slot: Slot, lesson: Lesson) -> Refusal? {
     }
   }
 
-  if state.absences.get((id, slot.date)) is some(absence) and absence.part.includes(lesson.bell) {
+  if state.absences.get((id, slot.date)) is some(absence) and absence.includes(lesson.bell) {
     return :away
   }
 

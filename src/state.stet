@@ -16,7 +16,7 @@ import ./payroll
 import ./rates
 import ./rules
 import ./stints { Stint }
-import ./wall { Minutes, Now, Time }
+import ./wall { midnight, Minutes, Now, Time }
 
 pub type Name = Text where 1 <= it.size <= 200
 
@@ -98,8 +98,21 @@ pub fn Bell.half(self) -> Part {
 
 pub fn Part.includes(self, bell: Bell) -> Bool { self is :whole or self == bell.half() }
 
-// `declined` lists the substitutes for whom it isn't to be held.
-pub data Absence { part: Part, declined: List<Text> = [] }
+pub data Absence {
+  part: Part,
+  declined: List<Text> = [],  // the substitutes for whom it isn't to be held
+
+  // When each half was reported, if that was on the day itself.
+  morning_since: Time = midnight,
+  afternoon_since: Time = midnight,
+}
+
+// A period that was over when its half of the day was reported is left out.
+pub fn Absence.includes(self, bell: Bell) -> Bool {
+  since = if bell.half() is :morning { @morning_since } else { @afternoon_since }
+  @part.includes(bell) and since.minute < bell.ends.minute
+}
+
 pub data AbsenceIndexes { date: store.Index<Date> }
 
 pub AbsenceIndexes is store.Indexes<(Text, Date), Absence> {

@@ -10,6 +10,8 @@ pub type Minutes = Int where 0 <= it <= 1440
 // A time of day, written as 08:30.
 pub data Time { minute: MinuteOfDay }
 
+pub const midnight = Time { minute: 0 }
+
 pub Time is Shown {
   fn text(self) -> Text { "{(@minute / 60).zero_pad(2)}:{(@minute % 60).zero_pad(2)}" }
 }
