@@ -100,3 +100,18 @@ test "a lesson that new bells move into the past loses its cover, who may be in 
     expect uncovered(office) == "tom 2"
   })
 }
+
+test "a lesson isn't released for clashing with one that's released too" {
+  with_server(() => {
+    office = open_district()
+    (tom, ted) =
+      (hire_teacher(office, "tom", "north", [1, 3, 4]), hire_teacher(office, "ted", "south", [2]))
+    sue = hire_substitute(office, "sue")
+    set_travel(office, 30)
+    for teacher in [tom, ted] { out(teacher) }
+    expect claim_job(sue, [tom, ted]) == "tom 1, ted 2, tom 3, tom 4"
+
+    set_travel(office, 61)
+    expect uncovered(office, "south") == "ted 2" and uncovered(office, "north") == ""
+  })
+}
