@@ -1,8 +1,12 @@
+import json
 import server/scenarios
 import ./scenes {
-  at, claim_job, four_periods, hire_substitute, hire_teacher, open_district, out, set_travel,
-  timetable, uncovered, with_server,
+  User, at, claim_job, four_periods, hire_substitute, hire_teacher, open_district, out, periods,
+  set_travel, timetable, uncovered, with_server,
 }
+
+import ./state { Bell }
+import ./wall { Time }
 
 with scenarios
 
@@ -113,5 +117,94 @@ test "a lesson isn't released for clashing with one that's released too" {
 
     set_travel(office, 61)
     expect uncovered(office, "south") == "ted 2" and uncovered(office, "north") == ""
+  })
+}
+
+// ## What a change releases
+
+type Place = north | south
+
+// `later_bells` are south's, and the last two change the teacher of that period.
+type Change = journey(Int) | later_bells(Int) | moves(Int) | needs_art(Int)
+
+// Sue covers each period of the day for a different teacher.
+data Day { places: [Place; 4], journey: Int = 30, delay: Int = 0, needs_art: Int? = none }
+
+const usual_bells: List<(Int, Int)> = [(480, 540), (600, 690), (720, 780), (840, 900)]
+
+fn Day.bell(self, period: Int) -> (Int, Int) {
+  (starts, ends) = usual_bells[period - 1]
+  if @places[period - 1] is :south { (starts + @delay, ends + @delay) } else { (starts, ends) }
+}
+
+// Sue goes through her day, and takes each period that she can teach and get to.
+fn Day.possible(self) -> List<Int> {
+  var taken = List<Int>()
+  for period in 1..=4 {
+    is_in_time = taken.all(earlier => {
+      minutes = if @places[earlier - 1] == @places[period - 1] { 0 } else { @journey }
+      @bell(earlier).1 + minutes <= @bell(period).0
+    })
+
+    if is_in_time and @needs_art != period { taken.push(period) }
+  }
+
+  taken
+}
+
+fn make_change(office: User, teachers: [User], edit day: Day, change: Change) {
+  match change {
+    :journey(minutes) => {
+      day.journey = minutes
+      set_travel(office, minutes)
+    }
+    :later_bells(minutes) => {
+      day.delay = minutes
+      bells = usual_bells.map(((starts, ends)) => Bell {
+        starts: Time { minute: starts + minutes },
+        ends: Time { minute: ends + minutes },
+      })
+
+      body = json.object().put("name", "A").put("periods", bells).finish()
+      expect office.api.put("/schools/south", body).status() == 200
+    }
+    :moves(period) | :needs_art(period) => {
+      edit place = day.places[period - 1]
+      if change is :moves(_) {
+        place = if place is :north { :south } else { :north }
+      }
+
+      body = timetable(place.name, [period], if change is :moves(_) { "math" } else { "art" })
+      if change is :needs_art(_) { day.needs_art = period }
+      expect office.api.post("/teachers/{teachers[period - 1].id}/timetables", body).status() == 200
+    }
+  }
+}
+
+test "after a change, a substitute keeps each lesson that they can still teach and get to" {
+  places = [each(Place.all), each(Place.all), each(Place.all), each(Place.all)]
+
+  // The breaks between periods are 60, 30 and 60 minutes.
+  change = match each(0..4) {
+    0 => Change.journey(each(31, 60, 61, 181))
+    1 => :later_bells(each(1, 31))
+    2 => :moves(each(1..=4))
+    else => :needs_art(each(1..=4))
+  }
+
+  with_server(() => {
+    var day = Day { places }
+    office = open_district()
+    sue = hire_substitute(office, "sue")
+    set_travel(office, day.journey)
+    teachers = List.filled_by(4, at => hire_teacher(office, "t{at + 1}", places[at].name, [at + 1]))
+    for teacher in teachers {
+      out(teacher)
+      _ = claim_job(sue, [teacher])
+    }
+
+    make_change(office, teachers, edit day, change)
+    expect periods(sue.api.get("/me/lessons?from=2027-03-01"))
+      == day.possible().map(period => "t{period} {period}").join(", ")
   })
 }
