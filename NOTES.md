@@ -46,8 +46,9 @@ SPEC.md is a brief, so these were decided here. The owner may want them otherwis
 - A period can be claimed, accepted or declined until it begins. A principal can record its cover
   from the split until it's paid, and remove its cover at any time before it's paid.
 - When a new timetable, bells, travel time, closure, absence, role or credential makes cover
-  impossible, the periods that haven't begun go back on the board. Of two that clash, the later goes.
-  A change is refused if it gives someone a class that clashes with cover that they've begun today.
+  impossible, the periods that haven't begun go back on the board. Of two that clash, the later goes,
+  unless the earlier has to go anyway. A change is refused if it gives someone a class that clashes
+  with cover that they've begun today.
 - A period that a new timetable adds to a claimed day is left uncovered, to be claimed.
 - Timetables and closures can't be set for the past, and bells can't drop a period that's taught.
 - A timetable, bells or a closure for today applies from that minute. A teacher's class that had begun

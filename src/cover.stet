@@ -195,9 +195,13 @@ pub fn people_at(state: State, school: Str, now: Now) -> Set<Text> {
 // that `refusal` reads. Of two lessons that clash, they keep the earlier.
 pub fn release_unsound(edit state: State, people: Set<Text>, now: Now) {
   for id in people {
-    held = upcoming(state, id, now).sorted_by(((_, lesson)) => lesson.bell.starts.minute)
-    for (slot, lesson) in reverse held {
-      if not is_sound(state, slot, lesson) { release(edit state, slot) }
+    in_doubt =
+      upcoming(state, id, now).filter(((slot, lesson)) => not is_sound(state, slot, lesson))
+    for (slot, _) in in_doubt { release(edit state, slot) }
+
+    // Some may only have clashed with a lesson that has to go.
+    for (slot, lesson) in in_doubt.sorted_by(((_, each)) => each.bell.starts.minute) {
+      if is_sound(state, slot, lesson) { state.lessons.put(slot, lesson) }
     }
   }
 }
