@@ -1,7 +1,7 @@
 import server/scenarios
 import ./scenes {
-  at, four_periods, hire, hire_teacher, open_district, out, record, timetable, uncovered,
-  with_server,
+  accept, at, four_periods, hire, hire_teacher, open_district, out, record, strike_off, timetable,
+  uncovered, with_server,
 }
 
 with scenarios
@@ -155,6 +155,21 @@ test "however a teacher comes and goes, they can be recorded for the periods tha
       } else if not was_withdrawn {
         expect outcome == "away"
       }
+    }
+  })
+}
+
+test "asking for a single period doesn't tell an outsider that its teacher will be out" {
+  with_server(() => {
+    office = open_district()
+    (tom, tia) =
+      (hire_teacher(office, "tom", "north", [1]), hire_teacher(office, "tia", "north", []))
+    sam = hire(office, "sam", `"role":"principal","school":"south"`)
+    out(tom, "2027-06-01")
+    for date in ["2027-06-01", "2027-06-02"] {
+      expect accept(tia, tom, 1, date) == "not_offered"
+      expect strike_off(sam, tom, 1, date) == "not_allowed"
+      expect record(sam, tom, 1, tia, date) == "not_allowed"
     }
   })
 }
