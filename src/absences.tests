@@ -1,7 +1,8 @@
 import server/scenarios
+import server/two_worlds
 import ./scenes {
-  accept, at, four_periods, hire, hire_teacher, open_district, out, record, strike_off, timetable,
-  uncovered, with_server,
+  accept, at, decline, four_periods, hire, hire_teacher, open_district, out, record, strike_off,
+  timetable, uncovered, with_server,
 }
 
 with scenarios
@@ -170,6 +171,44 @@ test "asking for a single period doesn't tell an outsider that its teacher will 
       expect accept(tia, tom, 1, date) == "not_offered"
       expect strike_off(sam, tom, 1, date) == "not_allowed"
       expect record(sam, tom, 1, tia, date) == "not_allowed"
+    }
+  })
+}
+
+// The scene is played with Tom's absence and without it, and the outsiders have to get the same
+// replies from every route in both.
+test "another school's teachers and principal can't tell that a teacher is out" {
+  set_time_limit(5m)
+
+  // These have too many inputs to try. The scene sends the first three itself.
+  untried = [
+    "PUT /lessons/:date/:teacher/:period/cover",
+    "DELETE /lessons/:date/:teacher/:period/cover",
+    "POST /lessons/:date/:teacher/:period/accept",
+    "PUT /schools/:id/travel/:to",
+  ]
+
+  two_worlds.run(with_server, except: untried, worlds => {
+    office = open_district()
+    (tom, ted) =
+      (hire_teacher(office, "tom", "north", [1, 2]), hire_teacher(office, "ted", "south", []))
+    sam = hire(office, "sam", `"role":"principal","school":"south"`)
+    at("2027-03-01", "08:30")
+    _ = worlds.secretly(owner: tom.api, outsiders: [ted.api, sam.api], () => {
+      tom.api.post("/teachers/{tom.id}/absences", `{"from":"2027-03-01","through":"2027-03-02"}`)
+    })
+
+    // One period has begun, one is on offer, and tomorrow's aren't yet.
+    for outsider in [ted, sam] {
+      for date in ["2027-03-01", "2027-03-02"] {
+        for period in [1, 2] {
+          _ = accept(outsider, tom, period, date)
+          _ = record(outsider, tom, period, ted, date)
+          _ = strike_off(outsider, tom, period, date)
+        }
+
+        _ = decline(outsider, tom, date)
+      }
     }
   })
 }
