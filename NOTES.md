@@ -49,6 +49,8 @@ SPEC.md is a brief, so these were decided here. The owner may want them otherwis
   impossible, the periods that haven't begun go back on the board. Of two that clash, the later goes,
   unless the earlier has to go anyway. A change is refused if it gives someone a class that clashes
   with cover that they've begun today.
+- Substitutes can find out who will be away. Other teachers only can at their own school, from the
+  split, and a principal only for their own school.
 - A period that a new timetable adds to a claimed day is left uncovered, to be claimed.
 - Timetables and closures can't be set for the past, and bells can't drop a period that's taught.
 - A timetable, bells or a closure for today applies from that minute. A teacher's class that had begun

@@ -1,8 +1,8 @@
 import server/scenarios
 import server/two_worlds
 import ./scenes {
-  accept, at, decline, four_periods, hire, hire_teacher, open_district, out, record, strike_off,
-  timetable, uncovered, with_server,
+  accept, at, claim_job, decline, four_periods, hire, hire_teacher, open_district, out, record,
+  strike_off, timetable, uncovered, with_server,
 }
 
 with scenarios
@@ -209,6 +209,11 @@ test "another school's teachers and principal can't tell that a teacher is out" 
 
         _ = decline(outsider, tom, date)
       }
+
+      // The test can't make up arguments for these.
+      _ = claim_job(outsider, [tom])
+      _ = outsider.api.post("/closures", `{"from":"2027-03-02"}`)
+      _ = outsider.api.delete("/closures?from=2027-03-02")
     }
   })
 }

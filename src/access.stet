@@ -41,7 +41,7 @@ fn Viewer.runs(self, school: Label?) -> Bool {
     or (@person.role is :principal and school is not none and @person.school == school)
 }
 
-pub fn permit_at_school(state: State, caller: SignedIn<Text>, school: Label) {
+pub fn permit_at_school(state: State, caller: SignedIn<Text>, school: Label?) {
   if not viewer(state, caller).runs(school) { fail refusal() }
 }
 

@@ -150,7 +150,11 @@ fn job_to_claim(state: State, substitute: Str, date: Date, teacher: Str, now: No
 // Ends someone's preference for a teacher's day, and takes back and returns those of its lessons
 // that they hold and that haven't begun.
 pub fn decline_day(edit state: State, id: Str, date: Date, teacher: Str, now: Now) -> List<Slot> {
-  _ = state.absences.update((teacher, date), absence => { _ = absence.declined.push_unique(id) })
+  // A teacher has no preference, and the time taken to save one would show them who is out.
+  if state.person(id).role is :substitute {
+    _ = state.absences.update((teacher, date), absence => { _ = absence.declined.push_unique(id) })
+  }
+
   var released = List<Slot>()
   for (slot, lesson) in lessons.of_absence(state, date, teacher) {
     if lesson.cover?.person != id or now.has_reached(date, lesson.bell.starts) { continue }

@@ -50,7 +50,13 @@ fn accept_offer(
   database.write(request, caller, (state, tx) => {
     access.permit(state, caller, :cover_periods)
     slot = Slot { date, teacher, period }
-    if not is_on_offer(state, slot, error.found(state.lessons.get(slot)), state.now(tx.now)) {
+    now = state.now(tx.now)
+
+    // It's the same refusal if there's no such lesson, or it would show who is going to be out.
+    is_offered = state.lessons.get(slot) is some(lesson)
+      and calendar.timetable_on(state, caller.id, date)?.school == lesson.school
+      and is_on_offer(state, slot, lesson, now)
+    if not is_offered {
       fail error.conflict("that period isn't on offer now", code: "not_offered")
     }
 

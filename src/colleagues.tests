@@ -21,7 +21,7 @@ test "half an hour before the bell, leftovers go to the school's teachers who ar
     at("2027-03-01", "07:30")
     expect periods(tia.api.get("/offers")) == "tom 1, tom 4"
     expect accept(tia, tom, 2) == "same_time"
-    expect periods(ted.api.get("/offers")) == "" and accept(ted, tom, 1) == "not_eligible"
+    expect periods(ted.api.get("/offers")) == "" and accept(ted, tom, 1) == "not_offered"
     expect accept(tia, tom, 4) == "tom 4"
     expect uncovered(office) == "tom 1, tom 2"
 

@@ -5,6 +5,7 @@ import time { Date }
 import server/http { Request, Response, SignedIn }
 import server/verbs { Verbs }
 import ./access
+import ./calendar
 import ./cover
 import ./dates { Day }
 import ./replies { Lessons }
@@ -45,8 +46,12 @@ fn list_uncovered(caller: SignedIn<Text>, request: Request, id: Label, day: Day)
 
 fn lesson_to_correct(state: State, caller: SignedIn<Text>, slot: Slot) -> Lesson {
   access.permit(state, caller, :correct_cover)
+
+  // Another school's principal is refused either way, or they could tell who is out.
+  school = state.lessons.get(slot)?.school
+    else calendar.timetable_on(state, slot.teacher, slot.date)?.school
+  access.permit_at_school(state, caller, school)
   lesson = error.found(state.lessons.get(slot))
-  access.permit_at_school(state, caller, lesson.school)
   state.check_not_closed(slot.date)
   lesson
 }
