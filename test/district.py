@@ -156,6 +156,9 @@ def check_closing_a_busy_district():
     with timed("close the district for a day of those assignments"):
         call(office, "POST", "/closures", {"from": str(first)})
     assert count("s2") == 0
+    summer = {"from": str(first + datetime.timedelta(140)), "through": str(first + datetime.timedelta(230))}
+    with timed("close the district for the summer"):
+        call(office, "POST", "/closures", summer)
 
 
 today = datetime.datetime.now(datetime.timezone.utc).date()
