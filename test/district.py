@@ -128,18 +128,31 @@ def check_longest_absence():
         assert call(office, "DELETE", f"/teachers/{teacher}/absences?{query}")["absences"] == []
 
 
-def check_closing_a_busy_district():
-    """Every school has long assignments booked. Closing one for a day once ran out of CPU time."""
+def check_changing_a_busy_district():
+    """Every school has long assignments booked, and the office makes each change that reaches many."""
     first = datetime.date.fromisoformat(monday) + datetime.timedelta(7)
     year = {"from": str(first), "through": str(today + datetime.timedelta(366))}
+
+    def book(teacher):
+        call(office, "POST", f"/teachers/{teacher}/absences", year)
+        substitute = hire(f"for-{teacher}", "substitute", credentials=["math"])
+        call(substitute, "POST", "/claims", {"teachers": [teacher], **year})
+
     with timed(f"book {LONG_ASSIGNMENTS} assignments of nearly a year"):
-        for number, teacher in enumerate(teachers[:LONG_ASSIGNMENTS]):
-            call(office, "POST", f"/teachers/{teacher}/absences", year)
-            substitute = hire(f"long{number}", "substitute", credentials=["math"])
-            call(substitute, "POST", "/claims", {"teachers": [teacher], **year})
+        for teacher in teachers[:LONG_ASSIGNMENTS]:
+            book(teacher)
+    with timed("book the rest of one school's teachers"):
+        for teacher in teachers[LONG_ASSIGNMENTS + 3 :: SCHOOLS]:
+            book(teacher)
 
     def count(school, which="lessons"):
         return len(call(office, "GET", f"/schools/{school}/{which}?date={first}")["lessons"])
+
+    with timed("move that school's bells"):
+        set_school("s3", 8, 8, minute=5)
+    with timed("change a journey to it"):
+        call(office, "PUT", "/schools/s3/travel/s2", {"minutes": 20})
+    assert (count("s3"), count("s3", "uncovered")) == (TEACHERS // SCHOOLS * 6, 0)
 
     each_school = LONG_ASSIGNMENTS // SCHOOLS * 6
     with timed("close one school for a day"):
@@ -159,6 +172,12 @@ def check_closing_a_busy_district():
     summer = {"from": str(first + datetime.timedelta(140)), "through": str(first + datetime.timedelta(230))}
     with timed("close the district for the summer"):
         call(office, "POST", "/closures", summer)
+    call(office, "DELETE", f"/closures?from={summer['from']}&through={summer['through']}")
+    with timed("close the district for the year"):
+        call(office, "POST", "/closures", year)
+    with timed("open it again"):
+        call(office, "DELETE", f"/closures?from={year['from']}&through={year['through']}")
+    assert (count("s1"), count("s2", "uncovered")) == (0, each_school)
 
 
 today = datetime.datetime.now(datetime.timezone.utc).date()
@@ -182,7 +201,7 @@ try:
         server = start()
     check_monday()
     check_longest_absence()
-    check_closing_a_busy_district()
+    check_changing_a_busy_district()
 
     server.terminate()
     assert server.wait(30) == 0, "the server didn't stop cleanly"
