@@ -52,6 +52,9 @@ SPEC.md is a brief, so these were decided here. The owner may want them otherwis
 - Substitutes can find out who will be away. Other teachers only can at their own school, from the
   split, and a principal only for their own school.
 - A period that a new timetable adds to a claimed day is left uncovered, to be claimed.
+- A closure, new bells or a travel time is saved whole or not at all, and other writes wait for it.
+  That's some seconds for a year of a large district. One that's still too large is refused, and a
+  closure can then be entered in shorter ranges.
 - Timetables and closures can't be set for the past, and bells can't drop a period that's taught.
 - A timetable, bells or a closure for today applies from that minute. A teacher's class that had begun
   still counts, as a room and toward a teaching day, and one that would be over isn't added.

@@ -12,8 +12,10 @@ import ./state { database, Closure, Label, State }
 
 pub fn add_routes(edit router: http.Router<Text>) {
   router.read("GET /closures", list)
-  router.write("POST /closures", close)
-  router.write("DELETE /closures", reopen)
+  router.with(lessons.wide_change, group => {
+    group.write("POST /closures", close)
+    group.write("DELETE /closures", reopen)
+  })
 }
 
 data ClosureReply is Json { date: Date, whole_district: Bool, schools: List<Label> }

@@ -1,10 +1,15 @@
 // Lessons are the periods that absent teachers leave behind. They follow from the absences, the
 // timetables and the closures, and this module keeps them in step with those.
 import time { Date }
+import server/http
 import ./calendar
 import ./cover
 import ./state { max_periods, Lesson, Slot, State }
 import ./wall { Now }
+
+// For the office's routes that can change a year of a whole school's lessons, or the district's.
+// Each has to be one change, so that nobody is left with cover that has become impossible.
+pub const wide_change = http.Options { cpu: 25s, memory: 1 << 30 }
 
 pub fn of_absence(state: State, date: Date, teacher: Str) -> List<(Slot, Lesson)> {
   claim every (slot, lesson) in result {

@@ -19,9 +19,11 @@ pub fn add_routes(edit router: http.Router<Text>) {
   router.write("PUT /district", set_district)
   router.read("GET /schools", list)
 
-  // allow(mass-assignment): The office sets both times of each bell.
-  router.write("PUT /schools/:id", set_school)
-  router.write("PUT /schools/:id/travel/:to", set_travel)
+  router.with(lessons.wide_change, group => {
+    // allow(mass-assignment): The office sets both times of each bell.
+    group.write("PUT /schools/:id", set_school)
+    group.write("PUT /schools/:id/travel/:to", set_travel)
+  })
 }
 
 data DistrictReply is Json { settings: District, date: time.Date, time: wall.Time }

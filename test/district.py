@@ -42,8 +42,8 @@ def timed(step):
     print(f"{time.monotonic() - began:6.2f} s  {step}")
 
 
-def in_parallel(work, items):
-    with ThreadPoolExecutor(16) as pool:
+def in_parallel(work, items, at_once=16):
+    with ThreadPoolExecutor(at_once) as pool:
         return list(pool.map(work, items))
 
 
@@ -139,11 +139,9 @@ def check_changing_a_busy_district():
         call(substitute, "POST", "/claims", {"teachers": [teacher], **year})
 
     with timed(f"book {LONG_ASSIGNMENTS} assignments of nearly a year"):
-        for teacher in teachers[:LONG_ASSIGNMENTS]:
-            book(teacher)
+        in_parallel(book, teachers[:LONG_ASSIGNMENTS], at_once=4)
     with timed("book the rest of one school's teachers"):
-        for teacher in teachers[LONG_ASSIGNMENTS + 3 :: SCHOOLS]:
-            book(teacher)
+        in_parallel(book, teachers[LONG_ASSIGNMENTS + 3 :: SCHOOLS], at_once=4)
 
     def count(school, which="lessons"):
         return len(call(office, "GET", f"/schools/{school}/{which}?date={first}")["lessons"])
