@@ -88,8 +88,10 @@ and is about calls that return.
 **Proved of the function that decides it**
 - A booking is accepted exactly when the period is uncovered and the person fits it (1, 2, 3). It
   doesn't overlap their other cover or their own classes, and leaves the time to travel. A substitute
-  has the credential, a teacher is at their own school, and neither is out or has left. It changes no
-  other period. A route may refuse first, as when the class is held, and that's only tested.
+  has the credential, a teacher is at their own school, and neither is out or has left. It changes
+  nothing but that period's cover, which is marked as a substitute's or a colleague's by their role.
+  A route may refuse first, as when the class is held, and that's only tested. So is saving the time
+  from which someone is out.
 - A teacher's own classes on a day are just those that the stored timetables, bells and closures
   give, with any that had begun when the day changed. Saving those at the change is checked, below.
 - Given an assignment's days, the pay for the last has one line for each of its periods, and brings
@@ -99,10 +101,11 @@ and is about calls that return.
   ends on the teacher's previous teaching day, and that day is found correctly. That a run feeds
   these the right periods, and saves what they return, is checked, below.
 - Routes can read payments and statements only through three functions in src/ledger.stet, since the
-  tables are private. Those give someone their own statements, and give other people's only to the
-  pay office (7). A statement has all of its own lines and no others, and an outsider who asks for
-  one always gets the same refusal. That no other reply depends on someone's pay is only tested. The
-  rates are public, so anyone who knows who covered what, as a principal does, can work pay out.
+  tables are private. Those give someone all of their own statements, and give other people's only to
+  the pay office (7). A statement has every payment that was saved for it and no other, and an
+  outsider who asks for one always gets the same refusal. It's only tested that no line is shown
+  twice, that the pay office's list for a run is complete, and that no other reply depends on
+  someone's pay. The rates are public, so anyone who knows who covered what can work pay out.
 
 **Checked on every change,** which is refused if it fails
 - Nobody is given a lesson that they can't cover, or keeps a future one (1, 2, 3). That uses the

@@ -152,6 +152,13 @@ pub fn book(edit state: State, id: Str, slot: Slot) {
     state.lessons.row(slot) is some(booked) and can_cover(state, id, slot, booked)
   }
 
+  // The lesson isn't altered to make it fit, and the person's role decides how it's paid.
+  claim if succeeds {
+    kind: CoverKind = if state.people.row(id)?.role == :teacher { :colleague } else { :substitute }
+    (old state).lessons.row(slot) is some(was)
+      and state.lessons.row(slot) == Lesson { ..was, cover: Cover { person: id, kind } }
+  }
+
   // A booking that fits is accepted.
   claim if (old state).lessons.row(slot) is some(open)
       and open.cover is none

@@ -91,6 +91,11 @@ pub fn State.statement(
       and every (_, line) in result.1 { line.run == run and line.person == payee }
   }
 
+  // Each line is a payment as it was saved.
+  claim if succeeds {
+    every (slot, line) in result.1 { @wages.row(slot) == line or @back_pay.row(slot) == line }
+  }
+
   // No line is left out.
   claim if succeeds {
     every slot: Slot {
@@ -112,6 +117,15 @@ pub fn State.own_statements(self, caller: SignedIn<Text>) -> List<(Date, Stateme
   claim if succeeds {
     every (run, statement) in result {
       @is_issued(run) and @statements.row((run, caller.id)) == statement
+    }
+  }
+
+  // None is left out.
+  claim if succeeds {
+    every run: Date {
+      if @is_issued(run) and @statements.row((run, caller.id)) is some(statement) {
+        result.has((run, statement))
+      }
     }
   }
 
