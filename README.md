@@ -119,9 +119,11 @@ and is about calls that return.
 
 **Only tested**
 - Against plain models, on generated cases: the preference, the combining and what can be claimed;
-  days on which timetables, bells and closures change; pay runs; and requests that race.
-- By playing a scene with and without someone's pay, and comparing what outsiders get: that no reply
-  gives it away. That leaves out the writes to a single period and to a travel time.
+  days on which timetables, bells, closures and absences change; that a change takes away no more
+  cover than it must; pay runs; and requests that race.
+- By playing a scene with and without a secret, and comparing what outsiders get: that no reply gives
+  away someone's pay, or tells another school of an absence. The writes to a single period and to a
+  travel time get only a few chosen inputs.
 - On chosen cases: the offers to teachers, the other permissions, and crashes and disk faults.
-- test/district.py runs the built server with 3,000 teachers and 300 long assignments. It can't move
-  the clock, so it doesn't run the pay.
+- test/district.py runs the built server with 3,000 teachers and 350 long assignments, and closes it
+  for a year. It can't move the clock, so it doesn't run the pay.

@@ -144,14 +144,21 @@ test "a timetable that's entered after school doesn't decide whether that day br
 }
 
 // The next two tests play their scene with a secret and without it. Then the outsiders try each
-// route, and have to get the same replies in both. These writes are left out: the first two tell a
-// principal that a day is closed, and the others have too many inputs to try.
+// route, and have to get the same replies in both. These writes have too many inputs to try, and
+// the first two tell a principal that a day is closed, so the scenes send chosen ones.
 const untried: List<Text> = [
   "PUT /lessons/:date/:teacher/:period/cover",
   "DELETE /lessons/:date/:teacher/:period/cover",
   "POST /lessons/:date/:teacher/:period/accept",
   "PUT /schools/:id/travel/:to",
 ]
+
+fn send_untried(outsider: User, teacher: User, substitute: User, date: Str) {
+  _ = strike_off(outsider, teacher, 1, date)
+  _ = accept(outsider, teacher, 1, date)
+  _ = record(outsider, teacher, 1, substitute, date)
+  _ = outsider.api.put("/schools/north/travel/south", `{"minutes":5}`)
+}
 
 test "someone who is paid in the same run can't tell what anyone else got" {
   set_time_limit(5m)
@@ -175,6 +182,8 @@ test "someone who is paid in the same run can't tell what anyone else got" {
       () => pay_three_days(office, clerk, tom, sam),
     )
 
+    send_untried(sid, tom, sue, "2027-03-03")
+
     // The test can't make up arguments for these.
     _ = claim_job(sid, [tom], "2027-03-04")
     _ = sid.api.post("/closures", `{"from":"2027-03-04"}`)
@@ -190,10 +199,11 @@ test "a principal and the office are shown nothing of a pay run" {
     office = open_district()
     (tom, sue) = (hire_teacher(office, "tom", "north", [1]), hire_substitute(office, "sue"))
     (pat, clerk) = (hire(office, "pat", `"role":"principal","school":"north"`), hire_clerk(office))
-    out(tom, through: "2027-03-03")
-    _ = claim_job(sue, [tom], through: "2027-03-03")
+    out(tom, through: "2027-03-04")
+    _ = claim_job(sue, [tom], through: "2027-03-04")
     at("2027-03-04", "09:00")
     _ = worlds.secretly(owner: sue.api, outsiders: [office.api, pat.api], () => finish_run(clerk))
+    for outsider in [office, pat] { send_untried(outsider, tom, sue, "2027-03-04") }
   })
 }
 
