@@ -3,6 +3,32 @@
 ## Open questions
 SPEC.md is a brief, so these were decided here. The owner may want them otherwise.
 
+- **Can an absence be reported late?** No, it leaves out the periods that are over. Whoever stood in
+  for those can't be paid, and a day that's reported too late breaks their assignment. The
+  alternative is to let principals report one until the day is paid.
+- **Does the preference reach past the next day?** No. If Sue had Monday and the absence is extended,
+  only Tuesday is held for her. Someone else can take Wednesday on, which ends her assignment. The
+  alternative is to hold each unclaimed day in a row.
+- **Is a stand-in judged as they were at the time?** No, by their role and credentials when they're
+  recorded, and by their last school that day. So a teacher who has since become a substitute gets a
+  substitute's rate, and someone who has left or changed school that day can't be recorded or paid.
+  Record stand-ins first. The alternative is to keep each person's history.
+- **Can bells change for one day?** No. A late start changes every later day too, and the cover that
+  this releases isn't given back with the old bells. If it's entered after a period has begun, that
+  period's second sitting isn't listed as uncovered. The alternative is bells by date.
+- **Does undoing a mistake bring cover back?** No. After a wrong closure, cancellation, timetable or
+  `PUT /people/:id` that omits credentials, the periods have to be claimed again, and the reply
+  doesn't say who lost them. The alternative is to refuse such a change until it's confirmed.
+- **Does a substitute follow a class to another school?** Yes, if it fits the rest of their day, even
+  a minute before the bell. The alternative is to put it back on the board.
+- **May a teacher take back an absence after it has begun?** Yes, until midnight. Its lessons stay and
+  are paid, but it's no longer listed as an absence, and they can be recorded as a stand-in for that
+  time. The alternative is to end it at that minute.
+- **May the time zone change once the district is in use?** Yes, so that a wrong one can be mended.
+  But one that's a day ahead lets a pay run close today for good. The alternative is to fix it at the
+  first absence.
+- **Do codes end when the person who made them leaves the office?** No. They can still use one that
+  they kept, for up to a week. The alternative is to cancel those, and invite their people again.
 - **What breaks a long assignment?** A substitute's assignment is the teacher's teaching days in a
   row on which they took at least one period. Weekends, closures and days on which the teacher has
   no classes neither count nor break it. Half days count. One missed day starts it again.
@@ -58,12 +84,13 @@ SPEC.md is a brief, so these were decided here. The owner may want them otherwis
 - Timetables and closures can't be set for the past, and bells can't drop a period that's taught.
 - A timetable, bells or a closure for today applies from that minute. A teacher's class that had begun
   still counts, as a room and toward a teaching day, and one that would be over isn't added.
-- Cover for a past period is checked against the bells of its own day, but against the role, school,
-  credentials and travel times in force when it's recorded.
+- Cover for a past period is checked against the bells of its own day, but against the travel times in
+  force when it's recorded.
+- A school's closure and the district's are separate, so a school is open only when neither is set.
 - Someone who leaves can't log in, but is paid for what they covered. Their absences stay, since their
   classes still need cover. Nobody in the office can change or remove their own account.
 - A pay run covers every day since the last one, up to yesterday at the latest. One runs at a time,
-  and its statements can be read once it has finished.
+  and its statements can be read once it has finished. They show people's present names.
 - Back pay is on the statement of the run that covers the threshold day. An assignment is long once a
   day reaches the threshold in force on that day, and stays long. Colleagues have no long rate.
 - The long rate can't be below the ordinary one, so back pay is never negative.
