@@ -13,39 +13,15 @@ SPEC.md is a brief, so these were decided here. The owner may want them otherwis
   recorded, and by their last school that day. So a teacher who has since become a substitute gets a
   substitute's rate, and someone who has left or changed school that day can't be recorded or paid.
   Record stand-ins first. The alternative is to keep each person's history.
-- **Can bells change for one day?** No. A late start changes every later day too, and the cover that
-  this releases isn't given back with the old bells. If it's entered after a period has begun, that
-  period's second sitting isn't listed as uncovered. The alternative is bells by date.
-- **Does undoing a mistake bring cover back?** No. After a wrong closure, cancellation, timetable or
-  `PUT /people/:id` that omits credentials, the periods have to be claimed again, and the reply
-  doesn't say who lost them. The alternative is to refuse such a change until it's confirmed.
-- **Does a substitute follow a class to another school?** Yes, if it fits the rest of their day, even
-  a minute before the bell. The alternative is to put it back on the board.
 - **May a teacher take back an absence after it has begun?** Yes, until midnight. Its lessons stay and
   are paid, but it's no longer listed as an absence, and they can be recorded as a stand-in for that
   time. The alternative is to end it at that minute.
-- **May the time zone change once the district is in use?** Yes, so that a wrong one can be mended.
-  But one that's a day ahead lets a pay run close today for good. The alternative is to fix it at the
-  first absence.
 - **Do codes end when the person who made them leaves the office?** No. They can still use one that
   they kept, for up to a week. The alternative is to cancel those, and invite their people again.
-- **What breaks a long assignment?** A substitute's assignment is the teacher's teaching days in a
-  row on which they took at least one period. Weekends, closures and days on which the teacher has
-  no classes neither count nor break it. Half days count. One missed day starts it again.
-- **Is pay by the day or by the period?** By the period, since the spec pays each period once. A
-  whole day is worth the periods taught in it.
-- **Which rates give the back pay, if they changed during the assignment?** Each earlier day is
-  topped up to the long rate of that day.
-- **Does a colleague need the class's credential?** No. Any free teacher of the same school may
-  cover a period.
 - **Can a day be corrected after it's paid?** No. A pay run closes its days and their rates for good,
   so principals have to record no-shows and stand-ins first.
-- **May everyone see the rates?** Yes. So the office and principals, who see who covered what, can
-  work out someone's pay, though they can't see a statement.
 - **Does a school that closes at noon have a teaching day?** Yes, for each teacher whose first class
   had begun. So it can break an assignment.
-- **How do people hear of an offer, or of a period that they've lost?** By asking the service. It
-  sends no mail or messages.
 
 ## Rules that must always hold
 1. Nobody covers two rooms at once, and a teacher's own class counts as a room.
@@ -59,12 +35,16 @@ SPEC.md is a brief, so these were decided here. The owner may want them otherwis
 ## Other rules
 - School is Monday to Friday, and a period that starts before noon is in the morning. A school has one
   set of bells for every day.
+- Bells can't change for one day, so a late start changes every later day too. If it's entered after
+  a period has begun, that period's second sitting isn't listed as uncovered.
+- The time zone can be changed at any time. One that's a day ahead lets a pay run close today for good.
 - Two schools with no travel time can't be worked on the same day. A travel time holds both ways.
 - An absence is for today or up to 366 days ahead, and leaves out periods that are already over, so a
   teacher who stood in before going home can still be recorded. A second report adds to the first. A
   range is at most 366 days.
 - A substitute claims all the uncovered periods of an absence that haven't begun, and needs every
   credential that they ask for. A claim on two teachers or several days takes them all or none.
+- A colleague needs no credential. Any free teacher of the same school may cover a period.
 - "Yesterday" is the teacher's last teaching day. Every substitute who had one of its periods, or has
   part of the day in question, shares the preference, unless they declined or can't take the job.
 - While halves are being combined, a substitute can't claim one alone if another that suits them
@@ -75,6 +55,11 @@ SPEC.md is a brief, so these were decided here. The owner may want them otherwis
   impossible, the periods that haven't begun go back on the board. Of two that clash, the later goes,
   unless the earlier has to go anyway. A change is refused if it gives someone a class that clashes
   with cover that they've begun today.
+- Undoing a closure, a cancellation, a timetable, bells or a change to a person doesn't bring cover
+  back. The periods have to be claimed again, and the reply doesn't say who lost them.
+- A substitute follows a class to another school if it fits the rest of their day, even a minute
+  before the bell.
+- The service sends no mail or messages. People ask it about offers, and about periods they've lost.
 - Substitutes can find out who will be away. Other teachers only can at their own school, from the
   split, and a principal only for their own school.
 - A period that a new timetable adds to a claimed day is left uncovered, to be claimed.
@@ -89,6 +74,13 @@ SPEC.md is a brief, so these were decided here. The owner may want them otherwis
 - A school's closure and the district's are separate, so a school is open only when neither is set.
 - Someone who leaves can't log in, but is paid for what they covered. Their absences stay, since their
   classes still need cover. Nobody in the office can change or remove their own account.
+- Pay is by the period, so a whole day is worth the periods taught in it.
+- A substitute's assignment is the teacher's teaching days in a row on which they took at least one
+  period. Weekends, closures and days on which the teacher has no classes neither count nor break it.
+  Half days count. One missed day starts it again.
+- Back pay tops each earlier day up to the long rate of that day.
+- Everyone may see the rates. So the office and principals, who see who covered what, can work out
+  someone's pay, though they can't see a statement.
 - A pay run covers every day since the last one, up to yesterday at the latest. One runs at a time,
   and its statements can be read once it has finished. They show people's present names.
 - Back pay is on the statement of the run that covers the threshold day. An assignment is long once a
