@@ -1,7 +1,8 @@
 import server/scenarios
 import ./scenes {
-  at, claim_job, decline, hire_substitute, hire_teacher, jobs, open_district, out, set_travel,
-  timetable, uncovered, with_server,
+  Week, friday, monday, plan_week, thursday, tuesday, wednesday, at, claim_job, decline,
+  hire_substitute, hire_teacher, jobs, open_district, out, set_travel, timetable, uncovered,
+  with_server,
 }
 
 with scenarios
@@ -62,6 +63,49 @@ test "yesterday is the teacher's last teaching day" {
 
     // Tia teaches her own class on Tuesday, and Tom has none.
     expect jobs(sid, "2027-03-03") == "morning: tia 2"
+  })
+}
+
+// Sue has Tom's Monday, and that afternoon he extends his absence through Friday.
+fn extended_absence() -> Week {
+  week = plan_week()
+  out(week.tom, monday)
+  expect claim_job(week.sue, [week.tom], monday) == "tom 1, tom 5"
+  at(monday, "15:00")
+  out(week.tom, tuesday, friday)
+  week
+}
+
+test "the whole of an extended absence is held for whoever had the class" {
+  with_server(() => {
+    week = extended_absence()
+    Week { tom, sue, sam, .. } = week
+    expect jobs(sam, thursday) == "" and jobs(sue, thursday) == "whole: tom 1, tom 5"
+    expect sue.api.get("/jobs?date={thursday}").text_at("jobs.0.had_class") == "true"
+    expect claim_job(sam, [tom], wednesday, friday) == "held"
+    expect claim_job(sue, [tom], tuesday, friday).count("tom") == 8
+    expect week.pay_sue() == (26_000, 3_600)
+  })
+}
+
+test "the later days open when the first day's hold ends" {
+  with_server(() => {
+    Week { tom, sue, sam, .. } = extended_absence()
+    at(tuesday, "06:29")
+    expect claim_job(sam, [tom], wednesday, friday) == "held"
+    at(tuesday, "06:30")
+    expect sue.api.get("/jobs?date={thursday}").text_at("jobs.0.had_class") == "false"
+    expect claim_job(sam, [tom], wednesday, friday).count("tom") == 6
+  })
+}
+
+test "a hold stops at the first day that its substitute declines" {
+  with_server(() => {
+    Week { tom, sue, sam, .. } = extended_absence()
+    expect decline(sue, tom, thursday) == ""
+    expect claim_job(sam, [tom], wednesday) == "held"
+    expect claim_job(sam, [tom], friday) == "tom 1, tom 5"
+    expect claim_job(sam, [tom], thursday) == "tom 1, tom 5"
   })
 }
 

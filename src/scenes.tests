@@ -168,13 +168,13 @@ pub fn strike_off(principal: User, teacher: User, period: Int, date: Str = "2027
   outcome(principal.api.delete("/lessons/{date}/{teacher.id}/{period}/cover"))
 }
 
-// A colleague gets 3000, and an assignment is long from its third day. Returns the status.
-pub fn set_rates(clerk: User, from: Str, short: Int, long: Int) -> Int {
+// A colleague gets 3000. Returns the status.
+pub fn set_rates(clerk: User, from: Str, short: Int, long: Int, threshold: Int = 3) -> Int {
   body = json.object()
     .put("substitute_cents", short)
     .put("long_assignment_cents", long)
     .put("colleague_cents", 3000)
-    .put("long_assignment_days", 3)
+    .put("long_assignment_days", threshold)
   clerk.api.put("/rates/{from}", body.finish()).status()
 }
 
@@ -208,4 +208,44 @@ pub fn statement(reader: User, through: Str, person: User) -> Text {
       "{day}/{reply.int_at("lines.{i}.period")} {reply.text_at("lines.{i}.reason")} {reply.int_at("lines.{i}.cents")}"
     })
     .join(", ")
+}
+
+// ## A week at north
+
+// Tom teaches periods 1 and 5, and Tia 2 and 3. A period pays 2000, or 2600 from the fourth day.
+pub data Week { office: User, clerk: User, tom: User, tia: User, sue: User, sam: User }
+
+pub const monday = "2027-03-08"
+pub const tuesday = "2027-03-09"
+pub const wednesday = "2027-03-10"
+pub const thursday = "2027-03-11"
+pub const friday = "2027-03-12"
+
+// It's still the week before when this returns.
+pub fn plan_week() -> Week {
+  office = open_district()
+  bells = ["08", "09", "10", "11", "13"].map(hour => {
+    json.object().put("starts", "{hour}:00").put("ends", "{hour}:50").finish()
+  })
+
+  north = "\{\"name\":\"North\",\"periods\":[{bells.join(",")}]}"
+  expect office.api.put("/schools/north", north).status() == 200
+  clerk = hire(office, "clerk", `"role":"payroll"`)
+  expect set_rates(clerk, "2027-01-01", 2000, 2600, threshold: 4) == 200
+  Week {
+    office,
+    clerk,
+    tom: hire_teacher(office, "tom", "north", [1, 5]),
+    tia: hire_teacher(office, "tia", "north", [2, 3]),
+    sue: hire_substitute(office, "sue"),
+    sam: hire_substitute(office, "sam"),
+  }
+}
+
+// Pays the week, and returns the total of Sue's statement and how much of it is back pay.
+pub fn Week.pay_sue(self) -> (Int, Int) {
+  at("2027-03-13", "09:00")
+  _ = run_pay(@clerk, friday)
+  reply = @clerk.api.get("/pay-runs/{friday}/statements/{@sue.id}")
+  (reply.int_at("total_cents"), reply.int_at("back_pay_cents"))
 }
