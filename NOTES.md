@@ -6,9 +6,6 @@ SPEC.md is a brief, so these were decided here. The owner may want them otherwis
 - **Can an absence be reported late?** No, it leaves out the periods that are over. Whoever stood in
   for those can't be paid, and a day that's reported too late breaks their assignment. The
   alternative is to let principals report one until the day is paid.
-- **Does the preference reach past the next day?** No. If Sue had Monday and the absence is extended,
-  only Tuesday is held for her. Someone else can take Wednesday on, which ends her assignment. The
-  alternative is to hold each unclaimed day in a row.
 - **Is a stand-in judged as they were at the time?** No, by their role and credentials when they're
   recorded, and by their last school that day. So a teacher who has since become a substitute gets a
   substitute's rate, and someone who has left or changed school that day can't be recorded or paid.
@@ -47,6 +44,9 @@ SPEC.md is a brief, so these were decided here. The owner may want them otherwis
 - A colleague needs no credential. Any free teacher of the same school may cover a period.
 - "Yesterday" is the teacher's last teaching day. Every substitute who had one of its periods, or has
   part of the day in question, shares the preference, unless they declined or can't take the job.
+- If yesterday has no substitute and is still held, those for whom it's held have the preference too.
+  So a hold runs through unclaimed days in a row, up to the first that its substitute declined or
+  can't take. When the first day's hold ends, the later days open, and lose their `had_class`.
 - While halves are being combined, a substitute can't claim one alone if another that suits them
   would make a whole day. After the split they can, and they may still take what teachers haven't.
 - A period can be claimed, accepted or declined until it begins. A principal can record its cover

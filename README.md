@@ -5,7 +5,7 @@ offers whole days first, breaks what's left into periods for colleagues, and wor
 
 | Before a school's first bell | An unfilled absence is |
 |-|-|
-| Until 90 minutes | held for whoever had the class yesterday, or else open to every substitute it suits |
+| Until 90 minutes | held for whoever had the class yesterday or has yesterday held for them, or else open to every substitute it suits |
 | From 90 minutes | open to every substitute it suits |
 | From 60 minutes | combined, if it's half a day, with another half that the substitute can reach |
 | From 30 minutes | also offered by the period to the school's free teachers |
@@ -126,4 +126,5 @@ and is about calls that return.
   travel time get only a few chosen inputs.
 - On chosen cases: the offers to teachers, the other permissions, and crashes and disk faults.
 - test/district.py runs the built server with 3,000 teachers and 350 long assignments, and closes it
-  for a year. It can't move the clock, so it doesn't run the pay.
+  for a year. It can't move the clock, so it doesn't run the pay. test/long_absences.py lists and
+  claims 300 absences that are held for a year. Listing their last day takes a second or two.

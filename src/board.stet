@@ -13,12 +13,18 @@ import ./wall { Now }
 // substitute takes all of it or none.
 data Job { date: Date, teacher: Text, lessons: List<(Slot, Lesson)> } where not lessons.is_empty()
 
-fn job_for(state: State, date: Date, teacher: Str, now: Now) -> Job? {
-  open = lessons.of_absence(state, date, teacher).filter(((_, lesson)) => {
-    lesson.cover is none and not now.has_reached(date, lesson.bell.starts)
+// `missed` is all the lessons of that absence.
+fn job_among(take missed: List<(Slot, Lesson)>, now: Now) -> Job? {
+  missed.retain(((slot, lesson)) => {
+    lesson.cover is none and not now.has_reached(slot.date, lesson.bell.starts)
   })
 
-  if open.is_empty() { none } else { Job { date, teacher, lessons: open } }
+  (slot, _) = try missed.first()
+  Job { date: slot.date, teacher: slot.teacher, lessons: missed }
+}
+
+fn job_for(state: State, date: Date, teacher: Str, now: Now) -> Job? {
+  job_among(lessons.of_absence(state, date, teacher), now)
 }
 
 fn Job.school(self) -> Label { @lessons[0].1.school }
@@ -34,32 +40,67 @@ fn Job.suits(self, state: State, substitute: Str) -> Bool {
 
 fn Job.stage(self, state: State, now: Now) -> Stage { stages.stage(state, @school(), @date, now) }
 
-// Returns the substitutes who had the class yesterday or have part of its day, and who could still
-// take this job. Holding it for anyone else would only leave it unfilled.
-fn Job.preferred(self, state: State) -> List<Text> {
-  var familiar = lessons.substitutes(state, @date, @teacher)
-  if lessons.previous_teaching_day(state, @teacher, @date) is some(yesterday) {
-    familiar.add_all(lessons.substitutes(state, yesterday, @teacher))
+// Returns the teacher's previous teaching day, and its lessons.
+fn yesterday(state: State, teacher: Str, date: Date) -> (Date, List<(Slot, Lesson)>)? {
+  // A board may look back through a year of each absence, so this saves reading its timetables.
+  last_weekday = try date.plus_days(if date.weekday() == 1 { -3 } else { -1 })
+  missed = lessons.of_absence(state, last_weekday, teacher)
+  if not missed.is_empty() { return (last_weekday, missed) }
+
+  day = try lessons.previous_teaching_day(state, teacher, date)
+  (day, lessons.of_absence(state, day, teacher))
+}
+
+// Holding a job for someone who can't or won't take it would only leave it unfilled.
+fn Job.can_be_held_for(self, state: State, id: Str) -> Bool {
+  has_declined = state.absences.get((@teacher, @date)) is some(absence) and absence.declined.has(id)
+  state.person(id).role is :substitute and not has_declined and @suits(state, id)
+}
+
+// Returns the substitutes who have part of the job's day or had the class yesterday. If yesterday
+// has no substitute and is still held, those for whom it's held take their place.
+fn Job.preferred(self, state: State, now: Now) -> Set<Text> {
+  var in_a_row: List<Job> = [self], day = @date
+  var found = lessons.substitutes(lessons.of_absence(state, day, @teacher))
+    .filter(id => @can_be_held_for(state, id))
+  loop {
+    (earlier, missed) = yesterday(state, @teacher, day) else return found
+    day = earlier
+    familiar = lessons.substitutes(missed)
+    found.add_all(familiar.filter(id => in_a_row.all(job => job.can_be_held_for(state, id))))
+    if not familiar.is_empty() { return found }
+    unclaimed = job_among(missed, now) else return found
+    if unclaimed.stage(state, now) is not :held { return found }
+    in_a_row.push(unclaimed)
   }
-
-  declined = state.absences.get((@teacher, @date))?.declined else []
-  familiar.keys().filter(id => {
-    state.person(id).role is :substitute and not declined.has(id) and @suits(state, id)
-  })
 }
 
-fn Job.is_held_from(self, state: State, substitute: Str, now: Now) -> Bool {
-  if @stage(state, now) is not :held { return false }
-  preferred = @preferred(state)
-  not preferred.is_empty() and not preferred.has(substitute)
+// Where a substitute stands with a job.
+type Standing = preferred | equal | kept_out
+
+fn Job.standing(self, state: State, substitute: Str, now: Now) -> Standing {
+  preferred = @preferred(state, now)
+  if preferred.has(substitute) { return :preferred }
+  if preferred.is_empty() or @stage(state, now) is not :held { :equal } else { :kept_out }
 }
 
-fn jobs_open_to(state: State, substitute: Str, date: Date, now: Now) -> List<Job> {
+// `own` has the teachers of the jobs for which the substitute has the preference.
+data Board { jobs: List<Job> = [], own: Set<Text> = Set() }
+
+fn board_for(state: State, substitute: Str, date: Date, now: Now) -> Board {
   var teachers =
     state.lessons.all_with_key(it => it.uncovered, date).keys().map(slot => slot.teacher)
   teachers.dedup()
-  jobs = teachers.filter_map(teacher => job_for(state, date, teacher, now))
-  jobs.filter(job => job.suits(state, substitute) and not job.is_held_from(state, substitute, now))
+  var board = Board {}
+  for teacher in teachers {
+    job = job_for(state, date, teacher, now) else continue
+    if not job.suits(state, substitute) { continue }
+    standing = job.standing(state, substitute, now)
+    if standing is :preferred { _ = board.own.add(teacher) }
+    if standing is not :kept_out { board.jobs.push(job) }
+  }
+
+  board
 }
 
 // Whether the two are a morning and an afternoon that one person can get between.
@@ -85,10 +126,10 @@ fn Job.partner(self, state: State, among: [Job]) -> Job? {
 pub data Offer { part: Part, had_class: Bool, teachers: List<Text>, lessons: List<(Slot, Lesson)> }
 
 // `jobs` is one job, or a morning and then an afternoon.
-fn offer_of(state: State, substitute: Str, jobs: [Job]) -> Offer {
+fn offer_of(jobs: [Job], own: Set<Text>) -> Offer {
   Offer {
     part: if jobs is [job] { job.part() } else { :whole },
-    had_class: jobs.any(job => job.preferred(state).has(substitute)),
+    had_class: jobs.any(job => own.has(job.teacher)),
     teachers: jobs.map(job => job.teacher),
     lessons: jobs.flat_map(job => job.lessons),
   }
@@ -97,7 +138,7 @@ fn offer_of(state: State, substitute: Str, jobs: [Job]) -> Offer {
 // The substitute's own classes come first, and then whole days. Halves are combined for each
 // substitute apart, so that nobody is offered a pair of which only one half suits them.
 pub fn offers(state: State, substitute: Str, date: Date, now: Now) -> List<Offer> {
-  jobs = jobs_open_to(state, substitute, date, now)
+  Board { jobs, own } = board_for(state, substitute, date, now)
   var found = List<Offer>(), listed = Set<List<Text>>()
   for job in jobs {
     var together: List<Job> = [job]
@@ -105,7 +146,7 @@ pub fn offers(state: State, substitute: Str, date: Date, now: Now) -> List<Offer
       together.insert(if job.part() is :morning { 1 } else { 0 }, partner)
     }
 
-    offer = offer_of(state, substitute, together)
+    offer = offer_of(together, own)
     if listed.add(offer.teachers) { found.push(offer) }
   }
 
@@ -115,7 +156,7 @@ pub fn offers(state: State, substitute: Str, date: Date, now: Now) -> List<Offer
 // Gives a substitute the teachers' jobs on that date. If it fails, its change has to be discarded.
 pub fn claim_day(edit state: State, substitute: Str, date: Date, teachers: [Text], now: Now) {
   jobs = teachers.filter_map(teacher => job_to_claim(state, substitute, date, teacher, now))
-  if jobs.any(job => job.is_held_from(state, substitute, now)) {
+  if jobs.any(job => job.standing(state, substitute, now) is :kept_out) {
     fail error.conflict("it's held for whoever had the class yesterday", code: "held")
   }
 
@@ -124,7 +165,7 @@ pub fn claim_day(edit state: State, substitute: Str, date: Date, teachers: [Text
     each => each.must_combine(state, now) and each.partner(state, jobs) is none
   ) {
     if job.suits(state, substitute)
-        and job.partner(state, jobs_open_to(state, substitute, date, now)) is not none {
+        and job.partner(state, board_for(state, substitute, date, now).jobs) is not none {
       fail error.conflict("this half day is now offered as part of a whole one", code: "combined")
     }
   }

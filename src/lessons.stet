@@ -136,8 +136,8 @@ pub fn previous_teaching_day(state: State, teacher: Str, date: Date) -> Date? {
   }
 }
 
-// Returns the substitutes who have any of the teacher's periods on that day.
-pub fn substitutes(state: State, date: Date, teacher: Str) -> Set<Text> {
-  covers = of_absence(state, date, teacher).filter_map(((_, lesson)) => lesson.cover)
+// Returns the substitutes who have any of these lessons.
+pub fn substitutes(missed: [(Slot, Lesson)]) -> Set<Text> {
+  covers = missed.filter_map(((_, lesson)) => lesson.cover)
   Set.of(covers.filter(each => each.kind is :substitute).map(each => each.person))
 }

@@ -247,5 +247,5 @@ pub fn Week.pay_sue(self) -> (Int, Int) {
   at("2027-03-13", "09:00")
   _ = run_pay(@clerk, friday)
   reply = @clerk.api.get("/pay-runs/{friday}/statements/{@sue.id}")
-  (reply.int_at("total_cents"), reply.int_at("back_pay_cents"))
+  (reply.int_at("totals.total_cents"), reply.int_at("totals.back_pay_cents"))
 }

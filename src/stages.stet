@@ -4,7 +4,7 @@ import ./state { Label, State }
 import ./wall { Now }
 
 pub type Stage =
-  | held      // for whoever had the class yesterday, if anyone did
+  | held      // for whoever has the preference, if anyone does
   | open      // to every substitute whom it suits
   | combined  // and a half day only with another half, if there is one to go with it
   | split     // and by the period to teachers, as well as to substitutes

@@ -12,7 +12,8 @@ import ./replies { LessonReply, Lessons }
 import ./state { database, Part, Slot }
 
 pub fn add_routes(edit router: http.Router<Text>) {
-  router.read("GET /jobs", list_jobs)
+  // A day far ahead takes a look at each unclaimed day before it.
+  router.with(http.Options { slow: :finish }, group => group.read("GET /jobs", list_jobs))
   router.write("POST /claims", claim_jobs)
   router.write("POST /declines", decline)
   router.read("GET /me/lessons", list_own)

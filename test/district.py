@@ -128,37 +128,20 @@ def check_longest_absence():
         assert call(office, "DELETE", f"/teachers/{teacher}/absences?{query}")["absences"] == []
 
 
-def book_long_assignments():
-    """Each substitute claims only the first day at first, so the rest of the year is held for them."""
-    absent = teachers[:LONG_ASSIGNMENTS] + teachers[LONG_ASSIGNMENTS + 3 :: SCHOOLS]
-
-    def begin(teacher):
-        call(office, "POST", f"/teachers/{teacher}/absences", school_year)
-        substitute = hire(f"for-{teacher}", "substitute", credentials=["math"])
-        call(substitute, "POST", "/claims", {"teachers": [teacher], "from": str(first_day)})
-        return substitute
-
-    def last_jobs(substitute):
-        return [(job["teachers"], job["had_class"]) for job in call(substitute, "GET", f"/jobs?date={last}")["jobs"]]
-
-    with timed(f"report {len(absent)} absences of nearly a year, among them a whole school's"):
-        regulars = in_parallel(begin, absent, at_once=4)
-    last = first_day + datetime.timedelta(7 * 49)
-    with timed("list a day near their end"):
-        assert last_jobs(regulars[0]) == [([absent[0]], True)]
-    with timed("list it for 8 others at once"):
-        assert in_parallel(last_jobs, substitutes[:8]) == [[]] * 8
-    with timed("refuse one of them that day"):
-        claim = {"teachers": absent[:2], "from": str(last)}
-        assert call(substitutes[0], "POST", "/claims", claim, expect=(409,))["error"] == "held"
-    with timed("claim the rest of each"):
-        claims = [(regular, {"teachers": [teacher], **school_year}) for regular, teacher in zip(regulars, absent)]
-        in_parallel(lambda each: call(each[0], "POST", "/claims", each[1]), claims, at_once=4)
-
-
 def check_changing_a_busy_district():
     """Every school has long assignments booked, and the office makes each change that reaches many."""
-    first, year = first_day, school_year
+    first = datetime.date.fromisoformat(monday) + datetime.timedelta(7)
+    year = {"from": str(first), "through": str(today + datetime.timedelta(366))}
+
+    def book(teacher):
+        call(office, "POST", f"/teachers/{teacher}/absences", year)
+        substitute = hire(f"for-{teacher}", "substitute", credentials=["math"])
+        call(substitute, "POST", "/claims", {"teachers": [teacher], **year})
+
+    with timed(f"book {LONG_ASSIGNMENTS} assignments of nearly a year"):
+        in_parallel(book, teachers[:LONG_ASSIGNMENTS], at_once=4)
+    with timed("book the rest of one school's teachers"):
+        in_parallel(book, teachers[LONG_ASSIGNMENTS + 3 :: SCHOOLS], at_once=4)
 
     def count(school, which="lessons"):
         return len(call(office, "GET", f"/schools/{school}/{which}?date={first}")["lessons"])
@@ -197,31 +180,29 @@ def check_changing_a_busy_district():
 
 today = datetime.datetime.now(datetime.timezone.utc).date()
 monday = str(today + datetime.timedelta(14 - today.weekday()))
-first_day = datetime.date.fromisoformat(monday) + datetime.timedelta(7)
-school_year = {"from": str(first_day), "through": str(today + datetime.timedelta(366))}
-server = start()
-try:
-    office = log_in("office")
-    with timed(f"set up {SCHOOLS} schools and {TEACHERS} teachers"):
-        teachers = set_up_district()
-    substitutes = [hire(f"sub{n}", "substitute", credentials=["math"]) for n in range(SUBSTITUTES)]
-    with timed(f"report {ABSENT} absences"):
-        in_parallel(lambda id: call(office, "POST", f"/teachers/{id}/absences", {"from": monday}), teachers[:ABSENT])
-    with timed("list them"):
-        assert len(call(substitutes[0], "GET", f"/jobs?date={monday}")["jobs"]) == ABSENT
-    with timed(f"{SUBSTITUTES} substitutes race for them"):
-        in_parallel(claim_until_busy, substitutes)
+if __name__ == "__main__":
+    server = start()
+    try:
+        office = log_in("office")
+        with timed(f"set up {SCHOOLS} schools and {TEACHERS} teachers"):
+            teachers = set_up_district()
+        substitutes = [hire(f"sub{n}", "substitute", credentials=["math"]) for n in range(SUBSTITUTES)]
+        with timed(f"report {ABSENT} absences"):
+            in_parallel(lambda id: call(office, "POST", f"/teachers/{id}/absences", {"from": monday}), teachers[:ABSENT])
+        with timed("list them"):
+            assert len(call(substitutes[0], "GET", f"/jobs?date={monday}")["jobs"]) == ABSENT
+        with timed(f"{SUBSTITUTES} substitutes race for them"):
+            in_parallel(claim_until_busy, substitutes)
 
-    server.kill()
-    server.wait()
-    with timed("start again after a kill"):
-        server = start()
-    check_monday()
-    check_longest_absence()
-    book_long_assignments()
-    check_changing_a_busy_district()
+        server.kill()
+        server.wait()
+        with timed("start again after a kill"):
+            server = start()
+        check_monday()
+        check_longest_absence()
+        check_changing_a_busy_district()
 
-    server.terminate()
-    assert server.wait(30) == 0, "the server didn't stop cleanly"
-finally:
-    server.kill()
+        server.terminate()
+        assert server.wait(30) == 0, "the server didn't stop cleanly"
+    finally:
+        server.kill()
