@@ -1,6 +1,7 @@
 import server/scenarios
 import ./scenes {
-  at, claim_job, hire_substitute, hire_teacher, open_district, out, periods, uncovered, with_server,
+  Week, friday, monday, plan_week, thursday, wednesday, at, claim_job, hire_substitute,
+  hire_teacher, open_district, out, periods, uncovered, with_server,
 }
 
 with scenarios
@@ -40,6 +41,29 @@ test "a preference lasts over a holiday" {
     out(tom, through: "2027-03-15")
     _ = claim_job(hire_substitute(office, "sue"), [tom])
     expect claim_job(hire_substitute(office, "sid"), [tom], "2027-03-15") == "held"
+  })
+}
+
+test "a closure during the day doesn't cost a substitute their back pay" {
+  (part, due) = each(("afternoon", (10_400, 1_800)), ("whole", (23_400, 3_000)))
+  with_server(() => {
+    week = plan_week()
+    out(week.tom, monday, friday, part)
+    _ = claim_job(week.sue, [week.tom], monday, friday)
+    at(wednesday, "11:00")
+    expect week.office.api.post("/closures", `{"from":"2027-03-10"}`).status() == 200
+    expect week.pay_sue() == due
+  })
+}
+
+test "a preference lasts over a day that closed before its substitute's period" {
+  with_server(() => {
+    Week { office, tom, sue, sam, .. } = plan_week()
+    out(tom, monday, friday, "afternoon")
+    expect claim_job(sue, [tom], monday, wednesday) == "tom 5, tom 5, tom 5"
+    at(wednesday, "11:00")
+    expect office.api.post("/closures", `{"from":"2027-03-10"}`).status() == 200
+    expect claim_job(sam, [tom], friday) == "held" and claim_job(sam, [tom], thursday) == "held"
   })
 }
 
