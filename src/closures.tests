@@ -1,6 +1,6 @@
 import server/scenarios
 import ./scenes {
-  Week, friday, monday, plan_week, thursday, wednesday, at, claim_job, hire_substitute,
+  Week, friday, monday, plan_week, thursday, tuesday, wednesday, at, claim_job, hire_substitute,
   hire_teacher, open_district, out, periods, uncovered, with_server,
 }
 
@@ -53,6 +53,22 @@ test "a closure during the day doesn't cost a substitute their back pay" {
     at(wednesday, "11:00")
     expect week.office.api.post("/closures", `{"from":"2027-03-10"}`).status() == 200
     expect week.pay_sue() == due
+  })
+}
+
+test "whenever a day closes, every period of a long assignment ends up at the long rate" {
+  (part, time) =
+    (each("whole", "morning", "afternoon"), each("06:00", "08:00", "11:00", "13:00", "23:59"))
+  (date, closure) =
+    each((tuesday, `{"from":"2027-03-09"}`), (thursday, `{"from":"2027-03-11","school":"north"}`))
+  with_server(() => {
+    week = plan_week()
+    out(week.tom, monday, friday, part)
+    _ = claim_job(week.sue, [week.tom], monday, friday)
+    at(date, time)
+    expect week.office.api.post("/closures", closure).status() == 200
+    worked = week.sue.api.get("/me/lessons?from={monday}&through={friday}").int_at("lessons.size")
+    expect week.pay_sue().0 == worked * 2600
   })
 }
 

@@ -3,7 +3,10 @@
 import time { Date }
 import ./board
 import ./changes { hour_from, march }
-import ./state { Absence, Class, Closure, Cover, Lesson, Person, School, Slot, State, Timetable }
+import ./state {
+  Absence, Class, Closure, Cover, DaySoFar, Lesson, Person, School, Slot, State, Timetable,
+}
+import ./stints { Stint }
 import ./wall { Now, Time }
 
 type Substitute = sue | sid | sam
@@ -16,25 +19,42 @@ type Kind =
   | shared(Substitute, Substitute)
   | teacher_in
   | holiday
+  | closed_early(Substitute?)  // after the first period
+  | closed_with_teacher_in
 
-// `busy` has another teacher's class during the second period.
-data Day { kind: Kind, declined: Substitute?, busy: Substitute? }
+// `busy` has another teacher's class during the second period. If `closes_one_school`, that's Tom's
+// on a day that's closed, and otherwise another.
+data Day { kind: Kind, declined: Substitute?, busy: Substitute?, closes_one_school: Bool }
 
-// It's either side of the end of the hold, on one of the first three days.
-type DayIndex = Int where 0 <= it < 3
+// It's either side of the end of the hold, on one of the first five days.
+type DayIndex = Int where 0 <= it < 5
 data World { days: [Day; 8], today: DayIndex, has_hold_ended: Bool }
 
 // ## The model
 
 fn Day.takers(self) -> List<Substitute> {
   match @kind {
-    :first_taken(who) => [who]
+    :first_taken(who) | :closed_early(some(who)) => [who]
     :shared(first, second) => [first, second]
     else => []
   }
 }
 
 fn Day.has_job(self) -> Bool { @kind is :unclaimed | :also_unclaimed | :first_taken(_) }
+
+fn Day.is_closed(self) -> Bool {
+  @kind is :holiday | :closed_early(_) | :closed_with_teacher_in
+}
+
+// A day that hasn't begun can only be closed as a whole.
+fn World.possible(self) -> World {
+  var world = copy self
+  for at in @today..@days.size {
+    if @days[at].is_closed() { world.days[at].kind = :holiday }
+  }
+
+  world
+}
 
 fn World.suits(self, who: Substitute, at: Int) -> Bool {
   at >= @today and @days[at].has_job() and @days[at].busy != who
@@ -50,8 +70,9 @@ fn World.preferences(self) -> List<List<Substitute>> {
   for at, day in @days {
     preferred = (next_in_line + day.takers()).filter(who => @suits(who, at) and day.declined != who)
     found.push(preferred)
-    if day.kind is :holiday { continue }
-    next_in_line = if day.takers().is_empty() and @may_be_held(at) {
+    next_in_line = if day.is_closed() {
+      next_in_line + day.takers()
+    } else if day.takers().is_empty() and @may_be_held(at) {
       preferred
     } else {
       day.takers()
@@ -101,14 +122,24 @@ fn World.state(self) -> State {
 }
 
 fn add_day(edit state: State, on: Date, day: Day) {
-  if day.kind is :teacher_in { return }
-  declined = [day.declined].filter_map(who => Text(try who?.name))
-  state.absences.put(("tom", on), Absence { part: :whole, declined })
-  if day.kind is :holiday {
-    return state.closures.put(on, Closure { whole_district: true })
+  if day.closes_one_school {
+    state.closures.put(on, Closure { schools: [if day.is_closed() { "north" } else { "south" }] })
+  } else if day.is_closed() {
+    state.closures.put(on, Closure { whole_district: true })
   }
 
-  for period in 1..=2 {
+  if day.kind is :closed_with_teacher_in {
+    classes: List<Stint> = [lesson(1, none).stint()]
+    state.days_so_far.put(("tom", on), DaySoFar { until: Time { minute: 570 }, classes })
+  }
+
+  if day.kind is :teacher_in | :closed_with_teacher_in { return }
+  declined = [day.declined].filter_map(who => Text(try who?.name))
+  state.absences.put(("tom", on), Absence { part: :whole, declined })
+  if day.kind is :holiday { return }
+
+  last_period = if day.is_closed() { 1 } else { 2 }
+  for period in 1..=last_period {
     state.lessons.put(
       Slot { date: on, teacher: "tom", period },
       lesson(period, day.takers().get(period - 1)),
@@ -129,7 +160,8 @@ fn refusal(world: World, take state: State, who: Substitute, at: Int) -> Text {
   ""
 }
 
-test "each day of an absence is listed, marked and held as the model says" (world: World) {
+test "each day of an absence is listed, marked and held as the model says" (drawn: World) {
+  world = drawn.possible()
   state = world.state()
   for at, preferred in world.preferences() {
     for who in Substitute.all.filter(each_one => world.suits(each_one, at)) {

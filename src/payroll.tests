@@ -2,13 +2,15 @@
 import server/saved_state
 import ./changes
 import ./pay { Cents, Rates }
-import ./state { Bell, Class, Closure, Label, Lesson, School, Statement, Timetable }
+import ./state { Bell, Class, Closure, DaySoFar, Label, Lesson, School, Statement, Timetable }
+import ./stints { Stint }
 import ./wall { Time }
 
 type Taker = sue | sid | colleague | nobody
 
-// What happens on a weekday. `out` has who takes each of the two periods.
-type Kind = teacher_in | closed | out(Taker, Taker) | sue_all_day
+// What happens on a weekday. `out` has who takes each of the two periods, and `closed_early` who
+// took the first before the school closed, or none if the teacher did.
+type Kind = teacher_in | closed | out(Taker, Taker) | sue_all_day | closed_early(Taker?)
 
 type Threshold = Int where 1 <= it <= 5
 data NewRates { short: u8, extra: u8, colleague: u8, threshold: Threshold }
@@ -25,11 +27,14 @@ fn NewRates.rates(self) -> Rates {
 
 fn Day.takers(self) -> List<Taker> {
   match @kind {
-    :teacher_in | :closed => []
+    :teacher_in | :closed | :closed_early(none) => []
+    :closed_early(some(first)) => [first]
     :out(first, second) => [first, second]
     :sue_all_day => [:sue, :sue]
   }
 }
+
+fn Kind.is_closed(self) -> Bool { self is :closed | :closed_early(_) }
 
 fn weekday(at: Int) -> Date {
   Date.of(2027, 3, 1 + at / 5 * 7 + at % 5) else panic("that's in March")
@@ -47,7 +52,7 @@ fn model(first: NewRates, days: [Day], at: Int, taker: Taker) -> Int {
 
   var unbroken = List<Int>()
   for other, day in days {
-    if day.kind is :closed { continue }
+    if day.kind.is_closed() and not day.takers().has(taker) { continue }
     if day.takers().has(taker) {
       unbroken.push(other)
     } else if other < at {
@@ -77,7 +82,7 @@ fn district(first: NewRates, days: [Day]) -> State {
   state.timetables.put(("tom", weekday(0)), Timetable { school: "north", classes: every_weekday() })
   for at, day in days {
     state.rates.put(weekday(at), rates_on(first, days, at).rates())
-    if day.kind is :closed {
+    if day.kind.is_closed() {
       state.closures.put(weekday(at), Closure { whole_district: true })
     }
 
@@ -88,6 +93,11 @@ fn district(first: NewRates, days: [Day]) -> State {
 }
 
 fn add_lessons(edit state: State, teacher: Str, school: Label, date: Date, day: Day) {
+  if day.kind is :closed_early(none) {
+    so_far = DaySoFar { until: bell.ends, classes: [Stint { school, bell }] }
+    state.days_so_far.put((teacher, date), so_far)
+  }
+
   for index, taker in day.takers() {
     cover: Cover? = match taker {
       :nobody => none
@@ -162,7 +172,7 @@ fn add_part_timer(edit state: State, name: Label, teacher: PartTimer, days: [Day
 
   var own_days = List<Day>()
   for at, day in days {
-    if teacher.kinds[at] is :closed {
+    if teacher.kinds[at].is_closed() {
       var closure = state.closures.get(weekday(at)) else Closure {}
       closure.schools.push(name)
       state.closures.put(weekday(at), closure)
@@ -171,7 +181,7 @@ fn add_part_timer(edit state: State, name: Label, teacher: PartTimer, days: [Day
     is_free = teacher.free[if at < teacher.second_starts { 0 } else { 1 }][at % 5]
     own_day = Day {
       ..day,
-      kind: if is_free or day.kind is :closed { :closed } else { teacher.kinds[at] },
+      kind: if is_free or day.kind.is_closed() { :closed } else { teacher.kinds[at] },
     }
 
     add_lessons(edit state, name, name, weekday(at), own_day)
