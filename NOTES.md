@@ -17,8 +17,6 @@ SPEC.md is a brief, so these were decided here. The owner may want them otherwis
   they kept, for up to a week. The alternative is to cancel those, and invite their people again.
 - **Can a day be corrected after it's paid?** No. A pay run closes its days and their rates for good,
   so principals have to record no-shows and stand-ins first.
-- **Does a school that closes at noon have a teaching day?** Yes, for each teacher whose first class
-  had begun. So it can break an assignment.
 
 ## Rules that must always hold
 1. Nobody covers two rooms at once, and a teacher's own class counts as a room.
@@ -28,6 +26,7 @@ SPEC.md is a brief, so these were decided here. The owner may want them otherwis
 5. Reaching the long assignment threshold adds the exact back pay for its earlier days.
 6. A day that has been paid, and a statement that has been issued, never change.
 7. Only the pay office and the person paid can see a statement.
+8. A closure never breaks a substitute's assignment, and their back pay is exact.
 
 ## Other rules
 - School is Monday to Friday, and a period that starts before noon is in the morning. A school has one
@@ -76,8 +75,11 @@ SPEC.md is a brief, so these were decided here. The owner may want them otherwis
   classes still need cover. Nobody in the office can change or remove their own account.
 - Pay is by the period, so a whole day is worth the periods taught in it.
 - A substitute's assignment is the teacher's teaching days in a row on which they took at least one
-  period. Weekends, closures and days on which the teacher has no classes neither count nor break it.
+  period. Weekends and days on which the teacher has no classes neither count nor break it.
   Half days count. One missed day starts it again.
+- A day that ends with the teacher's school or the district closed is passed over for a substitute
+  who has none of its periods. It doesn't count toward their assignment, break it, or end their
+  preference. For one who has a period, it counts. A day that's opened again is an ordinary one.
 - Back pay tops each earlier day up to the long rate of that day.
 - Everyone may see the rates. So the office and principals, who see who covered what, can work out
   someone's pay, though they can't see a statement.

@@ -2,6 +2,7 @@
 // lessons and the time whenever it's asked for, so there's nothing to catch up on after a restart.
 import error
 import time { Date }
+import ./calendar
 import ./cover
 import ./lessons
 import ./stages { Stage }
@@ -58,7 +59,8 @@ fn Job.can_be_held_for(self, state: State, id: Str) -> Bool {
 }
 
 // Returns the substitutes who have part of the job's day or had the class yesterday. If yesterday
-// has no substitute and is still held, those for whom it's held take their place.
+// has no substitute and is still held, those for whom it's held take their place. A day that ended
+// closed is only yesterday for those who had one of its periods.
 fn Job.preferred(self, state: State, now: Now) -> Set<Text> {
   var in_a_row: List<Job> = [self], day = @date
   var found = lessons.substitutes(lessons.of_absence(state, day, @teacher))
@@ -68,6 +70,7 @@ fn Job.preferred(self, state: State, now: Now) -> Set<Text> {
     day = earlier
     familiar = lessons.substitutes(missed)
     found.add_all(familiar.filter(id => in_a_row.all(job => job.can_be_held_for(state, id))))
+    if calendar.ends_closed(state, @teacher, day) { continue }
     if not familiar.is_empty() { return found }
     unclaimed = job_among(missed, now) else return found
     if unclaimed.stage(state, now) is not :held { return found }

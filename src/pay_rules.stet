@@ -122,7 +122,7 @@ fn follows_threshold(before: State, after: State) -> Bool {
 fn short_days_before(state: State, teacher: Str, substitute: Str, date: Date) -> List<List<Slot>>? {
   var days = List<List<Slot>>(), day = date
   loop {
-    day = lessons.previous_teaching_day(state, teacher, day) else return days
+    day = lessons.previous_day_for(state, teacher, substitute, day) else return days
     slots = cover.held_by(state, substitute, day).filter_map(((slot, lesson)) => {
       if slot.teacher == teacher and lesson.cover?.kind == :substitute { slot } else { none }
     })

@@ -89,7 +89,7 @@ fn pay_absence(edit state: State, run: Date, date: Date, teacher: Str) -> Int {
 }
 
 // Returns the assignment that the day is the last of. It's a new one, unless the substitute had the
-// class on the teacher's previous teaching day.
+// class on the previous day that counts for them.
 fn extend_assignment(
   edit state: State,
   teacher: Str,
@@ -99,14 +99,14 @@ fn extend_assignment(
   claim state.assignments.differs_only_at((old state).assignments, (teacher, substitute))
   claim state.assignments.row((teacher, substitute)) == result
   claim if (old state).assignments.row((teacher, substitute)) is some(earlier)
-      and earlier.last()?.date == lessons.previous_teaching_day(old state, teacher, day.date) {
+      and earlier.last()?.date == lessons.previous_day_for(old state, teacher, substitute, day.date) {
     result == earlier + [day]
   } else {
     result == [day]
   }
 
   var days = state.assignments.get((teacher, substitute)) else []
-  if days.last()?.date != lessons.previous_teaching_day(state, teacher, day.date) { days.clear() }
+  if days.last()?.date != lessons.previous_day_for(state, teacher, substitute, day.date) { days.clear() }
   days.push(day)
   state.assignments.put((teacher, substitute), days)
   days
