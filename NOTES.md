@@ -87,4 +87,7 @@ SPEC.md is a brief, so these were decided here. The owner may want them otherwis
   and its statements can be read once it has finished. They show people's present names.
 - Back pay is on the statement of the run that covers the threshold day. An assignment is long once a
   day reaches the threshold in force on that day, and stays long. Colleagues have no long rate.
+- If an earlier release split an assignment at a closure, it's whole again from its next day that's
+  paid. That day's statement has any overdue back pay, for the days since the last one that was paid
+  at the long rate. Other paid days stay as they are, and so does an assignment that has ended.
 - The long rate can't be below the ordinary one, so back pay is never negative.

@@ -45,6 +45,11 @@ pub fn State.record_payment(edit self, run: Date, teacher: Str, person: Str, lin
   @statements.put((run, person), statement)
 }
 
+// package.stet keeps this for the pay runs.
+pub fn State.was_paid_as_long(self, teacher: Str, day: WorkDay) -> Bool {
+  day.periods.any(period => @wages.get(Slot { date: day.date, teacher, period })?.reason == :long_assignment)
+}
+
 // ## Reading
 
 spec fn State.is_pay_office(self, id: Str) -> Bool { @people.row(id)?.role == :payroll }

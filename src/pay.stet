@@ -67,7 +67,7 @@ fn lines_for(day: WorkDay, reason: Reason, cents: Cents) -> List<Line> {
   day.periods.map(period => Line { date: day.date, period, reason, cents })
 }
 
-fn back_pay(days: [WorkDay]) -> List<Line> {
+pub fn back_pay(days: [WorkDay]) -> List<Line> {
   claim result.sum(line => line.cents) == at_long_rate(days) - at_short_rate(days)
   claim every line in result {
     line.reason is :back_pay and any day in days { is_line_of(line, day) }

@@ -100,14 +100,10 @@ fn follows_threshold(before: State, after: State) -> Bool {
 
   var due = Set<(Slot, Date?)>()
   for (date, teacher, wage) in days {
-    is_long = wage.reason is :long_assignment
-    earlier = short_days_before(after, teacher, wage.person, date) else {
-      if is_long { continue }
-      return false
-    }
-
-    threshold = rates.on(after, date)?.long_assignment_days else return false
-    if is_long != (earlier.size + 1 >= threshold) { return false }
+    (earlier, was_long) = short_days_before(after, teacher, wage.person, date)
+    dates = earlier.reversed().map(slots => slots[0].date) + [date]
+    is_long = was_long or reaches_threshold(after, dates)
+    if is_long != (wage.reason is :long_assignment) { return false }
     if is_long {
       due.extend(earlier.flat_map(slots => slots.map(slot => (slot, some(wage.run)))))
     }
@@ -117,17 +113,27 @@ fn follows_threshold(before: State, after: State) -> Bool {
   due == Set.of(paid.map(slot => (slot, after.back_pay.get(slot)?.run)))
 }
 
-// Returns the substitute's lessons on each earlier day of the assignment that `date` is in, or none
-// if it was already long.
-fn short_days_before(state: State, teacher: Str, substitute: Str, date: Date) -> List<List<Slot>>? {
+fn reaches_threshold(state: State, dates: [Date]) -> Bool {
+  for at, date in dates {
+    if rates.on(state, date) is some(in_force) and at + 1 >= in_force.long_assignment_days { return true }
+  }
+
+  false
+}
+
+// Returns the substitute's lessons on each earlier day of the assignment that `date` is in, latest
+// first. It stops at a day that was paid as long, and says whether it did. Days only follow that one
+// at the ordinary rate if an earlier release broke the assignment at a closure.
+fn short_days_before(state: State, teacher: Str, substitute: Str, date: Date) -> (List<List<Slot>>, Bool) {
   var days = List<List<Slot>>(), day = date
   loop {
-    day = lessons.previous_day_for(state, teacher, substitute, day) else return days
+    day = lessons.previous_day_for(state, teacher, substitute, day) else return (days, false)
     slots = cover.held_by(state, substitute, day).filter_map(((slot, lesson)) => {
       if slot.teacher == teacher and lesson.cover?.kind == :substitute { slot } else { none }
     })
 
-    if state.wages.get(slots.first() else return days)?.reason == :long_assignment { return none }
+    first = slots.first() else return (days, false)
+    if state.wages.get(first)?.reason == :long_assignment { return (days, true) }
     days.push(slots)
   }
 }

@@ -122,6 +122,10 @@ fn run_through(edit state: State, last: Date, batch: Int) {
   }
 }
 
+fn paid_for(state: State, slot: Slot) -> Int {
+  (state.wages.get(slot)?.cents else 0) + (state.back_pay.get(slot)?.cents else 0)
+}
+
 // `teachers` has each one's days, of which those through `last` have been paid.
 fn expect_paid(state: State, first: NewRates, teachers: [(Text, List<Day>)], last: Int) {
   var owed = Map<Text, Int>()
@@ -130,8 +134,7 @@ fn expect_paid(state: State, first: NewRates, teachers: [(Text, List<Day>)], las
       for index, taker in day.takers() {
         slot = Slot { date: weekday(at), teacher, period: index + 1 }
         due = if at <= last { model(first, days[..last + 1], at, taker) } else { 0 }
-        expect (state.wages.get(slot)?.cents else 0) + (state.back_pay.get(slot)?.cents else 0)
-          == due
+        expect paid_for(state, slot) == due
         owed.get_or_insert(taker.name, 0) += due
       }
     }
@@ -211,6 +214,83 @@ test "teachers who have other weekdays, terms and closures each have their own a
     expect_paid(state, first, teachers, last)
   }
 }
+
+// ## Days that were paid while a closure during the day still broke an assignment
+
+// That was as if the school had stayed open.
+fn Day.left_open(self) -> Day {
+  match @kind {
+    :closed_early(some(first)) => Day { ..self, kind: :out(first, :nobody) }
+    :closed_early(none) => Day { ..self, kind: :teacher_in }
+    else => self
+  }
+}
+
+fn paid_under_old_rule(first: NewRates, days: [Day], last: Int) -> State {
+  var state = district(first, days)
+  for at, day in days[..last + 1] {
+    if day.kind is :closed_early(_) { state.closures.remove(weekday(at)) }
+  }
+
+  run_through(edit state, weekday(last), batch_size)
+  state.closures = district(first, days).closures
+  state
+}
+
+test "an assignment that a closure split before Friday was paid still reaches its threshold" {
+  sues = Day { kind: :out(:sue, :nobody), new_rates: none, ends_run: false }
+  days = [sues, sues, Day { ..sues, kind: :closed_early(none) }, sues, sues]
+  first = NewRates { short: 20, extra: 6, colleague: 0, threshold: 4 }
+  var state = paid_under_old_rule(first, days, 3)
+  run_through(edit state, weekday(4), batch_size)
+  expect state.statements.get((weekday(3), "sue")) == Statement { wages_cents: 60 }
+  expect state.statements.get((weekday(4), "sue"))
+    == Statement { wages_cents: 26, back_pay_cents: 18 }
+}
+
+// Whether a period that's paid already is part of an assignment that goes on after `last`, and
+// hasn't been paid at the long rate since.
+fn is_unsettled(before: State, days: [Day], at: Int, taker: Taker, last: Int) -> Bool {
+  for later in at..days.size {
+    index = days[later].takers().find(taker) else {
+      if days[later].kind.is_closed() { continue }
+      return false
+    }
+
+    if later > last { return true }
+    wage = before.wages.get(Slot { date: weekday(later), teacher: "tom", period: index + 1 })
+    if wage?.reason == :long_assignment { return false }
+  }
+
+  false
+}
+
+test "after days that were paid under the old rule, runs finish and split assignments catch up" (
+  first: NewRates,
+  drawn: [Day; 15],
+  last: DayIndex,
+  batch: Threshold,
+) {
+  // Sue has the days on which the teacher would be in, so that many assignments get long.
+  days =
+    drawn.map(day => if day.kind is :teacher_in { Day { ..day, kind: :sue_all_day } } else { day })
+  before = paid_under_old_rule(first, days, last)
+  var state = copy before
+  for at in last + 1..days.size {
+    if days[at].ends_run or at == 14 { run_through(edit state, weekday(at), batch) }
+  }
+
+  for at, day in days {
+    for index, taker in day.takers() {
+      slot = Slot { date: weekday(at), teacher: "tom", period: index + 1 }
+      is_settled = at <= last and not is_unsettled(before, days, at, taker, last)
+      expect paid_for(state, slot)
+        == if is_settled { paid_for(before, slot) } else { model(first, days, at, taker) }
+    }
+  }
+}
+
+// ## Other cases
 
 test "a day on which the teacher taught a period that the school has since dropped breaks an assignment" {
   out = Day { kind: :sue_all_day, new_rates: none, ends_run: false }
