@@ -1,8 +1,8 @@
 import server/scenarios
 import server/two_worlds
 import ./scenes {
-  accept, at, claim_job, decline, four_periods, hire, hire_teacher, open_district, out, record,
-  strike_off, timetable, uncovered, with_server,
+  User, Week, monday, periods, plan_week, accept, at, claim_job, decline, four_periods, hire,
+  hire_teacher, open_district, out, record, strike_off, timetable, uncovered, with_server,
 }
 
 with scenarios
@@ -105,6 +105,58 @@ test "a teacher who is back for the morning is still out in the afternoon" {
     expect tom.api.delete("/teachers/{tom.id}/absences?from=2027-03-01&part=morning").status()
       == 200
     expect uncovered(office) == "tom 3, tom 4"
+  })
+}
+
+fn take_back(asking: User, teacher: User, date: Str, part: Str = "whole") {
+  expect asking.api.delete("/teachers/{teacher.id}/absences?from={date}&part={part}").status()
+    == 200
+}
+
+// Describes the teacher's absence on that day, as in "morning: tom 1".
+fn listed(teacher: User, date: Str) -> Text {
+  reply = teacher.api.get("/teachers/{teacher.id}/absences?from={date}")
+  if reply.int_at("absences.size") == 0 { return "" }
+  "{reply.text_at("absences.0.part")}: {periods(reply, "absences.0.lessons")}"
+}
+
+test "an absence that's taken back after school stays on record, whoever asks" {
+  with_server(() => {
+    week = plan_week()
+    Week { office, tom, tia, sue, .. } = week
+    for teacher in [tom, tia] { out(teacher, monday) }
+    _ = claim_job(sue, [tom], monday)
+    at(monday, "20:00")
+    take_back(if each(true, false) { tom } else { office }, tom, monday)
+    expect listed(tom, monday) == "whole: tom 1, tom 5"
+    expect record(office, tia, 2, tom, monday) == "away"
+    expect week.pay_sue() == (4_000, 0)
+  })
+}
+
+test "an absence that's taken back before its first lesson goes altogether" {
+  with_server(() => {
+    Week { tom, sue, .. } = plan_week()
+    out(tom, monday)
+    _ = claim_job(sue, [tom], monday)
+    at(monday, "07:59")
+    take_back(tom, tom, monday)
+    expect listed(tom, monday) == ""
+  })
+}
+
+test "a teacher who returns and leaves again can be recorded for the periods in between" {
+  with_server(() => {
+    Week { office, tom, tia, .. } = plan_week()
+    for teacher in [tom, tia] { out(teacher, monday) }
+    at(monday, "09:10")
+    take_back(tom, tom, monday)
+    expect listed(tom, monday) == "morning: tom 1"
+    at(monday, "11:00")
+    out(tom, monday)
+    expect listed(tom, monday) == "whole: tom 1, tom 5"
+    expect record(office, tia, 2, tom, monday) == "away"
+    expect record(office, tia, 3, tom, monday) == "tia 3"
   })
 }
 
