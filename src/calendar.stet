@@ -133,9 +133,10 @@ pub fn has_classes(state: State, teacher: Str, date: Date) -> Bool {
 }
 
 pub spec fn is_closed_to(state: State, teacher: Str, date: Date) -> Bool {
-  state.closures.row(date) is some(shut) and (shut.whole_district or any timetable: Timetable {
-    is_in_force(state, teacher, date, timetable) and shut.schools.has(timetable.school)
-  })
+  state.closures.row(date) is some(shut)
+    and (shut.whole_district or any timetable: Timetable {
+      is_in_force(state, teacher, date, timetable) and shut.schools.has(timetable.school)
+    })
 }
 
 // Whether the day ends with the teacher's school or the district closed, as things stand.
@@ -144,7 +145,8 @@ pub fn ends_closed(state: State, teacher: Str, date: Date) -> Bool {
 
   closure = state.closures.get(date) else return false
   closure.whole_district
-    or (timetable_on(state, teacher, date) is some(timetable) and closure.schools.has(timetable.school))
+    or (timetable_on(state, teacher, date) is some(timetable)
+      and closure.schools.has(timetable.school))
 }
 
 // One of a teacher's own classes, on a certain day.

@@ -47,7 +47,9 @@ pub fn State.record_payment(edit self, run: Date, teacher: Str, person: Str, lin
 
 // package.stet keeps this for the pay runs.
 pub fn State.was_paid_as_long(self, teacher: Str, day: WorkDay) -> Bool {
-  day.periods.any(period => @wages.get(Slot { date: day.date, teacher, period })?.reason == :long_assignment)
+  day.periods.any(
+    period => @wages.get(Slot { date: day.date, teacher, period })?.reason == :long_assignment
+  )
 }
 
 // ## Reading

@@ -138,23 +138,29 @@ pub fn previous_teaching_day(state: State, teacher: Str, date: Date) -> Date? {
 
 spec fn has_period(state: State, teacher: Str, substitute: Str, date: Date) -> Bool {
   any slot: Slot {
-    slot.date == date and slot.teacher == teacher
+    slot.date == date
+      and slot.teacher == teacher
       and state.lessons.row(slot) is some(lesson)
       and lesson.cover is some(given)
-      and given.person == substitute and given.kind is :substitute
+      and given.person == substitute
+      and given.kind is :substitute
   }
 }
 
 // The day adds to the substitute's assignment, or else breaks it.
 spec fn counts_for(state: State, teacher: Str, substitute: Str, date: Date) -> Bool {
   is_teaching_day(state, teacher, date)
-    and (has_period(state, teacher, substitute, date) or not calendar.is_closed_to(state, teacher, date))
+    and (has_period(state, teacher, substitute, date)
+      or not calendar.is_closed_to(state, teacher, date))
 }
 
 // Like `previous_teaching_day`, but it passes over a day that ended closed, unless the substitute
 // had one of its periods.
 pub fn previous_day_for(state: State, teacher: Str, substitute: Str, date: Date) -> Date? {
-  claim if result is some(found) { found < date and counts_for(state, teacher, substitute, found) }
+  claim if result is some(found) {
+    found < date and counts_for(state, teacher, substitute, found)
+  }
+
   claim every other: Date {
     if other < date
         and counts_for(state, teacher, substitute, other)
@@ -183,7 +189,11 @@ pub fn periods_of(state: State, teacher: Str, substitute: Str, date: Date) -> Li
   claim result.is_empty() == not has_period(state, teacher, substitute, date)
 
   of_absence(state, date, teacher)
-    .filter(((_, lesson)) => lesson.cover is some(given) and given.person == substitute and given.kind is :substitute)
+    .filter(
+      ((_, lesson)) => lesson.cover is some(given)
+        and given.person == substitute
+        and given.kind is :substitute
+    )
     .map(((slot, _)) => slot.period)
 }
 

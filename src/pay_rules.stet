@@ -115,16 +115,23 @@ fn follows_threshold(before: State, after: State) -> Bool {
 
 fn reaches_threshold(state: State, dates: [Date]) -> Bool {
   for at, date in dates {
-    if rates.on(state, date) is some(in_force) and at + 1 >= in_force.long_assignment_days { return true }
+    if rates.on(state, date) is some(in_force) and at + 1 >= in_force.long_assignment_days {
+      return true
+    }
   }
 
   false
 }
 
 // Returns the substitute's lessons on each earlier day of the assignment that `date` is in, latest
-// first. It stops at a day that was paid as long, and says whether it did. Days only follow that one
-// at the ordinary rate if an earlier release broke the assignment at a closure.
-fn short_days_before(state: State, teacher: Str, substitute: Str, date: Date) -> (List<List<Slot>>, Bool) {
+// first. It stops at a day that was paid as long, and says whether it did. Days only follow that
+// one at the ordinary rate if an earlier release broke the assignment at a closure.
+fn short_days_before(
+  state: State,
+  teacher: Str,
+  substitute: Str,
+  date: Date,
+) -> (List<List<Slot>>, Bool) {
   var days = List<List<Slot>>(), day = date
   loop {
     day = lessons.previous_day_for(state, teacher, substitute, day) else return (days, false)
