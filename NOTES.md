@@ -27,6 +27,8 @@ SPEC.md is a brief, so these were decided here. The owner may want them otherwis
 6. A day that has been paid, and a statement that has been issued, never change.
 7. Only the pay office and the person paid can see a statement.
 8. A closure never breaks a substitute's assignment, and their back pay is exact.
+9. Once a teacher has missed a class, that absence stays on record, and nobody is booked for a time
+   when they were out.
 
 ## Other rules
 - School is Monday to Friday, and a period that starts before noon is in the morning. A school has one

@@ -202,12 +202,91 @@ test "however a teacher comes and goes, they can be recorded for the periods tha
         each_one => not each_one.is_out and (each_one.part is :whole or each_one.part == half)
       )
 
-      // Taking an absence back leaves the classes that had begun, but no longer bars the teacher.
+      // Tia misses no class, so an absence that she takes back goes altogether.
       if not missed.contains("twin {period}") {
         expect outcome == "tom {period}"
       } else if not was_withdrawn {
         expect outcome == "away"
       }
+    }
+  })
+}
+
+const bells: List<(Int, Int)> = [(480, 540), (600, 690), (720, 780), (840, 900)]
+
+// A teacher's own periods, and the minutes for which each half of their day has them out.
+data Register { periods: List<Int>, minutes: [Set<Int>; 2] = [Set(), Set()] }
+
+fn half_of(period: Int) -> Int {
+  if period <= 2 { 0 } else { 1 }
+}
+
+fn Register.is_out(self, period: Int) -> Bool {
+  (starts, ends) = bells[period - 1]
+  @minutes[half_of(period)].any(minute => starts <= minute < ends)
+}
+
+fn Register.missed(self) -> List<Int> { @periods.filter(period => @is_out(period)) }
+
+fn Register.note(edit self, notice: Notice) {
+  now = Time.read(times[notice.time])?.minute else panic("that's a time")
+  for half, name in [Part.morning, :afternoon] {
+    if notice.part is not :whole and notice.part != name { continue }
+    if notice.is_out {
+      for minute in now..1440 { _ = @minutes[half].add(minute) }
+    } else {
+      has_missed = @missed().any(period => half_of(period) == half and bells[period - 1].0 <= now)
+      @minutes[half].retain(minute => has_missed and minute <= now)
+    }
+  }
+}
+
+fn Register.listed(self) -> Text {
+  part = match (@minutes[0].is_empty(), @minutes[1].is_empty()) {
+    (true, true) => return ""
+    (false, true) => "morning"
+    (true, false) => "afternoon"
+    (false, false) => "whole"
+  }
+
+  "{part}: {@missed().map(period => "tia {period}").join(", ")}"
+}
+
+test "once a teacher has missed a class, they're listed and away for the time that they were out" (
+  teaches: [Bool; 4],
+  notices: [Notice; 6],
+) {
+  with_server(() => {
+    var register = Register { periods: [1, 2, 3, 4].filter(period => teaches[period - 1]) }
+    office = open_district()
+    (tom, tia) = (
+      hire_teacher(office, "tom", "north", [1, 2, 3, 4]),
+      hire_teacher(office, "tia", "north", register.periods),
+    )
+    out(tom)
+    for notice in notices.sorted_by(each_one => each_one.time) {
+      at("2027-03-01", times[notice.time])
+      if notice.is_out {
+        out(tia, part: notice.part.name)
+      } else {
+        take_back(tia, tia, "2027-03-01", notice.part.name)
+      }
+
+      register.note(notice)
+      expect listed(tia, "2027-03-01") == register.listed()
+    }
+
+    at("2027-03-02", "09:00")
+    for period in 1..=4 {
+      expected: Text = if register.is_out(period) {
+        "away"
+      } else if teaches[period - 1] {
+        "same_time"
+      } else {
+        "tom {period}"
+      }
+
+      expect record(office, tom, period, tia) == expected
     }
   })
 }

@@ -45,11 +45,15 @@ fn Stay.clashes_with(self, other: Stay) -> Bool {
   @person == other.person and (@starts - other.starts).abs() < needed
 }
 
+// A teacher came back after missing a class in that half of the day.
+data Return { teacher: Teacher, is_morning: Bool, left_at: Int, back_at: Int }
+
 data Model {
   minute: Int = 450,
   places: [Place; 3] = [:north, :north, :south],
   periods: [List<Int>; 3] = [[1, 2, 3], [2], [1, 3]],
   left_at: [Int?; 3] = [none; 3],
+  returns: List<Return> = [],
   openings: [Opening; 2] = [:usual; 2],
   is_closed: [Bool; 2] = [false; 2],
   seen: Set<Stay> = Set(),  // the classes that have been seen under way
@@ -78,6 +82,15 @@ fn Model.pass(edit self, half_hours: Int) {
 
 fn Model.classes(self) -> List<Stay> {
   @seen.keys() + @scheduled().filter(class => class.starts > @minute)
+}
+
+fn Model.was_out(self, teacher: Teacher, starts: Int) -> Bool {
+  (@left_at[Int(teacher)] is some(left) and left < starts + 60) or @returns.any(past => {
+    past.teacher == teacher
+      and past.is_morning == (starts < 720)
+      and past.left_at < starts + 60
+      and starts <= past.back_at
+  })
 }
 
 // ## The server
@@ -175,6 +188,17 @@ fn take_step(cast: Cast, edit model: Model, step: Step) {
       }
 
       expect reply.status() < 300
+      if not is_out and model.left_at[Int(teacher)] is some(left) {
+        for lesson in cast.lessons().filter(each_one => each_one.teacher == teacher) {
+          model.returns.push(Return {
+            teacher,
+            is_morning: lesson.stay.starts < 720,
+            left_at: left,
+            back_at: model.minute,
+          })
+        }
+      }
+
       edit left_at = model.left_at[Int(teacher)]
       left_at = if is_out { some(left_at else model.minute) } else { none }
     }
@@ -203,7 +227,7 @@ fn try_every_stand_in(cast: Cast, model: Model) {
       was_there = who is none
         or (who is some(colleague)
           and model.places[Int(colleague)] == stay.place
-          and not (model.left_at[Int(colleague)] is some(left) and left < stay.starts + 60))
+          and not model.was_out(colleague, stay.starts))
       fits =
         was_there and is_free(model, lessons, Stay { ..stay, person: who?.name else "sue" }, at)
       outcome = record(cast.office, cast.user(teacher), period, cast.user(who))

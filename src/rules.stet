@@ -1,10 +1,12 @@
 // The rules that every change has to pass, whichever route or job makes it. If one is broken,
 // nothing is saved. pay_rules.stet has those about pay.
+import time { Date }
 import server/saved_state { Tx }
 import server/store
 import ./calendar
 import ./cover
-import ./state { Closure, Label, Lesson, Slot, State }
+import ./lessons
+import ./state { Absence, Closure, Label, Lesson, Slot, State }
 import ./wall { Now }
 
 pub fn check(before: State, after: State, edit tx: Tx) {
@@ -28,6 +30,12 @@ pub fn check(before: State, after: State, edit tx: Tx) {
 
   now = after.clock(tx.now) else return
   tx.guard_rule("a teacher's past classes stay as they were", keeps_past(before, after, now))
+
+  stay_listed = after.absences.all_changes(before.absences, ((teacher, date), was, left) => {
+    keeps_missed_classes(before, teacher, date, was else return true, left, now)
+  })
+
+  tx.guard_rule("a teacher stays out for a class that they have missed", stay_listed)
 
   affected = affected_people(before, after, now)
   stays_sound = affected.all(id => {
@@ -87,6 +95,20 @@ fn keeps_past(before: State, after: State, now: Now) -> Bool {
     are = calendar.own_classes(after, teacher, now.date)
     were.all(own => are.has(own) or not now.has_reached(now.date, own.bell.starts))
       and are.all(own => were.has(own) or not now.has_reached(now.date, own.bell.ends))
+  })
+}
+
+fn keeps_missed_classes(
+  before: State,
+  teacher: Str,
+  date: Date,
+  was: Absence,
+  left: Absence?,
+  now: Now,
+) -> Bool {
+  date > now.date or lessons.of_absence(before, date, teacher).all(((_, lesson)) => {
+    is_missed = was.includes(lesson.bell) and now.has_reached(date, lesson.bell.starts)
+    not is_missed or left?.includes(lesson.bell) == true
   })
 }
 

@@ -79,3 +79,18 @@ test "a class that has begun isn't undone, and one that's over isn't added" {
     expect rule.contains("past classes")
   }
 }
+
+test "an absence can't be removed or cut back once its class has begun" {
+  var before = district()
+  before.absences.put(("tom", march(3)), Absence { part: :whole })
+  before.lessons.put(slot(3), sues("north", 480))
+  left = each(none, some(Absence { part: :afternoon }))
+  for (time_of_day, is_missed) in [(7h + 59m, false), (8h, true), (48h, true)] {
+    rule = broken_at(before, time_of_day, state => match left {
+      some(absence) => state.absences.put(("tom", march(3)), absence)
+      none => state.absences.remove(("tom", march(3)))
+    })
+
+    expect if is_missed { rule.contains("have missed") } else { rule == "" }
+  }
+}
