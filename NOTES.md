@@ -10,9 +10,6 @@ SPEC.md is a brief, so these were decided here. The owner may want them otherwis
   recorded, and by their last school that day. So a teacher who has since become a substitute gets a
   substitute's rate, and someone who has left or changed school that day can't be recorded or paid.
   Record stand-ins first. The alternative is to keep each person's history.
-- **May a teacher take back an absence after it has begun?** Yes, until midnight. Its lessons stay and
-  are paid, but it's no longer listed as an absence, and they can be recorded as a stand-in for that
-  time. The alternative is to end it at that minute.
 - **Do codes end when the person who made them leaves the office?** No. They can still use one that
   they kept, for up to a week. The alternative is to cancel those, and invite their people again.
 - **Can a day be corrected after it's paid?** No. A pay run closes its days and their rates for good,
@@ -40,6 +37,11 @@ SPEC.md is a brief, so these were decided here. The owner may want them otherwis
 - An absence is for today or up to 366 days ahead, and leaves out periods that are already over, so a
   teacher who stood in before going home can still be recorded. A second report adds to the first. A
   range is at most 366 days.
+- Once a lesson in a half of today has begun, taking that half back only ends it at that minute,
+  whoever asks. It stays listed, with the lessons that had begun. The teacher is `away` for its periods
+  that had begun by then, except those that were over when it was reported, and may cover later ones.
+  A new report leaves out the periods wholly between the return and itself. A half with no lesson
+  begun goes altogether.
 - A substitute claims all the uncovered periods of an absence that haven't begun, and needs every
   credential that they ask for. A claim on two teachers or several days takes them all or none.
 - A colleague needs no credential. Any free teacher of the same school may cover a period.

@@ -10,7 +10,7 @@ import ./cover
 import ./dates { Range }
 import ./lessons
 import ./replies { LessonReply }
-import ./state { database, Absence, Part, State }
+import ./state { database, Absence, Bell, Part, Spell, State }
 import ./wall { midnight, Time }
 
 pub fn add_routes(edit router: http.Router<Text>) {
@@ -25,11 +25,22 @@ data Return is http.Query { from: Date, through: Date?, part: Part = :whole }
 data AbsenceReply is Json { date: Date, part: Part, lessons: List<LessonReply> }
 data AbsencesReply is Json { absences: List<AbsenceReply> }
 
+fn joined(earlier: Part?, part: Part) -> Part {
+  if earlier is none or earlier == part { part } else { :whole }
+}
+
+// The halves that the teacher is out for, or has come back from.
+fn listed_part(absence: Absence) -> Part {
+  var part = absence.part
+  for spell in absence.ended { part = joined(part, spell.half) }
+  part else panic("an absence with nothing in it is removed")
+}
+
 fn reply(state: State, teacher: Str, days: [Date]) -> AbsencesReply {
   absences = days.filter_map(date => {
     absence = try state.absences.get((teacher, date))
     missed = replies.lesson_list(state, lessons.of_absence(state, date, teacher))
-    AbsenceReply { date, part: absence.part, lessons: missed }
+    AbsenceReply { date, part: listed_part(absence), lessons: missed }
   })
 
   AbsencesReply { absences }
@@ -66,13 +77,22 @@ fn list(caller: SignedIn<Text>, request: Request, id: Str, range: Range) -> Abse
 
 // Adds to what was reported before, so a morning and then an afternoon make a whole day.
 fn added(earlier: Absence?, part: Part, since: Time) -> Absence {
-  absence = earlier else return Absence { part, morning_since: since, afternoon_since: since }
-  if absence.part is :whole or absence.part == part { return absence }
-  if absence.part is :morning {
-    Absence { ..absence, part: :whole, afternoon_since: since }
-  } else {
-    Absence { ..absence, part: :whole, morning_since: since }
+  // It drops no period, and adds none that's over.
+  claim every bell: Bell {
+    if earlier?.includes(bell) == true {
+      result.includes(bell)
+    } else if result.includes(bell) {
+      part.includes(bell) and since.minute < bell.ends.minute
+    } else {
+      true
+    }
   }
+
+  var absence = earlier else Absence { part: none }
+  if absence.part is not some(:whole | :morning) { absence.morning_since = since }
+  if absence.part is not some(:whole | :afternoon) { absence.afternoon_since = since }
+  absence.part = joined(absence.part, part)
+  absence
 }
 
 fn report(caller: SignedIn<Text>, request: Request, id: Str, new: NewAbsence) -> Response {
@@ -102,6 +122,40 @@ table still_out(away: Part, back: Part) -> Part? {
   _                    | _          => none
 }
 
+// `begun` has the bells of the lessons that have begun. Their halves are only ended, and any other
+// goes altogether.
+fn taken_back(absence: Absence, back: Part, begun: [Bell], until: Time) -> Absence? {
+  // The teacher stays out for the other half, and for what has begun of one in which they missed a
+  // class.
+  claim every bell: Bell {
+    is_past =
+      bell.starts.minute <= until.minute and begun.any(missed => missed.half() == bell.half())
+    if absence.includes(bell) and (is_past or not back.includes(bell)) {
+      result?.includes(bell) == true
+    }
+  }
+
+  // They're out for nothing more than before, and are back for whatever begins later.
+  claim every bell: Bell {
+    is_later = back.includes(bell)
+      and until.minute < bell.starts.minute
+      and absence.ended.all(spell => spell.until.minute <= until.minute)
+    if result?.includes(bell) == true { absence.includes(bell) and not is_later }
+  }
+
+  away = absence.part else return absence
+  halves = [Part.morning, :afternoon].filter(half => {
+    begun.any(bell => bell.half() == half and away.includes(bell) and back.includes(bell))
+  })
+
+  var left = Absence { ..absence, part: still_out(away, back) }
+  for half in halves {
+    _ = left.ended.push_unique(Spell { half, since: absence.since(half), until })
+  }
+
+  if left.part is none and left.ended.is_empty() { none } else { left }
+}
+
 fn cancel(caller: SignedIn<Text>, request: Request, id: Str, back: Return) -> Response {
   database.write(request, caller, (state, tx) => {
     days = permitted_days(state, caller, id, back.from, back.through)
@@ -109,8 +163,10 @@ fn cancel(caller: SignedIn<Text>, request: Request, id: Str, back: Return) -> Re
     for date in days {
       dates.check_upcoming(date, now)
       absence = state.absences.get((id, date)) else continue
-      match still_out(absence.part, back.part) {
-        some(part) => state.absences.put((id, date), Absence { ..absence, part })
+      bells = lessons.of_absence(state, date, id).map(((_, lesson)) => lesson.bell)
+      begun = bells.filter(bell => now.has_reached(date, bell.starts))
+      match taken_back(absence, back.part, begun, now.time) {
+        some(left) => state.absences.put((id, date), left)
         none => state.absences.remove((id, date))
       }
 

@@ -2,7 +2,9 @@
 import error
 import time { Date }
 import ./calendar
-import ./state { Cover, CoverKind, Lesson, Part, Person, Role, Slot, State, Timetable }
+import ./state {
+  Absence, Bell, Cover, CoverKind, Lesson, Part, Person, Role, Slot, State, Timetable,
+}
 import ./stints { Stint }
 import ./wall { Now }
 
@@ -58,19 +60,29 @@ spec fn can_reach_classes(state: State, id: Str, date: Date, lesson: Lesson) -> 
   }
 }
 
-// They weren't reported out for that half of the day before the lesson ended, and a teacher only
-// covers at their own school.
+// In that half of the day, they were reported out before the lesson ended, and hadn't come back
+// before it began.
+spec fn is_out(absence: Absence, bell: Bell) -> Bool {
+  half: Part = if bell.starts.minute < 12 * 60 { :morning } else { :afternoon }
+  since = if half is :morning { absence.morning_since } else { absence.afternoon_since }
+  (absence.part is some(part)
+      and (part is :whole or part == half)
+      and since.minute < bell.ends.minute)
+    or any spell in absence.ended {
+      spell.half == half
+        and spell.since.minute < bell.ends.minute
+        and bell.starts.minute <= spell.until.minute
+    }
+}
+
+// They weren't out, and a teacher only covers at their own school.
 spec fn is_at_hand(state: State, id: Str, date: Date, lesson: Lesson) -> Bool {
-  half: Part = if lesson.bell.starts.minute < 12 * 60 { :morning } else { :afternoon }
-  is_out = state.absences.row((id, date)) is some(absence)
-    and (absence.part is :whole or absence.part == half)
-    and (if half is :morning { absence.morning_since } else { absence.afternoon_since }).minute
-      < lesson.bell.ends.minute
+  was_out = state.absences.row((id, date)) is some(absence) and is_out(absence, lesson.bell)
   works_there = any timetable: Timetable {
     calendar.is_in_force(state, id, date, timetable) and timetable.school == lesson.school
   }
 
-  not is_out and (works_there or state.people.row(id)?.role != :teacher)
+  not was_out and (works_there or state.people.row(id)?.role != :teacher)
 }
 
 spec fn can_cover(state: State, id: Str, slot: Slot, lesson: Lesson) -> Bool {

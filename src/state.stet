@@ -98,19 +98,31 @@ pub fn Bell.half(self) -> Part {
 
 pub fn Part.includes(self, bell: Bell) -> Bool { self is :whole or self == bell.half() }
 
+// A time out of school that ended after a class in its half of the day had been missed.
+pub data Spell { half: Part, since: Time, until: Time }
+
 pub data Absence {
-  part: Part,
+  part: Part?,                // what has been reported, and not taken back
   declined: List<Text> = [],  // the substitutes for whom it isn't to be held
 
-  // When each half was reported, if that was on the day itself.
+  // When each half of `part` was reported, if that was on the day itself.
   morning_since: Time = midnight,
   afternoon_since: Time = midnight,
+  ended: List<Spell> = [],
 }
 
-// A period that was over when its half of the day was reported is left out.
+pub fn Absence.since(self, half: Part) -> Time {
+  if half is :morning { @morning_since } else { @afternoon_since }
+}
+
+// It leaves out a period that was over when its half was reported, or began after the return.
 pub fn Absence.includes(self, bell: Bell) -> Bool {
-  since = if bell.half() is :morning { @morning_since } else { @afternoon_since }
-  @part.includes(bell) and since.minute < bell.ends.minute
+  (@part?.includes(bell) == true and @since(bell.half()).minute < bell.ends.minute)
+    or @ended.any(spell => {
+      spell.half == bell.half()
+        and spell.since.minute < bell.ends.minute
+        and bell.starts.minute <= spell.until.minute
+    })
 }
 
 pub data AbsenceIndexes { date: store.Index<Date> }
