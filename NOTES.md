@@ -10,8 +10,6 @@ SPEC.md is a brief, so these were decided here. The owner may want them otherwis
   recorded, and by their last school that day. So a teacher who has since become a substitute gets a
   substitute's rate, and someone who has left or changed school that day can't be recorded or paid.
   Record stand-ins first. The alternative is to keep each person's history.
-- **Do codes end when the person who made them leaves the office?** No. They can still use one that
-  they kept, for up to a week. The alternative is to cancel those, and invite their people again.
 - **Can a day be corrected after it's paid?** No. A pay run closes its days and their rates for good,
   so principals have to record no-shows and stand-ins first.
 
@@ -26,6 +24,7 @@ SPEC.md is a brief, so these were decided here. The owner may want them otherwis
 8. A closure never breaks a substitute's assignment, and their back pay is exact.
 9. Once a teacher has missed a class, that absence stays on record, and nobody is booked for a time
    when they were out.
+10. A code works only while the person who made it is still in the office.
 
 ## Other rules
 - School is Monday to Friday, and a period that starts before noon is in the morning. A school has one
@@ -77,6 +76,9 @@ SPEC.md is a brief, so these were decided here. The owner may want them otherwis
 - A school's closure and the district's are separate, so a school is open only when neither is set.
 - Someone who leaves can't log in, but is paid for what they covered. Their absences stay, since their
   classes still need cover. Nobody in the office can change or remove their own account.
+- When someone is removed from the office or given another role, their unused codes stop working for
+  good, and get `bad_code` as an unknown one does. The office can invite those people again. Passwords
+  that are set stay. A code from before makers were recorded lasts until it expires, within a week.
 - Pay is by the period, so a whole day is worth the periods taught in it.
 - A substitute's assignment is the teacher's teaching days in a row on which they took at least one
   period. Weekends and days on which the teacher has no classes neither count nor break it.

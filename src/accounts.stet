@@ -19,7 +19,10 @@ pub fn add_routes(edit router: http.Router<Text>) {
 // The library limits the rate of these two itself.
 fn activate(_: Anyone<NoLimit>, request: Request) -> Response {
   (code, password) = (account.text_in(request, "code"), account.password_in(request))
-  password_reset.finish(request, code, password, database, (_, _) => http.empty(204))
+  password_reset.finish(request, code, password, database, (draft, member) => {
+    draft.state.codes.remove(member.id)
+    http.empty(204)
+  })
 }
 
 fn log_in(_: Anyone<NoLimit>, request: Request) -> Response {

@@ -11,7 +11,7 @@ import server/verbs { Verbs }
 import ./access
 import ./cover
 import ./replies { Cursor }
-import ./state { database, Credentials, Label, Name, Person, Role, State }
+import ./state { database, UnusedCode, Credentials, Label, Name, Person, Role, State }
 
 pub fn add_routes(edit router: http.Router<Text>) {
   router.read("GET /me", show_me)
@@ -76,7 +76,7 @@ fn invite(caller: SignedIn<Text>, request: Request, invitation: Invitation) -> R
     access.permit(state, caller, :manage)
     Invitation { login, name, role, school, credentials } = invitation
     person = checked_person(state, Details { name, role, school, credentials })
-    (id, response) = issue_code(edit tx, login)
+    (id, response) = issue_code(edit state, edit tx, login)
     if state.people.has(id) { fail error.conflict("that login is taken", code: "taken") }
     state.people.insert(id, person)
     response
@@ -84,9 +84,10 @@ fn invite(caller: SignedIn<Text>, request: Request, invitation: Invitation) -> R
 }
 
 // Returns the id of the account, and the response that shows its code.
-fn issue_code(edit tx: Tx, login: Str) -> (Text, Response) {
+fn issue_code(edit state: State, edit tx: Tx, login: Str) -> (Text, Response) {
   code = auth.new_token()
   member = password_reset.invite_by_hand(edit tx, login, code, members.allowed_by_app(), database)
+  state.codes.put(member.id, UnusedCode { maker: tx.user_id })
   tx.mark_response_secret()
   (member.id, http.json(201, json.object().put("id", member.id).finish()).with_token("code", code))
 }
@@ -107,16 +108,25 @@ fn someone_else(state: State, caller: SignedIn<Text>, id: Str) -> Person {
   person
 }
 
-fn save(edit state: State, id: Str, person: Person, moment: Moment) {
+fn cancel_codes(edit state: State, edit tx: Tx, maker: Str) {
+  for invitee in state.codes.all_with_key(it => it.maker, maker).keys() {
+    // They have no password and so no session, but this ends their code too.
+    members.end_sessions(edit tx, invitee, members.allowed_by_app(), database)
+    state.codes.remove(invitee)
+  }
+}
+
+fn save(edit state: State, edit tx: Tx, id: Str, person: Person) {
   state.people.put(id, person)
-  if state.clock(moment) is some(now) { cover.release_unsound(edit state, Set.of([Text(id)]), now) }
+  if not person.is_in_office() { cancel_codes(edit state, edit tx, id) }
+  if state.clock(tx.now) is some(now) { cover.release_unsound(edit state, Set.of([Text(id)]), now) }
 }
 
 fn update(caller: SignedIn<Text>, request: Request, id: Str, details: Details) -> Response {
   database.write(request, caller, (state, tx) => {
     _ = someone_else(state, caller, id)
     person = checked_person(state, details)
-    save(edit state, id, person, tx.now)
+    save(edit state, edit tx, id, person)
     tx.withhold_stored_responses(id)
     http.json_of(200, reply(id, person))
   })
@@ -125,7 +135,7 @@ fn update(caller: SignedIn<Text>, request: Request, id: Str, details: Details) -
 fn remove(caller: SignedIn<Text>, request: Request, id: Str) -> Response {
   database.write(request, caller, (state, tx) => {
     person = Person { ..someone_else(state, caller, id), has_left: true }
-    save(edit state, id, person, tx.now)
+    save(edit state, edit tx, id, person)
     members.disable(edit tx, id, members.allowed_by_app(), database)
     http.json_of(200, reply(id, person))
   })
@@ -137,6 +147,6 @@ fn invite_again(caller: SignedIn<Text>, request: Request, id: Str) -> Response {
     _ = someone_else(state, caller, id)
     member = tx.members.get(id) else panic("every person has an account")
     members.set_password(edit tx, id, members.no_password(), members.allowed_by_app(), database)
-    issue_code(edit tx, member.name).1
+    issue_code(edit state, edit tx, member.name).1
   })
 }

@@ -10,11 +10,22 @@ import ./state { Absence, Closure, Label, Lesson, Slot, State }
 import ./wall { Now }
 
 pub fn check(before: State, after: State, edit tx: Tx) {
-  State { people, lessons, .. } = after
+  State { people, codes, lessons, .. } = after
 
   // Statements name people long after they have left.
   people_stay = people.all_changes(before.people, (_, _, person) => person is not none)
   tx.guard_rule("nobody is deleted", people_stay)
+
+  have_makers = codes.all_new_values(
+    before.codes,
+    code => code.maker,
+    id => people.get(id)?.is_in_office() == true,
+  )
+    and people.all_changes(before.people, (id, _, person) => {
+      person?.is_in_office() == true or codes.count_by(it => it.maker, id) == 0
+    })
+
+  tx.guard_rule("an unused code's maker is in the office", have_makers)
 
   is_sound = lessons.all_changes(before.lessons, (slot, _, new) => {
     cover.is_sound(after, slot, new else return true)

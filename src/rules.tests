@@ -1,7 +1,7 @@
 // These tests break each rule on purpose. The routes never do, so nothing else would notice if a
 // rule were weakened or removed.
 import ./changes { broken_at, broken_by, district, empty_district, hour_from, march, slot, sues }
-import ./state { Absence, Class, Person, School, Timetable }
+import ./state { Absence, Class, UnusedCode, Person, School, Timetable }
 
 test "nobody is given, or left with, a lesson that they can't cover" {
   expect broken_by(state => state.lessons.put(slot(4, "tia"), sues("south", 630))) == ""
@@ -93,4 +93,17 @@ test "an absence can't be removed or cut back once its class has begun" {
 
     expect if is_missed { rule.contains("have missed") } else { rule == "" }
   }
+}
+
+test "nobody outside the office is left with a code of their making" {
+  var before = district()
+  olga = Person { name: "Olga", role: :office }
+  before.people.put("olga", olga)
+  expect broken_at(before, 0h, state => state.codes.put("ned", UnusedCode { maker: "olga" })) == ""
+  expect broken_at(before, 0h, state => state.codes.put("ned", UnusedCode { maker: "sue" }))
+    .contains("maker")
+
+  before.codes.put("ned", UnusedCode { maker: "olga" })
+  changed = each(Person { ..olga, has_left: true }, Person { ..olga, role: :payroll })
+  expect broken_at(before, 0h, state => state.people.put("olga", changed)).contains("maker")
 }

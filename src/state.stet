@@ -38,6 +38,16 @@ pub data Person {
   has_left: Bool = false,
 }
 
+pub fn Person.is_in_office(self) -> Bool { @role is :office and not @has_left }
+
+// The accounts library keeps the code itself.
+pub data UnusedCode { maker: Text }
+pub data CodeIndexes { maker: store.Index<Text> }
+
+pub CodeIndexes is store.Indexes<Text, UnusedCode> {
+  fn add_keys(edit self, _invitee: Text, code: UnusedCode) { @maker.add(code.maker) }
+}
+
 // The three spans count back from a school's first bell.
 pub data District {
   time_zone: Name,
@@ -191,6 +201,9 @@ pub type State {
   pub closures: store.Table<Date, Closure> = store.Table(),
   pub people: store.Table<Text, Person> = store.Table(),  // by the id of their account
 
+  // by the person whose password it sets
+  pub codes: store.Table<Text, UnusedCode, store.InMemory, CodeIndexes> = store.Table(),
+
   // by teacher and first day
   pub timetables: store.Table<(Text, Date), Timetable, store.InMemory, TimetableIndexes> =
     store.Table(),
@@ -269,6 +282,7 @@ pub State is saved_state.Stored {
       travel: _,
       closures: _,
       people: _,
+      codes: _,
       timetables: _,
       days_so_far: _,
       absences: _,

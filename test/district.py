@@ -178,6 +178,15 @@ def check_changing_a_busy_district():
     assert (count("s1"), count("s2", "uncovered")) == (0, each_school)
 
 
+def check_removing_the_office():
+    """The first account made every teacher's code, and none has been used."""
+    kept = invite("last", "payroll")["code"]
+    successor, leaver = hire("successor", "office"), call(office, "GET", "/me")["id"]
+    with timed(f"remove the maker of {TEACHERS} codes"):
+        call(successor, "DELETE", f"/people/{leaver}")
+    assert call(None, "POST", "/activate", {"code": kept, "password": PASSWORD}, expect=(403,))["error"] == "bad_code"
+
+
 today = datetime.datetime.now(datetime.timezone.utc).date()
 monday = str(today + datetime.timedelta(14 - today.weekday()))
 if __name__ == "__main__":
@@ -201,6 +210,7 @@ if __name__ == "__main__":
         check_monday()
         check_longest_absence()
         check_changing_a_busy_district()
+        check_removing_the_office()
 
         server.terminate()
         assert server.wait(30) == 0, "the server didn't stop cleanly"
