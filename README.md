@@ -74,7 +74,8 @@ A list that has `next` goes on with `?cursor=`. A write may have an `Idempotency
 | payroll, the person paid | `GET /pay-runs/:through/statements/:person` | |
 
 The roles are `office`, `payroll`, `principal`, `teacher` and `substitute`. The office hands out the
-codes that set passwords, so it has to be trusted not to use them. NOTES.md has the finer rules.
+codes that set passwords, so it has to be trusted not to use them. Someone's unused codes end when
+they leave the office. NOTES.md has the finer rules.
 
 ## What's proved, checked and tested
 
@@ -90,37 +91,47 @@ and is about calls that return.
   doesn't overlap their other cover or their own classes, and leaves the time to travel. A substitute
   has the credential, a teacher is at their own school, and neither is out or has left. It changes
   nothing but that period's cover, which is marked as a substitute's or a colleague's by their role.
-  A route may refuse first, as when the class is held, and that's only tested. So is saving the time
-  from which someone is out.
+  A route may refuse first, as when the class is held, and that's only tested. So is saving the times
+  between which someone is out.
+- Given the lessons that have begun, taking back a half that has one keeps the teacher out for its
+  periods so far, and frees the later ones. A new report drops no period, and adds none that's over
+  (9). What it does add, and what's listed, are only tested.
 - A teacher's own classes on a day are just those that the stored timetables, bells and closures
   give, with any that had begun when the day changed. Saving those at the change is checked, below.
 - Given an assignment's days, the pay for the last has one line for each of its periods, and brings
   the total to exactly what the assignment has earned: every period at its own day's long rate once
   the threshold is reached, and at the ordinary rate before (4, 5).
 - A day's rates are the latest that start by then. A day extends the saved assignment just when that
-  ends on the teacher's previous teaching day, and that day is found correctly. That a run feeds
-  these the right periods, and saves what they return, is checked, below.
+  ends on the teacher's previous teaching day, passing over each that ended closed and on which the
+  substitute had no period (8), and that day is found correctly. That a run feeds these the right
+  periods, and saves what they return, is checked, below.
 - Routes can read payments and statements only through three functions in src/ledger.stet, since the
-  tables are private. Those give someone all of their own statements, and give other people's only to
-  the pay office (7). A statement has every payment that was saved for it and no other, and an
-  outsider who asks for one always gets the same refusal. It's only tested that no line is shown
-  twice, that the pay office's list for a run is complete, and that no other reply depends on
-  someone's pay. The rates are public, so anyone who knows who covered what can work pay out.
+  tables are private and package.stet keeps its others for the pay runs. The three give someone all
+  of their own statements, and give other people's only to the pay office (7). A statement has every
+  payment that was saved for it and no other, and an outsider who asks for one always gets the same
+  refusal. It's only tested that no line is shown twice, that the pay office's list for a run is
+  complete, and that no other reply depends on someone's pay. The rates are public, so anyone who
+  knows who covered what can work pay out.
 
 **Checked on every change,** which is refused if it fails
 - Nobody is given a lesson that they can't cover, or keeps a future one (1, 2, 3). That uses the
   proved test above. Overlaps and travel between lessons are checked again by separate code.
 - A new timetable, bells or closure doesn't rewrite an earlier day, or a class that has begun.
+- A teacher stays out for each class of theirs that they have missed (9).
+- The recorded maker of each unused code is in the office (10).
 - A wage goes to whoever covered the period, at that day's rate for its place in the assignment (4).
   The check finds the assignment again from the lessons. A run skips nothing.
 - Back pay comes with the day that reaches the threshold, for each earlier period and no other, and
-  tops it up to exactly the long rate (5).
+  tops it up to exactly the long rate (5). If an earlier release split the assignment and has paid
+  that day, it comes with the next.
 - Paid days and finished runs stay as they are (6).
 
 **Only tested**
 - Against plain models, on generated cases: the preference, the combining and what can be claimed;
   days on which timetables, bells, closures and absences change; that a change takes away no more
-  cover than it must; pay runs; and requests that race.
+  cover than it must; pay runs, also after days that were paid when a closure could break an
+  assignment; that a code's maker is recorded, and that a canceled code doesn't work (10); and
+  requests that race.
 - By playing a scene with and without a secret, and comparing what outsiders get: that no reply gives
   away someone's pay, or tells another school of an absence. The writes to a single period and to a
   travel time get only a few chosen inputs.
