@@ -126,7 +126,6 @@ pub fn previous_teaching_day(state: State, teacher: Str, date: Date) -> Date? {
     }
 
     day = try day.plus_days(-1)
-    prove day.day_number() == next.day_number() - 1
     prove day < next
 
     if calendar.timetable_on(state, teacher, day) is none { return none }
