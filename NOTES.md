@@ -31,16 +31,18 @@ SPEC.md is a brief, so these were decided here. The owner may want them otherwis
   set of bells for every day.
 - Bells can't change for one day, so a late start changes every later day too. If it's entered after
   a period has begun, that period's second sitting isn't listed as uncovered.
-- The time zone can be changed at any time. One that's a day ahead lets a pay run close today for good.
+- The time zone can always be changed. One that's a day ahead lets a pay run close today for good.
 - Two schools with no travel time can't be worked on the same day. A travel time holds both ways.
 - An absence is for today or up to 366 days ahead, and leaves out periods that are already over, so a
   teacher who stood in before going home can still be recorded. A second report adds to the first. A
   range is at most 366 days.
 - Once a lesson in a half of today has begun, taking that half back only ends it at that minute,
-  whoever asks. It stays listed, with the lessons that had begun. The teacher is `away` for its periods
-  that had begun by then, except those that were over when it was reported, and may cover later ones.
-  A new report leaves out the periods wholly between the return and itself. A half with no lesson
-  begun goes altogether.
+  whoever asks. It stays listed, with the lessons that had begun. The teacher is `away` for its
+  periods that had begun by then, except those that were over when it was reported, and may cover
+  later ones. A new report leaves out the periods wholly between the return and itself. A half with
+  no lesson begun goes altogether.
+- Someone who reports out during a period that they're covering keeps it, and is paid for it unless
+  their principal removes it.
 - A substitute claims all the uncovered periods of an absence that haven't begun, and needs every
   credential that they ask for. A claim on two teachers or several days takes them all or none.
 - A colleague needs no credential. Any free teacher of the same school may cover a period.
