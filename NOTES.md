@@ -1,25 +1,27 @@
 # Notes
 
 ## Open questions
-SPEC.md is a brief, so these were decided here. The owner may want them otherwise.
+These were decided here. The owner may want them otherwise.
 
-- **Can an absence be reported late?** No, it leaves out the periods that are over. Whoever stood in
-  for those can't be paid, and a day that's reported too late breaks their assignment. The
-  alternative is to let principals report one until the day is paid.
-- **Is a stand-in judged as they were at the time?** No, by their role and credentials when they're
-  recorded, and by their last school that day. So a teacher who has since become a substitute gets a
-  substitute's rate, and someone who has left or changed school that day can't be recorded or paid.
-  Record stand-ins first. The alternative is to keep each person's history.
-- **Can a day be corrected after it's paid?** No. A pay run closes its days and their rates for good,
-  so principals have to record no-shows and stand-ins first.
+- **Is a stand-in's school also taken as it was?** No, the ticket names only their role and
+  credentials. A teacher is still judged by their last school that day, so one who changed school
+  during it can't be recorded at the first.
+- **What was someone before their history was kept?** What they were at the upgrade, since earlier
+  changes left no trace. Someone who had left by then can't be recorded.
+- **Does a correction reopen an assignment that an earlier release split at a closure?** Only if it
+  gives the substitute a day of it or takes one away, or a day next to it. Then all of it is settled
+  by today's rule. Otherwise it stays as paid, though the record would now earn more.
 
 ## Rules that must always hold
-1. Nobody covers two rooms at once, and a teacher's own class counts as a room.
-2. Nobody is sent between schools without the time to travel.
+1. Nobody covers two rooms at once, even by a correction, and a teacher's own class counts as a room.
+2. Nobody is sent between schools without the time to travel, even by a correction.
 3. A substitute is only given classes that suit their credentials.
-4. Each period is paid once, to whoever covered it, at the rate that the district's rules give.
+4. Each period is paid once, to whoever covered it, at the rate that the district's rules give. After
+   each run, what each person has been paid for each period adds up to exactly what the corrected
+   record earns them, however often it was corrected.
 5. Reaching the long assignment threshold adds the exact back pay for its earlier days.
-6. A day that has been paid, and a statement that has been issued, never change.
+6. An issued statement never changes, and a paid day changes only by a correction that stays on the
+   trail.
 7. Only the pay office and the person paid can see a statement.
 8. A closure never breaks a substitute's assignment, and their back pay is exact.
 9. Once a teacher has missed a class, that absence stays on record, and nobody is booked for a time
@@ -33,7 +35,7 @@ SPEC.md is a brief, so these were decided here. The owner may want them otherwis
   a period has begun, that period's second sitting isn't listed as uncovered.
 - The time zone can always be changed. One that's a day ahead lets a pay run close today for good.
 - Two schools with no travel time can't be worked on the same day. A travel time holds both ways.
-- An absence is for today or up to 366 days ahead, and leaves out periods that are already over, so a
+- A report is for today or up to 366 days ahead, and leaves out periods that are already over, so a
   teacher who stood in before going home can still be recorded. A second report adds to the first. A
   range is at most 366 days.
 - Once a lesson in a half of today has begun, taking that half back only ends it at that minute,
@@ -54,7 +56,11 @@ SPEC.md is a brief, so these were decided here. The owner may want them otherwis
 - While halves are being combined, a substitute can't claim one alone if another that suits them
   would make a whole day. After the split they can, and they may still take what teachers haven't.
 - A period can be claimed, accepted or declined until it begins. A principal can record its cover
-  from the split until it's paid, and remove its cover at any time before it's paid.
+  from the split, and remove its cover at any time. Once it's paid, both take a note.
+- Whoever is recorded for a period that has begun is judged and paid by their role and credentials
+  when it began, even if they have left. If they had no account then, or those don't qualify them,
+  their present ones count, and give the reason for a refusal. Being a teacher at another school
+  doesn't qualify. A change in the minute that a period begins comes after it.
 - When a new timetable, bells, travel time, closure, absence, role or credential makes cover
   impossible, the periods that haven't begun go back on the board. Of two that clash, the later goes,
   unless the earlier has to go anyway. A change is refused if it gives someone a class that clashes
@@ -99,3 +105,25 @@ SPEC.md is a brief, so these were decided here. The owner may want them otherwis
   paid. That day's statement has any overdue back pay, for the days since the last one that was paid
   at the long rate. Other paid days stay as they are, and so does an assignment that has ended.
 - The long rate can't be below the ordinary one, so back pay is never negative.
+
+### Corrections
+- A correction is a late absence, or a change of cover that has a note. It's for a day from 366 days
+  ago through today, paid or not, and its note is 1 to 200 characters. While a run is unfinished, one
+  to any day through its last gets `still_running`.
+- A late absence is for periods that have begun, on a weekday. Each class that the teacher had in
+  them becomes an uncovered lesson, and existing lessons stay. The teacher is `away` for them, their
+  halves are listed, and taking back never removes them. It gets `covering` if the teacher covered a
+  lesson during one.
+- It goes by the day as it ran. A class that had begun keeps its bell, room and credential through a
+  later closure, timetable or bells, and a closed school's periods have no classes. If the teacher
+  changed school that day, each principal enters their own school's periods.
+- An earlier release kept only the times of the classes on a day that changed as it went. Their other
+  details come from the timetable of the day before, or else of that day, or are "Unknown".
+- Cover can't be recorded for a paid day that has no rates, and they can't be set afterward.
+- A run first settles the paid days, as if the last run had known the corrected record. Each person's
+  difference for each period is one `adjustment`, unless it's zero, and a total may be negative. That
+  reaches every day of an assignment that a correction joins, breaks, lengthens or shortens, each at
+  its own rates. So one statement can take a period down to the ordinary rate, and give it back pay.
+- The trail has each correction that changed something. A late absence changes nothing if it adds no
+  lesson, and the teacher was already out for its periods in a way that couldn't be taken back. Its
+  entry has all the periods that it was for.
