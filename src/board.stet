@@ -35,8 +35,8 @@ fn Job.part(self) -> Part {
   if @lessons.all(((_, lesson)) => lesson.bell.half() == half) { half } else { :whole }
 }
 
-fn Job.suits(self, state: State, substitute: Str) -> Bool {
-  @lessons.all(((slot, lesson)) => cover.refusal(state, substitute, slot, lesson) is none)
+fn Job.suits(self, state: State, substitute: Str, now: Now) -> Bool {
+  @lessons.all(((slot, lesson)) => cover.refusal(state, substitute, slot, lesson, now) is none)
 }
 
 fn Job.stage(self, state: State, now: Now) -> Stage { stages.stage(state, @school(), @date, now) }
@@ -53,9 +53,9 @@ fn yesterday(state: State, teacher: Str, date: Date) -> (Date, List<(Slot, Lesso
 }
 
 // Holding a job for someone who can't or won't take it would only leave it unfilled.
-fn Job.can_be_held_for(self, state: State, id: Str) -> Bool {
+fn Job.can_be_held_for(self, state: State, id: Str, now: Now) -> Bool {
   has_declined = state.absences.get((@teacher, @date)) is some(absence) and absence.declined.has(id)
-  state.person(id).role is :substitute and not has_declined and @suits(state, id)
+  state.person(id).role is :substitute and not has_declined and @suits(state, id, now)
 }
 
 // Returns the substitutes who have part of the job's day or had the class yesterday. If yesterday
@@ -64,12 +64,12 @@ fn Job.can_be_held_for(self, state: State, id: Str) -> Bool {
 fn Job.preferred(self, state: State, now: Now) -> Set<Text> {
   var in_a_row: List<Job> = [self], day = @date
   var found = lessons.substitutes(lessons.of_absence(state, day, @teacher))
-    .filter(id => @can_be_held_for(state, id))
+    .filter(id => @can_be_held_for(state, id, now))
   loop {
     (earlier, missed) = yesterday(state, @teacher, day) else return found
     day = earlier
     familiar = lessons.substitutes(missed)
-    found.add_all(familiar.filter(id => in_a_row.all(job => job.can_be_held_for(state, id))))
+    found.add_all(familiar.filter(id => in_a_row.all(job => job.can_be_held_for(state, id, now))))
     if calendar.ends_closed(state, @teacher, day) { continue }
     if not familiar.is_empty() { return found }
     unclaimed = job_among(missed, now) else return found
@@ -97,7 +97,7 @@ fn board_for(state: State, substitute: Str, date: Date, now: Now) -> Board {
   var board = Board {}
   for teacher in teachers {
     job = job_for(state, date, teacher, now) else continue
-    if not job.suits(state, substitute) { continue }
+    if not job.suits(state, substitute, now) { continue }
     standing = job.standing(state, substitute, now)
     if standing is :preferred { _ = board.own.add(teacher) }
     if standing is not :kept_out { board.jobs.push(job) }
@@ -167,14 +167,14 @@ pub fn claim_day(edit state: State, substitute: Str, date: Date, teachers: [Text
   for job in jobs.filter(
     each => each.must_combine(state, now) and each.partner(state, jobs) is none
   ) {
-    if job.suits(state, substitute)
+    if job.suits(state, substitute, now)
         and job.partner(state, board_for(state, substitute, date, now).jobs) is not none {
       fail error.conflict("this half day is now offered as part of a whole one", code: "combined")
     }
   }
 
   for job in jobs {
-    for (slot, _) in job.lessons { cover.book(edit state, substitute, slot) }
+    for (slot, _) in job.lessons { cover.book(edit state, substitute, slot, now) }
   }
 }
 

@@ -33,7 +33,7 @@ fn list_offers(caller: SignedIn<Text>, request: Request, day: Day) -> Lessons {
     offers = at_school.filter(((slot, lesson)) => {
       lesson.cover is none
         and is_on_offer(state, slot, lesson, now)
-        and cover.refusal(state, caller.id, slot, lesson) is none
+        and cover.refusal(state, caller.id, slot, lesson, now) is none
     })
 
     replies.lessons(state, offers)
@@ -60,7 +60,7 @@ fn accept_offer(
       fail error.conflict("that period isn't on offer now", code: "not_offered")
     }
 
-    cover.book(edit state, caller.id, slot)
+    cover.book(edit state, caller.id, slot, now)
     http.json_of(200, replies.lessons(state, state.lessons.get_all([slot])))
   })
 }

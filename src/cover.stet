@@ -43,13 +43,30 @@ spec fn can_reach(state: State, id: Str, slot: Slot, lesson: Lesson) -> Bool {
   }
 }
 
-spec fn is_qualified(state: State, id: Str, lesson: Lesson) -> Bool {
-  state.people.row(id) is some(person)
-    and not person.has_left
-    and (person.role is :teacher
-      or (person.role is :substitute
-        and (lesson.needs is none
-          or (lesson.needs is some(needed) and person.credentials.has(needed)))))
+// A substitute has the credential, and a teacher only covers at their own school.
+spec fn is_qualified(state: State, id: Str, person: Person, date: Date, lesson: Lesson) -> Bool {
+  works_there = any timetable: Timetable {
+    calendar.is_in_force(state, id, date, timetable) and timetable.school == lesson.school
+  }
+
+  has_credential =
+    lesson.needs is none or (lesson.needs is some(needed) and person.credentials.has(needed))
+  not person.has_left
+    and ((person.role is :teacher and works_there)
+      or (person.role is :substitute and has_credential))
+}
+
+// Returns the role in which someone qualifies: the one that they had when the lesson began, if it
+// has and that will do, or else their present one.
+spec fn role_for(state: State, id: Str, date: Date, lesson: Lesson, now: Now) -> Role? {
+  if now.has_reached(date, lesson.bell.starts)
+      and state.former(id, date, lesson.bell.starts) is some(former)
+      and is_qualified(state, id, former, date, lesson) {
+    return former.role
+  }
+
+  present = try state.people.row(id)
+  if is_qualified(state, id, present, date, lesson) { present.role } else { none }
 }
 
 spec fn can_reach_classes(state: State, id: Str, date: Date, lesson: Lesson) -> Bool {
@@ -75,19 +92,9 @@ spec fn is_out(absence: Absence, bell: Bell) -> Bool {
     }
 }
 
-// They weren't out, and a teacher only covers at their own school.
-spec fn is_at_hand(state: State, id: Str, date: Date, lesson: Lesson) -> Bool {
-  was_out = state.absences.row((id, date)) is some(absence) and is_out(absence, lesson.bell)
-  works_there = any timetable: Timetable {
-    calendar.is_in_force(state, id, date, timetable) and timetable.school == lesson.school
-  }
-
-  not was_out and (works_there or state.people.row(id)?.role != :teacher)
-}
-
-spec fn can_cover(state: State, id: Str, slot: Slot, lesson: Lesson) -> Bool {
-  is_qualified(state, id, lesson)
-    and is_at_hand(state, id, slot.date, lesson)
+spec fn can_cover(state: State, id: Str, slot: Slot, lesson: Lesson, now: Now) -> Bool {
+  role_for(state, id, slot.date, lesson, now) is not none
+    and not (state.absences.row((id, slot.date)) is some(absence) and is_out(absence, lesson.bell))
     and can_reach(state, id, slot, lesson)
     and can_reach_classes(state, id, slot.date, lesson)
 }
@@ -103,20 +110,42 @@ fn refusal_for(clash: stints.Clash) -> Refusal {
   }
 }
 
-// Returns why someone can't cover the lesson, whoever has it now.
-pub fn refusal(state: State, id: Str, slot: Slot, lesson: Lesson) -> Refusal? {
-  claim (result is none) == can_cover(state, id, slot, lesson)
+// Returns why that role and those credentials won't do for the lesson.
+fn misfit(state: State, id: Str, person: Person, date: Date, lesson: Lesson) -> Refusal? {
+  claim (result is none) == is_qualified(state, id, person, date, lesson)
 
-  person = state.person(id)
   match kind_of(person) else return :not_eligible {
     :substitute => if lesson.needs is some(needed) and not person.credentials.has(needed) {
       return :unqualified
     }
-    :colleague => if calendar.timetable_on(state, id, slot.date)?.school != lesson.school {
+    :colleague => if calendar.timetable_on(state, id, date)?.school != lesson.school {
       return :not_eligible
     }
   }
 
+  none
+}
+
+// Returns the details by which someone is judged and paid for a lesson.
+fn judged_as(state: State, id: Str, date: Date, lesson: Lesson, now: Now) -> Person {
+  claim role_for(state, id, date, lesson, now)
+    == if is_qualified(state, id, result, date, lesson) { some(result.role) } else { none }
+
+  if now.has_reached(date, lesson.bell.starts)
+      and state.former(id, date, lesson.bell.starts) is some(former)
+      and misfit(state, id, former, date, lesson) is none {
+    return former
+  }
+
+  state.person(id)
+}
+
+// Returns why someone can't cover the lesson, whoever has it now.
+pub fn refusal(state: State, id: Str, slot: Slot, lesson: Lesson, now: Now) -> Refusal? {
+  claim (result is none) == can_cover(state, id, slot, lesson, now)
+
+  person = judged_as(state, id, slot.date, lesson, now)
+  if misfit(state, id, person, slot.date, lesson) is some(reason) { return reason }
   if state.absences.get((id, slot.date)) is some(absence) and absence.includes(lesson.bell) {
     return :away
   }
@@ -136,24 +165,24 @@ pub fn refusal(state: State, id: Str, slot: Slot, lesson: Lesson) -> Refusal? {
 }
 
 // Whether whoever has the lesson, if anyone does, can cover it.
-pub fn is_sound(state: State, slot: Slot, lesson: Lesson) -> Bool {
+pub fn is_sound(state: State, slot: Slot, lesson: Lesson, now: Now) -> Bool {
   claim if lesson.cover is some(given) {
     role: Role = if given.kind is :substitute { :substitute } else { :teacher }
     result
-      == (can_cover(state, given.person, slot, lesson)
-        and state.people.row(given.person)?.role == role)
+      == (can_cover(state, given.person, slot, lesson, now)
+        and role_for(state, given.person, slot.date, lesson, now) == role)
   } else {
     result
   }
 
   cover = lesson.cover else return true
-  kind_of(state.person(cover.person)) == cover.kind
-    and refusal(state, cover.person, slot, lesson) is none
+  kind_of(judged_as(state, cover.person, slot.date, lesson, now)) == cover.kind
+    and refusal(state, cover.person, slot, lesson, now) is none
 }
 
 pub fn taken() -> error.Error { error.conflict("somebody has that already", code: "taken") }
 
-pub fn book(edit state: State, id: Str, slot: Slot) {
+pub fn book(edit state: State, id: Str, slot: Slot, now: Now) {
   // It never takes a lesson from someone else, or touches another.
   claim if succeeds {
     (old state).lessons.row(slot) is some(was) and was.cover is none and holds(state, id, slot)
@@ -161,27 +190,28 @@ pub fn book(edit state: State, id: Str, slot: Slot) {
 
   claim state.lessons.differs_only_at((old state).lessons, slot)
   claim if succeeds {
-    state.lessons.row(slot) is some(booked) and can_cover(state, id, slot, booked)
+    state.lessons.row(slot) is some(booked) and can_cover(state, id, slot, booked, now)
   }
 
   // The lesson isn't altered to make it fit, and the person's role decides how it's paid.
-  claim if succeeds {
-    kind: CoverKind = if state.people.row(id)?.role == :teacher { :colleague } else { :substitute }
-    (old state).lessons.row(slot) is some(was)
-      and state.lessons.row(slot) == Lesson { ..was, cover: Cover { person: id, kind } }
+  claim if succeeds and (old state).lessons.row(slot) is some(was) {
+    is_teacher = role_for(old state, id, slot.date, was, now) == :teacher
+    kind: CoverKind = if is_teacher { :colleague } else { :substitute }
+    state.lessons.row(slot) == Lesson { ..was, cover: Cover { person: id, kind } }
   }
 
   // A booking that fits is accepted.
   claim if (old state).lessons.row(slot) is some(open)
       and open.cover is none
-      and can_cover(old state, id, slot, open) {
+      and can_cover(old state, id, slot, open, now) {
     succeeds
   }
 
   lesson = error.found(state.lessons.get(slot))
   if lesson.cover is not none { fail taken() }
-  if refusal(state, id, slot, lesson) is some(reason) { fail reason.error() }
-  kind = kind_of(state.person(id)) else panic("someone who wasn't refused is eligible")
+  if refusal(state, id, slot, lesson, now) is some(reason) { fail reason.error() }
+  kind = kind_of(judged_as(state, id, slot.date, lesson, now))
+    else panic("someone who wasn't refused is eligible")
   state.lessons.put(slot, Lesson { ..lesson, cover: Cover { person: id, kind } })
 }
 
@@ -215,12 +245,12 @@ pub fn people_at(state: State, school: Str, now: Now) -> Set<Text> {
 pub fn release_unsound(edit state: State, people: Set<Text>, now: Now) {
   for id in people {
     in_doubt =
-      upcoming(state, id, now).filter(((slot, lesson)) => not is_sound(state, slot, lesson))
+      upcoming(state, id, now).filter(((slot, lesson)) => not is_sound(state, slot, lesson, now))
     for (slot, _) in in_doubt { release(edit state, slot) }
 
     // Some may only have clashed with a lesson that has to go.
     for (slot, lesson) in in_doubt.sorted_by(((_, each)) => each.bell.starts.minute) {
-      if is_sound(state, slot, lesson) { state.lessons.put(slot, lesson) }
+      if is_sound(state, slot, lesson, now) { state.lessons.put(slot, lesson) }
     }
   }
 }

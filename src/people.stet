@@ -11,7 +11,7 @@ import server/verbs { Verbs }
 import ./access
 import ./cover
 import ./replies { Cursor }
-import ./state { database, UnusedCode, Credentials, Label, Name, Person, Role, State }
+import ./state { database, UnusedCode, Credentials, Former, Label, Name, Person, Role, State }
 
 pub fn add_routes(edit router: http.Router<Text>) {
   router.read("GET /me", show_me)
@@ -78,6 +78,7 @@ fn invite(caller: SignedIn<Text>, request: Request, invitation: Invitation) -> R
     person = checked_person(state, Details { name, role, school, credentials })
     (id, response) = issue_code(edit state, edit tx, login)
     if state.people.has(id) { fail error.conflict("that login is taken", code: "taken") }
+    keep_history(edit state, id, tx.now)
     state.people.insert(id, person)
     response
   })
@@ -116,7 +117,16 @@ fn cancel_codes(edit state: State, edit tx: Tx, maker: Str) {
   }
 }
 
+// Call this before someone is added or changed, since they can still be recorded for earlier
+// periods.
+fn keep_history(edit state: State, id: Str, moment: Moment) {
+  until = state.clock(moment) else return
+  earlier = state.histories.get(id) else []
+  state.histories.put(id, earlier + [Former { until, person: state.people.get(id) }])
+}
+
 fn save(edit state: State, edit tx: Tx, id: Str, person: Person) {
+  if state.person(id) != person { keep_history(edit state, id, tx.now) }
   state.people.put(id, person)
   if not person.is_in_office() { cancel_codes(edit state, edit tx, id) }
   if state.clock(tx.now) is some(now) { cover.release_unsound(edit state, Set.of([Text(id)]), now) }

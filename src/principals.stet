@@ -71,11 +71,12 @@ fn record_cover(
     slot = Slot { date, teacher, period }
     lesson = lesson_to_correct(state, caller, slot)
     _ = error.check_field("person", state.people.get(new.person), "isn't a known person")
-    if stages.stage(state, lesson.school, date, state.now(tx.now)) is not :split {
+    now = state.now(tx.now)
+    if stages.stage(state, lesson.school, date, now) is not :split {
       fail error.conflict("substitutes are still being offered the day", code: "too_early")
     }
 
-    if lesson.cover?.person != new.person { cover.book(edit state, new.person, slot) }
+    if lesson.cover?.person != new.person { cover.book(edit state, new.person, slot, now) }
     http.json_of(200, replies.lessons(state, state.lessons.get_all([slot])))
   })
 }

@@ -1,7 +1,7 @@
 import server/scenarios
 import ./scenes {
-  at, claim_job, four_periods, timetable, hire, hire_substitute, hire_teacher, open_district, out,
-  record, strike_off, uncovered, with_server,
+  User, Week, monday, tuesday, plan_week, run_pay, at, claim_job, four_periods, timetable, hire,
+  hire_substitute, hire_teacher, open_district, out, record, strike_off, uncovered, with_server,
 }
 
 with scenarios
@@ -120,5 +120,79 @@ test "a teacher who stood in and later went home can still be recorded" {
     at("2027-03-02", "09:00")
     expect record(office, tom, 1, tia) == "tom 1"
     expect record(office, tom, 3, tia) == "away"
+  })
+}
+
+// ## Stand-ins as they were
+
+type Standing = teacher | suited | unsuited | clerk | left
+
+fn set_standing(office: User, person: User, standing: Standing) {
+  path = "/people/{person.id}"
+  details = match standing {
+    :teacher => `"teacher"`
+    :suited => `"substitute","credentials":["math"]`
+    :unsuited => `"substitute"`
+    :clerk => `"payroll"`
+    :left => {
+      _ = office.api.delete(path)
+      return
+    }
+  }
+
+  _ = office.api.put(path, "\{\"name\":\"cal\",\"role\":{details}}")
+}
+
+// Cal changes before the period, as it begins and after it. Leaving is for good.
+test "a stand-in is judged and paid as they were when the period began, or else as they are" (
+  standings: [Standing; 3],
+) {
+  with_server(() => {
+    Week { office, clerk, tom, .. } = plan_week()
+    cal = hire_teacher(office, "cal", "north", [])
+    out(tom, monday)
+    for step, time in ["07:59", "08:00", "15:00"] {
+      at(monday, time)
+      set_standing(office, cal, standings[step])
+    }
+
+    present = if standings.has(:left) { Standing.left } else { standings[2] }
+    counted = if standings[0] is :teacher | :suited { standings[0] } else { present }
+    outcome = record(office, tom, 1, cal, monday)
+    at(tuesday, "09:00")
+    expect (counted, outcome, run_pay(clerk, monday)) is (:teacher, "tom 1", "cal 3000")
+      | (:suited, "tom 1", "cal 2000")
+      | (:unsuited, "unqualified", "")
+      | (:clerk | :left, "not_eligible", "")
+  })
+}
+
+test "someone who had no account then, or taught at another school, is judged as they are now" {
+  with_server(() => {
+    Week { office, tom, .. } = plan_week()
+    ted = hire_teacher(office, "ted", "south", [])
+    out(tom, monday)
+    at(tuesday, "09:00")
+    (sid, sal) = (hire_substitute(office, "sid"), hire_substitute(office, "sal"))
+    set_standing(office, sal, :left)
+    expect record(office, tom, 1, sal, monday) == "not_eligible"
+    expect record(office, tom, 1, sid, monday) == "tom 1"
+
+    expect record(office, tom, 5, ted, monday) == "not_eligible"
+    set_standing(office, ted, :suited)
+    expect record(office, tom, 5, ted, monday) == "tom 5"
+  })
+}
+
+test "a lost credential doesn't count for a period that's still to come, even if the clocks go back" {
+  with_server(() => {
+    Week { office, tom, sue, .. } = plan_week()
+    out(tom, monday)
+    at(monday, "13:30")
+    set_standing(office, sue, :unsuited)
+    expect office.api.put("/district", `{"time_zone":"America/Chicago"}`).status() == 200
+    expect claim_job(sue, [tom], monday) == "unqualified"
+    expect record(office, tom, 5, sue, monday) == "unqualified"
+    expect record(office, tom, 1, sue, monday) == "tom 1"
   })
 }

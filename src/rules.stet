@@ -27,8 +27,10 @@ pub fn check(before: State, after: State, edit tx: Tx) {
 
   tx.guard_rule("an unused code's maker is in the office", have_makers)
 
+  // There are no lessons or timetables until the district has a clock.
+  now = after.clock(tx.now) else return
   is_sound = lessons.all_changes(before.lessons, (slot, _, new) => {
-    cover.is_sound(after, slot, new else return true)
+    cover.is_sound(after, slot, new else return true, now)
   })
 
   tx.guard_rule("a lesson is only given to someone who can cover it", is_sound)
@@ -39,7 +41,6 @@ pub fn check(before: State, after: State, edit tx: Tx) {
 
   tx.guard_rule("nobody has lessons that they can't get between", is_possible)
 
-  now = after.clock(tx.now) else return
   tx.guard_rule("a teacher's past classes stay as they were", keeps_past(before, after, now))
 
   stay_listed = after.absences.all_changes(before.absences, ((teacher, date), was, left) => {
@@ -50,7 +51,7 @@ pub fn check(before: State, after: State, edit tx: Tx) {
 
   affected = affected_people(before, after, now)
   stays_sound = affected.all(id => {
-    cover.upcoming(after, id, now).all(((slot, lesson)) => cover.is_sound(after, slot, lesson))
+    cover.upcoming(after, id, now).all(((slot, lesson)) => cover.is_sound(after, slot, lesson, now))
   })
 
   tx.guard_rule("nobody keeps a lesson that they can no longer cover", stays_sound)

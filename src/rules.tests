@@ -42,7 +42,8 @@ test "nobody keeps a lesson that clashes with classes of their own that are back
 test "the second check on a lesson agrees with the first" {
   lesson = sues(each("north", "south", "east"), each(420, 421, 539, 540, 541, 569, 629, 630))
   (state, extra) = (district(), slot(4, "tia"))
-  expect is_possible_day(state, extra, lesson) == cover.is_sound(state, extra, lesson)
+  now = state.now(march(3).start_of_day())
+  expect is_possible_day(state, extra, lesson) == cover.is_sound(state, extra, lesson, now)
   expect is_possible_day(state, slot(4), sues("north", 480))
 }
 

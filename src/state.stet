@@ -40,6 +40,9 @@ pub data Person {
 
 pub fn Person.is_in_office(self) -> Bool { @role is :office and not @has_left }
 
+// What someone was until the office changed it. It's none for the time before they had an account.
+pub data Former { until: Now, person: Person? }
+
 // The accounts library keeps the code itself.
 pub data UnusedCode { maker: Text }
 pub data CodeIndexes { maker: store.Index<Text> }
@@ -199,7 +202,8 @@ pub type State {
   pub old_bells: store.Table<(Label, Date), Bells> = store.Table(),  // by school and last day
   pub travel: TravelTimes = store.Table(),
   pub closures: store.Table<Date, Closure> = store.Table(),
-  pub people: store.Table<Text, Person> = store.Table(),  // by the id of their account
+  pub people: store.Table<Text, Person> = store.Table(),           // by the id of their account
+  pub histories: store.Table<Text, List<Former>> = store.Table(),  // by person, oldest first
 
   // by the person whose password it sets
   pub codes: store.Table<Text, UnusedCode, store.InMemory, CodeIndexes> = store.Table(),
@@ -261,6 +265,13 @@ pub fn State.person(self, id: Str) -> Person {
   @people.get(id) else panic("every account has a person, who is never deleted")
 }
 
+// Returns what someone was at that time, if they have changed since and it's known. A change in
+// that very minute comes after it.
+pub fn State.former(self, id: Str, date: Date, at: Time) -> Person? {
+  history = try @histories.get(id)
+  history.first_where(former => former.until.has_reached(date, at))?.person
+}
+
 pub fn State.school(self, id: Label) -> School {
   @schools.get(id) else panic("schools are never deleted")
 }
@@ -282,6 +293,7 @@ pub State is saved_state.Stored {
       travel: _,
       closures: _,
       people: _,
+      histories: _,
       codes: _,
       timetables: _,
       days_so_far: _,
