@@ -1,7 +1,7 @@
 // Who may do what. Handlers ask here, and don't test the caller's role themselves.
 import error
 import server/http { SignedIn }
-import ./state { Label, Person, Role, State }
+import ./state { Correction, Label, Person, Role, State }
 
 // Who is asking. It's looked up inside each read or change, so a new role applies at once.
 pub check Viewer { pub readonly id: Text, person: Person }
@@ -13,15 +13,16 @@ pub type Action =
   | cover_periods
   | decline
   | correct_cover
+  | read_trail
   | run_pay
 
 table may(role: Role, action: Action) -> Bool {
-  :office     | :manage or :list_people or :correct_cover => true
-  :payroll    | :list_people or :run_pay                  => true
-  :principal  | :list_people or :correct_cover            => true
-  :teacher    | :cover_periods or :decline                => true
-  :substitute | :claim_jobs or :decline                   => true
-  _           | _                                         => false
+  :office     | :manage or :list_people or :correct_cover or :read_trail => true
+  :payroll    | :list_people or :read_trail or :run_pay => true
+  :principal  | :list_people or :correct_cover or :read_trail => true
+  :teacher    | :cover_periods or :decline              => true
+  :substitute | :claim_jobs or :decline                 => true
+  _           | _                                       => false
 }
 
 pub fn viewer(state: State, caller: SignedIn<Text>) -> Viewer {
@@ -39,6 +40,10 @@ pub fn permit(state: State, caller: SignedIn<Text>, action: Action) {
 fn Viewer.runs(self, school: Label?) -> Bool {
   @person.role is :office
     or (@person.role is :principal and school is not none and @person.school == school)
+}
+
+pub fn Viewer.sees(self, correction: Correction) -> Bool {
+  @person.role is :payroll or correction.schools.any(school => @runs(school))
 }
 
 pub fn permit_at_school(state: State, caller: SignedIn<Text>, school: Label?) {

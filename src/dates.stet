@@ -4,7 +4,8 @@ import time { Date }
 import server/http
 import ./wall { Now }
 
-// The most days that one request covers, and the furthest ahead that an absence is reported.
+// The most days that one request covers, the furthest ahead that an absence is reported, and the
+// furthest back that a day is corrected.
 const max_days = 366
 
 // Without a date, it's today.
@@ -23,6 +24,11 @@ pub fn weekdays(from: Date, through: Date?) -> List<Date> {
 pub fn check_upcoming(date: Date, now: Now) {
   error.check(date >= now.date, "that day is over")
   error.check(time.days_between(now.date, date) <= max_days, "that's more than a year away")
+}
+
+pub fn check_correctable(date: Date, now: Now) {
+  error.check(date <= now.date, "that day hasn't come yet")
+  error.check(time.days_between(date, now.date) <= max_days, "that's more than a year ago")
 }
 
 pub fn upcoming_weekdays(from: Date, through: Date?, now: Now) -> List<Date> {

@@ -14,6 +14,7 @@ import ./schools
 import ./timetables
 import ./absences
 import ./principals
+import ./corrections
 import ./substitutes
 import ./colleagues
 import ./closures
@@ -28,6 +29,7 @@ fn add_routes(edit router: http.Router<Text>) {
   timetables.add_routes(edit router)
   absences.add_routes(edit router)
   principals.add_routes(edit router)
+  corrections.add_routes(edit router)
   substitutes.add_routes(edit router)
   colleagues.add_routes(edit router)
   closures.add_routes(edit router)

@@ -102,6 +102,8 @@ fn set_up_people(name: Str) -> Customer {
       (substitute.api, "/people/*"),
       (substitute.api, "/schools/:id/*"),
       (substitute.api, "/lessons/*"),
+      (substitute.api, "/corrections"),
+      (free.api, "/corrections"),
       (free.api, "/people/*"),
       (free.api, "/schools/:id/*"),
       (free.api, "/jobs"),

@@ -118,3 +118,26 @@ test "a finished run gains no statement, and a paid day keeps what decided its a
     expect rule.contains("in a pay run")
   }
 }
+
+const removal = Correction {
+  kind: :removed,
+  date: march(1),
+  teacher: "tom",
+  periods: [1],
+  person: "sue",
+  schools: ["north"],
+  by: "pat",
+  at: Moment.epoch(),
+  note: "No show",
+}
+
+test "a correction stays on the trail as it was made" {
+  var before = district()
+  before.corrections.put("1", removal)
+  for rule in [
+    broken_at(before, 0h, state => state.corrections.remove("1")),
+    broken_at(before, 0h, state => state.corrections.put("1", Correction { ..removal, by: "sue" })),
+  ] {
+    expect rule.contains("correction is never changed")
+  }
+}

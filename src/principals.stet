@@ -3,14 +3,16 @@ import error
 import json { Json }
 import time { Date }
 import server/http { Request, Response, SignedIn }
+import server/saved_state { Tx }
 import server/verbs { Verbs }
 import ./access
 import ./calendar
+import ./corrections
 import ./cover
 import ./dates { Day }
 import ./replies { Lessons }
 import ./stages
-import ./state { database, Label, Lesson, Period, Slot, State }
+import ./state { database, Correction, CorrectionKind, Label, Lesson, Note, Period, Slot, State }
 
 pub fn add_routes(edit router: http.Router<Text>) {
   router.read("GET /schools/:id/lessons", list_all)
@@ -44,19 +46,50 @@ fn list_uncovered(caller: SignedIn<Text>, request: Request, id: Label, day: Day)
   list(caller, request, id, day, only_uncovered: true)
 }
 
-fn lesson_to_correct(state: State, caller: SignedIn<Text>, slot: Slot) -> Lesson {
+fn lesson_to_correct(
+  state: State,
+  caller: SignedIn<Text>,
+  slot: Slot,
+  note: Note?,
+  moment: Moment,
+) -> Lesson {
   access.permit(state, caller, :correct_cover)
+  if note is not none { dates.check_correctable(slot.date, state.now(moment)) }
 
   // Another school's principal is refused either way, or they could tell who is out.
   school = state.lessons.get(slot)?.school
     else calendar.timetable_on(state, slot.teacher, slot.date)?.school
   access.permit_at_school(state, caller, school)
   lesson = error.found(state.lessons.get(slot))
+  if note is not none { corrections.check_not_running(state, slot.date) }
   state.check_not_closed(slot.date)
   lesson
 }
 
-data NewCover is Json { person: Text }
+// Puts a change of cover on the trail, if it has a note.
+fn note_change(
+  edit state: State,
+  edit tx: Tx,
+  kind: CorrectionKind,
+  slot: Slot,
+  school: Label,
+  person: Str,
+  note: Note?,
+) {
+  state.corrections.insert(tx.new_id(), Correction {
+    kind,
+    date: slot.date,
+    teacher: slot.teacher,
+    periods: [slot.period],
+    person,
+    schools: [school],
+    by: tx.user_id,
+    at: tx.now,
+    note: note else return,
+  })
+}
+
+data NewCover is Json { person: Text, note: Note? }
 
 // For someone who stepped in without going through the board, so that they're paid.
 fn record_cover(
@@ -69,17 +102,24 @@ fn record_cover(
 ) -> Response {
   database.write(request, caller, (state, tx) => {
     slot = Slot { date, teacher, period }
-    lesson = lesson_to_correct(state, caller, slot)
+    lesson = lesson_to_correct(state, caller, slot, new.note, tx.now)
     _ = error.check_field("person", state.people.get(new.person), "isn't a known person")
     now = state.now(tx.now)
     if stages.stage(state, lesson.school, date, now) is not :split {
       fail error.conflict("substitutes are still being offered the day", code: "too_early")
     }
 
-    if lesson.cover?.person != new.person { cover.book(edit state, new.person, slot, now) }
+    if lesson.cover?.person != new.person {
+      note_change(edit state, edit tx, :recorded, slot, lesson.school, new.person, new.note)
+      cover.book(edit state, new.person, slot, now)
+    }
+
     http.json_of(200, replies.lessons(state, state.lessons.get_all([slot])))
   })
 }
+
+data Removal { note: Note? }
+Removal is http.Query { null_is_none = false }
 
 // For someone who didn't come, so that they aren't paid.
 fn remove_cover(
@@ -88,11 +128,16 @@ fn remove_cover(
   date: Date,
   teacher: Str,
   period: Period,
+  removal: Removal,
 ) -> Response {
-  database.write(request, caller, (state, _) => {
+  database.write(request, caller, (state, tx) => {
     slot = Slot { date, teacher, period }
-    _ = lesson_to_correct(state, caller, slot)
-    cover.release(edit state, slot)
+    lesson = lesson_to_correct(state, caller, slot, removal.note, tx.now)
+    if lesson.cover is some(given) {
+      note_change(edit state, edit tx, :removed, slot, lesson.school, given.person, removal.note)
+      cover.release(edit state, slot)
+    }
+
     http.json_of(200, replies.lessons(state, state.lessons.get_all([slot])))
   })
 }

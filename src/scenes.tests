@@ -110,6 +110,10 @@ pub fn hire_substitute(office: User, login: Str) -> User {
   hire(office, login, `"role":"substitute","credentials":["math"]`)
 }
 
+pub fn hire_principal(office: User, school: Str = "north") -> User {
+  hire(office, "{school}-principal", "\"role\":\"principal\",\"school\":\"{school}\"")
+}
+
 pub fn set_travel(office: User, minutes: Int) {
   body = json.object().put("minutes", minutes).finish()
   expect office.api.put("/schools/north/travel/south", body).status() == 200
@@ -166,6 +170,31 @@ pub fn record(
 
 pub fn strike_off(principal: User, teacher: User, period: Int, date: Str = "2027-03-01") -> Text {
   outcome(principal.api.delete("/lessons/{date}/{teacher.id}/{period}/cover"))
+}
+
+// These two are `record` and `strike_off` with a note.
+pub fn correct(principal: User, teacher: User, period: Int, person: User, date: Str) -> Text {
+  body = json.object().put("person", person.id).put("note", "Stood in").finish()
+  outcome(principal.api.put("/lessons/{date}/{teacher.id}/{period}/cover", body))
+}
+
+pub fn undo(principal: User, teacher: User, period: Int, date: Str) -> Text {
+  outcome(principal.api.delete("/lessons/{date}/{teacher.id}/{period}/cover?note=No+show"))
+}
+
+// Describes each correction with its day of the month, as in "recorded 8 tom [1] sue".
+pub fn trail(reader: User, from: Str, through: Str? = none) -> Text {
+  reply = reader.api.get("/corrections?from={from}&through={through else from}")
+  if reply.status() != 200 { return reply.text_at("error") }
+  var entries = List<Text>()
+  for entry in json.parse(reply.body).at("corrections").items() {
+    day = Text(entry.at("date").text().last_bytes(2).trim_prefix("0"))
+    what = "{entry.at("teacher").at("name").text()} {entry.at("periods").decode<List<Int>>()}"
+    person = entry.at("person").at("name").opt_text() else ""
+    entries.push("{entry.at("kind").text()} {day} {what} {person}".trim())
+  }
+
+  entries.join(", ")
 }
 
 // A colleague gets 3000. Returns the status.

@@ -172,6 +172,22 @@ pub LessonIndexes is store.Indexes<Slot, Lesson> {
   }
 }
 
+pub type Note = Text where 1 <= it.char_count() <= 200, "must be 1 to 200 characters"
+pub type CorrectionKind = late_absence | recorded | removed
+
+// One entry on the trail.
+pub data Correction {
+  kind: CorrectionKind,
+  date: Date,
+  teacher: Text,
+  periods: List<Period>,
+  person: Text?,         // whoever was recorded or removed
+  schools: List<Label>,  // There's only one, unless the teacher changed school that day.
+  by: Text,
+  at: Moment,
+  note: Note,
+}
+
 pub data Run { started_at: Moment, next_batch: Moment? }
 pub data RunIndexes { next_batch: store.Due }
 
@@ -218,6 +234,7 @@ pub type State {
   pub absences: store.Table<(Text, Date), Absence, store.InMemory, AbsenceIndexes> = store.Table(),
 
   pub lessons: store.Table<Slot, Lesson, store.InMemory, LessonIndexes> = store.Table(),
+  pub corrections: store.Table<Text, Correction> = store.Table(),  // by an id, in the order made
 
   pub rates: store.Table<Date, Rates> = store.Table(),  // by first day
   pub runs: store.Table<Date, Run, store.InMemory, RunIndexes> = store.Table(),  // by last day
@@ -299,6 +316,7 @@ pub State is saved_state.Stored {
       days_so_far: _,
       absences: _,
       lessons: _,
+      corrections,
       rates: _,
       runs: _,
       paid_to: _,
@@ -308,11 +326,15 @@ pub State is saved_state.Stored {
       assignments: _,
     } = after
 
-    // These two are also proved of every route and job, which takes stating them here.
+    // These three are also proved of every route and job, which takes stating them here.
     is_final = wages.all_old_rows(before.wages, _ => false)
       and back_pay.all_old_rows(before.back_pay, _ => false)
     kept_is_final = tx.keeps_rule("a payment is never changed or removed", is_final)
     proved require kept_is_final
+
+    stay_on_trail = corrections.all_old_rows(before.corrections, _ => false)
+    kept_stay_on_trail = tx.keeps_rule("a correction is never changed or removed", stay_on_trail)
+    proved require kept_stay_on_trail
 
     // pay_rules.stet guards this one.
     if not tx.skips_proof {

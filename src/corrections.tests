@@ -1,0 +1,107 @@
+import server/scenarios
+import ./scenes {
+  User, Week, at, claim_job, correct, friday, hire, hire_principal, monday, out, plan_week, record,
+  strike_off, trail, tuesday, uncovered, undo, wednesday, with_server,
+}
+
+with scenarios
+
+test "each change of cover that has a note is on the trail, in the order made" {
+  with_server(() => {
+    Week { office, tom, tia, sue, sam, .. } = plan_week()
+    pat = hire_principal(office)
+    out(tom, monday, wednesday)
+    _ = claim_job(sue, [tom], monday, wednesday)
+    at(wednesday, "09:00")
+    expect undo(pat, tom, 5, wednesday) == "tom 5" and undo(pat, tom, 1, monday) == "tom 1"
+    expect correct(office, tom, 1, tia, monday) == "tom 1"
+
+    // These have no note, change nothing or are refused.
+    expect strike_off(pat, tom, 1, tuesday) == "tom 1"
+    expect record(pat, tom, 1, sam, tuesday) == "tom 1"
+    expect undo(pat, tom, 5, wednesday) == "tom 5" and correct(pat, tom, 1, tia, monday) == "tom 1"
+    expect correct(pat, tom, 1, sam, monday) == "taken"
+
+    expect trail(pat, monday, friday)
+      == "removed 10 tom [5] sue, removed 8 tom [1] sue, recorded 8 tom [1] tia"
+    expect trail(pat, tuesday) == "" and trail(pat, wednesday) == "removed 10 tom [5] sue"
+    entry = pat.api.get("/corrections?from={monday}")
+    expect entry.text_at("corrections.0.by.id") == pat.id
+      and entry.text_at("corrections.1.by.id") == office.id
+    expect entry.text_at("corrections.0.at").starts_with("2027-03-10T14:00")
+    expect entry.text_at("corrections.0.note") == "No show" and not entry.contains("cents")
+  })
+}
+
+test "the office and the pay office see the whole trail, a principal their school's, and others none" {
+  with_server(() => {
+    Week { office, clerk, tom, sue, .. } = plan_week()
+    out(tom, monday)
+    at(tuesday, "09:00")
+    _ = correct(office, tom, 1, sue, monday)
+    for reader in [office, clerk, hire_principal(office)] {
+      expect trail(reader, monday) == "recorded 8 tom [1] sue"
+    }
+
+    expect trail(hire_principal(office, "south"), monday) == ""
+    expect trail(tom, monday) == "not_allowed" and trail(sue, monday) == "not_allowed"
+    expect trail(office, tuesday, monday) == "bad_request"
+  })
+}
+
+test "a long trail comes in pages" {
+  with_server(() => {
+    Week { office, tom, sue, .. } = plan_week()
+    out(tom, monday, tuesday)
+    at(wednesday, "09:00")
+    for _ in 0..101 {
+      for date in [monday, tuesday] {
+        _ = correct(office, tom, 1, sue, date)
+        _ = undo(office, tom, 1, date)
+      }
+    }
+
+    first = office.api.get("/corrections?from={monday}")
+    last = office.api.get("/corrections?from={monday}&cursor={first.text_at("next")}")
+    expect first.int_at("corrections.size") == 200 and last.int_at("corrections.size") == 2
+    expect last.text_at("corrections.0.kind") == "recorded" and not last.body.contains("next")
+  })
+}
+
+test "a correction is for a day from 366 days ago through today" {
+  with_server(() => {
+    Week { office, tom, sue, .. } = plan_week()
+    out(tom, monday, wednesday)
+    _ = claim_job(sue, [tom], wednesday)
+    at(tuesday, "23:59")
+    expect undo(office, tom, 1, wednesday) == "bad_request"
+    expect correct(office, tom, 1, sue, wednesday) == "bad_request"
+    expect correct(office, tom, 1, sue, tuesday) == "tom 1"
+
+    at("2028-03-09", "23:59")
+    pat = hire_principal(scenes.log_in("office"))
+    expect undo(pat, tom, 1, tuesday) == "tom 1"
+    for date in [monday, "2020-01-06"] {
+      expect correct(pat, tom, 1, sue, date) == "bad_request"
+      expect undo(pat, tom, 1, date) == "bad_request"
+    }
+
+    // Without a note, an unpaid day has no such limit.
+    expect record(pat, tom, 1, sue, monday) == "tom 1"
+  })
+}
+
+test "a note is 1 to 200 characters" {
+  with_server(() => {
+    Week { office, tom, sue, .. } = plan_week()
+    out(tom, monday)
+    at(tuesday, "09:00")
+    path = "/lessons/{monday}/{tom.id}/1/cover"
+    for (size, status) in [(0, 400), (1, 200), (200, 200), (201, 400)] {
+      note = "é".repeat(size)
+      body = "\{\"person\":\"{sue.id}\",\"note\":\"{note}\"}"
+      expect office.api.put(path, body).status() == status
+      expect office.api.delete("{path}?note={note.percent_encode()}").status() == status
+    }
+  })
+}
