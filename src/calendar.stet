@@ -3,7 +3,7 @@
 // A proof can't follow a walk that's narrowed by a date, so the lookups here test each key instead.
 // A teacher or a school only adds a few of those a year.
 import time { Date }
-import ./state { Bell, Bells, Class, DaySoFar, Label, State, Timetable }
+import ./state { Bell, Bells, Class, DaySoFar, Label, Sitting, State, Timetable }
 import ./stints { Stint }
 import ./wall { Now }
 
@@ -195,8 +195,67 @@ pub fn own_classes(state: State, teacher: Str, date: Date) -> List<Stint> {
   }
 
   planned = meetings(state, teacher, date).map(meeting => meeting.stint())
-  DaySoFar { until, classes } = state.days_so_far.get((teacher, date)) else return planned
+  DaySoFar { until, classes, .. } = state.days_so_far.get((teacher, date)) else return planned
   classes + planned.filter(own => own.bell.ends.minute > until.minute and not classes.has(own))
+}
+
+// Returns every period of a teacher's day as it really runs, whether or not they have a class in
+// it. One that was under way or over when the day changed may be there as it was and as it became.
+pub fn sittings(state: State, teacher: Str, date: Date) -> List<Sitting> {
+  school = timetable_on(state, teacher, date)?.school else return []
+  classes = day_of(state, teacher, date)?.classes else []
+  planned = sittings_of(school, bells_on(state, school, date), classes)
+  so_far = state.days_so_far.get((teacher, date)) else return planned
+
+  var found = so_far.sittings else recalled(state, teacher, date, school, so_far)
+  for sitting in planned {
+    if sitting.bell.ends.minute > so_far.until.minute {
+      _ = found.push_unique(sitting)
+    } else if not found.any(earlier => earlier.period == sitting.period) {
+      found.push(Sitting { ..sitting, class: none })
+    }
+  }
+
+  found
+}
+
+// Each period gets the first of the classes that's in it.
+fn sittings_of(school: Label, bells: Bells, classes: [Class]) -> List<Sitting> {
+  List.filled_by(bells.size, at => {
+    class = classes.first_where(each => each.period == at + 1)
+    Sitting { school, period: at + 1, bell: bells[at], class }
+  })
+}
+
+// Works out the periods that had begun from the times of their classes, for a day that an earlier
+// release saved. Such a day most likely began with the bells and the timetable of the day before.
+fn recalled(
+  state: State,
+  teacher: Str,
+  date: Date,
+  last_school: Label,
+  so_far: DaySoFar,
+) -> List<Sitting> {
+  days = [date.plus_days(-1) else panic("it's after the year 0"), date]
+  school = so_far.classes.first()?.school else last_school
+  rung = days.map(day => bells_on(state, school, day))
+  bells = rung.first_where(each => so_far.classes.all(own => each.has(own.bell))) else rung[0]
+  known = days
+    .filter_map(day => timetable_on(state, teacher, day))
+    .filter(timetable => timetable.school == school)
+    .flat_map(timetable => timetable.classes.filter(class => class.weekday == date.weekday()))
+
+  sittings_of(school, bells, known)
+    .filter(sitting => sitting.bell.starts.minute <= so_far.until.minute)
+    .map(sitting => {
+      Sitting { period, bell, class, .. } = sitting
+      if not so_far.classes.has(Stint { school, bell }) {
+        return Sitting { ..sitting, class: none }
+      }
+
+      unknown = Class { weekday: date.weekday(), period, name: "Unknown", room: "Unknown" }
+      Sitting { ..sitting, class: class else unknown }
+    })
 }
 
 // Call this before changing a teacher's timetable, bells or closure for today.
@@ -204,7 +263,10 @@ pub fn keep_day_so_far(edit state: State, teacher: Str, now: Now) {
   classes = own_classes(state, teacher, now.date)
     .filter(own => { now.has_reached(now.date, own.bell.starts) })
 
-  state.days_so_far.put((teacher, now.date), DaySoFar { until: now.time, classes })
+  begun = sittings(state, teacher, now.date)
+    .filter(sitting => now.has_reached(now.date, sitting.bell.starts))
+
+  state.days_so_far.put((teacher, now.date), DaySoFar { until: now.time, classes, sittings: begun })
 }
 
 // Returns those who teach at the school, or at any if it's none, on that date or later.

@@ -99,8 +99,11 @@ pub TimetableIndexes is store.Indexes<(Text, Date), Timetable> {
   fn add_keys(edit self, _key: (Text, Date), timetable: Timetable) { @school.add(timetable.school) }
 }
 
-// The classes of a teacher's own that had begun when their day last changed.
-pub data DaySoFar { until: Time, classes: List<Stint> }
+// One period of a teacher's day, and their class in it if they have one.
+pub data Sitting { school: Label, period: Period, bell: Bell, class: Class? }
+
+// What had begun when a teacher's day last changed. An earlier release kept only `classes`.
+pub data DaySoFar { until: Time, classes: List<Stint>, sittings: List<Sitting>? = none }
 
 pub type Part = whole | morning | afternoon
 
