@@ -1,4 +1,4 @@
-// Reporting that a teacher is out, and that they're back.
+// Reporting that a teacher is out, that they're back, and afterward that they were out.
 import error
 import json { Json }
 import time { Date }
@@ -6,17 +6,19 @@ import server/http { Request, Response, SignedIn }
 import server/verbs { Verbs }
 import ./access
 import ./calendar
+import ./corrections
 import ./cover
 import ./dates { Range }
 import ./lessons
 import ./replies { LessonReply }
-import ./state { database, Absence, Bell, Part, Spell, State }
-import ./wall { midnight, Time }
+import ./state { database, Absence, Bell, Correction, Note, Part, Period, Sitting, Spell, State }
+import ./wall { midnight, Now, Time }
 
 pub fn add_routes(edit router: http.Router<Text>) {
   router.read("GET /teachers/:id/absences", list)
   router.write("POST /teachers/:id/absences", report)
   router.write("DELETE /teachers/:id/absences", cancel)
+  router.write("POST /teachers/:id/late-absences", report_late)
 }
 
 data NewAbsence is Json { from: Date, through: Date?, part: Part = :whole }
@@ -95,15 +97,17 @@ fn added(earlier: Absence?, part: Part, since: Time) -> Absence {
   absence
 }
 
+fn no_timetable() -> error.Error {
+  error.conflict("this person has no timetable then", code: "no_timetable")
+}
+
 fn report(caller: SignedIn<Text>, request: Request, id: Str, new: NewAbsence) -> Response {
   database.write(request, caller, (state, tx) => {
     days = permitted_days(state, caller, id, new.from, new.through)
     now = state.now(tx.now)
     for date in days {
       dates.check_upcoming(date, now)
-      if calendar.timetable_on(state, id, date) is none {
-        fail error.conflict("this person has no timetable then", code: "no_timetable")
-      }
+      if calendar.timetable_on(state, id, date) is none { fail no_timetable() }
 
       since = if date == now.date { now.time } else { midnight }
       state.absences.put((id, date), added(state.absences.get((id, date)), new.part, since))
@@ -135,11 +139,14 @@ fn taken_back(absence: Absence, back: Part, begun: [Bell], until: Time) -> Absen
     }
   }
 
+  // It never removes a late absence.
+  claim every spell in absence.ended { result is some(left) and left.ended.has(spell) }
+
   // They're out for nothing more than before, and are back for whatever begins later.
   claim every bell: Bell {
     is_later = back.includes(bell)
       and until.minute < bell.starts.minute
-      and absence.ended.all(spell => spell.until.minute <= until.minute)
+      and absence.ended.all(spell => spell.until.minute < bell.starts.minute)
     if result?.includes(bell) == true { absence.includes(bell) and not is_later }
   }
 
@@ -156,16 +163,21 @@ fn taken_back(absence: Absence, back: Part, begun: [Bell], until: Time) -> Absen
   if left.part is none and left.ended.is_empty() { none } else { left }
 }
 
+// Returns what's left of the teacher's absence if they take back that part now.
+fn left_after(state: State, teacher: Str, date: Date, back: Part, now: Now) -> Absence? {
+  absence = try state.absences.get((teacher, date))
+  bells = lessons.of_absence(state, date, teacher).map(((_, lesson)) => lesson.bell)
+  taken_back(absence, back, bells.filter(bell => now.has_reached(date, bell.starts)), now.time)
+}
+
 fn cancel(caller: SignedIn<Text>, request: Request, id: Str, back: Return) -> Response {
   database.write(request, caller, (state, tx) => {
     days = permitted_days(state, caller, id, back.from, back.through)
     now = state.now(tx.now)
     for date in days {
       dates.check_upcoming(date, now)
-      absence = state.absences.get((id, date)) else continue
-      bells = lessons.of_absence(state, date, id).map(((_, lesson)) => lesson.bell)
-      begun = bells.filter(bell => now.has_reached(date, bell.starts))
-      match taken_back(absence, back.part, begun, now.time) {
+      if not state.absences.has((id, date)) { continue }
+      match left_after(state, id, date, back.part, now) {
         some(left) => state.absences.put((id, date), left)
         none => state.absences.remove((id, date))
       }
@@ -174,5 +186,105 @@ fn cancel(caller: SignedIn<Text>, request: Request, id: Str, back: Return) -> Re
     }
 
     http.json_of(200, reply(state, id, days))
+  })
+}
+
+// ## Late absences
+
+data LateAbsence is Json { date: Date, periods: List<Period>?, note: Note }
+
+// Returns the periods of the teacher's day that are at the caller's school.
+fn permitted_sittings(state: State, caller: SignedIn<Text>, id: Str, date: Date) -> List<Sitting> {
+  viewer = access.viewer(state, caller)
+  day = calendar.sittings(state, id, date).filter(sitting => viewer.runs(sitting.school))
+  if not day.is_empty() { return day }
+  access.permit_at_school(state, caller, none)
+  _ = error.found(state.people.get(id))
+  fail no_timetable()
+}
+
+// Without `periods`, it's all that have begun.
+fn chosen(day: [Sitting], late: LateAbsence, now: Now) -> List<Sitting> {
+  begun = day.filter(sitting => now.has_reached(late.date, sitting.bell.starts))
+  numbers = begun.map(sitting => sitting.period)
+  periods = late.periods else numbers
+  error.check(not periods.is_empty(), "it needs a period that has begun")
+  error.check(periods.all(period => numbers.has(period)), "the school hasn't begun such a period")
+  begun.filter(sitting => periods.has(sitting.period))
+}
+
+fn was_covering(state: State, teacher: Str, date: Date, sitting: Sitting) -> Bool {
+  cover.held_by(state, teacher, date).any(((slot, lesson)) => {
+    lesson.bell.overlaps(sitting.bell)
+      or (lesson.school == sitting.school and slot.period == sitting.period)
+  })
+}
+
+fn with_missed(earlier: Absence?, missed: Bell) -> Absence {
+  // The teacher is out for that period, and for no other time that they weren't before.
+  claim result.includes(missed)
+  claim every bell: Bell {
+    result.includes(bell)
+      == (earlier?.includes(bell) == true
+        or (bell.half() == missed.half() and bell.overlaps(missed)))
+  }
+
+  var absence = earlier else Absence { part: none }
+  last_minute = Time { minute: missed.ends.minute - 1 }
+  _ = absence.ended.push_unique(Spell {
+    half: missed.half(),
+    since: missed.starts,
+    until: last_minute,
+  })
+
+  absence
+}
+
+// Returns whether it changed anything.
+fn save_late(edit state: State, id: Str, date: Date, missed: [Sitting], now: Now) -> Bool {
+  // Only today's absence can still be taken back.
+  for_good = if date == now.date {
+    left_after(state, id, date, :whole, now)
+  } else {
+    state.absences.get((id, date))
+  }
+
+  was_out = missed.all(sitting => for_good?.includes(sitting.bell) == true)
+  has_new_lessons = lessons.add_missed(edit state, date, id, missed)
+  if was_out and not has_new_lessons { return false }
+  for sitting in missed {
+    state.absences.put((id, date), with_missed(state.absences.get((id, date)), sitting.bell))
+  }
+
+  true
+}
+
+fn report_late(caller: SignedIn<Text>, request: Request, id: Str, late: LateAbsence) -> Response {
+  database.write(request, caller, (state, tx) => {
+    access.permit(state, caller, :correct)
+    (date, now) = (late.date, state.now(tx.now))
+    dates.check_correctable(date, now)
+    error.check(date.weekday() <= 5, "there's no school at weekends")
+    missed = chosen(permitted_sittings(state, caller, id, date), late, now)
+    corrections.check_not_running(state, date)
+    if missed.any(sitting => was_covering(state, id, date, sitting)) {
+      fail error.conflict("the teacher covered one of those periods", code: "covering")
+    }
+
+    if save_late(edit state, id, date, missed, now) {
+      state.corrections.insert(tx.new_id(), Correction {
+        kind: :late_absence,
+        date,
+        teacher: id,
+        periods: Set.of(missed.map(sitting => sitting.period)).keys().sorted(),
+        person: none,
+        schools: Set.of(missed.map(sitting => sitting.school)).keys(),
+        by: tx.user_id,
+        at: tx.now,
+        note: late.note,
+      })
+    }
+
+    http.json_of(201, reply(state, id, [date]))
   })
 }

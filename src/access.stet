@@ -12,14 +12,14 @@ pub type Action =
   | claim_jobs
   | cover_periods
   | decline
-  | correct_cover
+  | correct
   | read_trail
   | run_pay
 
 table may(role: Role, action: Action) -> Bool {
-  :office     | :manage or :list_people or :correct_cover or :read_trail => true
+  :office     | :manage or :list_people or :correct or :read_trail => true
   :payroll    | :list_people or :read_trail or :run_pay => true
-  :principal  | :list_people or :correct_cover or :read_trail => true
+  :principal  | :list_people or :correct or :read_trail => true
   :teacher    | :cover_periods or :decline              => true
   :substitute | :claim_jobs or :decline                 => true
   _           | _                                       => false
@@ -37,7 +37,7 @@ pub fn permit(state: State, caller: SignedIn<Text>, action: Action) {
 }
 
 // The office runs every school, and a principal their own.
-fn Viewer.runs(self, school: Label?) -> Bool {
+pub fn Viewer.runs(self, school: Label?) -> Bool {
   @person.role is :office
     or (@person.role is :principal and school is not none and @person.school == school)
 }

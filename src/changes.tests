@@ -3,7 +3,7 @@ import time { Date }
 import server/saved_state
 import ./pay { Rates }
 import ./payroll
-import ./state { Bell, Cover, District, Lesson, Person, School, Slot, State, Timetable }
+import ./state { Bell, Correction, Cover, District, Lesson, Person, School, Slot, State, Timetable }
 import ./wall { MinuteOfDay, Time }
 
 pub fn march(day: Int) -> Date { Date.of(2027, 3, day) else panic("that's a date") }
@@ -19,6 +19,21 @@ pub fn sues(school: Str, minute: MinuteOfDay) -> Lesson {
 
 pub fn slot(day: Int, teacher: Str = "tom") -> Slot {
   Slot { date: march(day), teacher, period: 1 }
+}
+
+// For Tom's first period.
+pub fn late_entry(day: Int) -> Correction {
+  Correction {
+    kind: :late_absence,
+    date: march(day),
+    teacher: "tom",
+    periods: [1],
+    person: none,
+    schools: ["north"],
+    by: "pat",
+    at: Moment.epoch(),
+    note: "Called late",
+  }
 }
 
 pub const usual_rates = Rates {

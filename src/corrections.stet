@@ -13,9 +13,7 @@ pub fn add_routes(edit router: http.Router<Text>) { router.read("GET /correction
 
 // A run works from the record of its days, so that has to keep still.
 pub fn check_not_running(state: State, date: Date) {
-  if state.runs.all().from(date).values().any(run => not run.is_finished()) {
-    fail payroll.still_running()
-  }
+  if state.is_being_paid(date) { fail payroll.still_running() }
 }
 
 data TrailQuery is http.Query { from: Date, through: Date?, cursor: Text = "" }

@@ -4,7 +4,7 @@ import time { Date }
 import server/http
 import ./calendar
 import ./cover
-import ./state { max_periods, Lesson, Period, Slot, State }
+import ./state { max_periods, Lesson, Period, Sitting, Slot, State }
 import ./wall { Now }
 
 // For the office's routes that can change a year of a whole school's lessons, or the district's.
@@ -75,6 +75,30 @@ pub fn plan(edit state: State, date: Date, teacher: Str, now: Now) {
       cover: kept,
     })
   }
+}
+
+// Gives a teacher an uncovered lesson for each of these periods that has a class and no lesson yet.
+// Returns whether there was any.
+pub fn add_missed(edit state: State, date: Date, teacher: Str, missed: [Sitting]) -> Bool {
+  var has_added = false
+  for sitting in missed {
+    Sitting { school, period, bell, class: taught } = sitting
+    class = taught else continue
+    slot = Slot { date, teacher, period }
+    if state.lessons.has(slot) { continue }
+    state.lessons.insert(slot, Lesson {
+      school,
+      bell,
+      class: class.name,
+      room: class.room,
+      needs: class.needs,
+      cover: none,
+    })
+
+    has_added = true
+  }
+
+  has_added
 }
 
 // Call this when these teachers' timetables or bells change.

@@ -94,6 +94,7 @@ fn set_up_people(name: Str) -> Customer {
   at(tomorrow, "07:30")
   _ = run_pay(clerk, today)
   _ = statement(substitute, today, substitute)
+  _ = scenes.late(principal, free, today, [4])
 
   Customer {
     people: [office.api, clerk.api, principal.api, absent.api, free.api, substitute.api],
@@ -104,6 +105,7 @@ fn set_up_people(name: Str) -> Customer {
       (substitute.api, "/lessons/*"),
       (substitute.api, "/corrections"),
       (free.api, "/corrections"),
+      (absent.api, "/teachers/:id/late-absences"),
       (free.api, "/people/*"),
       (free.api, "/schools/:id/*"),
       (free.api, "/jobs"),
@@ -111,7 +113,7 @@ fn set_up_people(name: Str) -> Customer {
       (free.api, "/pay-runs/* except /pay-runs/:through/statements/:person"),
       (
         principal.api,
-        "POST PUT DELETE /* except /logout /login /activate /teachers/:id/absences /lessons/:date/:teacher/:period/cover",
+        "POST PUT DELETE /* except /logout /login /activate /teachers/:id/absences /teachers/:id/late-absences /lessons/:date/:teacher/:period/cover",
       ),
       (principal.api, "/pay-runs/*"),
       (clerk.api, "POST PUT DELETE /* except /logout /login /activate /rates/* /pay-runs"),

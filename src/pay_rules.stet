@@ -53,10 +53,14 @@ fn check_pay(before: State, after: State, edit tx: Tx) {
   )
 
   // A request can get this far if the machine's clock is set back into a day that has been paid.
-  stay_closed = after.lessons.all_changes(
-    before.lessons,
-    (slot, _, _) => not before.is_closed(slot.date),
-  )
+  made = rules.new_corrections(before, after).filter(each => not before.is_being_paid(each.date))
+  stay_closed = after.lessons.all_changes(before.lessons, (slot, was, new) => {
+    not before.is_closed(slot.date) or made.any(each => each.explains(slot, was, new))
+  })
+    and after.absences.all_changes(before.absences, ((teacher, date), _, _) => {
+      not before.is_closed(date)
+        or made.any(each => (each.kind, each.teacher, each.date) == (:late_absence, teacher, date))
+    })
     and all_rates.all_changes(before.rates, (from, _, _) => not before.is_closed(from))
     and after.closures.all_changes(before.closures, (date, _, _) => not before.is_closed(date))
     and after.days_so_far.all_changes(
@@ -67,7 +71,23 @@ fn check_pay(before: State, after: State, edit tx: Tx) {
       before.timetables,
       ((_, from), _, _) => not before.is_closed(from),
     )
-  tx.guard_rule("a paid day never changes", stay_closed, message: "That day is in a pay run.")
+  tx.guard_rule(
+    "a paid day changes only by a correction on the trail",
+    stay_closed,
+    message: "That day is in a pay run.",
+  )
+}
+
+// Whether this is the very change that the entry tells of.
+fn Correction.explains(self, slot: Slot, was: Lesson?, new: Lesson?) -> Bool {
+  lesson = new else return false
+  @date == slot.date
+    and @teacher == slot.teacher
+    and @periods.has(slot.period)
+    and @schools.has(lesson.school)
+    and @kind is :late_absence
+    and was is none
+    and lesson.cover is none
 }
 
 fn is_due_wage(state: State, slot: Slot, wage: Payment) -> Bool {

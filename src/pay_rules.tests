@@ -1,5 +1,5 @@
 // Like rules.tests, these break each rule on purpose.
-import ./changes { broken_at, broken_by, district, march, slot, usual_rates }
+import ./changes { broken_at, broken_by, district, late_entry, march, slot, usual_rates }
 
 // Pays March 2, which brings back pay for March 1, and then spoils the result.
 fn broken_by_paying(spoil: fn(edit State)) -> Text {
@@ -119,25 +119,36 @@ test "a finished run gains no statement, and a paid day keeps what decided its a
   }
 }
 
-const removal = Correction {
-  kind: :removed,
-  date: march(1),
-  teacher: "tom",
-  periods: [1],
-  person: "sue",
-  schools: ["north"],
-  by: "pat",
-  at: Moment.epoch(),
-  note: "No show",
-}
-
 test "a correction stays on the trail as it was made" {
   var before = district()
-  before.corrections.put("1", removal)
+  before.corrections.put("1", late_entry(1))
   for rule in [
     broken_at(before, 0h, state => state.corrections.remove("1")),
-    broken_at(before, 0h, state => state.corrections.put("1", Correction { ..removal, by: "sue" })),
+    broken_at(before, 0h, state => state.corrections.put("1", Correction {
+      ..late_entry(1),
+      by: "sue",
+    })),
   ] {
     expect rule.contains("correction is never changed")
   }
+}
+
+test "a paid day gains an absence only with its entry on the trail, and not during a run" {
+  var before = district()
+  class = Class { weekday: 1, period: 1, name: "A", room: "2" }
+  before.timetables.put(("tia", march(1)), Timetable { school: "north", classes: [class] })
+  is_finished = each(true, false)
+  if is_finished { payroll.pay_batch(edit before, march(2)) }
+
+  (teacher, adds_lesson) = (each("tia", "tom"), each(true, false))
+  rule = broken_at(before, 0h, state => {
+    state.corrections.put("1", Correction { ..late_entry(1), teacher })
+    if adds_lesson {
+      state.lessons.put(slot(1, "tia"), Lesson { ..changes.sues("north", 480), cover: none })
+    } else {
+      state.absences.put(("tia", march(1)), Absence { part: :whole })
+    }
+  })
+
+  expect if is_finished and teacher == "tia" { rule == "" } else { rule.contains("in a pay run") }
 }

@@ -53,7 +53,7 @@ fn lesson_to_correct(
   note: Note?,
   moment: Moment,
 ) -> Lesson {
-  access.permit(state, caller, :correct_cover)
+  access.permit(state, caller, :correct)
   if note is not none { dates.check_correctable(slot.date, state.now(moment)) }
 
   // Another school's principal is refused either way, or they could tell who is out.

@@ -6,7 +6,7 @@ import server/store
 import ./calendar
 import ./cover
 import ./lessons
-import ./state { Absence, Closure, Label, Lesson, Slot, State }
+import ./state { Absence, Closure, Correction, Label, Lesson, Slot, State }
 import ./wall { Now }
 
 pub fn check(before: State, after: State, edit tx: Tx) {
@@ -48,6 +48,12 @@ pub fn check(before: State, after: State, edit tx: Tx) {
   })
 
   tx.guard_rule("a teacher stays out for a class that they have missed", stay_listed)
+
+  late = new_corrections(before, after).filter(each => each.kind is :late_absence)
+  tx.guard_rule(
+    "a late absence has only classes that the teacher had, and no time that they covered",
+    late.all(each => fits_day(before, after, each.teacher, each.date)),
+  )
 
   affected = affected_people(before, after, now)
   stays_sound = affected.all(id => {
@@ -122,6 +128,20 @@ fn keeps_missed_classes(
     is_missed = was.includes(lesson.bell) and now.has_reached(date, lesson.bell.starts)
     not is_missed or left?.includes(lesson.bell) == true
   })
+}
+
+fn fits_day(before: State, after: State, teacher: Str, date: Date) -> Bool {
+  own = calendar.own_classes(before, teacher, date)
+  (was, is_now) = (before.absences.get((teacher, date)), after.absences.get((teacher, date)))
+  lessons.of_absence(after, date, teacher)
+      .all(((slot, lesson)) => { before.lessons.has(slot) or own.has(lesson.stint()) })
+    and cover.held_by(after, teacher, date).all(((_, lesson)) => {
+      is_now?.includes(lesson.bell) != true or was?.includes(lesson.bell) == true
+    })
+}
+
+pub fn new_corrections(before: State, after: State) -> List<Correction> {
+  changed_keys(before.corrections, after.corrections).filter_map(id => after.corrections.get(id))
 }
 
 // Returns those whose lessons a change may have made impossible, without touching the lessons.

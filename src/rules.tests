@@ -1,7 +1,7 @@
 // These tests break each rule on purpose. The routes never do, so nothing else would notice if a
 // rule were weakened or removed.
 import ./changes { broken_at, broken_by, district, empty_district, hour_from, march, slot, sues }
-import ./state { Absence, Class, UnusedCode, Person, School, Timetable }
+import ./state { Absence, Class, Correction, UnusedCode, Person, School, Timetable }
 
 test "nobody is given, or left with, a lesson that they can't cover" {
   expect broken_by(state => state.lessons.put(slot(4, "tia"), sues("south", 630))) == ""
@@ -107,4 +107,22 @@ test "nobody outside the office is left with a code of their making" {
   before.codes.put("ned", UnusedCode { maker: "olga" })
   changed = each(Person { ..olga, has_left: true }, Person { ..olga, role: :payroll })
   expect broken_at(before, 0h, state => state.people.put("olga", changed)).contains("maker")
+}
+
+test "a late absence adds no class that the teacher didn't have, and no time that they covered" {
+  var before = district()
+  before.lessons.put(slot(3), sues("north", 480))
+  class = Class { weekday: 3, period: 1, name: "A", room: "2" }
+  before.timetables.put(("tia", march(1)), Timetable { school: "north", classes: [class] })
+  (teacher, minute, is_refused) = each(("tia", 480, false), ("tia", 490, true), ("sue", 0, true))
+  rule = broken_at(before, 20h, state => {
+    state.absences.put((teacher, march(3)), Absence { part: :morning })
+    if teacher == "tia" {
+      state.lessons.put(slot(3, teacher), Lesson { ..sues("north", minute), cover: none })
+    }
+
+    state.corrections.put("1", Correction { ..changes.late_entry(3), teacher })
+  })
+
+  expect if is_refused { rule.contains("late absence") } else { rule == "" }
 }

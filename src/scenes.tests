@@ -172,6 +172,15 @@ pub fn strike_off(principal: User, teacher: User, period: Int, date: Str = "2027
   outcome(principal.api.delete("/lessons/{date}/{teacher.id}/{period}/cover"))
 }
 
+// Describes the day in the reply, as in "whole: tom 1, tom 5", or else returns the error's code.
+pub fn late(principal: User, teacher: User, date: Str, missed: List<Int>? = none) -> Text {
+  listed = missed.map(numbers => json.encode(numbers)) else "null"
+  body = "\{\"date\":\"{date}\",\"periods\":{listed},\"note\":\"Called late\"}"
+  reply = principal.api.post("/teachers/{teacher.id}/late-absences", body)
+  if reply.status() != 201 { return reply.text_at("error") }
+  "{reply.text_at("absences.0.part")}: {periods(reply, "absences.0.lessons")}"
+}
+
 // These two are `record` and `strike_off` with a note.
 pub fn correct(principal: User, teacher: User, period: Int, person: User, date: Str) -> Text {
   body = json.object().put("person", person.id).put("note", "Stood in").finish()
@@ -197,12 +206,19 @@ pub fn trail(reader: User, from: Str, through: Str? = none) -> Text {
   entries.join(", ")
 }
 
-// A colleague gets 3000. Returns the status.
-pub fn set_rates(clerk: User, from: Str, short: Int, long: Int, threshold: Int = 3) -> Int {
+// Returns the status.
+pub fn set_rates(
+  clerk: User,
+  from: Str,
+  short: Int,
+  long: Int,
+  threshold: Int = 3,
+  colleague: Int = 3000,
+) -> Int {
   body = json.object()
     .put("substitute_cents", short)
     .put("long_assignment_cents", long)
-    .put("colleague_cents", 3000)
+    .put("colleague_cents", colleague)
     .put("long_assignment_days", threshold)
   clerk.api.put("/rates/{from}", body.finish()).status()
 }
@@ -251,7 +267,7 @@ pub const thursday = "2027-03-11"
 pub const friday = "2027-03-12"
 
 // It's still the week before when this returns.
-pub fn plan_week() -> Week {
+pub fn plan_week(colleague_cents: Int = 3000) -> Week {
   office = open_district()
   bells = ["08", "09", "10", "11", "13"].map(hour => {
     json.object().put("starts", "{hour}:00").put("ends", "{hour}:50").finish()
@@ -260,7 +276,7 @@ pub fn plan_week() -> Week {
   north = "\{\"name\":\"North\",\"periods\":[{bells.join(",")}]}"
   expect office.api.put("/schools/north", north).status() == 200
   clerk = hire(office, "clerk", `"role":"payroll"`)
-  expect set_rates(clerk, "2027-01-01", 2000, 2600, threshold: 4) == 200
+  expect set_rates(clerk, "2027-01-01", 2000, 2600, threshold: 4, colleague: colleague_cents) == 200
   Week {
     office,
     clerk,

@@ -112,9 +112,14 @@ pub fn Bell.half(self) -> Part {
   if @starts.minute < 12 * 60 { :morning } else { :afternoon }
 }
 
+pub fn Bell.overlaps(self, other: Bell) -> Bool {
+  @starts.minute < other.ends.minute and other.starts.minute < @ends.minute
+}
+
 pub fn Part.includes(self, bell: Bell) -> Bool { self is :whole or self == bell.half() }
 
-// A time out of school that ended after a class in its half of the day had been missed.
+// A time out of school that can't be taken back. Either it ended after a class in its half of the
+// day had been missed, or it's a period of a late absence.
 pub data Spell { half: Part, since: Time, until: Time }
 
 pub data Absence {
@@ -274,6 +279,11 @@ pub fn State.now(self, moment: Moment) -> Now { @clock(moment) else fail not_set
 
 // Whether a pay run covers that day.
 pub fn State.is_closed(self, date: Date) -> Bool { @runs.all().from(date).count() > 0 }
+
+// Whether a pay run that hasn't finished covers that day, or may be settling it.
+pub fn State.is_being_paid(self, date: Date) -> Bool {
+  @runs.all().from(date).values().any(run => not run.is_finished())
+}
 
 pub fn State.check_not_closed(self, date: Date) {
   if @is_closed(date) {
