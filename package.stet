@@ -8,3 +8,4 @@ limits src/main.stet
   may edit ($DATA or data) including $MORE_DATA
   nobody may use saved_state.Tx.skip_proof
   only src/payroll may use src/state.State.record_payment, src/state.State.was_paid_as_long
+  only src/state, src/payroll may use src/state.State.paid_for

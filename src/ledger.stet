@@ -5,11 +5,17 @@ part of state
 // ## Paying
 
 pub spec fn keeps_payments(before: State, after: State) -> Bool {
-  every slot: Slot {
-    (before.wages.row(slot) is none or after.wages.row(slot) == before.wages.row(slot))
-      and (before.back_pay.row(slot) is none
-        or after.back_pay.row(slot) == before.back_pay.row(slot))
+  keeps_wages = every slot: Slot {
+    before.wages.row(slot) is none or after.wages.row(slot) == before.wages.row(slot)
   }
+
+  keeps_wages
+    and keeps_amendments(before.back_pay, after.back_pay)
+    and keeps_amendments(before.adjustments, after.adjustments)
+}
+
+spec fn keeps_amendments(before: Amendments, after: Amendments) -> Bool {
+  every key: (Slot, Int) { before.row(key) is none or after.row(key) == before.row(key) }
 }
 
 // Each statement's totals have gone up by just as much as its lines have.
@@ -20,6 +26,8 @@ pub spec fn keeps_totals(before: State, after: State) -> Bool {
         == some((now?.wages_cents else 0) - (was?.wages_cents else 0))
       and after.back_pay.sum_change(before.back_pay, payment => cents_on(key, payment))
         == some((now?.back_pay_cents else 0) - (was?.back_pay_cents else 0))
+      and after.adjustments.sum_change(before.adjustments, payment => cents_on(key, payment))
+        == some((now?.adjustment_cents else 0) - (was?.adjustment_cents else 0))
   }
 }
 
@@ -34,15 +42,29 @@ pub fn State.record_payment(edit self, run: Date, teacher: Str, person: Str, lin
   slot = Slot { date: line.date, teacher, period: line.period }
   payment = Payment { run, person, reason: line.reason, cents: line.cents }
   var statement = @statements.get((run, person)) else Statement {}
-  if line.reason is :back_pay {
-    @back_pay.insert(slot, payment)
-    statement.back_pay_cents += line.cents
-  } else {
-    @wages.insert(slot, payment)
-    statement.wages_cents += line.cents
+  match line.reason {
+    :substitute | :long_assignment | :colleague => {
+      @wages.insert(slot, payment)
+      statement.wages_cents += line.cents
+    }
+    :back_pay => {
+      @back_pay.insert((slot, @back_pay.count_under(slot)), payment)
+      statement.back_pay_cents += line.cents
+    }
+    :adjustment => {
+      @adjustments.insert((slot, @adjustments.count_under(slot)), payment)
+      statement.adjustment_cents += line.cents
+    }
   }
 
   @statements.put((run, person), statement)
+}
+
+// Returns all that someone has had for a lesson. package.stet keeps this for the pay runs.
+pub fn State.paid_for(self, slot: Slot, person: Str) -> Int {
+  var payments = @back_pay.all().under(slot).values() + @adjustments.all().under(slot).values()
+  if @wages.get(slot) is some(wage) { payments.push(wage) }
+  payments.sum(payment => if payment.person == person { Int(payment.cents) } else { 0 })
 }
 
 // package.stet keeps this for the pay runs.
@@ -60,6 +82,10 @@ spec fn State.is_issued(self, run: Date) -> Bool {
   @runs.row(run) is some(row) and row.next_batch is none
 }
 
+spec fn is_among(amendments: Amendments, slot: Slot, payment: Payment) -> Bool {
+  any count: Int { amendments.row((slot, count)) == payment }
+}
+
 spec fn is_listed(
   lines: [(Slot, Payment)],
   run: Date,
@@ -69,6 +95,17 @@ spec fn is_listed(
 ) -> Bool {
   payment = row else return true
   payment.run != run or payment.person != payee or lines.has((slot, payment))
+}
+
+fn amendments_on(amendments: Amendments, run: Date, payee: Str) -> List<(Slot, Payment)> {
+  claim every (slot, line) in result {
+    line.run == run and line.person == payee and is_among(amendments, slot, line)
+  }
+
+  claim every key: (Slot, Int) { is_listed(result, run, payee, key.0, amendments.row(key)) }
+
+  rows = amendments.all_with_key(it => it.statement, (run, payee)).to_list()
+  rows.map(((key, payment)) => (key.0, payment))
 }
 
 // Nobody is shown part of a statement.
@@ -100,22 +137,31 @@ pub fn State.statement(
 
   // Each line is a payment as it was saved.
   claim if succeeds {
-    every (slot, line) in result.1 { @wages.row(slot) == line or @back_pay.row(slot) == line }
+    every (slot, line) in result.1 {
+      @wages.row(slot) == line
+        or is_among(@back_pay, slot, line)
+        or is_among(@adjustments, slot, line)
+    }
   }
 
   // No line is left out.
   claim if succeeds {
-    every slot: Slot {
-      is_listed(result.1, run, payee, slot, @wages.row(slot))
-        and is_listed(result.1, run, payee, slot, @back_pay.row(slot))
+    every slot: Slot { is_listed(result.1, run, payee, slot, @wages.row(slot)) }
+  }
+
+  claim if succeeds {
+    every key: (Slot, Int) {
+      is_listed(result.1, run, payee, key.0, @back_pay.row(key))
+        and is_listed(result.1, run, payee, key.0, @adjustments.row(key))
     }
   }
 
   access.permit_statement(self, caller, payee)
   @check_finished(run)
   statement = error.found(@statements.get((run, payee)))
-  lines = @wages.all_with_key(it => it.statement, (run, payee)).to_list()
-    + @back_pay.all_with_key(it => it.statement, (run, payee)).to_list()
+  lines = amendments_on(@adjustments, run, payee)
+    + @wages.all_with_key(it => it.statement, (run, payee)).to_list()
+    + amendments_on(@back_pay, run, payee)
   (statement, lines)
 }
 

@@ -4,6 +4,7 @@ import time { Date }
 import ./state { Period }
 
 pub type Cents = Int where 0 <= it <= 100_000_000
+pub type SignedCents = Int where -100_000_000 <= it <= 100_000_000
 pub type Threshold = Int where 1 <= it <= 366
 
 // The district's rules. Each amount is for one period.
@@ -21,9 +22,9 @@ pub Rates is Json
 // One day of an assignment, with the rates that were in force on it.
 pub data WorkDay { date: Date, periods: List<Period>, rates: Rates }
 
-pub type Reason = substitute | long_assignment | colleague | back_pay
+pub type Reason = substitute | long_assignment | colleague | back_pay | adjustment
 
-pub data Line { date: Date, period: Period, reason: Reason, cents: Cents }
+pub data Line { date: Date, period: Period, reason: Reason, cents: SignedCents }
 
 // An assignment is long once any of its days has reached that day's threshold.
 spec fn is_long(days: [WorkDay]) -> Bool {
@@ -45,14 +46,13 @@ spec fn earned(days: [WorkDay]) -> Int {
 
 // Whether the line is for one of the day's periods, and its amount is the one that its reason has.
 spec fn is_line_of(line: Line, day: WorkDay) -> Bool {
-  line.date == day.date
-    and day.periods.has(line.period)
-    and line.cents == match line.reason {
-      :substitute => day.rates.substitute_cents
-      :long_assignment => day.rates.long_assignment_cents
-      :colleague => day.rates.colleague_cents
-      :back_pay => day.rates.long_assignment_cents - day.rates.substitute_cents
-    }
+  line.date == day.date and day.periods.has(line.period) and match line.reason {
+    :substitute => line.cents == day.rates.substitute_cents
+    :long_assignment => line.cents == day.rates.long_assignment_cents
+    :colleague => line.cents == day.rates.colleague_cents
+    :back_pay => line.cents == day.rates.long_assignment_cents - day.rates.substitute_cents
+    :adjustment => false
+  }
 }
 
 pub fn has_reached_threshold(days: [WorkDay]) -> Bool {

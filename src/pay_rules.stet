@@ -4,7 +4,7 @@
 part of state
 
 fn check_pay(before: State, after: State, edit tx: Tx) {
-  State { rates: all_rates, runs, wages, back_pay, statements, .. } = after
+  State { rates: all_rates, runs, wages, back_pay, adjustments, statements, .. } = after
 
   wages_are_due = wages.all_changes(
     before.wages,
@@ -14,7 +14,7 @@ fn check_pay(before: State, after: State, edit tx: Tx) {
 
   back_pay_is_due = back_pay.all_changes(
     before.back_pay,
-    (slot, _, new) => is_due_back_pay(after, slot, new else return true),
+    ((slot, _), _, new) => is_due_back_pay(after, slot, new else return true),
   )
   tx.guard_rule("back pay brings a period to exactly its day's long rate", back_pay_is_due)
 
@@ -36,6 +36,14 @@ fn check_pay(before: State, after: State, edit tx: Tx) {
       before.statements,
       statement => statement.back_pay_cents,
     )
+    and adjustments.totals_match(
+      before.adjustments,
+      payment => (payment.run, payment.person),
+      payment => payment.cents,
+      statements,
+      before.statements,
+      statement => statement.adjustment_cents,
+    )
   tx.guard_rule("a statement's totals are the sums of its lines", add_up)
 
   stay_issued = runs.all_changes(
@@ -43,8 +51,9 @@ fn check_pay(before: State, after: State, edit tx: Tx) {
     (_, was, new) => new is not none and was?.is_finished() != true,
   )
     and statements.all_changes(before.statements, ((run, _), _, _) => before.is_running(run))
-    and only_in_open_runs(before, before.wages, wages)
+    and wages.all_new_values(before.wages, payment => payment.run, run => before.is_running(run))
     and only_in_open_runs(before, before.back_pay, back_pay)
+    and only_in_open_runs(before, before.adjustments, adjustments)
   tx.guard_rule("a finished run never changes", stay_issued)
 
   tx.guard_rule(
@@ -102,11 +111,10 @@ fn is_due_wage(state: State, slot: Slot, wage: Payment) -> Bool {
 }
 
 fn is_due_back_pay(state: State, slot: Slot, extra: Payment) -> Bool {
-  wage = state.wages.get(slot) else return false
-  wage.person == extra.person
-    and wage.reason is :substitute
-    and extra.reason is :back_pay
-    and rates.on(state, slot.date)?.long_assignment_cents == wage.cents + extra.cents
+  in_force = rates.on(state, slot.date) else return false
+  extra.reason is :back_pay
+    and extra.cents == in_force.long_assignment_cents - in_force.substitute_cents
+    and state.paid_for(slot, extra.person) == in_force.long_assignment_cents
 }
 
 // Whether each new wage of a substitute is at the rate for its place in their assignment, and the
@@ -118,19 +126,20 @@ fn follows_threshold(before: State, after: State) -> Bool {
     if wage.reason is not :colleague { days.add((slot.date, slot.teacher, wage)) }
   }
 
-  var due = Set<(Slot, Date?)>()
+  var due = Set<(Slot, Date, Text)>()
   for (date, teacher, wage) in days {
     (earlier, was_long) = short_days_before(after, teacher, wage.person, date)
     dates = earlier.reversed().map(slots => slots[0].date) + [date]
     is_long = was_long or reaches_threshold(after, dates)
     if is_long != (wage.reason is :long_assignment) { return false }
     if is_long {
-      due.extend(earlier.flat_map(slots => slots.map(slot => (slot, some(wage.run)))))
+      due.extend(earlier.flat_map(slots => slots.map(slot => (slot, wage.run, wage.person))))
     }
   }
 
-  paid = rules.changed_keys(before.back_pay, after.back_pay)
-  due == Set.of(paid.map(slot => (slot, after.back_pay.get(slot)?.run)))
+  paid = after.back_pay.get_all(rules.changed_keys(before.back_pay, after.back_pay))
+  due.size == paid.size
+    and due == Set.of(paid.map(((key, extra)) => (key.0, extra.run, extra.person)))
 }
 
 fn reaches_threshold(state: State, dates: [Date]) -> Bool {
@@ -177,7 +186,7 @@ fn skips_nothing(before: State, after: State) -> Bool {
   })
 }
 
-fn only_in_open_runs(before: State, were: Payments, payments: Payments) -> Bool {
+fn only_in_open_runs(before: State, were: Amendments, payments: Amendments) -> Bool {
   payments.all_new_values(were, payment => payment.run, run => before.is_running(run))
 }
 

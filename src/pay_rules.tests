@@ -21,9 +21,9 @@ test "a run can only pay what's due, and all of it" {
   }
 
   extra = Payment { ..wage, reason: :back_pay, cents: 5 }
-  expect broken_by_paying(state => state.back_pay.put(slot(1), Payment { ..extra, cents: 6 }))
+  expect broken_by_paying(state => state.back_pay.put((slot(1), 0), Payment { ..extra, cents: 6 }))
     .contains("long rate")
-  expect broken_by_paying(state => state.back_pay.put(slot(2), extra)).contains("long rate")
+  expect broken_by_paying(state => state.back_pay.put((slot(2), 0), extra)).contains("long rate")
   expect broken_by_paying(state => state.wages.remove(slot(2))).contains("skips")
   expect broken_by_paying(state => state.statements.put((march(2), "sue"), Statement {}))
     .contains("sums")
@@ -32,11 +32,11 @@ test "a run can only pay what's due, and all of it" {
 }
 
 // Saves a payment to Sue in the run through March 2, and adds it to her statement.
-fn pay_sue(edit state: State, day: Int, reason: Reason, cents: Cents) {
+fn pay_sue(edit state: State, day: Int, reason: Reason, cents: SignedCents) {
   payment = Payment { run: march(2), person: "sue", reason, cents }
   var statement = state.statements.get((march(2), "sue")) else Statement {}
   if reason is :back_pay {
-    state.back_pay.put(slot(day), payment)
+    state.back_pay.put((slot(day), 0), payment)
     statement.back_pay_cents += cents
   } else {
     state.wages.put(slot(day), payment)
@@ -89,7 +89,7 @@ test "what has been paid never changes" {
   expect broken_by(state => state.rates.put(march(2), usual_rates)).contains("in a pay run")
   expect broken_by(state => state.rates.put(march(3), usual_rates)) == ""
   expect broken_by(state => {
-    state.back_pay.put(slot(1), Payment {
+    state.back_pay.put((slot(1), 0), Payment {
       run: march(1),
       person: "sue",
       reason: :back_pay,

@@ -123,7 +123,8 @@ fn run_through(edit state: State, last: Date, batch: Int) {
 }
 
 fn paid_for(state: State, slot: Slot) -> Int {
-  (state.wages.get(slot)?.cents else 0) + (state.back_pay.get(slot)?.cents else 0)
+  later = state.back_pay.all().under(slot).values() + state.adjustments.all().under(slot).values()
+  (state.wages.get(slot)?.cents else 0) + later.sum(payment => Int(payment.cents))
 }
 
 // `teachers` has each one's days, of which those through `last` have been paid.
@@ -142,7 +143,8 @@ fn expect_paid(state: State, first: NewRates, teachers: [(Text, List<Day>)], las
 
   for person, cents in owed {
     own = state.statements.all().to_list().filter(((key, _)) => key.1 == person)
-    expect own.sum(((_, each)) => each.wages_cents + each.back_pay_cents) == cents
+    expect own.sum(((_, each)) => each.wages_cents + each.back_pay_cents + each.adjustment_cents)
+      == cents
   }
 }
 

@@ -11,7 +11,7 @@ import server/store
 import ./access
 import ./cover
 import ./lessons
-import ./pay { Cents, Line, Rates, Reason, WorkDay }
+import ./pay { Line, Rates, Reason, SignedCents, WorkDay }
 import ./payroll
 import ./rates
 import ./rules
@@ -206,7 +206,7 @@ pub RunIndexes is store.Indexes<Date, Run> {
 }
 
 // One line of a statement.
-pub data Payment { run: Date, person: Text, reason: Reason, cents: Cents }
+pub data Payment { run: Date, person: Text, reason: Reason, cents: SignedCents }
 pub data PaymentIndexes { statement: store.Index<(Date, Text)> }
 
 pub PaymentIndexes is store.Indexes<Slot, Payment> {
@@ -215,10 +215,22 @@ pub PaymentIndexes is store.Indexes<Slot, Payment> {
   }
 }
 
-// The key is the lesson's, so there's no room for a second payment.
-pub type Payments = store.Table<Slot, Payment, store.InMemory, PaymentIndexes>
+// The key is the lesson's, so there's no room for a second wage.
+pub type Wages = store.Table<Slot, Payment, store.InMemory, PaymentIndexes>
 
-pub data Statement { wages_cents: Int = 0, back_pay_cents: Int = 0 }
+pub data AmendmentIndexes { statement: store.Index<(Date, Text)> }
+
+pub AmendmentIndexes is store.Indexes<(Slot, Int), Payment> {
+  fn add_keys(edit self, _key: (Slot, Int), payment: Payment) {
+    @statement.add((payment.run, payment.person))
+  }
+}
+
+// Payments for a lesson of an earlier day, by the lesson and how many came before them. Corrections
+// can bring any number.
+pub type Amendments = store.Table<(Slot, Int), Payment, store.InMemory, AmendmentIndexes>
+
+pub data Statement { wages_cents: Int = 0, back_pay_cents: Int = 0, adjustment_cents: Int = 0 }
 
 pub type State {
   pub district: District? = none,
@@ -248,16 +260,20 @@ pub type State {
   pub runs: store.Table<Date, Run, store.InMemory, RunIndexes> = store.Table(),  // by last day
   pub paid_to: Slot? = none,  // The runs have dealt with every lesson up to here.
 
-  // Only this module can reach these three, and ledger.stet says who may read them.
-  wages: Payments = store.Table(),
-  back_pay: Payments = store.Table(),
+  // Only this module can reach these four, and ledger.stet says who may read them.
+  wages: Wages = store.Table(),
+  back_pay: Amendments = store.Table(),
+  adjustments: Amendments = store.Table(),
   statements: store.Table<(Date, Text), Statement> = store.Table(),  // by run and person
 
   // The days that have been paid of the latest assignment, by teacher and substitute.
   pub assignments: store.Table<(Text, Text), List<WorkDay>> = store.Table(),
 }
 
-pub State is store.Tables
+pub State is store.Tables { back_pay as store.key_version(2, by: first_for) }
+
+// A lesson used to have room for one back pay.
+fn first_for(slot: Slot) -> (Slot, Int)? { (slot, 0) }
 
 pub fn State.new() -> State { State {} }
 
@@ -335,6 +351,7 @@ pub State is saved_state.Stored {
       paid_to: _,
       wages,
       back_pay,
+      adjustments,
       statements: _,
       assignments: _,
     } = after
@@ -342,6 +359,7 @@ pub State is saved_state.Stored {
     // These three are also proved of every route and job, which takes stating them here.
     is_final = wages.all_old_rows(before.wages, _ => false)
       and back_pay.all_old_rows(before.back_pay, _ => false)
+      and adjustments.all_old_rows(before.adjustments, _ => false)
     kept_is_final = tx.keeps_rule("a payment is never changed or removed", is_final)
     proved require kept_is_final
 

@@ -52,15 +52,23 @@ data Totals is Json {
   person: Named,
   wages_cents: Int,
   back_pay_cents: Int,
+  adjustment_cents: Int,
   total_cents: Int,
 }
 
 data TotalsReply is Json { statements: List<Totals>, next: Text? }
 
 fn totals(state: State, through: Date, person: Str, statement: Statement) -> Totals {
-  Statement { wages_cents, back_pay_cents } = statement
-  total_cents = wages_cents + back_pay_cents
-  Totals { through, person: replies.named(state, person), wages_cents, back_pay_cents, total_cents }
+  Statement { wages_cents, back_pay_cents, adjustment_cents } = statement
+  total_cents = wages_cents + back_pay_cents + adjustment_cents
+  Totals {
+    through,
+    person: replies.named(state, person),
+    wages_cents,
+    back_pay_cents,
+    adjustment_cents,
+    total_cents,
+  }
 }
 
 fn list_totals(

@@ -57,6 +57,7 @@ test "the third day in a row brings back pay for days on an earlier statement" {
         + "4/1 back_pay 500, 4/2 back_pay 500, 5/1 back_pay 700, 5/2 back_pay 700"
     expect statement(sue, "2027-03-05", sue) == issued
     expect sue.api.get("/me/statements").int_at("statements.1.back_pay_cents") == 2400
+    expect sue.api.get("/me/statements").int_at("statements.1.adjustment_cents") == 0
   })
 }
 
