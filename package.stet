@@ -7,5 +7,7 @@ limits src/main.stet
   // `including` lets an operator link a subfolder to another disk, which they name in MORE_DATA.
   may edit ($DATA or data) including $MORE_DATA
   nobody may use saved_state.Tx.skip_proof
-  only src/payroll may use src/state.State.record_payment, src/state.State.was_paid_as_long
-  only src/state, src/payroll may use src/state.State.paid_for
+  only src/payroll, src/settlement may use src/state.State.record_payment
+  only src/settlement may use src/state.State.record_standing
+  only src/state, src/settlement may use src/state.State.paid_for
+  only src/state, src/payroll may use src/state.State.was_paid_as_long

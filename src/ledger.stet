@@ -3,6 +3,7 @@
 part of state
 
 // ## Paying
+// package.stet keeps these functions for the pay runs.
 
 pub spec fn keeps_payments(before: State, after: State) -> Bool {
   keeps_wages = every slot: Slot {
@@ -60,18 +61,32 @@ pub fn State.record_payment(edit self, run: Date, teacher: Str, person: Str, lin
   @statements.put((run, person), statement)
 }
 
-// Returns all that someone has had for a lesson. package.stet keeps this for the pay runs.
+// Returns all that someone has had for a lesson.
 pub fn State.paid_for(self, slot: Slot, person: Str) -> Int {
   var payments = @back_pay.all().under(slot).values() + @adjustments.all().under(slot).values()
   if @wages.get(slot) is some(wage) { payments.push(wage) }
   payments.sum(payment => if payment.person == person { Int(payment.cents) } else { 0 })
 }
 
-// package.stet keeps this for the pay runs.
-pub fn State.was_paid_as_long(self, teacher: Str, day: WorkDay) -> Bool {
-  day.periods.any(
-    period => @wages.get(Slot { date: day.date, teacher, period })?.reason == :long_assignment
-  )
+// Call this on settling an assignment, since its wages may no longer say whether it's long.
+pub fn State.record_standing(
+  edit self,
+  teacher: Str,
+  substitute: Str,
+  days: [WorkDay],
+  is_long: Bool,
+) {
+  for day in days {
+    @settled_as_long.put((teacher, substitute, day.date), is_long)
+  }
+}
+
+// Whether the substitute's day was paid or settled at the long rate. Back pay doesn't count.
+pub fn State.was_paid_as_long(self, teacher: Str, substitute: Str, date: Date) -> Bool {
+  if @settled_as_long.get((teacher, substitute, date)) is some(is_long) { return is_long }
+  first = Slot { date, teacher, period: 1 }
+  wages = @wages.all().from(first).through(Slot { ..first, period: max_periods }).values()
+  wages.any(wage => wage.person == substitute and wage.reason is :long_assignment)
 }
 
 // ## Reading

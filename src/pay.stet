@@ -107,6 +107,30 @@ pub fn for_assignment(days: [WorkDay]) -> List<Line> {
   if has_reached_threshold(earlier) { wages } else { back_pay(earlier) + wages }
 }
 
+// Returns what each period of an assignment has earned in all, however it has been paid.
+pub fn for_whole_assignment(days: [WorkDay]) -> List<Line> {
+  claim result.sum(line => line.cents) == earned(days)
+  claim every line in result {
+    line.reason == (if is_long(days) { Reason.long_assignment } else { Reason.substitute })
+      and any day in days { is_line_of(line, day) }
+  }
+
+  is_reached = has_reached_threshold(days)
+  var lines = List<Line>()
+  for at, day in days {
+    invariant lines.sum(line => line.cents)
+      == if is_reached { at_long_rate(days[..at]) } else { at_short_rate(days[..at]) }
+
+    lines += if is_reached {
+      lines_for(day, :long_assignment, day.rates.long_assignment_cents)
+    } else {
+      lines_for(day, :substitute, day.rates.substitute_cents)
+    }
+  }
+
+  lines
+}
+
 pub fn for_colleague(day: WorkDay) -> List<Line> {
   claim result.sum(line => line.cents) == day.periods.size * day.rates.colleague_cents
   claim result.map(line => line.period) == day.periods

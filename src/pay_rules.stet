@@ -94,9 +94,13 @@ fn Correction.explains(self, slot: Slot, was: Lesson?, new: Lesson?) -> Bool {
     and @teacher == slot.teacher
     and @periods.has(slot.period)
     and @schools.has(lesson.school)
-    and @kind is :late_absence
-    and was is none
-    and lesson.cover is none
+    and match @kind {
+      :late_absence => was is none and lesson.cover is none
+      :recorded => was == (Lesson { ..lesson, cover: none }) and lesson.cover?.person == @person
+      :removed => was is some(earlier)
+        and earlier.cover?.person == @person
+        and lesson == (Lesson { ..earlier, cover: none })
+    }
 }
 
 fn is_due_wage(state: State, slot: Slot, wage: Payment) -> Bool {
@@ -168,8 +172,8 @@ fn short_days_before(
       if slot.teacher == teacher and lesson.cover?.kind == :substitute { slot } else { none }
     })
 
-    first = slots.first() else return (days, false)
-    if state.wages.get(first)?.reason == :long_assignment { return (days, true) }
+    if slots.is_empty() { return (days, false) }
+    if state.was_paid_as_long(teacher, substitute, day) { return (days, true) }
     days.push(slots)
   }
 }

@@ -1,10 +1,12 @@
-// A pay run closes every day up to its date, and then pays their lessons in order. It does that a
-// batch at a time, and saves its place with each batch, so a crash neither skips nor repeats one.
+// A pay run closes every day up to its date, settles the corrections to days that were paid, and
+// then pays its own days' lessons in order. It does that a batch at a time, and saves its place
+// with each batch, so a crash neither skips nor repeats one.
 import error
 import time { Date }
 import ./lessons
 import ./pay { Line, WorkDay }
 import ./rates
+import ./settlement
 import ./state { keeps_payments, keeps_totals, max_periods, Cover, Period, Run, Slot, State }
 
 // A batch ends once it has done this much work. Each absence and each payment counts, and so does
@@ -42,13 +44,19 @@ pub fn pay_batch(edit state: State, run: Date, size: Int = batch_size) {
   claim keeps_payments(old state, state)
   claim keeps_totals(old state, state)
 
-  var work = 0
-  while work < size and next_slot(state, run) is some(slot) {
-    work += 1 + pay_absence(edit state, run, slot.date, slot.teacher)
-    state.paid_to = Slot { ..slot, period: max_periods }
+  // Settling one person's cover for a teacher may take a year of lessons, so it's a batch by
+  // itself.
+  if settlement.next(state) is some((teacher, person)) {
+    settlement.settle(edit state, run, teacher, person)
+  } else {
+    var work = 0
+    while work < size and next_slot(state, run) is some(slot) {
+      work += 1 + pay_absence(edit state, run, slot.date, slot.teacher)
+      state.paid_to = Slot { ..slot, period: max_periods }
+    }
   }
 
-  is_finished = next_slot(state, run) is none
+  is_finished = settlement.next(state) is none and next_slot(state, run) is none
   _ = state.runs.update(run, row => {
     row.next_batch = if is_finished { none } else { row.next_batch.map(due => due + 1ms) }
   })
@@ -85,11 +93,12 @@ fn pay_absence(edit state: State, run: Date, date: Date, teacher: Str) -> Int {
   count
 }
 
-fn work_day(state: State, date: Date, periods: List<Period>) -> WorkDay {
+pub fn work_day(state: State, date: Date, periods: List<Period>) -> WorkDay {
   WorkDay {
     date,
     periods,
-    rates: rates.on(state, date) else panic("a run starts only if it has rates"),
+    rates: rates.on(state, date)
+      else panic("a run starts, and a paid day is covered, only with rates"),
   }
 }
 
@@ -119,7 +128,8 @@ fn rejoin_assignment(
   if restored == 0 { return (0, []) }
   state.assignments.put((teacher, substitute), days)
   if not pay.has_reached_threshold(days) { return (restored, []) }
-  settled = (days.find_last_where(day => state.was_paid_as_long(teacher, day)) else -1) + 1
+  settled =
+    (days.find_last_where(day => state.was_paid_as_long(teacher, substitute, day.date)) else -1) + 1
   (restored, pay.back_pay(days[settled..]))
 }
 

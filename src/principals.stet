@@ -10,7 +10,9 @@ import ./calendar
 import ./corrections
 import ./cover
 import ./dates { Day }
+import ./rates
 import ./replies { Lessons }
+import ./settlement
 import ./stages
 import ./state { database, Correction, CorrectionKind, Label, Lesson, Note, Period, Slot, State }
 
@@ -61,12 +63,17 @@ fn lesson_to_correct(
     else calendar.timetable_on(state, slot.teacher, slot.date)?.school
   access.permit_at_school(state, caller, school)
   lesson = error.found(state.lessons.get(slot))
-  if note is not none { corrections.check_not_running(state, slot.date) }
-  state.check_not_closed(slot.date)
+  if note is none {
+    state.check_not_closed(slot.date)
+  } else {
+    corrections.check_not_running(state, slot.date)
+  }
+
   lesson
 }
 
-// Puts a change of cover on the trail, if it has a note.
+// Call this before a change of cover. If that has a note, it goes on the trail, and is settled if
+// its day has been paid.
 fn note_change(
   edit state: State,
   edit tx: Tx,
@@ -76,6 +83,8 @@ fn note_change(
   person: Str,
   note: Note?,
 ) {
+  text = note else return
+  settlement.keep_share(edit state, slot, person)
   state.corrections.insert(tx.new_id(), Correction {
     kind,
     date: slot.date,
@@ -85,7 +94,7 @@ fn note_change(
     schools: [school],
     by: tx.user_id,
     at: tx.now,
-    note: note else return,
+    note: text,
   })
 }
 
@@ -107,6 +116,10 @@ fn record_cover(
     now = state.now(tx.now)
     if stages.stage(state, lesson.school, date, now) is not :split {
       fail error.conflict("substitutes are still being offered the day", code: "too_early")
+    }
+
+    if state.is_closed(date) and rates.on(state, date) is none {
+      fail error.conflict("that day was paid without rates", code: "no_rates")
     }
 
     if lesson.cover?.person != new.person {

@@ -196,6 +196,9 @@ pub data Correction {
   note: Note,
 }
 
+// The periods of a teacher's day that one person covers.
+pub data Share { as_substitute: List<Period> = [], as_colleague: List<Period> = [] }
+
 pub data Run { started_at: Moment, next_batch: Moment? }
 pub data RunIndexes { next_batch: store.Due }
 
@@ -260,11 +263,18 @@ pub type State {
   pub runs: store.Table<Date, Run, store.InMemory, RunIndexes> = store.Table(),  // by last day
   pub paid_to: Slot? = none,  // The runs have dealt with every lesson up to here.
 
-  // Only this module can reach these four, and ledger.stet says who may read them.
+  // What someone had of a paid day before it was corrected, by teacher, person and day. The next
+  // run settles the difference, and removes the row.
+  pub unsettled: store.Table<(Text, Text, Date), Share> = store.Table(),
+
+  // Only this module can reach these five, and ledger.stet says who may read them.
   wages: Wages = store.Table(),
   back_pay: Amendments = store.Table(),
   adjustments: Amendments = store.Table(),
   statements: store.Table<(Date, Text), Statement> = store.Table(),  // by run and person
+
+  // Whether a day's assignment was long when it was last settled, by teacher, substitute and day.
+  settled_as_long: store.Table<(Text, Text, Date), Bool> = store.Table(),
 
   // The days that have been paid of the latest assignment, by teacher and substitute.
   pub assignments: store.Table<(Text, Text), List<WorkDay>> = store.Table(),
@@ -299,6 +309,12 @@ pub fn State.is_closed(self, date: Date) -> Bool { @runs.all().from(date).count(
 // Whether a pay run that hasn't finished covers that day, or may be settling it.
 pub fn State.is_being_paid(self, date: Date) -> Bool {
   @runs.all().from(date).values().any(run => not run.is_finished())
+}
+
+// Returns the first of a run's own days. It can't be the first run.
+pub fn State.first_day_of(self, run: Date) -> Date {
+  last_paid = @runs.all().before(run).reversed().limit(1).keys().first()
+  last_paid?.plus_days(1) else panic("only a run that follows another has anything to settle")
 }
 
 pub fn State.check_not_closed(self, date: Date) {
@@ -349,10 +365,12 @@ pub State is saved_state.Stored {
       rates: _,
       runs: _,
       paid_to: _,
+      unsettled: _,
       wages,
       back_pay,
       adjustments,
       statements: _,
+      settled_as_long: _,
       assignments: _,
     } = after
 

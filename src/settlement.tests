@@ -1,0 +1,231 @@
+import server/scenarios { kill, start }
+import ./scenes {
+  User, Week, at, claim_job, correct, friday, hire, hire_principal, late, monday, out, plan_week,
+  record, run_pay, statement, strike_off, thursday, trail, tuesday, uncovered, undo, wednesday,
+  with_server,
+}
+
+with scenarios
+
+const fridays: List<Text> = ["2027-03-12", "2027-03-19", "2027-03-26"]
+
+// Each Saturday, a run pays through that Friday.
+fn Week.pay(self, number: Int) -> Text {
+  at("2027-03-{6 + number * 7}", "09:00")
+  run_pay(@clerk, fridays[number - 1])
+}
+
+// Returns the wages, the back pay and the adjustments.
+fn Week.totals(self, number: Int, person: User) -> (Int, Int, Int) {
+  reply = @clerk.api.get("/pay-runs/{fridays[number - 1]}/statements/{person.id}")
+  (
+    reply.int_at("totals.wages_cents"),
+    reply.int_at("totals.back_pay_cents"),
+    reply.int_at("totals.adjustment_cents"),
+  )
+}
+
+// Describes the lines for both of Tom's periods on each of these days.
+fn both(days: [Int], reason: Str, cents: Int) -> Text {
+  days.map(day => "{day}/1 {reason} {cents}, {day}/5 {reason} {cents}").join(", ")
+}
+
+fn adjusted_week(wednesdays: Int, others: Int) -> Text {
+  [8, 9, 10, 11, 12]
+    .map(day => both([day], "adjustment", if day == 10 { wednesdays } else { others }))
+    .join(", ")
+}
+
+fn Week.give_sue(self, from: Str, through: Str) {
+  out(@tom, from, through)
+  expect claim_job(@sue, [@tom], from, through).starts_with("tom 1, tom 5")
+}
+
+fn Week.give_sam_wednesday(self, pat: User) {
+  for period in [1, 5] { expect undo(pat, @tom, period, wednesday) == "tom {period}" }
+  for period in [1, 5] {
+    expect correct(pat, @tom, period, @sam, wednesday) == "tom {period}"
+  }
+}
+
+test "a day that's entered late joins two assignments, and the next statement has the difference" {
+  with_server(() => {
+    week = plan_week()
+    Week { office, tom, sue, .. } = week
+    pat = hire_principal(office)
+    week.give_sue(monday, tuesday)
+    week.give_sue(thursday, friday)
+    expect week.pay(1) == "sue 16000"
+    issued = sue.api.get("/pay-runs/{friday}/statements/{sue.id}").body
+
+    expect late(pat, tom, wednesday) == "whole: tom 1, tom 5"
+    expect record(pat, tom, 1, sue, wednesday) == "day_paid"
+    for period in [1, 5] {
+      expect correct(pat, tom, period, sue, wednesday) == "tom {period}"
+    }
+
+    expect week.pay(2) == "sue 10000" and week.totals(2, sue) == (0, 0, 10_000)
+    expect statement(sue, fridays[1], sue) == adjusted_week(2600, 600)
+    expect sue.api.get("/pay-runs/{friday}/statements/{sue.id}").body == issued
+  })
+}
+
+test "a no-show that's found after the run breaks the assignment, and its pay is taken back" {
+  with_server(() => {
+    week = plan_week()
+    Week { office, tom, sue, sam, .. } = week
+    week.give_sue(monday, friday)
+    expect week.pay(1) == "sue 26000"
+    expect strike_off(office, tom, 1, wednesday) == "day_paid"
+    week.give_sam_wednesday(hire_principal(office))
+    expect week.pay(2) == "sam 4000, sue -10000"
+    expect statement(sue, fridays[1], sue) == adjusted_week(-2600, -600)
+    expect statement(sam, fridays[1], sam) == both([10], "adjustment", 2000)
+    expect week.pay(3) == ""
+  })
+}
+
+test "a run settles the paid days first, and then its own can bring them back pay" {
+  with_server(() => {
+    week = plan_week()
+    Week { office, sue, .. } = week
+    week.give_sue(monday, "2027-03-16")
+    expect week.pay(1) == "sue 26000"
+    week.give_sam_wednesday(hire_principal(office))
+    expect week.pay(2) == "sam 4000, sue 2800" and week.totals(2, sue) == (9_200, 3_600, -10_000)
+    expect statement(sue, fridays[1], sue)
+      == [
+        adjusted_week(-2600, -600),
+        both([15], "substitute", 2000),
+        both([16], "long_assignment", 2600),
+        both([11, 12, 15], "back_pay", 600),
+      ].join(", ")
+  })
+}
+
+test "a period that's removed and recorded again is settled at each run in between, if any" {
+  with_server(() => {
+    week = plan_week()
+    Week { office, tom, sue, .. } = week
+    pat = hire_principal(office)
+    week.give_sue(monday, friday)
+    expect week.pay(1) == "sue 26000"
+    expect undo(pat, tom, 1, wednesday) == "tom 1" and uncovered(pat, "north", wednesday) == "tom 1"
+    if each(true, false) {
+      expect week.pay(2) == "sue -2600"
+        and statement(sue, fridays[1], sue) == "10/1 adjustment -2600"
+      expect correct(pat, tom, 1, sue, wednesday) == "tom 1"
+      expect week.pay(3) == "sue 2600" and statement(sue, fridays[2], sue) == "10/1 adjustment 2600"
+    } else {
+      expect correct(pat, tom, 1, sue, wednesday) == "tom 1"
+      expect week.pay(2) == "" and statement(sue, fridays[1], sue) == "not_found"
+    }
+
+    expect trail(pat, wednesday) == "removed 10 tom [1] sue, recorded 10 tom [1] sue"
+  })
+}
+
+test "a teacher can't be absent for a period that they covered, or cover one that they missed" {
+  with_server(() => {
+    week = plan_week()
+    Week { office, tom, tia, .. } = week
+    pat = hire_principal(office)
+    out(tom, monday)
+    at(monday, "07:45")
+    expect scenes.accept(tia, tom, 1, monday) == "tom 1"
+    expect week.pay(1) == "tia 3000"
+
+    expect late(pat, tia, monday) == "covering" and trail(pat, monday) == ""
+    expect tia.api.get("/teachers/{tia.id}/absences?from={monday}").int_at("absences.size") == 0
+    expect late(pat, tia, monday, [2, 3, 4, 5]) == "whole: tia 2, tia 3"
+    expect correct(pat, tom, 5, tia, monday) == "away"
+    expect week.pay(2) == ""
+  })
+}
+
+test "stand-ins for a paid day are paid as they were, even after they leave and a restart" {
+  with_server(() => {
+    week = plan_week(colleague_cents: 3500)
+    Week { office, clerk, tom, tia, sam, .. } = week
+    pat = hire_principal(office)
+    out(tom, monday)
+    expect week.pay(1) == ""
+    substitute = `{"name":"tia","role":"substitute","credentials":["math"]}`
+    expect office.api.put("/people/{tia.id}", substitute).status() == 200
+    expect office.api.delete("/people/{sam.id}").status() == 200
+    kill()
+    start([])
+
+    expect correct(pat, tom, 1, tia, monday) == "tom 1"
+      and correct(pat, tom, 5, sam, monday) == "tom 5"
+    expect week.pay(2) == "sam 2000, tia 3500"
+    expect statement(clerk, fridays[1], tia) == "8/1 adjustment 3500"
+    expect statement(clerk, fridays[1], sam) == "8/5 adjustment 2000"
+  })
+}
+
+test "the trail of a paid day outlasts a restart" {
+  with_server(() => {
+    week = plan_week()
+    Week { office, clerk, tom, sue, sam, .. } = week
+    pat = hire_principal(office)
+    week.give_sue(monday, friday)
+    _ = week.pay(1)
+    week.give_sam_wednesday(pat)
+    kill()
+    start([])
+
+    expect correct(pat, tom, 1, sam, wednesday) == "tom 1"
+    for reader in [office, clerk, pat] {
+      expect trail(reader, wednesday)
+        == "removed 10 tom [1] sue, removed 10 tom [5] sue, "
+          + "recorded 10 tom [1] sam, recorded 10 tom [5] sam"
+    }
+
+    expect trail(hire_principal(office, "south"), wednesday) == ""
+    expect trail(sue, wednesday) == "not_allowed"
+  })
+}
+
+test "a late lesson after the last one that a run saw is still an adjustment" {
+  with_server(() => {
+    week = plan_week()
+    Week { office, tom, sue, .. } = week
+    if each(true, false) { week.give_sue(monday, monday) }
+    _ = week.pay(1)
+    _ = late(office, tom, friday)
+    _ = correct(office, tom, 5, sue, friday)
+    expect week.pay(2) == "sue 2000" and statement(sue, fridays[1], sue) == "12/5 adjustment 2000"
+  })
+}
+
+test "every rule of booking applies to a paid day, and it needs rates" {
+  with_server(() => {
+    office = scenes.open_district()
+    clerk = hire(office, "clerk", `"role":"payroll"`)
+    (tom, tia, ted) = (
+      scenes.hire_teacher(office, "tom", "north", [1, 2]),
+      scenes.hire_teacher(office, "tia", "north", [1]),
+      scenes.hire_teacher(office, "ted", "south", [1, 2], needs: "art"),
+    )
+    (sue, sam) = (
+      scenes.hire_substitute(office, "sue"),
+      hire(office, "sam", `"role":"substitute","credentials":["math","art"]`),
+    )
+    scenes.set_travel(office, 61)
+    _ = scenes.set_rates(clerk, tuesday, 2000, 2500)
+    for teacher in [tom, ted] { out(teacher, monday, tuesday) }
+    at(wednesday, "09:00")
+    expect run_pay(clerk, tuesday) == ""
+
+    expect correct(office, tom, 1, sam, monday) == "no_rates"
+    expect scenes.set_rates(clerk, monday, 2000, 2500) == 409
+    expect correct(office, tom, 1, tia, tuesday) == "same_time"
+    expect correct(office, ted, 1, sue, tuesday) == "unqualified"
+    expect correct(office, tom, 1, sam, tuesday) == "tom 1"
+    expect correct(office, tom, 1, sue, tuesday) == "taken"
+    expect correct(office, ted, 1, sam, tuesday) == "same_time"
+    expect correct(office, ted, 2, sam, tuesday) == "no_time_to_travel"
+    expect trail(office, monday, tuesday) == "recorded 9 tom [1] sam"
+  })
+}
