@@ -1,5 +1,5 @@
-// The stored data. rules.stet and pay_rules.stet say how it may change.
-part ledger, pay_rules
+// The stored data. rules.stet, pay_rules.stet and settlement_rules.stet say how it may change.
+part ledger, pay_rules, settlement_rules
 
 import error
 import json { Json }
@@ -391,6 +391,7 @@ pub State is saved_state.Stored {
     }
 
     check_pay(before, after, edit tx)
+    check_settlement(before, after, edit tx)
     rules.check(before, after, edit tx)
   }
 }
