@@ -2,7 +2,9 @@
 import server/saved_state
 import ./changes
 import ./pay { Cents, Rates }
-import ./state { Bell, Class, Closure, DaySoFar, Label, Lesson, School, Statement, Timetable }
+import ./state {
+  Bell, Class, Closure, DaySoFar, Label, Lesson, School, Sitting, Statement, Timetable,
+}
 import ./stints { Stint }
 import ./wall { Time }
 
@@ -99,13 +101,7 @@ fn add_lessons(edit state: State, teacher: Str, school: Label, date: Date, day: 
   }
 
   for index, taker in day.takers() {
-    cover: Cover? = match taker {
-      :nobody => none
-      :colleague => Cover { person: taker.name, kind: :colleague }
-      :sue | :sid => Cover { person: taker.name, kind: :substitute }
-    }
-
-    lesson = Lesson { school, bell, class: "Math", room: "1", needs: none, cover }
+    lesson = Lesson { school, bell, class: "Math", room: "1", needs: none, cover: taker.cover() }
     state.lessons.put(Slot { date, teacher, period: index + 1 }, lesson)
   }
 }
@@ -288,6 +284,171 @@ test "after days that were paid under the old rule, runs finish and split assign
       is_settled = at <= last and not is_unsettled(before, days, at, taker, last)
       expect paid_for(state, slot)
         == if is_settled { paid_for(before, slot) } else { model(first, days, at, taker) }
+    }
+  }
+}
+
+// ## Corrections
+
+// After the run that ends on `after`, if there is one, a period of an earlier day changes hands.
+data Fix { after: DayIndex, back: DayIndex, is_second: Bool, taker: Taker }
+
+fn Taker.cover(self) -> Cover? {
+  match self {
+    :nobody => none
+    :colleague => Cover { person: @name, kind: :colleague }
+    :sue | :sid => Cover { person: @name, kind: :substitute }
+  }
+}
+
+// Gives a period to `taker`, in the state and in the model's days, by a late absence if need be.
+fn hand_over(edit state: State, edit days: List<Day>, at: Int, is_second: Bool, taker: Taker) {
+  takers = days[at].takers()
+  days[at].kind = match days[at].kind {
+    :closed => return
+    :closed_early(_) => if is_second { return } else { :closed_early(some(taker)) }
+    _ if is_second => :out(takers.get(0) else :nobody, taker)
+    else => :out(taker, takers.get(1) else :nobody)
+  }
+
+  slot = Slot { date: weekday(at), teacher: "tom", period: if is_second { 2 } else { 1 } }
+  missed = Sitting { school: "north", period: slot.period, bell, class: every_weekday()[at % 5] }
+  _ = lessons.add_missed(edit state, slot.date, "tom", [missed])
+  for given in [state.lessons.get(slot)?.cover, taker.cover()] {
+    settlement.keep_share(edit state, slot, given?.person else continue)
+  }
+
+  _ = state.lessons.update(slot, lesson => { lesson.cover = taker.cover() })
+}
+
+// What each of Tom's periods has earned each person, as of the end of `days`. Zeros are left out.
+fn earned(first: NewRates, days: [Day]) -> Map<(Slot, Text), Int> {
+  var cents = Map<(Slot, Text), Int>()
+  for at, day in days {
+    for index, taker in day.takers() {
+      slot = Slot { date: weekday(at), teacher: "tom", period: index + 1 }
+      cents[(slot, taker.name)] = model(first, days, at, taker)
+    }
+  }
+
+  cents.retain((_, amount) => amount != 0)
+  cents
+}
+
+// Adds up every line of every statement in the same way.
+fn received(state: State) -> Map<(Slot, Text), Int> {
+  later = state.back_pay.all().to_list() + state.adjustments.all().to_list()
+  var cents = Map<(Slot, Text), Int>()
+  for (slot, line) in state.wages.all().to_list() + later.map(((key, each)) => (key.0, each)) {
+    cents.get_or_insert((slot, line.person), 0) += line.cents
+  }
+
+  cents.retain((_, amount) => amount != 0)
+  cents
+}
+
+// Sue has the days on which the teacher would be in, unless they're drawn to end a run.
+fn mostly_sue(days: [Day]) -> List<Day> {
+  days.map(day => {
+    if day.kind is :teacher_in and not day.ends_run {
+      Day { ..day, kind: :sue_all_day }
+    } else {
+      day
+    }
+  })
+}
+
+test "however often paid days are corrected, each run adjusts them to what the model says" (
+  first: NewRates,
+  drawn: [Day; 15],
+  fixes: [Fix; 24],
+  batch: Threshold,
+) {
+  var days = mostly_sue(drawn), state = district(first, days), paid = 0
+  for last in 0..15 {
+    for fix in fixes.filter(each => each.after == last) {
+      hand_over(edit state, edit days, fix.back % (last + 1), fix.is_second, fix.taker)
+    }
+
+    if not days[last].ends_run and last < 14 { continue }
+    (had, settled) = (received(state), earned(first, days[..paid]))
+    differences = Set.of(had.keys() + settled.keys())
+      .map(key => (key.0, key.1, (settled.get(key) else 0) - (had.get(key) else 0)))
+      .filter(difference => difference.2 != 0)
+
+    issued = state.statements.all().to_list()
+    run_through(edit state, weekday(last), batch)
+    lines = state.adjustments.all().to_list().filter(((_, line)) => line.run == weekday(last))
+    expect lines.map(((key, line)) => (key.0, line.person, Int(line.cents))).sorted()
+      == differences.sorted()
+    expect received(state) == earned(first, days[..last + 1])
+    expect state.statements.all().before(weekday(last)).to_list() == issued
+    paid = last + 1
+  }
+}
+
+// Sue has one period on each day of the week but Wednesday, when the school closed early. Those
+// through `last` were paid at 20, as two short assignments.
+fn split_week(last: Int) -> (State, List<Day>) {
+  sues = Day { kind: :out(:sue, :nobody), new_rates: none, ends_run: false }
+  days: List<Day> = [
+    sues,
+    sues,
+    Day { ..sues, kind: :closed_early(none) },
+    sues,
+    sues,
+    Day { ..sues, kind: :teacher_in },
+  ]
+  first = NewRates { short: 20, extra: 6, colleague: 0, threshold: 3 }
+  (paid_under_old_rule(first, days, last), days)
+}
+
+test "an assignment that a closure split stays as paid, unless it gains or loses a day" {
+  cases: List<(List<(Int, Bool, Taker)>, Int)> = [
+    ([(0, false, :nobody), (0, false, :sue)], 0),
+    ([(0, true, :sue)], 20),
+    ([(0, false, :nobody), (0, true, :sue)], 0),
+    ([(0, true, :sid)], 0),
+    ([(5, false, :sue)], 26 + 4 * 6),
+    ([(0, false, :nobody)], -20 + 3 * 6),
+  ]
+
+  (made, adjustment_cents) = each(cases)
+  var (state, days) = split_week(5)
+  for (at, is_second, taker) in made { hand_over(edit state, edit days, at, is_second, taker) }
+  run_through(edit state, weekday(6), batch_size)
+  expect (state.statements.get((weekday(6), "sue")) else Statement {})
+    == Statement { adjustment_cents }
+}
+
+test "a period that's added to a split assignment gets its overdue back pay once" {
+  var (state, days) = split_week(3)
+  hand_over(edit state, edit days, each(0, 3), true, :sue)
+  run_through(edit state, weekday(4), batch_size)
+  expect state.statements.get((weekday(4), "sue"))
+    == Statement { wages_cents: 26, back_pay_cents: 4 * 6, adjustment_cents: 20 }
+}
+
+test "after corrections to days that were paid under the old rule, runs finish and overpay nobody" (
+  first: NewRates,
+  drawn: [Day; 15],
+  old_last: DayIndex,
+  fixes: [Fix; 12],
+) {
+  var days = mostly_sue(drawn), state = paid_under_old_rule(first, days, old_last)
+  for last in old_last + 1..15 {
+    for fix in fixes.filter(each => each.after == last) {
+      hand_over(edit state, edit days, fix.back % (last + 1), fix.is_second, fix.taker)
+    }
+
+    if not days[last].ends_run and last < 14 { continue }
+    run_through(edit state, weekday(last), batch_size)
+    (had, due) = (received(state), earned(first, days[..last + 1]))
+    expect had.all((key, _) => due.has(key))
+    for key, cents in due {
+      got = had.get(key) else 0
+      is_old = key.0.date <= weekday(old_last) and key.1 != "colleague"
+      expect got == cents or (is_old and got == rates.on(state, key.0.date)?.substitute_cents)
     }
   }
 }
