@@ -57,6 +57,7 @@ data Model {
   openings: [Opening; 2] = [:usual; 2],
   is_closed: [Bool; 2] = [false; 2],
   seen: Set<Stay> = Set(),  // the classes that have been seen under way
+  periods_seen: Set<(Teacher, Int)> = Set(),
 }
 
 fn Model.scheduled(self) -> List<Stay> {
@@ -71,6 +72,10 @@ fn Model.scheduled(self) -> List<Stay> {
 
 fn Model.look_in_rooms(edit self) {
   @seen.extend(@scheduled().filter(class => class.starts <= @minute < class.starts + 60))
+  for teacher in Teacher.all.filter(each_one => not @is_closed[Int(@places[Int(each_one)])]) {
+    period = (@minute - @openings[Int(@places[Int(teacher)])].minute).floor_div(60) + 1
+    if @periods[Int(teacher)].has(period) { _ = @periods_seen.add((teacher, period)) }
+  }
 }
 
 fn Model.pass(edit self, half_hours: Int) {
@@ -240,6 +245,30 @@ fn try_every_stand_in(cast: Cast, model: Model) {
   }
 }
 
+// Then a late absence for the whole day gives each teacher a lesson for each class that was seen,
+// apart from a period's second sitting, and leaves them out for every lesson at their school.
+fn enter_everyone_late(cast: Cast, model: Model) {
+  earlier = cast.lessons()
+  for teacher in Teacher.all {
+    expect scenes.late(cast.office, cast.user(teacher), "2027-03-01").contains(": ")
+  }
+
+  lessons = cast.lessons()
+  expect earlier.all(lesson => lessons.has(lesson))
+  for lesson in lessons.filter(each_one => not earlier.has(each_one)) {
+    expect model.seen.has(Stay { ..lesson.stay, person: lesson.teacher.name })
+  }
+
+  expect Set.of(lessons.map(lesson => (lesson.teacher, lesson.period))) == model.periods_seen
+  for lesson in lessons {
+    for who in Teacher.all {
+      outcome = record(cast.office, cast.user(lesson.teacher), lesson.period, cast.user(who))
+      is_there = model.places[Int(who)] == lesson.stay.place
+      expect outcome == if is_there { "away" } else { "not_eligible" }
+    }
+  }
+}
+
 test "however a day changes, nobody is in two rooms, and whoever was free can be recorded" (
   steps: [Step; 16],
   next_day: Opening,
@@ -277,5 +306,6 @@ test "however a day changes, nobody is in two rooms, and whoever was free can be
     scenes.at("2027-03-02", "06:00")
     for place in Place.all { expect cast.set_bells(place, next_day).status() == 200 }
     try_every_stand_in(cast, model)
+    enter_everyone_late(cast, model)
   })
 }

@@ -64,6 +64,39 @@ test "whatever fails, two clerks who start the same run pay each period once" wi
   })
 }
 
+test "whatever fails, an acknowledged correction is on the trail, and is settled once"
+    with scenarios {
+  with_server(() => {
+    scenes.Week { office, clerk, tom, sue, sam, .. } = scenes.plan_week()
+    out(tom, scenes.monday, scenes.friday)
+    _ = claim_job(sue, [tom], scenes.monday, scenes.friday)
+    at("2027-03-14", "09:00")
+    _ = run_pay(clerk, scenes.friday)
+    _ = scenes.undo(office, tom, 1, scenes.wednesday)
+    _ = scenes.correct(office, tom, 1, sam, scenes.wednesday)
+
+    body = `{"through":"2027-03-13"}`
+    removal = simulate(() => {
+      sent = office.api.delete("/lessons/{scenes.wednesday}/{tom.id}/5/cover?note=No+show")
+      _ = clerk.api.post("/pay-runs", body)
+      scenarios.wait(2s)
+      sent
+    })
+
+    _ = clerk.api.post("/pay-runs", body)
+    totals = paid(clerk, "2027-03-13")
+
+    // A request whose connection was lost may still arrive, after the run.
+    at("2027-03-15", "09:00")
+    later = run_pay(clerk, "2027-03-14")
+    is_on_trail = scenes.trail(office, scenes.wednesday).contains("[5]")
+    if removal.end is :status(200) { expect is_on_trail and later == "" }
+    expect (is_on_trail, totals, later) is (false, "sam 2000, sue -2600", "")
+      | (true, "sam 2000, sue -10000", "")
+      | (true, "sam 2000, sue -2600", "sue -7400")
+  })
+}
+
 // Everyone works for one district, so this adds a set of people to it, and takes them through each
 // route. The generated requests of the next two tests start from these.
 fn set_up_people(name: Str) -> Customer {

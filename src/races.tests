@@ -4,8 +4,9 @@ import concurrency_check { Timing }
 import tasks
 import server/scenarios
 import ./scenes {
-  User, accept, at, claim_job, decline, hire, hire_substitute, hire_teacher, open_district, out,
-  paid, periods, record, set_rates, strike_off, with_server,
+  User, monday, tuesday, thursday, friday, correct, late, run_pay, undo, accept, at, claim_job,
+  decline, hire, hire_substitute, hire_teacher, open_district, out, paid, periods, record,
+  set_rates, strike_off, with_server,
 }
 
 with scenarios
@@ -135,5 +136,62 @@ test "a correction that races a pay run is either refused or paid" (delays: [Del
       | ("day_paid", "tom 1", "sue 10000")
       | ("tom 1", "day_paid", "sue 4000")
       | ("tom 1", "tom 1", "sue 6000")
+  })
+}
+
+test "a correction with a note that races a run is refused, paid or settled by the next" (
+  delays: [Delay; 4],
+) {
+  with_server(() => {
+    scenes.Week { office, clerk, tom, sue, .. } = scenes.plan_week()
+    out(tom, monday, thursday)
+    _ = claim_job(sue, [tom], monday, thursday)
+    at("2027-03-13", "09:00")
+    expect run_pay(clerk, tuesday) == "sue 8000"
+
+    ends = tasks.map_index(4, i => {
+      scenarios.wait(1ms * delays[i])
+      match i {
+        0 => undo(office, tom, 1, monday)
+        1 => undo(office, tom, 5, monday)
+        2 => late(office, tom, friday)
+        else => "{clerk.api.post("/pay-runs", "\{\"through\":\"{friday}\"}").status()}"
+      }
+    })
+
+    made: List<Text> = ["tom 1", "tom 5", "whole: tom 1, tom 5", "202"]
+    for i, end in ends { expect end == made[i] or (i < 3 and end == "still_running") }
+    _ = paid(clerk, friday)
+    expect office.api.get("/corrections?from={monday}&through={friday}").int_at("corrections.size")
+      == ends[..3].count(end => end != "still_running")
+
+    at("2027-03-14", "09:00")
+    _ = run_pay(clerk, "2027-03-13")
+    own = sue.api.get("/me/statements")
+    totals =
+      List.filled_by(own.int_at("statements.size"), i => own.int_at("statements.{i}.total_cents"))
+    removed = ends[..2].count(end => end != "still_running")
+    expect totals.sum() == [8 * 2600, 7 * 2600, 6 * 2000][removed]
+  })
+}
+
+test "of a late absence and cover by that teacher which race, just one is saved" (
+  delays: [Delay; 2],
+) {
+  with_server(() => {
+    scenes.Week { office, clerk, tom, tia, .. } = scenes.plan_week()
+    out(tom, monday)
+    at(tuesday, "09:00")
+    _ = run_pay(clerk, monday)
+    ends = tasks.map_index(2, i => {
+      scenarios.wait(1ms * delays[i])
+      if i == 0 { correct(office, tom, 1, tia, monday) } else { late(office, tia, monday, [1]) }
+    })
+
+    expect (ends[0], ends[1], scenes.trail(office, monday)) is (
+      "tom 1",
+      "covering",
+      "recorded 8 tom [1] tia",
+    ) | ("away", "morning: ", "late_absence 8 tia [1]")
   })
 }

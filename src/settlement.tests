@@ -229,3 +229,29 @@ test "every rule of booking applies to a paid day, and it needs rates" {
     expect trail(office, monday, tuesday) == "recorded 9 tom [1] sam"
   })
 }
+
+// The run has many people to settle, a batch each, so the requests find it unfinished.
+test "a correction waits for a run that covers its day, and one to a later day doesn't" {
+  with_server(() => {
+    week = plan_week()
+    Week { office, clerk, tom, sue, .. } = week
+    out(tom, monday, friday)
+    _ = claim_job(sue, [tom], monday, friday)
+    at("2027-03-13", "09:00")
+    _ = run_pay(clerk, monday)
+    for number in 0..40 {
+      _ = undo(office, tom, 1, monday)
+      _ = correct(office, tom, 1, scenes.hire_substitute(office, "sub{number}"), monday)
+    }
+
+    expect clerk.api.post("/pay-runs", "\{\"through\":\"{thursday}\"}").status() == 202
+    expect undo(office, tom, 5, monday) == "still_running"
+    expect correct(office, tom, 5, sue, thursday) == "still_running"
+    expect late(office, week.tia, tuesday) == "still_running"
+    expect strike_off(office, tom, 5, tuesday) == "day_paid"
+    expect undo(office, tom, 5, friday) == "tom 5"
+    expect clerk.api.get("/pay-runs/{thursday}/statements").text_at("error") == "still_running"
+    _ = scenes.paid(clerk, thursday)
+    expect undo(office, tom, 5, monday) == "tom 5"
+  })
+}
