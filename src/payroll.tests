@@ -3,7 +3,7 @@ import server/saved_state
 import ./changes
 import ./pay { Cents, Rates }
 import ./state {
-  Bell, Class, Closure, DaySoFar, Label, Lesson, School, Sitting, Statement, Timetable,
+  Bell, Class, Closure, CoverKind, DaySoFar, Label, Lesson, School, Sitting, Statement, Timetable,
 }
 import ./stints { Stint }
 import ./wall { Time }
@@ -385,6 +385,21 @@ test "however often paid days are corrected, each run adjusts them to what the m
     expect state.statements.all().before(weekday(last)).to_list() == issued
     paid = last + 1
   }
+}
+
+test "someone who is recorded again in another role is paid only the difference" {
+  out = Day { kind: :out(:sue, :nobody), new_rates: none, ends_run: false }
+  var state = district(NewRates { short: 20, extra: 6, colleague: 35, threshold: 2 }, [out, out])
+  run_through(edit state, weekday(1), batch_size)
+  slot = Slot { date: weekday(0), teacher: "tom", period: 1 }
+  for (run, kind, cents) in [(2, CoverKind.colleague, 9 - 6), (3, CoverKind.substitute, 6 - 9)] {
+    settlement.keep_share(edit state, slot, "sue")
+    _ = state.lessons.update(slot, lesson => { lesson.cover = Cover { person: "sue", kind } })
+    run_through(edit state, weekday(run), batch_size)
+    expect state.statements.get((weekday(run), "sue")) == Statement { adjustment_cents: cents }
+  }
+
+  expect state.adjustments.size() == 4
 }
 
 // Sue has one period on each day of the week but Wednesday, when the school closed early. Those
