@@ -10,7 +10,8 @@ These were decided here. The owner may want them otherwise.
   changes left no trace. Someone who had left by then can't be recorded.
 - **Does a correction reopen an assignment that an earlier release split at a closure?** Only if it
   gives the substitute a day of it or takes one away, or a day next to it. Then all of it is settled
-  by today's rule. Otherwise it stays as paid, though the record would now earn more.
+  by today's rule. Otherwise it stays as paid, though the record would now earn more, and a period
+  that's added to one of its days gets what that day's others got.
 
 ## Rules that must always hold
 1. Nobody covers two rooms at once, even by a correction, and a teacher's own class counts as a room.
@@ -33,7 +34,7 @@ These were decided here. The owner may want them otherwise.
   set of bells for every day.
 - Bells can't change for one day, so a late start changes every later day too. If it's entered after
   a period has begun, that period's second sitting isn't listed as uncovered.
-- The time zone can always be changed. One that's a day ahead lets a pay run close today for good.
+- The time zone can always be changed. One that's a day ahead lets a pay run close today.
 - Two schools with no travel time can't be worked on the same day. A travel time holds both ways.
 - A report is for today or up to 366 days ahead, and leaves out periods that are already over, so a
   teacher who stood in before going home can still be recorded. A second report adds to the first. A
@@ -103,7 +104,8 @@ These were decided here. The owner may want them otherwise.
   day reaches the threshold in force on that day, and stays long. Colleagues have no long rate.
 - If an earlier release split an assignment at a closure, it's whole again from its next day that's
   paid. That day's statement has any overdue back pay, for the days since the last one that was paid
-  at the long rate. Other paid days stay as they are, and so does an assignment that has ended.
+  at the long rate. Other paid days stay as they are, and so does an assignment that has ended,
+  unless a correction reaches it.
 - The long rate can't be below the ordinary one, so back pay is never negative.
 
 ### Corrections

@@ -2,6 +2,7 @@
 
 A substitute job board for one school district, as an HTTP service that stores its own data. It
 offers whole days first, breaks what's left into periods for colleagues, and works out the pay.
+The record can be put right for a year afterward, and the next statement settles the difference.
 
 | Before a school's first bell | An unfilled absence is |
 |-|-|
@@ -67,11 +68,16 @@ A list that has `next` goes on with `?cursor=`. A write may have an `Idempotency
 | | `POST /lessons/:date/:teacher/:period/accept` | |
 | substitute, teacher | `POST /declines`, which gives back periods and ends a preference | `teacher`, a range |
 | the school's principal, office | `GET /schools/:id/uncovered`, `/schools/:id/lessons` | `date?` |
-| | `PUT`, `DELETE /lessons/:date/:teacher/:period/cover`, for a stand-in or a no-show | `person`, to `PUT` |
+| | `PUT`, `DELETE /lessons/:date/:teacher/:period/cover`, for a stand-in or a no-show | `person`, to `PUT`; `note?`, which a paid day needs, and `DELETE` takes in its query |
+| | `POST /teachers/:id/late-absences` | `date`, `periods?`, `note` |
+| office, payroll, a principal for their school | `GET /corrections`, the trail of late absences and of cover changed with a note | a range |
 | payroll | `PUT /rates/:from` | `substitute_cents`, `long_assignment_cents`, `colleague_cents`, `long_assignment_days` |
 | | `POST /pay-runs`, which finishes in the background; `GET /pay-runs` | `through`, to `POST` |
 | | `GET /pay-runs/:through/statements` | |
 | payroll, the person paid | `GET /pay-runs/:through/statements/:person` | |
+
+A statement's `total_cents` is its `wages_cents`, `back_pay_cents` and `adjustment_cents`. An
+adjustment is what a correction to a paid day adds or takes back, so a total may be negative.
 
 The roles are `office`, `payroll`, `principal`, `teacher` and `substitute`. The office hands out the
 codes that set passwords, so it has to be trusted not to use them. Someone's unused codes end when
@@ -83,24 +89,30 @@ The numbers are those of the rules in NOTES.md. Every proof takes the store's wo
 and is about calls that return.
 
 **Proved for every route and job**
-- Once a period's pay or its back pay is saved, it's never replaced or removed (4, 6).
+- Once a wage, back pay or an adjustment is saved, it's never replaced or removed, and nor is an
+  entry on the trail (4, 6).
 - A statement's totals move only with its lines, and by just as much, so they're always their sums.
 
 **Proved of the function that decides it**
 - A booking is accepted exactly when the period is uncovered and the person fits it (1, 2, 3). It
   doesn't overlap their other cover or their own classes, and leaves the time to travel. A substitute
-  has the credential, a teacher is at their own school, and neither is out or has left. It changes
-  nothing but that period's cover, which is marked as a substitute's or a colleague's by their role.
-  A route may refuse first, as when the class is held, and that's only tested. So is saving the times
-  between which someone is out.
+  has the credential, a teacher is at their own school, and neither is out or has left. For a period
+  that has begun, what they were then counts if it qualifies them, and otherwise what they are now.
+  It changes nothing but that period's cover, which is marked as a substitute's or a colleague's by
+  that role. A route may refuse first, as when the class is held, and that's only tested. So are
+  saving the times between which someone is out, and saving and finding what they were.
 - Given the lessons that have begun, taking back a half that has one keeps the teacher out for its
   periods so far, and frees the later ones. A new report drops no period, and adds none that's over
   (9). What it does add, and what's listed, are only tested.
+- Given a period's bell, a late absence puts the teacher out for the periods of that half which
+  overlap it, and for no others. Taking back never drops it. Finding the bell is only tested.
 - A teacher's own classes on a day are just those that the stored timetables, bells and closures
   give, with any that had begun when the day changed. Saving those at the change is checked, below.
 - Given an assignment's days, the pay for the last has one line for each of its periods, and brings
   the total to exactly what the assignment has earned: every period at its own day's long rate once
-  the threshold is reached, and at the ordinary rate before (4, 5).
+  the threshold is reached, and at the ordinary rate before (4, 5). The amounts that an assignment
+  is settled to are at those rates too, and add up to that total. Finding the assignments that a
+  correction reaches, and taking off what has been paid, are checked, below.
 - A day's rates are the latest that start by then. A day extends the saved assignment just when that
   ends on the teacher's previous teaching day, passing over each that ended closed and on which the
   substitute had no period (8), and that day is found correctly. That a run feeds these the right
@@ -118,24 +130,33 @@ and is about calls that return.
   proved test above. Overlaps and travel between lessons are checked again by separate code.
 - A new timetable, bells or closure doesn't rewrite an earlier day, or a class that has begun.
 - A teacher stays out for each class of theirs that they have missed (9).
+- A late absence adds only classes that the teacher had, and no time at which they covered (1, 9).
 - The recorded maker of each unused code is in the office (10).
 - A wage goes to whoever covered the period, at that day's rate for its place in the assignment (4).
   The check finds the assignment again from the lessons. A run skips nothing.
 - Back pay comes with the day that reaches the threshold, for each earlier period and no other, and
   tops it up to exactly the long rate (5). If an earlier release split the assignment and has paid
   that day, it comes with the next.
-- Paid days and finished runs stay as they are (6).
+- Finished runs stay as they are. So do paid days, apart from a change that puts a matching entry on
+  the trail while no run is under way (6).
+- A run settles every change to a paid day's cover before it pays its own days. It brings each period
+  that those affect to exactly what it earns, in one line, and adjusts no other (4). Separate code
+  works that out from the lessons. If a substitute neither gained nor lost the day, it takes the
+  day's rate from what they were paid for it.
 
 **Only tested**
 - Against plain models, on generated cases: the preference, the combining and what can be claimed;
   days on which timetables, bells, closures and absences change; that a change takes away no more
   cover than it must; pay runs, also after days that were paid when a closure could break an
-  assignment; that a code's maker is recorded, and that a canceled code doesn't work (10); and
-  requests that race.
+  assignment; that each person's pay for each period adds up after any corrections and runs (4); the
+  lessons of a late absence; stand-ins whose roles change; that a code's maker is recorded, and that
+  a canceled code doesn't work (10); and requests that race.
 - By playing a scene with and without a secret, and comparing what outsiders get: that no reply gives
   away someone's pay, or tells another school of an absence. The writes to a single period and to a
   travel time get only a few chosen inputs.
-- On chosen cases: the offers to teachers, the other permissions, and crashes and disk faults.
+- On chosen cases: the offers to teachers, the list of the trail and who sees it, the other
+  permissions, and crashes and disk faults.
 - test/district.py runs the built server with 3,000 teachers and 350 long assignments, and closes it
-  for a year. It can't move the clock, so it doesn't run the pay. test/long_absences.py lists and
-  claims 300 absences that are held for a year. Listing their last day takes a second or two.
+  for a year. It can't move the clock, so it doesn't run the pay or correct a day.
+  test/long_absences.py lists and claims 300 absences that are held for a year. Listing their last
+  day takes a second or two.
