@@ -118,7 +118,8 @@ These were decided here. The owner may want them otherwise.
   lesson during one.
 - It goes by the day as it ran. A class that had begun keeps its bell, room and credential through a
   later closure, timetable or bells, and a closed school's periods have no classes. If the teacher
-  changed school that day, each principal enters their own school's periods.
+  changed school that day, they have the periods of both, and each principal enters their own
+  school's. A bell that the new school rang and then moved before they came isn't among them.
 - An earlier release kept only the times of the classes on a day that changed as it went. Their other
   details come from the timetable of the day before, or else of that day, or are "Unknown".
 - Cover can't be recorded for a paid day that has no rates, and they can't be set afterward.

@@ -450,7 +450,10 @@ test "a late absence goes by the day as it ran" {
     at(monday, time)
     expect office.api.call(method, path, body).status() == 200
     at(tuesday, "09:00")
-    expect late(hire_principal(office, "south"), tom, monday) == "not_allowed"
+
+    // Even if Tom has moved to south, its principal can't make lessons of his classes at north.
+    expect late(hire_principal(office, "south"), tom, monday)
+      == if time == "16:00" { "whole: " } else { "not_allowed" }
     expect late(pat, tom, monday) == missed
     if missed.contains("tom 1") {
       expect record(pat, tom, 1, art, monday) == "unqualified"
@@ -475,6 +478,18 @@ test "a late absence for a free period goes by the bells that were rung" {
     expect late(office, tia, "2027-03-01", [2]) == "covering"
     expect late(office, tia, "2027-03-01", [1]) == "morning: "
     expect record(office, tom, 1, tia) == "away"
+  })
+}
+
+test "a teacher who changed school after hours is away for the periods of both" {
+  with_server(() => {
+    Week { office, tia, .. } = plan_week()
+    ted = hire_teacher(office, "ted", "south", [3])
+    out(ted, monday)
+    at(monday, "16:00")
+    expect office.api.post("/teachers/{tia.id}/timetables", timetable("south", [])).status() == 200
+    expect late(office, tia, monday) == "whole: tia 2, tia 3"
+    expect record(office, ted, 3, tia, monday) == "away"
   })
 }
 

@@ -211,7 +211,7 @@ pub fn sittings(state: State, teacher: Str, date: Date) -> List<Sitting> {
   for sitting in planned {
     if sitting.bell.ends.minute > so_far.until.minute {
       _ = found.push_unique(sitting)
-    } else if not found.any(earlier => earlier.period == sitting.period) {
+    } else if not found.any(each => each.school == school and each.period == sitting.period) {
       found.push(Sitting { ..sitting, class: none })
     }
   }

@@ -54,7 +54,11 @@ test "a day's periods stay as they ran, even if an earlier release saved the cha
     (Change.closes, 570, "1 08:00 Math, 2 09:00 free, 3 10:00 free"),
     (Change.art([true; 3]), 960, "1 08:00 Math, 2 09:00 free, 3 10:00 Math"),
     (Change.art([true; 3]), 570, "1 08:00 Math, 2 09:00 free, 2 09:00 Art, 3 10:00 Art"),
-    (Change.moves, 960, "1 08:00 Math, 2 09:00 free, 3 10:00 Math"),
+    (
+      Change.moves,
+      960,
+      "1 08:00 Math, 2 09:00 free, 3 10:00 Math, 1 08:00 free, 2 09:00 free, 3 10:00 free",
+    ),
     (Change.late_start, 960, "1 08:00 Math, 2 09:00 free, 3 10:00 Math"),
     (Change.late_start, 510, "1 08:00 Math, 1 10:00 Math, 2 11:00 free, 3 12:00 Math"),
     (Change.early_start, 470, "1 06:30 free, 2 07:30 free, 3 08:30 Math"),

@@ -57,6 +57,8 @@ data Model {
   openings: [Opening; 2] = [:usual; 2],
   is_closed: [Bool; 2] = [false; 2],
   seen: Set<Stay> = Set(),  // the classes that have been seen under way
+  has_moved: [Bool; 3] = [false; 3],
+  has_new_bells: [Bool; 2] = [false; 2],
   periods_seen: Set<(Teacher, Int)> = Set(),
 }
 
@@ -168,11 +170,13 @@ fn take_step(cast: Cast, edit model: Model, step: Step) {
       periods = List.filled_by(3, at => at + 1).filter(period => has[period - 1])
       path = "/teachers/{cast.user(teacher).id}/timetables"
       if was_made(cast.office.api.post(path, timetable(place.name, periods, weekdays: [1]))) {
+        if model.places[Int(teacher)] != place { model.has_moved[Int(teacher)] = true }
         model.places[Int(teacher)] = place
         model.periods[Int(teacher)] = periods
       }
     }
     :new_bells(place, opening) => if was_made(cast.set_bells(place, opening)) {
+      if model.openings[Int(place)] != opening { model.has_new_bells[Int(place)] = true }
       model.openings[Int(place)] = opening
     }
     :set_closed(place, is_closed) => {
@@ -264,7 +268,18 @@ fn enter_everyone_late(cast: Cast, model: Model) {
     for who in Teacher.all {
       outcome = record(cast.office, cast.user(lesson.teacher), lesson.period, cast.user(who))
       is_there = model.places[Int(who)] == lesson.stay.place
-      expect outcome == if is_there { "away" } else { "not_eligible" }
+
+      // A bell that was rung before they came to the school, and then moved, was never theirs.
+      is_unknown = model.has_moved[Int(who)] and model.has_new_bells[Int(lesson.stay.place)]
+      if is_there and is_unknown and outcome != "away" {
+        stay = Stay { ..lesson.stay, person: who.name }
+        fits = not model.seen.any(class => stay.clashes_with(class))
+        expect_answered(outcome)
+        expect (outcome == "{lesson.teacher.name} {lesson.period}") == fits
+        _ = strike_off(cast.office, cast.user(lesson.teacher), lesson.period)
+      } else {
+        expect outcome == if is_there { "away" } else { "not_eligible" }
+      }
     }
   }
 }
