@@ -3,15 +3,9 @@
 ## Open questions
 These were decided here. The owner may want them otherwise.
 
-- **Is a stand-in's school also taken as it was?** No, the ticket names only their role and
-  credentials. A teacher is still judged by their last school that day, so one who changed school
-  during it can't be recorded at the first.
-- **What was someone before their history was kept?** What they were at the upgrade, since earlier
-  changes left no trace. Someone who had left by then can't be recorded.
-- **Does a correction reopen an assignment that an earlier release split at a closure?** Only if it
-  gives the substitute a day of it or takes one away, or a day next to it. Then all of it is settled
-  by today's rule. Otherwise it stays as paid, though the record would now earn more, and a period
-  that's added to one of its days gets what that day's others got.
+- **May a new threshold for unpaid days bring back pay for earlier days?** Yes, with a note or
+  without, as it did before. Rule 5 asks for it, and the amounts are those earlier days' own. So
+  rule 12 is taken to be about the amounts.
 
 ## Rules that must always hold
 1. Nobody covers two rooms at once, even by a correction, and a teacher's own class counts as a room.
@@ -28,6 +22,8 @@ These were decided here. The owner may want them otherwise.
 9. Once a teacher has missed a class, that absence stays on record, and nobody is booked for a time
    when they were out.
 10. A code works only while the person who made it is still in the office.
+11. Arrears are paid once, however often the rates are entered.
+12. New rates change nobody's pay for a day that they don't apply to.
 
 ## Other rules
 - School is Monday to Friday, and a period that starts before noon is in the morning. A school has one
@@ -109,9 +105,9 @@ These were decided here. The owner may want them otherwise.
 - The long rate can't be below the ordinary one, so back pay is never negative.
 
 ### Corrections
-- A correction is a late absence, or a change of cover that has a note. It's for a day from 366 days
-  ago through today, paid or not, and its note is 1 to 200 characters. While a run is unfinished, one
-  to any day through its last gets `still_running`.
+- A correction is a late absence, or a change of cover or of rates that has a note. It's for a day
+  from 366 days ago through today, paid or not, and its note is 1 to 200 characters. While a run is
+  unfinished, one to any day through its last gets `still_running`.
 - A late absence is for periods that have begun, on a weekday. Each class that the teacher had in
   them becomes an uncovered lesson, and existing lessons stay. The teacher is `away` for them, their
   halves are listed, and taking back never removes them. It gets `covering` if the teacher covered a
@@ -122,11 +118,28 @@ These were decided here. The owner may want them otherwise.
   school's. A bell that the new school rang and then moved before they came isn't among them.
 - An earlier release kept only the times of the classes on a day that changed as it went. Their other
   details come from the timetable of the day before, or else of that day, or are "Unknown".
-- Cover can't be recorded for a paid day that has no rates, and they can't be set afterward.
+- A stand-in's school isn't taken as it was. A teacher is judged by their last school that day, so one
+  who changed school during it can't be recorded at the first.
+- Before someone's history was kept, they count as what they were at that upgrade. Someone who had
+  left by then can't be recorded.
+- Cover can't be recorded for a paid day that has no rates, until a correction gives it some.
 - A run first settles the paid days, as if the last run had known the corrected record. Each person's
   difference for each period is one `adjustment`, unless it's zero, and a total may be negative. That
   reaches every day of an assignment that a correction joins, breaks, lengthens or shortens, each at
   its own rates. So one statement can take a period down to the ordinary rate, and give it back pay.
+- An assignment that an earlier release split at a closure is reopened only if a correction gives the
+  substitute a day of it or takes one away, or a day next to it. Then all of it is settled by today's
+  rule. Otherwise each day stays ordinary or long as it was paid, even under new rates, and a period
+  that's added to one of its days gets what that day's others get.
+- With a note, the pay office may set rates from a paid day. They replace a set of the same date, and
+  hold until the next set. Amounts may go down, but the threshold has to be the one in force on that
+  day, or it gets `threshold_paid`. Paid days that had no rates may be given any, which then stays.
+- The next run pays the arrears, even to someone who has left. Each paid period of those days gets one
+  `adjustment` for the difference, unless it's zero, and still one for each person if its cover was
+  corrected too. Back pay that comes later is at the new rates.
 - The trail has each correction that changed something. A late absence changes nothing if it adds no
   lesson, and the teacher was already out for its periods in a way that couldn't be taken back. Its
   entry has all the periods that it was for.
+- An entry for rates has only `kind`, `date`, `by`, `at` and `note`. Its date is `from`, even at a
+  weekend, and principals don't see it. A set that's already there adds no entry, but the same values
+  from another date are a new set, and do.
