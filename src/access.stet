@@ -43,7 +43,7 @@ pub fn Viewer.runs(self, school: Label?) -> Bool {
 }
 
 pub fn Viewer.sees(self, correction: Correction) -> Bool {
-  @person.role is :payroll or correction.schools.any(school => @runs(school))
+  @person.role is :office | :payroll or correction.schools.any(school => @runs(school))
 }
 
 pub fn permit_at_school(state: State, caller: SignedIn<Text>, school: Label?) {

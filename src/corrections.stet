@@ -21,8 +21,8 @@ data TrailQuery is http.Query { from: Date, through: Date?, cursor: Text = "" }
 data CorrectionReply is Json {
   kind: CorrectionKind,
   date: Date,
-  teacher: Named,
-  periods: List<Int>,
+  teacher: Named?,
+  periods: List<Int>?,
   person: Named?,
   by: Named,
   at: Moment,
@@ -35,8 +35,12 @@ fn reply(state: State, correction: Correction) -> CorrectionReply {
   CorrectionReply {
     kind: correction.kind,
     date: correction.date,
-    teacher: replies.named(state, correction.teacher),
-    periods: correction.periods.map(period => Int(period)),
+    teacher: correction.teacher.map(id => replies.named(state, id)),
+    periods: if correction.kind is :rates {
+      none
+    } else {
+      correction.periods.map(period => Int(period))
+    },
     person: correction.person.map(id => replies.named(state, id)),
     by: replies.named(state, correction.by),
     at: correction.at,
@@ -48,7 +52,7 @@ fn list(caller: SignedIn<Text>, request: Request, query: TrailQuery) -> TrailRep
   database.read(request, state => {
     access.permit(state, caller, :read_trail)
     viewer = access.viewer(state, caller)
-    days = Set.of(dates.weekdays(query.from, query.through))
+    days = Set.of(dates.all_days(query.from, query.through))
     page = state.corrections.all().page<CorrectionReply>(query.cursor, 200, (_, correction) => {
       if not days.has(correction.date) or not viewer.sees(correction) { return none }
       reply(state, correction)

@@ -13,12 +13,17 @@ pub data Day is http.Query { date: Date? }
 
 pub data Range is http.Query { from: Date, through: Date? }
 
-// Returns the days from Monday to Friday. Without `through`, the range is one day.
-pub fn weekdays(from: Date, through: Date?) -> List<Date> {
+// Without `through`, the range is one day.
+pub fn all_days(from: Date, through: Date?) -> List<Date> {
   last = through else from
   error.check(from <= last, "through is before from")
   error.check(time.days_between(from, last) < max_days, "a range is at most 366 days")
-  from.through(last).filter(date => date.weekday() <= 5)
+  from.through(last)
+}
+
+// Returns the range's days from Monday to Friday.
+pub fn weekdays(from: Date, through: Date?) -> List<Date> {
+  all_days(from, through).filter(date => date.weekday() <= 5)
 }
 
 pub fn check_upcoming(date: Date, now: Now) {

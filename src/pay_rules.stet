@@ -68,7 +68,9 @@ fn check_pay(before: State, after: State, edit tx: Tx) {
   })
     and after.absences.all_changes(before.absences, ((teacher, date), _, _) => {
       not before.is_closed(date)
-        or made.any(each => (each.kind, each.teacher, each.date) == (:late_absence, teacher, date))
+        or made.any(
+          each => each.kind is :late_absence and each.teacher == teacher and each.date == date
+        )
     })
     and all_rates.all_changes(before.rates, (from, _, _) => not before.is_closed(from))
     and after.closures.all_changes(before.closures, (date, _, _) => not before.is_closed(date))
@@ -100,6 +102,7 @@ fn Correction.explains(self, slot: Slot, was: Lesson?, new: Lesson?) -> Bool {
       :removed => was is some(earlier)
         and earlier.cover?.person == @person
         and lesson == (Lesson { ..earlier, cover: none })
+      :rates => false
     }
 }
 

@@ -1,11 +1,15 @@
 // The district's pay rates. Each set is in force from its date until the next.
+import format
 import json { Json }
 import time { Date }
 import server/http { Request, Response, SignedIn }
+import server/saved_state { Tx }
 import server/verbs { Verbs }
 import ./access
+import ./corrections
+import ./dates
 import ./pay { Rates }
-import ./state { database, State }
+import ./state { database, Correction, Note, State }
 
 pub fn add_routes(edit router: http.Router<Text>) {
   router.read("GET /rates", list)
@@ -47,11 +51,38 @@ fn list(caller: SignedIn<Text>, request: Request) -> RatesReply {
   })
 }
 
-fn set(caller: SignedIn<Text>, request: Request, from: Date, rates: Rates) -> Response {
-  database.write(request, caller, (state, _) => {
+data NewRates is Json { rates: format.Flat<Rates>, note: Note? }
+
+fn set(caller: SignedIn<Text>, request: Request, from: Date, new: NewRates) -> Response {
+  database.write(request, caller, (state, tx) => {
     access.permit(state, caller, :run_pay)
-    state.check_not_closed(from)
-    state.rates.put(from, rates)
+    rates = new.rates.value
+    if new.note is some(note) {
+      correct(edit state, edit tx, from, rates, note)
+    } else {
+      state.check_not_closed(from)
+      state.rates.put(from, rates)
+    }
+
     http.json_of(200, DatedRates { from, rates })
+  })
+}
+
+fn correct(edit state: State, edit tx: Tx, from: Date, rates: Rates, note: Note) {
+  dates.check_correctable(from, state.now(tx.now))
+  corrections.check_not_running(state, from)
+  state.check_not_closed(from)
+  if state.rates.get(from) == rates { return }
+  state.rates.put(from, rates)
+  state.corrections.insert(tx.new_id(), Correction {
+    kind: :rates,
+    date: from,
+    teacher: none,
+    periods: [],
+    person: none,
+    schools: [],
+    by: tx.user_id,
+    at: tx.now,
+    note,
   })
 }

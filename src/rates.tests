@@ -1,5 +1,9 @@
+import json
 import server/scenarios
-import ./scenes { hire, open_district, set_rates, with_server }
+import ./scenes {
+  Week, at, backdate, friday, hire, hire_principal, monday, open_district, plan_week, set_rates,
+  trail, tuesday, wednesday, with_server,
+}
 
 with scenarios
 
@@ -12,5 +16,75 @@ test "only the pay office sets rates, and a long assignment never pays less" {
     expect set_rates(clerk, "2027-01-01", -1, 2500) == 400
     expect set_rates(clerk, "2027-01-01", 2000, 2500) == 200
     expect office.api.get("/rates").int_at("history.0.rates.long_assignment_cents") == 2500
+  })
+}
+
+test "rates that have a note are on the trail once, and principals don't see them" {
+  with_server(() => {
+    Week { office, clerk, .. } = plan_week()
+    sunday = "2027-03-07"
+    at("2027-03-13", "09:00")
+    for _ in 0..2 { expect backdate(clerk, sunday) == "ok" }
+    expect office.api.get("/rates").int_at("history.size") == 2
+    expect trail(office, sunday) == "rates 7" and trail(clerk, sunday) == "rates 7"
+    expect trail(hire_principal(office), sunday) == "" and trail(office, monday, friday) == ""
+
+    reply = clerk.api.get("/corrections?from=2027-03-01&through={friday}")
+    made_at = reply.text_at("corrections.0.at")
+    expect made_at.starts_with("2027-03-13T14:00")
+    expect reply.json_at("corrections.0")
+      == json.object()
+        .put("kind", "rates")
+        .put("date", sunday)
+        .object("by", json.object().put("id", clerk.id).put("name", "clerk"))
+        .put("at", made_at)
+        .put("note", "Pay deal")
+        .finish()
+  })
+}
+
+test "each new set that has a note is on the trail, and one without a note isn't" {
+  with_server(() => {
+    Week { clerk, .. } = plan_week()
+    at(wednesday, "09:00")
+    expect set_rates(clerk, wednesday, 2050, 2600) == 200
+    expect backdate(clerk, tuesday) == "ok" and backdate(clerk, monday) == "ok"
+    expect backdate(clerk, tuesday, threshold: 5) == "ok"
+    expect trail(clerk, monday, friday) == "rates 9, rates 8, rates 9"
+    expect clerk.api.get("/rates").int_at("history.size") == 4
+  })
+}
+
+test "rates that have a note have the limits of any correction, and of any rates" {
+  with_server(() => {
+    Week { office, clerk, .. } = plan_week()
+    at(tuesday, "23:59")
+    expect backdate(office, monday) == "not_allowed"
+    for (from, end) in [
+      ("2026-03-07", "bad_request"),
+      ("2026-03-08", "ok"),
+      (tuesday, "ok"),
+      (wednesday, "bad_request"),
+    ] {
+      expect backdate(clerk, from) == end
+    }
+
+    for (size, end) in [(0, "bad_request"), (1, "ok"), (200, "ok"), (201, "bad_request")] {
+      expect backdate(clerk, monday, note: "é".repeat(size)) == end
+    }
+
+    expect backdate(clerk, monday, long: 2099) == "bad_request"
+    expect backdate(clerk, monday, threshold: 0) == "bad_request"
+  })
+}
+
+test "a misspelled note is refused, and the reply has just the rates" {
+  with_server(() => {
+    Week { clerk, .. } = plan_week()
+    amounts = `{"substitute_cents":1,"long_assignment_cents":2,"colleague_cents":3,`
+      + `"long_assignment_days":4`
+    expect clerk.api.put("/rates/2027-03-01", amounts + `,"notes":"Deal"}`).status() == 400
+    expect clerk.api.put("/rates/2027-03-01", amounts + `,"note":"Deal"}`).body
+      == `{"from":"2027-03-01","rates":` + amounts + "}}"
   })
 }

@@ -52,7 +52,7 @@ pub fn check(before: State, after: State, edit tx: Tx) {
   late = new_corrections(before, after).filter(each => each.kind is :late_absence)
   tx.guard_rule(
     "a late absence has only classes that the teacher had, and no time that they covered",
-    late.all(each => fits_day(before, after, each.teacher, each.date)),
+    late.all(each => fits_day(before, after, each.teacher else return false, each.date)),
   )
 
   affected = affected_people(before, after, now)

@@ -198,6 +198,11 @@ pub fn trail(reader: User, from: Str, through: Str? = none) -> Text {
   var entries = List<Text>()
   for entry in json.parse(reply.body).at("corrections").items() {
     day = Text(entry.at("date").text().last_bytes(2).trim_prefix("0"))
+    if entry.at("kind").text() == "rates" {
+      entries.push("rates {day}")
+      continue
+    }
+
     what = "{entry.at("teacher").at("name").text()} {entry.at("periods").decode<List<Int>>()}"
     person = entry.at("person").at("name").opt_text() else ""
     entries.push("{entry.at("kind").text()} {day} {what} {person}".trim())
@@ -221,6 +226,27 @@ pub fn set_rates(
     .put("colleague_cents", colleague)
     .put("long_assignment_days", threshold)
   clerk.api.put("/rates/{from}", body.finish()).status()
+}
+
+// Enters rates with a note, which are a raise on those of `plan_week` unless others are given.
+// Returns "ok", or the error's code.
+pub fn backdate(
+  clerk: User,
+  from: Str,
+  short: Int = 2100,
+  long: Int = 2800,
+  colleague: Int = 3700,
+  threshold: Int = 4,
+  note: Str = "Pay deal",
+) -> Text {
+  body = json.object()
+    .put("substitute_cents", short)
+    .put("long_assignment_cents", long)
+    .put("colleague_cents", colleague)
+    .put("long_assignment_days", threshold)
+    .put("note", note)
+  reply = clerk.api.put("/rates/{from}", body.finish())
+  if reply.status() == 200 { "ok" } else { reply.text_at("error") }
 }
 
 // Waits for the run, and describes its statements, as in "sue 2000, tia 3000". If it's refused,

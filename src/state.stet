@@ -181,13 +181,13 @@ pub LessonIndexes is store.Indexes<Slot, Lesson> {
 }
 
 pub type Note = Text where 1 <= it.char_count() <= 200, "must be 1 to 200 characters"
-pub type CorrectionKind = late_absence | recorded | removed
+pub type CorrectionKind = late_absence | recorded | removed | rates
 
-// One entry on the trail.
+// One entry on the trail. One for rates has no teacher, periods, person or schools.
 pub data Correction {
   kind: CorrectionKind,
   date: Date,
-  teacher: Text,
+  teacher: Text?,
   periods: List<Period>,
   person: Text?,         // whoever was recorded or removed
   schools: List<Label>,  // There's only one, unless the teacher changed school that day.
