@@ -10,4 +10,5 @@ limits src/main.stet
   only src/payroll, src/settlement may use src/state.State.record_payment
   only src/settlement may use src/state.State.record_standing
   only src/state, src/settlement may use src/state.State.paid_for
+  only src/state, src/settlement may use src/state.State.has_long_rate
   only src/state, src/payroll may use src/state.State.was_paid_as_long

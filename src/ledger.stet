@@ -89,6 +89,17 @@ pub fn State.was_paid_as_long(self, teacher: Str, substitute: Str, date: Date) -
   wages.any(wage => wage.person == substitute and wage.reason is :long_assignment)
 }
 
+// Whether the substitute's day now has the long rate, counting back pay. The amounts can't tell,
+// since the two rates may be equal. It's none if the day has both had back pay and been settled as
+// short, because which came last isn't saved. Then it has the rate that its assignment earns.
+pub fn State.has_long_rate(self, teacher: Str, substitute: Str, date: Date) -> Bool? {
+  if @was_paid_as_long(teacher, substitute, date) { return true }
+  first = Slot { date, teacher, period: 1 }
+  extras = @back_pay.all().from((first, 0)).through(Slot { ..first, period: max_periods }).values()
+  if not extras.any(extra => extra.person == substitute) { return false }
+  if @settled_as_long.has((teacher, substitute, date)) { none } else { true }
+}
+
 // ## Reading
 
 spec fn State.is_pay_office(self, id: Str) -> Bool { @people.row(id)?.role == :payroll }

@@ -131,6 +131,22 @@ pub fn for_whole_assignment(days: [WorkDay]) -> List<Line> {
   lines
 }
 
+// Returns what each period of a substitute's day has earned in all, given its assignment's
+// standing.
+pub fn for_substitute(day: WorkDay, has_long_rate: Bool) -> List<Line> {
+  claim result.map(line => line.period) == day.periods
+  claim every line in result {
+    line.reason == (if has_long_rate { Reason.long_assignment } else { Reason.substitute })
+      and is_line_of(line, day)
+  }
+
+  if has_long_rate {
+    lines_for(day, :long_assignment, day.rates.long_assignment_cents)
+  } else {
+    lines_for(day, :substitute, day.rates.substitute_cents)
+  }
+}
+
 pub fn for_colleague(day: WorkDay) -> List<Line> {
   claim result.sum(line => line.cents) == day.periods.size * day.rates.colleague_cents
   claim result.map(line => line.period) == day.periods

@@ -402,6 +402,28 @@ test "someone who is recorded again in another role is paid only the difference"
   expect state.adjustments.size() == 4
 }
 
+// Sue's Monday had back pay, and was then settled as short, since she lost Wednesday. That day
+// ended closed, so Monday has back pay again if she goes on to Thursday.
+test "a period that's added to a day gets the rate that the day was last brought to" {
+  sues = Day { kind: :out(:sue, :nobody), new_rates: none, ends_run: false }
+  goes_on = each(true, false)
+  var days: List<Day> = [
+    sues,
+    sues,
+    Day { ..sues, kind: :closed_early(some(:sue)) },
+    if goes_on { sues } else { Day { ..sues, kind: :teacher_in } },
+  ]
+
+  var state = district(NewRates { short: 20, extra: 6, colleague: 0, threshold: 3 }, days)
+  run_through(edit state, weekday(2), batch_size)
+  hand_over(edit state, edit days, 2, false, :nobody)
+  run_through(edit state, weekday(3), batch_size)
+  hand_over(edit state, edit days, 0, true, :sue)
+  run_through(edit state, weekday(4), batch_size)
+  expect state.statements.get((weekday(4), "sue"))
+    == Statement { adjustment_cents: if goes_on { 26 } else { 20 } }
+}
+
 // Sue has one period on each day of the week but Wednesday, when the school closed early. Those
 // through `last` were paid at 20, as two short assignments.
 fn split_week(last: Int) -> (State, List<Day>) {

@@ -39,7 +39,7 @@ pub fn settle(edit state: State, run: Date, teacher: Str, person: Str) {
   claim keeps_totals(old state, state)
 
   corrected = state.unsettled.all().under((teacher, person)).to_list()
-  var due = Map<(Date, Period), Int>(), gained_or_lost = List<Date>()
+  var due = Map<(Date, Period), Int>(), gained_or_lost = List<Date>(), kept = List<WorkDay>()
   for ((_, _, date), had) in corrected {
     state.unsettled.remove((teacher, person, date))
     has = share_of(state, teacher, person, date)
@@ -50,11 +50,13 @@ pub fn settle(edit state: State, run: Date, teacher: Str, person: Str) {
 
     if had.as_substitute.is_empty() != has.as_substitute.is_empty() {
       gained_or_lost.push(date)
-    } else if had.as_substitute.first() is some(paid) {
-      // The day keeps its place in the assignment, so it keeps its rate.
-      rate = state.paid_for(Slot { date, teacher, period: paid }, person)
-      for period in has.as_substitute { due[(date, period)] = rate }
+    } else if not has.as_substitute.is_empty() {
+      kept.push(payroll.work_day(state, date, has.as_substitute))
     }
+  }
+
+  for line in in_place(state, run, teacher, person, kept) {
+    due[(line.date, line.period)] = line.cents
   }
 
   reached = assignments_by(state, run, teacher, person, gained_or_lost)
@@ -69,6 +71,22 @@ pub fn settle(edit state: State, run: Date, teacher: Str, person: Str) {
     if cents == 0 { continue }
     state.record_payment(run, teacher, person, Line { date, period, reason: :adjustment, cents })
   }
+}
+
+// Returns what a substitute's paid days earn, if each stays ordinary or long as it is now.
+fn in_place(state: State, run: Date, teacher: Str, substitute: Str, days: [WorkDay]) -> List<Line> {
+  unknown =
+    days.map(day => day.date).filter(date => state.has_long_rate(teacher, substitute, date) is none)
+  long = assignments_by(state, run, teacher, substitute, unknown)
+    .filter(assignment => pay.has_reached_threshold(assignment))
+    .flat_map(assignment => assignment.map(day => day.date))
+
+  days.flat_map(day => {
+    pay.for_substitute(
+      day,
+      state.has_long_rate(teacher, substitute, day.date) else long.has(day.date),
+    )
+  })
 }
 
 // Returns each assignment that has one of these dates, or is broken by one, latest first. It leaves
