@@ -4,7 +4,7 @@ import time { Date }
 import server/http
 import ./calendar
 import ./cover
-import ./state { max_periods, Lesson, Period, Sitting, Slot, State }
+import ./state { max_periods, Cover, Lesson, Period, Sitting, Slot, State }
 import ./wall { Now }
 
 // For the office's routes that can change a year of a whole school's lessons, or the district's.
@@ -220,6 +220,15 @@ pub fn periods_of(state: State, teacher: Str, substitute: Str, date: Date) -> Li
         and given.kind is :substitute
     )
     .map(((slot, _)) => slot.period)
+}
+
+pub fn periods_by_cover(state: State, date: Date, teacher: Str) -> Map<Cover, List<Period>> {
+  var periods = Map<Cover, List<Period>>()
+  for (slot, lesson) in of_absence(state, date, teacher) {
+    periods.get_or_insert(lesson.cover else continue, []).push(slot.period)
+  }
+
+  periods
 }
 
 // Returns the substitutes who have any of these lessons.

@@ -72,7 +72,10 @@ fn check_pay(before: State, after: State, edit tx: Tx) {
           each => each.kind is :late_absence and each.teacher == teacher and each.date == date
         )
     })
-    and all_rates.all_changes(before.rates, (from, _, _) => not before.is_closed(from))
+    and all_rates.all_changes(before.rates, (from, _, new) => {
+      not before.is_closed(from)
+        or (new is not none and made.any(each => each.kind is :rates and each.date == from))
+    })
     and after.closures.all_changes(before.closures, (date, _, _) => not before.is_closed(date))
     and after.days_so_far.all_changes(
       before.days_so_far,
@@ -87,6 +90,20 @@ fn check_pay(before: State, after: State, edit tx: Tx) {
     stay_closed,
     message: "That day is in a pay run.",
   )
+
+  keep_thresholds = repriced_days(before, after).all(date => {
+    was = rates.on(before, date) else return true
+    rates.on(after, date)?.long_assignment_days == was.long_assignment_days
+  })
+
+  tx.guard_rule("a paid day's threshold never changes", keep_thresholds)
+}
+
+// Returns the paid days to which a change gives other rates.
+fn repriced_days(before: State, after: State) -> List<Date> {
+  first = rules.changed_keys(before.rates, after.rates).min() else return []
+  last = before.runs.all().from(first).keys().last() else return []
+  first.through(last).filter(date => rates.on(before, date) != rates.on(after, date))
 }
 
 // Whether this is the very change that the entry tells of.

@@ -1,6 +1,6 @@
-// A pay run closes every day up to its date, settles the corrections to days that were paid, and
-// then pays its own days' lessons in order. It does that a batch at a time, and saves its place
-// with each batch, so a crash neither skips nor repeats one.
+// A pay run closes every day up to its date, settles the corrections to the cover and then to the
+// rates of days that were paid, and then pays its own days' lessons in order. It does that a batch
+// at a time, and saves its place with each batch, so a crash neither skips nor repeats one.
 import error
 import time { Date }
 import ./lessons
@@ -48,6 +48,11 @@ pub fn pay_batch(edit state: State, run: Date, size: Int = batch_size) {
   // itself.
   if settlement.next(state) is some((teacher, person)) {
     settlement.settle(edit state, run, teacher, person)
+  } else if state.repriced.size() > 0 {
+    var work = 0
+    while work < size and state.repriced.all().limit(1).to_list().first() is some((date, teacher)) {
+      work += settlement.pay_arrears(edit state, run, date, teacher)
+    }
   } else {
     var work = 0
     while work < size and next_slot(state, run) is some(slot) {
@@ -56,7 +61,7 @@ pub fn pay_batch(edit state: State, run: Date, size: Int = batch_size) {
     }
   }
 
-  is_finished = settlement.next(state) is none and next_slot(state, run) is none
+  is_finished = not state.has_unsettled() and next_slot(state, run) is none
   _ = state.runs.update(run, row => {
     row.next_batch = if is_finished { none } else { row.next_batch.map(due => due + 1ms) }
   })
@@ -67,12 +72,8 @@ fn pay_absence(edit state: State, run: Date, date: Date, teacher: Str) -> Int {
   claim keeps_payments(old state, state)
   claim keeps_totals(old state, state)
 
-  var periods_by_cover = Map<Cover, List<Period>>(), count = 0
-  for (slot, lesson) in lessons.of_absence(state, date, teacher) {
-    periods_by_cover.get_or_insert(lesson.cover else continue, []).push(slot.period)
-  }
-
-  for cover, periods in periods_by_cover {
+  var count = 0
+  for cover, periods in lessons.periods_by_cover(state, date, teacher) {
     day = work_day(state, date, periods)
     lines = match cover.kind {
       :colleague => pay.for_colleague(day)

@@ -1,4 +1,5 @@
 // The district's pay rates. Each set is in force from its date until the next.
+import error
 import format
 import json { Json }
 import time { Date }
@@ -9,6 +10,7 @@ import ./access
 import ./corrections
 import ./dates
 import ./pay { Rates }
+import ./settlement
 import ./state { database, Correction, Note, State }
 
 pub fn add_routes(edit router: http.Router<Text>) {
@@ -71,9 +73,9 @@ fn set(caller: SignedIn<Text>, request: Request, from: Date, new: NewRates) -> R
 fn correct(edit state: State, edit tx: Tx, from: Date, rates: Rates, note: Note) {
   dates.check_correctable(from, state.now(tx.now))
   corrections.check_not_running(state, from)
-  state.check_not_closed(from)
   if state.rates.get(from) == rates { return }
-  state.rates.put(from, rates)
+  replace_set(edit state, from, rates, is_paid: state.is_closed(from))
+  settlement.keep_repriced(edit state, from)
   state.corrections.insert(tx.new_id(), Correction {
     kind: :rates,
     date: from,
@@ -85,4 +87,14 @@ fn correct(edit state: State, edit tx: Tx, from: Date, rates: Rates, note: Note)
     at: tx.now,
     note,
   })
+}
+
+fn replace_set(edit state: State, from: Date, rates: Rates, is_paid: Bool) {
+  if is_paid
+      and on(state, from) is some(was)
+      and was.long_assignment_days != rates.long_assignment_days {
+    fail error.conflict("a paid day's threshold can't change", code: "threshold_paid")
+  }
+
+  state.rates.put(from, rates)
 }

@@ -24,6 +24,7 @@ test "rates that have a note are on the trail once, and principals don't see the
     Week { office, clerk, .. } = plan_week()
     sunday = "2027-03-07"
     at("2027-03-13", "09:00")
+    expect scenes.run_pay(clerk, friday) == ""
     for _ in 0..2 { expect backdate(clerk, sunday) == "ok" }
     expect office.api.get("/rates").int_at("history.size") == 2
     expect trail(office, sunday) == "rates 7" and trail(clerk, sunday) == "rates 7"

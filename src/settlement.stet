@@ -3,7 +3,9 @@ import time { Date }
 import ./lessons
 import ./pay { Line, WorkDay }
 import ./payroll
-import ./state { keeps_payments, keeps_totals, Cover, CoverKind, Period, Share, Slot, State }
+import ./state {
+  max_periods, keeps_payments, keeps_totals, Cover, CoverKind, Period, Share, Slot, State,
+}
 
 fn share_of(state: State, teacher: Str, person: Str, date: Date) -> Share {
   var share = Share {}
@@ -24,6 +26,16 @@ pub fn keep_share(edit state: State, slot: Slot, person: Str) {
   key = (Text(slot.teacher), Text(person), slot.date)
   if state.is_closed(slot.date) and not state.unsettled.has(key) {
     state.unsettled.insert(key, share_of(state, slot.teacher, person, slot.date))
+  }
+}
+
+// Call this when the rates from that date are corrected, in case they apply to paid days.
+pub fn keep_repriced(edit state: State, from: Date) {
+  next_set = state.rates.all().after(from).limit(1).keys().first()
+  var date = from
+  while state.is_closed(date) and date != next_set {
+    state.repriced.put(date, "")
+    date = date.plus_days(1) else panic("a paid day is over")
   }
 }
 
@@ -67,10 +79,68 @@ pub fn settle(edit state: State, run: Date, teacher: Str, person: Str) {
 
   save_latest(edit state, teacher, person, reached.first() else [])
   for (date, period), earned in due {
-    cents = earned - state.paid_for(Slot { date, teacher, period }, person)
-    if cents == 0 { continue }
-    state.record_payment(run, teacher, person, Line { date, period, reason: :adjustment, cents })
+    adjust(edit state, run, Slot { date, teacher, period }, person, earned)
   }
+}
+
+// It goes by all that they've had for the period, so a difference is never paid twice.
+fn adjust(edit state: State, run: Date, slot: Slot, person: Str, earned: Int) {
+  claim keeps_payments(old state, state)
+  claim keeps_totals(old state, state)
+
+  cents = earned - state.paid_for(slot, person)
+  if cents == 0 { return }
+  line = Line { date: slot.date, period: slot.period, reason: :adjustment, cents }
+  state.record_payment(run, slot.teacher, person, line)
+}
+
+// Brings the next absence of a repriced day to its new rates, and returns how much work that was.
+// Call this once all cover has been settled, which leaves no difference for those periods.
+pub fn pay_arrears(edit state: State, run: Date, date: Date, last_teacher: Str) -> Int {
+  claim keeps_payments(old state, state)
+  claim keeps_totals(old state, state)
+
+  done = Slot { date, teacher: last_teacher, period: max_periods }
+  following = state.lessons.all().after(done).limit(1).keys().first_where(slot => slot.date == date)
+  teacher = following?.teacher else {
+    state.repriced.remove(date)
+    return 1
+  }
+
+  state.repriced.put(date, teacher)
+  var work = 1
+  for cover, periods in lessons.periods_by_cover(state, date, teacher) {
+    day = payroll.work_day(state, date, periods)
+    lines = match cover.kind {
+      :colleague => pay.for_colleague(day)
+      :substitute => {
+        work += reprice_latest(edit state, teacher, cover.person, day)
+        if state.has_long_rate(teacher, cover.person, date) is none { work += finding_assignment }
+        in_place(state, run, teacher, cover.person, [day])
+      }
+    }
+
+    for line in lines {
+      adjust(edit state, run, Slot { date, teacher, period: line.period }, cover.person, line.cents)
+    }
+
+    work += lines.size
+  }
+
+  work
+}
+
+// Finding a day's assignment may read a year of days.
+const finding_assignment = 366
+
+// The saved assignment has a copy of each day's rates, from which its back pay is worked out. If
+// this day's are out of date, it renews them all, and returns how many they were.
+fn reprice_latest(edit state: State, teacher: Str, substitute: Str, day: WorkDay) -> Int {
+  saved = state.assignments.get((teacher, substitute)) else return 0
+  if not saved.any(each => each.date == day.date and each.rates != day.rates) { return 0 }
+  days = saved.map(each => payroll.work_day(state, each.date, each.periods))
+  state.assignments.put((teacher, substitute), days)
+  days.size
 }
 
 // Returns what a substitute's paid days earn, if each stays ordinary or long as it is now.

@@ -1,8 +1,8 @@
 import server/scenarios { kill, start }
 import ./scenes {
-  User, Week, at, claim_job, correct, friday, hire, hire_principal, late, monday, out, plan_week,
-  record, run_pay, statement, strike_off, thursday, trail, tuesday, uncovered, undo, wednesday,
-  with_server,
+  User, Week, at, backdate, claim_job, set_rates, correct, friday, hire, hire_principal, late,
+  monday, out, plan_week, record, run_pay, statement, strike_off, thursday, trail, tuesday,
+  uncovered, undo, wednesday, with_server,
 }
 
 with scenarios
@@ -248,10 +248,167 @@ test "a correction waits for a run that covers its day, and one to a later day d
     expect undo(office, tom, 5, monday) == "still_running"
     expect correct(office, tom, 5, sue, thursday) == "still_running"
     expect late(office, week.tia, tuesday) == "still_running"
+    expect backdate(clerk, monday) == "still_running"
+      and backdate(clerk, thursday) == "still_running"
+    expect backdate(clerk, friday) == "ok"
     expect strike_off(office, tom, 5, tuesday) == "day_paid"
     expect undo(office, tom, 5, friday) == "tom 5"
     expect clerk.api.get("/pay-runs/{thursday}/statements").text_at("error") == "still_running"
     _ = scenes.paid(clerk, thursday)
     expect undo(office, tom, 5, monday) == "tom 5"
+  })
+}
+
+// ## Backdated rates
+
+fn Week.as_issued(self, person: User) -> Text {
+  @clerk.api.get("/pay-runs/{friday}/statements/{person.id}").body
+}
+
+test "a backdated raise needs a note, and its arrears are paid once" {
+  with_server(() => {
+    week = plan_week(colleague_cents: 3500)
+    Week { clerk, tom, tia, sue, .. } = week
+    week.give_sue(monday, monday)
+    out(tom, tuesday)
+    at(tuesday, "07:45")
+    expect scenes.accept(tia, tom, 1, tuesday) == "tom 1"
+    expect week.pay(1) == "sue 4000, tia 3500"
+    issued = (week.as_issued(sue), week.as_issued(tia))
+
+    raise = `{"substitute_cents":2100,"long_assignment_cents":2800,"colleague_cents":3700,`
+      + `"long_assignment_days":4}`
+    refused = clerk.api.put("/rates/{monday}", raise)
+    expect refused.status() == 409 and refused.text_at("error") == "day_paid"
+    expect backdate(clerk, monday) == "ok"
+    expect week.pay(2) == "sue 200, tia 200"
+    expect statement(sue, fridays[1], sue) == both([8], "adjustment", 100)
+    expect statement(tia, fridays[1], tia) == "9/1 adjustment 200"
+    expect (week.as_issued(sue), week.as_issued(tia)) == issued
+    if each(false, true) {
+      for from in [monday, tuesday, "2027-03-07"] { expect backdate(clerk, from) == "ok" }
+    }
+
+    expect week.pay(3) == ""
+  })
+}
+
+test "back pay that comes after a raise is at each day's new rates" {
+  with_server(() => {
+    week = plan_week()
+    week.give_sue(monday, wednesday)
+    out(week.tom, "2027-03-15")
+    _ = claim_job(week.sue, [week.tom], "2027-03-15")
+
+    // Thursday and Friday break the assignment, unless the school is closed.
+    is_closed = each(false, true)
+    if is_closed {
+      closure = "\{\"from\":\"{thursday}\",\"through\":\"{friday}\"}"
+      expect week.office.api.post("/closures", closure).status() < 300
+    }
+
+    expect week.pay(1) == "sue 12000"
+    expect backdate(week.clerk, tuesday) == "ok"
+    expect week.pay(2) == if is_closed { "sue 10000" } else { "sue 4600" }
+    later: List<Text> = if is_closed {
+      [
+        both([15], "long_assignment", 2800),
+        both([8], "back_pay", 600),
+        both([9, 10], "back_pay", 700),
+      ]
+    } else {
+      [both([15], "substitute", 2100)]
+    }
+
+    expect statement(week.sue, fridays[1], week.sue)
+      == "{both([9, 10], "adjustment", 100)}, {later.join(", ")}"
+  })
+}
+
+test "backdated rates hold until the next set" {
+  with_server(() => {
+    week = plan_week(colleague_cents: 3500)
+    Week { clerk, sue, .. } = week
+    expect set_rates(clerk, wednesday, 2050, 2600, threshold: 4, colleague: 3500) == 200
+    week.give_sue(monday, wednesday)
+    expect week.pay(1) == "sue 12100"
+    expect backdate(clerk, monday) == "ok"
+    expect week.pay(2) == "sue 400"
+    expect statement(sue, fridays[1], sue) == both([8, 9], "adjustment", 100)
+  })
+}
+
+test "a slip in backdated rates is put right, before the next run or after it" {
+  with_server(() => {
+    week = plan_week()
+    Week { clerk, sue, .. } = week
+    week.give_sue(monday, monday)
+    expect week.pay(1) == "sue 4000"
+    expect backdate(clerk, monday, short: 2500) == "ok"
+    if each(true, false) {
+      expect week.pay(2) == "sue 1000"
+      expect statement(sue, fridays[1], sue) == both([8], "adjustment", 500)
+      expect backdate(clerk, monday) == "ok" and week.pay(3) == "sue -800"
+      expect statement(sue, fridays[2], sue) == both([8], "adjustment", -400)
+    } else {
+      expect backdate(clerk, monday) == "ok" and week.pay(2) == "sue 200"
+      expect statement(sue, fridays[1], sue) == both([8], "adjustment", 100)
+    }
+  })
+}
+
+test "a period whose cover and rates are both corrected has one line for each person" {
+  with_server(() => {
+    week = plan_week()
+    Week { office, clerk, tom, sue, sam, .. } = week
+    week.give_sue(monday, monday)
+    expect week.pay(1) == "sue 4000"
+    expect undo(office, tom, 5, monday) == "tom 5"
+      and correct(office, tom, 5, sam, monday) == "tom 5"
+    expect backdate(clerk, monday) == "ok"
+    expect office.api.delete("/people/{sam.id}").status() == 200
+    kill()
+    start([])
+
+    expect week.pay(2) == "sam 2100, sue -1900"
+    expect statement(clerk, fridays[1], sue) == "8/1 adjustment 100, 8/5 adjustment -2000"
+    expect statement(clerk, fridays[1], sam) == "8/5 adjustment 2100"
+  })
+}
+
+test "a paid day's threshold can't change, and a refusal changes nothing" {
+  with_server(() => {
+    week = plan_week()
+    Week { office, clerk, .. } = week
+    _ = week.pay(1)
+    listed = clerk.api.get("/rates").body
+    expect backdate(clerk, monday, threshold: 5) == "threshold_paid"
+    expect backdate(office, monday) == "not_allowed"
+    expect backdate(clerk, "2026-03-11") == "bad_request"
+    expect clerk.api.get("/rates").body == listed
+    expect trail(clerk, "2026-03-11") == "" and trail(clerk, monday, friday) == ""
+    expect set_rates(clerk, "2027-03-15", 2100, 2800, threshold: 5, colleague: 3700) == 200
+  })
+}
+
+test "paid days that had no rates may be given any, and can then be covered" {
+  with_server(() => {
+    office = scenes.open_district()
+    clerk = hire(office, "clerk", `"role":"payroll"`)
+    (tom, sue) =
+      (scenes.hire_teacher(office, "tom", "north", [1]), scenes.hire_substitute(office, "sue"))
+    _ = set_rates(clerk, tuesday, 2000, 2500, threshold: 9)
+    out(tom, monday, tuesday)
+    _ = claim_job(sue, [tom], tuesday)
+    at(wednesday, "09:00")
+    expect run_pay(clerk, tuesday) == "sue 2000"
+
+    expect correct(office, tom, 1, sue, monday) == "no_rates"
+    expect backdate(clerk, monday, threshold: 1) == "ok"
+    expect backdate(clerk, monday, threshold: 2) == "threshold_paid"
+    expect correct(office, tom, 1, sue, monday) == "tom 1"
+    at(thursday, "09:00")
+    expect run_pay(clerk, wednesday) == "sue 3300"
+    expect statement(sue, wednesday, sue) == "8/1 adjustment 2800, 9/1 adjustment 500"
   })
 }

@@ -7,12 +7,12 @@ fn check_settlement(before: State, after: State, edit tx: Tx) {
     not before.is_closed(slot.date) or [was?.cover, new?.cover].all(given => {
       after.unsettled.has((slot.teacher, given?.person else return true, slot.date))
     })
-  })
+  }) and repriced_days(before, after).all(date => after.repriced.get(date) == "")
 
   has_paid = not rules.changed_keys(before.wages, after.wages).is_empty()
   has_finished = not after.runs.all_changes(before.runs, (_, _, run) => run?.is_finished() != true)
-  comes_first = not (has_paid and before.unsettled.size() > 0)
-    and not (has_finished and after.unsettled.size() > 0)
+  comes_first =
+    not (has_paid and before.has_unsettled()) and not (has_finished and after.has_unsettled())
   tx.guard_rule("the next run begins by settling each correction", are_queued and comes_first)
 
   tx.guard_rule(
@@ -34,6 +34,24 @@ fn settles_exactly(before: State, after: State) -> Bool {
     for slot, cents in earnings(before, teacher, person, days) { due[(slot, person)] = cents }
   }
 
+  var repriced = Map<(Text, Cover), List<Slot>>()
+  for date in rules.changed_keys(before.repriced, after.repriced) {
+    done = before.repriced.get(date) else continue
+    if before.unsettled.size() > 0 or not before.is_being_paid(date) { return false }
+    reached = after.repriced.get(date)
+    for row in before.lessons.all().after(Slot { date, teacher: done, period: max_periods }) {
+      slot = row.key()
+      if slot.date != date or (reached is some(last) and slot.teacher > last) { break }
+      repriced.get_or_insert((slot.teacher, row.value().cover else continue), []).push(slot)
+    }
+  }
+
+  for (teacher, given), slots in repriced {
+    for (slot, cents) in at_new_rates(before, teacher, given, slots) {
+      due[(slot, given.person)] = cents
+    }
+  }
+
   made = after.adjustments.get_all(rules.changed_keys(before.adjustments, after.adjustments))
   differences = due.count(((slot, person), cents) => before.paid_for(slot, person) != cents)
   made.size == differences
@@ -53,19 +71,22 @@ fn earnings(
     for period in had.as_substitute + had.as_colleague { due[Slot { date, teacher, period }] = 0 }
   }
 
-  run = state.runs.all().reversed().limit(1).keys().first() else panic("a run is settling them")
-  held =
-    state.lessons.all_by(it => it.cover).under(person).before((person, state.first_day_of(run)))
-  var slots_by_day = Map<Date, List<Slot>>()
-  for (slot, lesson) in held.to_list().filter(((each, _)) => each.teacher == teacher) {
+  var slots_by_day = Map<Date, List<Slot>>(), repriced = List<Slot>()
+  for (slot, lesson) in held_on_paid_days(state, teacher, person) {
     is_substitute = lesson.cover?.kind == :substitute
     if is_substitute { slots_by_day.get_or_insert(slot.date, []).push(slot) }
     had = corrected.get(slot.date) else continue
     if not is_substitute {
       due[slot] = paid_rates(state, slot.date).colleague_cents
+    } else if state.repriced.has(slot.date) {
+      repriced.push(slot)
     } else if had.as_substitute.last() is some(period) {
       due[slot] = state.paid_for(Slot { ..slot, period }, person)
     }
+  }
+
+  for (slot, cents) in at_new_rates(state, teacher, Cover { person, kind: :substitute }, repriced) {
+    due[slot] = cents
   }
 
   // Each day that was gained or lost, and the one before it.
@@ -89,6 +110,40 @@ fn earnings(
   }
 
   due
+}
+
+fn held_on_paid_days(state: State, teacher: Str, person: Str) -> List<(Slot, Lesson)> {
+  run = state.runs.all().reversed().limit(1).keys().first() else panic("a run is settling them")
+  held =
+    state.lessons.all_by(it => it.cover).under(person).before((person, state.first_day_of(run)))
+  held.to_list().filter(((each, _)) => each.teacher == teacher)
+}
+
+// Returns what each of these lessons earns its cover, if its day stays ordinary or long.
+fn at_new_rates(state: State, teacher: Str, given: Cover, slots: [Slot]) -> List<(Slot, Int)> {
+  Cover { person, kind } = given
+  if kind is :colleague {
+    return slots.map(slot => (slot, Int(paid_rates(state, slot.date).colleague_cents)))
+  }
+
+  var long = Set<Date>()
+  if slots.any(slot => state.has_long_rate(teacher, person, slot.date) is none) {
+    held = held_on_paid_days(state, teacher, person).filter(((_, each)) => each.cover == given)
+    for (_, dates) in in_rows(
+      state,
+      teacher,
+      person,
+      Set.of(held.map(each => each.0.date)).keys(),
+    ) {
+      if reaches_threshold(state, dates) { long.extend(dates) }
+    }
+  }
+
+  slots.map(slot => {
+    in_force = paid_rates(state, slot.date)
+    is_long = state.has_long_rate(teacher, person, slot.date) else long.has(slot.date)
+    (slot, Int(if is_long { in_force.long_assignment_cents } else { in_force.substitute_cents }))
+  })
 }
 
 fn paid_rates(state: State, date: Date) -> Rates {

@@ -267,6 +267,10 @@ pub type State {
   // run settles the difference, and removes the row.
   pub unsettled: store.Table<(Text, Text, Date), Share> = store.Table(),
 
+  // The paid days whose rates have been corrected. The next run goes through each one's absences,
+  // and then removes the row. It has the last teacher that the run has dealt with, or "".
+  pub repriced: store.Table<Date, Text> = store.Table(),
+
   // Only this module can reach these five, and ledger.stet says who may read them.
   wages: Wages = store.Table(),
   back_pay: Amendments = store.Table(),
@@ -310,6 +314,9 @@ pub fn State.is_closed(self, date: Date) -> Bool { @runs.all().from(date).count(
 pub fn State.is_being_paid(self, date: Date) -> Bool {
   @runs.all().from(date).values().any(run => not run.is_finished())
 }
+
+// Whether a correction to a paid day has yet to be settled.
+pub fn State.has_unsettled(self) -> Bool { @unsettled.size() > 0 or @repriced.size() > 0 }
 
 // Returns the first of a run's own days. It can't be the first run.
 pub fn State.first_day_of(self, run: Date) -> Date {
@@ -366,6 +373,7 @@ pub State is saved_state.Stored {
       runs: _,
       paid_to: _,
       unsettled: _,
+      repriced: _,
       wages,
       back_pay,
       adjustments,
