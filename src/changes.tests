@@ -36,6 +36,10 @@ pub fn late_entry(day: Int) -> Correction {
   }
 }
 
+pub fn rates_entry(day: Int) -> Correction {
+  Correction { ..late_entry(day), kind: :rates, teacher: none, periods: [], schools: [] }
+}
+
 pub const usual_rates = Rates {
   substitute_cents: 20,
   long_assignment_cents: 25,
