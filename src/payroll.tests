@@ -83,7 +83,10 @@ fn district(first: NewRates, days: [Day]) -> State {
   state.schools.put("north", School { name: "North", periods: [bell] })
   state.timetables.put(("tom", weekday(0)), Timetable { school: "north", classes: every_weekday() })
   for at, day in days {
-    state.rates.put(weekday(at), rates_on(first, days, at).rates())
+    if at == 0 or day.new_rates is not none {
+      state.rates.put(weekday(at), rates_on(first, days, at).rates())
+    }
+
     if day.kind.is_closed() {
       state.closures.put(weekday(at), Closure { whole_district: true })
     }
@@ -358,16 +361,51 @@ fn mostly_sue(days: [Day]) -> List<Day> {
   })
 }
 
+// Before any run that ends on `after`, a set of rates is entered from that day or an earlier one.
+data Raise { after: DayIndex, back: DayIndex, rates: NewRates }
+
+fn Raise.from(self) -> Int { @back % (@after + 1) }
+
+// Enters it in the state and in the model's days. The first `fixed` days keep their thresholds.
+fn backdate(edit state: State, edit days: List<Day>, first: NewRates, raise: Raise, fixed: Int) {
+  var new = raise.rates
+  if raise.from() < fixed {
+    new.threshold = rates_on(first, days, raise.from()).threshold
+  }
+
+  days[raise.from()].new_rates = new
+  state.rates.put(weekday(raise.from()), new.rates())
+  settlement.keep_repriced(edit state, weekday(raise.from()))
+}
+
 test "however often paid days are corrected, each run adjusts them to what the model says" (
   first: NewRates,
   drawn: [Day; 15],
   fixes: [Fix; 24],
   batch: Threshold,
 ) {
+  expect_adjusted(first, drawn, fixes, [], batch)
+}
+
+test "however often rates are backdated too, each run adjusts pay to what the model says" (
+  first: NewRates,
+  drawn: [Day; 15],
+  fixes: [Fix; 12],
+  raises: [Raise; 8],
+  batch: Threshold,
+) {
+  expect_adjusted(first, drawn, fixes, raises, batch)
+}
+
+fn expect_adjusted(first: NewRates, drawn: [Day], fixes: [Fix], raises: [Raise], batch: Int) {
   var days = mostly_sue(drawn), state = district(first, days), paid = 0
   for last in 0..15 {
     for fix in fixes.filter(each => each.after == last) {
       hand_over(edit state, edit days, fix.back % (last + 1), fix.is_second, fix.taker)
+    }
+
+    for raise in raises.filter(each => each.after == last) {
+      backdate(edit state, edit days, first, raise, fixed: paid)
     }
 
     if not days[last].ends_run and last < 14 { continue }
@@ -488,6 +526,101 @@ test "after corrections to days that were paid under the old rule, runs finish a
       expect got == cents or (is_old and got == rates.on(state, key.0.date)?.substitute_cents)
     }
   }
+}
+
+// ## Backdated rates
+
+// Corrects and pays the days after those that were paid under the old rule.
+fn after_old_rule(
+  first: NewRates,
+  drawn: [Day],
+  old_last: Int,
+  fixes: [Fix],
+  raises: [Raise],
+) -> (State, List<Day>) {
+  var days = copy drawn, state = paid_under_old_rule(first, days, old_last)
+  for last in old_last + 1..15 {
+    for fix in fixes.filter(each => each.after == last) {
+      hand_over(edit state, edit days, fix.back % (last + 1), fix.is_second, fix.taker)
+    }
+
+    for raise in raises.filter(each => each.after == last) {
+      backdate(edit state, edit days, first, raise, fixed: 15)
+    }
+
+    if days[last].ends_run or last == 14 { run_through(edit state, weekday(last), batch_size) }
+  }
+
+  (state, days)
+}
+
+test "backdated rates end up paying what they would have from the start, even under the old rule" (
+  first: NewRates,
+  drawn: [Day; 15],
+  old_last: DayIndex,
+  fixes: [Fix; 8],
+  raises: [Raise; 8],
+) {
+  var days = mostly_sue(drawn)
+  (late, in_the_end) = after_old_rule(first, days, old_last, fixes, raises)
+  for at, day in in_the_end { days[at].new_rates = day.new_rates }
+  (on_time, _) = after_old_rule(first, days, old_last, fixes, [])
+  expect received(late) == received(on_time)
+}
+
+test "a raise doesn't reopen an assignment that a closure split" {
+  var (state, days) = split_week(5)
+  rates = NewRates { short: 21, extra: 7, colleague: 0, threshold: 3 }
+  backdate(edit state, edit days, rates, Raise { after: 6, back: 0, rates }, fixed: 0)
+  run_through(edit state, weekday(6), batch_size)
+  expect state.statements.get((weekday(6), "sue")) == Statement { adjustment_cents: 4 * 1 }
+}
+
+// Monday has back pay on Tuesday. If Sue then loses Tuesday, it's settled as short, and has back
+// pay again if she has Wednesday. None of that moves a cent.
+test "a raise knows which days are long, though the two rates were equal" {
+  (loses_tuesday, has_wednesday) = (each(true, false), each(true, false))
+  sues = Day { kind: :out(:sue, :nobody), new_rates: none, ends_run: false }
+  var days: List<Day> = [
+    sues,
+    Day { ..sues, kind: :closed_early(some(:sue)) },
+    if has_wednesday { sues } else { Day { ..sues, kind: :teacher_in } },
+  ]
+
+  flat = NewRates { short: 20, extra: 0, colleague: 0, threshold: 2 }
+  var state = district(flat, days)
+  run_through(edit state, weekday(1), batch_size)
+  if loses_tuesday { hand_over(edit state, edit days, 1, false, :nobody) }
+  run_through(edit state, weekday(2), batch_size)
+
+  raise = Raise { after: 3, back: 0, rates: NewRates { ..flat, short: 21, extra: 7 } }
+  backdate(edit state, edit days, flat, raise, fixed: 3)
+  run_through(edit state, weekday(3), batch_size)
+  expect paid_for(state, Slot { date: weekday(0), teacher: "tom", period: 1 })
+    == if loses_tuesday and not has_wednesday { 21 } else { 28 }
+}
+
+test "arrears reach every teacher's cover, wherever a batch ends" (
+  first: NewRates,
+  drawn: [Day; 15],
+  ted: PartTimer,
+  tia: PartTimer,
+  raise: Raise,
+  batch: Threshold,
+) {
+  var days = copy drawn[..], state = district(first, days)
+  teds = add_part_timer(edit state, "ted", ted, days)
+  tias = add_part_timer(edit state, "tia", tia, days)
+  run_through(edit state, weekday(raise.after), batch_size)
+  backdate(edit state, edit days, first, raise, fixed: 15)
+  run_through(edit state, weekday(15), batch)
+
+  var teachers: List<(Text, List<Day>)> = [("tom", days), ("ted", teds), ("tia", tias)]
+  for edit teacher in teachers {
+    teacher.1[raise.from()].new_rates = days[raise.from()].new_rates
+  }
+
+  expect_paid(state, first, teachers, 14)
 }
 
 // ## Other cases
