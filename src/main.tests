@@ -97,6 +97,39 @@ test "whatever fails, an acknowledged correction is on the trail, and is settled
   })
 }
 
+test "whatever fails, an acknowledged raise is on the trail, and its arrears are paid once"
+    with scenarios {
+  with_server(() => {
+    scenes.Week { clerk, tom, sue, .. } = scenes.plan_week()
+    out(tom, scenes.monday, scenes.friday)
+    _ = claim_job(sue, [tom], scenes.monday, scenes.friday)
+    at("2027-03-14", "09:00")
+    _ = run_pay(clerk, scenes.friday)
+
+    raise = `{"substitute_cents":2100,"long_assignment_cents":2800,"colleague_cents":3700,`
+      + `"long_assignment_days":4,"note":"Pay deal"}`
+    body = `{"through":"2027-03-13"}`
+    entered = simulate(() => {
+      sent = clerk.api.put("/rates/{scenes.monday}", raise)
+      _ = clerk.api.post("/pay-runs", body)
+      scenarios.wait(2s)
+      sent
+    })
+
+    _ = clerk.api.post("/pay-runs", body)
+    totals = paid(clerk, "2027-03-13")
+
+    // A request whose connection was lost may still arrive, after the run.
+    at("2027-03-15", "09:00")
+    later = run_pay(clerk, "2027-03-14")
+    listed = (scenes.trail(clerk, scenes.monday), clerk.api.get("/rates").int_at("history.size"))
+    if entered.end is :status(200) { expect totals == "sue 2000" }
+    expect (listed, totals, later) is (("", 1), "", "")
+      | (("rates 8", 2), "sue 2000", "")
+      | (("rates 8", 2), "", "sue 2000")
+  })
+}
+
 // Everyone works for one district, so this adds a set of people to it, and takes them through each
 // route. The generated requests of the next two tests start from these.
 fn set_up_people(name: Str) -> Customer {
@@ -128,6 +161,7 @@ fn set_up_people(name: Str) -> Customer {
   _ = run_pay(clerk, today)
   _ = statement(substitute, today, substitute)
   _ = scenes.late(principal, free, today, [4])
+  _ = scenes.backdate(clerk, today, threshold: 3)
 
   Customer {
     people: [office.api, clerk.api, principal.api, absent.api, free.api, substitute.api],

@@ -175,6 +175,41 @@ test "a correction with a note that races a run is refused, paid or settled by t
   })
 }
 
+test "raises that race each other, a removal and a run are refused, or their arrears paid once" (
+  delays: [Delay; 4],
+) {
+  with_server(() => {
+    scenes.Week { office, clerk, tom, sue, .. } = scenes.plan_week()
+    out(tom, monday, tuesday)
+    _ = claim_job(sue, [tom], monday, tuesday)
+    at("2027-03-13", "09:00")
+    expect run_pay(clerk, monday) == "sue 4000"
+
+    ends = tasks.map_index(4, i => {
+      scenarios.wait(1ms * delays[i])
+      match i {
+        0 | 1 => scenes.backdate(clerk, monday)
+        2 => undo(office, tom, 5, monday)
+        else => "{clerk.api.post("/pay-runs", "\{\"through\":\"{friday}\"}").status()}"
+      }
+    })
+
+    made: List<Text> = ["ok", "ok", "tom 5", "202"]
+    for i, end in ends { expect end == made[i] or (i < 3 and end == "still_running") }
+    _ = paid(clerk, friday)
+    is_raised = ends.has("ok")
+    expect scenes.trail(office, monday).count("rates") == if is_raised { 1 } else { 0 }
+
+    at("2027-03-14", "09:00")
+    _ = run_pay(clerk, "2027-03-13")
+    own = sue.api.get("/me/statements")
+    totals =
+      List.filled_by(own.int_at("statements.size"), i => own.int_at("statements.{i}.total_cents"))
+    covered = if ends[2] == "tom 5" { 3 } else { 4 }
+    expect totals.sum() == covered * (if is_raised { 2100 } else { 2000 })
+  })
+}
+
 test "of a late absence and cover by that teacher which race, just one is saved" (
   delays: [Delay; 2],
 ) {
