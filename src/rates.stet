@@ -89,7 +89,37 @@ fn correct(edit state: State, edit tx: Tx, from: Date, rates: Rates, note: Note)
   })
 }
 
+// Whether a set from that date holds on `date`, since no other comes between them.
+spec fn applies(state: State, from: Date, date: Date) -> Bool {
+  from <= date and every later: Date {
+    if from < later and later <= date { state.rates.row(later) is none }
+  }
+}
+
 fn replace_set(edit state: State, from: Date, rates: Rates, is_paid: Bool) {
+  claim fails
+    == (is_paid
+      and on(old state, from) is some(was)
+      and was.long_assignment_days != rates.long_assignment_days)
+
+  // The new rates are in force until the next set, and every other day keeps its own.
+  claim every date: Date {
+    if succeeds and applies(old state, from, date) {
+      on(state, date) == rates
+    } else {
+      on(state, date) == on(old state, date)
+    }
+  }
+
+  // Rates from a paid day change no day's threshold, so no assignment becomes long or short.
+  claim if is_paid {
+    every date: Date {
+      if on(old state, date) is some(was) {
+        on(state, date)?.long_assignment_days == was.long_assignment_days
+      }
+    }
+  }
+
   if is_paid
       and on(state, from) is some(was)
       and was.long_assignment_days != rates.long_assignment_days {
