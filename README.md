@@ -2,7 +2,8 @@
 
 A substitute job board for one school district, as an HTTP service that stores its own data. It
 offers whole days first, breaks what's left into periods for colleagues, and works out the pay.
-The record can be put right for a year afterward, and the next statement settles the difference.
+The record and the rates can be put right for a year afterward, and the next statement settles the
+difference.
 
 | Before a school's first bell | An unfilled absence is |
 |-|-|
@@ -70,14 +71,15 @@ A list that has `next` goes on with `?cursor=`. A write may have an `Idempotency
 | the school's principal, office | `GET /schools/:id/uncovered`, `/schools/:id/lessons` | `date?` |
 | | `PUT`, `DELETE /lessons/:date/:teacher/:period/cover`, for a stand-in or a no-show | `person`, to `PUT`; `note?`, which a paid day needs, and `DELETE` takes in its query |
 | | `POST /teachers/:id/late-absences` | `date`, `periods?`, `note` |
-| office, payroll, a principal for their school | `GET /corrections`, the trail of late absences and of cover changed with a note | a range |
-| payroll | `PUT /rates/:from` | `substitute_cents`, `long_assignment_cents`, `colleague_cents`, `long_assignment_days` |
+| office, payroll, a principal for their school | `GET /corrections`, the trail of late absences, and of cover and rates changed with a note. Principals don't see those of rates | a range |
+| payroll | `PUT /rates/:from` | `substitute_cents`, `long_assignment_cents`, `colleague_cents`, `long_assignment_days`; `note?`, which a paid day needs |
 | | `POST /pay-runs`, which finishes in the background; `GET /pay-runs` | `through`, to `POST` |
 | | `GET /pay-runs/:through/statements` | |
 | payroll, the person paid | `GET /pay-runs/:through/statements/:person` | |
 
 A statement's `total_cents` is its `wages_cents`, `back_pay_cents` and `adjustment_cents`. An
-adjustment is what a correction to a paid day adds or takes back, so a total may be negative.
+adjustment is what a correction to a paid day adds or takes back, so a total may be negative. That
+includes the arrears of backdated rates, which can change a paid day's amounts but not its threshold.
 
 The roles are `office`, `payroll`, `principal`, `teacher` and `substitute`. The office hands out the
 codes that set passwords, so it has to be trusted not to use them. Someone's unused codes end when
@@ -117,6 +119,10 @@ and is about calls that return.
   ends on the teacher's previous teaching day, passing over each that ended closed and on which the
   substitute had no period (8), and that day is found correctly. That a run feeds these the right
   periods, and saves what they return, is checked, below.
+- Rates that have a note are in force from their date until the next set, and every other day keeps
+  its own (12). Given that their first day is paid, they change no day's threshold, and they're
+  refused for it just when it differs from the one in force then. Given whether a day is ordinary or
+  long, each of its periods is priced at that rate. The arrears themselves are checked, below.
 - Routes can read payments and statements only through three functions in src/ledger.stet, since the
   tables are private and package.stet keeps its others for the pay runs. The three give someone all
   of their own statements, and give other people's only to the pay office (7). A statement has every
@@ -138,19 +144,24 @@ and is about calls that return.
   tops it up to exactly the long rate (5). If an earlier release split the assignment and has paid
   that day, it comes with the next.
 - Finished runs stay as they are. So do paid days, apart from a change that puts a matching entry on
-  the trail while no run is under way (6).
+  the trail while no run is under way (6). A paid day's threshold never changes.
 - A run settles every change to a paid day's cover before it pays its own days. It brings each period
   that those affect to exactly what it earns, in one line, and adjusts no other (4). Separate code
   works that out from the lessons. If a substitute neither gained nor lost the day, it takes the
-  day's rate from what they were paid for it.
+  day's rate from what they were paid for it, unless its rates were corrected too.
+- Before its own days, a run also goes through every paid day whose rates were corrected. It brings
+  each of their periods to exactly the new rate, counting all that has been paid for it, and adjusts
+  no other (11, 12). The check shares the run's code for reading from the payments whether a day is
+  ordinary or long, so that is only tested.
 
 **Only tested**
 - Against plain models, on generated cases: the preference, the combining and what can be claimed;
   days on which timetables, bells, closures and absences change; that a change takes away no more
   cover than it must; pay runs, also after days that were paid when a closure could break an
-  assignment; that each person's pay for each period adds up after any corrections and runs (4); the
-  lessons of a late absence; stand-ins whose roles change; that a code's maker is recorded, and that
-  a canceled code doesn't work (10); and requests that race.
+  assignment; that each person's pay for each period adds up after any corrections, backdated
+  rates and runs (4, 11, 12); that late rates end up paying what timely ones would have; the lessons
+  of a late absence; stand-ins whose roles change; that a code's maker is recorded, and that a
+  canceled code doesn't work (10); and requests that race.
 - By playing a scene with and without a secret, and comparing what outsiders get: that no reply gives
   away someone's pay, or tells another school of an absence. The writes to a single period and to a
   travel time get only a few chosen inputs.
