@@ -88,48 +88,52 @@ they leave the office. NOTES.md has the finer rules.
 ## What's proved, checked and tested
 
 The numbers are those of the rules in NOTES.md. Every proof takes the store's word for its tables,
-and is about calls that return.
+and is about calls that return. Whether a period has begun goes by the district's clock, which is only
+tested. A new time zone moves that clock, and can make a class that was missed count as not yet begun.
 
 **Proved for every route and job**
-- Once a wage, back pay or an adjustment is saved, it's never replaced or removed, and nor is an
-  entry on the trail (4, 6).
-- A statement's totals move only with its lines, and by just as much, so they're always their sums.
+- A saved wage, back pay, adjustment or entry on the trail is never replaced or removed (4, 6).
+- A statement's saved totals of wages, back pay and adjustments are always the sums of its lines.
 
 **Proved of the function that decides it**
-- A booking is accepted exactly when the period is uncovered and the person fits it (1, 2, 3). It
-  doesn't overlap their other cover or their own classes, and leaves the time to travel. A substitute
-  has the credential, a teacher is at their own school, and neither is out or has left. For a period
-  that has begun, what they were then counts if it qualifies them, and otherwise what they are now.
-  It changes nothing but that period's cover, which is marked as a substitute's or a colleague's by
-  that role. A route may refuse first, as when the class is held, and that's only tested. So are
-  saving the times between which someone is out, and saving and finding what they were.
-- Given the lessons that have begun, taking back a half that has one keeps the teacher out for its
-  periods so far, and frees the later ones. A new report drops no period, and adds none that's over
-  (9). What it does add, and what's listed, are only tested.
-- Given a period's bell, a late absence puts the teacher out for the periods of that half which
-  overlap it, and for no others. Taking back never drops it. Finding the bell is only tested.
-- A teacher's own classes on a day are just those that the stored timetables, bells and closures
-  give, with any that had begun when the day changed. Saving those at the change is checked, below.
-- Given an assignment's days, the pay for the last has one line for each of its periods, and brings
-  the total to exactly what the assignment has earned: every period at its own day's long rate once
-  the threshold is reached, and at the ordinary rate before (4, 5). The amounts that an assignment
-  is settled to are at those rates too, and add up to that total. Finding the assignments that a
-  correction reaches, and taking off what has been paid, are checked, below.
-- A day's rates are the latest that start by then. A day extends the saved assignment just when that
-  ends on the teacher's previous teaching day, passing over each that ended closed and on which the
-  substitute had no period (8), and that day is found correctly. That a run feeds these the right
-  periods, and saves what they return, is checked, below.
-- Rates that have a note are in force from their date until the next set, and every other day keeps
-  its own (12). Given that their first day is paid, they change no day's threshold, and they're
-  refused for it just when it differs from the one in force then. Given whether a day is ordinary or
-  long, each of its periods is priced at that rate. The arrears themselves are checked, below.
-- Routes can read payments and statements only through three functions in src/ledger.stet, since the
-  tables are private and package.stet keeps its others for the pay runs. The three give someone all
-  of their own statements, and give other people's only to the pay office (7). A statement has every
-  payment that was saved for it and no other, and an outsider who asks for one always gets the same
-  refusal. It's only tested that no line is shown twice, that the pay office's list for a run is
-  complete, and that no other reply depends on someone's pay. The rates are public, so anyone who
-  knows who covered what can work pay out.
+
+These proofs don't cover what a route or a pay run hands to that function, or how its answer is saved
+and shown. That's checked where the next list says so, and is otherwise only tested.
+
+- **Booking (1, 2, 3).** A booking is accepted exactly when the period is uncovered and the person
+  fits it. They have no other cover or class then, have time to travel, and aren't out. A substitute
+  has the credential, a teacher is at their own school, and neither has left. A route may refuse
+  first, as when the class is held.
+- **Stand-ins.** For a period that has begun, someone is judged as they were then if that qualifies
+  them, and otherwise as they are now. Finding what they were is only tested. A booking changes just
+  that period's cover, and marks it as a substitute's or a colleague's by that role.
+- **Absences (9).** A teacher who takes back a half day after missing a class in it stays out for its
+  periods so far, and is free for the later ones. A new report drops no period, and adds none that's
+  over. It's only tested that a report adds the periods that it should.
+- **Late absences.** A late absence puts the teacher out for that period, and any in the same half day
+  that overlap it, and for no others. Taking back never removes it.
+- **Classes.** A teacher's own classes on a day are just those that the timetables, bells and closures
+  give, with those saved as begun when the day changed. It isn't proved or checked that each class of
+  an absent teacher is listed for cover, and REVIEWS.md has a case in which one isn't.
+- **Assignments (8).** A day extends a substitute's assignment just when that ended on the teacher's
+  previous teaching day. A day that ended closed is passed over, unless they had a period on it.
+- **Pay (4, 5).** Each period of an assignment's newest day gets one wage. With any back pay, that
+  brings the assignment's total to exactly what it has earned. That's each day's long rate once the
+  threshold is reached, and its ordinary rate before. A corrected assignment is priced at the same
+  total. That each period ends up with its own share is checked, below.
+- **Rates.** A day's rates are the latest set that starts by then. A set with a note holds until the
+  next one, and every other day keeps its rates. From a paid day, it's refused for its threshold just
+  when that differs from the one in force, and no day that had a threshold gets another.
+- **Arrears (11, 12).** Given whether a day is ordinary or long, each of its periods is priced at that
+  rate. Paying the difference once, and for no other day, is checked, below. A lower threshold from an
+  unpaid day can still bring back pay for earlier days (see the open question in NOTES.md).
+- **Statements (7).** Only the pay office and the person paid can read a statement, and they can once
+  its run has finished, unless they have left. Anyone else gets the same refusal whether or not it
+  exists. It has every payment that was saved for it, and no other. A person's own list has all of
+  their statements, and only the pay office gets a run's list. The compiler keeps routes from reading
+  payments in any other way. It's only tested that no line is shown twice, that a run's list is right,
+  and that no other reply depends on someone's pay. The rates are public, so anyone who knows who
+  covered what can work pay out.
 
 **Checked on every change,** which is refused if it fails
 - Nobody is given a lesson that they can't cover, or keeps a future one (1, 2, 3). That uses the
