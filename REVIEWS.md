@@ -70,3 +70,80 @@ were tried on the built server. The rest ran on scratch builds that differed onl
 - 188,100 periods in 150 assignments, which were paid in 8 s. Their arrears were exact, and took 6 s
   with three kills on the way. A year of 20 periods a day was paid, broken and repriced in under 2 s
   each, and 1,000 half days were combined in under 1 s.
+
+## 2027-01-09, a second review, of commit 6fcbfef
+
+One more bug was found, on a day when the time zone is put right. None was found in the pay. The code
+hasn't changed since the review above, so its bug and its questions are still open. The district is
+the same, and a colleague's period pays 3,500 cents.
+
+### Bug: once a wrong time zone is put right, a teacher can be booked into two rooms at once
+
+**Input.** On Monday at 06:00 in New York, the office sets the district up with the zone `UTC`, where
+it's 11:00. It enters North and the timetables, with Ted teaching period 1 as Tom does. At 06:10 it
+changes the zone to `America/New_York`. Tom then reports out for the day. At 07:35, Ted lists his
+offers and accepts Tom's period 1.
+
+**The right answer.** Ted is offered only period 5, and accepting period 1 gets 409 `same_time`, since
+his own class is at 08:00 too. SPEC.md says that nobody covers two rooms at once, and rule 1 that a
+teacher's own class counts as a room. That's what happens if the zone is right from the start. NOTES.md
+says that a new timetable doesn't add a class that would be over. But Ted's wasn't over, and Tom's,
+which was entered with it for the same hour, is listed as still to come.
+
+**What it did.** Every reply was a success, with no warning.
+- Ted was offered periods 1 and 5, and was booked for period 1. The next run paid him 3,500 for it.
+- At 15:00, a late absence for Tia's periods 2 and 3 got 201, and added no lesson. Recording Sue for
+  period 2 got 404, so she can't be paid for it. With the right zone from the start, she gets 2,000.
+
+The double booking also happens in a district that's already running, to a teacher whose timetable is
+entered while the zone is wrong. The zone can be put right the evening before, as when it was
+Asia/Tokyo on Sunday at 21:00. README.md warns only that a new zone can make a missed class count as
+not yet begun.
+
+### For the owner to decide
+
+Each of these was seen. NOTES.md or README.md allows it, or doesn't say, but it can hurt someone. The
+numbers go on from the list above.
+
+9. **Should a closure be possible to enter a day late?** Sue has Tom's week, Wednesday is a snow day,
+   and her cover for it is removed. If the closure is entered by Wednesday night, she's paid 20,800. On
+   Thursday it gets 400, so her assignment breaks and she's paid 16,000, despite rule 8.
+10. **Should a late absence be possible to withdraw?** One is entered for Tia's Monday by mistake.
+    Nothing removes it, and recording her for the period of Tom's that she took gets `away`.
+11. **Should someone who was removed be able to come back?** Sue has Tom's week, and is removed by
+    mistake on Wednesday evening. Changing her gets `has_left`, and inviting her login gets `taken`.
+    She finishes the week on a new account, and is paid 20,000 in all where she earned 26,000.
+12. **Should the classes of a teacher who has left be listed?** Tom is removed, with no absence
+    reported. His timetable stays, but on Monday North has nothing uncovered and Sue has no jobs.
+13. **Should a free half of a missed day stay on record?** Tia is out all Monday, and takes it back at
+    20:00. She has no afternoon class, so that half goes. She's then recorded and paid for Tom's 13:00
+    class, when she was at home, despite rule 9.
+14. **Should a teacher's own move need travel time?** Tom is teaching at North at 08:30, and is given a
+    timetable from today with classes at South at 08:00 and 10:00. It gets 200, though South is two
+    hours away.
+15. **Should an option in the wrong place be refused?** A body's unknown field gets 400, but a query's
+    is ignored, and so is the body of a `DELETE`. `POST /closures?school=north` closes the whole
+    district. `DELETE /teachers/:id/absences?from=…` with the body `{"part": "afternoon"}` takes back
+    the whole day, and Sue loses her morning too. README.md doesn't say that this `part` is in the query.
+
+### What was tried
+
+The bug and items 9 to 14 were seen in scenario tests on the committed source. The first two points
+below ran on a scratch build that differed only in a settable clock, and the rest on the built server.
+- 500 random histories of 24 days, against a separately written model. They had three schools, and
+  added changes of role, credential, travel time and threshold, people who leave, days without rates,
+  declines and returns. After each of about 6,000 runs, everyone's pay for each period was exact.
+  Nobody was in two rooms, or kept a future lesson that they couldn't reach or weren't qualified for.
+  Each job or offer that was picked from a list could be taken, and no reply was a 500. The zone
+  stayed the same, and the list of an absent teacher's classes was checked only for later days.
+- 3,000 teachers, with 100 substitutes racing for combined halves and 100 teachers for periods. Nobody
+  was booked twice, and the pay added up. With 1,500 half days to combine, a board took 1.4 s, and 4
+  of 144 got 504 when 20 asked at once. A trail of 42,000 entries was paged in 0.2 s. With a threshold
+  of 366, two weeks of 300 assignments that were seven months old were paid in 6 s.
+- A year of 20 periods a day with the longest names, through a report, a claim, a new room, a new
+  school and a removal. The slowest took 0.18 s. Dates in the years 0 and 9999.
+- Repeated `Idempotency-Key`s, also after a change of role; sessions and codes after a reset or a
+  removal; two in the office removing each other at once; and a restart with another `ADMIN_NAME`.
+- Each data file cut short, emptied, removed or altered. The server either had all its people or
+  refused to start. A second server on the folder was refused, and a link to it worked. When the folder
+  was replaced in use, one more write went to the old one, and later ones got 503.
