@@ -32,11 +32,18 @@ pub const four_periods = `{"name":"A school","periods":[{"starts":"08:00","ends"
   + `{"starts":"10:00","ends":"11:30"},{"starts":"12:00","ends":"13:00"},`
   + `{"starts":"14:00","ends":"15:00"}]}`
 
-// Sets up the schools north and south, and returns the office. There it's 04:00 on Monday
-// 2027-03-01.
-pub fn open_district() -> User {
+pub const new_york = "America/New_York"
+
+pub fn set_zone(office: User, time_zone: Str) {
+  body = json.object().put("time_zone", time_zone).finish()
+  expect office.api.put("/district", body).status() == 200
+}
+
+// Sets up the schools north and south, and returns the office. A scene starts at 04:00 in New York,
+// on Monday 2027-03-01.
+pub fn open_district(time_zone: Str = new_york) -> User {
   office = log_in("office")
-  expect office.api.put("/district", `{"time_zone":"America/New_York"}`).status() == 200
+  set_zone(office, time_zone)
   for id in ["north", "south"] {
     expect office.api.put("/schools/{id}", four_periods).status() == 200
   }
@@ -79,11 +86,10 @@ pub fn hire_teacher(
   teacher
 }
 
-// Sets the district's clocks.
+// Sets the clocks to that time in New York.
 pub fn at(date: Str, wall_time: Str) {
   local = zone.LocalTime.read("{date}T{wall_time}") else panic("that's a time")
-  some(:unique(moment)) =
-    tzdata.load("America/New_York")?.to_moment(local) else panic("it happens once")
+  some(:unique(moment)) = tzdata.load(new_york)?.to_moment(local) else panic("it happens once")
   scenarios.move_clock(moment - Moment.from_ms(scenarios.checkpoint().at))
 }
 
@@ -292,15 +298,22 @@ pub const wednesday = "2027-03-10"
 pub const thursday = "2027-03-11"
 pub const friday = "2027-03-12"
 
-// It's still the week before when this returns.
-pub fn plan_week(colleague_cents: Int = 3000) -> Week {
-  office = open_district()
-  bells = ["08", "09", "10", "11", "13"].map(hour => {
-    json.object().put("starts", "{hour}:00").put("ends", "{hour}:50").finish()
+// Gives a school a period of 50 minutes from each of these hours.
+pub fn set_hours(office: User, school: Str, hours: [Int]) -> Reply {
+  bells = hours.map(hour => {
+    json.object()
+      .put("starts", "{hour.zero_pad(2)}:00")
+      .put("ends", "{hour.zero_pad(2)}:50")
+      .finish()
   })
 
-  north = "\{\"name\":\"North\",\"periods\":[{bells.join(",")}]}"
-  expect office.api.put("/schools/north", north).status() == 200
+  office.api.put("/schools/{school}", "\{\"name\":\"{school}\",\"periods\":[{bells.join(",")}]}")
+}
+
+// It doesn't move the clock, so in a new scene it's still the week before when this returns.
+pub fn plan_week(colleague_cents: Int = 3000, time_zone: Str = new_york) -> Week {
+  office = open_district(time_zone)
+  expect set_hours(office, "north", [8, 9, 10, 11, 13]).status() == 200
   clerk = hire(office, "clerk", `"role":"payroll"`)
   expect set_rates(clerk, "2027-01-01", 2000, 2600, threshold: 4, colleague: colleague_cents) == 200
   Week {
