@@ -8,7 +8,8 @@ These were decided here. The owner may want them otherwise.
   rule 12 is taken to be about the amounts.
 
 ## Rules that must always hold
-1. Nobody covers two rooms at once, even by a correction, and a teacher's own class counts as a room.
+1. Nobody covers two rooms at once, even by a correction. A teacher's own class counts as a room,
+   whatever the time zone has been.
 2. Nobody is sent between schools without the time to travel, even by a correction.
 3. A substitute is only given classes that suit their credentials.
 4. Each period is paid once, to whoever covered it, at the rate that the district's rules give. After
@@ -30,7 +31,14 @@ These were decided here. The owner may want them otherwise.
   set of bells for every day.
 - Bells can't change for one day, so a late start changes every later day too. If it's entered after
   a period has begun, that period's second sitting isn't listed as uncovered.
-- The time zone can always be changed. One that's a day ahead lets a pay run close today.
+- The time zone can always be changed. Every class that isn't over by the new clock then counts,
+  whenever it was entered. It's a lesson if its teacher is reported out for that half, and they're
+  `away` for the half's remaining periods. A class that hasn't begun goes by the timetable, bells and
+  closures as they stand. Cover that then clashes, and hasn't begun, goes back on the board.
+- A return or a change to a person that's later than the new clock counts as made at that moment. So a
+  half that was taken back goes, unless one of its lessons has begun. A late absence stays.
+- Bells that were entered in a zone a day ahead apply from that moment too, unless they drop a period
+  that's still taught. Then they keep their first day.
 - Two schools with no travel time can't be worked on the same day. A travel time holds both ways.
 - A report is for today or up to 366 days ahead, and leaves out periods that are already over, so a
   teacher who stood in before going home can still be recorded. A second report adds to the first. A
@@ -60,8 +68,8 @@ These were decided here. The owner may want them otherwise.
   doesn't qualify. A change in the minute that a period begins comes after it.
 - When a new timetable, bells, travel time, closure, absence, role or credential makes cover
   impossible, the periods that haven't begun go back on the board. Of two that clash, the later goes,
-  unless the earlier has to go anyway. A change is refused if it gives someone a class that clashes
-  with cover that they've begun today.
+  unless the earlier has to go anyway. Any change but a new zone is refused if it gives someone a
+  class that clashes with cover that they've begun today.
 - Undoing a closure, a cancellation, a timetable, bells or a change to a person doesn't bring cover
   back. The periods have to be claimed again, and the reply doesn't say who lost them.
 - A substitute follows a class to another school if it fits the rest of their day, even a minute

@@ -85,11 +85,26 @@ The roles are `office`, `payroll`, `principal`, `teacher` and `substitute`. The 
 codes that set passwords, so it has to be trusted not to use them. Someone's unused codes end when
 they leave the office. NOTES.md has the finer rules.
 
+## A wrong time zone
+
+The zone can always be changed, and every class that isn't over by the new clock then counts. Do it
+before the first bell if you can, because it can't put these right:
+- A class that's over by the new clock stays as it was saved. If it seemed to be over when it was
+  entered, it doesn't count, so its teacher can be recorded for that time, and a late absence adds no
+  lesson for it.
+- Cover that has begun stays, even if it now clashes. Its principal can remove it.
+- A zone that's a day ahead lets a pay run close today. That day stays as it was paid, with the
+  classes that it had then, and changes only by a correction.
+- Dates stay as they are, so a timetable that was entered without `from` may start on the wrong day.
+
+The new clock is believed, even if it's the wrong one. A class that really was missed can then count
+as not yet begun, and lose its lesson or its cover. Those have to be entered again.
+
 ## What's proved, checked and tested
 
 The numbers are those of the rules in NOTES.md. Every proof takes the store's word for its tables,
 and is about calls that return. Whether a period has begun goes by the district's clock, which is only
-tested. A new time zone moves that clock, and can make a class that was missed count as not yet begun.
+tested.
 
 **Proved for every route and job**
 - A saved wage, back pay, adjustment or entry on the trail is never replaced or removed (4, 6).

@@ -269,6 +269,46 @@ pub fn keep_day_so_far(edit state: State, teacher: Str, now: Now) {
   state.days_so_far.put((teacher, now.date), DaySoFar { until: now.time, classes, sittings: begun })
 }
 
+// After a new time zone, a change to the teacher's day that was made later than `now` counts as
+// made now.
+pub fn turn_back(edit state: State, teacher: Str, date: Date, now: Now) {
+  // Every class that isn't over counts, whenever it was entered.
+  claim every meeting: Meeting {
+    if is_meeting(state, teacher, date, meeting) and not now.has_reached(date, meeting.bell.ends) {
+      is_own_class(state, teacher, date, meeting.stint())
+    }
+  }
+
+  var so_far = state.days_so_far.get((teacher, date)) else return
+  if date > now.date { return state.days_so_far.remove((teacher, date)) }
+  so_far.until = now.cap(date, so_far.until)
+  so_far.classes.retain(own => now.has_reached(date, own.bell.starts))
+  if edit so_far.sittings is some(saved) {
+    saved.retain(sitting => now.has_reached(date, sitting.bell.starts))
+  }
+
+  state.days_so_far.put((teacher, date), so_far)
+}
+
+// After a new time zone, a school's bells may have been changed on a day after `first`, which isn't
+// over. They then apply from that day, unless they drop a period that's still taught.
+pub fn bring_bells_forward(edit state: State, school: Label, first: Date, now: Now) {
+  kept = state.old_bells.all().under(school).from((school, first)).keys()
+  if kept.is_empty() or drops_period(state, school, state.school(school).periods, first) { return }
+  if first == now.date {
+    for teacher in teachers_from(state, school, first) { keep_day_so_far(edit state, teacher, now) }
+  }
+
+  keep_old_bells(edit state, school, first)
+  for key in kept { state.old_bells.remove(key) }
+}
+
+// Whether the school has a class on that date or later in a period that these bells lack.
+pub fn drops_period(state: State, school: Label, bells: Bells, date: Date) -> Bool {
+  timetables = state.timetables.get_all(timetables_from(state, school, date))
+  timetables.any(((_, each)) => each.classes.any(class => class.period > bells.size))
+}
+
 // Returns those who teach at the school, or at any if it's none, on that date or later.
 pub fn teachers_from(state: State, school: Label?, date: Date) -> Set<Text> {
   schools: List<Label> = if school is some(id) { [id] } else { state.schools.all().keys() }
@@ -276,7 +316,7 @@ pub fn teachers_from(state: State, school: Label?, date: Date) -> Set<Text> {
 }
 
 // Returns the keys of a school's timetables that are in force on that date or later.
-pub fn timetables_from(state: State, school: Str, date: Date) -> List<(Text, Date)> {
+fn timetables_from(state: State, school: Str, date: Date) -> List<(Text, Date)> {
   state.timetables.all_with_key(it => it.school, school).keys().filter(((teacher, from)) => {
     state.timetables.all().under(teacher).after((teacher, from)).through((teacher, date)).count()
       == 0

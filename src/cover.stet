@@ -225,13 +225,15 @@ pub fn upcoming(state: State, id: Str, now: Now) -> List<(Slot, Lesson)> {
   held.filter(((slot, lesson)) => not now.has_reached(slot.date, lesson.bell.starts))
 }
 
-// Whether someone's lessons today leave them free for the rest of their own classes.
-pub fn can_reach_own_classes(state: State, id: Str, now: Now) -> Bool {
+// Returns each of someone's lessons today that keeps them from a class of their own that isn't
+// over, with that class.
+pub fn own_clashes(state: State, id: Str, now: Now) -> List<(Slot, Stint)> {
   held = held_by(state, id, now.date)
-  calendar.own_classes(state, id, now.date).all(own => {
-    now.has_reached(now.date, own.bell.ends)
-      or held.all(((_, lesson)) => stints.clash(state.travel, lesson.stint(), own) is none)
-  })
+  calendar.own_classes(state, id, now.date)
+    .filter(own => not now.has_reached(now.date, own.bell.ends))
+    .flat_map(own => held.filter_map(((slot, lesson)) => {
+      if stints.clash(state.travel, lesson.stint(), own) is none { none } else { (slot, own) }
+    }))
 }
 
 // Returns everyone who holds a lesson at the school, today or later.
@@ -240,17 +242,31 @@ pub fn people_at(state: State, school: Str, now: Now) -> Set<Text> {
   Set.of(lessons.filter_map(lesson => lesson.cover?.person))
 }
 
+// Returns that date's covered lessons that haven't begun.
+pub fn upcoming_on(state: State, date: Date, now: Now) -> List<(Slot, Lesson)> {
+  state.schools.all()
+    .keys()
+    .flat_map(school => state.lessons.all_with_key(it => it.school, (school, date)).to_list())
+    .filter(
+      ((_, lesson)) => lesson.cover is not none and not now.has_reached(date, lesson.bell.starts)
+    )
+}
+
 // Puts back on the board whatever these people can no longer cover. Call it after changing anything
-// that `refusal` reads. Of two lessons that clash, they keep the earlier.
+// that `refusal` reads.
 pub fn release_unsound(edit state: State, people: Set<Text>, now: Now) {
   for id in people {
-    in_doubt =
-      upcoming(state, id, now).filter(((slot, lesson)) => not is_sound(state, slot, lesson, now))
-    for (slot, _) in in_doubt { release(edit state, slot) }
+    release_unsound_among(edit state, upcoming(state, id, now), now)
+  }
+}
 
-    // Some may only have clashed with a lesson that has to go.
-    for (slot, lesson) in in_doubt.sorted_by(((_, each)) => each.bell.starts.minute) {
-      if is_sound(state, slot, lesson, now) { state.lessons.put(slot, lesson) }
-    }
+// Of two lessons that clash, their cover keeps the earlier.
+pub fn release_unsound_among(edit state: State, held: [(Slot, Lesson)], now: Now) {
+  in_doubt = held.filter(((slot, lesson)) => not is_sound(state, slot, lesson, now))
+  for (slot, _) in in_doubt { release(edit state, slot) }
+
+  // Some may only have clashed with a lesson that has to go.
+  for (slot, lesson) in in_doubt.sorted_by(((_, each)) => each.bell.starts.minute) {
+    if is_sound(state, slot, lesson, now) { state.lessons.put(slot, lesson) }
   }
 }

@@ -4,7 +4,7 @@ import time { Date }
 import server/http
 import ./calendar
 import ./cover
-import ./state { max_periods, Cover, Lesson, Period, Sitting, Slot, State }
+import ./state { max_periods, Absence, Bell, Cover, Lesson, Period, Sitting, Slot, State }
 import ./wall { Now }
 
 // For the office's routes that can change a year of a whole school's lessons, or the district's.
@@ -41,14 +41,19 @@ pub fn of_absence(state: State, date: Date, teacher: Str) -> List<(Slot, Lesson)
   found
 }
 
+// A late absence is only still to come if a new time zone has turned the clock back.
+fn will_miss(absence: Absence, date: Date, bell: Bell, now: Now) -> Bool {
+  if now.has_reached(date, bell.ends) { return false }
+  absence.part?.includes(bell) == true
+    or absence.ended.any(spell => spell.includes(bell) and not now.has_reached(date, spell.since))
+}
+
 // Gives a teacher the lessons that they will miss on that date. One that has begun is history, so
 // it stays as it is, and none is added for a period that is over.
 pub fn plan(edit state: State, date: Date, teacher: Str, now: Now) {
-  part = state.absences.get((teacher, date))?.part
+  absence = state.absences.get((teacher, date))
   missed = calendar.meetings(state, teacher, date).filter(meeting => {
-    part is some(away)
-      and away.includes(meeting.bell)
-      and not now.has_reached(date, meeting.bell.ends)
+    absence is some(away) and will_miss(away, date, meeting.bell, now)
   })
 
   for (slot, lesson) in of_absence(state, date, teacher) {

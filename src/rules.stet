@@ -7,6 +7,7 @@ import ./calendar
 import ./cover
 import ./lessons
 import ./state { Absence, Closure, Correction, Label, Lesson, Slot, State }
+import ./time_zones
 import ./wall { Now }
 
 pub fn check(before: State, after: State, edit tx: Tx) {
@@ -55,19 +56,30 @@ pub fn check(before: State, after: State, edit tx: Tx) {
     late.all(each => fits_day(before, after, each.teacher else return false, each.date)),
   )
 
+  is_new_zone = before.district?.time_zone != after.district?.time_zone
   affected = affected_people(before, after, now)
-  stays_sound = affected.all(id => {
-    cover.upcoming(after, id, now).all(((slot, lesson)) => cover.is_sound(after, slot, lesson, now))
-  })
+  stays_sound = if is_new_zone {
+    time_zones.days_reached(after, now)
+      .all(date => are_sound(after, cover.upcoming_on(after, date, now), now))
+  } else {
+    affected.all(id => are_sound(after, cover.upcoming(after, id, now), now))
+  }
 
   tx.guard_rule("nobody keeps a lesson that they can no longer cover", stays_sound)
 
-  // A lesson that has begun can't be released, so it's the change that gives way.
+  // A lesson that has begun can't be released, so it's the change that gives way. A new time zone
+  // never does, and a clash that it leaves doesn't hold up later changes.
   tx.guard_rule(
     "nobody is called away from a lesson to a class of their own",
-    affected.all(id => cover.can_reach_own_classes(after, id, now)),
+    is_new_zone or affected.all(id => {
+      cover.own_clashes(after, id, now).all(clash => cover.own_clashes(before, id, now).has(clash))
+    }),
     message: "That gives someone a class that clashes with one that they're covering today.",
   )
+}
+
+fn are_sound(state: State, held: [(Slot, Lesson)], now: Now) -> Bool {
+  held.all(((slot, lesson)) => cover.is_sound(state, slot, lesson, now))
 }
 
 // Whether the lesson's cover can get to it from their other lessons that day, and on to the rest.

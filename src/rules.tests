@@ -1,7 +1,7 @@
 // These tests break each rule on purpose. The routes never do, so nothing else would notice if a
 // rule were weakened or removed.
 import ./changes { broken_at, broken_by, district, empty_district, hour_from, march, slot, sues }
-import ./state { Absence, Class, Correction, UnusedCode, Person, School, Timetable }
+import ./state { Absence, Class, Correction, District, UnusedCode, Person, School, Timetable }
 
 test "nobody is given, or left with, a lesson that they can't cover" {
   expect broken_by(state => state.lessons.put(slot(4, "tia"), sues("south", 630))) == ""
@@ -36,6 +36,15 @@ test "nobody keeps a lesson that clashes with classes of their own that are back
     each(Closure { whole_district: true }, Closure { schools: ["north"] }),
   )
   expect broken_at(before, 0h, state => state.closures.remove(march(4))).contains("no longer")
+}
+
+// It's noon on March 4 in UTC, and 07:00 in New York.
+test "nobody keeps a lesson that they can't cover, and that a new time zone makes a future one" {
+  var before = district()
+  before.people.put("sue", Person { name: "Sue", role: :substitute })
+  (time_zone, is_ahead) = each(("America/New_York", true), ("Europe/Paris", false))
+  rule = broken_at(before, 36h, state => { state.district = District { time_zone } })
+  expect if is_ahead { rule.contains("no longer") } else { rule == "" }
 }
 
 // The rule before this one refuses the same lessons, so this calls its check directly.

@@ -10,16 +10,17 @@ import ./calendar
 import ./cover
 import ./lessons
 import ./state { database, Bell, Bells, District, Label, Name, School, State }
+import ./time_zones
 import ./wall
 
 pub fn add_routes(edit router: http.Router<Text>) {
   router.read("GET /district", show_district)
-
-  // allow(mass-assignment): The office sets every one of the district's settings.
-  router.write("PUT /district", set_district)
   router.read("GET /schools", list)
 
   router.with(lessons.wide_change, group => {
+    // allow(mass-assignment): The office sets every one of the district's settings.
+    group.write("PUT /district", set_district)
+
     // allow(mass-assignment): The office sets both times of each bell.
     group.write("PUT /schools/:id", set_school)
     group.write("PUT /schools/:id/travel/:to", set_travel)
@@ -38,10 +39,12 @@ fn show_district(caller: SignedIn<Text>, request: Request) -> DistrictReply {
 }
 
 fn set_district(caller: SignedIn<Text>, request: Request, district: District) -> Response {
-  database.write(request, caller, (state, _) => {
+  database.write(request, caller, (state, tx) => {
     access.permit(state, caller, :manage)
     _ = error.check_field("time_zone", tzdata.load(district.time_zone), "isn't a known time zone")
+    is_new_zone = state.district?.time_zone != district.time_zone
     state.district = district
+    if is_new_zone { time_zones.follow_clock(edit state, state.now(tx.now)) }
     http.json_of(200, district)
   })
 }
@@ -80,10 +83,7 @@ fn set_school(
   database.write(request, caller, (state, tx) => {
     access.permit(state, caller, :manage)
     now = state.now(tx.now)
-    timetables = state.timetables.get_all(calendar.timetables_from(state, id, now.date))
-    if timetables.any(
-      ((_, each)) => each.classes.any(class => class.period > details.periods.size)
-    ) {
+    if calendar.drops_period(state, id, details.periods, now.date) {
       fail error.conflict("a timetable has a period that this drops", code: "period_in_use")
     }
 

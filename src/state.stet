@@ -120,7 +120,11 @@ pub fn Part.includes(self, bell: Bell) -> Bool { self is :whole or self == bell.
 
 // A time out of school that can't be taken back. Either it ended after a class in its half of the
 // day had been missed, or it's a period of a late absence.
-pub data Spell { half: Part, since: Time, until: Time }
+pub data Spell { half: Part, since: Time, until: Time, is_late: Bool = false }
+
+pub fn Spell.includes(self, bell: Bell) -> Bool {
+  @half == bell.half() and @since.minute < bell.ends.minute and bell.starts.minute <= @until.minute
+}
 
 pub data Absence {
   part: Part?,                // what has been reported, and not taken back
@@ -139,11 +143,7 @@ pub fn Absence.since(self, half: Part) -> Time {
 // It leaves out a period that was over when its half was reported, or began after the return.
 pub fn Absence.includes(self, bell: Bell) -> Bool {
   (@part?.includes(bell) == true and @since(bell.half()).minute < bell.ends.minute)
-    or @ended.any(spell => {
-      spell.half == bell.half()
-        and spell.since.minute < bell.ends.minute
-        and bell.starts.minute <= spell.until.minute
-    })
+    or @ended.any(spell => spell.includes(bell))
 }
 
 pub data AbsenceIndexes { date: store.Index<Date> }

@@ -38,6 +38,12 @@ pub fn Now.minutes_until(self, date: Date, at: Time) -> Int {
 
 pub fn Now.has_reached(self, date: Date, at: Time) -> Bool { @minutes_until(date, at) <= 0 }
 
+// Returns that time if it has come, and otherwise as much of its day as has.
+pub fn Now.cap(self, date: Date, at: Time) -> Time {
+  if @has_reached(date, at) { return at }
+  if date == @date { @time } else { midnight }
+}
+
 expect Time.read("08:30") == Time { minute: 510 }
 expect Time.read("08:30:15") is none and Time.read("24:00") is none
 expect "{Time { minute: 5 }}" == "00:05"
