@@ -326,6 +326,18 @@ pub fn plan_week(colleague_cents: Int = 3000, time_zone: Str = new_york) -> Week
   }
 }
 
+// South has two periods, from 10:00 and 11:00.
+pub fn Week.open_south(self, travel_minutes: Int = 10) {
+  expect set_hours(@office, "south", [10, 11]).status() == 200
+  set_travel(@office, travel_minutes)
+}
+
+// Gives a teacher both periods at south. Returns "ok", or the error's code.
+pub fn Week.move(self, teacher: User, from: Str? = none) -> Text {
+  reply = @office.api.post("/teachers/{teacher.id}/timetables", timetable("south", [1, 2], from: from))
+  if reply.status() == 200 { "ok" } else { reply.text_at("error") }
+}
+
 // Pays the week, and returns the total of Sue's statement and how much of it is back pay.
 pub fn Week.pay_sue(self) -> (Int, Int) {
   at("2027-03-13", "09:00")

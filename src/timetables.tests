@@ -1,5 +1,8 @@
 import server/scenarios
-import ./scenes { four_periods, hire, hire_teacher, open_district, timetable, with_server }
+import ./scenes {
+  Week, at, four_periods, hire, hire_teacher, monday, open_district, out, plan_week, timetable,
+  tuesday, uncovered, with_server,
+}
 
 with scenarios
 
@@ -45,5 +48,39 @@ test "a school can't drop a period that somebody teaches" {
 
     expect office.api.post("/teachers/{tom.id}/timetables", timetable("north", [3])).status() == 200
     expect office.api.put("/schools/north", three_periods).status() == 200
+  })
+}
+
+test "an absent teacher's lessons follow them to another school before their first class" {
+  with_server(() => {
+    week = plan_week()
+    Week { office, tom, .. } = week
+    week.open_south()
+    out(tom, monday)
+    at(monday, "07:59")
+    expect week.move(tom) == "ok"
+    expect uncovered(office, "south", monday) == "tom 1, tom 2"
+    expect uncovered(office, "north", monday) == ""
+  })
+}
+
+test "once one of a teacher's classes has begun, they can't change school until tomorrow" {
+  (time, is_out, from) = (each("08:00", "09:00"), each(true, false), each(none, some(monday)))
+  with_server(() => {
+    week = plan_week()
+    Week { office, tom, .. } = week
+    week.open_south()
+    if is_out { out(tom, monday) }
+    at(monday, time)
+    path = "/teachers/{tom.id}/timetables"
+    saved = office.api.get(path).body
+    expect week.move(tom, from) == "day_begun"
+
+    refused = office.api.post(path, timetable("south", []))
+    expect refused.status() == 409 and refused.text_at("message").contains("from tomorrow")
+    expect office.api.get(path).body == saved
+    expect uncovered(office, "north", monday) == if is_out { "tom 1, tom 5" } else { "" }
+    expect week.move(tom, tuesday) == "ok"
+    expect office.api.post(path, timetable("north", [1, 4])).status() == 200
   })
 }
