@@ -226,6 +226,20 @@ fn is_free(model: Model, lessons: [Lesson], stay: Stay, but: Int) -> Bool {
   not (model.classes() + others.map(lesson => lesson.stay)).any(other => stay.clashes_with(other))
 }
 
+// Each class that an absent teacher has yet to finish is listed at its school. If new bells have
+// given its period a second sitting there, the first is listed instead.
+fn expect_listed(model: Model, lessons: [Lesson]) {
+  for teacher in Teacher.all.filter(each_one => model.left_at[Int(each_one)] is not none) {
+    for class in model.scheduled().filter(each_one => each_one.person == teacher.name) {
+      period = (class.starts - model.openings[Int(class.place)].minute) / 60 + 1
+      expect class.starts + 60 <= model.minute or lessons.any(lesson => {
+        (lesson.teacher, lesson.period, lesson.stay.place) == (teacher, period, class.place)
+          and (lesson.stay.starts == class.starts or lesson.stay.starts <= model.minute)
+      })
+    }
+  }
+}
+
 // Afterward, each person can be recorded for just those lessons that they were free for.
 fn try_every_stand_in(cast: Cast, model: Model) {
   var lessons = cast.lessons()
@@ -284,7 +298,7 @@ fn enter_everyone_late(cast: Cast, model: Model) {
   }
 }
 
-test "however a day changes, nobody is in two rooms, and whoever was free can be recorded" (
+test "however a day changes, no class is lost, nobody is in two rooms, and whoever was free can be recorded" (
   steps: [Step; 16],
   next_day: Opening,
 ) {
@@ -312,6 +326,7 @@ test "however a day changes, nobody is in two rooms, and whoever was free can be
       if step is :half_an_hour | :an_hour and model.minute >= 14 * 60 { continue }
       take_step(cast, edit model, step)
       lessons = cast.lessons()
+      expect_listed(model, lessons)
       for at, lesson in lessons {
         expect lesson.stay.person == "" or is_free(model, lessons, lesson.stay, at)
       }
