@@ -84,6 +84,8 @@ These were decided here. The owner may want them otherwise.
 - Timetables and closures can't be set for the past, and bells can't drop a period that's taught.
 - A timetable, bells or a closure for today applies from that minute. A teacher's class that had begun
   still counts, as a room and toward a teaching day, and one that would be over isn't added.
+- Once one of a teacher's classes has begun today, whether or not they were there, a timetable from
+  today at another school gets `day_begun`. Days that were saved with classes at two schools stay.
 - Cover for a past period is checked against the bells of its own day, but against the travel times in
   force when it's recorded.
 - A school's closure and the district's are separate, so a school is open only when neither is set.

@@ -77,6 +77,10 @@ A list that has `next` goes on with `?cursor=`. A write may have an `Idempotency
 | | `GET /pay-runs/:through/statements` | |
 | payroll, the person paid | `GET /pay-runs/:through/statements/:person` | |
 
+A teacher's classes on one day are all at one school. Once one of them has begun, whether or not the
+teacher was there, a timetable from today at another school gets 409 `day_begun`. Start it from
+tomorrow.
+
 A statement's `total_cents` is its `wages_cents`, `back_pay_cents` and `adjustment_cents`. An
 adjustment is what a correction to a paid day adds or takes back, so a total may be negative. That
 includes the arrears of backdated rates, which can change a paid day's amounts but not its threshold.
@@ -128,8 +132,8 @@ and shown. That's checked where the next list says so, and is otherwise only tes
 - **Late absences.** A late absence puts the teacher out for that period, and any in the same half day
   that overlap it, and for no others. Taking back never removes it.
 - **Classes.** A teacher's own classes on a day are just those that the timetables, bells and closures
-  give, with those saved as begun when the day changed. It isn't proved or checked that each class of
-  an absent teacher is listed for cover, and REVIEWS.md has a case in which one isn't.
+  give, with those saved as begun when the day changed. It's only tested that each class of an
+  absent teacher is listed for cover. If new bells give a period a second sitting, that one isn't.
 - **Assignments (8).** A day extends a substitute's assignment just when that ended on the teacher's
   previous teaching day. A day that ended closed is passed over, unless they had a period on it.
 - **Pay (4, 5).** Each period of an assignment's newest day gets one wage. With any back pay, that

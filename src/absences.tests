@@ -442,7 +442,7 @@ test "a late absence goes by the day as it ran" {
         "16:00",
         "POST",
         "/teachers/{tom.id}/timetables",
-        timetable("south", [2], "art"),
+        timetable("north", [2], "art"),
         "whole: tom 1, tom 5",
       ),
     )
@@ -450,10 +450,7 @@ test "a late absence goes by the day as it ran" {
     at(monday, time)
     expect office.api.call(method, path, body).status() == 200
     at(tuesday, "09:00")
-
-    // Even if Tom has moved to south, its principal can't make lessons of his classes at north.
-    expect late(hire_principal(office, "south"), tom, monday)
-      == if time == "16:00" { "whole: " } else { "not_allowed" }
+    expect late(hire_principal(office, "south"), tom, monday) == "not_allowed"
     expect late(pat, tom, monday) == missed
     if missed.contains("tom 1") {
       expect record(pat, tom, 1, art, monday) == "unqualified"
@@ -483,13 +480,27 @@ test "a late absence for a free period goes by the bells that were rung" {
 
 test "a teacher who changed school after hours is away for the periods of both" {
   with_server(() => {
-    Week { office, tia, .. } = plan_week()
-    ted = hire_teacher(office, "ted", "south", [3])
+    Week { office, .. } = plan_week()
+    (ted, cal) =
+      (hire_teacher(office, "ted", "south", [3]), hire_teacher(office, "cal", "north", []))
     out(ted, monday)
     at(monday, "16:00")
-    expect office.api.post("/teachers/{tia.id}/timetables", timetable("south", [])).status() == 200
-    expect late(office, tia, monday) == "whole: tia 2, tia 3"
-    expect record(office, ted, 3, tia, monday) == "away"
+    expect office.api.post("/teachers/{cal.id}/timetables", timetable("south", [])).status() == 200
+    expect late(office, cal, monday) == "whole: "
+    expect record(office, ted, 3, cal, monday) == "away"
+  })
+}
+
+test "a principal can't make lessons of a teacher's classes at their other school that day" {
+  with_server(() => {
+    week = plan_week()
+    Week { office, tia, .. } = week
+    week.open_south()
+    at(monday, "08:55")
+    expect week.move(tia) == "ok"
+    at(tuesday, "09:00")
+    expect late(hire_principal(office), tia, monday) == "morning: "
+    expect late(hire_principal(office, "south"), tia, monday) == "morning: tia 1, tia 2"
   })
 }
 

@@ -1,5 +1,7 @@
 import ./changes { empty_district, hour_from, march }
-import ./state { Closure, School }
+import ./cover
+import ./lessons
+import ./state { Closure, Lesson, Person, School }
 import ./wall { MinuteOfDay, Time }
 
 fn teaching(name: Str, periods: [Int], school: Str = "north") -> Timetable {
@@ -78,6 +80,27 @@ test "an earlier release's day is recalled after two changes, apart from a class
   expect described(state) == "1 10:00 free, 2 11:00 Art, 3 12:00 free"
   forget_sittings(edit state)
   expect described(state) == "1 10:00 free, 2 11:00 Unknown, 3 12:00 free"
+}
+
+// No route lets that happen now.
+test "a day that was saved with classes at two schools has lessons at both" {
+  var state = wednesday()
+  apply(edit state, :moves, 510)
+  expect lessons.add_missed(edit state, march(3), "tom", sittings(state, "tom", march(3)))
+  missed = lessons.of_absence(state, march(3), "tom")
+  expect missed.map(((slot, lesson)) => "{slot.period} {lesson.school} {lesson.class}").join(", ")
+    == "1 north Math, 2 south Gym, 3 south Gym"
+}
+
+test "a teacher whose day was saved with two schools has to get to the second from their last class" {
+  var state = wednesday()
+  state.people.put("tom", Person { name: "Tom", role: :teacher })
+  state.travel.put(("north", "south"), 31)
+  apply(edit state, :moves, 690)
+  now = Now { date: march(3), time: Time { minute: 690 } }
+  (minute, expected) = each((690, some(cover.Refusal.no_time_to_travel)), (691, none))
+  lesson = Lesson { ..changes.sues("south", minute), cover: none }
+  expect cover.refusal(state, "tom", changes.slot(3, "ted"), lesson, now) == expected
 }
 
 type HalfHours = Int where 12 <= it <= 28

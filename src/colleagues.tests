@@ -79,16 +79,3 @@ test "when teachers and a substitute race, each period gets one of them" {
     expect uncovered(office) == ""
   })
 }
-
-test "a teacher who changes school during the day has to get there from their last class" {
-  with_server(() => {
-    office = open_district()
-    (ted, tia) =
-      (hire_teacher(office, "ted", "south", [3, 4]), hire_teacher(office, "tia", "north", [2]))
-    set_travel(office, 31)
-    out(ted)
-    at("2027-03-01", "11:30")
-    expect office.api.post("/teachers/{tia.id}/timetables", timetable("south", [])).status() == 200
-    expect accept(tia, ted, 3) == "no_time_to_travel" and accept(tia, ted, 4) == "ted 4"
-  })
-}

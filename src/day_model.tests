@@ -169,8 +169,12 @@ fn take_step(cast: Cast, edit model: Model, step: Step) {
     :new_timetable(teacher, place, has) => {
       periods = List.filled_by(3, at => at + 1).filter(period => has[period - 1])
       path = "/teachers/{cast.user(teacher).id}/timetables"
-      if was_made(cast.office.api.post(path, timetable(place.name, periods, weekdays: [1]))) {
-        if model.places[Int(teacher)] != place { model.has_moved[Int(teacher)] = true }
+      reply = cast.office.api.post(path, timetable(place.name, periods, weekdays: [1]))
+      is_move = model.places[Int(teacher)] != place
+      if is_move and model.seen.any(class => class.person == teacher.name) {
+        expect reply.text_at("error") == "day_begun"
+      } else if was_made(reply) {
+        if is_move { model.has_moved[Int(teacher)] = true }
         model.places[Int(teacher)] = place
         model.periods[Int(teacher)] = periods
       }

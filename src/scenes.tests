@@ -334,7 +334,8 @@ pub fn Week.open_south(self, travel_minutes: Int = 10) {
 
 // Gives a teacher both periods at south. Returns "ok", or the error's code.
 pub fn Week.move(self, teacher: User, from: Str? = none) -> Text {
-  reply = @office.api.post("/teachers/{teacher.id}/timetables", timetable("south", [1, 2], from: from))
+  reply =
+    @office.api.post("/teachers/{teacher.id}/timetables", timetable("south", [1, 2], from: from))
   if reply.status() == 200 { "ok" } else { reply.text_at("error") }
 }
 

@@ -8,7 +8,8 @@ import server/verbs { Verbs }
 import ./access
 import ./calendar
 import ./lessons
-import ./state { database, Class, Label, Timetable }
+import ./state { database, Class, Label, State, Timetable }
+import ./wall { Now }
 
 pub fn add_routes(edit router: http.Router<Text>) {
   router.read("GET /teachers/:id/timetables", list)
@@ -29,6 +30,18 @@ fn list(caller: SignedIn<Text>, request: Request, id: Str) -> TimetablesReply {
 
     TimetablesReply { timetables }
   })
+}
+
+// A teacher's day has room for one lesson in each period, so their classes are all at one school.
+fn check_one_school(state: State, teacher: Str, school: Label, now: Now) {
+  if calendar.timetable_on(state, teacher, now.date)?.school == school { return }
+  classes = calendar.own_classes(state, teacher, now.date)
+  if classes.any(own => now.has_reached(now.date, own.bell.starts)) {
+    fail error.conflict(
+      "one of the teacher's classes has begun today, so start from tomorrow",
+      code: "day_begun",
+    )
+  }
 }
 
 data NewTimetable is Json { from: Date?, school: Label, classes: List<Class> }
@@ -52,7 +65,11 @@ fn set(caller: SignedIn<Text>, request: Request, id: Str, new: NewTimetable) -> 
     error.check(times.size == new.classes.size, "two classes are at the same time")
 
     classes = new.classes.sorted_by(class => (class.weekday, class.period))
-    if from == now.date { calendar.keep_day_so_far(edit state, id, now) }
+    if from == now.date {
+      check_one_school(state, id, new.school, now)
+      calendar.keep_day_so_far(edit state, id, now)
+    }
+
     state.timetables.put((id, from), Timetable { school: new.school, classes })
     lessons.plan_again(edit state, Set.of([Text(id)]), now)
     http.json_of(200, TimetableReply { from, school: new.school, classes })
