@@ -25,6 +25,7 @@ These were decided here. The owner may want them otherwise.
 10. A code works only while the person who made it is still in the office.
 11. Arrears are paid once, however often the rates are entered.
 12. New rates change nobody's pay for a day that they don't apply to.
+13. No write is carried out with one of its options ignored.
 
 ## Other rules
 - School is Monday to Friday, and a period that starts before noon is in the morning. A school has one

@@ -48,6 +48,15 @@ Bodies are JSON, and `?` marks what may be left out. Dates and times are the dis
 is `from` and `through?`, and `date` defaults to today. A failure is `{"error": code, "message": …}`.
 A list that has `next` goes on with `?cursor=`. A write may have an `Idempotency-Key`.
 
+The options of a `GET` or a `DELETE` go in its query, and those of a `POST` or a `PUT` in its body. So
+the only writes with a query are these:
+- `DELETE /closures?from=&through=&school=`
+- `DELETE /teachers/:id/absences?from=&through=&part=`
+- `DELETE /lessons/:date/:teacher/:period/cover?note=`
+
+A write that's given any other name, or one in the wrong place, gets 400 `unknown_name` and changes
+nothing. One that takes no body accepts an empty one, or `{}`. A read ignores what it doesn't know.
+
 | Who | Route | Takes |
 |-|-|-|
 | anyone | `POST /activate`, `POST /login` | `code` or `name`, and `password` |

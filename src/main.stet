@@ -18,6 +18,7 @@ import ./corrections
 import ./substitutes
 import ./colleagues
 import ./closures
+import ./options
 import ./rates
 import ./statements
 import ./state { database, Person }
@@ -64,6 +65,7 @@ pub fn main() {
         http.coded_errors,
         add_routes,
         store: database.upkeep(),
+        order: options.OnlyKnownNames { max_body: http_config.max_body },
       )
     })
   }

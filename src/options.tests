@@ -138,3 +138,44 @@ test "every write refuses each name that it doesn't take, in its query or its bo
     expect sender.tried == Set.of(writes.map(((method, pattern)) => "{method} {pattern}"))
   })
 }
+
+test "an unknown name is refused however deep it is, and whatever else is wrong" {
+  with_server(() => {
+    api = scenes.open_district().api
+    for (reply, field) in [
+      (api.put("/district", `{"time_zone":1,"x":1}`), "x"),
+      (api.put("/schools/east", `{"periods":[{"starts":"9:00","x":1}]}`), "periods[0].x"),
+      (api.post("/closures?from={monday}", ""), "from"),
+      (api.call("DELETE", "/closures", "\{\"from\":\"{monday}\"}"), "from"),
+      (api.delete("/closures?from={monday}&School"), "School"),
+      (anonymous().post("/login", "name=office&password=office+password&x=", :form), "x"),
+      (anonymous().post("/login", "[x]=1&name=office&password=office+password", :form), "[x]"),
+    ] {
+      expect reply.text_at("error") == "unknown_name" and reply.text_at("field") == field
+    }
+
+    for body in ["[1]", `{"school":`, `{"school":"a","school":"b"}`] {
+      expect api.call("DELETE", "/closures?from={monday}", body).status() == 400
+    }
+  })
+}
+
+test "a login may be a multipart form, with just its own names" {
+  with_server(() => {
+    client = anonymous().with_header("content-type", "multipart/form-data; boundary=b")
+    (extra, status) = each(("", 200), (form_part("x", "1"), 400))
+    body = form_part("name", "office") + form_part("password", "office password") + extra
+    expect client.post("/login", "{body}--b--\r\n").status() == status
+  })
+}
+
+fn form_part(name: Str, value: Str) -> Text {
+  "--b\r\nContent-Disposition: form-data; name=\"{name}\"\r\n\r\n{value}\r\n"
+}
+
+test "a read ignores an unknown name, and a stranger is refused for who they are" {
+  with_server(() => {
+    expect scenes.open_district().api.get("/closures?from={monday}&x=1").status() == 200
+    expect anonymous().post("/closures?x=1", "").status() == 401
+  })
+}
