@@ -1,7 +1,7 @@
-import server/scenarios
+import server/scenarios { kill, start }
 import ./scenes {
   Week, friday, monday, plan_week, thursday, tuesday, wednesday, at, claim_job, hire_substitute,
-  hire_teacher, open_district, out, periods, uncovered, with_server,
+  hire_teacher, open_district, out, periods, run_pay, strike_off, uncovered, with_server,
 }
 
 with scenarios
@@ -98,5 +98,63 @@ test "someone whose own classes are back on loses a lesson that clashes with the
     expect claim_job(tom, [ted]) == "ted 1"
     expect office.api.delete("/closures?from=2027-03-01&school=north").status() == 200
     expect uncovered(office, "south") == "ted 1"
+  })
+}
+
+// ## Past days
+
+// Sue has Tom's week, and it's 07:00 on Thursday.
+fn snowy_week(pays_tuesday: Bool = false, removes_wednesday: Bool = true) -> Week {
+  week = plan_week()
+  out(week.tom, monday, friday)
+  _ = claim_job(week.sue, [week.tom], monday, friday)
+  at(wednesday, "06:00")
+  if pays_tuesday { expect run_pay(week.clerk, tuesday) == "sue 8000" }
+  at(thursday, "07:00")
+  if removes_wednesday {
+    for period in [1, 5] {
+      expect strike_off(week.office, week.tom, period, wednesday) == "tom {period}"
+    }
+  }
+
+  week
+}
+
+test "a snow day can be entered the next morning, and undone" {
+  (removes_wednesday, is_undone, due) =
+    each((true, false, (20_800, 3_600)), (true, true, (16_000, 0)), (false, false, (26_000, 3_600)))
+  with_server(() => {
+    week = snowy_week(removes_wednesday: removes_wednesday)
+    api = week.office.api
+    expect api.post("/closures", "\{\"from\":\"{wednesday}\"}").status() == 200
+    expect api.get("/closures?from={wednesday}").json_at("closures.0.whole_district") == "true"
+    at(friday, "07:00")
+    if is_undone {
+      expect api.delete("/closures?from={wednesday}").status() == 200
+    }
+
+    expect week.pay_sue() == due
+  })
+}
+
+test "a closure that reaches a paid day is refused whole, and a later one joins the assignment" {
+  with_server(() => {
+    week = snowy_week(pays_tuesday: true)
+    Week { office, sue, .. } = week
+    range = "from={tuesday}&through={friday}"
+    for refused in [
+      office.api.post("/closures", "\{\"from\":\"{tuesday}\",\"through\":\"{friday}\"}"),
+      office.api.delete("/closures?{range}"),
+    ] {
+      expect refused.status() == 409 and refused.text_at("error") == "day_paid"
+    }
+
+    expect office.api.get("/closures?{range}").int_at("closures.size") == 0
+    expect sue.api.get("/me/lessons?from={thursday}&through={friday}").int_at("lessons.size") == 4
+    expect office.api.post("/closures", "\{\"from\":\"{wednesday}\",\"school\":\"north\"}").status()
+      == 200
+    kill()
+    start([])
+    expect week.pay_sue() == (9_200 + 3_600, 3_600)
   })
 }
