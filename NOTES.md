@@ -26,6 +26,8 @@ These were decided here. The owner may want them otherwise.
 11. Arrears are paid once, however often the rates are entered.
 12. New rates change nobody's pay for a day that they don't apply to.
 13. No write is carried out with one of its options ignored.
+14. A closure that's entered late pays everyone what it would have if entered in that day's last
+    minute.
 
 ## Other rules
 - School is Monday to Friday, and a period that starts before noon is in the morning. A school has one
@@ -82,7 +84,10 @@ These were decided here. The owner may want them otherwise.
 - A closure, new bells or a travel time is saved whole or not at all, and other writes wait for it.
   That's some seconds for a year of a large district. One that's still too large is refused, and a
   closure can then be entered in shorter ranges.
-- Timetables and closures can't be set for the past, and bells can't drop a period that's taught.
+- Timetables can't be set for the past, and bells can't drop a period that's taught.
+- A closure may be set or undone for a day up to 366 days ago. It needs no note, and isn't on the
+  trail. It counts as if entered in that day's last minute, so the day's classes, lessons and cover
+  stay as they are. If a pay run covers any weekday of its range, finished or not, it gets `day_paid`.
 - A timetable, bells or a closure for today applies from that minute. A teacher's class that had begun
   still counts, as a room and toward a teaching day, and one that would be over isn't added.
 - Once one of a teacher's classes has begun today, whether or not they were there, a timetable from

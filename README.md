@@ -65,7 +65,7 @@ nothing. One that takes no body accepts an empty one, or `{}`. A read ignores wh
 | office | `PUT /district` | `time_zone`, `hold_minutes?`, `combine_minutes?`, `split_minutes?` |
 | | `PUT /schools/:id` | `name`, `periods` (`starts`, `ends`) |
 | | `PUT /schools/:id/travel/:to` | `minutes` |
-| | `POST /closures`; `DELETE /closures`, by its query | a range, `school?` |
+| | `POST /closures`; `DELETE /closures`, by its query | a range, which may go back a year over unpaid days; `school?` |
 | | `POST /people`, which returns a code for `/activate` | `login`, `name`, `role`, `school?`, `credentials?` |
 | | `PUT /people/:id` | the same, without `login` |
 | | `DELETE /people/:id`; `POST /people/:id/invitation`, for a forgotten password | |

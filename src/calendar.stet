@@ -3,7 +3,7 @@
 // A proof can't follow a walk that's narrowed by a date, so the lookups here test each key instead.
 // A teacher or a school only adds a few of those a year.
 import time { Date }
-import ./state { Bell, Bells, Class, DaySoFar, Label, Sitting, State, Timetable }
+import ./state { Bell, Bells, Class, Closure, DaySoFar, Label, Sitting, State, Timetable }
 import ./stints { Stint }
 import ./wall { Now }
 
@@ -75,9 +75,20 @@ pub fn keep_old_bells(edit state: State, school: Label, today: Date) {
   state.old_bells.put((school, yesterday), bells_on(state, school, yesterday))
 }
 
+// Returns what decides whether that date has classes. A closure that was set or undone after the
+// day was over doesn't.
+pub fn closure_on(state: State, date: Date) -> Closure {
+  state.old_closures.get(date) else state.closures.get(date) else Closure {}
+}
+
+// Call this before a past day's closure changes.
+pub fn keep_old_closure(edit state: State, date: Date) {
+  state.old_closures.put(date, closure_on(state, date))
+}
+
 // The class is on the teacher's timetable for that date, at a school that's open.
 spec fn is_scheduled(state: State, teacher: Str, date: Date, school: Label, class: Class) -> Bool {
-  closure = state.closures.row(date)
+  closure = state.old_closures.row(date) else state.closures.row(date)
   not (closure is some(shut) and (shut.whole_district or shut.schools.has(school)))
     and class.weekday == date.weekday()
     and any timetable: Timetable {
@@ -103,11 +114,8 @@ fn day_of(state: State, teacher: Str, date: Date) -> Timetable? {
   }
 
   Timetable { school, classes } = try timetable_on(state, teacher, date)
-  if state.closures.get(date) is some(closure)
-      and (closure.whole_district or closure.schools.has(school)) {
-    return none
-  }
-
+  closure = closure_on(state, date)
+  if closure.whole_district or closure.schools.has(school) { return none }
   Timetable { school, classes: classes.filter(class => class.weekday == date.weekday()) }
 }
 
@@ -301,6 +309,17 @@ pub fn bring_bells_forward(edit state: State, school: Label, first: Date, now: N
 
   keep_old_bells(edit state, school, first)
   for key in kept { state.old_bells.remove(key) }
+}
+
+// After a new time zone, a closure that was entered late may be for a day that isn't over. It then
+// applies as any other does.
+pub fn bring_closure_forward(edit state: State, date: Date, now: Now) {
+  if not state.old_closures.has(date) { return }
+  if date == now.date {
+    for teacher in teachers_from(state, none, date) { keep_day_so_far(edit state, teacher, now) }
+  }
+
+  state.old_closures.remove(date)
 }
 
 // Whether the school has a class on that date or later in a period that these bells lack.

@@ -56,13 +56,20 @@ fn set_closed(caller: SignedIn<Text>, request: Request, wanted: Days, is_closed:
     access.permit(state, caller, :manage)
     if wanted.school is some(id) { _ = state.named_school(id) }
     now = state.now(tx.now)
-    days = dates.upcoming_weekdays(wanted.from, wanted.through, now)
+    days = dates.weekdays(wanted.from, wanted.through)
+    for date in days { dates.check_within_year(date, now) }
+    for date in days { state.check_not_closed(date) }
     teachers = calendar.teachers_from(state, wanted.school, now.date)
     if days.has(now.date) {
       for teacher in teachers { calendar.keep_day_so_far(edit state, teacher, now) }
     }
 
-    for date in days {
+    for date in days.filter(each => each < now.date) {
+      calendar.keep_old_closure(edit state, date)
+      save(edit state, date, wanted.school, is_closed)
+    }
+
+    for date in days.filter(each => each >= now.date) {
       save(edit state, date, wanted.school, is_closed)
       for (teacher, _) in state.absences.all_with_key(it => it.date, date).keys() {
         if teachers.has(teacher) { lessons.plan(edit state, date, teacher, now) }

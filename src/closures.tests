@@ -17,7 +17,7 @@ test "a closed school has nothing to cover until it opens again" {
 
     expect office.api.delete("/closures?from=2027-03-01&school=north").int_at("closures.size") == 0
     expect uncovered(office, "north") == "tom 1"
-    expect office.api.post("/closures", `{"from":"2027-02-26"}`).status() == 400
+    expect office.api.post("/closures", `{"from":"2026-02-27"}`).status() == 400
   })
 }
 
@@ -156,5 +156,26 @@ test "a closure that reaches a paid day is refused whole, and a later one joins 
     kill()
     start([])
     expect week.pay_sue() == (9_200 + 3_600, 3_600)
+  })
+}
+
+test "a range may have past days, today and later ones, and only what's to come is called off" {
+  with_server(() => {
+    Week { office, sue, .. } = snowy_week(removes_wednesday: false)
+    at(thursday, "09:00")
+    range = "from={tuesday}&through={friday}"
+    closed = office.api.post("/closures", "\{\"from\":\"{tuesday}\",\"through\":\"{friday}\"}")
+    expect closed.int_at("closures.size") == 4
+    expect periods(sue.api.get("/me/lessons?{range}")) == "tom 1, tom 5, tom 1, tom 5, tom 1"
+  })
+}
+
+test "a closure is for up to 366 days ago" {
+  with_server(() => {
+    at("2027-03-04", "23:59")
+    api = open_district().api
+    expect api.post("/closures", `{"from":"2026-03-02","through":"2026-03-03"}`).status() == 400
+    expect api.delete("/closures?from=2026-03-02").status() == 400
+    expect api.post("/closures", `{"from":"2026-03-03","through":"2027-03-03"}`).status() == 200
   })
 }

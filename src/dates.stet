@@ -5,7 +5,7 @@ import server/http
 import ./wall { Now }
 
 // The most days that one request covers, the furthest ahead that an absence is reported, and the
-// furthest back that a day is corrected.
+// furthest back that a day is corrected or closed.
 const max_days = 366
 
 // Without a date, it's today.
@@ -26,14 +26,19 @@ pub fn weekdays(from: Date, through: Date?) -> List<Date> {
   all_days(from, through).filter(date => date.weekday() <= 5)
 }
 
+pub fn check_within_year(date: Date, now: Now) {
+  error.check(time.days_between(now.date, date) <= max_days, "that's more than a year away")
+  error.check(time.days_between(date, now.date) <= max_days, "that's more than a year ago")
+}
+
 pub fn check_upcoming(date: Date, now: Now) {
   error.check(date >= now.date, "that day is over")
-  error.check(time.days_between(now.date, date) <= max_days, "that's more than a year away")
+  check_within_year(date, now)
 }
 
 pub fn check_correctable(date: Date, now: Now) {
   error.check(date <= now.date, "that day hasn't come yet")
-  error.check(time.days_between(date, now.date) <= max_days, "that's more than a year ago")
+  check_within_year(date, now)
 }
 
 pub fn upcoming_weekdays(from: Date, through: Date?, now: Now) -> List<Date> {

@@ -77,6 +77,10 @@ fn check_pay(before: State, after: State, edit tx: Tx) {
         or (new is not none and made.any(each => each.kind is :rates and each.date == from))
     })
     and after.closures.all_changes(before.closures, (date, _, _) => not before.is_closed(date))
+    and after.old_closures.all_changes(
+      before.old_closures,
+      (date, _, _) => not before.is_closed(date),
+    )
     and after.days_so_far.all_changes(
       before.days_so_far,
       ((_, date), _, _) => not before.is_closed(date),

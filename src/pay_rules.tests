@@ -112,6 +112,7 @@ test "a finished run gains no statement, and a paid day keeps what decided its a
   timetable = Timetable { school: "north", classes: [] }
   for rule in [
     broken_by(state => state.closures.put(march(2), Closure { whole_district: true })),
+    broken_by(state => state.old_closures.put(march(2), Closure {})),
     broken_by(state => state.timetables.put(("tom", march(2)), timetable)),
     broken_by(state => state.days_so_far.put(("tom", march(2)), so_far)),
   ] {

@@ -230,3 +230,28 @@ test "of a late absence and cover by that teacher which race, just one is saved"
     ) | ("away", "morning: ", "late_absence 8 tia [1]")
   })
 }
+
+test "a late closure that races a run is either refused, or counts in that run" (
+  delays: [Delay; 2],
+) {
+  with_server(() => {
+    scenes.Week { office, clerk, tom, sue, .. } = scenes.plan_week()
+    out(tom, monday, friday)
+    _ = claim_job(sue, [tom], monday, tuesday)
+    _ = claim_job(sue, [tom], thursday, friday)
+    at("2027-03-13", "09:00")
+    ends = tasks.map_index(2, i => {
+      scenarios.wait(1ms * delays[i])
+      reply = if i == 0 {
+        office.api.post("/closures", "\{\"from\":\"{scenes.wednesday}\"}")
+      } else {
+        clerk.api.post("/pay-runs", "\{\"through\":\"{friday}\"}")
+      }
+
+      if reply.status() < 300 { "ok" } else { reply.text_at("error") }
+    })
+
+    expect (ends[0], ends[1], paid(clerk, friday)) is ("ok", "ok", "sue 20800")
+      | ("day_paid", "ok", "sue 16000")
+  })
+}

@@ -107,8 +107,12 @@ fn keeps_past(before: State, after: State, now: Now) -> Bool {
     teachers.add(teacher)
   }
 
-  for date in changed_keys(before.closures, after.closures) {
-    if date < now.date { return false }
+  closed = changed_keys(before.closures, after.closures)
+  for date in closed + changed_keys(before.old_closures, after.old_closures) {
+    if date < now.date and calendar.closure_on(after, date) != calendar.closure_on(before, date) {
+      return false
+    }
+
     if date == now.date { teachers.add_all(calendar.teachers_from(after, none, date)) }
   }
 

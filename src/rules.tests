@@ -84,6 +84,7 @@ test "a class that has begun isn't undone, and one that's over isn't added" {
   for rule in [
     broken_at(before, 0h, state => state.timetables.put(("tia", march(2)), free)),
     broken_at(before, 0h, state => state.closures.put(march(2), closed)),
+    broken_at(before, 0h, state => state.old_closures.put(march(2), closed)),
     broken_at(before, 0h, state => state.schools.put("north", later)),
   ] {
     expect rule.contains("past classes")

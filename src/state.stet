@@ -241,6 +241,10 @@ pub type State {
   pub old_bells: store.Table<(Label, Date), Bells> = store.Table(),  // by school and last day
   pub travel: TravelTimes = store.Table(),
   pub closures: store.Table<Date, Closure> = store.Table(),
+
+  // What was shut when a day ended, if that was changed afterward.
+  pub old_closures: store.Table<Date, Closure> = store.Table(),
+
   pub people: store.Table<Text, Person> = store.Table(),           // by the id of their account
   pub histories: store.Table<Text, List<Former>> = store.Table(),  // by person, oldest first
 
@@ -361,6 +365,7 @@ pub State is saved_state.Stored {
       old_bells: _,
       travel: _,
       closures: _,
+      old_closures: _,
       people: _,
       histories: _,
       codes: _,

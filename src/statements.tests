@@ -196,7 +196,10 @@ test "someone who is paid in the same run can't tell what anyone else got" {
 // They do see who covered what, and the rates are public, so they could work the pay out.
 test "a principal and the office are shown nothing of a pay run" {
   set_time_limit(5m)
-  two_worlds.run(with_server, except: untried, worlds => {
+
+  // These tell the office that a day is paid, so the scene sends them for the days that aren't.
+  closures: List<Text> = ["POST /closures", "DELETE /closures"]
+  two_worlds.run(with_server, except: untried + closures, worlds => {
     office = open_district()
     (tom, sue) = (hire_teacher(office, "tom", "north", [1]), hire_substitute(office, "sue"))
     (pat, clerk) = (hire(office, "pat", `"role":"principal","school":"north"`), hire_clerk(office))
@@ -204,7 +207,14 @@ test "a principal and the office are shown nothing of a pay run" {
     _ = claim_job(sue, [tom], through: "2027-03-04")
     at("2027-03-04", "09:00")
     _ = worlds.secretly(owner: sue.api, outsiders: [office.api, pat.api], () => finish_run(clerk))
-    for outsider in [office, pat] { send_untried(outsider, tom, sue, "2027-03-04") }
+    for outsider in [office, pat] {
+      send_untried(outsider, tom, sue, "2027-03-04")
+      _ = outsider.api.post("/closures", `{"from":"2027-03-04","through":"2027-03-05"}`)
+      _ = outsider.api.delete("/closures?from=2027-03-04&through=2027-03-05")
+    }
+
+    _ = pat.api.post("/closures", `{"from":"2027-03-03"}`)
+    _ = pat.api.delete("/closures?from=2027-03-03")
   })
 }
 

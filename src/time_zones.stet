@@ -29,6 +29,7 @@ pub fn follow_clock(edit state: State, now: Now) {
   }
 
   for date in days {
+    calendar.bring_closure_forward(edit state, date, now)
     absences.turn_back(edit state, date, now)
     cover.release_unsound_among(edit state, cover.upcoming_on(state, date, now), now)
   }

@@ -142,6 +142,20 @@ test "bells that were entered a day ahead apply to the rest of today, unless the
   })
 }
 
+test "a closure that was entered late, a day ahead, applies to the rest of today" {
+  with_server(() => {
+    Week { office, tom, tia, .. } = plan_week()
+    out(tom, monday)
+    at(monday, "11:30")
+    set_zone(office, "Asia/Tokyo")
+    expect office.api.post("/closures", "\{\"from\":\"{monday}\"}").status() == 200
+    expect uncovered(office, "north", monday) == "tom 1, tom 5"
+    set_zone(office, new_york)
+    expect uncovered(office, "north", monday) == "tom 1"
+    expect late(office, tia, monday) == "morning: tia 2, tia 3"
+  })
+}
+
 test "the zone can be put right after it let a run pay today, and that day stays as paid" {
   with_server(() => {
     Week { office, clerk, tom, tia, sue, .. } = plan_week()

@@ -28,12 +28,13 @@ type Teacher = tia | ted
 type Period = Int where 1 <= it <= 3
 type HalfHours = Int where 1 <= it <= 6
 
-// Each is for the day that the district takes to be today.
+// They go by the day that the district takes to be today.
 type Step =
   | wait(HalfHours)
   | new_timetable(Teacher, [Bool; 3])
   | new_bells(Opening)
   | set_closed(Bool)
+  | set_closed_yesterday(Bool)
   | report(Teacher, Part)
   | take_back(Teacher, Part)
   | stand_in(Teacher, Period)
@@ -114,6 +115,7 @@ fn was_made(reply: scenarios.Reply) -> Bool {
 
 fn take_step(cast: Cast, edit model: Model, step: Step) {
   (today, _) = cast.clock()
+  yesterday = today.plus_days(-1) else panic("that's a date")
   api = cast.office.api
   match step {
     :wait(half_hours) => scenarios.move_clock(30m * half_hours)
@@ -128,11 +130,13 @@ fn take_step(cast: Cast, edit model: Model, step: Step) {
       hours = List.filled_by(3, at => opening.hour + at * 3)
       if was_made(scenes.set_hours(cast.office, "north", hours)) { model.opening = opening }
     }
-    :set_closed(true) => if was_made(api.post("/closures", "\{\"from\":\"{today}\"}")) {
-      _ = model.closed.add(today)
-    }
-    :set_closed(false) => if was_made(api.delete("/closures?from={today}")) {
-      _ = model.closed.swap_remove(today)
+    :set_closed(is_closed) | :set_closed_yesterday(is_closed) => {
+      date = if step is :set_closed(_) { today } else { yesterday }
+      if is_closed {
+        if was_made(api.post("/closures", "\{\"from\":\"{date}\"}")) { _ = model.closed.add(date) }
+      } else if was_made(api.delete("/closures?from={date}")) {
+        _ = model.closed.swap_remove(date)
+      }
     }
     :report(teacher, part) | :take_back(teacher, part) => {
       path = "/teachers/{cast.teachers[Int(teacher)].id}/absences"
@@ -147,9 +151,8 @@ fn take_step(cast: Cast, edit model: Model, step: Step) {
     }
     :stand_in(teacher, period) =>
       _ = record(cast.office, cast.tom, period, cast.teachers[Int(teacher)], "{today}")
-    :pay_yesterday => {
-      yesterday = today.plus_days(-1) else panic("that's a date")
-      if scenes.run_pay(cast.clerk, "{yesterday}") != "day_paid" { model.paid_through = yesterday }
+    :pay_yesterday => if scenes.run_pay(cast.clerk, "{yesterday}") != "day_paid" {
+      model.paid_through = yesterday
     }
   }
 }
