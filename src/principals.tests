@@ -196,3 +196,21 @@ test "a lost credential doesn't count for a period that's still to come, even if
     expect record(office, tom, 1, sue, monday) == "tom 1"
   })
 }
+
+test "a teacher who stood in before moving to another school is recorded and paid" {
+  (travel_minutes, outcome, pay) = each((10, "tom 1", "tia 3500"), (120, "no_time_to_travel", ""))
+  with_server(() => {
+    week = plan_week(colleague_cents: 3500)
+    Week { office, clerk, tom, tia, .. } = week
+    pat = scenes.hire_principal(office)
+    week.open_south(travel_minutes)
+    out(tom, monday)
+    at(monday, "08:55")
+    expect week.move(tia) == "ok"
+    at(monday, "15:00")
+    expect record(pat, tom, 1, tia, monday) == outcome
+    expect record(pat, tom, 5, tia, monday) == "not_eligible"
+    at("2027-03-13", "09:00")
+    expect run_pay(clerk, scenes.friday) == pay
+  })
+}
