@@ -37,6 +37,7 @@ type Step =
 // ## The model
 
 const travel_minutes = 30
+const first_places: [Place; 3] = [:north, :north, :south]
 
 data Stay { person: Text, place: Place, starts: Int }
 
@@ -50,7 +51,7 @@ data Return { teacher: Teacher, is_morning: Bool, left_at: Int, back_at: Int }
 
 data Model {
   minute: Int = 450,
-  places: [Place; 3] = [:north, :north, :south],
+  places: [Place; 3] = first_places,
   periods: [List<Int>; 3] = [[1, 2, 3], [2], [1, 3]],
   left_at: [Int?; 3] = [none; 3],
   returns: List<Return> = [],
@@ -60,6 +61,7 @@ data Model {
   has_moved: [Bool; 3] = [false; 3],
   has_new_bells: [Bool; 2] = [false; 2],
   periods_seen: Set<(Teacher, Int)> = Set(),
+  roll_calls: Map<Int, [Place; 3]> = Map(),  // each teacher's school as that minute began
 }
 
 fn Model.scheduled(self) -> List<Stay> {
@@ -83,12 +85,19 @@ fn Model.look_in_rooms(edit self) {
 fn Model.pass(edit self, half_hours: Int) {
   for _ in 0..half_hours {
     @minute += 30
+    @roll_calls[@minute] = @places
     @look_in_rooms()
   }
 }
 
 fn Model.classes(self) -> List<Stay> {
   @seen.keys() + @scheduled().filter(class => class.starts > @minute)
+}
+
+// Whether the lesson's school was the teacher's when it began, or is their last.
+fn Model.was_there(self, teacher: Teacher, stay: Stay) -> Bool {
+  then = @roll_calls.get(stay.starts) else first_places
+  then[Int(teacher)] == stay.place or @places[Int(teacher)] == stay.place
 }
 
 fn Model.was_out(self, teacher: Teacher, starts: Int) -> Bool {
@@ -253,7 +262,7 @@ fn try_every_stand_in(cast: Cast, model: Model) {
     for who in [none, some(Teacher.tom), :tia, :ted] {
       was_there = who is none
         or (who is some(colleague)
-          and model.places[Int(colleague)] == stay.place
+          and model.was_there(colleague, stay)
           and not model.was_out(colleague, stay.starts))
       fits =
         was_there and is_free(model, lessons, Stay { ..stay, person: who?.name else "sue" }, at)
@@ -285,7 +294,7 @@ fn enter_everyone_late(cast: Cast, model: Model) {
   for lesson in lessons {
     for who in Teacher.all {
       outcome = record(cast.office, cast.user(lesson.teacher), lesson.period, cast.user(who))
-      is_there = model.places[Int(who)] == lesson.stay.place
+      is_there = model.was_there(who, lesson.stay)
 
       // A bell that was rung before they came to the school, and then moved, was never theirs.
       is_unknown = model.has_moved[Int(who)] and model.has_new_bells[Int(lesson.stay.place)]
