@@ -67,8 +67,7 @@ These were decided here. The owner may want them otherwise.
   from the split, and remove its cover at any time. Once it's paid, both take a note.
 - Whoever is recorded for a period that has begun is judged and paid by their role and credentials
   when it began, even if they have left. If they had no account then, or those don't qualify them,
-  their present ones count, and give the reason for a refusal. Being a teacher at another school
-  doesn't qualify. A change in the minute that a period begins comes after it.
+  their present ones count, and give the reason for a refusal. A change in the minute that a period begins comes after it.
 - When a new timetable, bells, travel time, closure, absence, role or credential makes cover
   impossible, the periods that haven't begun go back on the board. Of two that clash, the later goes,
   unless the earlier has to go anyway. Any change but a new zone is refused if it gives someone a
@@ -134,8 +133,8 @@ These were decided here. The owner may want them otherwise.
   school's. A bell that the new school rang and then moved before they came isn't among them.
 - An earlier release kept only the times of the classes on a day that changed as it went. Their other
   details come from the timetable of the day before, or else of that day, or are "Unknown".
-- A stand-in's school isn't taken as it was. A teacher is judged by their last school that day, so one
-  who changed school during it can't be recorded at the first.
+- For a period that has begun, a teacher qualifies if its school was theirs when it began, or is their
+  last that day. On a day that an earlier release saved, that goes by the periods that it kept.
 - Before someone's history was kept, they count as what they were at that upgrade. Someone who had
   left by then can't be recorded.
 - Cover can't be recorded for a paid day that has no rates, until a correction gives it some.

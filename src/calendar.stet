@@ -3,7 +3,7 @@
 // A proof can't follow a walk that's narrowed by a date, so the lookups here test each key instead.
 // A teacher or a school only adds a few of those a year.
 import time { Date }
-import ./state { Bell, Bells, Class, Closure, DaySoFar, Label, Sitting, State, Timetable }
+import ./state { Bell, Bells, Class, Closure, DaySoFar, Label, Posting, Sitting, State, Timetable }
 import ./stints { Stint }
 import ./wall { Now }
 
@@ -274,7 +274,13 @@ pub fn keep_day_so_far(edit state: State, teacher: Str, now: Now) {
   begun = sittings(state, teacher, now.date)
     .filter(sitting => now.has_reached(now.date, sitting.bell.starts))
 
-  state.days_so_far.put((teacher, now.date), DaySoFar { until: now.time, classes, sittings: begun })
+  school = timetable_on(state, teacher, now.date)?.school
+  var postings = state.days_so_far.get((teacher, now.date))?.known_postings() else []
+  if postings.last() is some(last) and last.school == school { _ = postings.pop() }
+  postings.push(Posting { school, until: now.time })
+
+  so_far = DaySoFar { until: now.time, classes, sittings: begun, postings }
+  state.days_so_far.put((teacher, now.date), so_far)
 }
 
 // After a new time zone, a change to the teacher's day that was made later than `now` counts as
@@ -293,6 +299,10 @@ pub fn turn_back(edit state: State, teacher: Str, date: Date, now: Now) {
   so_far.classes.retain(own => now.has_reached(date, own.bell.starts))
   if edit so_far.sittings is some(saved) {
     saved.retain(sitting => now.has_reached(date, sitting.bell.starts))
+  }
+
+  if edit so_far.postings is some(saved) {
+    for edit posting in saved { posting.until = now.cap(date, posting.until) }
   }
 
   state.days_so_far.put((teacher, date), so_far)

@@ -103,6 +103,17 @@ test "a teacher whose day was saved with two schools has to get to the second fr
   expect cover.refusal(state, "tom", changes.slot(3, "ted"), lesson, now) == expected
 }
 
+test "a teacher's school at each bell is known on a day that an earlier release saved" {
+  var state = wednesday()
+  apply(edit state, :moves, 510)
+  _ = state.days_so_far.update(("tom", march(3)), so_far => { so_far.postings = none })
+  if each(false, true) { forget_sittings(edit state) }
+  if each(false, true) { apply(edit state, :closes, 960) }
+  so_far = state.days_so_far.get(("tom", march(3))) else panic("the day changed")
+  expect so_far.school_at(Time { minute: 480 }) == "north"
+  expect so_far.school_at(Time { minute: 540 }) != "north"
+}
+
 type HalfHours = Int where 12 <= it <= 28
 
 test "however a day changes, it has every period, and just the teacher's own classes" (

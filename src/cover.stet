@@ -43,8 +43,20 @@ spec fn can_reach(state: State, id: Str, slot: Slot, lesson: Lesson) -> Bool {
   }
 }
 
-// A substitute has the credential, and a teacher only covers at their own school.
-spec fn is_qualified(state: State, id: Str, person: Person, date: Date, lesson: Lesson) -> Bool {
+// A substitute has the credential, and a teacher only covers at their own school. That's their last
+// on the day, or the one that they had when the lesson began.
+spec fn is_qualified(
+  state: State,
+  id: Str,
+  person: Person,
+  date: Date,
+  lesson: Lesson,
+  now: Now,
+) -> Bool {
+  worked_there = now.has_reached(date, lesson.bell.starts)
+    and state.days_so_far.row((id, date)) is some(so_far)
+    and so_far.school_at(lesson.bell.starts) == lesson.school
+
   works_there = any timetable: Timetable {
     calendar.is_in_force(state, id, date, timetable) and timetable.school == lesson.school
   }
@@ -52,7 +64,7 @@ spec fn is_qualified(state: State, id: Str, person: Person, date: Date, lesson: 
   has_credential =
     lesson.needs is none or (lesson.needs is some(needed) and person.credentials.has(needed))
   not person.has_left
-    and ((person.role is :teacher and works_there)
+    and ((person.role is :teacher and (works_there or worked_there))
       or (person.role is :substitute and has_credential))
 }
 
@@ -61,12 +73,12 @@ spec fn is_qualified(state: State, id: Str, person: Person, date: Date, lesson: 
 spec fn role_for(state: State, id: Str, date: Date, lesson: Lesson, now: Now) -> Role? {
   if now.has_reached(date, lesson.bell.starts)
       and state.former(id, date, lesson.bell.starts) is some(former)
-      and is_qualified(state, id, former, date, lesson) {
+      and is_qualified(state, id, former, date, lesson, now) {
     return former.role
   }
 
   present = try state.people.row(id)
-  if is_qualified(state, id, present, date, lesson) { present.role } else { none }
+  if is_qualified(state, id, present, date, lesson, now) { present.role } else { none }
 }
 
 spec fn can_reach_classes(state: State, id: Str, date: Date, lesson: Lesson) -> Bool {
@@ -110,17 +122,21 @@ fn refusal_for(clash: stints.Clash) -> Refusal {
   }
 }
 
+fn is_own_school(state: State, teacher: Str, date: Date, lesson: Lesson, now: Now) -> Bool {
+  calendar.timetable_on(state, teacher, date)?.school == lesson.school
+    or (now.has_reached(date, lesson.bell.starts)
+      and state.days_so_far.get((teacher, date))?.school_at(lesson.bell.starts) == lesson.school)
+}
+
 // Returns why that role and those credentials won't do for the lesson.
-fn misfit(state: State, id: Str, person: Person, date: Date, lesson: Lesson) -> Refusal? {
-  claim (result is none) == is_qualified(state, id, person, date, lesson)
+fn misfit(state: State, id: Str, person: Person, date: Date, lesson: Lesson, now: Now) -> Refusal? {
+  claim (result is none) == is_qualified(state, id, person, date, lesson, now)
 
   match kind_of(person) else return :not_eligible {
     :substitute => if lesson.needs is some(needed) and not person.credentials.has(needed) {
       return :unqualified
     }
-    :colleague => if calendar.timetable_on(state, id, date)?.school != lesson.school {
-      return :not_eligible
-    }
+    :colleague => if not is_own_school(state, id, date, lesson, now) { return :not_eligible }
   }
 
   none
@@ -129,11 +145,11 @@ fn misfit(state: State, id: Str, person: Person, date: Date, lesson: Lesson) -> 
 // Returns the details by which someone is judged and paid for a lesson.
 fn judged_as(state: State, id: Str, date: Date, lesson: Lesson, now: Now) -> Person {
   claim role_for(state, id, date, lesson, now)
-    == if is_qualified(state, id, result, date, lesson) { some(result.role) } else { none }
+    == if is_qualified(state, id, result, date, lesson, now) { some(result.role) } else { none }
 
   if now.has_reached(date, lesson.bell.starts)
       and state.former(id, date, lesson.bell.starts) is some(former)
-      and misfit(state, id, former, date, lesson) is none {
+      and misfit(state, id, former, date, lesson, now) is none {
     return former
   }
 
@@ -145,7 +161,7 @@ pub fn refusal(state: State, id: Str, slot: Slot, lesson: Lesson, now: Now) -> R
   claim (result is none) == can_cover(state, id, slot, lesson, now)
 
   person = judged_as(state, id, slot.date, lesson, now)
-  if misfit(state, id, person, slot.date, lesson) is some(reason) { return reason }
+  if misfit(state, id, person, slot.date, lesson, now) is some(reason) { return reason }
   if state.absences.get((id, slot.date)) is some(absence) and absence.includes(lesson.bell) {
     return :away
   }

@@ -214,3 +214,34 @@ test "a teacher who stood in before moving to another school is recorded and pai
     expect run_pay(clerk, scenes.friday) == pay
   })
 }
+
+// Cal has no classes. Tom's are at 08:00 and 13:00, and Ted's at 10:00 and 11:00.
+test "a teacher qualifies at the school that they had as a period began, and at their last" {
+  (moves, expected) = each(
+    ([("07:59", "south")][..], "ted 1, ted 2"),
+    ([("08:00", "south")][..], "tom 1, ted 1, ted 2"),
+    ([("09:00", "south"), ("10:00", "north")][..], "tom 1, tom 5, ted 1"),
+    ([("10:10", "south"), ("10:20", "north")][..], "tom 1, tom 5"),
+    ([("10:10", "south"), ("11:10", "east")][..], "tom 1, ted 2"),
+  )
+
+  with_server(() => {
+    week = plan_week()
+    Week { office, tom, .. } = week
+    week.open_south()
+    expect scenes.set_hours(office, "east", [8]).status() == 200
+    (ted, cal) =
+      (hire_teacher(office, "ted", "south", [1, 2]), hire_teacher(office, "cal", "north", []))
+    for teacher in [tom, ted] { out(teacher, monday) }
+    for (time, school) in moves {
+      at(monday, time)
+      expect office.api.post("/teachers/{cal.id}/timetables", timetable(school, [])).status() == 200
+    }
+
+    at(tuesday, "09:00")
+    outcomes = [(tom, 1), (tom, 5), (ted, 1), (ted, 2)].map(
+      ((teacher, period)) => record(office, teacher, period, cal, monday)
+    )
+    expect outcomes.filter(outcome => outcome != "not_eligible").join(", ") == expected
+  })
+}

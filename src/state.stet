@@ -102,8 +102,29 @@ pub TimetableIndexes is store.Indexes<(Text, Date), Timetable> {
 // One period of a teacher's day, and their class in it if they have one.
 pub data Sitting { school: Label, period: Period, bell: Bell, class: Class? }
 
-// What had begun when a teacher's day last changed. An earlier release kept only `classes`.
-pub data DaySoFar { until: Time, classes: List<Stint>, sittings: List<Sitting>? = none }
+// A teacher's school until their day changed. It's none for the time before they had a timetable.
+pub data Posting { school: Label?, until: Time }
+
+// What had begun when a teacher's day last changed. Earlier releases didn't keep the last two.
+pub data DaySoFar {
+  until: Time,
+  classes: List<Stint>,
+  sittings: List<Sitting>? = none,
+  postings: List<Posting>? = none,  // oldest first
+}
+
+// If they weren't kept, the periods that had begun show where the teacher was.
+pub fn DaySoFar.known_postings(self) -> List<Posting> {
+  @postings
+    else @sittings?.map(sitting => Posting { school: sitting.school, until: sitting.bell.starts })
+    else @classes.map(own => Posting { school: own.school, until: own.bell.starts })
+}
+
+// Returns the teacher's school at that time, if their day has changed since. A change in that very
+// minute comes after it.
+pub fn DaySoFar.school_at(self, at: Time) -> Label? {
+  @known_postings().first_where(posting => at.minute <= posting.until.minute)?.school
+}
 
 pub type Part = whole | morning | afternoon
 

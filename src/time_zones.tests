@@ -126,6 +126,22 @@ test "someone who lost a credential in the wrong zone hasn't got it for a later 
   })
 }
 
+test "a teacher who changed school in the wrong zone isn't at the first for a later period" {
+  with_server(() => {
+    week = plan_week()
+    Week { office, tom, .. } = week
+    week.open_south()
+    cal = hire_teacher(office, "cal", "north", [])
+    out(tom, monday)
+    at(monday, "06:00")
+    set_zone(office, "UTC")
+    expect week.move(cal) == "ok"
+    set_zone(office, new_york)
+    at(monday, "15:00")
+    expect record(office, tom, 1, cal, monday) == "not_eligible"
+  })
+}
+
 // It's 01:30 on Tuesday in Tokyo.
 test "bells that were entered a day ahead apply to the rest of today, unless they drop a class" {
   (hours, starts) = each(([8, 9, 10, 11, 14][..], "14:00"), ([8, 9, 10, 11][..], "13:00"))
