@@ -162,6 +162,19 @@ def check_changing_a_busy_district():
     with timed("close one school for the year"):
         call(office, "POST", "/closures", {**year, "school": "s1"})
     assert (count("s1"), count("s2"), count("s2", "uncovered")) == (0, each_school, 0)
+    with timed("move the time zone ahead, and change most schools' bells"):
+        call(office, "PUT", "/district", {"time_zone": "Pacific/Kiritimati"})
+        for number in range(4, SCHOOLS):
+            set_school(f"s{number}", 8, 8, minute=1)
+    with timed("move the time zone back by 26 hours"):
+        call(office, "PUT", "/district", {"time_zone": "Etc/GMT+12"})
+    call(office, "PUT", "/district", {"time_zone": "UTC"})
+    past = {"from": str(today - datetime.timedelta(365)), "through": str(today)}
+    with timed("close the district for the past year"):
+        call(office, "POST", "/closures", past)
+    with timed("open it again"):
+        call(office, "DELETE", f"/closures?from={past['from']}&through={past['through']}")
+    assert (count("s2"), count("s2", "uncovered")) == (each_school, 0)
     with timed("close the district today"):
         call(office, "POST", "/closures", {"from": str(today)})
     with timed("close the district for a day of those assignments"):
