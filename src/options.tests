@@ -153,9 +153,19 @@ test "an unknown name is refused however deep it is, and whatever else is wrong"
     ] {
       expect reply.text_at("error") == "unknown_name" and reply.text_at("field") == field
     }
+  })
+}
 
-    for body in ["[1]", `{"school":`, `{"school":"a","school":"b"}`] {
-      expect api.call("DELETE", "/closures?from={monday}", body).status() == 400
+test "an option that's empty or repeated, or a body that can't be read, isn't ignored either" {
+  with_server(() => {
+    Week { tom, .. } = plan_week()
+    take_back = "/teachers/{tom.id}/absences?from={monday}"
+    for option in ["part=", "part=morning&part=afternoon"] {
+      expect tom.api.delete("{take_back}&{option}").status() == 400
+    }
+
+    for body in ["[1]", `{"part":`, `{"part":"morning","part":"afternoon"}`] {
+      expect tom.api.call("DELETE", take_back, body).status() == 400
     }
   })
 }
