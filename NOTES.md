@@ -3,9 +3,11 @@
 ## Open questions
 These were decided here. The owner may want them otherwise.
 
-- **May a new threshold for unpaid days bring back pay for earlier days?** Yes, with a note or
-  without, as it did before. Rule 5 asks for it, and the amounts are those earlier days' own. So
-  rule 12 is taken to be about the amounts.
+- **Should a new time zone reopen a day that the wrong one let a run pay?** No, by rule 6. A class
+  that was left out of that day stays out, so a correction could book its teacher, despite rule 1.
+- **What if a teacher came back, or a late absence was entered, later than the new clock?** The return
+  counts as made at that moment, so its half goes unless one of its lessons has begun. The late
+  absence stays, since it's on the trail.
 
 ## Rules that must always hold
 1. Nobody covers two rooms at once, even by a correction. A teacher's own class counts as a room,
@@ -38,10 +40,8 @@ These were decided here. The owner may want them otherwise.
   whenever it was entered. It's a lesson if its teacher is reported out for that half, and they're
   `away` for the half's remaining periods. A class that hasn't begun goes by the timetable, bells and
   closures as they stand. Cover that then clashes, and hasn't begun, goes back on the board.
-- A return or a change to a person that's later than the new clock counts as made at that moment. So a
-  half that was taken back goes, unless one of its lessons has begun. A late absence stays.
-- Bells that were entered in a zone a day ahead apply from that moment too, unless they drop a period
-  that's still taught. Then they keep their first day.
+- A change of role, credential, school, bells or closure that's later than a new zone's clock counts as
+  made at that moment. But bells keep their first day if they drop a period that's taught before it.
 - Two schools with no travel time can't be worked on the same day. A travel time holds both ways.
 - A report is for today or up to 366 days ahead, and leaves out periods that are already over, so a
   teacher who stood in before going home can still be recorded. A second report adds to the first. A
@@ -67,7 +67,8 @@ These were decided here. The owner may want them otherwise.
   from the split, and remove its cover at any time. Once it's paid, both take a note.
 - Whoever is recorded for a period that has begun is judged and paid by their role and credentials
   when it began, even if they have left. If they had no account then, or those don't qualify them,
-  their present ones count, and give the reason for a refusal. A change in the minute that a period begins comes after it.
+  their present ones count, and give the reason for a refusal. A change in the minute that a period
+  begins comes after it.
 - When a new timetable, bells, travel time, closure, absence, role or credential makes cover
   impossible, the periods that haven't begun go back on the board. Of two that clash, the later goes,
   unless the earlier has to go anyway. Any change but a new zone is refused if it gives someone a
@@ -117,6 +118,8 @@ These were decided here. The owner may want them otherwise.
   paid. That day's statement has any overdue back pay, for the days since the last one that was paid
   at the long rate. Other paid days stay as they are, and so does an assignment that has ended,
   unless a correction reaches it.
+- A lower threshold for unpaid days may bring back pay for earlier days, with a note or without. The
+  amounts are those days' own, and rule 12 is about the amounts.
 - The long rate can't be below the ordinary one, so back pay is never negative.
 
 ### Corrections

@@ -65,7 +65,7 @@ nothing. One that takes no body accepts an empty one, or `{}`. A read ignores wh
 | office | `PUT /district` | `time_zone`, `hold_minutes?`, `combine_minutes?`, `split_minutes?` |
 | | `PUT /schools/:id` | `name`, `periods` (`starts`, `ends`) |
 | | `PUT /schools/:id/travel/:to` | `minutes` |
-| | `POST /closures`; `DELETE /closures`, by its query | a range, which may go back a year over unpaid days; `school?` |
+| | `POST /closures`; `DELETE /closures`, by its query | a range, which may go back 366 days if they're unpaid; `school?` |
 | | `POST /people`, which returns a code for `/activate` | `login`, `name`, `role`, `school?`, `credentials?` |
 | | `PUT /people/:id` | the same, without `login` |
 | | `DELETE /people/:id`; `POST /people/:id/invitation`, for a forgotten password | |
@@ -109,6 +109,7 @@ before the first bell if you can, because it can't put these right:
 - A zone that's a day ahead lets a pay run close today. That day stays as it was paid, with the
   classes that it had then, and changes only by a correction.
 - Dates stay as they are, so a timetable that was entered without `from` may start on the wrong day.
+  And what was entered in a zone that was behind keeps its earlier time.
 
 The new clock is believed, even if it's the wrong one. A class that really was missed can then count
 as not yet begun, and lose its lesson or its cover. Those have to be entered again.
@@ -133,16 +134,22 @@ and shown. That's checked where the next list says so, and is otherwise only tes
   has the credential, a teacher is at their own school, and neither has left. A route may refuse
   first, as when the class is held.
 - **Stand-ins.** For a period that has begun, someone is judged as they were then if that qualifies
-  them, and otherwise as they are now. Finding what they were is only tested. A booking changes just
-  that period's cover, and marks it as a substitute's or a colleague's by that role.
+  them, and otherwise as they are now. A teacher's own school is the one that they had then, or their
+  last that day. Finding what they were, and where, is only tested. A booking changes just that
+  period's cover, and marks it as a substitute's or a colleague's by that role.
 - **Absences (9).** A teacher who takes back a half day after missing a class in it stays out for its
   periods so far, and is free for the later ones. A new report drops no period, and adds none that's
   over. It's only tested that a report adds the periods that it should.
 - **Late absences.** A late absence puts the teacher out for that period, and any in the same half day
   that overlap it, and for no others. Taking back never removes it.
 - **Classes.** A teacher's own classes on a day are just those that the timetables, bells and closures
-  give, with those saved as begun when the day changed. It's only tested that each class of an
-  absent teacher is listed for cover. If new bells give a period a second sitting, that one isn't.
+  give, with those saved as begun when the day changed. A day goes by the closure that it ran with, if
+  a late one has kept that. It's only tested that each class of an absent teacher is listed for cover.
+  If new bells give a period a second sitting, that one isn't.
+- **A new time zone (1).** Once a teacher's day is turned back to the new clock, each of their classes
+  that isn't over counts. Once an absence is, the teacher is out for what's left of each half that's
+  reported, and no late absence is removed. It's only tested that a new zone does both for every
+  teacher and day that it should, and brings the bells, closures and lessons into line.
 - **Assignments (8).** A day extends a substitute's assignment just when that ended on the teacher's
   previous teaching day. A day that ended closed is passed over, unless they had a period on it.
 - **Pay (4, 5).** Each period of an assignment's newest day gets one wage. With any back pay, that
@@ -154,7 +161,7 @@ and shown. That's checked where the next list says so, and is otherwise only tes
   when that differs from the one in force, and no day that had a threshold gets another.
 - **Arrears (11, 12).** Given whether a day is ordinary or long, each of its periods is priced at that
   rate. Paying the difference once, and for no other day, is checked, below. A lower threshold from an
-  unpaid day can still bring back pay for earlier days (see the open question in NOTES.md).
+  unpaid day can still bring back pay for earlier days.
 - **Statements (7).** Only the pay office and the person paid can read a statement, and they can once
   its run has finished, unless they have left. Anyone else gets the same refusal whether or not it
   exists. It has every payment that was saved for it, and no other. A person's own list has all of
@@ -165,8 +172,9 @@ and shown. That's checked where the next list says so, and is otherwise only tes
 
 **Checked on every change,** which is refused if it fails
 - Nobody is given a lesson that they can't cover, or keeps a future one (1, 2, 3). That uses the
-  proved test above. Overlaps and travel between lessons are checked again by separate code.
-- A new timetable, bells or closure doesn't rewrite an earlier day, or a class that has begun.
+  proved test above. Overlaps and travel between lessons are checked again by separate code. A new
+  time zone leaves the cover of a paid day as it is.
+- A new timetable, bells or closure doesn't change an earlier day's classes, or one that has begun.
 - A teacher stays out for each class of theirs that they have missed (9).
 - A late absence adds only classes that the teacher had, and no time at which they covered (1, 9).
 - The recorded maker of each unused code is in the office (10).
@@ -193,13 +201,18 @@ and shown. That's checked where the next list says so, and is otherwise only tes
   assignment; that each person's pay for each period adds up after any corrections, backdated
   rates and runs (4, 11, 12); that late rates end up paying what timely ones would have; the lessons
   of a late absence; stand-ins whose roles change; that a code's maker is recorded, and that a
-  canceled code doesn't work (10); and requests that race.
+  canceled code doesn't work (10); what's listed and who can be booked after a new time zone (1); and
+  requests that race.
+- By playing generated weeks twice: that a late closure leaves the same classes, lessons and pay as
+  one in its day's last minute (14).
+- On every route that writes, with each name that the service knows: that one in the wrong place is
+  refused, and changes nothing (13).
 - By playing a scene with and without a secret, and comparing what outsiders get: that no reply gives
-  away someone's pay, or tells another school of an absence. The writes to a single period and to a
-  travel time get only a few chosen inputs.
+  away someone's pay, or tells another school of an absence. The writes to a single period, a
+  travel time or a closure get only a few chosen inputs.
 - On chosen cases: the offers to teachers, the list of the trail and who sees it, the other
   permissions, and crashes and disk faults.
-- test/district.py runs the built server with 3,000 teachers and 350 long assignments, and closes it
-  for a year. It can't move the clock, so it doesn't run the pay or correct a day.
+- test/district.py runs the built server with 3,000 teachers and 350 long assignments, changes its
+  zone, and closes it for a year. It can't move the clock, so it doesn't run the pay or correct a day.
   test/long_absences.py lists and claims 300 absences that are held for a year. Listing their last
   day takes a second or two.
