@@ -2,6 +2,7 @@
 // lessons and the time whenever it's asked for, so there's nothing to catch up on after a restart.
 import error
 import time { Date }
+import ./assignments
 import ./calendar
 import ./cover
 import ./lessons
@@ -48,7 +49,7 @@ fn yesterday(state: State, teacher: Str, date: Date) -> (Date, List<(Slot, Lesso
   missed = lessons.of_absence(state, last_weekday, teacher)
   if not missed.is_empty() { return (last_weekday, missed) }
 
-  day = try lessons.previous_teaching_day(state, teacher, date)
+  day = try assignments.previous_teaching_day(state, teacher, date)
   (day, lessons.of_absence(state, day, teacher))
 }
 

@@ -124,109 +124,6 @@ pub fn plan_again(edit state: State, teachers: Set<Text>, now: Now) {
   cover.release_unsound(edit state, affected, now)
 }
 
-spec fn is_teaching_day(state: State, teacher: Str, date: Date) -> Bool {
-  calendar.teaches_on(state, teacher, date) or any slot: Slot {
-    slot.date == date and slot.teacher == teacher and state.lessons.row(slot) is not none
-  }
-}
-
-// Returns the teacher's last day with classes before this one, whether or not they were out.
-pub fn previous_teaching_day(state: State, teacher: Str, date: Date) -> Date? {
-  claim if result is some(found) { found < date and is_teaching_day(state, teacher, found) }
-  claim every other: Date {
-    if other < date
-        and is_teaching_day(state, teacher, other)
-        and calendar.has_started(state, teacher, other) {
-      result is some(found) and other <= found
-    }
-  }
-
-  var day = date
-  loop {
-    invariant day <= date
-    invariant every other: Date {
-      if day <= other and other < date { not is_teaching_day(state, teacher, other) }
-    }
-
-    // Only the first day of the year 0 has none before it.
-    spec next = day
-    prove every other: Date {
-      if other < next { next.day_number() > -719_528 }
-    } by {
-      time.epoch_day_round_trip(other)
-    }
-
-    day = try day.plus_days(-1)
-    prove day < next
-
-    if calendar.timetable_on(state, teacher, day) is none { return none }
-    has_classes =
-      calendar.has_classes(state, teacher, day) or not of_absence(state, day, teacher).is_empty()
-    if has_classes { return day }
-  }
-}
-
-spec fn has_period(state: State, teacher: Str, substitute: Str, date: Date) -> Bool {
-  any slot: Slot {
-    slot.date == date
-      and slot.teacher == teacher
-      and state.lessons.row(slot) is some(lesson)
-      and lesson.cover is some(given)
-      and given.person == substitute
-      and given.kind is :substitute
-  }
-}
-
-// The day adds to the substitute's assignment, or else breaks it.
-spec fn counts_for(state: State, teacher: Str, substitute: Str, date: Date) -> Bool {
-  is_teaching_day(state, teacher, date)
-    and (has_period(state, teacher, substitute, date)
-      or not calendar.is_closed_to(state, teacher, date))
-}
-
-// Like `previous_teaching_day`, but it passes over a day that ended closed, unless the substitute
-// had one of its periods.
-pub fn previous_day_for(state: State, teacher: Str, substitute: Str, date: Date) -> Date? {
-  claim if result is some(found) {
-    found < date and counts_for(state, teacher, substitute, found)
-  }
-
-  claim every other: Date {
-    if other < date
-        and counts_for(state, teacher, substitute, other)
-        and calendar.has_started(state, teacher, other) {
-      result is some(found) and other <= found
-    }
-  }
-
-  var day = date
-  loop {
-    invariant day <= date
-    invariant every other: Date {
-      if day <= other and other < date and calendar.has_started(state, teacher, other) {
-        not counts_for(state, teacher, substitute, other)
-      }
-    }
-
-    day = try previous_teaching_day(state, teacher, day)
-    if not calendar.ends_closed(state, teacher, day) { return day }
-    if not periods_of(state, teacher, substitute, day).is_empty() { return day }
-  }
-}
-
-// Returns the teacher's periods on that day that someone has as a substitute.
-pub fn periods_of(state: State, teacher: Str, substitute: Str, date: Date) -> List<Period> {
-  claim result.is_empty() == not has_period(state, teacher, substitute, date)
-
-  of_absence(state, date, teacher)
-    .filter(
-      ((_, lesson)) => lesson.cover is some(given)
-        and given.person == substitute
-        and given.kind is :substitute
-    )
-    .map(((slot, _)) => slot.period)
-}
-
 pub fn periods_by_cover(state: State, date: Date, teacher: Str) -> Map<Cover, List<Period>> {
   var periods = Map<Cover, List<Period>>()
   for (slot, lesson) in of_absence(state, date, teacher) {

@@ -1,6 +1,6 @@
 // The rules about pay that every change has to pass. They look at what's saved, and share none of
 // the arithmetic in pay.stet. They find assignments from the lessons, and not from the copy that
-// payroll.stet keeps.
+// assignments.stet keeps.
 part of state
 
 fn check_pay(before: State, after: State, edit tx: Tx) {
@@ -191,7 +191,7 @@ fn short_days_before(
 ) -> (List<List<Slot>>, Bool) {
   var days = List<List<Slot>>(), day = date
   loop {
-    day = lessons.previous_day_for(state, teacher, substitute, day) else return (days, false)
+    day = assignments.previous_day_for(state, teacher, substitute, day) else return (days, false)
     slots = cover.held_by(state, substitute, day).filter_map(((slot, lesson)) => {
       if slot.teacher == teacher and lesson.cover?.kind == :substitute { slot } else { none }
     })

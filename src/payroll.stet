@@ -3,6 +3,7 @@
 // at a time, and saves its place with each batch, so a crash neither skips nor repeats one.
 import error
 import time { Date }
+import ./assignments
 import ./lessons
 import ./pay { Line, WorkDay }
 import ./rates
@@ -74,13 +75,17 @@ fn pay_absence(edit state: State, run: Date, date: Date, teacher: Str) -> Int {
 
   var count = 0
   for cover, periods in lessons.periods_by_cover(state, date, teacher) {
-    day = work_day(state, date, periods)
+    day = assignments.work_day(state, date, periods)
     lines = match cover.kind {
       :colleague => pay.for_colleague(day)
       :substitute => {
-        (restored, overdue) = rejoin_assignment(edit state, teacher, cover.person, date)
-        days = extend_assignment(edit state, teacher, cover.person, day)
-        count += restored
+        var overdue = List<Line>()
+        if assignments.rejoin(edit state, teacher, cover.person, date) is some((restored, whole)) {
+          count += restored
+          overdue = overdue_back_pay(state, teacher, cover.person, whole)
+        }
+
+        days = assignments.extend(edit state, teacher, cover.person, day)
         if not pay.has_reached_threshold(days) { count += days.size - 1 }
         overdue + pay.for_assignment(days)
       }
@@ -94,70 +99,10 @@ fn pay_absence(edit state: State, run: Date, date: Date, teacher: Str) -> Int {
   count
 }
 
-pub fn work_day(state: State, date: Date, periods: List<Period>) -> WorkDay {
-  WorkDay {
-    date,
-    periods,
-    rates: rates.on(state, date)
-      else panic("a run starts, and a paid day is covered, only with rates"),
-  }
-}
-
-// An earlier release began a new assignment after a closure during the day, so a saved one may lack
-// its first days. If it goes on at `date`, this puts them back. It returns how many they were, and
-// the back pay that's overdue if the whole has reached its threshold already.
-fn rejoin_assignment(
-  edit state: State,
-  teacher: Str,
-  substitute: Str,
-  date: Date,
-) -> (Int, List<Line>) {
-  saved = state.assignments.get((teacher, substitute)) else return (0, [])
-  if pay.has_reached_threshold(saved)
-      or saved.last()?.date != lessons.previous_day_for(state, teacher, substitute, date) {
-    return (0, [])
-  }
-
-  var days = copy saved
-  while lessons.previous_day_for(state, teacher, substitute, days[0].date) is some(earlier) {
-    periods = lessons.periods_of(state, teacher, substitute, earlier)
-    if periods.is_empty() { break }
-    days.insert(0, work_day(state, earlier, periods))
-  }
-
-  restored = days.size - saved.size
-  if restored == 0 { return (0, []) }
-  state.assignments.put((teacher, substitute), days)
-  if not pay.has_reached_threshold(days) { return (restored, []) }
-  settled =
-    (days.find_last_where(day => state.was_paid_as_long(teacher, substitute, day.date)) else -1) + 1
-  (restored, pay.back_pay(days[settled..]))
-}
-
-// Returns the assignment that the day is the last of. It's a new one, unless the substitute had the
-// class on the previous day that counts for them.
-fn extend_assignment(
-  edit state: State,
-  teacher: Str,
-  substitute: Str,
-  day: WorkDay,
-) -> List<WorkDay> {
-  claim state.assignments.differs_only_at((old state).assignments, (teacher, substitute))
-  claim state.assignments.row((teacher, substitute)) == result
-  claim if (old state).assignments.row((teacher, substitute)) is some(earlier)
-      and earlier.last()?.date
-        == lessons.previous_day_for(old state, teacher, substitute, day.date) {
-    result == earlier + [day]
-  } else {
-    result == [day]
-  }
-
-  var days = state.assignments.get((teacher, substitute)) else []
-  if days.last()?.date != lessons.previous_day_for(state, teacher, substitute, day.date) {
-    days.clear()
-  }
-
-  days.push(day)
-  state.assignments.put((teacher, substitute), days)
-  days
+// An assignment that an earlier release split may turn out to have reached its threshold already.
+// Its days since the last one that was paid at the long rate are then owed their back pay.
+fn overdue_back_pay(state: State, teacher: Str, substitute: Str, days: [WorkDay]) -> List<Line> {
+  if not pay.has_reached_threshold(days) { return [] }
+  last_long = days.find_last_where(day => state.was_paid_as_long(teacher, substitute, day.date))
+  pay.back_pay(days[(last_long else -1) + 1..])
 }

@@ -1,8 +1,8 @@
 // Settles the corrections to paid days, as if the last run had known the corrected record.
 import time { Date }
+import ./assignments
 import ./lessons
 import ./pay { Line, WorkDay }
-import ./payroll
 import ./state {
   max_periods, keeps_payments, keeps_totals, Cover, CoverKind, Period, Share, Slot, State,
 }
@@ -56,14 +56,14 @@ pub fn settle(edit state: State, run: Date, teacher: Str, person: Str) {
     state.unsettled.remove((teacher, person, date))
     has = share_of(state, teacher, person, date)
     for period in had.as_substitute + had.as_colleague { due[(date, period)] = 0 }
-    for line in pay.for_colleague(payroll.work_day(state, date, has.as_colleague)) {
+    for line in pay.for_colleague(assignments.work_day(state, date, has.as_colleague)) {
       due[(date, line.period)] = line.cents
     }
 
     if had.as_substitute.is_empty() != has.as_substitute.is_empty() {
       gained_or_lost.push(date)
     } else if not has.as_substitute.is_empty() {
-      kept.push(payroll.work_day(state, date, has.as_substitute))
+      kept.push(assignments.work_day(state, date, has.as_substitute))
     }
   }
 
@@ -71,13 +71,13 @@ pub fn settle(edit state: State, run: Date, teacher: Str, person: Str) {
     due[(line.date, line.period)] = line.cents
   }
 
-  reached = assignments_by(state, run, teacher, person, gained_or_lost)
+  reached = assignments.around(state, run, teacher, person, gained_or_lost)
   for days in reached {
     for line in pay.for_whole_assignment(days) { due[(line.date, line.period)] = line.cents }
     state.record_standing(teacher, person, days, pay.has_reached_threshold(days))
   }
 
-  save_latest(edit state, teacher, person, reached.first() else [])
+  assignments.renew_days(edit state, teacher, person, reached.first() else [])
   for (date, period), earned in due {
     adjust(edit state, run, Slot { date, teacher, period }, person, earned)
   }
@@ -110,11 +110,11 @@ pub fn pay_arrears(edit state: State, run: Date, date: Date, last_teacher: Str) 
   state.repriced.put(date, teacher)
   var work = 1
   for cover, periods in lessons.periods_by_cover(state, date, teacher) {
-    day = payroll.work_day(state, date, periods)
+    day = assignments.work_day(state, date, periods)
     lines = match cover.kind {
       :colleague => pay.for_colleague(day)
       :substitute => {
-        work += reprice_latest(edit state, teacher, cover.person, day)
+        work += assignments.renew_rates(edit state, teacher, cover.person, day)
         if state.has_long_rate(teacher, cover.person, date) is none { work += finding_assignment }
         in_place(state, run, teacher, cover.person, [day])
       }
@@ -133,21 +133,11 @@ pub fn pay_arrears(edit state: State, run: Date, date: Date, last_teacher: Str) 
 // Finding a day's assignment may read a year of days.
 const finding_assignment = 366
 
-// The saved assignment has a copy of each day's rates, from which its back pay is worked out. If
-// this day's are out of date, it renews them all, and returns how many they were.
-fn reprice_latest(edit state: State, teacher: Str, substitute: Str, day: WorkDay) -> Int {
-  saved = state.assignments.get((teacher, substitute)) else return 0
-  if not saved.any(each => each.date == day.date and each.rates != day.rates) { return 0 }
-  days = saved.map(each => payroll.work_day(state, each.date, each.periods))
-  state.assignments.put((teacher, substitute), days)
-  days.size
-}
-
 // Returns what a substitute's paid days earn, if each stays ordinary or long as it is now.
 fn in_place(state: State, run: Date, teacher: Str, substitute: Str, days: [WorkDay]) -> List<Line> {
   unknown =
     days.map(day => day.date).filter(date => state.has_long_rate(teacher, substitute, date) is none)
-  long = assignments_by(state, run, teacher, substitute, unknown)
+  long = assignments.around(state, run, teacher, substitute, unknown)
     .filter(assignment => pay.has_reached_threshold(assignment))
     .flat_map(assignment => assignment.map(day => day.date))
 
@@ -157,58 +147,4 @@ fn in_place(state: State, run: Date, teacher: Str, substitute: Str, days: [WorkD
       state.has_long_rate(teacher, substitute, day.date) else long.has(day.date),
     )
   })
-}
-
-// Returns each assignment that has one of these dates, or is broken by one, latest first. It leaves
-// out the days that `run` has yet to pay.
-fn assignments_by(
-  state: State,
-  run: Date,
-  teacher: Str,
-  substitute: Str,
-  dates: [Date],
-) -> List<List<WorkDay>> {
-  earliest = dates.min() else return []
-  var found = List<List<WorkDay>>(), end = state.first_day_of(run)
-  while end >= earliest {
-    (days, break_before) = assignment_before(state, teacher, substitute, end)
-    is_reached = dates.any(date => (break_before else date) <= date <= end)
-    if is_reached and not days.is_empty() { found.push(days) }
-    end = break_before else break
-  }
-
-  found
-}
-
-// Returns the substitute's days in a row up to `end`, and the day before them that breaks the row.
-fn assignment_before(
-  state: State,
-  teacher: Str,
-  substitute: Str,
-  end: Date,
-) -> (List<WorkDay>, Date?) {
-  var days = List<WorkDay>(), day = end
-  loop {
-    day = lessons.previous_day_for(state, teacher, substitute, day)
-      else return (days.reversed(), none)
-    periods = lessons.periods_of(state, teacher, substitute, day)
-    if periods.is_empty() { return (days.reversed(), day) }
-    days.push(payroll.work_day(state, day, periods))
-  }
-}
-
-// Brings up to date the saved assignment, which the run's own days go on from. `settled` is the
-// latest that was settled, or is empty.
-fn save_latest(edit state: State, teacher: Str, substitute: Str, settled: [WorkDay]) {
-  var days = (state.assignments.get((teacher, substitute)) else []).filter_map(day => {
-    periods = lessons.periods_of(state, teacher, substitute, day.date)
-    if periods.is_empty() { none } else { WorkDay { ..day, periods } }
-  })
-
-  if settled.last() is some(last) and days.all(day => day.date <= last.date) { days = copy settled }
-  if days.is_empty() {
-    state.assignments.remove((teacher, substitute))
-  } else {
-    state.assignments.put((teacher, substitute), days)
-  }
 }

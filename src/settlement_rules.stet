@@ -92,7 +92,7 @@ fn earnings(
   // Each day that was gained or lost, and the one before it.
   turns = corrected.filter_map((date, had) => {
     if had.as_substitute.is_empty() != slots_by_day.has(date) { return none }
-    (date, lessons.previous_day_for(state, teacher, person, date))
+    (date, assignments.previous_day_for(state, teacher, person, date))
   })
 
   for (start, dates) in in_rows(state, teacher, person, slots_by_day.keys()) {
@@ -159,7 +159,7 @@ fn in_rows(
 ) -> List<(Date?, List<Date>)> {
   var rows = List<(Date?, List<Date>)>()
   for at, date in dates {
-    previous = lessons.previous_day_for(state, teacher, substitute, date)
+    previous = assignments.previous_day_for(state, teacher, substitute, date)
     if at == 0 or previous != dates[at - 1] { rows.push((previous, [])) }
     rows[rows.size - 1].1.push(date)
   }

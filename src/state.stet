@@ -9,8 +9,8 @@ import server/http { SignedIn }
 import server/saved_state { Tx }
 import server/store
 import ./access
+import ./assignments
 import ./cover
-import ./lessons
 import ./pay { Line, Rates, Reason, SignedCents, WorkDay }
 import ./payroll
 import ./rates
@@ -305,7 +305,8 @@ pub type State {
   // Whether a day's assignment was long when it was last settled, by teacher, substitute and day.
   settled_as_long: store.Table<(Text, Text, Date), Bool> = store.Table(),
 
-  // The days that have been paid of the latest assignment, by teacher and substitute.
+  // A copy of the latest assignment's paid days, by teacher and substitute. assignments.stet says
+  // what it has to hold.
   pub assignments: store.Table<(Text, Text), List<WorkDay>> = store.Table(),
 }
 
