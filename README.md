@@ -106,7 +106,7 @@ before the first bell if you can, because it can't put these right:
   entered, it doesn't count, so its teacher can be recorded for that time, and a late absence adds no
   lesson for it.
 - Cover that has begun stays, even if it now clashes. Its principal can remove it.
-- A zone that's a day ahead lets a pay run close today. That day stays as it was paid, with the
+- A zone that's a day ahead lets a run pay today. That day stays as it was paid, with the
   classes that it had then, and changes only by a correction.
 - Dates stay as they are, so a timetable that was entered without `from` may start on the wrong day.
   And what was entered in a zone that was behind keeps its earlier time.

@@ -89,7 +89,7 @@ pub fn keep_old_closure(edit state: State, date: Date) {
 // The class is on the teacher's timetable for that date, at a school that's open.
 spec fn is_scheduled(state: State, teacher: Str, date: Date, school: Label, class: Class) -> Bool {
   closure = state.old_closures.row(date) else state.closures.row(date)
-  not (closure is some(shut) and (shut.whole_district or shut.schools.has(school)))
+  not (closure is some(closed) and (closed.whole_district or closed.schools.has(school)))
     and class.weekday == date.weekday()
     and any timetable: Timetable {
       is_in_force(state, teacher, date, timetable)
@@ -141,9 +141,9 @@ pub fn has_classes(state: State, teacher: Str, date: Date) -> Bool {
 }
 
 pub spec fn is_closed_to(state: State, teacher: Str, date: Date) -> Bool {
-  state.closures.row(date) is some(shut)
-    and (shut.whole_district or any timetable: Timetable {
-      is_in_force(state, teacher, date, timetable) and shut.schools.has(timetable.school)
+  state.closures.row(date) is some(closed)
+    and (closed.whole_district or any timetable: Timetable {
+      is_in_force(state, teacher, date, timetable) and closed.schools.has(timetable.school)
     })
 }
 

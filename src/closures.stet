@@ -58,7 +58,7 @@ fn set_closed(caller: SignedIn<Text>, request: Request, wanted: Days, is_closed:
     now = state.now(tx.now)
     days = dates.weekdays(wanted.from, wanted.through)
     for date in days { dates.check_within_year(date, now) }
-    for date in days { state.check_not_closed(date) }
+    for date in days { state.check_unpaid(date) }
     teachers = calendar.teachers_from(state, wanted.school, now.date)
     if days.has(now.date) {
       for teacher in teachers { calendar.keep_day_so_far(edit state, teacher, now) }

@@ -101,7 +101,7 @@ pub fn add_missed(edit state: State, date: Date, teacher: Str, missed: [Sitting]
     })
 
     // A paid day's lesson is left to settlement.stet, so no run may take it for one of its own.
-    if state.is_closed(date) { state.paid_to = max(state.paid_to else slot, slot) }
+    if state.is_paid(date) { state.paid_to = max(state.paid_to else slot, slot) }
     has_added = true
   }
 

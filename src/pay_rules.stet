@@ -52,8 +52,8 @@ fn check_pay(before: State, after: State, edit tx: Tx) {
   )
     and statements.all_changes(before.statements, ((run, _), _, _) => before.is_running(run))
     and wages.all_new_values(before.wages, payment => payment.run, run => before.is_running(run))
-    and only_in_open_runs(before, before.back_pay, back_pay)
-    and only_in_open_runs(before, before.adjustments, adjustments)
+    and only_in_unfinished_runs(before, before.back_pay, back_pay)
+    and only_in_unfinished_runs(before, before.adjustments, adjustments)
   tx.guard_rule("a finished run never changes", stay_issued)
 
   tx.guard_rule(
@@ -63,35 +63,35 @@ fn check_pay(before: State, after: State, edit tx: Tx) {
 
   // A request can get this far if the machine's clock is set back into a day that has been paid.
   made = rules.new_corrections(before, after).filter(each => not before.is_being_paid(each.date))
-  stay_closed = after.lessons.all_changes(before.lessons, (slot, was, new) => {
-    not before.is_closed(slot.date) or made.any(each => each.explains(slot, was, new))
+  stay_as_paid = after.lessons.all_changes(before.lessons, (slot, was, new) => {
+    not before.is_paid(slot.date) or made.any(each => each.explains(slot, was, new))
   })
     and after.absences.all_changes(before.absences, ((teacher, date), _, _) => {
-      not before.is_closed(date)
+      not before.is_paid(date)
         or made.any(
           each => each.kind is :late_absence and each.teacher == teacher and each.date == date
         )
     })
     and all_rates.all_changes(before.rates, (from, _, new) => {
-      not before.is_closed(from)
+      not before.is_paid(from)
         or (new is not none and made.any(each => each.kind is :rates and each.date == from))
     })
-    and after.closures.all_changes(before.closures, (date, _, _) => not before.is_closed(date))
+    and after.closures.all_changes(before.closures, (date, _, _) => not before.is_paid(date))
     and after.old_closures.all_changes(
       before.old_closures,
-      (date, _, _) => not before.is_closed(date),
+      (date, _, _) => not before.is_paid(date),
     )
     and after.days_so_far.all_changes(
       before.days_so_far,
-      ((_, date), _, _) => not before.is_closed(date),
+      ((_, date), _, _) => not before.is_paid(date),
     )
     and after.timetables.all_changes(
       before.timetables,
-      ((_, from), _, _) => not before.is_closed(from),
+      ((_, from), _, _) => not before.is_paid(from),
     )
   tx.guard_rule(
     "a paid day changes only by a correction on the trail",
-    stay_closed,
+    stay_as_paid,
     message: "That day is in a pay run.",
   )
 
@@ -214,7 +214,7 @@ fn skips_nothing(before: State, after: State) -> Bool {
   })
 }
 
-fn only_in_open_runs(before: State, were: Amendments, payments: Amendments) -> Bool {
+fn only_in_unfinished_runs(before: State, were: Amendments, payments: Amendments) -> Bool {
   payments.all_new_values(were, payment => payment.run, run => before.is_running(run))
 }
 

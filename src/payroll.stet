@@ -1,6 +1,7 @@
-// A pay run closes every day up to its date, settles the corrections to the cover and then to the
-// rates of days that were paid, and then pays its own days' lessons in order. It does that a batch
-// at a time, and saves its place with each batch, so a crash neither skips nor repeats one.
+// Once a pay run starts, every day up to its date counts as paid. It settles the corrections to the
+// cover and then to the rates of earlier runs' days, and then pays its own days' lessons in order.
+// It does that a batch at a time, and saves its place with each batch, so a crash neither skips nor
+// repeats one.
 import error
 import time { Date }
 import ./assignments
@@ -20,7 +21,7 @@ pub fn still_running() -> error.Error {
 
 pub fn start(edit state: State, through: Date, moment: Moment) -> Run {
   error.check(through < state.now(moment).date, "only days that are over can be paid")
-  state.check_not_closed(through)
+  state.check_unpaid(through)
   if state.runs.all().values().any(run => not run.is_finished()) { fail still_running() }
 
   // Rates never end, so if the first covered lesson has some, they all do.

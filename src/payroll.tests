@@ -163,7 +163,7 @@ test "however the runs and batches fall, each period ends up paid what the model
 type DayIndex = Int where 0 <= it < 15
 
 // A teacher at a school of their own, who is free on some weekdays and gets a second timetable.
-// Here `closed` shuts only that school.
+// Here `closed` is for that school alone.
 data PartTimer { free: [[Bool; 5]; 2], second_starts: DayIndex, kinds: [Kind; 15] }
 
 // Returns their days as the model takes them, where `closed` is any day without classes.

@@ -64,7 +64,7 @@ fn lesson_to_correct(
   access.permit_at_school(state, caller, school)
   lesson = error.found(state.lessons.get(slot))
   if note is none {
-    state.check_not_closed(slot.date)
+    state.check_unpaid(slot.date)
   } else {
     corrections.check_not_running(state, slot.date)
   }
@@ -118,7 +118,7 @@ fn record_cover(
       fail error.conflict("substitutes are still being offered the day", code: "too_early")
     }
 
-    if state.is_closed(date) and rates.on(state, date) is none {
+    if state.is_paid(date) and rates.on(state, date) is none {
       fail error.conflict("that day was paid without rates", code: "no_rates")
     }
 

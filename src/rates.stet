@@ -62,7 +62,7 @@ fn set(caller: SignedIn<Text>, request: Request, from: Date, new: NewRates) -> R
     if new.note is some(note) {
       correct(edit state, edit tx, from, rates, note)
     } else {
-      state.check_not_closed(from)
+      state.check_unpaid(from)
       state.rates.put(from, rates)
     }
 
@@ -74,7 +74,7 @@ fn correct(edit state: State, edit tx: Tx, from: Date, rates: Rates, note: Note)
   dates.check_correctable(from, state.now(tx.now))
   corrections.check_not_running(state, from)
   if state.rates.get(from) == rates { return }
-  replace_set(edit state, from, rates, is_paid: state.is_closed(from))
+  replace_set(edit state, from, rates, is_paid: state.is_paid(from))
   settlement.keep_repriced(edit state, from)
   state.corrections.insert(tx.new_id(), Correction {
     kind: :rates,

@@ -183,7 +183,7 @@ fn affected_people(before: State, after: State, now: Now) -> Set<Text> {
   people
 }
 
-// Returns the schools that are no longer shut on some day. None stands for the whole district.
+// Returns the schools that are no longer closed on some day. None stands for the whole district.
 fn opened_schools(before: State, after: State) -> List<Label?> {
   var opened = List<Label?>()
   for date in changed_keys(before.closures, after.closures) {

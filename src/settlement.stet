@@ -24,7 +24,7 @@ fn share_of(state: State, teacher: Str, person: Str, date: Date) -> Share {
 // Call this before someone is given a lesson or loses one, in case its day has been paid.
 pub fn keep_share(edit state: State, slot: Slot, person: Str) {
   key = (Text(slot.teacher), Text(person), slot.date)
-  if state.is_closed(slot.date) and not state.unsettled.has(key) {
+  if state.is_paid(slot.date) and not state.unsettled.has(key) {
     state.unsettled.insert(key, share_of(state, slot.teacher, person, slot.date))
   }
 }
@@ -33,7 +33,7 @@ pub fn keep_share(edit state: State, slot: Slot, person: Str) {
 pub fn keep_repriced(edit state: State, from: Date) {
   next_set = state.rates.all().after(from).limit(1).keys().first()
   var date = from
-  while state.is_closed(date) and date != next_set {
+  while state.is_paid(date) and date != next_set {
     state.repriced.put(date, "")
     date = date.plus_days(1) else panic("a paid day is over")
   }

@@ -4,7 +4,7 @@ part of state
 
 fn check_settlement(before: State, after: State, edit tx: Tx) {
   are_queued = after.lessons.all_changes(before.lessons, (slot, was, new) => {
-    not before.is_closed(slot.date) or [was?.cover, new?.cover].all(given => {
+    not before.is_paid(slot.date) or [was?.cover, new?.cover].all(given => {
       after.unsettled.has((slot.teacher, given?.person else return true, slot.date))
     })
   }) and repriced_days(before, after).all(date => after.repriced.get(date) == "")

@@ -81,7 +81,7 @@ pub data School { name: Name, periods: Bells }
 // By the school left and the school reached.
 pub type TravelTimes = store.Table<(Label, Label), Minutes>
 
-// What's shut on one day.
+// What's closed on one day.
 pub data Closure { whole_district: Bool = false, schools: List<Label> = [] }
 
 pub type Period = Int where 1 <= it <= max_periods
@@ -263,7 +263,7 @@ pub type State {
   pub travel: TravelTimes = store.Table(),
   pub closures: store.Table<Date, Closure> = store.Table(),
 
-  // What was shut when a day ended, if that was changed afterward.
+  // What was closed when a day ended, if that was changed afterward.
   pub old_closures: store.Table<Date, Closure> = store.Table(),
 
   pub people: store.Table<Text, Person> = store.Table(),           // by the id of their account
@@ -333,8 +333,8 @@ pub fn State.clock(self, moment: Moment) -> Now? {
 
 pub fn State.now(self, moment: Moment) -> Now { @clock(moment) else fail not_set_up() }
 
-// Whether a pay run covers that day.
-pub fn State.is_closed(self, date: Date) -> Bool { @runs.all().from(date).count() > 0 }
+// A day counts as paid from the moment that a pay run covers it, even if that hasn't finished.
+pub fn State.is_paid(self, date: Date) -> Bool { @runs.all().from(date).count() > 0 }
 
 // Whether a pay run that hasn't finished covers that day, or may be settling it.
 pub fn State.is_being_paid(self, date: Date) -> Bool {
@@ -350,8 +350,8 @@ pub fn State.first_day_of(self, run: Date) -> Date {
   last_paid?.plus_days(1) else panic("only a run that follows another has anything to settle")
 }
 
-pub fn State.check_not_closed(self, date: Date) {
-  if @is_closed(date) {
+pub fn State.check_unpaid(self, date: Date) {
+  if @is_paid(date) {
     fail error.conflict("that day is in a pay run", code: "day_paid")
   }
 }

@@ -146,7 +146,7 @@ test "a timetable that's entered after school doesn't decide whether that day br
 
 // The next two tests play their scene with a secret and without it. Then the outsiders try each
 // route, and have to get the same replies in both. These writes have too many inputs to try, and
-// the first two tell a principal that a day is closed, so the scenes send chosen ones.
+// the first two tell a principal that a day is paid, so the scenes send chosen ones.
 const untried: List<Text> = [
   "PUT /lessons/:date/:teacher/:period/cover",
   "DELETE /lessons/:date/:teacher/:period/cover",

@@ -12,7 +12,7 @@ import ./wall { Now }
 // two zones are more than 26 hours apart.
 pub fn days_reached(state: State, now: Now) -> List<Date> {
   last = now.date.plus_days(2) else panic("it's before the year 9999")
-  now.date.through(last).filter(date => not state.is_closed(date))
+  now.date.through(last).filter(date => not state.is_paid(date))
 }
 
 // Call this once the zone has changed, with the new time.
