@@ -163,15 +163,10 @@ fn taken_back(absence: Absence, back: Part, begun: [Bell], until: Time) -> Absen
   if left.part is none and left.ended.is_empty() { none } else { left }
 }
 
-fn begun_lessons(state: State, teacher: Str, date: Date, now: Now) -> List<Bell> {
-  bells = lessons.of_absence(state, date, teacher).map(((_, lesson)) => lesson.bell)
-  bells.filter(bell => now.has_reached(date, bell.starts))
-}
-
 // Returns what's left of the teacher's absence if they take back that part now.
 fn left_after(state: State, teacher: Str, date: Date, back: Part, now: Now) -> Absence? {
   absence = try state.absences.get((teacher, date))
-  taken_back(absence, back, begun_lessons(state, teacher, date, now), now.time)
+  taken_back(absence, back, lessons.begun_bells(state, date, teacher, now), now.time)
 }
 
 fn cancel(caller: SignedIn<Text>, request: Request, id: Str, back: Return) -> Response {
@@ -191,50 +186,6 @@ fn cancel(caller: SignedIn<Text>, request: Request, id: Str, back: Return) -> Re
 
     http.json_of(200, reply(state, id, days))
   })
-}
-
-// ## A new time zone
-
-// A report or a return that was made later than `now` counts as made now. `begun` has the bells of
-// the lessons that have begun.
-fn turned_back(absence: Absence, date: Date, begun: [Bell], now: Now) -> Absence? {
-  // The teacher is out for whatever is left of the halves that are reported.
-  claim every bell: Bell {
-    if absence.part?.includes(bell) == true and not now.has_reached(date, bell.ends) {
-      result?.includes(bell) == true
-    }
-  }
-
-  // It never removes a late absence.
-  claim every spell in absence.ended {
-    if spell.is_late { result is some(left) and left.ended.has(spell) }
-  }
-
-  ended = absence.ended.filter_map(spell => {
-    if spell.is_late { return spell }
-    if not begun.any(bell => bell.half() == spell.half) { return none }
-    Spell { ..spell, since: now.cap(date, spell.since), until: now.cap(date, spell.until) }
-  })
-
-  if absence.part is none and ended.is_empty() { return none }
-  Absence {
-    ..absence,
-    morning_since: now.cap(date, absence.morning_since),
-    afternoon_since: now.cap(date, absence.afternoon_since),
-    ended,
-  }
-}
-
-// Brings that date's absences and lessons into line with a new clock.
-pub fn turn_back(edit state: State, date: Date, now: Now) {
-  for ((teacher, _), absence) in state.absences.all_with_key(it => it.date, date).to_list() {
-    match turned_back(absence, date, begun_lessons(state, teacher, date, now), now) {
-      some(left) => state.absences.put((teacher, date), left)
-      none => state.absences.remove((teacher, date))
-    }
-
-    lessons.plan(edit state, date, teacher, now)
-  }
 }
 
 // ## Late absences

@@ -162,7 +162,7 @@ pub data Meeting { school: Label, bell: Bell, class: Class }
 
 pub fn Meeting.stint(self) -> Stint { Stint { school: @school, bell: @bell } }
 
-spec fn is_meeting(state: State, teacher: Str, date: Date, meeting: Meeting) -> Bool {
+pub spec fn is_meeting(state: State, teacher: Str, date: Date, meeting: Meeting) -> Bool {
   is_scheduled(state, teacher, date, meeting.school, meeting.class) and any bells: Bells {
     are_rung(state, meeting.school, date, bells)
       and bells.get(meeting.class.period - 1) == meeting.bell
@@ -281,55 +281,6 @@ pub fn keep_day_so_far(edit state: State, teacher: Str, now: Now) {
 
   so_far = DaySoFar { until: now.time, classes, sittings: begun, postings }
   state.days_so_far.put((teacher, now.date), so_far)
-}
-
-// After a new time zone, a change to the teacher's day that was made later than `now` counts as
-// made now.
-pub fn turn_back(edit state: State, teacher: Str, date: Date, now: Now) {
-  // Every class that isn't over counts, whenever it was entered.
-  claim every meeting: Meeting {
-    if is_meeting(state, teacher, date, meeting) and not now.has_reached(date, meeting.bell.ends) {
-      is_own_class(state, teacher, date, meeting.stint())
-    }
-  }
-
-  var so_far = state.days_so_far.get((teacher, date)) else return
-  if date > now.date { return state.days_so_far.remove((teacher, date)) }
-  so_far.until = now.cap(date, so_far.until)
-  so_far.classes.retain(own => now.has_reached(date, own.bell.starts))
-  if edit so_far.sittings is some(saved) {
-    saved.retain(sitting => now.has_reached(date, sitting.bell.starts))
-  }
-
-  if edit so_far.postings is some(saved) {
-    for edit posting in saved { posting.until = now.cap(date, posting.until) }
-  }
-
-  state.days_so_far.put((teacher, date), so_far)
-}
-
-// After a new time zone, a school's bells may have been changed on a day after `first`, which isn't
-// over. They then apply from that day, unless they drop a period that's still taught.
-pub fn bring_bells_forward(edit state: State, school: Label, first: Date, now: Now) {
-  kept = state.old_bells.all().under(school).from((school, first)).keys()
-  if kept.is_empty() or drops_period(state, school, state.school(school).periods, first) { return }
-  if first == now.date {
-    for teacher in teachers_from(state, school, first) { keep_day_so_far(edit state, teacher, now) }
-  }
-
-  keep_old_bells(edit state, school, first)
-  for key in kept { state.old_bells.remove(key) }
-}
-
-// After a new time zone, a closure that was entered late may be for a day that isn't over. It then
-// applies as any other does.
-pub fn bring_closure_forward(edit state: State, date: Date, now: Now) {
-  if not state.old_closures.has(date) { return }
-  if date == now.date {
-    for teacher in teachers_from(state, none, date) { keep_day_so_far(edit state, teacher, now) }
-  }
-
-  state.old_closures.remove(date)
 }
 
 // Whether the school has a class on that date or later in a period that these bells lack.

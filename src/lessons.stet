@@ -41,6 +41,12 @@ pub fn of_absence(state: State, date: Date, teacher: Str) -> List<(Slot, Lesson)
   found
 }
 
+// Returns the bells of the teacher's lessons on that date that have begun.
+pub fn begun_bells(state: State, date: Date, teacher: Str, now: Now) -> List<Bell> {
+  bells = of_absence(state, date, teacher).map(((_, lesson)) => lesson.bell)
+  bells.filter(bell => now.has_reached(date, bell.starts))
+}
+
 // A late absence is only still to come if a new time zone has turned the clock back.
 fn will_miss(absence: Absence, date: Date, bell: Bell, now: Now) -> Bool {
   if now.has_reached(date, bell.ends) { return false }

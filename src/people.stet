@@ -12,7 +12,6 @@ import ./access
 import ./cover
 import ./replies { Cursor }
 import ./state { database, UnusedCode, Credentials, Former, Label, Name, Person, Role, State }
-import ./wall { Now }
 
 pub fn add_routes(edit router: http.Router<Text>) {
   router.read("GET /me", show_me)
@@ -124,17 +123,6 @@ fn keep_history(edit state: State, id: Str, moment: Moment) {
   until = state.clock(moment) else return
   earlier = state.histories.get(id) else []
   state.histories.put(id, earlier + [Former { until, person: state.people.get(id) }])
-}
-
-// After a new time zone, a change to someone that was made later than `now` counts as made now.
-pub fn turn_back(edit state: State, now: Now) {
-  for (id, history) in state.histories.all().to_list() {
-    if history.all(former => now.has_reached(former.until.date, former.until.time)) { continue }
-    state.histories.put(id, history.map(former => {
-      has_come = now.has_reached(former.until.date, former.until.time)
-      if has_come { former } else { Former { ..former, until: now } }
-    }))
-  }
 }
 
 fn save(edit state: State, edit tx: Tx, id: Str, person: Person) {
