@@ -9,6 +9,7 @@ import ./calendar
 import ./corrections
 import ./cover
 import ./dates { Range }
+import ./day_history
 import ./lessons
 import ./replies { LessonReply }
 import ./state { database, Absence, Bell, Correction, Note, Part, Period, Sitting, Spell, State }
@@ -195,7 +196,7 @@ data LateAbsence is Json { date: Date, periods: List<Period>?, note: Note }
 // Returns the periods of the teacher's day that are at the caller's school.
 fn permitted_sittings(state: State, caller: SignedIn<Text>, id: Str, date: Date) -> List<Sitting> {
   viewer = access.viewer(state, caller)
-  day = calendar.sittings(state, id, date).filter(sitting => viewer.runs(sitting.school))
+  day = day_history.sittings(state, id, date).filter(sitting => viewer.runs(sitting.school))
   if not day.is_empty() { return day }
   access.permit_at_school(state, caller, none)
   _ = error.found(state.people.get(id))

@@ -1,11 +1,18 @@
 // Who teaches what on each day. The spec functions say it in terms of the stored rows alone.
 //
+// Three types describe a period of a teacher's day:
+// - A `Meeting` is a class as it's planned, by the timetable, bells and closures as they stand.
+//   The lessons that are still to come are made from these.
+// - A `Sitting` is a period as it really ran, even if the teacher was free or the plan has changed
+//   since. A late absence is entered for these, and day_history.stet finds them.
+// - A `Stint` is only a school and a time. A class and a lesson each have one, which is all that it
+//   takes to tell whether they clash.
+//
 // A proof can't follow a walk that's narrowed by a date, so the lookups here test each key instead.
 // A teacher or a school only adds a few of those a year.
 import time { Date }
-import ./state { Bell, Bells, Class, Closure, DaySoFar, Label, Posting, Sitting, State, Timetable }
+import ./state { Bell, Bells, Class, Closure, DaySoFar, Label, Sitting, State, Timetable }
 import ./stints { Stint }
-import ./wall { Now }
 
 // Of the teacher's timetables that start by `date`, this one is the last.
 pub spec fn is_in_force(state: State, teacher: Str, date: Date, timetable: Timetable) -> Bool {
@@ -69,21 +76,10 @@ pub fn bells_on(state: State, school: Label, date: Date) -> Bells {
   state.school(school).periods
 }
 
-// Call this before a school's bells change, since cover can still be recorded for earlier days.
-pub fn keep_old_bells(edit state: State, school: Label, today: Date) {
-  yesterday = today.plus_days(-1) else return
-  state.old_bells.put((school, yesterday), bells_on(state, school, yesterday))
-}
-
 // Returns what decides whether that date has classes. A closure that was set or undone after the
 // day was over doesn't.
 pub fn closure_on(state: State, date: Date) -> Closure {
   state.old_closures.get(date) else state.closures.get(date) else Closure {}
-}
-
-// Call this before a past day's closure changes.
-pub fn keep_old_closure(edit state: State, date: Date) {
-  state.old_closures.put(date, closure_on(state, date))
 }
 
 // The class is on the teacher's timetable for that date, at a school that's open.
@@ -100,7 +96,7 @@ spec fn is_scheduled(state: State, teacher: Str, date: Date, school: Label, clas
 
 // Returns the teacher's school and their classes on that date, or none if there's no school for
 // them.
-fn day_of(state: State, teacher: Str, date: Date) -> Timetable? {
+pub fn day_of(state: State, teacher: Str, date: Date) -> Timetable? {
   claim if result is some(day) {
     every class in day.classes { is_scheduled(state, teacher, date, day.school, class) }
   }
@@ -157,7 +153,7 @@ pub fn ends_closed(state: State, teacher: Str, date: Date) -> Bool {
       and closure.schools.has(timetable.school))
 }
 
-// One of a teacher's own classes, on a certain day.
+// One of a teacher's own classes, as it's planned for a certain day.
 pub data Meeting { school: Label, bell: Bell, class: Class }
 
 pub fn Meeting.stint(self) -> Stint { Stint { school: @school, bell: @bell } }
@@ -207,80 +203,12 @@ pub fn own_classes(state: State, teacher: Str, date: Date) -> List<Stint> {
   classes + planned.filter(own => own.bell.ends.minute > until.minute and not classes.has(own))
 }
 
-// Returns every period of a teacher's day as it really runs, whether or not they have a class in
-// it. One that was under way or over when the day changed may be there as it was and as it became.
-pub fn sittings(state: State, teacher: Str, date: Date) -> List<Sitting> {
-  school = timetable_on(state, teacher, date)?.school else return []
-  classes = day_of(state, teacher, date)?.classes else []
-  planned = sittings_of(school, bells_on(state, school, date), classes)
-  so_far = state.days_so_far.get((teacher, date)) else return planned
-
-  var found = so_far.sittings else recalled(state, teacher, date, school, so_far)
-  for sitting in planned {
-    if sitting.bell.ends.minute > so_far.until.minute {
-      _ = found.push_unique(sitting)
-    } else if not found.any(each => each.school == school and each.period == sitting.period) {
-      found.push(Sitting { ..sitting, class: none })
-    }
-  }
-
-  found
-}
-
 // Each period gets the first of the classes that's in it.
-fn sittings_of(school: Label, bells: Bells, classes: [Class]) -> List<Sitting> {
+pub fn sittings_of(school: Label, bells: Bells, classes: [Class]) -> List<Sitting> {
   List.filled_by(bells.size, at => {
     class = classes.first_where(each => each.period == at + 1)
     Sitting { school, period: at + 1, bell: bells[at], class }
   })
-}
-
-// Works out the periods that had begun from the times of their classes, for a day that an earlier
-// release saved. Such a day most likely began with the bells and the timetable of the day before.
-fn recalled(
-  state: State,
-  teacher: Str,
-  date: Date,
-  last_school: Label,
-  so_far: DaySoFar,
-) -> List<Sitting> {
-  days = [date.plus_days(-1) else panic("it's after the year 0"), date]
-  school = so_far.classes.first()?.school else last_school
-  rung = days.map(day => bells_on(state, school, day))
-  bells = rung.first_where(each => so_far.classes.all(own => each.has(own.bell))) else rung[0]
-  known = days
-    .filter_map(day => timetable_on(state, teacher, day))
-    .filter(timetable => timetable.school == school)
-    .flat_map(timetable => timetable.classes.filter(class => class.weekday == date.weekday()))
-
-  sittings_of(school, bells, known)
-    .filter(sitting => sitting.bell.starts.minute <= so_far.until.minute)
-    .map(sitting => {
-      Sitting { period, bell, class, .. } = sitting
-      if not so_far.classes.has(Stint { school, bell }) {
-        return Sitting { ..sitting, class: none }
-      }
-
-      unknown = Class { weekday: date.weekday(), period, name: "Unknown", room: "Unknown" }
-      Sitting { ..sitting, class: class else unknown }
-    })
-}
-
-// Call this before changing a teacher's timetable, bells or closure for today.
-pub fn keep_day_so_far(edit state: State, teacher: Str, now: Now) {
-  classes = own_classes(state, teacher, now.date)
-    .filter(own => { now.has_reached(now.date, own.bell.starts) })
-
-  begun = sittings(state, teacher, now.date)
-    .filter(sitting => now.has_reached(now.date, sitting.bell.starts))
-
-  school = timetable_on(state, teacher, now.date)?.school
-  var postings = state.days_so_far.get((teacher, now.date))?.known_postings() else []
-  if postings.last() is some(last) and last.school == school { _ = postings.pop() }
-  postings.push(Posting { school, until: now.time })
-
-  so_far = DaySoFar { until: now.time, classes, sittings: begun, postings }
-  state.days_so_far.put((teacher, now.date), so_far)
 }
 
 // Whether the school has a class on that date or later in a period that these bells lack.

@@ -7,6 +7,7 @@ import ./access
 import ./calendar
 import ./cover
 import ./dates { Range }
+import ./day_history
 import ./lessons
 import ./state { database, Closure, Label, State }
 
@@ -61,11 +62,11 @@ fn set_closed(caller: SignedIn<Text>, request: Request, wanted: Days, is_closed:
     for date in days { state.check_unpaid(date) }
     teachers = calendar.teachers_from(state, wanted.school, now.date)
     if days.has(now.date) {
-      for teacher in teachers { calendar.keep_day_so_far(edit state, teacher, now) }
+      for teacher in teachers { day_history.keep_day_so_far(edit state, teacher, now) }
     }
 
     for date in days.filter(each => each < now.date) {
-      calendar.keep_old_closure(edit state, date)
+      day_history.keep_old_closure(edit state, date)
       save(edit state, date, wanted.school, is_closed)
     }
 

@@ -2,6 +2,7 @@
 import error
 import time { Date }
 import ./calendar
+import ./day_history
 import ./state {
   Absence, Bell, Cover, CoverKind, Lesson, Part, Person, Role, Slot, State, Timetable,
 }
@@ -55,7 +56,7 @@ spec fn is_qualified(
 ) -> Bool {
   worked_there = now.has_reached(date, lesson.bell.starts)
     and state.days_so_far.row((id, date)) is some(so_far)
-    and so_far.school_at(lesson.bell.starts) == lesson.school
+    and day_history.school_at(so_far, lesson.bell.starts) == lesson.school
 
   works_there = any timetable: Timetable {
     calendar.is_in_force(state, id, date, timetable) and timetable.school == lesson.school
@@ -125,7 +126,8 @@ fn refusal_for(clash: stints.Clash) -> Refusal {
 fn is_own_school(state: State, teacher: Str, date: Date, lesson: Lesson, now: Now) -> Bool {
   calendar.timetable_on(state, teacher, date)?.school == lesson.school
     or (now.has_reached(date, lesson.bell.starts)
-      and state.days_so_far.get((teacher, date))?.school_at(lesson.bell.starts) == lesson.school)
+      and state.days_so_far.get((teacher, date)) is some(so_far)
+      and day_history.school_at(so_far, lesson.bell.starts) == lesson.school)
 }
 
 // Returns why that role and those credentials won't do for the lesson.

@@ -1,6 +1,7 @@
 // These tests break each rule on purpose. The routes never do, so nothing else would notice if a
 // rule were weakened or removed.
 import ./changes { broken_at, broken_by, district, empty_district, hour_from, march, slot, sues }
+import ./day_history
 import ./state { Absence, Class, Correction, District, UnusedCode, Person, School, Timetable }
 
 test "nobody is given, or left with, a lesson that they can't cover" {
@@ -71,7 +72,7 @@ test "a class that has begun isn't undone, and one that's over isn't added" {
       broken_at(before, time_of_day + 1h, state => state.timetables.put(("ted", march(3)), busy)),
       broken_at(before, time_of_day, state => state.closures.put(march(3), closed)),
       broken_at(before, time_of_day, state => {
-        calendar.keep_old_bells(edit state, "north", march(3))
+        day_history.keep_old_bells(edit state, "north", march(3))
         state.schools.put("north", later)
       }),
     ]

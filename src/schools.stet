@@ -8,6 +8,7 @@ import server/verbs { Verbs }
 import ./access
 import ./calendar
 import ./cover
+import ./day_history
 import ./lessons
 import ./state { database, Bell, Bells, District, Label, Name, School, State }
 import ./time_zones
@@ -88,8 +89,8 @@ fn set_school(
     }
 
     teachers = calendar.teachers_from(state, id, now.date)
-    for teacher in teachers { calendar.keep_day_so_far(edit state, teacher, now) }
-    if state.schools.has(id) { calendar.keep_old_bells(edit state, id, now.date) }
+    for teacher in teachers { day_history.keep_day_so_far(edit state, teacher, now) }
+    if state.schools.has(id) { day_history.keep_old_bells(edit state, id, now.date) }
     school = School { name: details.name, periods: details.periods }
     state.schools.put(id, school)
     lessons.plan_again(edit state, teachers, now)

@@ -99,31 +99,27 @@ pub TimetableIndexes is store.Indexes<(Text, Date), Timetable> {
   fn add_keys(edit self, _key: (Text, Date), timetable: Timetable) { @school.add(timetable.school) }
 }
 
-// One period of a teacher's day, and their class in it if they have one.
+// One period of a teacher's day as it ran, and their class in it if they had one.
 pub data Sitting { school: Label, period: Period, bell: Bell, class: Class? }
 
 // A teacher's school until their day changed. It's none for the time before they had a timetable.
 pub data Posting { school: Label?, until: Time }
 
-// What had begun when a teacher's day last changed. Earlier releases didn't keep the last two.
+// What had begun when a teacher's day last changed. Each list answers a question of its own.
+// Earlier releases didn't keep the last two, and legacy_days.stet guesses those.
 pub data DaySoFar {
   until: Time,
+
+  // When was the teacher in a room? `sittings` says that too, but every release has saved these,
+  // so the check for two rooms at once never rests on a guess.
   classes: List<Stint>,
+
+  // What does a late absence cover? It needs the free periods too, and each class's details.
   sittings: List<Sitting>? = none,
-  postings: List<Posting>? = none,  // oldest first
-}
 
-// If they weren't kept, the periods that had begun show where the teacher was.
-pub fn DaySoFar.known_postings(self) -> List<Posting> {
-  @postings
-    else @sittings?.map(sitting => Posting { school: sitting.school, until: sitting.bell.starts })
-    else @classes.map(own => Posting { school: own.school, until: own.bell.starts })
-}
-
-// Returns the teacher's school at that time, if their day has changed since. A change in that very
-// minute comes after it.
-pub fn DaySoFar.school_at(self, at: Time) -> Label? {
-  @known_postings().first_where(posting => at.minute <= posting.until.minute)?.school
+  // Where could they stand in? One who changes school has the periods of both, so `sittings` can't
+  // say which was theirs at a given bell. The oldest is first.
+  postings: List<Posting>? = none,
 }
 
 pub type Part = whole | morning | afternoon

@@ -4,6 +4,7 @@
 import time { Date }
 import ./calendar { Meeting }
 import ./cover
+import ./day_history
 import ./lessons
 import ./state { Absence, Bell, Former, Label, Spell, State }
 import ./wall { Now }
@@ -79,11 +80,11 @@ fn bring_bells_forward(edit state: State, school: Label, first: Date, now: Now) 
 
   if first == now.date {
     for teacher in calendar.teachers_from(state, school, first) {
-      calendar.keep_day_so_far(edit state, teacher, now)
+      day_history.keep_day_so_far(edit state, teacher, now)
     }
   }
 
-  calendar.keep_old_bells(edit state, school, first)
+  day_history.keep_old_bells(edit state, school, first)
   for key in kept { state.old_bells.remove(key) }
 }
 
@@ -93,7 +94,7 @@ fn bring_closure_forward(edit state: State, date: Date, now: Now) {
   if not state.old_closures.has(date) { return }
   if date == now.date {
     for teacher in calendar.teachers_from(state, none, date) {
-      calendar.keep_day_so_far(edit state, teacher, now)
+      day_history.keep_day_so_far(edit state, teacher, now)
     }
   }
 

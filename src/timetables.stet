@@ -7,6 +7,7 @@ import server/http { Request, Response, SignedIn }
 import server/verbs { Verbs }
 import ./access
 import ./calendar
+import ./day_history
 import ./lessons
 import ./state { database, Class, Label, State, Timetable }
 import ./wall { Now }
@@ -67,7 +68,7 @@ fn set(caller: SignedIn<Text>, request: Request, id: Str, new: NewTimetable) -> 
     classes = new.classes.sorted_by(class => (class.weekday, class.period))
     if from == now.date {
       check_one_school(state, id, new.school, now)
-      calendar.keep_day_so_far(edit state, id, now)
+      day_history.keep_day_so_far(edit state, id, now)
     }
 
     state.timetables.put((id, from), Timetable { school: new.school, classes })

@@ -1,8 +1,9 @@
 import ./changes { empty_district, hour_from, march }
 import ./cover
 import ./lessons
-import ./state { Closure, Lesson, Person, School }
-import ./wall { MinuteOfDay, Time }
+import ./state { Class, Closure, Lesson, Person, School, Timetable }
+import ./stints { Stint }
+import ./wall { MinuteOfDay }
 
 fn teaching(name: Str, periods: [Int], school: Str = "north") -> Timetable {
   classes = periods.map(period => Class { weekday: 3, period, name, room: "1" })
@@ -110,8 +111,8 @@ test "a teacher's school at each bell is known on a day that an earlier release 
   if each(false, true) { forget_sittings(edit state) }
   if each(false, true) { apply(edit state, :closes, 960) }
   so_far = state.days_so_far.get(("tom", march(3))) else panic("the day changed")
-  expect so_far.school_at(Time { minute: 480 }) == "north"
-  expect so_far.school_at(Time { minute: 540 }) != "north"
+  expect school_at(so_far, Time { minute: 480 }) == "north"
+  expect school_at(so_far, Time { minute: 540 }) != "north"
 }
 
 type HalfHours = Int where 12 <= it <= 28
@@ -128,7 +129,7 @@ test "however a day changes, it has every period, and just the teacher's own cla
     taught = day
       .filter(sitting => sitting.class is not none)
       .map(sitting => Stint { school: sitting.school, bell: sitting.bell })
-    own = own_classes(state, "tom", march(3))
+    own = calendar.own_classes(state, "tom", march(3))
     expect taught.all(stint => own.has(stint)) and own.all(stint => taught.has(stint))
   }
 }
