@@ -1,4 +1,4 @@
-// Reporting that a teacher is out, that they're back, and afterward that they were out.
+// Reporting that a teacher is out, and that they're back.
 import error
 import json { Json }
 import time { Date }
@@ -6,40 +6,37 @@ import server/http { Request, Response, SignedIn }
 import server/verbs { Verbs }
 import ./access
 import ./calendar
-import ./corrections
 import ./cover
 import ./dates { Range }
-import ./day_history
 import ./lessons
 import ./replies { LessonReply }
-import ./state { database, Absence, Bell, Correction, Note, Part, Period, Sitting, Spell, State }
+import ./state { database, Absence, Bell, Part, Spell, State }
 import ./wall { midnight, Now, Time }
 
 pub fn add_routes(edit router: http.Router<Text>) {
   router.read("GET /teachers/:id/absences", list)
   router.write("POST /teachers/:id/absences", report)
   router.write("DELETE /teachers/:id/absences", cancel)
-  router.write("POST /teachers/:id/late-absences", report_late)
 }
 
 data NewAbsence is Json { from: Date, through: Date?, part: Part = :whole }
 data Return is http.Query { from: Date, through: Date?, part: Part = :whole }
 
-data AbsenceReply is Json { date: Date, part: Part, lessons: List<LessonReply> }
-data AbsencesReply is Json { absences: List<AbsenceReply> }
+pub data AbsenceReply is Json { date: Date, part: Part, lessons: List<LessonReply> }
+pub data AbsencesReply is Json { absences: List<AbsenceReply> }
 
 fn joined(earlier: Part?, part: Part) -> Part {
   if earlier is none or earlier == part { part } else { :whole }
 }
 
-// The halves that the teacher is out for, or has come back from.
+// The halves that the teacher is out for, or has a spell in.
 fn listed_part(absence: Absence) -> Part {
   var part = absence.part
   for spell in absence.ended { part = joined(part, spell.half) }
   part else panic("an absence with nothing in it is removed")
 }
 
-fn reply(state: State, teacher: Str, days: [Date]) -> AbsencesReply {
+pub fn reply(state: State, teacher: Str, days: [Date]) -> AbsencesReply {
   absences = days.filter_map(date => {
     absence = try state.absences.get((teacher, date))
     missed = replies.lesson_list(state, lessons.of_absence(state, date, teacher))
@@ -98,7 +95,7 @@ fn added(earlier: Absence?, part: Part, since: Time) -> Absence {
   absence
 }
 
-fn no_timetable() -> error.Error {
+pub fn no_timetable() -> error.Error {
   error.conflict("this person has no timetable then", code: "no_timetable")
 }
 
@@ -165,7 +162,7 @@ fn taken_back(absence: Absence, back: Part, begun: [Bell], until: Time) -> Absen
 }
 
 // Returns what's left of the teacher's absence if they take back that part now.
-fn left_after(state: State, teacher: Str, date: Date, back: Part, now: Now) -> Absence? {
+pub fn left_after(state: State, teacher: Str, date: Date, back: Part, now: Now) -> Absence? {
   absence = try state.absences.get((teacher, date))
   taken_back(absence, back, lessons.begun_bells(state, date, teacher, now), now.time)
 }
@@ -186,106 +183,5 @@ fn cancel(caller: SignedIn<Text>, request: Request, id: Str, back: Return) -> Re
     }
 
     http.json_of(200, reply(state, id, days))
-  })
-}
-
-// ## Late absences
-
-data LateAbsence is Json { date: Date, periods: List<Period>?, note: Note }
-
-// Returns the periods of the teacher's day that are at the caller's school.
-fn permitted_sittings(state: State, caller: SignedIn<Text>, id: Str, date: Date) -> List<Sitting> {
-  viewer = access.viewer(state, caller)
-  day = day_history.sittings(state, id, date).filter(sitting => viewer.runs(sitting.school))
-  if not day.is_empty() { return day }
-  access.permit_at_school(state, caller, none)
-  _ = error.found(state.people.get(id))
-  fail no_timetable()
-}
-
-// Without `periods`, it's all that have begun.
-fn chosen(day: [Sitting], late: LateAbsence, now: Now) -> List<Sitting> {
-  begun = day.filter(sitting => now.has_reached(late.date, sitting.bell.starts))
-  numbers = begun.map(sitting => sitting.period)
-  periods = late.periods else numbers
-  error.check(not periods.is_empty(), "it needs a period that has begun")
-  error.check(periods.all(period => numbers.has(period)), "the school hasn't begun such a period")
-  begun.filter(sitting => periods.has(sitting.period))
-}
-
-fn was_covering(state: State, teacher: Str, date: Date, sitting: Sitting) -> Bool {
-  cover.held_by(state, teacher, date).any(((slot, lesson)) => {
-    lesson.bell.overlaps(sitting.bell)
-      or (lesson.school == sitting.school and slot.period == sitting.period)
-  })
-}
-
-fn with_missed(earlier: Absence?, missed: Bell) -> Absence {
-  // The teacher is out for that period, and for no other time that they weren't before.
-  claim result.includes(missed)
-  claim every bell: Bell {
-    result.includes(bell)
-      == (earlier?.includes(bell) == true
-        or (bell.half() == missed.half() and bell.overlaps(missed)))
-  }
-
-  var absence = earlier else Absence { part: none }
-  last_minute = Time { minute: missed.ends.minute - 1 }
-  _ = absence.ended.push_unique(Spell {
-    half: missed.half(),
-    since: missed.starts,
-    until: last_minute,
-    is_late: true,
-  })
-
-  absence
-}
-
-// Returns whether it changed anything.
-fn save_late(edit state: State, id: Str, date: Date, missed: [Sitting], now: Now) -> Bool {
-  // Only today's absence can still be taken back.
-  for_good = if date == now.date {
-    left_after(state, id, date, :whole, now)
-  } else {
-    state.absences.get((id, date))
-  }
-
-  was_out = missed.all(sitting => for_good?.includes(sitting.bell) == true)
-  has_new_lessons = lessons.add_missed(edit state, date, id, missed)
-  if was_out and not has_new_lessons { return false }
-  for sitting in missed {
-    state.absences.put((id, date), with_missed(state.absences.get((id, date)), sitting.bell))
-  }
-
-  true
-}
-
-fn report_late(caller: SignedIn<Text>, request: Request, id: Str, late: LateAbsence) -> Response {
-  database.write(request, caller, (state, tx) => {
-    access.permit(state, caller, :correct)
-    (date, now) = (late.date, state.now(tx.now))
-    dates.check_correctable(date, now)
-    error.check(date.weekday() <= 5, "there's no school at weekends")
-    missed = chosen(permitted_sittings(state, caller, id, date), late, now)
-    corrections.check_not_running(state, date)
-    if missed.any(sitting => was_covering(state, id, date, sitting)) {
-      fail error.conflict("the teacher covered one of those periods", code: "covering")
-    }
-
-    if save_late(edit state, id, date, missed, now) {
-      state.corrections.insert(tx.new_id(), Correction {
-        kind: :late_absence,
-        date,
-        teacher: id,
-        periods: Set.of(missed.map(sitting => sitting.period)).keys().sorted(),
-        person: none,
-        schools: Set.of(missed.map(sitting => sitting.school)).keys(),
-        by: tx.user_id,
-        at: tx.now,
-        note: late.note,
-      })
-    }
-
-    http.json_of(201, reply(state, id, [date]))
   })
 }

@@ -13,6 +13,7 @@ import ./people
 import ./schools
 import ./timetables
 import ./absences
+import ./late_absences
 import ./principals
 import ./corrections
 import ./substitutes
@@ -29,6 +30,7 @@ fn add_routes(edit router: http.Router<Text>) {
   schools.add_routes(edit router)
   timetables.add_routes(edit router)
   absences.add_routes(edit router)
+  late_absences.add_routes(edit router)
   principals.add_routes(edit router)
   corrections.add_routes(edit router)
   substitutes.add_routes(edit router)

@@ -99,6 +99,18 @@ pub fn out(teacher: User, from: Str = "2027-03-01", through: Str? = none, part: 
   expect teacher.api.post("/teachers/{teacher.id}/absences", body).status() == 201
 }
 
+pub fn take_back(asking: User, teacher: User, date: Str, part: Str = "whole") {
+  expect asking.api.delete("/teachers/{teacher.id}/absences?from={date}&part={part}").status()
+    == 200
+}
+
+// Describes the teacher's absence on that day, as in "morning: tom 1".
+pub fn absence_on(teacher: User, date: Str) -> Text {
+  reply = teacher.api.get("/teachers/{teacher.id}/absences?from={date}")
+  if reply.int_at("absences.size") == 0 { return "" }
+  "{reply.text_at("absences.0.part")}: {periods(reply, "absences.0.lessons")}"
+}
+
 // Describes the list of lessons at that path, as in "tom 1, tom 2".
 pub fn periods(reply: Reply, path: Str = "lessons") -> Text {
   List
