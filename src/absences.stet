@@ -32,7 +32,7 @@ fn joined(earlier: Part?, part: Part) -> Part {
 // The halves that the teacher is out for, or has a spell in.
 fn listed_part(absence: Absence) -> Part {
   var part = absence.part
-  for spell in absence.ended { part = joined(part, spell.half) }
+  for spell in absence.spells { part = joined(part, spell.half) }
   part else panic("an absence with nothing in it is removed")
 }
 
@@ -138,13 +138,13 @@ fn taken_back(absence: Absence, back: Part, begun: [Bell], until: Time) -> Absen
   }
 
   // It never removes a late absence.
-  claim every spell in absence.ended { result is some(left) and left.ended.has(spell) }
+  claim every spell in absence.spells { result is some(left) and left.spells.has(spell) }
 
   // They're out for nothing more than before, and are back for whatever begins later.
   claim every bell: Bell {
     is_later = back.includes(bell)
       and until.minute < bell.starts.minute
-      and absence.ended.all(spell => spell.until.minute < bell.starts.minute)
+      and absence.spells.all(spell => spell.until.minute < bell.starts.minute)
     if result?.includes(bell) == true { absence.includes(bell) and not is_later }
   }
 
@@ -155,10 +155,10 @@ fn taken_back(absence: Absence, back: Part, begun: [Bell], until: Time) -> Absen
 
   var left = Absence { ..absence, part: still_out(away, back) }
   for half in halves {
-    _ = left.ended.push_unique(Spell { half, since: absence.since(half), until })
+    _ = left.spells.push_unique(Spell { half, since: absence.since(half), until })
   }
 
-  if left.part is none and left.ended.is_empty() { none } else { left }
+  if left.part is none and left.spells.is_empty() { none } else { left }
 }
 
 // Returns what's left of the teacher's absence if they take back that part now.

@@ -98,7 +98,7 @@ spec fn is_out(absence: Absence, bell: Bell) -> Bool {
   (absence.part is some(part)
       and (part is :whole or part == half)
       and since.minute < bell.ends.minute)
-    or any spell in absence.ended {
+    or any spell in absence.spells {
       spell.half == half
         and spell.since.minute < bell.ends.minute
         and bell.starts.minute <= spell.until.minute

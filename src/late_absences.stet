@@ -61,7 +61,7 @@ fn with_missed(earlier: Absence?, missed: Bell) -> Absence {
 
   // A spell includes its last minute, and the next period may begin as this one ends.
   last_minute = Time { minute: missed.ends.minute - 1 }
-  _ = absence.ended.push_unique(Spell {
+  _ = absence.spells.push_unique(Spell {
     half: missed.half(),
     since: missed.starts,
     until: last_minute,

@@ -51,7 +51,7 @@ pub fn begun_bells(state: State, date: Date, teacher: Str, now: Now) -> List<Bel
 fn will_miss(absence: Absence, date: Date, bell: Bell, now: Now) -> Bool {
   if now.has_reached(date, bell.ends) { return false }
   absence.part?.includes(bell) == true
-    or absence.ended.any(spell => spell.includes(bell) and not now.has_reached(date, spell.since))
+    or absence.spells.any(spell => spell.includes(bell) and not now.has_reached(date, spell.since))
 }
 
 // Gives a teacher the lessons that they will miss on that date. One that has begun is history, so

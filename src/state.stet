@@ -136,7 +136,8 @@ pub fn Bell.overlaps(self, other: Bell) -> Bool {
 pub fn Part.includes(self, bell: Bell) -> Bool { self is :whole or self == bell.half() }
 
 // A time out of school that can't be taken back. Either it ended after a class in its half of the
-// day had been missed, or it's a period of a late absence.
+// day had been missed, or it's a period of a late absence. It includes the minute `until`, so a
+// teacher who is back just as a period begins has missed that too.
 pub data Spell { half: Part, since: Time, until: Time, is_late: Bool = false }
 
 pub fn Spell.includes(self, bell: Bell) -> Bool {
@@ -150,8 +151,12 @@ pub data Absence {
   // When each half of `part` was reported, if that was on the day itself.
   morning_since: Time = midnight,
   afternoon_since: Time = midnight,
-  ended: List<Spell> = [],
+
+  spells: List<Spell> = [],
 }
+
+// The spells are saved under the name that they had before there were late absences.
+pub Absence is store.Row { spells as "ended" }
 
 pub fn Absence.since(self, half: Part) -> Time {
   if half is :morning { @morning_since } else { @afternoon_since }
@@ -160,7 +165,7 @@ pub fn Absence.since(self, half: Part) -> Time {
 // It leaves out a period that was over when its half was reported, or began after the return.
 pub fn Absence.includes(self, bell: Bell) -> Bool {
   (@part?.includes(bell) == true and @since(bell.half()).minute < bell.ends.minute)
-    or @ended.any(spell => spell.includes(bell))
+    or @spells.any(spell => spell.includes(bell))
 }
 
 pub data AbsenceIndexes { date: store.Index<Date> }

@@ -112,22 +112,22 @@ fn capped_absence(absence: Absence, date: Date, begun: [Bell], now: Now) -> Abse
   }
 
   // It never removes a late absence.
-  claim every spell in absence.ended {
-    if spell.is_late { result is some(left) and left.ended.has(spell) }
+  claim every spell in absence.spells {
+    if spell.is_late { result is some(left) and left.spells.has(spell) }
   }
 
-  ended = absence.ended.filter_map(spell => {
+  spells = absence.spells.filter_map(spell => {
     if spell.is_late { return spell }
     if not begun.any(bell => bell.half() == spell.half) { return none }
     Spell { ..spell, since: now.cap(date, spell.since), until: now.cap(date, spell.until) }
   })
 
-  if absence.part is none and ended.is_empty() { return none }
+  if absence.part is none and spells.is_empty() { return none }
   Absence {
     ..absence,
     morning_since: now.cap(date, absence.morning_since),
     afternoon_since: now.cap(date, absence.afternoon_since),
-    ended,
+    spells,
   }
 }
 
