@@ -105,3 +105,28 @@ test "a note is 1 to 200 characters" {
     }
   })
 }
+
+// The run has many people to settle, a batch each, so the requests find it unfinished.
+test "a correction is refused for its date, then for its caller, and only then for a run" {
+  with_server(() => {
+    Week { office, clerk, tom, sue, .. } = plan_week()
+    outsider = hire_principal(office, "south")
+    out(tom, monday)
+    at(wednesday, "09:00")
+    _ = scenes.run_pay(clerk, monday)
+    for number in 0..40 {
+      _ = undo(office, tom, 1, monday)
+      _ = correct(office, tom, 1, scenes.hire_substitute(office, "sub{number}"), monday)
+    }
+
+    expect clerk.api.post("/pay-runs", "\{\"through\":\"{tuesday}\"}").status() == 202
+    for (caller, date, refusal) in [
+      (outsider, "2026-03-06", "bad_request"),
+      (outsider, monday, "not_allowed"),
+      (office, monday, "still_running"),
+    ] {
+      expect correct(caller, tom, 5, sue, date) == refusal
+      expect scenes.late(caller, tom, date) == refusal
+    }
+  })
+}

@@ -9,10 +9,9 @@ import ./absences
 import ./access
 import ./corrections
 import ./cover
-import ./dates
 import ./day_history
 import ./lessons
-import ./state { database, Absence, Bell, Correction, Note, Period, Sitting, Spell, State }
+import ./state { database, Absence, Bell, Note, Period, Sitting, Spell, State }
 import ./wall { Now, Time }
 
 pub fn add_routes(edit router: http.Router<Text>) {
@@ -94,26 +93,18 @@ fn report(caller: SignedIn<Text>, request: Request, id: Str, late: LateAbsence) 
   database.write(request, caller, (state, tx) => {
     access.permit(state, caller, :correct)
     (date, now) = (late.date, state.now(tx.now))
-    dates.check_correctable(date, now)
-    error.check(date.weekday() <= 5, "there's no school at weekends")
-    missed = chosen(permitted_sittings(state, caller, id, date), late, now)
-    corrections.check_not_running(state, date)
+    (correction, missed) = corrections.admit(state, date, late.note, now, () => {
+      error.check(date.weekday() <= 5, "there's no school at weekends")
+      chosen(permitted_sittings(state, caller, id, date), late, now)
+    })
+
     if missed.any(sitting => was_covering(state, id, date, sitting)) {
       fail error.conflict("the teacher covered one of those periods", code: "covering")
     }
 
     if save(edit state, id, date, missed, now) {
-      state.corrections.insert(tx.new_id(), Correction {
-        kind: :late_absence,
-        date,
-        teacher: id,
-        periods: Set.of(missed.map(sitting => sitting.period)).keys().sorted(),
-        person: none,
-        schools: Set.of(missed.map(sitting => sitting.school)).keys(),
-        by: tx.user_id,
-        at: tx.now,
-        note: late.note,
-      })
+      periods = missed.map(sitting => (sitting.school, sitting.period))
+      correction.put_on_trail(edit state, edit tx, :late_absence, id, periods)
     }
 
     http.json_of(201, absences.reply(state, id, [date]))

@@ -4,7 +4,9 @@ import time { Date }
 import server/http
 import ./calendar
 import ./cover
-import ./state { max_periods, Absence, Bell, Cover, Lesson, Period, Sitting, Slot, State }
+import ./state {
+  max_periods, Absence, Bell, Class, Cover, Label, Lesson, Period, Sitting, Slot, State,
+}
 import ./wall { Now }
 
 // For the office's routes that can change a year of a whole school's lessons, or the district's.
@@ -47,6 +49,10 @@ pub fn begun_bells(state: State, date: Date, teacher: Str, now: Now) -> List<Bel
   bells.filter(bell => now.has_reached(date, bell.starts))
 }
 
+fn lesson_for(school: Label, bell: Bell, class: Class, given: Cover?) -> Lesson {
+  Lesson { school, bell, class: class.name, room: class.room, needs: class.needs, cover: given }
+}
+
 // A late absence is only still to come if a new time zone has turned the clock back.
 fn will_miss(absence: Absence, date: Date, bell: Bell, now: Now) -> Bool {
   if now.has_reached(date, bell.ends) { return false }
@@ -76,15 +82,7 @@ pub fn plan(edit state: State, date: Date, teacher: Str, now: Now) {
 
     // Nobody was told to be there for a lesson that new bells have moved into the past.
     kept = if now.has_reached(date, meeting.bell.starts) { none } else { planned?.cover }
-    calendar.Meeting { school, bell, class } = meeting
-    state.lessons.put(slot, Lesson {
-      school,
-      bell,
-      class: class.name,
-      room: class.room,
-      needs: class.needs,
-      cover: kept,
-    })
+    state.lessons.put(slot, lesson_for(meeting.school, meeting.bell, meeting.class, kept))
   }
 }
 
@@ -97,14 +95,7 @@ pub fn add_missed(edit state: State, date: Date, teacher: Str, missed: [Sitting]
     class = taught else continue
     slot = Slot { date, teacher, period }
     if state.lessons.has(slot) { continue }
-    state.lessons.insert(slot, Lesson {
-      school,
-      bell,
-      class: class.name,
-      room: class.room,
-      needs: class.needs,
-      cover: none,
-    })
+    state.lessons.insert(slot, lesson_for(school, bell, class, none))
 
     // A paid day's lesson is left to settlement.stet, so no run may take it for one of its own.
     if state.is_paid(date) { state.paid_to = max(state.paid_to else slot, slot) }

@@ -7,14 +7,14 @@ import server/saved_state { Tx }
 import server/verbs { Verbs }
 import ./access
 import ./calendar
-import ./corrections
+import ./corrections { Admitted }
 import ./cover
 import ./dates { Day }
 import ./rates
 import ./replies { Lessons }
 import ./settlement
 import ./stages
-import ./state { database, Correction, CorrectionKind, Label, Lesson, Note, Period, Slot, State }
+import ./state { database, CorrectionKind, Label, Lesson, Note, Period, Slot, State }
 
 pub fn add_routes(edit router: http.Router<Text>) {
   router.read("GET /schools/:id/lessons", list_all)
@@ -48,32 +48,38 @@ fn list_uncovered(caller: SignedIn<Text>, request: Request, id: Label, day: Day)
   list(caller, request, id, day, only_uncovered: true)
 }
 
-fn lesson_to_correct(
+fn permitted_lesson(state: State, caller: SignedIn<Text>, slot: Slot) -> Lesson {
+  // Another school's principal is refused either way, or they could tell who is out.
+  school = state.lessons.get(slot)?.school
+    else calendar.timetable_on(state, slot.teacher, slot.date)?.school
+  access.permit_at_school(state, caller, school)
+  error.found(state.lessons.get(slot))
+}
+
+// A change of cover is a correction if it has a note. Without one, its day has to be unpaid.
+fn lesson_to_change(
   state: State,
   caller: SignedIn<Text>,
   slot: Slot,
   note: Note?,
   moment: Moment,
-) -> Lesson {
+) -> (Admitted?, Lesson) {
   access.permit(state, caller, :correct)
-  if note is not none { dates.check_correctable(slot.date, state.now(moment)) }
+  if note is some(text) {
+    (correction, lesson) = corrections.admit(state, slot.date, text, state.now(moment), () => {
+      permitted_lesson(state, caller, slot)
+    })
 
-  // Another school's principal is refused either way, or they could tell who is out.
-  school = state.lessons.get(slot)?.school
-    else calendar.timetable_on(state, slot.teacher, slot.date)?.school
-  access.permit_at_school(state, caller, school)
-  lesson = error.found(state.lessons.get(slot))
-  if note is none {
-    state.check_unpaid(slot.date)
-  } else {
-    corrections.check_not_running(state, slot.date)
+    return (correction, lesson)
   }
 
-  lesson
+  lesson = permitted_lesson(state, caller, slot)
+  state.check_unpaid(slot.date)
+  (none, lesson)
 }
 
-// Call this before a change of cover. If that has a note, it goes on the trail, and is settled if
-// its day has been paid.
+// Call this before a change of cover. A correction goes on the trail, and is settled if its day has
+// been paid.
 fn note_change(
   edit state: State,
   edit tx: Tx,
@@ -81,21 +87,11 @@ fn note_change(
   slot: Slot,
   school: Label,
   person: Str,
-  note: Note?,
+  correction: Admitted?,
 ) {
-  text = note else return
+  admitted = correction else return
   settlement.keep_share(edit state, slot, person)
-  state.corrections.insert(tx.new_id(), Correction {
-    kind,
-    date: slot.date,
-    teacher: slot.teacher,
-    periods: [slot.period],
-    person,
-    schools: [school],
-    by: tx.user_id,
-    at: tx.now,
-    note: text,
-  })
+  admitted.put_on_trail(edit state, edit tx, kind, slot.teacher, [(school, slot.period)], person)
 }
 
 data NewCover is Json { person: Text, note: Note? }
@@ -111,7 +107,7 @@ fn record_cover(
 ) -> Response {
   database.write(request, caller, (state, tx) => {
     slot = Slot { date, teacher, period }
-    lesson = lesson_to_correct(state, caller, slot, new.note, tx.now)
+    (correction, lesson) = lesson_to_change(state, caller, slot, new.note, tx.now)
     _ = error.check_field("person", state.people.get(new.person), "isn't a known person")
     now = state.now(tx.now)
     if stages.stage(state, lesson.school, date, now) is not :split {
@@ -123,7 +119,7 @@ fn record_cover(
     }
 
     if lesson.cover?.person != new.person {
-      note_change(edit state, edit tx, :recorded, slot, lesson.school, new.person, new.note)
+      note_change(edit state, edit tx, :recorded, slot, lesson.school, new.person, correction)
       cover.book(edit state, new.person, slot, now)
     }
 
@@ -145,9 +141,9 @@ fn remove_cover(
 ) -> Response {
   database.write(request, caller, (state, tx) => {
     slot = Slot { date, teacher, period }
-    lesson = lesson_to_correct(state, caller, slot, removal.note, tx.now)
+    (correction, lesson) = lesson_to_change(state, caller, slot, removal.note, tx.now)
     if lesson.cover is some(given) {
-      note_change(edit state, edit tx, :removed, slot, lesson.school, given.person, removal.note)
+      note_change(edit state, edit tx, :removed, slot, lesson.school, given.person, correction)
       cover.release(edit state, slot)
     }
 

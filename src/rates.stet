@@ -8,10 +8,9 @@ import server/saved_state { Tx }
 import server/verbs { Verbs }
 import ./access
 import ./corrections
-import ./dates
 import ./pay { Rates }
 import ./settlement
-import ./state { database, Correction, Note, State }
+import ./state { database, Note, State }
 
 pub fn add_routes(edit router: http.Router<Text>) {
   router.read("GET /rates", list)
@@ -71,22 +70,12 @@ fn set(caller: SignedIn<Text>, request: Request, from: Date, new: NewRates) -> R
 }
 
 fn correct(edit state: State, edit tx: Tx, from: Date, rates: Rates, note: Note) {
-  dates.check_correctable(from, state.now(tx.now))
-  corrections.check_not_running(state, from)
-  if state.rates.get(from) == rates { return }
+  (correction, earlier) =
+    corrections.admit(state, from, note, state.now(tx.now), () => state.rates.get(from))
+  if earlier == rates { return }
   replace_set(edit state, from, rates, is_paid: state.is_paid(from))
   settlement.keep_repriced(edit state, from)
-  state.corrections.insert(tx.new_id(), Correction {
-    kind: :rates,
-    date: from,
-    teacher: none,
-    periods: [],
-    person: none,
-    schools: [],
-    by: tx.user_id,
-    at: tx.now,
-    note,
-  })
+  correction.put_on_trail(edit state, edit tx, :rates)
 }
 
 // Whether a set from that date holds on `date`, since no other comes between them.
