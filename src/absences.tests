@@ -323,8 +323,8 @@ test "another school's teachers and principal can't tell that a teacher is out" 
         for period in [1, 2] {
           _ = accept(outsider, tom, period, date)
           _ = record(outsider, tom, period, ted, date)
-          _ = scenes.correct(outsider, tom, period, ted, date)
-          _ = scenes.undo(outsider, tom, period, date)
+          _ = record(outsider, tom, period, ted, date, note: "Stood in")
+          _ = strike_off(outsider, tom, period, date, note: "No show")
           _ = strike_off(outsider, tom, period, date)
         }
 

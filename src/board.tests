@@ -1,8 +1,7 @@
 import server/scenarios
 import ./scenes {
-  Week, friday, monday, plan_week, thursday, tuesday, wednesday, at, claim_job, decline,
-  hire_substitute, hire_teacher, jobs, open_district, out, set_travel, timetable, uncovered,
-  with_server,
+  Week, at, claim_job, decline, friday, hire_substitute, hire_teacher, jobs, monday, open_district,
+  out, plan_week, set_travel, thursday, timetable, tuesday, uncovered, wednesday, with_server,
 }
 
 with scenarios

@@ -2,8 +2,9 @@
 import json
 import server/scenarios
 import ./scenes {
-  Week, accept, at, backdate, claim_job, friday, hire_teacher, log_in, monday, out, paid, periods,
-  plan_week, run_pay, statement, strike_off, thursday, tuesday, uncovered, wednesday, with_server,
+  PayRates, Week, accept, at, claim_job, friday, hire_teacher, log_in, monday, out, paid, periods,
+  plan_week, raise, run_pay, set_rates, statement, strike_off, thursday, tuesday, uncovered,
+  wednesday, with_server,
 }
 
 with scenarios
@@ -47,7 +48,7 @@ test "one statement has wages, back pay and arrears after a late closure and a b
     }
 
     expect office.api.post("/closures", "\{\"from\":\"{wednesday}\"}").status() == 200
-    expect backdate(clerk, monday, colleague: 3500) == "ok"
+    expect set_rates(clerk, monday, PayRates { ..raise, colleague: 3500 }, note: "Pay deal") == "ok"
 
     at(saturday, "09:00")
     expect run_pay(clerk, friday) == "sue 14400"

@@ -1,7 +1,7 @@
 import server/scenarios { kill, start }
 import ./scenes {
-  Week, friday, monday, plan_week, thursday, tuesday, wednesday, at, claim_job, hire_substitute,
-  hire_teacher, open_district, out, periods, run_pay, strike_off, uncovered, with_server,
+  Week, at, claim_job, friday, hire_substitute, hire_teacher, monday, open_district, out, periods,
+  plan_week, run_pay, strike_off, thursday, tuesday, uncovered, wednesday, with_server,
 }
 
 with scenarios

@@ -1,7 +1,7 @@
 import server/scenarios
 import ./scenes {
-  User, Week, at, claim_job, correct, friday, hire, hire_principal, monday, out, plan_week, record,
-  strike_off, trail, tuesday, uncovered, undo, wednesday, with_server,
+  Week, at, claim_job, friday, hire_principal, monday, out, plan_week, record, strike_off, trail,
+  tuesday, wednesday, with_server,
 }
 
 with scenarios
@@ -13,14 +13,16 @@ test "each change of cover that has a note is on the trail, in the order made" {
     out(tom, monday, wednesday)
     _ = claim_job(sue, [tom], monday, wednesday)
     at(wednesday, "09:00")
-    expect undo(pat, tom, 5, wednesday) == "tom 5" and undo(pat, tom, 1, monday) == "tom 1"
-    expect correct(office, tom, 1, tia, monday) == "tom 1"
+    expect strike_off(pat, tom, 5, wednesday, note: "No show") == "tom 5"
+      and strike_off(pat, tom, 1, monday, note: "No show") == "tom 1"
+    expect record(office, tom, 1, tia, monday, note: "Stood in") == "tom 1"
 
     // These have no note, change nothing or are refused.
     expect strike_off(pat, tom, 1, tuesday) == "tom 1"
     expect record(pat, tom, 1, sam, tuesday) == "tom 1"
-    expect undo(pat, tom, 5, wednesday) == "tom 5" and correct(pat, tom, 1, tia, monday) == "tom 1"
-    expect correct(pat, tom, 1, sam, monday) == "taken"
+    expect strike_off(pat, tom, 5, wednesday, note: "No show") == "tom 5"
+      and record(pat, tom, 1, tia, monday, note: "Stood in") == "tom 1"
+    expect record(pat, tom, 1, sam, monday, note: "Stood in") == "taken"
 
     expect trail(pat, monday, friday)
       == "removed 10 tom [5] sue, removed 8 tom [1] sue, recorded 8 tom [1] tia"
@@ -38,7 +40,7 @@ test "the office and the pay office see the whole trail, a principal their schoo
     Week { office, clerk, tom, sue, .. } = plan_week()
     out(tom, monday)
     at(tuesday, "09:00")
-    _ = correct(office, tom, 1, sue, monday)
+    _ = record(office, tom, 1, sue, monday, note: "Stood in")
     for reader in [office, clerk, hire_principal(office)] {
       expect trail(reader, monday) == "recorded 8 tom [1] sue"
     }
@@ -56,8 +58,8 @@ test "a long trail comes in pages" {
     at(wednesday, "09:00")
     for _ in 0..101 {
       for date in [monday, tuesday] {
-        _ = correct(office, tom, 1, sue, date)
-        _ = undo(office, tom, 1, date)
+        _ = record(office, tom, 1, sue, date, note: "Stood in")
+        _ = strike_off(office, tom, 1, date, note: "No show")
       }
     }
 
@@ -74,16 +76,16 @@ test "a correction is for a day from 366 days ago through today" {
     out(tom, monday, wednesday)
     _ = claim_job(sue, [tom], wednesday)
     at(tuesday, "23:59")
-    expect undo(office, tom, 1, wednesday) == "bad_request"
-    expect correct(office, tom, 1, sue, wednesday) == "bad_request"
-    expect correct(office, tom, 1, sue, tuesday) == "tom 1"
+    expect strike_off(office, tom, 1, wednesday, note: "No show") == "bad_request"
+    expect record(office, tom, 1, sue, wednesday, note: "Stood in") == "bad_request"
+    expect record(office, tom, 1, sue, tuesday, note: "Stood in") == "tom 1"
 
     at("2028-03-09", "23:59")
     pat = hire_principal(scenes.log_in("office"))
-    expect undo(pat, tom, 1, tuesday) == "tom 1"
+    expect strike_off(pat, tom, 1, tuesday, note: "No show") == "tom 1"
     for date in [monday, "2020-01-06"] {
-      expect correct(pat, tom, 1, sue, date) == "bad_request"
-      expect undo(pat, tom, 1, date) == "bad_request"
+      expect record(pat, tom, 1, sue, date, note: "Stood in") == "bad_request"
+      expect strike_off(pat, tom, 1, date, note: "No show") == "bad_request"
     }
 
     // Without a note, an unpaid day has no such limit.
@@ -115,8 +117,9 @@ test "a correction is refused for its date, then for its caller, and only then f
     at(wednesday, "09:00")
     _ = scenes.run_pay(clerk, monday)
     for number in 0..40 {
-      _ = undo(office, tom, 1, monday)
-      _ = correct(office, tom, 1, scenes.hire_substitute(office, "sub{number}"), monday)
+      _ = strike_off(office, tom, 1, monday, note: "No show")
+      stand_in = scenes.hire_substitute(office, "sub{number}")
+      _ = record(office, tom, 1, stand_in, monday, note: "Stood in")
     }
 
     expect clerk.api.post("/pay-runs", "\{\"through\":\"{tuesday}\"}").status() == 202
@@ -125,7 +128,7 @@ test "a correction is refused for its date, then for its caller, and only then f
       (outsider, monday, "not_allowed"),
       (office, monday, "still_running"),
     ] {
-      expect correct(caller, tom, 5, sue, date) == refusal
+      expect record(caller, tom, 5, sue, date, note: "Stood in") == refusal
       expect scenes.late(caller, tom, date) == refusal
     }
   })

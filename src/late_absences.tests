@@ -1,8 +1,8 @@
 import server/scenarios
 import ./scenes {
   User, Week, absence_on, at, claim_job, four_periods, hire, hire_principal, hire_teacher, late,
-  monday, open_district, out, plan_week, record, run_pay, statement, take_back, timetable, trail,
-  tuesday, uncovered, with_server,
+  monday, open_district, out, plan_week, record, run_pay, statement, strike_off, take_back,
+  timetable, trail, tuesday, uncovered, with_server,
 }
 
 with scenarios
@@ -16,7 +16,7 @@ test "a principal enters the periods that a report came too late for, and their 
     expect absence_on(tom, monday) == "whole: tom 5"
     expect late(tom, tom, monday) == "not_allowed" and late(pat, tom, monday, [4]) == "bad_request"
     expect late(pat, tom, monday) == "whole: tom 1, tom 5"
-    expect scenes.correct(pat, tom, 1, tia, monday) == "tom 1"
+    expect record(pat, tom, 1, tia, monday, note: "Stood in") == "tom 1"
     expect trail(pat, monday) == "late_absence 8 tom [1, 2, 3], recorded 8 tom [1] tia"
 
     at("2027-03-13", "09:00")
@@ -163,9 +163,9 @@ test "the preference follows a late absence and its cover at once" {
     at(monday, "20:00")
     _ = late(office, tom, monday)
     expect scenes.jobs(sam, tuesday) == "whole: tom 1, tom 5"
-    _ = scenes.correct(office, tom, 1, sue, monday)
+    _ = record(office, tom, 1, sue, monday, note: "Stood in")
     expect scenes.jobs(sam, tuesday) == "" and scenes.jobs(sue, tuesday) == "whole: tom 1, tom 5"
-    _ = scenes.undo(office, tom, 1, monday)
+    _ = strike_off(office, tom, 1, monday, note: "No show")
     expect scenes.jobs(sam, tuesday) == "whole: tom 1, tom 5"
   })
 }

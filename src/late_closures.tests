@@ -2,8 +2,8 @@
 // first time, and after the week the second. Nothing that anyone then sees or is paid may differ.
 import server/scenarios
 import ./scenes {
-  Week, at, claim_job, friday, hire_teacher, late, monday, out, plan_week, record, run_pay,
-  strike_off, thursday, timetable, tuesday, wednesday, with_server,
+  PayRates, Week, at, claim_job, friday, hire_teacher, late, monday, out, plan_week, record,
+  run_pay, set_rates, strike_off, thursday, timetable, tuesday, wednesday, with_server,
 }
 
 with scenarios
@@ -60,7 +60,7 @@ fn play(days: [Day], is_late: Bool) -> List<Text> {
     week = plan_week()
     Week { office, clerk, tom, tia, sue, .. } = week
     ted = hire_teacher(office, "ted", "north", [1])
-    expect scenes.set_rates(clerk, monday, 2000, 2600, threshold: 2) == 200
+    expect set_rates(clerk, monday, PayRates { short: 2000, long: 2600, threshold: 2 }) == "ok"
     for index, day in days { week.play_day(day, dates[index], is_late) }
 
     at("2027-03-13", "09:00")

@@ -5,8 +5,9 @@ import server/access_test { Customer }
 import server/request_search
 import server/scenarios { anonymous, as_user, kill, start }
 import ./scenes {
-  User, accept, at, claim_job, decline, hire, hire_substitute, hire_teacher, log_in, open_district,
-  out, paid, periods, record, run_pay, set_rates, set_travel, statement, strike_off, with_server,
+  PayRates, accept, at, claim_job, decline, hire, hire_substitute, hire_teacher, log_in,
+  open_district, out, paid, periods, raise, record, run_pay, set_rates, set_travel, statement,
+  strike_off, with_server,
 }
 
 test "the first account comes from the settings, and outlasts a crash" with scenarios {
@@ -42,7 +43,7 @@ test "whatever fails, two clerks who start the same run pay each period once" wi
     office = open_district()
     (tom, sue) = (hire_teacher(office, "tom", "north", [1]), hire_substitute(office, "sue"))
     clerk = hire(office, "clerk", `"role":"payroll"`)
-    _ = set_rates(clerk, "2027-01-01", 2000, 2500)
+    _ = set_rates(clerk, "2027-01-01", PayRates { short: 2000, long: 2500 })
     out(tom, through: "2027-03-03")
     _ = claim_job(sue, [tom], through: "2027-03-03")
     at("2027-03-04", "09:00")
@@ -72,8 +73,8 @@ test "whatever fails, an acknowledged correction is on the trail, and is settled
     _ = claim_job(sue, [tom], scenes.monday, scenes.friday)
     at("2027-03-14", "09:00")
     _ = run_pay(clerk, scenes.friday)
-    _ = scenes.undo(office, tom, 1, scenes.wednesday)
-    _ = scenes.correct(office, tom, 1, sam, scenes.wednesday)
+    _ = strike_off(office, tom, 1, scenes.wednesday, note: "No show")
+    _ = record(office, tom, 1, sam, scenes.wednesday, note: "Stood in")
 
     body = `{"through":"2027-03-13"}`
     removal = simulate(() => {
@@ -106,11 +107,9 @@ test "whatever fails, an acknowledged raise is on the trail, and its arrears are
     at("2027-03-14", "09:00")
     _ = run_pay(clerk, scenes.friday)
 
-    raise = `{"substitute_cents":2100,"long_assignment_cents":2800,"colleague_cents":3700,`
-      + `"long_assignment_days":4,"note":"Pay deal"}`
     body = `{"through":"2027-03-13"}`
     entered = simulate(() => {
-      sent = clerk.api.put("/rates/{scenes.monday}", raise)
+      sent = clerk.api.put("/rates/{scenes.monday}", raise.body(note: "Pay deal"))
       _ = clerk.api.post("/pay-runs", body)
       scenarios.wait(2s)
       sent
@@ -148,7 +147,7 @@ fn set_up_people(name: Str) -> Customer {
 
   today = office.api.get("/district").text_at("date")
   tomorrow = "{time.Date.read(today)?.plus_days(1) else panic("that's a date")}"
-  _ = set_rates(clerk, today, 2000, 2500)
+  _ = set_rates(clerk, today, PayRates { short: 2000, long: 2500 })
   out(absent, today, tomorrow)
   at(today, "07:30")
   _ = accept(free, absent, 1, today)
@@ -161,7 +160,7 @@ fn set_up_people(name: Str) -> Customer {
   _ = run_pay(clerk, today)
   _ = statement(substitute, today, substitute)
   _ = scenes.late(principal, free, today, [4])
-  _ = scenes.backdate(clerk, today, threshold: 3)
+  _ = set_rates(clerk, today, PayRates { ..raise, threshold: 3 }, note: "Pay deal")
 
   Customer {
     people: [office.api, clerk.api, principal.api, absent.api, free.api, substitute.api],

@@ -1,7 +1,8 @@
 import server/scenarios
 import ./scenes {
-  User, Week, monday, tuesday, plan_week, run_pay, at, claim_job, four_periods, timetable, hire,
-  hire_substitute, hire_teacher, open_district, out, record, strike_off, uncovered, with_server,
+  User, Week, at, claim_job, four_periods, hire, hire_substitute, hire_teacher, monday,
+  open_district, out, plan_week, record, run_pay, strike_off, timetable, tuesday, uncovered,
+  with_server,
 }
 
 with scenarios

@@ -4,9 +4,9 @@ import concurrency_check { Timing }
 import tasks
 import server/scenarios
 import ./scenes {
-  User, monday, tuesday, thursday, friday, correct, late, run_pay, undo, accept, at, claim_job,
-  decline, hire, hire_substitute, hire_teacher, open_district, out, paid, periods, record,
-  set_rates, strike_off, with_server,
+  PayRates, User, accept, at, claim_job, decline, friday, hire, hire_substitute, hire_teacher, late,
+  monday, open_district, out, paid, periods, raise, record, run_pay, set_rates, strike_off,
+  thursday, tuesday, with_server,
 }
 
 with scenarios
@@ -117,7 +117,7 @@ test "a correction that races a pay run is either refused or paid" (delays: [Del
     office = open_district()
     (tom, sue) = (hire_teacher(office, "tom", "north", [1]), hire_substitute(office, "sue"))
     clerk = hire(office, "clerk", `"role":"payroll"`)
-    _ = set_rates(clerk, "2027-01-01", 2000, 2500)
+    _ = set_rates(clerk, "2027-01-01", PayRates { short: 2000, long: 2500 })
     out(tom, through: "2027-03-04")
     _ = claim_job(sue, [tom], through: "2027-03-03")
     at("2027-03-05", "09:00")
@@ -152,8 +152,8 @@ test "a correction with a note that races a run is refused, paid or settled by t
     ends = tasks.map_index(4, i => {
       scenarios.wait(1ms * delays[i])
       match i {
-        0 => undo(office, tom, 1, monday)
-        1 => undo(office, tom, 5, monday)
+        0 => strike_off(office, tom, 1, monday, note: "No show")
+        1 => strike_off(office, tom, 5, monday, note: "No show")
         2 => late(office, tom, friday)
         else => "{clerk.api.post("/pay-runs", "\{\"through\":\"{friday}\"}").status()}"
       }
@@ -188,8 +188,8 @@ test "raises that race each other, a removal and a run are refused, or their arr
     ends = tasks.map_index(4, i => {
       scenarios.wait(1ms * delays[i])
       match i {
-        0 | 1 => scenes.backdate(clerk, monday)
-        2 => undo(office, tom, 5, monday)
+        0 | 1 => set_rates(clerk, monday, raise, note: "Pay deal")
+        2 => strike_off(office, tom, 5, monday, note: "No show")
         else => "{clerk.api.post("/pay-runs", "\{\"through\":\"{friday}\"}").status()}"
       }
     })
@@ -220,7 +220,11 @@ test "of a late absence and cover by that teacher which race, just one is saved"
     _ = run_pay(clerk, monday)
     ends = tasks.map_index(2, i => {
       scenarios.wait(1ms * delays[i])
-      if i == 0 { correct(office, tom, 1, tia, monday) } else { late(office, tia, monday, [1]) }
+      if i == 0 {
+        record(office, tom, 1, tia, monday, note: "Stood in")
+      } else {
+        late(office, tia, monday, [1])
+      }
     })
 
     expect (ends[0], ends[1], scenes.trail(office, monday)) is (

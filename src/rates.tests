@@ -1,8 +1,8 @@
 import json
 import server/scenarios
 import ./scenes {
-  Week, at, backdate, friday, hire, hire_principal, monday, open_district, plan_week, set_rates,
-  trail, tuesday, wednesday, with_server,
+  PayRates, Week, at, friday, hire, hire_principal, monday, open_district, plan_week, raise,
+  set_rates, trail, tuesday, wednesday, with_server,
 }
 
 with scenarios
@@ -11,10 +11,10 @@ test "only the pay office sets rates, and a long assignment never pays less" {
   with_server(() => {
     office = open_district()
     clerk = hire(office, "clerk", `"role":"payroll"`)
-    expect set_rates(office, "2027-01-01", 2000, 2500) == 403
-    expect set_rates(clerk, "2027-01-01", 2000, 1999) == 400
-    expect set_rates(clerk, "2027-01-01", -1, 2500) == 400
-    expect set_rates(clerk, "2027-01-01", 2000, 2500) == 200
+    expect set_rates(office, "2027-01-01", PayRates { short: 2000, long: 2500 }) == "not_allowed"
+    expect set_rates(clerk, "2027-01-01", PayRates { short: 2000, long: 1999 }) == "bad_request"
+    expect set_rates(clerk, "2027-01-01", PayRates { short: -1, long: 2500 }) == "bad_request"
+    expect set_rates(clerk, "2027-01-01", PayRates { short: 2000, long: 2500 }) == "ok"
     expect office.api.get("/rates").int_at("history.0.rates.long_assignment_cents") == 2500
   })
 }
@@ -25,7 +25,10 @@ test "rates that have a note are on the trail once, and principals don't see the
     sunday = "2027-03-07"
     at("2027-03-13", "09:00")
     expect scenes.run_pay(clerk, friday) == ""
-    for _ in 0..2 { expect backdate(clerk, sunday) == "ok" }
+    for _ in 0..2 {
+      expect set_rates(clerk, sunday, raise, note: "Pay deal") == "ok"
+    }
+
     expect office.api.get("/rates").int_at("history.size") == 2
     expect trail(office, sunday) == "rates 7" and trail(clerk, sunday) == "rates 7"
     expect trail(hire_principal(office), sunday) == "" and trail(office, monday, friday) == ""
@@ -48,9 +51,10 @@ test "each new set that has a note is on the trail, and one without a note isn't
   with_server(() => {
     Week { clerk, .. } = plan_week()
     at(wednesday, "09:00")
-    expect set_rates(clerk, wednesday, 2050, 2600) == 200
-    expect backdate(clerk, tuesday) == "ok" and backdate(clerk, monday) == "ok"
-    expect backdate(clerk, tuesday, threshold: 5) == "ok"
+    expect set_rates(clerk, wednesday, PayRates { short: 2050, long: 2600 }) == "ok"
+    expect set_rates(clerk, tuesday, raise, note: "Pay deal") == "ok"
+      and set_rates(clerk, monday, raise, note: "Pay deal") == "ok"
+    expect set_rates(clerk, tuesday, PayRates { ..raise, threshold: 5 }, note: "Pay deal") == "ok"
     expect trail(clerk, monday, friday) == "rates 9, rates 8, rates 9"
     expect clerk.api.get("/rates").int_at("history.size") == 4
   })
@@ -60,22 +64,24 @@ test "rates that have a note have the limits of any correction, and of any rates
   with_server(() => {
     Week { office, clerk, .. } = plan_week()
     at(tuesday, "23:59")
-    expect backdate(office, monday) == "not_allowed"
+    expect set_rates(office, monday, raise, note: "Pay deal") == "not_allowed"
     for (from, end) in [
       ("2026-03-07", "bad_request"),
       ("2026-03-08", "ok"),
       (tuesday, "ok"),
       (wednesday, "bad_request"),
     ] {
-      expect backdate(clerk, from) == end
+      expect set_rates(clerk, from, raise, note: "Pay deal") == end
     }
 
     for (size, end) in [(0, "bad_request"), (1, "ok"), (200, "ok"), (201, "bad_request")] {
-      expect backdate(clerk, monday, note: "é".repeat(size)) == end
+      expect set_rates(clerk, monday, raise, note: "é".repeat(size)) == end
     }
 
-    expect backdate(clerk, monday, long: 2099) == "bad_request"
-    expect backdate(clerk, monday, threshold: 0) == "bad_request"
+    expect set_rates(clerk, monday, PayRates { ..raise, long: 2099 }, note: "Pay deal")
+      == "bad_request"
+    expect set_rates(clerk, monday, PayRates { ..raise, threshold: 0 }, note: "Pay deal")
+      == "bad_request"
   })
 }
 

@@ -152,6 +152,25 @@ pub fn outcome(reply: Reply) -> Text {
   if reply.status() < 300 { periods(reply) } else { reply.text_at("error") }
 }
 
+// Returns "ok", or else the error's code, which has to have come with its own status.
+pub fn verdict(reply: Reply) -> Text {
+  if reply.status() == 200 { return "ok" }
+  code = reply.text_at("error")
+  expect reply.status() == match code {
+    "bad_request" => 400
+    "not_allowed" => 403
+    else => 409
+  }
+
+  code
+}
+
+// Finishes a body with those of the options that are given.
+fn finish_with(take body: json.Writer, options: [(Str, Str?)]) -> Text {
+  for (name, value) in options { body = body.put(name, value else continue) }
+  body.finish()
+}
+
 pub fn claim_job(
   substitute: User,
   teachers: [User],
@@ -181,13 +200,21 @@ pub fn record(
   period: Int,
   person: User,
   date: Str = "2027-03-01",
+  note: Str? = none,
 ) -> Text {
-  body = json.object().put("person", person.id).finish()
+  body = finish_with(json.object().put("person", person.id), [("note", note)])
   outcome(principal.api.put("/lessons/{date}/{teacher.id}/{period}/cover", body))
 }
 
-pub fn strike_off(principal: User, teacher: User, period: Int, date: Str = "2027-03-01") -> Text {
-  outcome(principal.api.delete("/lessons/{date}/{teacher.id}/{period}/cover"))
+pub fn strike_off(
+  principal: User,
+  teacher: User,
+  period: Int,
+  date: Str = "2027-03-01",
+  note: Str? = none,
+) -> Text {
+  query = note.map(text => "?note={text.replace(" ", "+")}") else ""
+  outcome(principal.api.delete("/lessons/{date}/{teacher.id}/{period}/cover{query}"))
 }
 
 // Describes the day in the reply, as in "whole: tom 1, tom 5", or else returns the error's code.
@@ -197,16 +224,6 @@ pub fn late(principal: User, teacher: User, date: Str, missed: List<Int>? = none
   reply = principal.api.post("/teachers/{teacher.id}/late-absences", body)
   if reply.status() != 201 { return reply.text_at("error") }
   "{reply.text_at("absences.0.part")}: {periods(reply, "absences.0.lessons")}"
-}
-
-// These two are `record` and `strike_off` with a note.
-pub fn correct(principal: User, teacher: User, period: Int, person: User, date: Str) -> Text {
-  body = json.object().put("person", person.id).put("note", "Stood in").finish()
-  outcome(principal.api.put("/lessons/{date}/{teacher.id}/{period}/cover", body))
-}
-
-pub fn undo(principal: User, teacher: User, period: Int, date: Str) -> Text {
-  outcome(principal.api.delete("/lessons/{date}/{teacher.id}/{period}/cover?note=No+show"))
 }
 
 // Describes each correction with its day of the month, as in "recorded 8 tom [1] sue".
@@ -229,42 +246,20 @@ pub fn trail(reader: User, from: Str, through: Str? = none) -> Text {
   entries.join(", ")
 }
 
-// Returns the status.
-pub fn set_rates(
-  clerk: User,
-  from: Str,
-  short: Int,
-  long: Int,
-  threshold: Int = 3,
-  colleague: Int = 3000,
-) -> Int {
-  body = json.object()
-    .put("substitute_cents", short)
-    .put("long_assignment_cents", long)
-    .put("colleague_cents", colleague)
-    .put("long_assignment_days", threshold)
-  clerk.api.put("/rates/{from}", body.finish()).status()
+// These needn't be valid, unlike those of pay.stet.
+pub data PayRates { short: Int, long: Int, colleague: Int = 3000, threshold: Int = 3 }
+
+pub fn PayRates.body(self, note: Str? = none) -> Text {
+  amounts = json.object()
+    .put("substitute_cents", @short)
+    .put("long_assignment_cents", @long)
+    .put("colleague_cents", @colleague)
+    .put("long_assignment_days", @threshold)
+  finish_with(amounts, [("note", note)])
 }
 
-// Enters rates with a note, which are a raise on those of `plan_week` unless others are given.
-// Returns "ok", or the error's code.
-pub fn backdate(
-  clerk: User,
-  from: Str,
-  short: Int = 2100,
-  long: Int = 2800,
-  colleague: Int = 3700,
-  threshold: Int = 4,
-  note: Str = "Pay deal",
-) -> Text {
-  body = json.object()
-    .put("substitute_cents", short)
-    .put("long_assignment_cents", long)
-    .put("colleague_cents", colleague)
-    .put("long_assignment_days", threshold)
-    .put("note", note)
-  reply = clerk.api.put("/rates/{from}", body.finish())
-  if reply.status() == 200 { "ok" } else { reply.text_at("error") }
+pub fn set_rates(clerk: User, from: Str, rates: PayRates, note: Str? = none) -> Text {
+  verdict(clerk.api.put("/rates/{from}", rates.body(note)))
 }
 
 // Waits for the run, and describes its statements, as in "sue 2000, tia 3000". If it's refused,
@@ -310,6 +305,9 @@ pub const wednesday = "2027-03-10"
 pub const thursday = "2027-03-11"
 pub const friday = "2027-03-12"
 
+// A raise on the week's rates, with the same threshold.
+pub const raise = PayRates { short: 2100, long: 2800, colleague: 3700, threshold: 4 }
+
 // Gives a school a period of 50 minutes from each of these hours.
 pub fn set_hours(office: User, school: Str, hours: [Int]) -> Reply {
   bells = hours.map(hour => {
@@ -327,7 +325,8 @@ pub fn plan_week(colleague_cents: Int = 3000, time_zone: Str = new_york) -> Week
   office = open_district(time_zone)
   expect set_hours(office, "north", [8, 9, 10, 11, 13]).status() == 200
   clerk = hire(office, "clerk", `"role":"payroll"`)
-  expect set_rates(clerk, "2027-01-01", 2000, 2600, threshold: 4, colleague: colleague_cents) == 200
+  rates = PayRates { short: 2000, long: 2600, colleague: colleague_cents, threshold: 4 }
+  expect set_rates(clerk, "2027-01-01", rates) == "ok"
   Week {
     office,
     clerk,
@@ -344,11 +343,10 @@ pub fn Week.open_south(self, travel_minutes: Int = 10) {
   set_travel(@office, travel_minutes)
 }
 
-// Gives a teacher both periods at south. Returns "ok", or the error's code.
+// Gives a teacher both periods at south.
 pub fn Week.move(self, teacher: User, from: Str? = none) -> Text {
-  reply =
-    @office.api.post("/teachers/{teacher.id}/timetables", timetable("south", [1, 2], from: from))
-  if reply.status() == 200 { "ok" } else { reply.text_at("error") }
+  body = timetable("south", [1, 2], from: from)
+  verdict(@office.api.post("/teachers/{teacher.id}/timetables", body))
 }
 
 // Pays the week, and returns the total of Sue's statement and how much of it is back pay.

@@ -1,8 +1,8 @@
 import server/scenarios { kill, start }
 import ./scenes {
-  User, Week, at, backdate, claim_job, set_rates, correct, friday, hire, hire_principal, late,
-  monday, out, plan_week, record, run_pay, statement, strike_off, thursday, trail, tuesday,
-  uncovered, undo, wednesday, with_server,
+  PayRates, User, Week, at, claim_job, friday, hire, hire_principal, late, monday, out, plan_week,
+  raise, record, run_pay, set_rates, statement, strike_off, thursday, trail, tuesday, uncovered,
+  wednesday, with_server,
 }
 
 with scenarios
@@ -42,9 +42,12 @@ fn Week.give_sue(self, from: Str, through: Str) {
 }
 
 fn Week.give_sam_wednesday(self, pat: User) {
-  for period in [1, 5] { expect undo(pat, @tom, period, wednesday) == "tom {period}" }
   for period in [1, 5] {
-    expect correct(pat, @tom, period, @sam, wednesday) == "tom {period}"
+    expect strike_off(pat, @tom, period, wednesday, note: "No show") == "tom {period}"
+  }
+
+  for period in [1, 5] {
+    expect record(pat, @tom, period, @sam, wednesday, note: "Stood in") == "tom {period}"
   }
 }
 
@@ -61,7 +64,7 @@ test "a day that's entered late joins two assignments, and the next statement ha
     expect late(pat, tom, wednesday) == "whole: tom 1, tom 5"
     expect record(pat, tom, 1, sue, wednesday) == "day_paid"
     for period in [1, 5] {
-      expect correct(pat, tom, period, sue, wednesday) == "tom {period}"
+      expect record(pat, tom, period, sue, wednesday, note: "Stood in") == "tom {period}"
     }
 
     expect week.pay(2) == "sue 10000" and week.totals(2, sue) == (0, 0, 10_000)
@@ -110,14 +113,15 @@ test "a period that's removed and recorded again is settled at each run in betwe
     pat = hire_principal(office)
     week.give_sue(monday, friday)
     expect week.pay(1) == "sue 26000"
-    expect undo(pat, tom, 1, wednesday) == "tom 1" and uncovered(pat, "north", wednesday) == "tom 1"
+    expect strike_off(pat, tom, 1, wednesday, note: "No show") == "tom 1"
+      and uncovered(pat, "north", wednesday) == "tom 1"
     if each(true, false) {
       expect week.pay(2) == "sue -2600"
         and statement(sue, fridays[1], sue) == "10/1 adjustment -2600"
-      expect correct(pat, tom, 1, sue, wednesday) == "tom 1"
+      expect record(pat, tom, 1, sue, wednesday, note: "Stood in") == "tom 1"
       expect week.pay(3) == "sue 2600" and statement(sue, fridays[2], sue) == "10/1 adjustment 2600"
     } else {
-      expect correct(pat, tom, 1, sue, wednesday) == "tom 1"
+      expect record(pat, tom, 1, sue, wednesday, note: "Stood in") == "tom 1"
       expect week.pay(2) == "" and statement(sue, fridays[1], sue) == "not_found"
     }
 
@@ -138,7 +142,7 @@ test "a teacher can't be absent for a period that they covered, or cover one tha
     expect late(pat, tia, monday) == "covering" and trail(pat, monday) == ""
     expect tia.api.get("/teachers/{tia.id}/absences?from={monday}").int_at("absences.size") == 0
     expect late(pat, tia, monday, [2, 3, 4, 5]) == "whole: tia 2, tia 3"
-    expect correct(pat, tom, 5, tia, monday) == "away"
+    expect record(pat, tom, 5, tia, monday, note: "Stood in") == "away"
     expect week.pay(2) == ""
   })
 }
@@ -156,8 +160,8 @@ test "stand-ins for a paid day are paid as they were, even after they leave and 
     kill()
     start([])
 
-    expect correct(pat, tom, 1, tia, monday) == "tom 1"
-      and correct(pat, tom, 5, sam, monday) == "tom 5"
+    expect record(pat, tom, 1, tia, monday, note: "Stood in") == "tom 1"
+      and record(pat, tom, 5, sam, monday, note: "Stood in") == "tom 5"
     expect week.pay(2) == "sam 2000, tia 3500"
     expect statement(clerk, fridays[1], tia) == "8/1 adjustment 3500"
     expect statement(clerk, fridays[1], sam) == "8/5 adjustment 2000"
@@ -175,7 +179,7 @@ test "the trail of a paid day outlasts a restart" {
     kill()
     start([])
 
-    expect correct(pat, tom, 1, sam, wednesday) == "tom 1"
+    expect record(pat, tom, 1, sam, wednesday, note: "Stood in") == "tom 1"
     for reader in [office, clerk, pat] {
       expect trail(reader, wednesday)
         == "removed 10 tom [1] sue, removed 10 tom [5] sue, "
@@ -194,7 +198,7 @@ test "a late lesson after the last one that a run saw is still an adjustment" {
     if each(true, false) { week.give_sue(monday, monday) }
     _ = week.pay(1)
     _ = late(office, tom, friday)
-    _ = correct(office, tom, 5, sue, friday)
+    _ = record(office, tom, 5, sue, friday, note: "Stood in")
     expect week.pay(2) == "sue 2000" and statement(sue, fridays[1], sue) == "12/5 adjustment 2000"
   })
 }
@@ -213,19 +217,19 @@ test "every rule of booking applies to a paid day, and it needs rates" {
       hire(office, "sam", `"role":"substitute","credentials":["math","art"]`),
     )
     scenes.set_travel(office, 61)
-    _ = scenes.set_rates(clerk, tuesday, 2000, 2500)
+    _ = set_rates(clerk, tuesday, PayRates { short: 2000, long: 2500 })
     for teacher in [tom, ted] { out(teacher, monday, tuesday) }
     at(wednesday, "09:00")
     expect run_pay(clerk, tuesday) == ""
 
-    expect correct(office, tom, 1, sam, monday) == "no_rates"
-    expect scenes.set_rates(clerk, monday, 2000, 2500) == 409
-    expect correct(office, tom, 1, tia, tuesday) == "same_time"
-    expect correct(office, ted, 1, sue, tuesday) == "unqualified"
-    expect correct(office, tom, 1, sam, tuesday) == "tom 1"
-    expect correct(office, tom, 1, sue, tuesday) == "taken"
-    expect correct(office, ted, 1, sam, tuesday) == "same_time"
-    expect correct(office, ted, 2, sam, tuesday) == "no_time_to_travel"
+    expect record(office, tom, 1, sam, monday, note: "Stood in") == "no_rates"
+    expect set_rates(clerk, monday, PayRates { short: 2000, long: 2500 }) == "day_paid"
+    expect record(office, tom, 1, tia, tuesday, note: "Stood in") == "same_time"
+    expect record(office, ted, 1, sue, tuesday, note: "Stood in") == "unqualified"
+    expect record(office, tom, 1, sam, tuesday, note: "Stood in") == "tom 1"
+    expect record(office, tom, 1, sue, tuesday, note: "Stood in") == "taken"
+    expect record(office, ted, 1, sam, tuesday, note: "Stood in") == "same_time"
+    expect record(office, ted, 2, sam, tuesday, note: "Stood in") == "no_time_to_travel"
     expect trail(office, monday, tuesday) == "recorded 9 tom [1] sam"
   })
 }
@@ -240,22 +244,23 @@ test "a correction waits for a run that covers its day, and one to a later day d
     at("2027-03-13", "09:00")
     _ = run_pay(clerk, monday)
     for number in 0..40 {
-      _ = undo(office, tom, 1, monday)
-      _ = correct(office, tom, 1, scenes.hire_substitute(office, "sub{number}"), monday)
+      _ = strike_off(office, tom, 1, monday, note: "No show")
+      stand_in = scenes.hire_substitute(office, "sub{number}")
+      _ = record(office, tom, 1, stand_in, monday, note: "Stood in")
     }
 
     expect clerk.api.post("/pay-runs", "\{\"through\":\"{thursday}\"}").status() == 202
-    expect undo(office, tom, 5, monday) == "still_running"
-    expect correct(office, tom, 5, sue, thursday) == "still_running"
+    expect strike_off(office, tom, 5, monday, note: "No show") == "still_running"
+    expect record(office, tom, 5, sue, thursday, note: "Stood in") == "still_running"
     expect late(office, week.tia, tuesday) == "still_running"
-    expect backdate(clerk, monday) == "still_running"
-      and backdate(clerk, thursday) == "still_running"
-    expect backdate(clerk, friday) == "ok"
+    expect set_rates(clerk, monday, raise, note: "Pay deal") == "still_running"
+      and set_rates(clerk, thursday, raise, note: "Pay deal") == "still_running"
+    expect set_rates(clerk, friday, raise, note: "Pay deal") == "ok"
     expect strike_off(office, tom, 5, tuesday) == "day_paid"
-    expect undo(office, tom, 5, friday) == "tom 5"
+    expect strike_off(office, tom, 5, friday, note: "No show") == "tom 5"
     expect clerk.api.get("/pay-runs/{thursday}/statements").text_at("error") == "still_running"
     _ = scenes.paid(clerk, thursday)
-    expect undo(office, tom, 5, monday) == "tom 5"
+    expect strike_off(office, tom, 5, monday, note: "No show") == "tom 5"
   })
 }
 
@@ -276,17 +281,16 @@ test "a backdated raise needs a note, and its arrears are paid once" {
     expect week.pay(1) == "sue 4000, tia 3500"
     issued = (week.as_issued(sue), week.as_issued(tia))
 
-    raise = `{"substitute_cents":2100,"long_assignment_cents":2800,"colleague_cents":3700,`
-      + `"long_assignment_days":4}`
-    refused = clerk.api.put("/rates/{monday}", raise)
-    expect refused.status() == 409 and refused.text_at("error") == "day_paid"
-    expect backdate(clerk, monday) == "ok"
+    expect set_rates(clerk, monday, raise) == "day_paid"
+    expect set_rates(clerk, monday, raise, note: "Pay deal") == "ok"
     expect week.pay(2) == "sue 200, tia 200"
     expect statement(sue, fridays[1], sue) == both([8], "adjustment", 100)
     expect statement(tia, fridays[1], tia) == "9/1 adjustment 200"
     expect (week.as_issued(sue), week.as_issued(tia)) == issued
     if each(false, true) {
-      for from in [monday, tuesday, "2027-03-07"] { expect backdate(clerk, from) == "ok" }
+      for from in [monday, tuesday, "2027-03-07"] {
+        expect set_rates(clerk, from, raise, note: "Pay deal") == "ok"
+      }
     }
 
     expect week.pay(3) == ""
@@ -308,7 +312,7 @@ test "back pay that comes after a raise is at each day's new rates" {
     }
 
     expect week.pay(1) == "sue 12000"
-    expect backdate(week.clerk, tuesday) == "ok"
+    expect set_rates(week.clerk, tuesday, raise, note: "Pay deal") == "ok"
     expect week.pay(2) == if is_closed { "sue 10000" } else { "sue 4600" }
     later: List<Text> = if is_closed {
       [
@@ -329,10 +333,11 @@ test "backdated rates hold until the next set" {
   with_server(() => {
     week = plan_week(colleague_cents: 3500)
     Week { clerk, sue, .. } = week
-    expect set_rates(clerk, wednesday, 2050, 2600, threshold: 4, colleague: 3500) == 200
+    next_set = PayRates { short: 2050, long: 2600, colleague: 3500, threshold: 4 }
+    expect set_rates(clerk, wednesday, next_set) == "ok"
     week.give_sue(monday, wednesday)
     expect week.pay(1) == "sue 12100"
-    expect backdate(clerk, monday) == "ok"
+    expect set_rates(clerk, monday, raise, note: "Pay deal") == "ok"
     expect week.pay(2) == "sue 400"
     expect statement(sue, fridays[1], sue) == both([8, 9], "adjustment", 100)
   })
@@ -344,14 +349,14 @@ test "a slip in backdated rates is put right, before the next run or after it" {
     Week { clerk, sue, .. } = week
     week.give_sue(monday, monday)
     expect week.pay(1) == "sue 4000"
-    expect backdate(clerk, monday, short: 2500) == "ok"
+    expect set_rates(clerk, monday, PayRates { ..raise, short: 2500 }, note: "Pay deal") == "ok"
     if each(true, false) {
       expect week.pay(2) == "sue 1000"
       expect statement(sue, fridays[1], sue) == both([8], "adjustment", 500)
-      expect backdate(clerk, monday) == "ok" and week.pay(3) == "sue -800"
+      expect set_rates(clerk, monday, raise, note: "Pay deal") == "ok" and week.pay(3) == "sue -800"
       expect statement(sue, fridays[2], sue) == both([8], "adjustment", -400)
     } else {
-      expect backdate(clerk, monday) == "ok" and week.pay(2) == "sue 200"
+      expect set_rates(clerk, monday, raise, note: "Pay deal") == "ok" and week.pay(2) == "sue 200"
       expect statement(sue, fridays[1], sue) == both([8], "adjustment", 100)
     }
   })
@@ -363,9 +368,9 @@ test "a period whose cover and rates are both corrected has one line for each pe
     Week { office, clerk, tom, sue, sam, .. } = week
     week.give_sue(monday, monday)
     expect week.pay(1) == "sue 4000"
-    expect undo(office, tom, 5, monday) == "tom 5"
-      and correct(office, tom, 5, sam, monday) == "tom 5"
-    expect backdate(clerk, monday) == "ok"
+    expect strike_off(office, tom, 5, monday, note: "No show") == "tom 5"
+      and record(office, tom, 5, sam, monday, note: "Stood in") == "tom 5"
+    expect set_rates(clerk, monday, raise, note: "Pay deal") == "ok"
     expect office.api.delete("/people/{sam.id}").status() == 200
     kill()
     start([])
@@ -382,12 +387,13 @@ test "a paid day's threshold can't change, and a refusal changes nothing" {
     Week { office, clerk, .. } = week
     _ = week.pay(1)
     listed = clerk.api.get("/rates").body
-    expect backdate(clerk, monday, threshold: 5) == "threshold_paid"
-    expect backdate(office, monday) == "not_allowed"
-    expect backdate(clerk, "2026-03-11") == "bad_request"
+    expect set_rates(clerk, monday, PayRates { ..raise, threshold: 5 }, note: "Pay deal")
+      == "threshold_paid"
+    expect set_rates(office, monday, raise, note: "Pay deal") == "not_allowed"
+    expect set_rates(clerk, "2026-03-11", raise, note: "Pay deal") == "bad_request"
     expect clerk.api.get("/rates").body == listed
     expect trail(clerk, "2026-03-11") == "" and trail(clerk, monday, friday) == ""
-    expect set_rates(clerk, "2027-03-15", 2100, 2800, threshold: 5, colleague: 3700) == 200
+    expect set_rates(clerk, "2027-03-15", PayRates { ..raise, threshold: 5 }) == "ok"
   })
 }
 
@@ -397,16 +403,17 @@ test "paid days that had no rates may be given any, and can then be covered" {
     clerk = hire(office, "clerk", `"role":"payroll"`)
     (tom, sue) =
       (scenes.hire_teacher(office, "tom", "north", [1]), scenes.hire_substitute(office, "sue"))
-    _ = set_rates(clerk, tuesday, 2000, 2500, threshold: 9)
+    _ = set_rates(clerk, tuesday, PayRates { short: 2000, long: 2500, threshold: 9 })
     out(tom, monday, tuesday)
     _ = claim_job(sue, [tom], tuesday)
     at(wednesday, "09:00")
     expect run_pay(clerk, tuesday) == "sue 2000"
 
-    expect correct(office, tom, 1, sue, monday) == "no_rates"
-    expect backdate(clerk, monday, threshold: 1) == "ok"
-    expect backdate(clerk, monday, threshold: 2) == "threshold_paid"
-    expect correct(office, tom, 1, sue, monday) == "tom 1"
+    expect record(office, tom, 1, sue, monday, note: "Stood in") == "no_rates"
+    expect set_rates(clerk, monday, PayRates { ..raise, threshold: 1 }, note: "Pay deal") == "ok"
+    expect set_rates(clerk, monday, PayRates { ..raise, threshold: 2 }, note: "Pay deal")
+      == "threshold_paid"
+    expect record(office, tom, 1, sue, monday, note: "Stood in") == "tom 1"
     at(thursday, "09:00")
     expect run_pay(clerk, wednesday) == "sue 3300"
     expect statement(sue, wednesday, sue) == "8/1 adjustment 2800, 9/1 adjustment 500"

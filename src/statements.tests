@@ -1,15 +1,15 @@
 import server/scenarios { Reply }
 import server/two_worlds
 import ./scenes {
-  User, accept, at, claim_job, hire, hire_substitute, hire_teacher, open_district, out, record,
-  run_pay, set_rates, statement, strike_off, timetable, with_server,
+  PayRates, User, accept, at, claim_job, hire, hire_substitute, hire_teacher, open_district, out,
+  record, run_pay, set_rates, statement, strike_off, timetable, with_server,
 }
 
 with scenarios
 
 fn hire_clerk(office: User) -> User {
   clerk = hire(office, "clerk", `"role":"payroll"`)
-  expect set_rates(clerk, "2027-01-01", 2000, 2500) == 200
+  expect set_rates(clerk, "2027-01-01", PayRates { short: 2000, long: 2500 }) == "ok"
   clerk
 }
 
@@ -43,7 +43,7 @@ test "the third day in a row brings back pay for days on an earlier statement" {
       hire_substitute(office, "sue"),
       hire_clerk(office),
     )
-    _ = set_rates(clerk, "2027-03-05", 2100, 2800)
+    _ = set_rates(clerk, "2027-03-05", PayRates { short: 2100, long: 2800 })
     _ = office.api.post("/closures", `{"from":"2027-03-08"}`)
     out(tom, "2027-03-04", "2027-03-09")
     _ = claim_job(sue, [tom], "2027-03-04", "2027-03-09")
@@ -90,14 +90,14 @@ test "a run needs rates, and then its days and their rates can't change" {
     out(tom)
     at("2027-03-02", "09:00")
     _ = record(office, tom, 1, sue)
-    _ = set_rates(clerk, "2027-03-02", 2100, 2500)
+    _ = set_rates(clerk, "2027-03-02", PayRates { short: 2100, long: 2500 })
     expect run_pay(clerk, "2027-03-01") == "no_rates"
-    _ = set_rates(clerk, "2027-03-01", 2000, 2500)
+    _ = set_rates(clerk, "2027-03-01", PayRates { short: 2000, long: 2500 })
     expect run_pay(clerk, "2027-03-01") == "sue 2000"
 
     expect strike_off(office, tom, 1) == "day_paid" and record(office, tom, 2, sue) == "day_paid"
-    expect set_rates(clerk, "2027-03-01", 1, 1) == 409
-      and set_rates(clerk, "2027-03-02", 1, 1) == 200
+    expect set_rates(clerk, "2027-03-01", PayRates { short: 1, long: 1 }) == "day_paid"
+      and set_rates(clerk, "2027-03-02", PayRates { short: 1, long: 1 }) == "ok"
   })
 }
 

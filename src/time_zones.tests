@@ -1,8 +1,7 @@
 import server/scenarios
 import ./scenes {
-  Week, accept, hire, strike_off, timetable, tuesday, set_hours, at, claim_job, friday,
-  hire_teacher, late, monday, new_york, out, periods, plan_week, record, run_pay, set_zone,
-  uncovered, with_server,
+  Week, accept, at, claim_job, friday, hire_teacher, late, monday, new_york, out, periods,
+  plan_week, record, run_pay, set_hours, set_zone, timetable, tuesday, uncovered, with_server,
 }
 
 with scenarios

@@ -3,7 +3,10 @@
 import json
 import time { Date }
 import server/scenarios
-import ./scenes { User, hire, hire_teacher, open_district, record, strike_off, with_server }
+import ./scenes {
+  PayRates, User, hire, hire_teacher, new_york, open_district, record, set_rates, strike_off,
+  take_back, with_server,
+}
 import ./state { Part }
 import ./wall { Time }
 
@@ -208,7 +211,7 @@ test "after a new zone, every class that isn't over counts, whenever it was ente
     }
 
     var model = Model { timetables: Teacher.all.map(teacher => (teacher, cast.clock().0, [2])) }
-    expect scenes.set_rates(cast.clerk, "2027-01-01", 2000, 2600) == 200
+    expect set_rates(cast.clerk, "2027-01-01", PayRates { short: 2000, long: 2600 }) == "ok"
     scenes.out(cast.tom, scenes.monday, scenes.friday)
     scenes.at(scenes.monday, "06:10")
     for (wrong, steps, right) in rounds.filter(round => round.0 != round.2) {
