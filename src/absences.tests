@@ -2,7 +2,8 @@ import server/scenarios
 import server/two_worlds
 import ./scenes {
   Week, absence_on, accept, at, claim_job, decline, four_periods, hire, hire_teacher, late, monday,
-  open_district, out, plan_week, record, strike_off, take_back, timetable, uncovered, with_server,
+  open_district, out, plan_week, record, set_closure, strike_off, take_back, timetable, uncovered,
+  undo_closure, untried, with_server,
 }
 
 with scenarios
@@ -30,9 +31,9 @@ test "two halves make a whole day, and either can be taken back" {
     path = "/teachers/{tom.id}/absences?from=2027-03-01"
     expect tom.api.get(path).text_at("absences.0.part") == "whole"
 
-    expect tom.api.delete("{path}&part=afternoon").text_at("absences.0.part") == "morning"
+    expect take_back(tom, tom, "2027-03-01", "afternoon").text_at("absences.0.part") == "morning"
     expect uncovered(office) == "tom 1, tom 2"
-    expect tom.api.delete(path).int_at("absences.size") == 0
+    expect take_back(tom, tom, "2027-03-01").int_at("absences.size") == 0
     expect uncovered(office) == ""
   })
 }
@@ -45,7 +46,7 @@ test "a teacher who leaves or returns during the day doesn't change what has hap
     out(tom)
     expect uncovered(office) == "tom 2, tom 3, tom 4"
     at("2027-03-01", "13:30")
-    expect tom.api.delete("/teachers/{tom.id}/absences?from=2027-03-01").status() == 200
+    expect take_back(tom, tom, "2027-03-01").status() == 200
     expect uncovered(office) == "tom 2, tom 3"
   })
 }
@@ -88,7 +89,7 @@ test "only the teacher, their principal and the office deal with an absence" {
     for outsider in [tia, sam] {
       expect outsider.api.post(path, `{"from":"2027-03-01"}`).status() == 403
       expect outsider.api.get("{path}?from=2027-03-01").status() == 403
-      expect outsider.api.delete("{path}?from=2027-03-01").status() == 403
+      expect take_back(outsider, tom, "2027-03-01").status() == 403
       expect outsider.api.get("/schools/north/uncovered").status() == 403
     }
 
@@ -102,8 +103,7 @@ test "a teacher who is back for the morning is still out in the afternoon" {
     office = open_district()
     tom = hire_teacher(office, "tom", "north", [1, 2, 3, 4])
     out(tom, part: each("whole", "afternoon"))
-    expect tom.api.delete("/teachers/{tom.id}/absences?from=2027-03-01&part=morning").status()
-      == 200
+    expect take_back(tom, tom, "2027-03-01", "morning").status() == 200
     expect uncovered(office) == "tom 3, tom 4"
   })
 }
@@ -115,7 +115,8 @@ test "an absence that's taken back after school stays on record, whoever asks" {
     for teacher in [tom, tia] { out(teacher, monday) }
     _ = claim_job(sue, [tom], monday)
     at(monday, "20:00")
-    take_back(if each(true, false) { tom } else { office }, tom, monday)
+    expect take_back(if each(true, false) { tom } else { office }, tom, monday, "whole").status()
+      == 200
     expect absence_on(tom, monday) == "whole: tom 1, tom 5"
     expect record(office, tia, 2, tom, monday) == "away"
     expect week.pay_sue() == (4_000, 0)
@@ -128,7 +129,7 @@ test "an absence that's taken back before its first lesson goes altogether" {
     out(tom, monday)
     _ = claim_job(sue, [tom], monday)
     at(monday, "07:59")
-    take_back(tom, tom, monday)
+    expect take_back(tom, tom, monday, "whole").status() == 200
     expect absence_on(tom, monday) == ""
   })
 }
@@ -138,7 +139,7 @@ test "a teacher who returns and leaves again can be recorded for the periods in 
     Week { office, tom, tia, .. } = plan_week()
     for teacher in [tom, tia] { out(teacher, monday) }
     at(monday, "09:10")
-    take_back(tom, tom, monday)
+    expect take_back(tom, tom, monday, "whole").status() == 200
     expect absence_on(tom, monday) == "morning: tom 1"
     at(monday, "11:00")
     out(tom, monday)
@@ -175,8 +176,7 @@ test "however a teacher comes and goes, they can be recorded for the periods tha
         if notice.is_out {
           out(teacher, part: notice.part.name)
         } else {
-          path = "/teachers/{teacher.id}/absences?from=2027-03-01&part={notice.part.name}"
-          expect teacher.api.delete(path).status() == 200
+          expect take_back(teacher, teacher, "2027-03-01", notice.part.name).status() == 200
         }
       }
     }
@@ -257,7 +257,7 @@ test "once a teacher has missed a class, they're listed and away for the time th
       if notice.is_out {
         out(tia, part: notice.part.name)
       } else {
-        take_back(tia, tia, "2027-03-01", notice.part.name)
+        expect take_back(tia, tia, "2027-03-01", notice.part.name).status() == 200
       }
 
       register.note(notice)
@@ -298,15 +298,6 @@ test "asking for a single period doesn't tell an outsider that its teacher will 
 // replies from every route in both.
 test "another school's teachers and principal can't tell that a teacher is out" {
   set_time_limit(5m)
-
-  // These have too many inputs to try. The scene sends the first three itself.
-  untried = [
-    "PUT /lessons/:date/:teacher/:period/cover",
-    "DELETE /lessons/:date/:teacher/:period/cover",
-    "POST /lessons/:date/:teacher/:period/accept",
-    "PUT /schools/:id/travel/:to",
-  ]
-
   two_worlds.run(with_server, except: untried, worlds => {
     office = open_district()
     (tom, ted) =
@@ -317,7 +308,8 @@ test "another school's teachers and principal can't tell that a teacher is out" 
       tom.api.post("/teachers/{tom.id}/absences", `{"from":"2027-03-01","through":"2027-03-02"}`)
     })
 
-    // One period has begun, one is on offer, and tomorrow's aren't yet.
+    // These are the untried writes to a period. One has begun, one is on offer, and tomorrow's
+    // aren't yet.
     for outsider in [ted, sam] {
       for date in ["2027-03-01", "2027-03-02"] {
         for period in [1, 2] {
@@ -334,8 +326,8 @@ test "another school's teachers and principal can't tell that a teacher is out" 
 
       // The test can't make up arguments for these.
       _ = claim_job(outsider, [tom])
-      _ = outsider.api.post("/closures", `{"from":"2027-03-02"}`)
-      _ = outsider.api.delete("/closures?from=2027-03-02")
+      _ = set_closure(outsider, "2027-03-02")
+      _ = undo_closure(outsider, "2027-03-02")
     }
   })
 }

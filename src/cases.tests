@@ -3,8 +3,8 @@ import json
 import server/scenarios
 import ./scenes {
   PayRates, Week, accept, at, claim_job, friday, hire_teacher, log_in, monday, out, paid, periods,
-  plan_week, raise, run_pay, set_rates, statement, strike_off, thursday, tuesday, uncovered,
-  wednesday, with_server,
+  plan_week, raise, run_pay, set_closure, set_rates, statement, strike_off, thursday, tuesday,
+  uncovered, undo_closure, wednesday, with_server,
 }
 
 with scenarios
@@ -47,7 +47,7 @@ test "one statement has wages, back pay and arrears after a late closure and a b
       expect strike_off(office, tom, period, wednesday) == "tom {period}"
     }
 
-    expect office.api.post("/closures", "\{\"from\":\"{wednesday}\"}").status() == 200
+    expect set_closure(office, wednesday).status() == 200
     expect set_rates(clerk, monday, PayRates { ..raise, colleague: 3500 }, note: "Pay deal") == "ok"
 
     at(saturday, "09:00")
@@ -66,15 +66,14 @@ test "a school opens once its own closure and the district's are undone, without
     for teacher in [tom, ted] { out(teacher, monday) }
     expect claim_job(sue, [tom], monday) == "tom 1, tom 5"
     at(friday_before, "09:00")
-    expect office.api.post("/closures", "\{\"from\":\"{monday}\"}").status() == 200
-    expect office.api.post("/closures", "\{\"from\":\"{monday}\",\"school\":\"north\"}").status()
-      == 200
+    expect set_closure(office, monday).status() == 200
+    expect set_closure(office, monday, school: "north").status() == 200
 
-    expect office.api.delete("/closures?from={monday}").status() == 200
+    expect undo_closure(office, monday).status() == 200
     expect uncovered(office, "south", monday) == "ted 1"
     expect periods(office.api.get("/schools/north/lessons?date={monday}")) == ""
 
-    expect office.api.delete("/closures?from={monday}&school=north").status() == 200
+    expect undo_closure(office, monday, school: "north").status() == 200
     expect uncovered(office, "north", monday) == "tom 1, tom 5"
     expect periods(sue.api.get("/me/lessons?from={monday}")) == ""
   })

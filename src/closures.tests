@@ -1,7 +1,8 @@
 import server/scenarios { kill, start }
 import ./scenes {
   Week, at, claim_job, friday, hire_substitute, hire_teacher, monday, open_district, out, periods,
-  plan_week, run_pay, strike_off, thursday, tuesday, uncovered, wednesday, with_server,
+  plan_week, run_pay, set_closure, strike_off, thursday, tuesday, uncovered, undo_closure,
+  wednesday, with_server,
 }
 
 with scenarios
@@ -11,13 +12,13 @@ test "a closed school has nothing to cover until it opens again" {
     office = open_district()
     out(hire_teacher(office, "tom", "north", [1]))
     out(hire_teacher(office, "ted", "south", [1]))
-    expect office.api.post("/closures", `{"from":"2027-03-01","school":"north"}`).status() == 200
+    expect set_closure(office, "2027-03-01", school: "north").status() == 200
     expect uncovered(office, "north") == "" and uncovered(office, "south") == "ted 1"
     expect office.api.get("/closures?from=2027-03-01").json_at("closures.0.schools") == `["north"]`
 
-    expect office.api.delete("/closures?from=2027-03-01&school=north").int_at("closures.size") == 0
+    expect undo_closure(office, "2027-03-01", school: "north").int_at("closures.size") == 0
     expect uncovered(office, "north") == "tom 1"
-    expect office.api.post("/closures", `{"from":"2026-02-27"}`).status() == 400
+    expect set_closure(office, "2026-02-27").status() == 400
   })
 }
 
@@ -28,7 +29,7 @@ test "closing at noon keeps the morning's cover" {
     out(tom)
     _ = claim_job(sue, [tom])
     at("2027-03-01", "12:00")
-    expect office.api.post("/closures", `{"from":"2027-03-01"}`).status() == 200
+    expect set_closure(office, "2027-03-01").status() == 200
     expect periods(sue.api.get("/me/lessons?from=2027-03-01")) == "tom 1"
   })
 }
@@ -37,7 +38,7 @@ test "a preference lasts over a holiday" {
   with_server(() => {
     office = open_district()
     tom = hire_teacher(office, "tom", "north", [1])
-    _ = office.api.post("/closures", `{"from":"2027-03-02","through":"2027-03-12"}`)
+    _ = set_closure(office, "2027-03-02", "2027-03-12")
     out(tom, through: "2027-03-15")
     _ = claim_job(hire_substitute(office, "sue"), [tom])
     expect claim_job(hire_substitute(office, "sid"), [tom], "2027-03-15") == "held"
@@ -51,7 +52,7 @@ test "a closure during the day doesn't cost a substitute their back pay" {
     out(week.tom, monday, friday, part)
     _ = claim_job(week.sue, [week.tom], monday, friday)
     at(wednesday, "11:00")
-    expect week.office.api.post("/closures", `{"from":"2027-03-10"}`).status() == 200
+    expect set_closure(week.office, wednesday).status() == 200
     expect week.pay_sue() == due
   })
 }
@@ -59,14 +60,13 @@ test "a closure during the day doesn't cost a substitute their back pay" {
 test "whenever a day closes, every period of a long assignment ends up at the long rate" {
   (part, time) =
     (each("whole", "morning", "afternoon"), each("06:00", "08:00", "11:00", "13:00", "23:59"))
-  (date, closure) =
-    each((tuesday, `{"from":"2027-03-09"}`), (thursday, `{"from":"2027-03-11","school":"north"}`))
+  (date, school) = each<(Str, Str?)>((tuesday, none), (thursday, "north"))
   with_server(() => {
     week = plan_week()
     out(week.tom, monday, friday, part)
     _ = claim_job(week.sue, [week.tom], monday, friday)
     at(date, time)
-    expect week.office.api.post("/closures", closure).status() == 200
+    expect set_closure(week.office, date, school: school).status() == 200
     worked = week.sue.api.get("/me/lessons?from={monday}&through={friday}").int_at("lessons.size")
     expect week.pay_sue().0 == worked * 2600
   })
@@ -78,7 +78,7 @@ test "a preference lasts over a day that closed before its substitute's period" 
     out(tom, monday, friday, "afternoon")
     expect claim_job(sue, [tom], monday, wednesday) == "tom 5, tom 5, tom 5"
     at(wednesday, "11:00")
-    expect office.api.post("/closures", `{"from":"2027-03-10"}`).status() == 200
+    expect set_closure(office, wednesday).status() == 200
     expect claim_job(sam, [tom], friday) == "held" and claim_job(sam, [tom], thursday) == "held"
   })
 }
@@ -94,9 +94,9 @@ test "someone whose own classes are back on loses a lesson that clashes with the
     )
     out(ted)
     expect claim_job(tom, [ted]) == "same_time"
-    _ = office.api.post("/closures", `{"from":"2027-03-01","school":"north"}`)
+    _ = set_closure(office, "2027-03-01", school: "north")
     expect claim_job(tom, [ted]) == "ted 1"
-    expect office.api.delete("/closures?from=2027-03-01&school=north").status() == 200
+    expect undo_closure(office, "2027-03-01", school: "north").status() == 200
     expect uncovered(office, "south") == "ted 1"
   })
 }
@@ -125,13 +125,12 @@ test "a snow day can be entered the next morning, and undone" {
     each((true, false, (20_800, 3_600)), (true, true, (16_000, 0)), (false, false, (26_000, 3_600)))
   with_server(() => {
     week = snowy_week(removes_wednesday: removes_wednesday)
-    api = week.office.api
-    expect api.post("/closures", "\{\"from\":\"{wednesday}\"}").status() == 200
-    expect api.get("/closures?from={wednesday}").json_at("closures.0.whole_district") == "true"
+    office = week.office
+    expect set_closure(office, wednesday).status() == 200
+    expect office.api.get("/closures?from={wednesday}").json_at("closures.0.whole_district")
+      == "true"
     at(friday, "07:00")
-    if is_undone {
-      expect api.delete("/closures?from={wednesday}").status() == 200
-    }
+    if is_undone { expect undo_closure(office, wednesday).status() == 200 }
 
     expect week.pay_sue() == due
   })
@@ -142,17 +141,13 @@ test "a closure that reaches a paid day is refused whole, and a later one joins 
     week = snowy_week(pays_tuesday: true)
     Week { office, sue, .. } = week
     range = "from={tuesday}&through={friday}"
-    for refused in [
-      office.api.post("/closures", "\{\"from\":\"{tuesday}\",\"through\":\"{friday}\"}"),
-      office.api.delete("/closures?{range}"),
-    ] {
+    for refused in [set_closure(office, tuesday, friday), undo_closure(office, tuesday, friday)] {
       expect refused.status() == 409 and refused.text_at("error") == "day_paid"
     }
 
     expect office.api.get("/closures?{range}").int_at("closures.size") == 0
     expect sue.api.get("/me/lessons?from={thursday}&through={friday}").int_at("lessons.size") == 4
-    expect office.api.post("/closures", "\{\"from\":\"{wednesday}\",\"school\":\"north\"}").status()
-      == 200
+    expect set_closure(office, wednesday, school: "north").status() == 200
     kill()
     start([])
     expect week.pay_sue() == (9_200 + 3_600, 3_600)
@@ -164,7 +159,7 @@ test "a range may have past days, today and later ones, and only what's to come 
     Week { office, sue, .. } = snowy_week(removes_wednesday: false)
     at(thursday, "09:00")
     range = "from={tuesday}&through={friday}"
-    closed = office.api.post("/closures", "\{\"from\":\"{tuesday}\",\"through\":\"{friday}\"}")
+    closed = set_closure(office, tuesday, friday)
     expect closed.int_at("closures.size") == 4
     expect periods(sue.api.get("/me/lessons?{range}")) == "tom 1, tom 5, tom 1, tom 5, tom 1"
   })
@@ -173,9 +168,9 @@ test "a range may have past days, today and later ones, and only what's to come 
 test "a closure is for up to 366 days ago" {
   with_server(() => {
     at("2027-03-04", "23:59")
-    api = open_district().api
-    expect api.post("/closures", `{"from":"2026-03-02","through":"2026-03-03"}`).status() == 400
-    expect api.delete("/closures?from=2026-03-02").status() == 400
-    expect api.post("/closures", `{"from":"2026-03-03","through":"2027-03-03"}`).status() == 200
+    office = open_district()
+    expect set_closure(office, "2026-03-02", "2026-03-03").status() == 400
+    expect undo_closure(office, "2026-03-02").status() == 400
+    expect set_closure(office, "2026-03-03", "2027-03-03").status() == 200
   })
 }

@@ -4,8 +4,8 @@
 import json
 import server/scenarios { Reply }
 import ./scenes {
-  User, accept, claim_job, hire_substitute, hire_teacher, open_district, record, strike_off,
-  timetable, with_server,
+  User, accept, claim_job, hire_substitute, hire_teacher, open_district, record, set_closure,
+  strike_off, take_back, timetable, undo_closure, with_server,
 }
 import ./wall { Time }
 
@@ -194,9 +194,9 @@ fn take_step(cast: Cast, edit model: Model, step: Step) {
     }
     :set_closed(place, is_closed) => {
       reply = if is_closed {
-        cast.office.api.post("/closures", "\{\"from\":\"2027-03-01\",\"school\":\"{place.name}\"}")
+        set_closure(cast.office, "2027-03-01", school: place.name)
       } else {
-        cast.office.api.delete("/closures?from=2027-03-01&school={place.name}")
+        undo_closure(cast.office, "2027-03-01", school: place.name)
       }
 
       if was_made(reply) { model.is_closed[Int(place)] = is_closed }
@@ -206,7 +206,7 @@ fn take_step(cast: Cast, edit model: Model, step: Step) {
       reply = if is_out {
         cast.office.api.post(path, `{"from":"2027-03-01"}`)
       } else {
-        cast.office.api.delete("{path}?from=2027-03-01")
+        take_back(cast.office, cast.user(teacher), "2027-03-01")
       }
 
       expect reply.status() < 300

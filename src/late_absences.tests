@@ -62,7 +62,7 @@ test "a teacher is away for just the periods of a late absence, whatever is take
     if each(true, false) { out(cal, monday) }
     at(monday, "09:10")
     expect late(office, cal, monday, [2]).ends_with(": ")
-    take_back(cal, cal, monday)
+    expect take_back(cal, cal, monday, "whole").status() == 200
     expect absence_on(cal, monday) == "morning: "
     expect record(office, tia, 2, cal, monday) == "away"
     expect record(office, tom, 1, cal, monday) == "tom 1"

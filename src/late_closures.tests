@@ -3,7 +3,8 @@
 import server/scenarios
 import ./scenes {
   PayRates, Week, at, claim_job, friday, hire_teacher, late, monday, out, plan_week, record,
-  run_pay, set_rates, strike_off, thursday, timetable, tuesday, wednesday, with_server,
+  run_pay, set_closure, set_rates, strike_off, thursday, timetable, tuesday, undo_closure,
+  wednesday, with_server,
 }
 
 with scenarios
@@ -19,15 +20,11 @@ type Kind = sue | no_show | sam | tom
 data Day { kind: Kind, at_dawn: Change?, at_noon: Change?, at_midnight: [Change; 2] }
 
 fn Week.make(self, change: Change, date: Str) {
-  (member, option) = match change.scope {
-    :district => (Text(""), Text(""))
-    else => (",\"school\":\"{change.scope.name}\"", "&school={change.scope.name}")
-  }
-
+  school = if change.scope is :district { none } else { some(change.scope.name) }
   reply = if change.is_closed {
-    @office.api.post("/closures", "\{\"from\":\"{date}\"{member}}")
+    set_closure(@office, date, school: school)
   } else {
-    @office.api.delete("/closures?from={date}{option}")
+    undo_closure(@office, date, school: school)
   }
 
   expect reply.status() == 200

@@ -7,7 +7,7 @@ import server/scenarios { anonymous, as_user, kill, start }
 import ./scenes {
   PayRates, accept, at, claim_job, decline, hire, hire_substitute, hire_teacher, log_in,
   open_district, out, paid, periods, raise, record, run_pay, set_rates, set_travel, statement,
-  strike_off, with_server,
+  strike_off, take_back, with_server,
 }
 
 test "the first account comes from the settings, and outlasts a crash" with scenarios {
@@ -153,7 +153,7 @@ fn set_up_people(name: Str) -> Customer {
   _ = accept(free, absent, 1, today)
   _ = claim_job(substitute, [absent], today, tomorrow)
   _ = decline(substitute, absent, tomorrow)
-  _ = absent.api.delete("/teachers/{absent.id}/absences?from={tomorrow}&part=afternoon")
+  _ = take_back(absent, absent, tomorrow, "afternoon")
   _ = strike_off(principal, absent, 2, today)
   _ = record(principal, absent, 2, free, today)
   at(tomorrow, "07:30")

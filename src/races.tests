@@ -5,8 +5,8 @@ import tasks
 import server/scenarios
 import ./scenes {
   PayRates, User, accept, at, claim_job, decline, friday, hire, hire_substitute, hire_teacher, late,
-  monday, open_district, out, paid, periods, raise, record, run_pay, set_rates, strike_off,
-  thursday, tuesday, with_server,
+  monday, open_district, out, paid, periods, raise, record, run_pay, set_closure, set_rates,
+  strike_off, thursday, tuesday, with_server,
 }
 
 with scenarios
@@ -247,7 +247,7 @@ test "a late closure that races a run is either refused, or counts in that run" 
     ends = tasks.map_index(2, i => {
       scenarios.wait(1ms * delays[i])
       reply = if i == 0 {
-        office.api.post("/closures", "\{\"from\":\"{scenes.wednesday}\"}")
+        set_closure(office, scenes.wednesday)
       } else {
         clerk.api.post("/pay-runs", "\{\"through\":\"{friday}\"}")
       }

@@ -12,6 +12,18 @@ pub fn with_server(scene: fn()) {
   scenarios.run(main.main, settings: ["ADMIN_NAME=office", "ADMIN_PASSWORD=office password"], scene)
 }
 
+// Finishes a body with those of the options that are given.
+fn finish_with(take body: json.Writer, options: [(Str, Str?)]) -> Text {
+  for (name, value) in options { body = body.put(name, value else continue) }
+  body.finish()
+}
+
+// Returns a query with those of the options that are given, or "" if none is.
+fn query(options: [(Str, Str?)]) -> Text {
+  given = options.filter_map(((name, value)) => "{name}={(try value).replace(" ", "+")}")
+  if given.is_empty() { "" } else { "?{given.join("&")}" }
+}
+
 pub fn log_in(login: Str) -> User {
   reply = anonymous().post("/login", "name={login}&password={login}+password", :form)
   User { id: reply.text_at("id"), api: as_user(login).with_login(reply) }
@@ -99,9 +111,18 @@ pub fn out(teacher: User, from: Str = "2027-03-01", through: Str? = none, part: 
   expect teacher.api.post("/teachers/{teacher.id}/absences", body).status() == 201
 }
 
-pub fn take_back(asking: User, teacher: User, date: Str, part: Str = "whole") {
-  expect asking.api.delete("/teachers/{teacher.id}/absences?from={date}&part={part}").status()
-    == 200
+pub fn take_back(asking: User, teacher: User, date: Str, part: Str? = none) -> Reply {
+  asking.api.delete("/teachers/{teacher.id}/absences{query([("from", date), ("part", part)])}")
+}
+
+// Without a school, it's the whole district.
+pub fn set_closure(office: User, from: Str, through: Str? = none, school: Str? = none) -> Reply {
+  options: List<(Str, Str?)> = [("from", from), ("through", through), ("school", school)]
+  office.api.post("/closures", finish_with(json.object(), options))
+}
+
+pub fn undo_closure(office: User, from: Str, through: Str? = none, school: Str? = none) -> Reply {
+  office.api.delete("/closures{query([("from", from), ("through", through), ("school", school)])}")
 }
 
 // Describes the teacher's absence on that day, as in "morning: tom 1".
@@ -165,12 +186,6 @@ pub fn verdict(reply: Reply) -> Text {
   code
 }
 
-// Finishes a body with those of the options that are given.
-fn finish_with(take body: json.Writer, options: [(Str, Str?)]) -> Text {
-  for (name, value) in options { body = body.put(name, value else continue) }
-  body.finish()
-}
-
 pub fn claim_job(
   substitute: User,
   teachers: [User],
@@ -213,8 +228,9 @@ pub fn strike_off(
   date: Str = "2027-03-01",
   note: Str? = none,
 ) -> Text {
-  query = note.map(text => "?note={text.replace(" ", "+")}") else ""
-  outcome(principal.api.delete("/lessons/{date}/{teacher.id}/{period}/cover{query}"))
+  outcome(
+    principal.api.delete("/lessons/{date}/{teacher.id}/{period}/cover{query([("note", note)])}")
+  )
 }
 
 // Describes the day in the reply, as in "whole: tom 1, tom 5", or else returns the error's code.
@@ -293,6 +309,14 @@ pub fn statement(reader: User, through: Str, person: User) -> Text {
     })
     .join(", ")
 }
+
+// These writes have too many inputs for `two_worlds` to try, so its scenes send chosen ones.
+pub const untried: List<Text> = [
+  "PUT /lessons/:date/:teacher/:period/cover",
+  "DELETE /lessons/:date/:teacher/:period/cover",
+  "POST /lessons/:date/:teacher/:period/accept",
+  "PUT /schools/:id/travel/:to",
+]
 
 // ## A week at north
 

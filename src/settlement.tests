@@ -1,8 +1,8 @@
 import server/scenarios { kill, start }
 import ./scenes {
   PayRates, User, Week, at, claim_job, friday, hire, hire_principal, late, monday, out, plan_week,
-  raise, record, run_pay, set_rates, statement, strike_off, thursday, trail, tuesday, uncovered,
-  wednesday, with_server,
+  raise, record, run_pay, set_closure, set_rates, statement, strike_off, thursday, trail, tuesday,
+  uncovered, wednesday, with_server,
 }
 
 with scenarios
@@ -307,8 +307,7 @@ test "back pay that comes after a raise is at each day's new rates" {
     // Thursday and Friday break the assignment, unless the school is closed.
     is_closed = each(false, true)
     if is_closed {
-      closure = "\{\"from\":\"{thursday}\",\"through\":\"{friday}\"}"
-      expect week.office.api.post("/closures", closure).status() < 300
+      expect set_closure(week.office, thursday, friday).status() < 300
     }
 
     expect week.pay(1) == "sue 12000"

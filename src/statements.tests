@@ -2,7 +2,8 @@ import server/scenarios { Reply }
 import server/two_worlds
 import ./scenes {
   PayRates, User, accept, at, claim_job, hire, hire_substitute, hire_teacher, open_district, out,
-  record, run_pay, set_rates, statement, strike_off, timetable, with_server,
+  record, run_pay, set_closure, set_rates, statement, strike_off, take_back, timetable,
+  undo_closure, untried, with_server,
 }
 
 with scenarios
@@ -44,7 +45,7 @@ test "the third day in a row brings back pay for days on an earlier statement" {
       hire_clerk(office),
     )
     _ = set_rates(clerk, "2027-03-05", PayRates { short: 2100, long: 2800 })
-    _ = office.api.post("/closures", `{"from":"2027-03-08"}`)
+    _ = set_closure(office, "2027-03-08")
     out(tom, "2027-03-04", "2027-03-09")
     _ = claim_job(sue, [tom], "2027-03-04", "2027-03-09")
 
@@ -74,7 +75,7 @@ test "an assignment starts again after a day that its substitute didn't have" {
     if each(true, false) {
       _ = strike_off(office, tom, 1, "2027-03-03")
     } else {
-      _ = tom.api.delete("/teachers/{tom.id}/absences?from=2027-03-03")
+      _ = take_back(tom, tom, "2027-03-03")
     }
 
     at("2027-03-08", "09:00")
@@ -145,15 +146,8 @@ test "a timetable that's entered after school doesn't decide whether that day br
 }
 
 // The next two tests play their scene with a secret and without it. Then the outsiders try each
-// route, and have to get the same replies in both. These writes have too many inputs to try, and
-// the first two tell a principal that a day is paid, so the scenes send chosen ones.
-const untried: List<Text> = [
-  "PUT /lessons/:date/:teacher/:period/cover",
-  "DELETE /lessons/:date/:teacher/:period/cover",
-  "POST /lessons/:date/:teacher/:period/accept",
-  "PUT /schools/:id/travel/:to",
-]
-
+// route, and have to get the same replies in both. A change of cover tells a principal that a day
+// is paid, so the scenes choose the date of these.
 fn send_untried(outsider: User, teacher: User, substitute: User, date: Str) {
   _ = strike_off(outsider, teacher, 1, date)
   _ = accept(outsider, teacher, 1, date)
@@ -187,9 +181,9 @@ test "someone who is paid in the same run can't tell what anyone else got" {
 
     // The test can't make up arguments for these.
     _ = claim_job(sid, [tom], "2027-03-04")
-    _ = sid.api.post("/closures", `{"from":"2027-03-04"}`)
-    _ = sid.api.delete("/closures?from=2027-03-04")
-    _ = sid.api.delete("/teachers/{tom.id}/absences?from=2027-03-04")
+    _ = set_closure(sid, "2027-03-04")
+    _ = undo_closure(sid, "2027-03-04")
+    _ = take_back(sid, tom, "2027-03-04")
   })
 }
 
@@ -209,12 +203,12 @@ test "a principal and the office are shown nothing of a pay run" {
     _ = worlds.secretly(owner: sue.api, outsiders: [office.api, pat.api], () => finish_run(clerk))
     for outsider in [office, pat] {
       send_untried(outsider, tom, sue, "2027-03-04")
-      _ = outsider.api.post("/closures", `{"from":"2027-03-04","through":"2027-03-05"}`)
-      _ = outsider.api.delete("/closures?from=2027-03-04&through=2027-03-05")
+      _ = set_closure(outsider, "2027-03-04", "2027-03-05")
+      _ = undo_closure(outsider, "2027-03-04", "2027-03-05")
     }
 
-    _ = pat.api.post("/closures", `{"from":"2027-03-03"}`)
-    _ = pat.api.delete("/closures?from=2027-03-03")
+    _ = set_closure(pat, "2027-03-03")
+    _ = undo_closure(pat, "2027-03-03")
   })
 }
 

@@ -1,7 +1,8 @@
 import server/scenarios
 import ./scenes {
   Week, accept, at, claim_job, friday, hire_teacher, late, monday, new_york, out, periods,
-  plan_week, record, run_pay, set_hours, set_zone, timetable, tuesday, uncovered, with_server,
+  plan_week, record, run_pay, set_closure, set_hours, set_zone, take_back, timetable, tuesday,
+  uncovered, with_server,
 }
 
 with scenarios
@@ -100,11 +101,11 @@ test "a return counts as made at the new time, and a late absence stays" {
     out(tom, monday)
     at(monday, "06:00")
     set_zone(office, "UTC")
-    expect tom.api.delete("/teachers/{tom.id}/absences?from={monday}").status() == 200
+    expect take_back(tom, tom, monday).status() == 200
     expect late(office, tia, monday, [3]) == "morning: tia 3"
     at(monday, time)
     set_zone(office, new_york)
-    expect tia.api.delete("/teachers/{tia.id}/absences?from={monday}").status() == 200
+    expect take_back(tia, tia, monday).status() == 200
     expect uncovered(office, "north", monday) == missed
     expect record(office, tia, 3, tom, monday) == "tia 3"
   })
@@ -163,7 +164,7 @@ test "a closure that was entered late, a day ahead, applies to the rest of today
     out(tom, monday)
     at(monday, "11:30")
     set_zone(office, "Asia/Tokyo")
-    expect office.api.post("/closures", "\{\"from\":\"{monday}\"}").status() == 200
+    expect set_closure(office, monday).status() == 200
     expect uncovered(office, "north", monday) == "tom 1, tom 5"
     set_zone(office, new_york)
     expect uncovered(office, "north", monday) == "tom 1"

@@ -4,8 +4,8 @@ import json
 import time { Date }
 import server/scenarios
 import ./scenes {
-  PayRates, User, hire, hire_teacher, new_york, open_district, record, set_rates, strike_off,
-  take_back, with_server,
+  PayRates, User, hire, hire_teacher, new_york, open_district, record, set_closure, set_rates,
+  strike_off, take_back, undo_closure, with_server,
 }
 import ./state { Part }
 import ./wall { Time }
@@ -136,19 +136,19 @@ fn take_step(cast: Cast, edit model: Model, step: Step) {
     :set_closed(is_closed) | :set_closed_yesterday(is_closed) => {
       date = if step is :set_closed(_) { today } else { yesterday }
       if is_closed {
-        if was_made(api.post("/closures", "\{\"from\":\"{date}\"}")) { _ = model.closed.add(date) }
-      } else if was_made(api.delete("/closures?from={date}")) {
+        if was_made(set_closure(cast.office, "{date}")) { _ = model.closed.add(date) }
+      } else if was_made(undo_closure(cast.office, "{date}")) {
         _ = model.closed.swap_remove(date)
       }
     }
     :report(teacher, part) | :take_back(teacher, part) => {
-      path = "/teachers/{cast.teachers[Int(teacher)].id}/absences"
+      user = cast.teachers[Int(teacher)]
       halves = [Part.morning, :afternoon].filter(half => part is :whole or part == half)
       keys = halves.map(half => (teacher, today, half))
       if step is :report(_, _) {
         body = "\{\"from\":\"{today}\",\"part\":\"{part.name}\"}"
-        if was_made(api.post(path, body)) { model.reported.extend(keys) }
-      } else if was_made(api.delete("{path}?from={today}&part={part.name}")) {
+        if was_made(api.post("/teachers/{user.id}/absences", body)) { model.reported.extend(keys) }
+      } else if was_made(take_back(cast.office, user, "{today}", part.name)) {
         model.reported.retain(key => not keys.has(key))
       }
     }
