@@ -1,9 +1,9 @@
 import server/scenarios
 import server/two_worlds
 import ./scenes {
-  Week, absence_on, accept, at, claim_job, decline, four_periods, hire, hire_teacher, late, monday,
-  open_district, out, plan_week, record, set_closure, strike_off, take_back, timetable, uncovered,
-  undo_closure, untried, with_server,
+  Week, absence_on, accept, at, claim_job, decline, four_periods, hire, hire_teacher, late, march_1,
+  monday, open_district, out, plan_week, record, set_closure, strike_off, take_back, timetable,
+  uncovered, undo_closure, untried, with_server,
 }
 
 with scenarios
@@ -25,16 +25,16 @@ test "two halves make a whole day, and either can be taken back" {
   with_server(() => {
     office = open_district()
     tom = hire_teacher(office, "tom", "north", [1, 2, 3, 4])
-    out(tom, part: "afternoon")
-    expect uncovered(office) == "tom 3, tom 4"
-    out(tom, part: "morning")
+    out(tom, march_1, part: "afternoon")
+    expect uncovered(office, "north", march_1) == "tom 3, tom 4"
+    out(tom, march_1, part: "morning")
     path = "/teachers/{tom.id}/absences?from=2027-03-01"
     expect tom.api.get(path).text_at("absences.0.part") == "whole"
 
-    expect take_back(tom, tom, "2027-03-01", "afternoon").text_at("absences.0.part") == "morning"
-    expect uncovered(office) == "tom 1, tom 2"
-    expect take_back(tom, tom, "2027-03-01").int_at("absences.size") == 0
-    expect uncovered(office) == ""
+    expect take_back(tom, tom, march_1, "afternoon").text_at("absences.0.part") == "morning"
+    expect uncovered(office, "north", march_1) == "tom 1, tom 2"
+    expect take_back(tom, tom, march_1).int_at("absences.size") == 0
+    expect uncovered(office, "north", march_1) == ""
   })
 }
 
@@ -42,12 +42,12 @@ test "a teacher who leaves or returns during the day doesn't change what has hap
   with_server(() => {
     office = open_district()
     tom = hire_teacher(office, "tom", "north", [1, 2, 3, 4])
-    at("2027-03-01", "10:15")
-    out(tom)
-    expect uncovered(office) == "tom 2, tom 3, tom 4"
-    at("2027-03-01", "13:30")
-    expect take_back(tom, tom, "2027-03-01").status() == 200
-    expect uncovered(office) == "tom 2, tom 3"
+    at(march_1, "10:15")
+    out(tom, march_1)
+    expect uncovered(office, "north", march_1) == "tom 2, tom 3, tom 4"
+    at(march_1, "13:30")
+    expect take_back(tom, tom, march_1).status() == 200
+    expect uncovered(office, "north", march_1) == "tom 2, tom 3"
   })
 }
 
@@ -55,10 +55,10 @@ test "lessons follow a new timetable and new bells" {
   with_server(() => {
     office = open_district()
     tom = hire_teacher(office, "tom", "north", [1, 2])
-    out(tom, through: "2027-03-02", part: "morning")
+    out(tom, march_1, through: "2027-03-02", part: "morning")
     next = timetable("north", [2, 3], from: "2027-03-02")
     expect office.api.post("/teachers/{tom.id}/timetables", next).status() == 200
-    expect uncovered(office) == "tom 1, tom 2"
+    expect uncovered(office, "north", march_1) == "tom 1, tom 2"
     expect uncovered(office, "north", "2027-03-02") == "tom 2"
 
     expect office.api.put("/schools/north", four_periods.replace("12:00", "11:45")).status() == 200
@@ -89,12 +89,12 @@ test "only the teacher, their principal and the office deal with an absence" {
     for outsider in [tia, sam] {
       expect outsider.api.post(path, `{"from":"2027-03-01"}`).status() == 403
       expect outsider.api.get("{path}?from=2027-03-01").status() == 403
-      expect take_back(outsider, tom, "2027-03-01").status() == 403
+      expect take_back(outsider, tom, march_1).status() == 403
       expect outsider.api.get("/schools/north/uncovered").status() == 403
     }
 
     expect pat.api.post(path, `{"from":"2027-03-01"}`).status() == 201
-    expect uncovered(pat) == "tom 1"
+    expect uncovered(pat, "north", march_1) == "tom 1"
   })
 }
 
@@ -102,9 +102,9 @@ test "a teacher who is back for the morning is still out in the afternoon" {
   with_server(() => {
     office = open_district()
     tom = hire_teacher(office, "tom", "north", [1, 2, 3, 4])
-    out(tom, part: each("whole", "afternoon"))
-    expect take_back(tom, tom, "2027-03-01", "morning").status() == 200
-    expect uncovered(office) == "tom 3, tom 4"
+    out(tom, march_1, part: each("whole", "afternoon"))
+    expect take_back(tom, tom, march_1, "morning").status() == 200
+    expect uncovered(office, "north", march_1) == "tom 3, tom 4"
   })
 }
 
@@ -169,22 +169,22 @@ test "however a teacher comes and goes, they can be recorded for the periods tha
       hire_teacher(office, "tia", "north", []),
       hire_teacher(office, "twin", "north", [1, 2, 3, 4]),
     )
-    out(tom)
+    out(tom, march_1)
     for notice in notices.sorted_by(each_one => each_one.time) {
-      at("2027-03-01", times[notice.time])
+      at(march_1, times[notice.time])
       for teacher in [tia, twin] {
         if notice.is_out {
-          out(teacher, part: notice.part.name)
+          out(teacher, march_1, part: notice.part.name)
         } else {
-          expect take_back(teacher, teacher, "2027-03-01", notice.part.name).status() == 200
+          expect take_back(teacher, teacher, march_1, notice.part.name).status() == 200
         }
       }
     }
 
     at("2027-03-02", "09:00")
-    missed = uncovered(office)
+    missed = uncovered(office, "north", march_1)
     for period in 1..=4 {
-      outcome = record(office, tom, period, tia)
+      outcome = record(office, tom, period, tia, march_1)
       half = if period <= 2 { Part.morning } else { :afternoon }
       was_withdrawn = notices.any(
         each_one => not each_one.is_out and (each_one.part is :whole or each_one.part == half)
@@ -251,17 +251,17 @@ test "once a teacher has missed a class, they're listed and away for the time th
       hire_teacher(office, "tom", "north", [1, 2, 3, 4]),
       hire_teacher(office, "tia", "north", register.periods),
     )
-    out(tom)
+    out(tom, march_1)
     for notice in notices.sorted_by(each_one => each_one.time) {
-      at("2027-03-01", times[notice.time])
+      at(march_1, times[notice.time])
       if notice.is_out {
-        out(tia, part: notice.part.name)
+        out(tia, march_1, part: notice.part.name)
       } else {
-        expect take_back(tia, tia, "2027-03-01", notice.part.name).status() == 200
+        expect take_back(tia, tia, march_1, notice.part.name).status() == 200
       }
 
       register.note(notice)
-      expect absence_on(tia, "2027-03-01") == register.listed()
+      expect absence_on(tia, march_1) == register.listed()
     }
 
     at("2027-03-02", "09:00")
@@ -274,7 +274,7 @@ test "once a teacher has missed a class, they're listed and away for the time th
         "tom {period}"
       }
 
-      expect record(office, tom, period, tia) == expected
+      expect record(office, tom, period, tia, march_1) == expected
     }
   })
 }
@@ -303,7 +303,7 @@ test "another school's teachers and principal can't tell that a teacher is out" 
     (tom, ted) =
       (hire_teacher(office, "tom", "north", [1, 2]), hire_teacher(office, "ted", "south", []))
     sam = hire(office, "sam", `"role":"principal","school":"south"`)
-    at("2027-03-01", "08:30")
+    at(march_1, "08:30")
     _ = worlds.secretly(owner: tom.api, outsiders: [ted.api, sam.api], () => {
       tom.api.post("/teachers/{tom.id}/absences", `{"from":"2027-03-01","through":"2027-03-02"}`)
     })
@@ -311,7 +311,7 @@ test "another school's teachers and principal can't tell that a teacher is out" 
     // These are the untried writes to a period. One has begun, one is on offer, and tomorrow's
     // aren't yet.
     for outsider in [ted, sam] {
-      for date in ["2027-03-01", "2027-03-02"] {
+      for date in [march_1, "2027-03-02"] {
         for period in [1, 2] {
           _ = accept(outsider, tom, period, date)
           _ = record(outsider, tom, period, ted, date)
@@ -325,7 +325,7 @@ test "another school's teachers and principal can't tell that a teacher is out" 
       }
 
       // The test can't make up arguments for these.
-      _ = claim_job(outsider, [tom])
+      _ = claim_job(outsider, [tom], march_1)
       _ = set_closure(outsider, "2027-03-02")
       _ = undo_closure(outsider, "2027-03-02")
     }

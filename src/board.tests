@@ -1,7 +1,8 @@
 import server/scenarios
 import ./scenes {
-  Week, at, claim_job, decline, friday, hire_substitute, hire_teacher, jobs, monday, open_district,
-  out, plan_week, set_travel, thursday, timetable, tuesday, uncovered, wednesday, with_server,
+  Week, at, claim_job, decline, friday, hire_substitute, hire_teacher, jobs, march_1, monday,
+  open_district, out, plan_week, set_travel, thursday, timetable, tuesday, uncovered, wednesday,
+  with_server,
 }
 
 with scenarios
@@ -35,8 +36,8 @@ test "a class isn't held for someone who declines it, is busy or has left" {
     (tom, tia) =
       (hire_teacher(office, "tom", "north", [1]), hire_teacher(office, "tia", "north", [1]))
     (sue, sid) = (hire_substitute(office, "sue"), hire_substitute(office, "sid"))
-    for teacher in [tom, tia] { out(teacher, through: "2027-03-02") }
-    _ = claim_job(sue, [tom])
+    for teacher in [tom, tia] { out(teacher, march_1, through: "2027-03-02") }
+    _ = claim_job(sue, [tom], march_1)
     expect claim_job(sid, [tom], "2027-03-02") == "held"
     match each(0..3) {
       0 => expect decline(sue, tom, "2027-03-02") == ""
@@ -56,8 +57,8 @@ test "yesterday is the teacher's last teaching day" {
     (sue, sid) = (hire_substitute(office, "sue"), hire_substitute(office, "sid"))
     _ = office.api.post("/teachers/{tom.id}/timetables", timetable("north", [1], weekdays: [1, 3]))
     for teacher in [tom, tia] {
-      for date in ["2027-03-01", "2027-03-03"] { out(teacher, date) }
-      _ = claim_job(sue, [teacher])
+      for date in [march_1, "2027-03-03"] { out(teacher, date) }
+      _ = claim_job(sue, [teacher], march_1)
     }
 
     // Tia teaches her own class on Tuesday, and Tom has none.
@@ -113,12 +114,12 @@ test "a substitute can give back the periods that haven't begun, and nobody else
     office = open_district()
     tom = hire_teacher(office, "tom", "north", [1, 2])
     (sue, sid) = (hire_substitute(office, "sue"), hire_substitute(office, "sid"))
-    out(tom)
-    _ = claim_job(sue, [tom])
-    at("2027-03-01", "08:30")
-    expect decline(sid, tom) == "" and uncovered(office) == ""
-    expect decline(sue, tom) == "tom 2" and uncovered(office) == "tom 2"
-    expect claim_job(sid, [tom]) == "tom 2"
+    out(tom, march_1)
+    _ = claim_job(sue, [tom], march_1)
+    at(march_1, "08:30")
+    expect decline(sid, tom, march_1) == "" and uncovered(office, "north", march_1) == ""
+    expect decline(sue, tom, march_1) == "tom 2" and uncovered(office, "north", march_1) == "tom 2"
+    expect claim_job(sid, [tom], march_1) == "tom 2"
   })
 }
 
@@ -130,17 +131,18 @@ test "an hour before the bell, a morning and an afternoon become one job" {
       hire_teacher(office, "tia", "north", [2, 3, 4]),
     )
     sue = hire_substitute(office, "sue")
-    out(tom, part: "morning")
-    out(tia, part: "afternoon")
-    at("2027-03-01", "06:59")
-    expect jobs(sue).split_text("; ").list().sorted()
+    out(tom, march_1, part: "morning")
+    out(tia, march_1, part: "afternoon")
+    at(march_1, "06:59")
+    expect jobs(sue, march_1).split_text("; ").list().sorted()
       == ["afternoon: tia 3, tia 4", "morning: tom 1, tom 2"]
 
-    at("2027-03-01", "07:00")
-    expect jobs(sue) == "whole: tom 1, tom 2, tia 3, tia 4"
-    expect claim_job(sue, [tom]) == "combined" and claim_job(sue, [tia]) == "combined"
-    expect claim_job(sue, [tom, tom]) == "bad_request"
-    expect claim_job(sue, [tom, tia]) == "tom 1, tom 2, tia 3, tia 4"
+    at(march_1, "07:00")
+    expect jobs(sue, march_1) == "whole: tom 1, tom 2, tia 3, tia 4"
+    expect claim_job(sue, [tom], march_1) == "combined"
+      and claim_job(sue, [tia], march_1) == "combined"
+    expect claim_job(sue, [tom, tom], march_1) == "bad_request"
+    expect claim_job(sue, [tom, tia], march_1) == "tom 1, tom 2, tia 3, tia 4"
   })
 }
 
@@ -151,15 +153,15 @@ test "halves are only combined if the substitute can teach both and travel betwe
       (hire_teacher(office, "tom", "north", [2]), hire_teacher(office, "ted", "south", [3]))
     tia = hire_teacher(office, "tia", "north", [3], needs: "art")
     sue = hire_substitute(office, "sue")
-    for teacher in [tom, ted, tia] { out(teacher) }
-    at("2027-03-01", "07:00")
+    for teacher in [tom, ted, tia] { out(teacher, march_1) }
+    at(march_1, "07:00")
     set_travel(office, 30)
-    expect jobs(sue) == "whole: tom 2, ted 3"
+    expect jobs(sue, march_1) == "whole: tom 2, ted 3"
 
     set_travel(office, 31)
-    expect not jobs(sue).contains("whole")
-    expect claim_job(sue, [tom, ted]) == "no_time_to_travel"
-    expect claim_job(sue, [tom]) == "tom 2"
+    expect not jobs(sue, march_1).contains("whole")
+    expect claim_job(sue, [tom, ted], march_1) == "no_time_to_travel"
+    expect claim_job(sue, [tom], march_1) == "tom 2"
   })
 }
 
@@ -171,14 +173,15 @@ test "a half day goes with the nearest other, and a pair is claimed whole or not
     (ted, tex) =
       (hire_teacher(office, "ted", "south", [1]), hire_teacher(office, "tex", "south", [4]))
     (sue, sid) = (hire_substitute(office, "sue"), hire_substitute(office, "sid"))
-    for teacher in [tom, tia, ted, tex] { out(teacher) }
+    for teacher in [tom, tia, ted, tex] { out(teacher, march_1) }
     set_travel(office, 10)
-    at("2027-03-01", "07:00")
-    expect jobs(sue).split_text("; ").list().sorted()
+    at(march_1, "07:00")
+    expect jobs(sue, march_1).split_text("; ").list().sorted()
       == ["whole: ted 1, tex 4", "whole: tom 1, tia 4"]
 
-    expect claim_job(sid, [ted, tia]) == "ted 1, tia 4"
-    expect claim_job(sue, [tom, tia]) == "taken" and uncovered(office) == "tom 1"
-    expect jobs(sue) == "whole: tom 1, tex 4"
+    expect claim_job(sid, [ted, tia], march_1) == "ted 1, tia 4"
+    expect claim_job(sue, [tom, tia], march_1) == "taken"
+      and uncovered(office, "north", march_1) == "tom 1"
+    expect jobs(sue, march_1) == "whole: tom 1, tex 4"
   })
 }

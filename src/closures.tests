@@ -1,7 +1,7 @@
 import server/scenarios { kill, start }
 import ./scenes {
-  Week, at, claim_job, friday, hire_substitute, hire_teacher, monday, open_district, out, periods,
-  plan_week, run_pay, set_closure, strike_off, thursday, tuesday, uncovered, undo_closure,
+  Week, at, claim_job, friday, hire_substitute, hire_teacher, march_1, monday, open_district, out,
+  periods, plan_week, run_pay, set_closure, strike_off, thursday, tuesday, uncovered, undo_closure,
   wednesday, with_server,
 }
 
@@ -10,14 +10,15 @@ with scenarios
 test "a closed school has nothing to cover until it opens again" {
   with_server(() => {
     office = open_district()
-    out(hire_teacher(office, "tom", "north", [1]))
-    out(hire_teacher(office, "ted", "south", [1]))
-    expect set_closure(office, "2027-03-01", school: "north").status() == 200
-    expect uncovered(office, "north") == "" and uncovered(office, "south") == "ted 1"
+    out(hire_teacher(office, "tom", "north", [1]), march_1)
+    out(hire_teacher(office, "ted", "south", [1]), march_1)
+    expect set_closure(office, march_1, school: "north").status() == 200
+    expect uncovered(office, "north", march_1) == ""
+      and uncovered(office, "south", march_1) == "ted 1"
     expect office.api.get("/closures?from=2027-03-01").json_at("closures.0.schools") == `["north"]`
 
-    expect undo_closure(office, "2027-03-01", school: "north").int_at("closures.size") == 0
-    expect uncovered(office, "north") == "tom 1"
+    expect undo_closure(office, march_1, school: "north").int_at("closures.size") == 0
+    expect uncovered(office, "north", march_1) == "tom 1"
     expect set_closure(office, "2026-02-27").status() == 400
   })
 }
@@ -26,10 +27,10 @@ test "closing at noon keeps the morning's cover" {
   with_server(() => {
     office = open_district()
     (tom, sue) = (hire_teacher(office, "tom", "north", [1, 4]), hire_substitute(office, "sue"))
-    out(tom)
-    _ = claim_job(sue, [tom])
-    at("2027-03-01", "12:00")
-    expect set_closure(office, "2027-03-01").status() == 200
+    out(tom, march_1)
+    _ = claim_job(sue, [tom], march_1)
+    at(march_1, "12:00")
+    expect set_closure(office, march_1).status() == 200
     expect periods(sue.api.get("/me/lessons?from=2027-03-01")) == "tom 1"
   })
 }
@@ -39,8 +40,8 @@ test "a preference lasts over a holiday" {
     office = open_district()
     tom = hire_teacher(office, "tom", "north", [1])
     _ = set_closure(office, "2027-03-02", "2027-03-12")
-    out(tom, through: "2027-03-15")
-    _ = claim_job(hire_substitute(office, "sue"), [tom])
+    out(tom, march_1, through: "2027-03-15")
+    _ = claim_job(hire_substitute(office, "sue"), [tom], march_1)
     expect claim_job(hire_substitute(office, "sid"), [tom], "2027-03-15") == "held"
   })
 }
@@ -92,12 +93,12 @@ test "someone whose own classes are back on loses a lesson that clashes with the
       "/people/{tom.id}",
       `{"name":"tom","role":"substitute","credentials":["math"]}`,
     )
-    out(ted)
-    expect claim_job(tom, [ted]) == "same_time"
-    _ = set_closure(office, "2027-03-01", school: "north")
-    expect claim_job(tom, [ted]) == "ted 1"
-    expect undo_closure(office, "2027-03-01", school: "north").status() == 200
-    expect uncovered(office, "south") == "ted 1"
+    out(ted, march_1)
+    expect claim_job(tom, [ted], march_1) == "same_time"
+    _ = set_closure(office, march_1, school: "north")
+    expect claim_job(tom, [ted], march_1) == "ted 1"
+    expect undo_closure(office, march_1, school: "north").status() == 200
+    expect uncovered(office, "south", march_1) == "ted 1"
   })
 }
 

@@ -1,8 +1,8 @@
 import json
 import server/scenarios
 import ./scenes {
-  User, at, claim_job, four_periods, hire_substitute, hire_teacher, open_district, out, periods,
-  set_travel, timetable, uncovered, with_server,
+  User, accept, at, claim_job, four_periods, hire_substitute, hire_teacher, march_1, open_district,
+  out, periods, set_travel, timetable, uncovered, with_server,
 }
 
 import ./state { Bell }
@@ -18,13 +18,14 @@ test "a longer journey releases the lessons that can no longer be reached" {
     sue = hire_substitute(office, "sue")
     set_travel(office, 30)
     for teacher in [tom, ted] {
-      out(teacher)
-      _ = claim_job(sue, [teacher])
+      out(teacher, march_1)
+      _ = claim_job(sue, [teacher], march_1)
     }
 
-    at("2027-03-01", "10:30")
+    at(march_1, "10:30")
     set_travel(office, 31)
-    expect uncovered(office, "south") == "ted 3" and uncovered(office, "north") == ""
+    expect uncovered(office, "south", march_1) == "ted 3"
+      and uncovered(office, "north", march_1) == ""
   })
 }
 
@@ -36,12 +37,13 @@ test "new bells release a lesson that now clashes, and keep the rest" {
     sue = hire_substitute(office, "sue")
     set_travel(office, 30)
     for teacher in [tom, ted] {
-      out(teacher)
-      _ = claim_job(sue, [teacher])
+      out(teacher, march_1)
+      _ = claim_job(sue, [teacher], march_1)
     }
 
     expect office.api.put("/schools/north", four_periods.replace("11:30", "11:31")).status() == 200
-    expect uncovered(office, "south") == "ted 3" and uncovered(office, "north") == ""
+    expect uncovered(office, "south", march_1) == "ted 3"
+      and uncovered(office, "north", march_1) == ""
   })
 }
 
@@ -49,11 +51,12 @@ test "a class that now needs another credential loses its substitute" {
   with_server(() => {
     office = open_district()
     (tom, sue) = (hire_teacher(office, "tom", "north", [1]), hire_substitute(office, "sue"))
-    out(tom, through: "2027-03-02")
-    _ = claim_job(sue, [tom], through: "2027-03-02")
+    out(tom, march_1, through: "2027-03-02")
+    _ = claim_job(sue, [tom], march_1, through: "2027-03-02")
     art = timetable("north", [1], needs: "art", from: "2027-03-02")
     expect office.api.post("/teachers/{tom.id}/timetables", art).status() == 200
-    expect uncovered(office) == "" and uncovered(office, "north", "2027-03-02") == "tom 1"
+    expect uncovered(office, "north", march_1) == ""
+      and uncovered(office, "north", "2027-03-02") == "tom 1"
   })
 }
 
@@ -61,9 +64,9 @@ test "someone who leaves, or loses a credential or their role, keeps only what h
   with_server(() => {
     office = open_district()
     (tom, sue) = (hire_teacher(office, "tom", "north", [1, 2]), hire_substitute(office, "sue"))
-    out(tom)
-    _ = claim_job(sue, [tom])
-    at("2027-03-01", "08:00")
+    out(tom, march_1)
+    _ = claim_job(sue, [tom], march_1)
+    at(march_1, "08:00")
     (method, body) = each(
       ("DELETE", ""),
       ("PUT", `{"name":"Sue","role":"substitute"}`),
@@ -71,7 +74,7 @@ test "someone who leaves, or loses a credential or their role, keeps only what h
     )
 
     expect office.api.call(method, "/people/{sue.id}", body).status() == 200
-    expect uncovered(office) == "tom 2"
+    expect uncovered(office, "north", march_1) == "tom 2"
   })
 }
 
@@ -80,10 +83,10 @@ test "a teacher isn't given a class of their own while they're covering another"
     office = open_district()
     (tom, tia) =
       (hire_teacher(office, "tom", "north", [2]), hire_teacher(office, "tia", "north", []))
-    out(tom)
-    at("2027-03-01", "09:00")
-    _ = scenes.accept(tia, tom, 2)
-    at("2027-03-01", "10:30")
+    out(tom, march_1)
+    at(march_1, "09:00")
+    _ = accept(tia, tom, 2, march_1)
+    at(march_1, "10:30")
     path = "/teachers/{tia.id}/timetables"
     expect office.api.post(path, timetable("north", [2])).status() == 409
     expect office.api.post(path, timetable("south", [3])).status() == 409
@@ -96,12 +99,12 @@ test "a lesson that new bells move into the past loses its cover, who may be in 
   with_server(() => {
     office = open_district()
     (tom, sue) = (hire_teacher(office, "tom", "north", [1, 2]), hire_substitute(office, "sue"))
-    out(tom)
-    _ = claim_job(sue, [tom])
-    at("2027-03-01", "08:45")
+    out(tom, march_1)
+    _ = claim_job(sue, [tom], march_1)
+    at(march_1, "08:45")
     earlier = four_periods.replace("09:00", "08:30").replace("10:00", "08:40")
     expect office.api.put("/schools/north", earlier).status() == 200
-    expect uncovered(office) == "tom 2"
+    expect uncovered(office, "north", march_1) == "tom 2"
   })
 }
 
@@ -112,11 +115,12 @@ test "a lesson isn't released for clashing with one that's released too" {
       (hire_teacher(office, "tom", "north", [1, 3, 4]), hire_teacher(office, "ted", "south", [2]))
     sue = hire_substitute(office, "sue")
     set_travel(office, 30)
-    for teacher in [tom, ted] { out(teacher) }
-    expect claim_job(sue, [tom, ted]) == "tom 1, ted 2, tom 3, tom 4"
+    for teacher in [tom, ted] { out(teacher, march_1) }
+    expect claim_job(sue, [tom, ted], march_1) == "tom 1, ted 2, tom 3, tom 4"
 
     set_travel(office, 61)
-    expect uncovered(office, "south") == "ted 2" and uncovered(office, "north") == ""
+    expect uncovered(office, "south", march_1) == "ted 2"
+      and uncovered(office, "north", march_1) == ""
   })
 }
 
@@ -199,8 +203,8 @@ test "after a change, a substitute keeps each lesson that they can still teach a
     set_travel(office, day.journey)
     teachers = List.filled_by(4, at => hire_teacher(office, "t{at + 1}", places[at].name, [at + 1]))
     for teacher in teachers {
-      out(teacher)
-      _ = claim_job(sue, [teacher])
+      out(teacher, march_1)
+      _ = claim_job(sue, [teacher], march_1)
     }
 
     make_change(office, teachers, edit day, change)

@@ -4,8 +4,8 @@
 import json
 import server/scenarios { Reply }
 import ./scenes {
-  User, accept, claim_job, hire_substitute, hire_teacher, open_district, record, set_closure,
-  strike_off, take_back, timetable, undo_closure, with_server,
+  User, accept, claim_job, hire_substitute, hire_teacher, march_1, open_district, record,
+  set_closure, strike_off, take_back, timetable, undo_closure, with_server,
 }
 import ./wall { Time }
 
@@ -173,7 +173,7 @@ fn take_step(cast: Cast, edit model: Model, step: Step) {
   match step {
     :half_an_hour | :an_hour => {
       model.pass(if step is :an_hour { 2 } else { 1 })
-      scenes.at("2027-03-01", clock(model.minute))
+      scenes.at(march_1, clock(model.minute))
     }
     :new_timetable(teacher, place, has) => {
       periods = List.filled_by(3, at => at + 1).filter(period => has[period - 1])
@@ -194,9 +194,9 @@ fn take_step(cast: Cast, edit model: Model, step: Step) {
     }
     :set_closed(place, is_closed) => {
       reply = if is_closed {
-        set_closure(cast.office, "2027-03-01", school: place.name)
+        set_closure(cast.office, march_1, school: place.name)
       } else {
-        undo_closure(cast.office, "2027-03-01", school: place.name)
+        undo_closure(cast.office, march_1, school: place.name)
       }
 
       if was_made(reply) { model.is_closed[Int(place)] = is_closed }
@@ -206,7 +206,7 @@ fn take_step(cast: Cast, edit model: Model, step: Step) {
       reply = if is_out {
         cast.office.api.post(path, `{"from":"2027-03-01"}`)
       } else {
-        take_back(cast.office, cast.user(teacher), "2027-03-01")
+        take_back(cast.office, cast.user(teacher), march_1)
       }
 
       expect reply.status() < 300
@@ -224,11 +224,11 @@ fn take_step(cast: Cast, edit model: Model, step: Step) {
       edit left_at = model.left_at[Int(teacher)]
       left_at = if is_out { some(left_at else model.minute) } else { none }
     }
-    :claim(teacher) => expect_answered(claim_job(cast.sue, [cast.user(teacher)]))
+    :claim(teacher) => expect_answered(claim_job(cast.sue, [cast.user(teacher)], march_1))
     :accept(who, teacher, period) =>
-      expect_answered(accept(cast.user(who), cast.user(teacher), period))
+      expect_answered(accept(cast.user(who), cast.user(teacher), period, march_1))
     :record(who, teacher, period) =>
-      expect_answered(record(cast.office, cast.user(teacher), period, cast.user(who)))
+      expect_answered(record(cast.office, cast.user(teacher), period, cast.user(who), march_1))
   }
 
   model.look_in_rooms()
@@ -258,7 +258,7 @@ fn try_every_stand_in(cast: Cast, model: Model) {
   var lessons = cast.lessons()
   for at in 0..lessons.size {
     Lesson { teacher, period, stay } = lessons[at]
-    _ = strike_off(cast.office, cast.user(teacher), period)
+    _ = strike_off(cast.office, cast.user(teacher), period, march_1)
     for who in [none, some(Teacher.tom), :tia, :ted] {
       was_there = who is none
         or (who is some(colleague)
@@ -266,10 +266,12 @@ fn try_every_stand_in(cast: Cast, model: Model) {
           and not model.was_out(colleague, stay.starts))
       fits =
         was_there and is_free(model, lessons, Stay { ..stay, person: who?.name else "sue" }, at)
-      outcome = record(cast.office, cast.user(teacher), period, cast.user(who))
+      outcome = record(cast.office, cast.user(teacher), period, cast.user(who), march_1)
       expect_answered(outcome)
       expect (outcome == "{teacher.name} {period}") == fits
-      if fits { _ = strike_off(cast.office, cast.user(teacher), period) }
+      if fits {
+        _ = strike_off(cast.office, cast.user(teacher), period, march_1)
+      }
     }
 
     lessons[at].stay.person = ""
@@ -281,7 +283,7 @@ fn try_every_stand_in(cast: Cast, model: Model) {
 fn enter_everyone_late(cast: Cast, model: Model) {
   earlier = cast.lessons()
   for teacher in Teacher.all {
-    expect scenes.late(cast.office, cast.user(teacher), "2027-03-01").contains(": ")
+    expect scenes.late(cast.office, cast.user(teacher), march_1).contains(": ")
   }
 
   lessons = cast.lessons()
@@ -293,7 +295,8 @@ fn enter_everyone_late(cast: Cast, model: Model) {
   expect Set.of(lessons.map(lesson => (lesson.teacher, lesson.period))) == model.periods_seen
   for lesson in lessons {
     for who in Teacher.all {
-      outcome = record(cast.office, cast.user(lesson.teacher), lesson.period, cast.user(who))
+      outcome =
+        record(cast.office, cast.user(lesson.teacher), lesson.period, cast.user(who), march_1)
       is_there = model.was_there(who, lesson.stay)
 
       // A bell that was rung before they came to the school, and then moved, was never theirs.
@@ -303,7 +306,7 @@ fn enter_everyone_late(cast: Cast, model: Model) {
         fits = not model.seen.any(class => stay.clashes_with(class))
         expect_answered(outcome)
         expect (outcome == "{lesson.teacher.name} {lesson.period}") == fits
-        _ = strike_off(cast.office, cast.user(lesson.teacher), lesson.period)
+        _ = strike_off(cast.office, cast.user(lesson.teacher), lesson.period, march_1)
       } else {
         expect outcome == if is_there { "away" } else { "not_eligible" }
       }
@@ -333,7 +336,7 @@ test "however a day changes, no class is lost, nobody is in two rooms, and whoev
 
     for place in Place.all { expect cast.set_bells(place, :usual).status() == 200 }
     scenes.set_travel(office, travel_minutes)
-    scenes.at("2027-03-01", clock(model.minute))
+    scenes.at(march_1, clock(model.minute))
     opening: List<Step> = [:set_out(:tom, true), :accept(:tia, :tom, 3), :claim(:tom)]
     for step in opening + steps[..] {
       if step is :half_an_hour | :an_hour and model.minute >= 14 * 60 { continue }

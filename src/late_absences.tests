@@ -1,7 +1,7 @@
 import server/scenarios
 import ./scenes {
   User, Week, absence_on, at, claim_job, four_periods, hire, hire_principal, hire_teacher, late,
-  monday, open_district, out, plan_week, record, run_pay, statement, strike_off, take_back,
+  march_1, monday, open_district, out, plan_week, record, run_pay, statement, strike_off, take_back,
   timetable, trail, tuesday, uncovered, with_server,
 }
 
@@ -116,17 +116,17 @@ test "a late absence for a free period goes by the bells that were rung" {
     office = open_district()
     (tom, tia) =
       (hire_teacher(office, "tom", "north", [1, 2]), hire_teacher(office, "tia", "north", []))
-    out(tom)
-    at("2027-03-01", "16:00")
-    expect record(office, tom, 2, tia) == "tom 2"
+    out(tom, march_1)
+    at(march_1, "16:00")
+    expect record(office, tom, 2, tia, march_1) == "tom 2"
 
     // Period 1 is now when period 2 was.
     later =
       four_periods.replace("10:00", "11:00").replace("09:00", "10:50").replace("08:00", "10:00")
     expect office.api.put("/schools/north", later).status() == 200
-    expect late(office, tia, "2027-03-01", [2]) == "covering"
-    expect late(office, tia, "2027-03-01", [1]) == "morning: "
-    expect record(office, tom, 1, tia) == "away"
+    expect late(office, tia, march_1, [2]) == "covering"
+    expect late(office, tia, march_1, [1]) == "morning: "
+    expect record(office, tom, 1, tia, march_1) == "away"
   })
 }
 

@@ -5,7 +5,7 @@ import server/access_test { Customer }
 import server/request_search
 import server/scenarios { anonymous, as_user, kill, start }
 import ./scenes {
-  PayRates, accept, at, claim_job, decline, hire, hire_substitute, hire_teacher, log_in,
+  PayRates, accept, at, claim_job, decline, hire, hire_substitute, hire_teacher, log_in, march_1,
   open_district, out, paid, periods, raise, record, run_pay, set_rates, set_travel, statement,
   strike_off, take_back, with_server,
 }
@@ -26,7 +26,7 @@ test "whatever fails, an acknowledged claim is kept, and a day isn't split betwe
     office = open_district()
     tom = hire_teacher(office, "tom", "north", [1, 3])
     substitutes = ["sue", "sid"].map(name => hire_substitute(office, name))
-    out(tom)
+    out(tom, march_1)
     body = "\{\"teachers\":[\"{tom.id}\"],\"from\":\"2027-03-01\"}"
     replies = simulate(() => tasks.map_index(2, i => substitutes[i].api.post("/claims", body)))
 
@@ -44,8 +44,8 @@ test "whatever fails, two clerks who start the same run pay each period once" wi
     (tom, sue) = (hire_teacher(office, "tom", "north", [1]), hire_substitute(office, "sue"))
     clerk = hire(office, "clerk", `"role":"payroll"`)
     _ = set_rates(clerk, "2027-01-01", PayRates { short: 2000, long: 2500 })
-    out(tom, through: "2027-03-03")
-    _ = claim_job(sue, [tom], through: "2027-03-03")
+    out(tom, march_1, through: "2027-03-03")
+    _ = claim_job(sue, [tom], march_1, through: "2027-03-03")
     at("2027-03-04", "09:00")
 
     body = `{"through":"2027-03-03"}`
@@ -202,9 +202,9 @@ test "an id that's too long to be a key is refused" with scenarios {
     office = open_district()
     (tom, sue) = (hire_teacher(office, "tom", "north", [1]), hire_substitute(office, "sue"))
     nobody = scenes.User { id: "x".repeat(20_000), api: anonymous() }
-    out(tom)
-    expect claim_job(sue, [nobody]) == "no_job" and decline(sue, nobody) == ""
-    expect accept(tom, nobody, 1) == "long_address"
-    expect record(office, tom, 1, nobody) == "bad_request"
+    out(tom, march_1)
+    expect claim_job(sue, [nobody], march_1) == "no_job" and decline(sue, nobody, march_1) == ""
+    expect accept(tom, nobody, 1, march_1) == "long_address"
+    expect record(office, tom, 1, nobody, march_1) == "bad_request"
   })
 }

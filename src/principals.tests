@@ -1,6 +1,6 @@
 import server/scenarios
 import ./scenes {
-  User, Week, at, claim_job, four_periods, hire, hire_substitute, hire_teacher, monday,
+  User, Week, at, claim_job, four_periods, hire, hire_substitute, hire_teacher, march_1, monday,
   open_district, out, plan_week, record, run_pay, strike_off, timetable, tuesday, uncovered,
   with_server,
 }
@@ -14,16 +14,20 @@ test "a principal replaces a substitute who didn't come with whoever stepped in"
       (hire_teacher(office, "tom", "north", [1, 2]), hire_teacher(office, "tia", "north", [2]))
     (sue, pat) =
       (hire_substitute(office, "sue"), hire(office, "pat", `"role":"principal","school":"north"`))
-    out(tom)
-    expect record(pat, tom, 1, tia) == "too_early"
-    _ = claim_job(sue, [tom])
+    out(tom, march_1)
+    expect record(pat, tom, 1, tia, march_1) == "too_early"
+    _ = claim_job(sue, [tom], march_1)
 
     at("2027-03-02", "09:00")
-    expect record(pat, tom, 1, tia) == "taken"
-    for period in [1, 2] { expect strike_off(pat, tom, period) == "tom {period}" }
-    expect record(pat, tom, 1, tia) == "tom 1"
-    expect record(pat, tom, 2, tia) == "same_time" and record(pat, tom, 2, pat) == "not_eligible"
-    expect uncovered(pat) == "tom 2"
+    expect record(pat, tom, 1, tia, march_1) == "taken"
+    for period in [1, 2] {
+      expect strike_off(pat, tom, period, march_1) == "tom {period}"
+    }
+
+    expect record(pat, tom, 1, tia, march_1) == "tom 1"
+    expect record(pat, tom, 2, tia, march_1) == "same_time"
+      and record(pat, tom, 2, pat, march_1) == "not_eligible"
+    expect uncovered(pat, "north", march_1) == "tom 2"
     expect pat.api.get("/schools/north/lessons?date=2027-03-01").text_at("lessons.0.cover.name")
       == "tia"
   })
@@ -33,11 +37,11 @@ test "nobody else corrects a school's record" {
   with_server(() => {
     office = open_district()
     (tom, sue) = (hire_teacher(office, "tom", "north", [1]), hire_substitute(office, "sue"))
-    out(tom)
-    at("2027-03-01", "09:00")
+    out(tom, march_1)
+    at(march_1, "09:00")
     for outsider in [tom, sue, hire(office, "sam", `"role":"principal","school":"south"`)] {
-      expect record(outsider, tom, 1, sue) == "not_allowed"
-      expect strike_off(outsider, tom, 1) == "not_allowed"
+      expect record(outsider, tom, 1, sue, march_1) == "not_allowed"
+      expect strike_off(outsider, tom, 1, march_1) == "not_allowed"
       expect outsider.api.get("/schools/north/lessons").status() == 403
     }
   })
@@ -48,7 +52,7 @@ test "a past period is checked against the bells of its own day" {
     office = open_district()
     (tom, tia) =
       (hire_teacher(office, "tom", "north", [1, 2]), hire_teacher(office, "tia", "north", [1]))
-    out(tom)
+    out(tom, march_1)
 
     // Period 1 is now when period 2 used to be. Changing it again doesn't lose Monday's bells.
     late_start = four_periods.replace("10:00", "11:00").replace("09:00", "10:50")
@@ -57,8 +61,8 @@ test "a past period is checked against the bells of its own day" {
       expect office.api.put("/schools/north", late_start.replace("08:00", starts)).status() == 200
     }
 
-    expect record(office, tom, 1, tia) == "same_time"
-    expect record(office, tom, 2, tia) == "tom 2"
+    expect record(office, tom, 1, tia, march_1) == "same_time"
+    expect record(office, tom, 2, tia, march_1) == "tom 2"
   })
 }
 
@@ -66,7 +70,7 @@ test "a teacher was still in a past class if its period has since been dropped" 
   with_server(() => {
     office = open_district()
     teachers = ["tom", "tia"].map(name => hire_teacher(office, name, "north", [4]))
-    out(teachers[0])
+    out(teachers[0], march_1)
     at("2027-03-02", "06:00")
     for teacher in teachers {
       _ = office.api.post("/teachers/{teacher.id}/timetables", timetable("north", [1]))
@@ -74,7 +78,7 @@ test "a teacher was still in a past class if its period has since been dropped" 
 
     three_periods = four_periods.replace(`,{"starts":"14:00","ends":"15:00"}`, "")
     expect office.api.put("/schools/north", three_periods).status() == 200
-    expect record(office, teachers[0], 4, teachers[1]) == "same_time"
+    expect record(office, teachers[0], 4, teachers[1], march_1) == "same_time"
   })
 }
 
@@ -83,8 +87,8 @@ test "a class that has begun still counts after a new timetable, new bells or a 
     office = open_district()
     (tom, tia) =
       (hire_teacher(office, "tom", "north", [1, 2]), hire_teacher(office, "tia", "north", [1]))
-    out(tom)
-    at("2027-03-01", each("08:00", "16:00"))
+    out(tom, march_1)
+    at(march_1, each("08:00", "16:00"))
     (method, path, body) = each(
       ("POST", "/teachers/{tia.id}/timetables", timetable("north", [4])),
       ("PUT", "/schools/north", four_periods.replace("08:00", "06:00").replace("09:00", "07:00")),
@@ -94,7 +98,7 @@ test "a class that has begun still counts after a new timetable, new bells or a 
 
     for _ in 0..2 { expect office.api.call(method, path, body).status() == 200 }
     at("2027-03-02", "09:00")
-    expect record(office, tom, 1, tia) == "same_time"
+    expect record(office, tom, 1, tia, march_1) == "same_time"
   })
 }
 
@@ -103,10 +107,10 @@ test "a timetable that's entered after school doesn't stop that day's stand-in b
     office = open_district()
     (tom, tia) =
       (hire_teacher(office, "tom", "north", [1]), hire_teacher(office, "tia", "north", []))
-    out(tom)
-    at("2027-03-01", "16:00")
+    out(tom, march_1)
+    at(march_1, "16:00")
     expect office.api.post("/teachers/{tia.id}/timetables", timetable("north", [1])).status() == 200
-    expect record(office, tom, 1, tia) == "tom 1"
+    expect record(office, tom, 1, tia, march_1) == "tom 1"
   })
 }
 
@@ -115,12 +119,12 @@ test "a teacher who stood in and later went home can still be recorded" {
     office = open_district()
     (tom, tia) =
       (hire_teacher(office, "tom", "north", [1, 3]), hire_teacher(office, "tia", "north", [4]))
-    out(tom)
-    at("2027-03-01", "11:45")
-    out(tia)
+    out(tom, march_1)
+    at(march_1, "11:45")
+    out(tia, march_1)
     at("2027-03-02", "09:00")
-    expect record(office, tom, 1, tia) == "tom 1"
-    expect record(office, tom, 3, tia) == "away"
+    expect record(office, tom, 1, tia, march_1) == "tom 1"
+    expect record(office, tom, 3, tia, march_1) == "away"
   })
 }
 

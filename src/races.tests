@@ -5,8 +5,8 @@ import tasks
 import server/scenarios
 import ./scenes {
   PayRates, User, accept, at, claim_job, decline, friday, hire, hire_substitute, hire_teacher, late,
-  monday, open_district, out, paid, periods, raise, record, run_pay, set_closure, set_rates,
-  strike_off, thursday, tuesday, with_server,
+  march_1, monday, open_district, out, paid, periods, raise, record, run_pay, set_closure,
+  set_rates, strike_off, thursday, tuesday, with_server,
 }
 
 with scenarios
@@ -63,10 +63,11 @@ fn Model.answer(edit self, request: Request) -> Text {
 fn send(takers: [User], teachers: [User], request: Request) -> Text {
   match request {
     :list_own(who) => periods(takers[Int(who)].api.get("/me/lessons?from=2027-03-01"))
-    :give_back(who, teacher) => decline(takers[Int(who)], teachers[Int(teacher)])
+    :give_back(who, teacher) => decline(takers[Int(who)], teachers[Int(teacher)], march_1)
     :take_period(who, teacher, _) if who is :sue | :sid =>
-      claim_job(takers[Int(who)], [teachers[Int(teacher)]])
-    :take_period(who, teacher, period) => accept(takers[Int(who)], teachers[Int(teacher)], period)
+      claim_job(takers[Int(who)], [teachers[Int(teacher)]], march_1)
+    :take_period(who, teacher, period) =>
+      accept(takers[Int(who)], teachers[Int(teacher)], period, march_1)
   }
 }
 
@@ -83,8 +84,8 @@ test "requests that race get the answers that they would one at a time" (
       hire_teacher(office, who.name, "north", [])
     })
 
-    for teacher in teachers { out(teacher) }
-    at("2027-03-01", "07:30")
+    for teacher in teachers { out(teacher, march_1) }
+    at(march_1, "07:30")
 
     pace = Timing { gaps: [0s, 0s, 1ms, 3ms] }
     var calls = tasks.map_index(4, i => {
@@ -118,8 +119,8 @@ test "a correction that races a pay run is either refused or paid" (delays: [Del
     (tom, sue) = (hire_teacher(office, "tom", "north", [1]), hire_substitute(office, "sue"))
     clerk = hire(office, "clerk", `"role":"payroll"`)
     _ = set_rates(clerk, "2027-01-01", PayRates { short: 2000, long: 2500 })
-    out(tom, through: "2027-03-04")
-    _ = claim_job(sue, [tom], through: "2027-03-03")
+    out(tom, march_1, through: "2027-03-04")
+    _ = claim_job(sue, [tom], march_1, through: "2027-03-03")
     at("2027-03-05", "09:00")
 
     ends = tasks.map_index(3, i => {

@@ -51,8 +51,10 @@ pub fn set_zone(office: User, time_zone: Str) {
   expect office.api.put("/district", body).status() == 200
 }
 
-// Sets up the schools north and south, and returns the office. A scene starts at 04:00 in New York,
-// on Monday 2027-03-01.
+// A scene starts on this Monday, at 04:00 in New York. The week of `plan_week` is the one after.
+pub const march_1 = "2027-03-01"
+
+// Sets up the schools north and south, and returns the office.
 pub fn open_district(time_zone: Str = new_york) -> User {
   office = log_in("office")
   set_zone(office, time_zone)
@@ -105,7 +107,7 @@ pub fn at(date: Str, wall_time: Str) {
   scenarios.move_clock(moment - Moment.from_ms(scenarios.checkpoint().at))
 }
 
-pub fn out(teacher: User, from: Str = "2027-03-01", through: Str? = none, part: Str = "whole") {
+pub fn out(teacher: User, from: Str, through: Str? = none, part: Str = "whole") {
   body =
     json.object().put("from", from).put("through", through else from).put("part", part).finish()
   expect teacher.api.post("/teachers/{teacher.id}/absences", body).status() == 201
@@ -141,7 +143,7 @@ pub fn periods(reply: Reply, path: Str = "lessons") -> Text {
     .join(", ")
 }
 
-pub fn uncovered(user: User, school: Str = "north", date: Str = "2027-03-01") -> Text {
+pub fn uncovered(user: User, school: Str, date: Str) -> Text {
   periods(user.api.get("/schools/{school}/uncovered?date={date}"))
 }
 
@@ -159,7 +161,7 @@ pub fn set_travel(office: User, minutes: Int) {
 }
 
 // Describes a substitute's board, as in "whole: tia 2, tia 4; morning: tom 1".
-pub fn jobs(substitute: User, date: Str = "2027-03-01") -> Text {
+pub fn jobs(substitute: User, date: Str) -> Text {
   reply = substitute.api.get("/jobs?date={date}")
   List
     .filled_by(reply.int_at("jobs.size"), i => {
@@ -186,12 +188,7 @@ pub fn verdict(reply: Reply) -> Text {
   code
 }
 
-pub fn claim_job(
-  substitute: User,
-  teachers: [User],
-  from: Str = "2027-03-01",
-  through: Str? = none,
-) -> Text {
+pub fn claim_job(substitute: User, teachers: [User], from: Str, through: Str? = none) -> Text {
   body = json.object()
     .put("teachers", teachers.map(teacher => teacher.id))
     .put("from", from)
@@ -199,13 +196,13 @@ pub fn claim_job(
   outcome(substitute.api.post("/claims", body.finish()))
 }
 
-pub fn decline(user: User, teacher: User, date: Str = "2027-03-01") -> Text {
+pub fn decline(user: User, teacher: User, date: Str) -> Text {
   outcome(
     user.api.post("/declines", json.object().put("teacher", teacher.id).put("from", date).finish())
   )
 }
 
-pub fn accept(colleague: User, teacher: User, period: Int, date: Str = "2027-03-01") -> Text {
+pub fn accept(colleague: User, teacher: User, period: Int, date: Str) -> Text {
   outcome(colleague.api.post("/lessons/{date}/{teacher.id}/{period}/accept", ""))
 }
 
@@ -214,7 +211,7 @@ pub fn record(
   teacher: User,
   period: Int,
   person: User,
-  date: Str = "2027-03-01",
+  date: Str,
   note: Str? = none,
 ) -> Text {
   body = finish_with(json.object().put("person", person.id), [("note", note)])
@@ -225,7 +222,7 @@ pub fn strike_off(
   principal: User,
   teacher: User,
   period: Int,
-  date: Str = "2027-03-01",
+  date: Str,
   note: Str? = none,
 ) -> Text {
   outcome(
@@ -323,6 +320,7 @@ pub const untried: List<Text> = [
 // Tom teaches periods 1 and 5, and Tia 2 and 3. A period pays 2000, or 2600 from the fourth day.
 pub data Week { office: User, clerk: User, tom: User, tia: User, sue: User, sam: User }
 
+// It begins a week after `march_1`, so that a scene can plan for it.
 pub const monday = "2027-03-08"
 pub const tuesday = "2027-03-09"
 pub const wednesday = "2027-03-10"

@@ -1,9 +1,9 @@
 import server/scenarios { Reply }
 import server/two_worlds
 import ./scenes {
-  PayRates, User, accept, at, claim_job, hire, hire_substitute, hire_teacher, open_district, out,
-  record, run_pay, set_closure, set_rates, statement, strike_off, take_back, timetable,
-  undo_closure, untried, with_server,
+  PayRates, User, accept, at, claim_job, hire, hire_substitute, hire_teacher, march_1,
+  open_district, out, record, run_pay, set_closure, set_rates, statement, strike_off, take_back,
+  timetable, undo_closure, untried, with_server,
 }
 
 with scenarios
@@ -20,18 +20,18 @@ test "each covered period is paid once, to whoever covered it" {
     (tom, tia) =
       (hire_teacher(office, "tom", "north", [1, 2, 3]), hire_teacher(office, "tia", "north", []))
     (sue, clerk) = (hire_substitute(office, "sue"), hire_clerk(office))
-    out(tom)
-    at("2027-03-01", "07:30")
-    _ = accept(tia, tom, 1)
-    _ = claim_job(sue, [tom])
-    _ = strike_off(office, tom, 3)
-    expect run_pay(clerk, "2027-03-01") == "bad_request"
+    out(tom, march_1)
+    at(march_1, "07:30")
+    _ = accept(tia, tom, 1, march_1)
+    _ = claim_job(sue, [tom], march_1)
+    _ = strike_off(office, tom, 3, march_1)
+    expect run_pay(clerk, march_1) == "bad_request"
 
     at("2027-03-03", "00:00")
-    expect run_pay(clerk, "2027-03-01") == "sue 2000, tia 3000"
-    expect statement(clerk, "2027-03-01", tia) == "1/1 colleague 3000"
-    expect statement(clerk, "2027-03-01", sue) == "1/2 substitute 2000"
-    expect run_pay(clerk, "2027-03-01") == "day_paid"
+    expect run_pay(clerk, march_1) == "sue 2000, tia 3000"
+    expect statement(clerk, march_1, tia) == "1/1 colleague 3000"
+    expect statement(clerk, march_1, sue) == "1/2 substitute 2000"
+    expect run_pay(clerk, march_1) == "day_paid"
     expect run_pay(clerk, "2027-03-02") == ""
   })
 }
@@ -70,8 +70,8 @@ test "an assignment starts again after a day that its substitute didn't have" {
       hire_substitute(office, "sue"),
       hire_clerk(office),
     )
-    out(tom, through: "2027-03-05")
-    _ = claim_job(sue, [tom], through: "2027-03-05")
+    out(tom, march_1, through: "2027-03-05")
+    _ = claim_job(sue, [tom], march_1, through: "2027-03-05")
     if each(true, false) {
       _ = strike_off(office, tom, 1, "2027-03-03")
     } else {
@@ -88,16 +88,17 @@ test "a run needs rates, and then its days and their rates can't change" {
     office = open_district()
     (tom, sue) = (hire_teacher(office, "tom", "north", [1, 2]), hire_substitute(office, "sue"))
     clerk = hire(office, "clerk", `"role":"payroll"`)
-    out(tom)
+    out(tom, march_1)
     at("2027-03-02", "09:00")
-    _ = record(office, tom, 1, sue)
+    _ = record(office, tom, 1, sue, march_1)
     _ = set_rates(clerk, "2027-03-02", PayRates { short: 2100, long: 2500 })
-    expect run_pay(clerk, "2027-03-01") == "no_rates"
-    _ = set_rates(clerk, "2027-03-01", PayRates { short: 2000, long: 2500 })
-    expect run_pay(clerk, "2027-03-01") == "sue 2000"
+    expect run_pay(clerk, march_1) == "no_rates"
+    _ = set_rates(clerk, march_1, PayRates { short: 2000, long: 2500 })
+    expect run_pay(clerk, march_1) == "sue 2000"
 
-    expect strike_off(office, tom, 1) == "day_paid" and record(office, tom, 2, sue) == "day_paid"
-    expect set_rates(clerk, "2027-03-01", PayRates { short: 1, long: 1 }) == "day_paid"
+    expect strike_off(office, tom, 1, march_1) == "day_paid"
+      and record(office, tom, 2, sue, march_1) == "day_paid"
+    expect set_rates(clerk, march_1, PayRates { short: 1, long: 1 }) == "day_paid"
       and set_rates(clerk, "2027-03-02", PayRates { short: 1, long: 1 }) == "ok"
   })
 }
@@ -110,13 +111,13 @@ test "only the pay office and the person paid see a statement, even after they l
       hire_substitute(office, "sue"),
       hire_clerk(office),
     )
-    out(tom)
-    _ = claim_job(sue, [tom])
+    out(tom, march_1)
+    _ = claim_job(sue, [tom], march_1)
     at("2027-03-02", "09:00")
     _ = office.api.delete("/people/{sue.id}")
-    expect run_pay(clerk, "2027-03-01") == "sue 2000"
+    expect run_pay(clerk, march_1) == "sue 2000"
     for outsider in [office, tom, hire_substitute(office, "sid")] {
-      expect statement(outsider, "2027-03-01", sue) == "not_allowed"
+      expect statement(outsider, march_1, sue) == "not_allowed"
       expect outsider.api.get("/pay-runs/2027-03-01/statements").status() == 403
       expect outsider.api.get("/me/statements").int_at("statements.size") == 0
     }
@@ -134,9 +135,9 @@ test "a timetable that's entered after school doesn't decide whether that day br
     (first, second, due) =
       each((without, with_tuesday, "sue 7500"), (with_tuesday, without, "sue 6000"))
     _ = office.api.post(path, first)
-    out(tom)
+    out(tom, march_1)
     out(tom, "2027-03-03", "2027-03-04")
-    _ = claim_job(sue, [tom], through: "2027-03-04")
+    _ = claim_job(sue, [tom], march_1, through: "2027-03-04")
 
     at("2027-03-02", "16:00")
     expect office.api.post(path, second).status() == 200
@@ -165,9 +166,9 @@ test "someone who is paid in the same run can't tell what anyone else got" {
       hire_substitute(office, "sid"),
       hire_substitute(office, "sam"),
     )
-    out(tom, through: "2027-03-03")
+    out(tom, march_1, through: "2027-03-03")
     at("2027-03-04", "09:00")
-    expect record(office, tom, 2, sid) == "tom 2"
+    expect record(office, tom, 2, sid, march_1) == "tom 2"
 
     // In one world Sue has a long assignment with back pay, and in the other she has no statement.
     _ = worlds.secretly_either(
@@ -197,8 +198,8 @@ test "a principal and the office are shown nothing of a pay run" {
     office = open_district()
     (tom, sue) = (hire_teacher(office, "tom", "north", [1]), hire_substitute(office, "sue"))
     (pat, clerk) = (hire(office, "pat", `"role":"principal","school":"north"`), hire_clerk(office))
-    out(tom, through: "2027-03-04")
-    _ = claim_job(sue, [tom], through: "2027-03-04")
+    out(tom, march_1, through: "2027-03-04")
+    _ = claim_job(sue, [tom], march_1, through: "2027-03-04")
     at("2027-03-04", "09:00")
     _ = worlds.secretly(owner: sue.api, outsiders: [office.api, pat.api], () => finish_run(clerk))
     for outsider in [office, pat] {

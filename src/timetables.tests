@@ -1,7 +1,7 @@
 import server/scenarios
 import ./scenes {
-  Week, at, four_periods, hire, hire_teacher, monday, open_district, out, plan_week, timetable,
-  tuesday, uncovered, with_server,
+  Week, at, four_periods, hire, hire_teacher, march_1, monday, open_district, out, plan_week,
+  timetable, tuesday, uncovered, with_server,
 }
 
 with scenarios
@@ -15,7 +15,7 @@ test "a teacher has a timetable for each term, which colleagues don't see" {
     expect office.api.post(path, timetable("south", [4], from: "2027-04-05")).status() == 200
 
     seen = tom.api.get(path)
-    expect seen.text_at("timetables.0.from") == "2027-03-01"
+    expect seen.text_at("timetables.0.from") == march_1
     expect seen.int_at("timetables.0.classes.size") == 10
     expect seen.text_at("timetables.1.school") == "south"
     expect tia.api.get(path).status() == 403
