@@ -18,6 +18,11 @@ type Threshold = Int where 1 <= it <= 5
 data NewRates { short: u8, extra: u8, colleague: u8, threshold: Threshold }
 data Day { kind: Kind, new_rates: NewRates?, ends_run: Bool }
 
+fn plain(kind: Kind) -> Day { Day { kind, new_rates: none, ends_run: false } }
+
+// Sue has the first period, and nobody the second.
+const sues_day = plain(:out(:sue, :nobody))
+
 fn NewRates.rates(self) -> Rates {
   Rates {
     substitute_cents: @short,
@@ -78,7 +83,10 @@ fn every_weekday() -> List<Class> {
   List.filled_by(5, at => Class { weekday: at + 1, period: 1, name: "Math", room: "1" })
 }
 
-fn district(first: NewRates, days: [Day]) -> State {
+// The model's days beside the real state. The first `paid` of them have been paid.
+data Weeks { first: NewRates, days: List<Day>, state: State, paid: Int = 0 }
+
+fn Weeks.new(first: NewRates, days: [Day]) -> Weeks {
   var state = changes.empty_district()
   state.schools.put("north", School { name: "North", periods: [bell] })
   state.timetables.put(("tom", weekday(0)), Timetable { school: "north", classes: every_weekday() })
@@ -94,7 +102,7 @@ fn district(first: NewRates, days: [Day]) -> State {
     add_lessons(edit state, "tom", "north", weekday(at), day)
   }
 
-  state
+  Weeks { first, days, state }
 }
 
 fn add_lessons(edit state: State, teacher: Str, school: Label, date: Date, day: Day) {
@@ -110,15 +118,48 @@ fn add_lessons(edit state: State, teacher: Str, school: Label, date: Date, day: 
 }
 
 // Makes a run, each of whose batches has to pass the rules.
-fn run_through(edit state: State, last: Date, batch: Int) {
-  _ = start(edit state, last, weekday(20).start_of_day())
-  while state.runs.get(last)?.is_finished() == false {
-    before = copy state
-    pay_batch(edit state, last, batch)
+fn Weeks.run_through(edit self, last: Int, batch: Int = batch_size) {
+  _ = start(edit @state, weekday(last), weekday(20).start_of_day())
+  while @state.runs.get(weekday(last))?.is_finished() == false {
+    before = copy @state
+    pay_batch(edit @state, weekday(last), batch)
     var tx = saved_state.fake_tx("", weekday(20).start_of_day())
-    saved_state.run_rules(before, state, edit tx)
+    saved_state.run_rules(before, @state, edit tx)
     expect tx.broken_rule is none
   }
+
+  @paid = last + 1
+}
+
+// Goes through the unpaid days. After each one it enters that day's fixes and raises, and makes a
+// run if the day ends one or is the last. `check` is given the weeks before and after each run.
+fn Weeks.play(
+  edit self,
+  fixes: [Fix] = [],
+  raises: [Raise] = [],
+  keeps_thresholds: Bool = false,
+  batch: Int = batch_size,
+  check: fn(Weeks, Weeks),
+) {
+  (next, count) = (@paid, @days.size)
+  for last in next..count {
+    for fix in fixes.filter(each => each.after == last) {
+      @hand_over(fix.back % (last + 1), fix.is_second, fix.taker)
+    }
+
+    for raise in raises.filter(each => each.after == last) {
+      @backdate(raise.from(), raise.rates, keeps_thresholds)
+    }
+
+    if not @days[last].ends_run and last < count - 1 { continue }
+    before = copy self
+    @run_through(last, batch)
+    check(before, self)
+  }
+}
+
+fn Weeks.sues_statement(self, run: Int) -> Statement? {
+  @state.statements.get((weekday(run), "sue"))
 }
 
 fn paid_for(state: State, slot: Slot) -> Int {
@@ -152,12 +193,10 @@ test "however the runs and batches fall, each period ends up paid what the model
   days: [Day; 15],
   batch: Threshold,
 ) {
-  var state = district(first, days)
-  for last, day in days {
-    if not day.ends_run and last < 14 { continue }
-    run_through(edit state, weekday(last), batch)
-    expect_paid(state, first, [("tom", days)], last)
-  }
+  var weeks = Weeks(first, days)
+  weeks.play(batch: batch, check: (_, after) => {
+    expect_paid(after.state, first, [("tom", days)], after.paid - 1)
+  })
 }
 
 type DayIndex = Int where 0 <= it < 15
@@ -202,51 +241,40 @@ test "teachers who have other weekdays, terms and closures each have their own a
   tia: PartTimer,
   batch: Threshold,
 ) {
-  var state = district(first, days)
+  var weeks = Weeks(first, days)
   teachers: List<(Text, List<Day>)> = [
     ("tom", days),
-    ("ted", add_part_timer(edit state, "ted", ted, days)),
-    ("tia", add_part_timer(edit state, "tia", tia, days)),
+    ("ted", add_part_timer(edit weeks.state, "ted", ted, days)),
+    ("tia", add_part_timer(edit weeks.state, "tia", tia, days)),
   ]
 
-  for last, day in days {
-    if not day.ends_run and last < 14 { continue }
-    run_through(edit state, weekday(last), batch * 3)
-    expect_paid(state, first, teachers, last)
-  }
+  weeks.play(batch: batch * 3, check: (_, after) => {
+    expect_paid(after.state, first, teachers, after.paid - 1)
+  })
 }
 
 // ## Days that were paid while a closure during the day still broke an assignment
 
 // That was as if the school had stayed open.
-fn Day.left_open(self) -> Day {
-  match @kind {
-    :closed_early(some(first)) => Day { ..self, kind: :out(first, :nobody) }
-    :closed_early(none) => Day { ..self, kind: :teacher_in }
-    else => self
-  }
-}
-
-fn paid_under_old_rule(first: NewRates, days: [Day], last: Int) -> State {
-  var state = district(first, days)
+fn paid_under_old_rule(first: NewRates, days: [Day], last: Int) -> Weeks {
+  var weeks = Weeks(first, days)
+  closures = copy weeks.state.closures
   for at, day in days[..last + 1] {
-    if day.kind is :closed_early(_) { state.closures.remove(weekday(at)) }
+    if day.kind is :closed_early(_) { weeks.state.closures.remove(weekday(at)) }
   }
 
-  run_through(edit state, weekday(last), batch_size)
-  state.closures = district(first, days).closures
-  state
+  weeks.run_through(last)
+  weeks.state.closures = closures
+  weeks
 }
 
 test "an assignment that a closure split before Friday was paid still reaches its threshold" {
-  sues = Day { kind: :out(:sue, :nobody), new_rates: none, ends_run: false }
-  days = [sues, sues, Day { ..sues, kind: :closed_early(none) }, sues, sues]
-  first = NewRates { short: 20, extra: 6, colleague: 0, threshold: 4 }
-  var state = paid_under_old_rule(first, days, 3)
-  run_through(edit state, weekday(4), batch_size)
-  expect state.statements.get((weekday(3), "sue")) == Statement { wages_cents: 60 }
-  expect state.statements.get((weekday(4), "sue"))
-    == Statement { wages_cents: 26, back_pay_cents: 18 }
+  days = [sues_day, sues_day, plain(:closed_early(none)), sues_day, sues_day]
+  var weeks =
+    paid_under_old_rule(NewRates { short: 20, extra: 6, colleague: 0, threshold: 4 }, days, 3)
+  weeks.run_through(4)
+  expect weeks.sues_statement(3) == Statement { wages_cents: 60 }
+  expect weeks.sues_statement(4) == Statement { wages_cents: 26, back_pay_cents: 18 }
 }
 
 // Whether a period that's paid already is part of an assignment that goes on after `last`, and
@@ -275,17 +303,15 @@ test "after days that were paid under the old rule, runs finish and split assign
   // Sue has the days on which the teacher would be in, so that many assignments get long.
   days =
     drawn.map(day => if day.kind is :teacher_in { Day { ..day, kind: :sue_all_day } } else { day })
-  before = paid_under_old_rule(first, days, last)
-  var state = copy before
-  for at in last + 1..days.size {
-    if days[at].ends_run or at == 14 { run_through(edit state, weekday(at), batch) }
-  }
+  var weeks = paid_under_old_rule(first, days, last)
+  before = copy weeks.state
+  weeks.play(batch: batch, check: (_, _) => {})
 
   for at, day in days {
     for index, taker in day.takers() {
       slot = Slot { date: weekday(at), teacher: "tom", period: index + 1 }
       is_settled = at <= last and not is_unsettled(before, days, at, taker, last)
-      expect paid_for(state, slot)
+      expect paid_for(weeks.state, slot)
         == if is_settled { paid_for(before, slot) } else { model(first, days, at, taker) }
     }
   }
@@ -305,9 +331,9 @@ fn Taker.cover(self) -> Cover? {
 }
 
 // Gives a period to `taker`, in the state and in the model's days, by a late absence if need be.
-fn hand_over(edit state: State, edit days: List<Day>, at: Int, is_second: Bool, taker: Taker) {
-  takers = days[at].takers()
-  days[at].kind = match days[at].kind {
+fn Weeks.hand_over(edit self, at: Int, is_second: Bool, taker: Taker) {
+  takers = @days[at].takers()
+  @days[at].kind = match @days[at].kind {
     :closed => return
     :closed_early(_) => if is_second { return } else { :closed_early(some(taker)) }
     _ if is_second => :out(takers.get(0) else :nobody, taker)
@@ -316,12 +342,12 @@ fn hand_over(edit state: State, edit days: List<Day>, at: Int, is_second: Bool, 
 
   slot = Slot { date: weekday(at), teacher: "tom", period: if is_second { 2 } else { 1 } }
   missed = Sitting { school: "north", period: slot.period, bell, class: every_weekday()[at % 5] }
-  _ = lessons.add_missed(edit state, slot.date, "tom", [missed])
-  for given in [state.lessons.get(slot)?.cover, taker.cover()] {
-    settlement.keep_share(edit state, slot, given?.person else continue)
+  _ = lessons.add_missed(edit @state, slot.date, "tom", [missed])
+  for given in [@state.lessons.get(slot)?.cover, taker.cover()] {
+    settlement.keep_share(edit @state, slot, given?.person else continue)
   }
 
-  _ = state.lessons.update(slot, lesson => { lesson.cover = taker.cover() })
+  _ = @state.lessons.update(slot, lesson => { lesson.cover = taker.cover() })
 }
 
 // What each of Tom's periods has earned each person, as of the end of `days`. Zeros are left out.
@@ -366,16 +392,14 @@ data Raise { after: DayIndex, back: DayIndex, rates: NewRates }
 
 fn Raise.from(self) -> Int { @back % (@after + 1) }
 
-// Enters it in the state and in the model's days. The first `fixed` days keep their thresholds.
-fn backdate(edit state: State, edit days: List<Day>, first: NewRates, raise: Raise, fixed: Int) {
-  var new = raise.rates
-  if raise.from() < fixed {
-    new.threshold = rates_on(first, days, raise.from()).threshold
-  }
-
-  days[raise.from()].new_rates = new
-  state.rates.put(weekday(raise.from()), new.rates())
-  settlement.keep_repriced(edit state, weekday(raise.from()))
+// Enters rates in the state and in the model's days. A paid day keeps its threshold, and so does
+// any other with `keeps_threshold`.
+fn Weeks.backdate(edit self, from: Int, rates: NewRates, keeps_threshold: Bool = false) {
+  var new = rates
+  if keeps_threshold or from < @paid { new.threshold = rates_on(@first, @days, from).threshold }
+  @days[from].new_rates = new
+  @state.rates.put(weekday(from), new.rates())
+  settlement.keep_repriced(edit @state, weekday(from))
 }
 
 test "however often paid days are corrected, each run adjusts them to what the model says" (
@@ -398,84 +422,58 @@ test "however often rates are backdated too, each run adjusts pay to what the mo
 }
 
 fn expect_adjusted(first: NewRates, drawn: [Day], fixes: [Fix], raises: [Raise], batch: Int) {
-  var days = mostly_sue(drawn), state = district(first, days), paid = 0
-  for last in 0..15 {
-    for fix in fixes.filter(each => each.after == last) {
-      hand_over(edit state, edit days, fix.back % (last + 1), fix.is_second, fix.taker)
-    }
-
-    for raise in raises.filter(each => each.after == last) {
-      backdate(edit state, edit days, first, raise, fixed: paid)
-    }
-
-    if not days[last].ends_run and last < 14 { continue }
-    (had, settled) = (received(state), earned(first, days[..paid]))
+  var weeks = Weeks(first, mostly_sue(drawn))
+  weeks.play(fixes, raises, batch: batch, check: (before, after) => {
+    (had, settled) = (received(before.state), earned(first, before.days[..before.paid]))
     differences = Set.of(had.keys() + settled.keys())
       .map(key => (key.0, key.1, (settled.get(key) else 0) - (had.get(key) else 0)))
       .filter(difference => difference.2 != 0)
 
-    issued = state.statements.all().to_list()
-    run_through(edit state, weekday(last), batch)
-    lines = state.adjustments.all().to_list().filter(((_, line)) => line.run == weekday(last))
+    run = weekday(after.paid - 1)
+    lines = after.state.adjustments.all().to_list().filter(((_, line)) => line.run == run)
     expect lines.map(((key, line)) => (key.0, line.person, Int(line.cents))).sorted()
       == differences.sorted()
-    expect received(state) == earned(first, days[..last + 1])
-    expect state.statements.all().before(weekday(last)).to_list() == issued
-    paid = last + 1
-  }
+    expect received(after.state) == earned(first, after.days[..after.paid])
+    expect after.state.statements.all().before(run).to_list()
+      == before.state.statements.all().to_list()
+  })
 }
 
 test "someone who is recorded again in another role is paid only the difference" {
-  out = Day { kind: :out(:sue, :nobody), new_rates: none, ends_run: false }
-  var state = district(NewRates { short: 20, extra: 6, colleague: 35, threshold: 2 }, [out, out])
-  run_through(edit state, weekday(1), batch_size)
+  first = NewRates { short: 20, extra: 6, colleague: 35, threshold: 2 }
+  var weeks = Weeks(first, [sues_day, sues_day])
+  weeks.run_through(1)
   slot = Slot { date: weekday(0), teacher: "tom", period: 1 }
   for (run, kind, cents) in [(2, CoverKind.colleague, 9 - 6), (3, CoverKind.substitute, 6 - 9)] {
-    settlement.keep_share(edit state, slot, "sue")
-    _ = state.lessons.update(slot, lesson => { lesson.cover = Cover { person: "sue", kind } })
-    run_through(edit state, weekday(run), batch_size)
-    expect state.statements.get((weekday(run), "sue")) == Statement { adjustment_cents: cents }
+    settlement.keep_share(edit weeks.state, slot, "sue")
+    _ = weeks.state.lessons.update(slot, lesson => { lesson.cover = Cover { person: "sue", kind } })
+    weeks.run_through(run)
+    expect weeks.sues_statement(run) == Statement { adjustment_cents: cents }
   }
 
-  expect state.adjustments.size() == 4
+  expect weeks.state.adjustments.size() == 4
 }
 
 // Sue's Monday had back pay, and was then settled as short, since she lost Wednesday. That day
 // ended closed, so Monday has back pay again if she goes on to Thursday.
 test "a period that's added to a day gets the rate that the day was last brought to" {
-  sues = Day { kind: :out(:sue, :nobody), new_rates: none, ends_run: false }
   goes_on = each(true, false)
-  var days: List<Day> = [
-    sues,
-    sues,
-    Day { ..sues, kind: :closed_early(some(:sue)) },
-    if goes_on { sues } else { Day { ..sues, kind: :teacher_in } },
-  ]
-
-  var state = district(NewRates { short: 20, extra: 6, colleague: 0, threshold: 3 }, days)
-  run_through(edit state, weekday(2), batch_size)
-  hand_over(edit state, edit days, 2, false, :nobody)
-  run_through(edit state, weekday(3), batch_size)
-  hand_over(edit state, edit days, 0, true, :sue)
-  run_through(edit state, weekday(4), batch_size)
-  expect state.statements.get((weekday(4), "sue"))
-    == Statement { adjustment_cents: if goes_on { 26 } else { 20 } }
+  thursday = if goes_on { sues_day } else { plain(:teacher_in) }
+  days = [sues_day, sues_day, plain(:closed_early(some(:sue))), thursday]
+  var weeks = Weeks(NewRates { short: 20, extra: 6, colleague: 0, threshold: 3 }, days)
+  weeks.run_through(2)
+  weeks.hand_over(2, false, :nobody)
+  weeks.run_through(3)
+  weeks.hand_over(0, true, :sue)
+  weeks.run_through(4)
+  expect weeks.sues_statement(4) == Statement { adjustment_cents: if goes_on { 26 } else { 20 } }
 }
 
 // Sue has one period on each day of the week but Wednesday, when the school closed early. Those
 // through `last` were paid at 20, as two short assignments.
-fn split_week(last: Int) -> (State, List<Day>) {
-  sues = Day { kind: :out(:sue, :nobody), new_rates: none, ends_run: false }
-  days: List<Day> = [
-    sues,
-    sues,
-    Day { ..sues, kind: :closed_early(none) },
-    sues,
-    sues,
-    Day { ..sues, kind: :teacher_in },
-  ]
-  first = NewRates { short: 20, extra: 6, colleague: 0, threshold: 3 }
-  (paid_under_old_rule(first, days, last), days)
+fn split_week(last: Int) -> Weeks {
+  days = [sues_day, sues_day, plain(:closed_early(none)), sues_day, sues_day, plain(:teacher_in)]
+  paid_under_old_rule(NewRates { short: 20, extra: 6, colleague: 0, threshold: 3 }, days, last)
 }
 
 test "an assignment that a closure split stays as paid, unless it gains or loses a day" {
@@ -489,18 +487,17 @@ test "an assignment that a closure split stays as paid, unless it gains or loses
   ]
 
   (made, adjustment_cents) = each(cases)
-  var (state, days) = split_week(5)
-  for (at, is_second, taker) in made { hand_over(edit state, edit days, at, is_second, taker) }
-  run_through(edit state, weekday(6), batch_size)
-  expect (state.statements.get((weekday(6), "sue")) else Statement {})
-    == Statement { adjustment_cents }
+  var weeks = split_week(5)
+  for (at, is_second, taker) in made { weeks.hand_over(at, is_second, taker) }
+  weeks.run_through(6)
+  expect (weeks.sues_statement(6) else Statement {}) == Statement { adjustment_cents }
 }
 
 test "a period that's added to a split assignment gets its overdue back pay once" {
-  var (state, days) = split_week(3)
-  hand_over(edit state, edit days, each(0, 3), true, :sue)
-  run_through(edit state, weekday(4), batch_size)
-  expect state.statements.get((weekday(4), "sue"))
+  var weeks = split_week(3)
+  weeks.hand_over(each(0, 3), true, :sue)
+  weeks.run_through(4)
+  expect weeks.sues_statement(4)
     == Statement { wages_cents: 26, back_pay_cents: 4 * 6, adjustment_cents: 20 }
 }
 
@@ -510,49 +507,19 @@ test "after corrections to days that were paid under the old rule, runs finish a
   old_last: DayIndex,
   fixes: [Fix; 12],
 ) {
-  var days = mostly_sue(drawn), state = paid_under_old_rule(first, days, old_last)
-  for last in old_last + 1..15 {
-    for fix in fixes.filter(each => each.after == last) {
-      hand_over(edit state, edit days, fix.back % (last + 1), fix.is_second, fix.taker)
-    }
-
-    if not days[last].ends_run and last < 14 { continue }
-    run_through(edit state, weekday(last), batch_size)
-    (had, due) = (received(state), earned(first, days[..last + 1]))
+  var weeks = paid_under_old_rule(first, mostly_sue(drawn), old_last)
+  weeks.play(fixes, check: (_, after) => {
+    (had, due) = (received(after.state), earned(first, after.days[..after.paid]))
     expect had.all((key, _) => due.has(key))
     for key, cents in due {
       got = had.get(key) else 0
       is_old = key.0.date <= weekday(old_last) and key.1 != "colleague"
-      expect got == cents or (is_old and got == rates.on(state, key.0.date)?.substitute_cents)
+      expect got == cents or (is_old and got == rates.on(after.state, key.0.date)?.substitute_cents)
     }
-  }
+  })
 }
 
 // ## Backdated rates
-
-// Corrects and pays the days after those that were paid under the old rule.
-fn after_old_rule(
-  first: NewRates,
-  drawn: [Day],
-  old_last: Int,
-  fixes: [Fix],
-  raises: [Raise],
-) -> (State, List<Day>) {
-  var days = copy drawn, state = paid_under_old_rule(first, days, old_last)
-  for last in old_last + 1..15 {
-    for fix in fixes.filter(each => each.after == last) {
-      hand_over(edit state, edit days, fix.back % (last + 1), fix.is_second, fix.taker)
-    }
-
-    for raise in raises.filter(each => each.after == last) {
-      backdate(edit state, edit days, first, raise, fixed: 15)
-    }
-
-    if days[last].ends_run or last == 14 { run_through(edit state, weekday(last), batch_size) }
-  }
-
-  (state, days)
-}
 
 test "backdated rates end up paying what they would have from the start, even under the old rule" (
   first: NewRates,
@@ -562,41 +529,35 @@ test "backdated rates end up paying what they would have from the start, even un
   raises: [Raise; 8],
 ) {
   var days = mostly_sue(drawn)
-  (late, in_the_end) = after_old_rule(first, days, old_last, fixes, raises)
-  for at, day in in_the_end { days[at].new_rates = day.new_rates }
-  (on_time, _) = after_old_rule(first, days, old_last, fixes, [])
-  expect received(late) == received(on_time)
+  var late = paid_under_old_rule(first, days, old_last)
+  late.play(fixes, raises, keeps_thresholds: true, check: (_, _) => {})
+  for at, day in late.days { days[at].new_rates = day.new_rates }
+  var on_time = paid_under_old_rule(first, days, old_last)
+  on_time.play(fixes, check: (_, _) => {})
+  expect received(late.state) == received(on_time.state)
 }
 
 test "a raise doesn't reopen an assignment that a closure split" {
-  var (state, days) = split_week(5)
-  rates = NewRates { short: 21, extra: 7, colleague: 0, threshold: 3 }
-  backdate(edit state, edit days, rates, Raise { after: 6, back: 0, rates }, fixed: 0)
-  run_through(edit state, weekday(6), batch_size)
-  expect state.statements.get((weekday(6), "sue")) == Statement { adjustment_cents: 4 * 1 }
+  var weeks = split_week(5)
+  weeks.backdate(0, NewRates { short: 21, extra: 7, colleague: 0, threshold: 3 })
+  weeks.run_through(6)
+  expect weeks.sues_statement(6) == Statement { adjustment_cents: 4 * 1 }
 }
 
 // Monday has back pay on Tuesday. If Sue then loses Tuesday, it's settled as short, and has back
 // pay again if she has Wednesday. None of that moves a cent.
 test "a raise knows which days are long, though the two rates were equal" {
   (loses_tuesday, has_wednesday) = (each(true, false), each(true, false))
-  sues = Day { kind: :out(:sue, :nobody), new_rates: none, ends_run: false }
-  var days: List<Day> = [
-    sues,
-    Day { ..sues, kind: :closed_early(some(:sue)) },
-    if has_wednesday { sues } else { Day { ..sues, kind: :teacher_in } },
-  ]
-
+  wednesday = if has_wednesday { sues_day } else { plain(:teacher_in) }
   flat = NewRates { short: 20, extra: 0, colleague: 0, threshold: 2 }
-  var state = district(flat, days)
-  run_through(edit state, weekday(1), batch_size)
-  if loses_tuesday { hand_over(edit state, edit days, 1, false, :nobody) }
-  run_through(edit state, weekday(2), batch_size)
+  var weeks = Weeks(flat, [sues_day, plain(:closed_early(some(:sue))), wednesday])
+  weeks.run_through(1)
+  if loses_tuesday { weeks.hand_over(1, false, :nobody) }
+  weeks.run_through(2)
 
-  raise = Raise { after: 3, back: 0, rates: NewRates { ..flat, short: 21, extra: 7 } }
-  backdate(edit state, edit days, flat, raise, fixed: 3)
-  run_through(edit state, weekday(3), batch_size)
-  expect paid_for(state, Slot { date: weekday(0), teacher: "tom", period: 1 })
+  weeks.backdate(0, NewRates { ..flat, short: 21, extra: 7 })
+  weeks.run_through(3)
+  expect paid_for(weeks.state, Slot { date: weekday(0), teacher: "tom", period: 1 })
     == if loses_tuesday and not has_wednesday { 21 } else { 28 }
 }
 
@@ -608,30 +569,26 @@ test "arrears reach every teacher's cover, wherever a batch ends" (
   raise: Raise,
   batch: Threshold,
 ) {
-  var days = copy drawn[..], state = district(first, days)
-  teds = add_part_timer(edit state, "ted", ted, days)
-  tias = add_part_timer(edit state, "tia", tia, days)
-  run_through(edit state, weekday(raise.after), batch_size)
-  backdate(edit state, edit days, first, raise, fixed: 15)
-  run_through(edit state, weekday(15), batch)
+  var weeks = Weeks(first, drawn)
+  teds = add_part_timer(edit weeks.state, "ted", ted, drawn)
+  tias = add_part_timer(edit weeks.state, "tia", tia, drawn)
+  weeks.run_through(raise.after)
+  weeks.backdate(raise.from(), raise.rates)
+  weeks.run_through(15, batch)
 
-  var teachers: List<(Text, List<Day>)> = [("tom", days), ("ted", teds), ("tia", tias)]
+  var teachers: List<(Text, List<Day>)> = [("tom", weeks.days), ("ted", teds), ("tia", tias)]
   for edit teacher in teachers {
-    teacher.1[raise.from()].new_rates = days[raise.from()].new_rates
+    teacher.1[raise.from()].new_rates = weeks.days[raise.from()].new_rates
   }
 
-  expect_paid(state, first, teachers, 14)
+  expect_paid(weeks.state, first, teachers, 14)
 }
 
 // ## Other cases
 
 test "a day on which the teacher taught a period that the school has since dropped breaks an assignment" {
-  out = Day { kind: :sue_all_day, new_rates: none, ends_run: false }
-  var state = district(NewRates { short: 10, extra: 5, colleague: 0, threshold: 2 }, [
-    out,
-    Day { ..out, kind: :teacher_in },
-    out,
-  ])
+  days = [plain(:sue_all_day), plain(:teacher_in), plain(:sue_all_day)]
+  var state = Weeks(NewRates { short: 10, extra: 5, colleague: 0, threshold: 2 }, days).state
   _ = state.timetables.update(("tom", weekday(0)), timetable => { timetable.classes[1].period = 2 })
   _ = start(edit state, weekday(2), weekday(20).start_of_day())
   pay_batch(edit state, weekday(2))
