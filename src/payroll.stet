@@ -13,7 +13,7 @@ import ./state { keeps_payments, keeps_totals, max_periods, Cover, Period, Run, 
 
 // A batch ends once it has done this much work. Each absence and each payment counts, and so does
 // each earlier day that pay_rules.stet will read to check a wage.
-const batch_size = 2_000
+pub const batch_size = 2_000
 
 pub fn still_running() -> error.Error {
   error.conflict("a pay run hasn't finished", code: "still_running")
