@@ -19,12 +19,12 @@ import ./wall { Time }
 
 // ## Setting up
 
-fn NewRates.rates(self) -> Rates {
+pub fn saved_rates(new: NewRates) -> Rates {
   Rates {
-    substitute_cents: @short,
-    long_assignment_cents: Int(@short) + @extra,
-    colleague_cents: @colleague,
-    long_assignment_days: @threshold,
+    substitute_cents: new.short,
+    long_assignment_cents: Int(new.short) + new.extra,
+    colleague_cents: new.colleague,
+    long_assignment_days: new.threshold,
   }
 }
 
@@ -51,7 +51,7 @@ pub fn Weeks.new(first: NewRates, days: [Day]) -> Weeks {
   state.timetables.put(("tom", weekday(0)), Timetable { school: "north", classes: every_weekday() })
   for at, day in days {
     if at == 0 or day.new_rates is not none {
-      state.rates.put(weekday(at), rates_on(first, days, at).rates())
+      state.rates.put(weekday(at), saved_rates(rates_on(first, days, at)))
     }
 
     if day.kind.is_closed() {
@@ -150,7 +150,7 @@ pub fn Weeks.backdate(edit self, from: Int, rates: NewRates, keeps_threshold: Bo
   var new = rates
   if keeps_threshold or from < @paid { new.threshold = rates_on(@first, @days, from).threshold }
   @days[from].new_rates = new
-  @state.rates.put(weekday(from), new.rates())
+  @state.rates.put(weekday(from), saved_rates(new))
   settlement.keep_repriced(edit @state, weekday(from))
 }
 
