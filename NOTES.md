@@ -63,11 +63,12 @@ README.md explains the words that are used here.
   credential that they ask for. A claim on two teachers or several days takes them all or none. A
   period that a new timetable adds to a claimed day is left uncovered.
 - A colleague needs no credential. Any free teacher of the same school may cover a period.
-- "Yesterday" is the teacher's last teaching day. Every substitute who had one of its periods, or has
-  part of the day in question, shares the preference, unless they declined or can't take the job. If
-  yesterday has no substitute and is still held, those for whom it's held have the preference too. So
-  a hold runs through unclaimed days in a row, up to the first that its substitute declined or can't
-  take. When the first day's hold ends, the later days open, and lose their `had_class`.
+- Those for whom a job is held have the preference. "Yesterday" is the teacher's last teaching day.
+  Every substitute who had one of its periods, or has part of the day in question, shares the
+  preference, unless they declined or can't take the job. If yesterday has no substitute and is still
+  held, those for whom it's held have the preference too. So a hold runs through unclaimed days in a
+  row, up to the first that its substitute declined or can't take. When the first day's hold ends, the
+  later days open, and lose their `had_class`.
 - While halves are being combined, a substitute can't claim one alone if another that suits them
   would make a whole day. After the split they can, and they may still take what teachers haven't.
 - A period can be claimed, accepted or declined until it begins. A principal can record its cover

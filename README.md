@@ -1,30 +1,57 @@
 # Covering an Absent Teacher
 
-A substitute job board for one school district, as an HTTP service that stores its own data. It
-offers whole days first, breaks what's left into periods for colleagues, and works out the pay.
-The record and the rates can be put right for a year afterward, and the next statement settles the
-difference.
+This is a substitute job board for one school district. Teachers report that they'll be out, the
+service finds someone for each of their classes, and the pay office gets statements of what everyone
+has earned. It's an HTTP service that stores its own data, and it has no web page.
 
-| Before a school's first bell | An unfilled absence is |
+## How it works
+
+A school's day is a list of **periods**, whose times are its **bells**. A teacher's timetable says in
+which of them they have a class. When a teacher is out, each class that they'll miss becomes a
+**lesson**. Whoever takes a lesson is its **cover**, and until someone does, it's uncovered.
+
+A **job** is the uncovered lessons that a teacher has left on one day, and a substitute claims them all
+together. As the school's first bell gets nearer, they're offered more widely. The office can change
+these times.
+
+| Before the first bell | A job is |
 |-|-|
-| Until 90 minutes | held for whoever had the class yesterday or has yesterday held for them, or else open to every substitute it suits |
-| From 90 minutes | open to every substitute it suits |
+| Until 90 minutes | held for the substitute who had the class yesterday, if there is one, and otherwise open |
+| From 90 minutes | open to every substitute who has the credentials and can get there |
 | From 60 minutes | combined, if it's half a day, with another half that the substitute can reach |
-| From 30 minutes | also offered by the period to the school's free teachers |
+| From 30 minutes | also **split** into single lessons, which the school's free teachers may accept as **colleagues** |
+
+Cover is paid by the period. An **assignment** is a teacher's teaching days in a row on which the same
+substitute covers for them. Once it reaches a number of days, called the **threshold**, it earns a
+higher rate, and its earlier days get the difference as **back pay**. A **pay run** pays every day since
+the last run, and gives each person whom it pays a **statement**.
+
+Mistakes can be put right for a year. A principal can enter a **late absence** that nobody reported,
+record a **stand-in** who covered without using the board, or remove someone who didn't come. The pay
+office can backdate the rates. Such a change with a note is a **correction**. It's kept on a list called
+the **trail**, and if its day has been paid, the next statement settles the difference.
 
 ## Running it
 
     stet build
     ADMIN_NAME=office ADMIN_PASSWORD='a long password' tmp/main
 
-It listens on 127.0.0.1:8080 (`HOST`, `PORT`), and keeps its data in data/ (`DATA`). The two
-settings above make the first account. In another shell, this takes one absence to its substitute:
+The build takes a few minutes. The server prints `ready 8080`, listens on 127.0.0.1:8080, and keeps its
+data in data/. You can change those with `HOST`, `PORT` and `DATA`. The two settings above make the
+first account, which belongs to the district office.
+
+### From an absence to its substitute
+
+Paste this into a second shell, while the server has no data yet. It needs Python 3, and curl 7.82 or
+later. The office sets up a school, and reports that Tom will be out next Monday. Sue then finds his
+job and claims it.
 
 ```sh
-api() { curl -s -X "$2" "127.0.0.1:8080$3" -H "Authorization: Bearer $1" ${4:+--json "$4"}; echo; }
+api() { curl -s -X "$2" "127.0.0.1:8080$3" -H "Authorization: Bearer $1" ${4:+--json} ${4:+"$4"}; echo; }
 field() { python3 -c "import json, sys; print(json.load(sys.stdin)['$1'])"; }
+activate() { curl -s 127.0.0.1:8080/activate -d "code=$1&password=a+long+password"; }
 log_in() { curl -s 127.0.0.1:8080/login -d "name=$1&password=a+long+password" | field token; }
-day=$(date -d 'next monday' +%F)
+day=$(python3 -c "import datetime as d; t = d.date.today(); print(t + d.timedelta(7 - t.weekday()))")
 
 office=$(log_in office)
 api $office PUT /district '{"time_zone": "America/New_York"}'
@@ -34,19 +61,76 @@ api $office POST /teachers/$tom/timetables '{"school": "north", "classes":
   [{"weekday": 1, "period": 1, "name": "Algebra", "room": "12", "needs": "math"}]}'
 api $office POST /teachers/$tom/absences "{\"from\": \"$day\"}"
 
-code=$(api $office POST /people '{"login": "sue", "name": "Sue", "role": "substitute",
+activate $(api $office POST /people '{"login": "sue", "name": "Sue", "role": "substitute",
   "credentials": ["math"]}' | field code)
-curl -s 127.0.0.1:8080/activate -d "code=$code&password=a+long+password"
 sue=$(log_in sue)
 api $sue GET "/jobs?date=$day"
 api $sue POST /claims "{\"teachers\": [\"$tom\"], \"from\": \"$day\"}"
 ```
 
+It prints six lines of JSON. The first three are the district's settings, the school and the timetable.
+The fourth is Tom's absence, with its one lesson, and the fifth is Sue's list of jobs, which has that
+lesson. The last is the same lesson with Sue as its cover, though your date and ids will differ:
+
+```json
+{"lessons":[{"date":"2027-01-11","teacher":{"id":"…","name":"Tom"},"period":1,"school":"north",
+  "starts":"08:00","ends":"08:50","class":"Algebra","room":"12","needs":"math",
+  "cover":{"id":"…","name":"Sue"}}]}
+```
+
+### From there to a statement
+
+The office invites someone to the pay office, who sets the rates. Here a period pays a substitute 2,000
+cents, or 2,600 once an assignment reaches four days, and it pays a colleague 3,500.
+
+```sh
+activate $(api $office POST /people '{"login": "pam", "name": "Pam", "role": "payroll"}' | field code)
+pam=$(log_in pam)
+api $pam PUT /rates/$day '{"substitute_cents": 2000, "long_assignment_cents": 2600,
+  "colleague_cents": 3500, "long_assignment_days": 4}'
+```
+
+A run can only pay days that are over, so **the rest has to wait until that Monday has ended** in New
+York. Until then, the run is refused with "only days that are over can be paid". In a new shell, first
+define the functions again, and set `day` to that Monday.
+
+```sh
+pam=$(log_in pam)
+api $pam POST /pay-runs "{\"through\": \"$day\"}"
+sleep 1
+api $pam GET /pay-runs/$day/statements
+api $pam GET /pay-runs/$day/statements/$(api $(log_in sue) GET /me | field id)
+```
+
+The run finishes in the background, and until it has, asking for its statements gets `still_running`.
+The second reply lists each person's totals. The third is Sue's statement, which she can read too:
+
+```json
+{"totals":{"through":"2027-01-11","person":{"id":"…","name":"Sue"},"wages_cents":2000,
+  "back_pay_cents":0,"adjustment_cents":0,"total_cents":2000},
+ "lines":[{"date":"2027-01-11","teacher":{"id":"…","name":"Tom"},"period":1,"school":"north",
+  "reason":"substitute","cents":2000}]}
+```
+
+## Limits to know about
+
+- **Removing someone is for good.** Changing them or inviting them again gets `has_left`, and their
+  login stays taken. If they come back, they need a new account, and any assignment starts again.
+- **The classes of a teacher who has left aren't listed** as uncovered until the office or their
+  principal reports an absence for them.
+- **A late absence can't be withdrawn,** even if it was a mistake. The teacher stays out for those
+  periods, so they can't be recorded or paid as cover during them.
+- **The service sends no mail or messages.** People have to ask it about offers, and about lessons that
+  they've lost.
+- **Everyone can see the rates.** So the office and principals, who see who covered what, can work out
+  someone's pay, though they can't see the statement.
+
 ## Routes
 
 Bodies are JSON, and `?` marks what may be left out. Dates and times are the district's own. A range
 is `from` and `through?`, and `date` defaults to today. A failure is `{"error": code, "message": …}`.
-A list that has `next` goes on with `?cursor=`. A write may have an `Idempotency-Key`.
+If a list has `next`, send that as `?cursor=` to get its next page. A write that's sent again with the
+same `Idempotency-Key` header gets its first reply.
 
 The options of a `GET` or a `DELETE` go in its query, and those of a `POST` or a `PUT` in its body. So
 the only writes with a query are these:
@@ -76,7 +160,7 @@ nothing. One that takes no body accepts an empty one, or `{}`. A read ignores wh
 | | `POST /claims` | a job's `teachers`, a range |
 | teacher | `GET /offers` | `date?` |
 | | `POST /lessons/:date/:teacher/:period/accept` | |
-| substitute, teacher | `POST /declines`, which gives back periods and ends a preference | `teacher`, a range |
+| substitute, teacher | `POST /declines`, which gives back lessons and ends a hold | `teacher`, a range |
 | the school's principal, office | `GET /schools/:id/uncovered`, `/schools/:id/lessons` | `date?` |
 | | `PUT`, `DELETE /lessons/:date/:teacher/:period/cover`, for a stand-in or a no-show | `person`, to `PUT`; `note?`, which a paid day needs, and `DELETE` takes in its query |
 | | `POST /teachers/:id/late-absences` | `date`, `periods?`, `note` |
@@ -92,7 +176,8 @@ tomorrow.
 
 A statement's `total_cents` is its `wages_cents`, `back_pay_cents` and `adjustment_cents`. An
 adjustment is what a correction to a paid day adds or takes back, so a total may be negative. That
-includes the arrears of backdated rates, which can change a paid day's amounts but not its threshold.
+includes the arrears, which are what backdated rates add or take back. Those rates can change a paid
+day's amounts but not its threshold.
 
 The roles are `office`, `payroll`, `principal`, `teacher` and `substitute`. The office hands out the
 codes that set passwords, so it has to be trusted not to use them. Someone's unused codes end when
@@ -114,105 +199,36 @@ before the first bell if you can, because it can't put these right:
 The new clock is believed, even if it's the wrong one. A class that really was missed can then count
 as not yet begun, and lose its lesson or its cover. Those have to be entered again.
 
-## What's proved, checked and tested
+## What's proved, and what's only tested
 
-The numbers are those of the rules in NOTES.md. Every proof takes the store's word for its tables,
-and is about calls that return. Whether a period has begun goes by the district's clock, which is only
-tested.
+`stet prove --thorough` makes the proofs, and `stet test --thorough --scripts` runs the tests. The
+proofs trust Stet's store, and say nothing about a request that crashes.
 
-**Proved for every route and job**
-- A saved wage, back pay, adjustment or entry on the trail is never replaced or removed (4, 6).
-- A statement's saved totals of wages, back pay and adjustments are always the sums of its lines.
+**Proved of the whole service**
+- A payment or an entry on the trail is never changed or removed.
+- A statement's saved totals are always the sums of its lines.
 
-**Proved of the function that decides it**
+**Proved of the function that decides it.** What the rest of the service gives that function, and does
+with its answer, isn't proved.
+- An uncovered lesson can be booked for exactly those who fit it. They aren't out or in another room,
+  they have time to travel, and they have the credential or teach at that school. Finding a stand-in's
+  earlier role and school is only tested.
+- A teacher who takes back an absence stays out for any class that they have already missed.
+- Given an assignment's days and rates, its wages and back pay add up to exactly what it has earned.
+- Backdated rates apply until the next set, and change no other day's rates.
+- Only the pay office and the person paid can read a statement. It has every payment that was saved for
+  it, and no other.
 
-These proofs don't cover what a route or a pay run hands to that function, or how its answer is saved
-and shown. That's checked where the next list says so, and is otherwise only tested.
+**Checked as the service runs.** These aren't proved, but a change that would break one is refused.
+- Nobody is given a lesson that they don't fit, or keeps a future one on an unpaid day.
+- Each wage goes to whoever covered the period, at the right rate, and a run skips no covered lesson.
+- Back pay and adjustments bring each period to exactly what it has earned. For backdated rates, finding
+  whether a day had the higher rate is only tested.
+- A finished run never changes, and a paid day changes only by a correction on the trail.
 
-- **Booking (1, 2, 3).** A booking is accepted exactly when the period is uncovered and the person
-  fits it. They have no other cover or class then, have time to travel, and aren't out. A substitute
-  has the credential, a teacher is at their own school, and neither has left. A route may refuse
-  first, as when the class is held.
-- **Stand-ins.** For a period that has begun, someone is judged as they were then if that qualifies
-  them, and otherwise as they are now. A teacher's own school is the one that they had then, or their
-  last that day. Finding what they were, and where, is only tested. A booking changes just that
-  period's cover, and marks it as a substitute's or a colleague's by that role.
-- **Absences (9).** A teacher who takes back a half day after missing a class in it stays out for its
-  periods so far, and is free for the later ones. A new report drops no period, and adds none that's
-  over. It's only tested that a report adds the periods that it should.
-- **Late absences.** A late absence puts the teacher out for that period, and any in the same half day
-  that overlap it, and for no others. Taking back never removes it.
-- **Classes.** A teacher's own classes on a day are just those that the timetables, bells and closures
-  give, with those saved as begun when the day changed. A day goes by the closure that it ran with, if
-  a late one has kept that. It's only tested that each class of an absent teacher is listed for cover.
-  If new bells give a period a second sitting, that one isn't.
-- **A new time zone (1).** Once a teacher's day is turned back to the new clock, each of their classes
-  that isn't over counts. Once an absence is, the teacher is out for what's left of each half that's
-  reported, and no late absence is removed. It's only tested that a new zone does both for every
-  teacher and day that it should, and brings the bells, closures and lessons into line.
-- **Assignments (8).** A day extends a substitute's assignment just when that ended on the teacher's
-  previous teaching day. A day that ended closed is passed over, unless they had a period on it.
-- **Pay (4, 5).** Each period of an assignment's newest day gets one wage. With any back pay, that
-  brings the assignment's total to exactly what it has earned. That's each day's long rate once the
-  threshold is reached, and its ordinary rate before. A corrected assignment is priced at the same
-  total. That each period ends up with its own share is checked, below.
-- **Rates.** A day's rates are the latest set that starts by then. A set with a note holds until the
-  next one, and every other day keeps its rates. From a paid day, it's refused for its threshold just
-  when that differs from the one in force, and no day that had a threshold gets another.
-- **Arrears (11, 12).** Given whether a day is ordinary or long, each of its periods is priced at that
-  rate. Paying the difference once, and for no other day, is checked, below. A lower threshold from an
-  unpaid day can still bring back pay for earlier days.
-- **Statements (7).** Only the pay office and the person paid can read a statement, and they can once
-  its run has finished, unless they have left. Anyone else gets the same refusal whether or not it
-  exists. It has every payment that was saved for it, and no other. A person's own list has all of
-  their statements, and only the pay office gets a run's list. The compiler keeps routes from reading
-  payments in any other way. It's only tested that no line is shown twice, that a run's list is right,
-  and that no other reply depends on someone's pay. The rates are public, so anyone who knows who
-  covered what can work pay out.
-
-**Checked on every change,** which is refused if it fails
-- Nobody is given a lesson that they can't cover, or keeps a future one (1, 2, 3). That uses the
-  proved test above. Overlaps and travel between lessons are checked again by separate code. A new
-  time zone leaves the cover of a paid day as it is.
-- A new timetable, bells or closure doesn't change an earlier day's classes, or one that has begun.
-- A teacher stays out for each class of theirs that they have missed (9).
-- A late absence adds only classes that the teacher had, and no time at which they covered (1, 9).
-- The recorded maker of each unused code is in the office (10).
-- A wage goes to whoever covered the period, at that day's rate for its place in the assignment (4).
-  The check finds the assignment again from the lessons. A run skips nothing.
-- Back pay comes with the day that reaches the threshold, for each earlier period and no other, and
-  tops it up to exactly the long rate (5). If an earlier release split the assignment and has paid
-  that day, it comes with the next.
-- Finished runs stay as they are. So do paid days, apart from a change that puts a matching entry on
-  the trail while no run is under way (6). A paid day's threshold never changes.
-- A run settles every change to a paid day's cover before it pays its own days. It brings each period
-  that those affect to exactly what it earns, in one line, and adjusts no other (4). Separate code
-  works that out from the lessons. If a substitute neither gained nor lost the day, it takes the
-  day's rate from what they were paid for it, unless its rates were corrected too.
-- Before its own days, a run also goes through every paid day whose rates were corrected. It brings
-  each of their periods to exactly the new rate, counting all that has been paid for it, and adjusts
-  no other (11, 12). The check shares the run's code for reading from the payments whether a day is
-  ordinary or long, so that is only tested.
-
-**Only tested**
-- Against plain models, on generated cases: the preference, the combining and what can be claimed;
-  days on which timetables, bells, closures and absences change; that a change takes away no more
-  cover than it must; pay runs, also after days that were paid when a closure could break an
-  assignment; that each person's pay for each period adds up after any corrections, backdated
-  rates and runs (4, 11, 12); that late rates end up paying what timely ones would have; the lessons
-  of a late absence; stand-ins whose roles change; that a code's maker is recorded, and that a
-  canceled code doesn't work (10); what's listed and who can be booked after a new time zone (1); and
-  requests that race.
-- By playing generated weeks twice: that a late closure leaves the same classes, lessons and pay as
-  one in its day's last minute (14).
-- On every route that writes, with each name that the service knows: that one in the wrong place is
-  refused, and changes nothing (13).
-- By playing a scene with and without a secret, and comparing what outsiders get: that no reply gives
-  away someone's pay, or tells another school of an absence. The writes to a single period, a
-  travel time or a closure get only a few chosen inputs.
-- On chosen cases: the offers to teachers, the list of the trail and who sees it, the other
-  permissions, and crashes and disk faults.
-- test/district.py runs the built server with 3,000 teachers and 350 long assignments, changes its
-  zone, and closes it for a year. It can't move the clock, so it doesn't run the pay or correct a day.
-  test/long_absences.py lists and claims 300 absences that are held for a year. Listing their last
-  day takes a second or two.
+**Only tested.** Everything else is, including these:
+- Who is offered which job and when, and that each class of an absent teacher is listed.
+- The district's clock, late closures, and the day as a whole after a new time zone.
+- The other permissions, the invitation codes, and that no other reply gives away someone's pay.
+- Requests that race, crashes and disk faults.
+- A district of 3,000 teachers, in test/. Those scripts can't move the clock, so they run no pay.
